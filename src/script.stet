@@ -1,0 +1,61 @@
+// What a performer is expected to do, as the package's user writes it down.
+
+pub data Script<Symbol: Owned> {
+  symbols: List<Symbol>,
+
+  // How long each symbol lasts as written, from its start to the start of the next. If this is
+  // empty, each lasts a second.
+  lengths: List<Duration> = [],
+}
+
+// Why a script was refused. Each index is a place in one of the script's lists.
+pub type ScriptError = wrong_length_count(Int, Int) | negative_length(Int)
+
+ScriptError is Shown {
+  fn text(self) -> Text {
+    match self {
+      :wrong_length_count(lengths, symbols) =>
+        "the script has {lengths} lengths for {symbols} symbols"
+      :negative_length(index) => "symbol {index} has a negative length"
+    }
+  }
+}
+
+// The shape of a script that has been checked, without its symbols.
+//
+// A position is the index of the symbol that comes next, so it runs from 0 to `size`.
+pub type Layout {
+  pub readonly size: Size,
+
+  // When each position is reached, as written.
+  starts: List<Duration>,
+} where starts.size == size + 1
+
+pub fn Layout.new<Symbol: Owned>(script: Script<Symbol>) -> Layout fails ScriptError {
+  size = script.symbols.size
+  if not script.lengths.is_empty() and script.lengths.size != size {
+    fail :wrong_length_count(script.lengths.size, size)
+  }
+
+  var starts: List<Duration> = [0s]
+  for index in 0..size {
+    length = if script.lengths.is_empty() { 1s } else { script.lengths[index] }
+    if length < 0s { fail :negative_length(index) }
+    starts.push(starts[index] + length)
+  }
+
+  Layout { size, starts }
+}
+
+// The written time from one position to a later one.
+pub fn Layout.time_between(self, from: Int, to: Int) -> Duration {
+  require 0 <= from <= to <= @size
+
+  @starts[to] - @starts[from]
+}
+
+pub fn Layout.length_of(self, index: Int) -> Duration {
+  require 0 <= index < @size
+
+  @time_between(index, index + 1)
+}

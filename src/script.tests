@@ -1,0 +1,21 @@
+test "written lengths add up" {
+  layout = Layout(Script<Int> { symbols: [60, 62, 64], lengths: [500ms, 0s, 2s] })
+  expect layout.length_of(2) == 2s
+  expect layout.time_between(0, 3) == 2.5s
+  expect layout.time_between(1, 1) == 0s
+}
+
+test "without lengths, each symbol lasts a second" {
+  expect Layout(Script<Int> { symbols: [60, 62, 64] }).time_between(0, 3) == 3s
+  expect Layout(Script<Int> { symbols: [] }).size == 0
+}
+
+test "lengths that don't fit the symbols are refused" {
+  expect Layout(Script<Int> { symbols: [60, 62], lengths: [1s] }) fails :wrong_length_count(1, 2)
+  expect Layout(Script<Int> { symbols: [60, 62], lengths: [1s, -1us] }) fails :negative_length(1)
+}
+
+test "a refusal says what's wrong" {
+  expect "{ScriptError.wrong_length_count(3, 2)}" == "the script has 3 lengths for 2 symbols"
+  expect "{ScriptError.negative_length(1)}" == "symbol 1 has a negative length"
+}
