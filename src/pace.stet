@@ -1,0 +1,55 @@
+// Estimates how fast a performance is going, compared with the script's written lengths.
+
+// Enough strides to smooth out uneven timing, and few enough to keep up with a change of tempo.
+const window = 12
+
+// A stride that's this many times slower or faster than the typical one is a pause or a blip.
+const outlier_ratio = 3.0
+
+// The way from one symbol to the next: how long it should take as written, and how long it took.
+pub data Stride { written: Duration, taken: Duration }
+
+pub type Pace {
+  // 1 is as written, and 2 is twice as fast.
+  pub readonly speed: F64 = 1.0,
+  recent: List<Stride> = [],
+}
+
+pub fn Pace.new() -> Pace { Pace {} }
+
+pub fn Pace.record(edit self, stride: Stride) {
+  // Symbols that are written or heard together say nothing about speed.
+  if stride.written <= 0s or stride.taken <= 0s { return }
+
+  @recent.push(stride)
+  if @recent.size > window { @recent.remove(0) }
+  @speed = steady_speed(@recent)
+}
+
+// How long something will take at this pace.
+pub fn Pace.time_for(self, written: Duration) -> Duration {
+  // Like the rest of a Duration's arithmetic, this stops at the longest Duration that there is.
+  Duration.from_float_seconds(written.float_seconds() / @speed)
+    else Duration.from_ms(Int.max_value())
+}
+
+// The overall speed of the strides that are near the median. The median alone would be too fast
+// for speech, in which most words are short and a few are long.
+fn steady_speed(strides: [Stride]) -> F64 {
+  require not strides.is_empty()
+
+  // Of two middle strides this takes the faster, since the slower may be a pause.
+  median = strides.sorted_by(stride => stride.speed())[strides.size / 2].speed()
+
+  var steady = Stride { written: 0s, taken: 0s }
+  for stride in strides {
+    if median / outlier_ratio <= stride.speed() <= median * outlier_ratio {
+      steady.written += stride.written
+      steady.taken += stride.taken
+    }
+  }
+
+  steady.speed()
+}
+
+fn Stride.speed(self) -> F64 { @written.float_seconds() / @taken.float_seconds() }

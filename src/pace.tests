@@ -1,0 +1,35 @@
+// The pace after some strides that are each written as a second long.
+fn pace_after(times: [Duration]) -> Pace {
+  var pace = Pace()
+  for taken in times { pace.record(Stride { written: 1s, taken }) }
+  pace
+}
+
+test "the pace is as written until it has been measured" {
+  expect Pace().speed == 1.0
+  expect pace_after([250ms]).speed == 4.0
+  expect pace_after([250ms]).time_for(2s) == 500ms
+}
+
+test "uneven timing is averaged" { expect pace_after([300ms, 300ms, 800ms, 600ms]).speed == 2.0 }
+
+test "a pause or a blip doesn't change the pace" {
+  expect pace_after([500ms, each(1m, 2s, 10ms, 0s), 500ms]).speed == 2.0
+  expect pace_after([500ms, 1m]).speed == 2.0
+}
+
+test "the pace follows a change of tempo" {
+  later = each(100ms, 800ms, 10s)
+  expect pace_after(List.filled(50, 1s) + List.filled(window, later)).time_for(1s) == later
+}
+
+test "a time that's too long to hold is the longest that there is" {
+  forever = Duration.from_ms(Int.max_value())
+  expect pace_after([forever]).time_for(1h) == forever
+}
+
+test "any strides give a speed that can be divided by" (strides: List<Stride>) {
+  var pace = Pace()
+  for stride in strides { pace.record(stride) }
+  expect pace.speed.is_finite() and pace.speed > 0.0
+}
