@@ -2,7 +2,72 @@
 
 pub module
 
-import ./src/script as scripts
+import ./src/costs
+import ./src/pace { Pace }
+import ./src/script as scripts { Layout }
+import ./src/search { Search }
 
 pub type Script<Symbol: Owned> = scripts.Script<Symbol>
 pub type ScriptError = scripts.ScriptError
+pub type Likeness = costs.Likeness
+
+// The likeness for symbols that are either right or wrong.
+pub fn exact<Symbol: Equal>(written: Symbol, observed: Symbol) -> Likeness {
+  if written == observed { 1.0 } else { 0.0 }
+}
+
+// What the follower makes of the performance after an observation.
+pub data Update {
+  // The index of the symbol that comes next: 0 at the start, and the script's size at the end.
+  position: Int,
+
+  // From 0 to 1, how likely it is that `position` is right.
+  confidence: F64,
+
+  // 1 is the speed that the script's lengths give, and 2 is twice as fast.
+  pace: F64,
+}
+
+// An observation was timed before the one that came before it.
+pub data OutOfOrder { time: Duration, previous: Duration }
+
+OutOfOrder is Shown {
+  fn text(self) -> Text { "an observation at {@time} came after one at {@previous}" }
+}
+
+pub type Follower<Symbol: Owned> {
+  symbols: List<Symbol>,
+  likeness: fn(Symbol, Symbol) -> Likeness,
+  layout: Layout,
+  search: Search,
+  pace: Pace,
+  last_time: Duration?,
+}
+
+// Makes a follower that expects the script's first symbol. `likeness` is given a written symbol and
+// then an observed one, and has to return 1 for a symbol that's performed as written.
+pub fn Follower.new(
+  take script: Script<Symbol>,
+  take likeness: fn(Symbol, Symbol) -> Likeness,
+) -> Follower<Symbol> fails ScriptError {
+  layout = Layout(script)
+  Follower {
+    symbols: take script.symbols,
+    likeness,
+    layout,
+    search: Search(),
+    pace: Pace(),
+    last_time: none,
+  }
+}
+
+// Takes in a symbol that began at `time`, which may be counted from any fixed moment.
+pub fn Follower.observe(edit self, symbol: Symbol, time: Duration) -> Update fails OutOfOrder {
+  if @last_time is some(previous) and time < previous { fail OutOfOrder { time, previous } }
+  @last_time = time
+
+  @search.advance(@layout, @pace, time, at => costs.of_mismatch(@likeness(@symbols[at], symbol)))
+  if @search.leader.stride is some(stride) { @pace.record(stride) }
+
+  Update { position: @search.leader.position, confidence: @search.confidence(), pace: @pace.speed }
+}

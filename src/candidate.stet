@@ -1,0 +1,105 @@
+// One explanation of the performance so far, and the ways in which it can go on.
+
+import ./costs
+import ./pace { Pace, Stride }
+import ./script { Layout }
+
+// How far one slip reaches.
+const max_omitted = 2
+const max_restated = 3
+
+pub data Candidate {
+  position: Int,
+  cost: Int = 0,
+
+  // Whether it explains everything since the start without a single mistake.
+  is_flawless: Bool = false,
+
+  // When the symbol before its position was performed.
+  performed_at: Duration? = none,
+
+  // The step that it has just taken, if that one shows the pace.
+  stride: Stride? = none,
+}
+
+// A short way from a position to the symbol that's performed next.
+pub data Move { symbol: Int, kind: MoveKind }
+
+pub type MoveKind =
+  | next
+  | omitting(Int, Duration)  // How many symbols are left out, and how long they're written to last.
+  | restating(Int)           // How many symbols it goes back.
+
+pub fn moves_from(layout: Layout, position: Int) -> List<Move> {
+  require 0 <= position <= layout.size
+
+  var moves = List<Move>()
+  for symbol in position..min(position + max_omitted + 1, layout.size) {
+    kind = onward(symbol - position, layout.time_between(position, symbol))
+    moves.push(Move { symbol, kind })
+  }
+
+  for back in 1..=min(max_restated, position) {
+    moves.push(Move { symbol: position - back, kind: :restating(back) })
+  }
+
+  moves
+}
+
+fn onward(omitted: Int, written: Duration) -> MoveKind {
+  if omitted == 0 { :next } else { :omitting(omitted, written) }
+}
+
+// Takes an observation to be the move's symbol. Returns none if that would need both a slip and a
+// wrong symbol, since such guesses would spread over the script with no evidence for them.
+pub fn Candidate.after_move(
+  self,
+  move: Move,
+  mismatch: Int,
+  layout: Layout,
+  pace: Pace,
+  now: Duration,
+) -> Candidate? {
+  if move.kind is not :next and not costs.is_alike(mismatch) { return none }
+
+  stride = @stride_until(now, layout)
+  move_cost = match move.kind {
+    :next => timing_cost(stride, 0s, pace)
+
+    // Time goes by for symbols that were performed and not observed, but not for those left out.
+    :omitting(count, written) =>
+      costs.of_slip(count) + min(timing_cost(stride, 0s, pace), timing_cost(stride, written, pace))
+
+    :restating(count) => costs.of_slip(count) + costs.unknown_timing
+  }
+
+  // A flawless performer may take any time that they like, so timing never argues with them.
+  is_flawless = @is_flawless and move.kind is :next and mismatch == 0
+  Candidate {
+    position: move.symbol + 1,
+    cost: if is_flawless { 0 } else { @cost + move_cost + mismatch },
+    is_flawless,
+    performed_at: now,
+    stride: if move.kind is :next and costs.is_alike(mismatch) { stride } else { none },
+  }
+}
+
+// Takes an observation to be something extra, which isn't in the script.
+pub fn Candidate.after_extra(self) -> Candidate {
+  cost = @cost + costs.slip + costs.unknown_timing
+  Candidate { ..self, cost, is_flawless: false, stride: none }
+}
+
+pub fn Candidate.is_better_than(self, other: Candidate) -> Bool {
+  if @is_flawless or other.is_flawless { not other.is_flawless } else { @cost < other.cost }
+}
+
+fn Candidate.stride_until(self, now: Duration, layout: Layout) -> Stride? {
+  since = try @performed_at
+  Stride { written: layout.length_of(@position - 1), taken: now - since }
+}
+
+fn timing_cost(stride: Stride?, also_written: Duration, pace: Pace) -> Int {
+  known = stride else return costs.unknown_timing
+  costs.of_timing(pace.time_for(known.written + also_written), known.taken)
+}

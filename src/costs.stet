@@ -1,0 +1,51 @@
+// How unlikely each thing that a performer may do is.
+//
+// A cost of 100 makes an explanation e times less likely, so the costs of its steps add up. They
+// are whole numbers so that identical passages tie exactly.
+
+// How alike a written symbol and an observed one are, from 0 for unrelated to 1 for the same.
+pub type Likeness = F64 where 0.0 <= it <= 1.0
+
+// One wrong, extra, missing or restated symbol.
+pub const slip = 500
+
+// Each further symbol that the same slip leaves out or goes back over.
+const longer_slip = 75
+
+// Timing is weaker evidence than the symbols are. However long a pause is, it costs only this.
+const worst_timing = 200
+
+// The timing of a step for which the script gives none, such as an extra symbol.
+pub const unknown_timing = 100
+
+// How far a stride's time usually is from what's expected, as the logarithm of their ratio.
+const timing_spread = 0.35
+
+// People can't time things more finely than this, which matters for symbols that come together.
+const timing_jitter = 30ms
+
+// This rounds up, so only a perfect match is free.
+pub fn of_mismatch(likeness: Likeness) -> Int {
+  ((1.0 - likeness) * F64(slip)).ceil().to_int(0, slip) else panic("a likeness is from 0 to 1")
+}
+
+// Whether a match is good enough to suggest that the performer has moved to its symbol.
+pub fn is_alike(mismatch: Int) -> Bool { mismatch <= slip / 2 }
+
+// Leaving out some symbols, or going back over them.
+pub fn of_slip(symbols: Int) -> Int {
+  require symbols >= 1
+
+  slip + (symbols - 1) * longer_slip
+}
+
+pub fn of_timing(expected: Duration, taken: Duration) -> Int {
+  require expected >= 0s, taken >= 0s
+
+  ratio = (taken + timing_jitter).float_seconds() / (expected + timing_jitter).float_seconds()
+  error = ratio.ln() / timing_spread
+  (100.0 * error * error / 2.0).to_int_clamped(0, worst_timing)
+}
+
+// How likely an explanation is, compared with one that costs nothing.
+pub fn weight(cost: Int) -> F64 { (F64(cost) / -100.0).exp() }

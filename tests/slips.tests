@@ -1,0 +1,80 @@
+import follow { Follower, Likeness, OutOfOrder, Script }
+import ./stage { Stage, alphabet }
+
+fn position_after(performance: Str) -> Int {
+  var stage = Stage(alphabet)
+  update = stage.after(performance)
+  expect update.confidence > 0.9
+  update.position
+}
+
+test position_after {
+  "abcde"    => 5
+  "ab?de"    => 5  // A wrong symbol.
+  "ab??e"    => 5
+  "ab?cde"   => 5  // An extra one.
+  "abde"     => 5  // One or two left out.
+  "abef"     => 6
+  "abccde"   => 5  // A stutter, and a phrase that's started again.
+  "abcdbcde" => 5
+  "bcd"      => 4  // A slip on the very first symbol.
+  "?bc"      => 3
+}
+
+test "a wrong symbol lowers the confidence until the next one explains it" {
+  var stage = Stage(alphabet)
+  expect stage.after("abc").confidence == 1.0
+  expect stage.after("?").confidence < 0.9
+  expect stage.after("e").confidence > 0.9
+}
+
+test "timing tells a wrong note from an extra one" {
+  var on_the_beat = Stage(alphabet), between_beats = Stage(alphabet)
+  _ = on_the_beat.perform("abc")
+  _ = between_beats.perform("abc")
+  expect on_the_beat.after("?", 1s).position == 4
+  expect between_beats.after("?", 200ms).position == 3
+}
+
+test "a pause changes neither the position nor the pace" {
+  var stage = Stage(alphabet)
+  _ = stage.perform(each("abcde", "a?cde"), 500ms)
+  update = stage.after("f", 2h)
+  expect update.position == 6 and update.confidence > 0.9 and update.pace == 2.0
+}
+
+fn pitch_likeness(written: F64, observed: F64) -> Likeness {
+  max(0.0, 1.0 - (written - observed).abs())
+}
+
+test "symbols that are nearly right are followed" {
+  script = Script<F64> { symbols: [60.0, 62.0, 64.0, 65.0, 67.0] }
+  var follower = Follower(script, pitch_likeness)
+  for index, pitch in [60.2, 61.7, 64.1, 65.3, 66.8] {
+    update = follower.observe(pitch, index * 1s)
+    expect update.position == index + 1 and update.confidence > 0.9
+  }
+}
+
+test "an observation that goes back in time is refused, and changes nothing" {
+  var stage = Stage(alphabet)
+  _ = stage.perform("ab")
+  expect stage.follower.observe('c', 1s) fails OutOfOrder { time: 1s, previous: 2s }
+  update = stage.after("c", 0s)
+  expect update.position == 3 and update.confidence == 1.0
+}
+
+// With only two symbols, nearly every passage is like some other.
+test "a faithful performance is followed exactly, whatever its timing" (
+  notes: List<(Bool, u16, u16)>,
+) {
+  lengths = notes.map(((_, written, _)) => Int(written) * 1ms)
+  var follower =
+    Follower(Script<Bool> { symbols: notes.map(note => note.0), lengths }, follow.exact)
+  var now = 0s
+  for index, (symbol, _, gap) in notes {
+    now += Int(gap) * 1ms
+    update = follower.observe(symbol, now)
+    expect update.position == index + 1 and update.confidence == 1.0
+  }
+}
