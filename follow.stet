@@ -5,11 +5,15 @@ pub module
 import ./src/costs
 import ./src/pace { Pace }
 import ./src/script as scripts { Layout }
-import ./src/search { Search }
+import ./src/search as searches { Search }
 
 pub type Script<Symbol: Owned> = scripts.Script<Symbol>
 pub type ScriptError = scripts.ScriptError
 pub type Likeness = costs.Likeness
+pub type State = searches.State
+
+// This is more than a half, so that two passages that tie can't both have it.
+pub type ConfidenceNeeded = F64 where 0.5 < it < 1.0
 
 // The likeness for symbols that are either right or wrong.
 pub fn exact<Symbol: Equal>(written: Symbol, observed: Symbol) -> Likeness {
@@ -19,7 +23,10 @@ pub fn exact<Symbol: Equal>(written: Symbol, observed: Symbol) -> Likeness {
 // What the follower makes of the performance after an observation.
 pub data Update {
   // The index of the symbol that comes next: 0 at the start, and the script's size at the end.
+  // While the follower is torn it's the best guess, and while it's lost it's where the script was
+  // left.
   position: Int,
+  state: State,
 
   // From 0 to 1, how likely it is that `position` is right.
   confidence: F64,
@@ -38,10 +45,10 @@ OutOfOrder is Shown {
 pub type Follower<Symbol: Owned> {
   symbols: List<Symbol>,
   likeness: fn(Symbol, Symbol) -> Likeness,
+  confidence_needed: ConfidenceNeeded,
   layout: Layout,
   search: Search,
   pace: Pace,
-  last_time: Duration?,
 }
 
 // Makes a follower that expects the script's first symbol. `likeness` is given a written symbol and
@@ -49,25 +56,32 @@ pub type Follower<Symbol: Owned> {
 pub fn Follower.new(
   take script: Script<Symbol>,
   take likeness: fn(Symbol, Symbol) -> Likeness,
+  confidence_needed: ConfidenceNeeded = 0.9,
 ) -> Follower<Symbol> fails ScriptError {
   layout = Layout(script)
   Follower {
     symbols: take script.symbols,
     likeness,
+    confidence_needed,
     layout,
     search: Search(),
     pace: Pace(),
-    last_time: none,
   }
 }
 
 // Takes in a symbol that began at `time`, which may be counted from any fixed moment.
 pub fn Follower.observe(edit self, symbol: Symbol, time: Duration) -> Update fails OutOfOrder {
-  if @last_time is some(previous) and time < previous { fail OutOfOrder { time, previous } }
-  @last_time = time
+  if @search.observed_at is some(previous) and time < previous {
+    fail OutOfOrder { time, previous }
+  }
 
   @search.advance(@layout, @pace, time, at => costs.of_mismatch(@likeness(@symbols[at], symbol)))
   if @search.leader.stride is some(stride) { @pace.record(stride) }
 
-  Update { position: @search.leader.position, confidence: @search.confidence(), pace: @pace.speed }
+  Update {
+    position: @search.leader.position,
+    state: @search.state(@confidence_needed),
+    confidence: @search.confidence(),
+    pace: @pace.speed,
+  }
 }

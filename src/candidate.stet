@@ -8,12 +8,22 @@ import ./script { Layout }
 const max_omitted = 2
 const max_restated = 3
 
+// A longer run of wrong or extra symbols can only be an aside. Otherwise a follower that had been
+// lost could count its way through the noise, and be sure of the nearer of two identical passages.
+const max_misses = 3
+
 pub data Candidate {
   position: Int,
   cost: Int = 0,
 
   // Whether it explains everything since the start without a single mistake.
   is_flawless: Bool = false,
+
+  // Whether the performer has left the script. Its position is then where they left it.
+  is_aside: Bool = false,
+
+  // How many observations in a row it has taken for wrong or extra symbols.
+  misses: Int = 0,
 
   // When the symbol before its position was performed.
   performed_at: Duration? = none,
@@ -60,10 +70,15 @@ pub fn Candidate.after_move(
   pace: Pace,
   now: Duration,
 ) -> Candidate? {
-  if move.kind is not :next and not costs.is_alike(mismatch) { return none }
+  is_alike = costs.is_alike(mismatch)
+  if not is_alike and (move.kind is not :next or not @may_miss()) { return none }
+
+  // Any other way back from an aside is left to the wide search, which favors no place.
+  if @is_aside and move.kind is not :next { return none }
 
   stride = @stride_until(now, layout)
   move_cost = match move.kind {
+    :next if @is_aside => costs.returning + costs.unknown_timing
     :next => timing_cost(stride, 0s, pace)
 
     // Time goes by for symbols that were performed and not observed, but not for those left out.
@@ -79,27 +94,42 @@ pub fn Candidate.after_move(
     position: move.symbol + 1,
     cost: if is_flawless { 0 } else { @cost + move_cost + mismatch },
     is_flawless,
+    misses: if is_alike { 0 } else { @misses + 1 },
     performed_at: now,
-    stride: if move.kind is :next and costs.is_alike(mismatch) { stride } else { none },
+    stride: if move.kind is :next and is_alike { stride } else { none },
   }
 }
 
 // Takes an observation to be something extra, which isn't in the script.
-pub fn Candidate.after_extra(self) -> Candidate {
+pub fn Candidate.after_extra(self) -> Candidate? {
+  if not @may_miss() { return none }
+
   cost = @cost + costs.slip + costs.unknown_timing
-  Candidate { ..self, cost, is_flawless: false, stride: none }
+  Candidate { ..self, cost, is_flawless: false, misses: @misses + 1, stride: none }
+}
+
+// Takes an observation to be the start of an aside, or more of one.
+pub fn Candidate.after_aside(self, aside_cost: Int) -> Candidate {
+  Candidate { position: @position, cost: @cost_to_leave() + aside_cost, is_aside: true }
+}
+
+// What it costs for the performer to be off the script from here.
+pub fn Candidate.cost_to_leave(self) -> Int {
+  if @is_aside { @cost } else { @cost + costs.leaving }
 }
 
 pub fn Candidate.is_better_than(self, other: Candidate) -> Bool {
   if @is_flawless or other.is_flawless { not other.is_flawless } else { @cost < other.cost }
 }
 
+fn Candidate.may_miss(self) -> Bool { not @is_aside and @misses < max_misses }
+
 fn Candidate.stride_until(self, now: Duration, layout: Layout) -> Stride? {
   since = try @performed_at
   Stride { written: layout.length_of(@position - 1), taken: now - since }
 }
 
-fn timing_cost(stride: Stride?, also_written: Duration, pace: Pace) -> Int {
+pub fn timing_cost(stride: Stride?, also_written: Duration, pace: Pace) -> Int {
   known = stride else return costs.unknown_timing
   costs.of_timing(pace.time_for(known.written + also_written), known.taken)
 }

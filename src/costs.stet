@@ -12,6 +12,14 @@ pub const slip = 500
 // Each further symbol that the same slip leaves out or goes back over.
 const longer_slip = 75
 
+// Leaving the script, for an aside or a jump, and coming back to it.
+pub const leaving = 400
+pub const returning = 400
+
+// The most that an observation costs during an aside. It's less than a slip, so that a run of
+// symbols that fit nowhere is taken for an aside.
+const worst_aside = 280 + unknown_timing
+
 // Timing is weaker evidence than the symbols are. However long a pause is, it costs only this.
 const worst_timing = 200
 
@@ -45,6 +53,21 @@ pub fn of_timing(expected: Duration, taken: Duration) -> Int {
   ratio = (taken + timing_jitter).float_seconds() / (expected + timing_jitter).float_seconds()
   error = ratio.ln() / timing_spread
   (100.0 * error * error / 2.0).to_int_clamped(0, worst_timing)
+}
+
+// Coming back to the script at one particular place, when any would do.
+pub fn of_landing(script_size: Int) -> Int {
+  returning + of_weight(1.0 / F64(script_size + 1), Int.max_value())
+}
+
+// An observation during an aside, given how well it would fit at a random place in the script. A
+// symbol that's common there is no surprise, so matching it is little evidence of being back.
+pub fn of_aside(mean_weight: F64) -> Int { of_weight(mean_weight, worst_aside) }
+
+fn of_weight(weight: F64, most: Int) -> Int {
+  require most >= 0
+
+  (-100.0 * weight.ln()).to_int_clamped(0, most)
 }
 
 // How likely an explanation is, compared with one that costs nothing.

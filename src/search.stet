@@ -3,22 +3,27 @@
 // This is a beam search. It has no limit on the number of candidates, only on their cost, because
 // dropping one of two that tie would make the other look certain.
 
-import ./candidate { Candidate, moves_from }
+import ./candidate { Candidate, moves_from, timing_cost }
 import ./costs
-import ./pace { Pace }
+import ./pace { Pace, Stride }
 import ./script { Layout }
 
-// A candidate is dropped once it costs this much more than the best.
-const beam = 3 * costs.slip
+// The whole script is searched once the best candidate is this close to being off the script.
+const search_margin = 100
+
+// An aside costs the same for every candidate, so those that trail would never be dropped by the
+// beam. Only the ones that are this close to the best aside are kept.
+const aside_beam = 600
 
 pub type Search {
   // The best candidate. Costs are counted from its cost, so they don't grow over time.
   pub readonly leader: Candidate,
   pub readonly rivals: List<Candidate>,
+  pub readonly observed_at: Duration?,
 }
 
 pub fn Search.new() -> Search {
-  Search { leader: Candidate { position: 0, is_flawless: true }, rivals: [] }
+  Search { leader: Candidate { position: 0, is_flawless: true }, rivals: [], observed_at: none }
 }
 
 // Takes in one observation. `mismatch` gives the cost of taking it for the symbol at an index.
@@ -29,22 +34,89 @@ pub fn Search.advance(
   now: Duration,
   mismatch: fn(Int) -> Int,
 ) {
-  var pool = Pool {}
-  for candidate in [@leader] + @rivals {
+  candidates = [@leader] + @rivals
+  var pool = Pool {}, leaving_cost = @leader.cost_to_leave()
+  for candidate in candidates {
     for move in moves_from(layout, candidate.position) {
       if candidate.after_move(move, mismatch(move.symbol), layout, pace, now) is some(moved) {
         pool.offer(moved)
       }
     }
 
-    pool.offer(candidate.after_extra())
+    if candidate.after_extra() is some(stayed) { pool.offer(stayed) }
+    leaving_cost = min(leaving_cost, candidate.cost_to_leave())
   }
 
-  self = pool.survivors()
+  var mean_weight = 0.0
+  if pool.best.all((_, candidate) => candidate.cost >= leaving_cost - search_margin) {
+    mean_weight = @search_widely(edit pool, leaving_cost, layout, pace, now, mismatch)
+  }
+
+  for candidate in candidates {
+    if candidate.cost_to_leave() <= leaving_cost + aside_beam {
+      pool.offer(candidate.after_aside(costs.of_aside(mean_weight)))
+    }
+  }
+
+  // The beam has room for a jump, and for one slip after it.
+  (leader, rivals) =
+    pool.survivors(costs.of_landing(layout.size) + costs.slip, @leader.position + 1)
+  self = Search { leader, rivals, observed_at: now }
 }
 
-// The leader's share of the likelihood of all the candidates.
+// Offers a jump to each symbol that's like the observation. They all cost the same to reach, so
+// that identical passages tie. Returns how well the observation fits the script on average.
+fn Search.search_widely(
+  self,
+  edit pool: Pool,
+  leaving_cost: Int,
+  layout: Layout,
+  pace: Pace,
+  now: Duration,
+  mismatch: fn(Int) -> Int,
+) -> F64 {
+  jump_cost = leaving_cost + costs.of_landing(layout.size) + costs.unknown_timing
+  var mean_weight = 0.0
+  for symbol in 0..layout.size {
+    mismatch_cost = mismatch(symbol)
+    if not costs.is_alike(mismatch_cost) { continue }
+    pool.offer(Candidate {
+      position: symbol + 1,
+      cost: jump_cost + mismatch_cost,
+      performed_at: now,
+    })
+
+    stride: Stride? = if symbol > 0 and @observed_at is some(since) {
+      Stride { written: layout.length_of(symbol - 1), taken: now - since }
+    } else {
+      none
+    }
+
+    mean_weight += costs.weight(mismatch_cost + timing_cost(stride, 0s, pace)) / F64(layout.size)
+  }
+
+  mean_weight
+}
+
+pub type State =
+  | following  // The follower is sure enough of the position to act on it.
+  | torn       // Another explanation fits nearly as well, as after a slip or in identical passages.
+  | lost       // What's being performed doesn't seem to be in the script.
+
+pub fn Search.state(self, confidence_needed: F64) -> State {
+  if @leader.is_aside {
+    :lost
+  } else if @confidence() < confidence_needed {
+    :torn
+  } else {
+    :following
+  }
+}
+
+// The leader's share of the likelihood of all the candidates, or 0 if it's off the script.
 pub fn Search.confidence(self) -> F64 {
+  if @leader.is_aside { return 0.0 }
+
   var total = 1.0
   for rival in @rivals {
     if @is_contested_by(rival) { total += costs.weight(rival.cost) }
@@ -58,19 +130,27 @@ fn Search.is_contested_by(self, rival: Candidate) -> Bool {
   rival.is_flawless or not @leader.is_flawless
 }
 
-// The best candidate so far for each position. A tie goes to the one that was offered first.
-type Pool { best: Map<Int, Candidate> = Map() }
+// The best candidate so far for each position, on the script and off it. A tie goes to the one that
+// was offered first.
+type Pool { best: Map<(Int, Bool), Candidate> = Map() }
 
 fn Pool.offer(edit self, take candidate: Candidate) {
-  if @best.get(candidate.position) is some(held) and not candidate.is_better_than(held) { return }
-  @best[candidate.position] = candidate
+  place = (candidate.position, candidate.is_aside)
+  if @best.get(place) is some(held) and not candidate.is_better_than(held) { return }
+  @best[place] = candidate
 }
 
-fn Pool.survivors(self) -> Search {
+// Returns the best candidate, and the others that cost at most `beam` more. Of several that tie,
+// the best is the nearest to the position that was expected.
+fn Pool.survivors(self, beam: Int, expected: Int) -> (Candidate, List<Candidate>) {
   candidates = @best.values()
   var first = 0
   for index, candidate in candidates {
-    if candidate.is_better_than(candidates[first]) { first = index }
+    best = candidates[first]
+    is_nearer = (candidate.position - expected).abs() < (best.position - expected).abs()
+    if candidate.is_better_than(best) or (is_nearer and not best.is_better_than(candidate)) {
+      first = index
+    }
   }
 
   leader = candidates[first]
@@ -80,5 +160,5 @@ fn Pool.survivors(self) -> Search {
     if index != first and cost <= beam { rivals.push(Candidate { ..candidate, cost }) }
   }
 
-  Search { leader: Candidate { ..leader, cost: 0 }, rivals }
+  (Candidate { ..leader, cost: 0 }, rivals)
 }

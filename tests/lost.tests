@@ -1,0 +1,98 @@
+import follow { Follower, Script }
+import ./stage { Stage, alphabet }
+
+// The capitals are a chorus, which comes twice.
+const song = "abcdefgCHORUSLINEhijklmnCHORUSLINEopqrstu"
+
+test "a jump to anywhere is found within four symbols" {
+  var stage = Stage(alphabet)
+  _ = stage.perform("abcdefghijkl")
+  (letters, position) = each(("stuv", 22), ("bcde", 5), ("wxyz", 26))
+  updates = stage.perform(letters)
+  expect updates[3].position == position and updates[3].state == :following
+  expect updates[..2].all(update => update.state != :following)
+}
+
+test "a performance may start in the middle" {
+  var stage = Stage(alphabet)
+  update = stage.after("mnop")
+  expect update.position == 16 and update.state == :following
+}
+
+test "an aside makes the follower lost, where the script was left" {
+  var stage = Stage(alphabet)
+  _ = stage.perform("abcde")
+  updates = stage.perform("?!?!?!?!?!", 300ms)
+  expect updates.all(update => update.state != :following)
+  expect updates[3..].all(update => update.state == :lost and update.confidence == 0.0)
+  expect updates[9].position == 5 and updates[9].pace == 1.0
+}
+
+test "one symbol doesn't end a long aside, but three from the same place do" {
+  var stage = Stage(alphabet)
+  _ = stage.perform("abcde" + "?".repeat(200))
+  expect stage.after("f").state == :lost
+  update = stage.after("gh")
+  expect update.position == 8 and update.state == :following
+}
+
+test "a jump into identical passages leaves the follower torn until they part" {
+  var stage = Stage(song)
+  _ = stage.perform(each("ab", "ab??????"))
+  updates = stage.perform("CHORUSLINE")
+  expect updates.all(update => update.state != :following)
+  expect updates[9].state == :torn and 0.49 < updates[9].confidence <= 0.5
+
+  (letters, position) = each(("h", 18), ("o", 35))
+  update = stage.after(letters)
+  expect update.position == position and update.state == :following
+}
+
+test "the best guess between identical passages is the nearer one" {
+  var stage = Stage(song)
+  _ = stage.perform("abcdefgCHORUSLINEhijklmnCHORUSLIN")
+  update = stage.after("CHORUS")
+  expect update.position == 30 and update.state == :torn
+}
+
+test "an aside doesn't settle which of two identical passages it interrupted" {
+  var stage = Stage(song)
+  expect stage.perform("CHORU??????SLINE").all(update => update.state != :following)
+}
+
+test "a thousand identical passages all stay in the running" {
+  var stage = Stage("abcdefg" + "CHORUSLINE-".repeat(1000) + "z")
+  expect stage.perform("CHORUSLINE-").all(update => update.state != :following)
+  expect stage.after("z").position == 11_008
+}
+
+test "identical passages that are reached in order aren't confused, even after a slip" {
+  var stage = Stage(song)
+  _ = stage.perform("abcdefgCHORUSLINEhijklmnCH?R")
+  expect stage.perform("USLINE").all(update => update.state == :following)
+  expect stage.after("o").position == 35
+}
+
+test "rhythm tells apart passages that have the same symbols" {
+  lengths = List.filled_by(song.size, at => if at >= 24 and at % 2 == 0 { 2s } else { 1s })
+  var stage = Stage(song, lengths)
+  _ = stage.perform("abC")
+  for (gap, letter) in [(2s, "H"), (1s, "O"), (2s, "R"), (1s, "U"), (2s, "S")] {
+    _ = stage.perform(letter, gap)
+  }
+
+  update = stage.after("L")
+  expect update.position == 31 and update.state == :following
+}
+
+test "a caller may ask for more confidence" {
+  script = Script<Char> { symbols: alphabet.char_list() }
+  var stage = Stage { follower: Follower(script, follow.exact, confidence_needed: 0.9999) }
+  expect stage.after("abc").state == :following
+  expect stage.after("?e").state == :torn
+}
+
+test "going on past the end is an aside" {
+  var stage = Stage(each("", "abc"))
+  expect stage.after("abc??????").state == :lost
+}
