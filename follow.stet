@@ -3,14 +3,18 @@
 pub module
 
 import ./src/costs
+import ./src/cue_sheet { CueSheet }
 import ./src/pace { Pace }
 import ./src/script as scripts { Layout }
 import ./src/search as searches { Search }
 
 pub type Script<Symbol: Owned> = scripts.Script<Symbol>
+pub type Cue = scripts.Cue
 pub type ScriptError = scripts.ScriptError
 pub type Likeness = costs.Likeness
 pub type State = searches.State
+pub type CueReport = cue_sheet.CueReport
+pub type Outcome = cue_sheet.Outcome
 
 // This is more than a half, so that two passages that tie can't both have it.
 pub type ConfidenceNeeded = F64 where 0.5 < it < 1.0
@@ -33,6 +37,20 @@ pub data Update {
 
   // 1 is the speed that the script's lengths give, and 2 is twice as fast.
   pace: F64,
+
+  // The cues that have fired or been skipped since the last update, in the order that they were
+  // reached. There are none unless the state is `following`.
+  reports: List<CueReport>,
+}
+
+// The cues to act on now.
+pub fn Update.due(self) -> List<Cue> {
+  @reports.filter(report => report.outcome is :due(_)).map(report => report.cue)
+}
+
+// The cues that were jumped over.
+pub fn Update.skipped(self) -> List<Cue> {
+  @reports.filter(report => report.outcome is :skipped).map(report => report.cue)
 }
 
 // An observation was timed before the one that came before it.
@@ -49,6 +67,7 @@ pub type Follower<Symbol: Owned> {
   layout: Layout,
   search: Search,
   pace: Pace,
+  cues: CueSheet,
 }
 
 // Makes a follower that expects the script's first symbol. `likeness` is given a written symbol and
@@ -66,6 +85,7 @@ pub fn Follower.new(
     layout,
     search: Search(),
     pace: Pace(),
+    cues: CueSheet(script.cues),
   }
 }
 
@@ -78,10 +98,13 @@ pub fn Follower.observe(edit self, symbol: Symbol, time: Duration) -> Update fai
   @search.advance(@layout, @pace, time, at => costs.of_mismatch(@likeness(@symbols[at], symbol)))
   if @search.leader.stride is some(stride) { @pace.record(stride) }
 
-  Update {
-    position: @search.leader.position,
-    state: @search.state(@confidence_needed),
-    confidence: @search.confidence(),
-    pace: @pace.speed,
+  position = @search.leader.position
+  state = @search.state(@confidence_needed)
+  reports: List<CueReport> = if state is :following {
+    @cues.catch_up(@search.confirm(), position, time)
+  } else {
+    []
   }
+
+  Update { position, state, confidence: @search.confidence(), pace: @pace.speed, reports }
 }

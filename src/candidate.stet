@@ -3,6 +3,7 @@
 import ./costs
 import ./pace { Pace, Stride }
 import ./script { Layout }
+import ./trail { Trail }
 
 // How far one slip reaches.
 const max_omitted = 2
@@ -30,6 +31,7 @@ pub data Candidate {
 
   // The step that it has just taken, if that one shows the pace.
   stride: Stride? = none,
+  trail: Trail = Trail(),
 }
 
 // A short way from a position to the symbol that's performed next.
@@ -97,7 +99,21 @@ pub fn Candidate.after_move(
     misses: if is_alike { 0 } else { @misses + 1 },
     performed_at: now,
     stride: if move.kind is :next and is_alike { stride } else { none },
+    trail: trail_through(@trail, move.symbol, layout, now),
   }
+}
+
+// Takes an observation to be a symbol that the performer has jumped to. The trail starts afresh,
+// since a jump doesn't settle which candidate it was made from.
+pub fn after_jump(symbol: Int, cost: Int, layout: Layout, now: Duration) -> Candidate {
+  trail = trail_through(Trail(), symbol, layout, now)
+  Candidate { position: symbol + 1, cost, performed_at: now, trail }
+}
+
+fn trail_through(take trail: Trail, symbol: Int, layout: Layout, now: Duration) -> Trail {
+  var longer = trail
+  if layout.has_cue(symbol) { longer.add(:performed(symbol, now)) }
+  longer
 }
 
 // Takes an observation to be something extra, which isn't in the script.
@@ -110,7 +126,12 @@ pub fn Candidate.after_extra(self) -> Candidate? {
 
 // Takes an observation to be the start of an aside, or more of one.
 pub fn Candidate.after_aside(self, aside_cost: Int) -> Candidate {
-  Candidate { position: @position, cost: @cost_to_leave() + aside_cost, is_aside: true }
+  Candidate {
+    position: @position,
+    cost: @cost_to_leave() + aside_cost,
+    is_aside: true,
+    trail: @trail,
+  }
 }
 
 // What it costs for the performer to be off the script from here.

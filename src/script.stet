@@ -6,10 +6,16 @@ pub data Script<Symbol: Owned> {
   // How long each symbol lasts as written, from its start to the start of the next. If this is
   // empty, each lasts a second.
   lengths: List<Duration> = [],
+
+  // These may be in any order, and several may be at one symbol.
+  cues: List<Cue> = [],
 }
 
+// A cue is due when the symbol whose index is `at` is performed.
+pub data Cue { at: Int, name: Text }
+
 // Why a script was refused. Each index is a place in one of the script's lists.
-pub type ScriptError = wrong_length_count(Int, Int) | negative_length(Int)
+pub type ScriptError = wrong_length_count(Int, Int) | negative_length(Int) | cue_outside(Int)
 
 ScriptError is Shown {
   fn text(self) -> Text {
@@ -17,6 +23,7 @@ ScriptError is Shown {
       :wrong_length_count(lengths, symbols) =>
         "the script has {lengths} lengths for {symbols} symbols"
       :negative_length(index) => "symbol {index} has a negative length"
+      :cue_outside(index) => "cue {index} isn't at one of the script's symbols"
     }
   }
 }
@@ -29,6 +36,7 @@ pub type Layout {
 
   // When each position is reached, as written.
   starts: List<Duration>,
+  cued_symbols: Set<Int>,
 } where starts.size == size + 1
 
 pub fn Layout.new<Symbol: Owned>(script: Script<Symbol>) -> Layout fails ScriptError {
@@ -44,8 +52,14 @@ pub fn Layout.new<Symbol: Owned>(script: Script<Symbol>) -> Layout fails ScriptE
     starts.push(starts[index] + length)
   }
 
-  Layout { size, starts }
+  for index, cue in script.cues {
+    if not 0 <= cue.at < size { fail :cue_outside(index) }
+  }
+
+  Layout { size, starts, cued_symbols: Set.of(script.cues.map(cue => cue.at)) }
 }
+
+pub fn Layout.has_cue(self, symbol: Int) -> Bool { @cued_symbols.has(symbol) }
 
 // The written time from one position to a later one.
 pub fn Layout.time_between(self, from: Int, to: Int) -> Duration {

@@ -15,7 +15,13 @@ test "lengths that don't fit the symbols are refused" {
   expect Layout(Script<Int> { symbols: [60, 62], lengths: [1s, -1us] }) fails :negative_length(1)
 }
 
+test "a cue has to be at a symbol" {
+  cues: List<Cue> = [Cue { at: 1, name: "fine" }, Cue { at: each(-1, 2), name: "outside" }]
+  expect Layout(Script<Int> { symbols: [60, 62], cues }) fails :cue_outside(1)
+}
+
 test "a refusal says what's wrong" {
   expect "{ScriptError.wrong_length_count(3, 2)}" == "the script has 3 lengths for 2 symbols"
   expect "{ScriptError.negative_length(1)}" == "symbol 1 has a negative length"
+  expect "{ScriptError.cue_outside(0)}" == "cue 0 isn't at one of the script's symbols"
 }

@@ -3,10 +3,11 @@
 // This is a beam search. It has no limit on the number of candidates, only on their cost, because
 // dropping one of two that tie would make the other look certain.
 
-import ./candidate { Candidate, moves_from, timing_cost }
+import ./candidate { Candidate, after_jump, moves_from, timing_cost }
 import ./costs
 import ./pace { Pace, Stride }
 import ./script { Layout }
+import ./trail { Mark, Trail }
 
 // The whole script is searched once the best candidate is this close to being off the script.
 const search_margin = 100
@@ -80,11 +81,7 @@ fn Search.search_widely(
   for symbol in 0..layout.size {
     mismatch_cost = mismatch(symbol)
     if not costs.is_alike(mismatch_cost) { continue }
-    pool.offer(Candidate {
-      position: symbol + 1,
-      cost: jump_cost + mismatch_cost,
-      performed_at: now,
-    })
+    pool.offer(after_jump(symbol, jump_cost + mismatch_cost, layout, now))
 
     stride: Stride? = if symbol > 0 and @observed_at is some(since) {
       Stride { written: layout.length_of(symbol - 1), taken: now - since }
@@ -97,6 +94,9 @@ fn Search.search_widely(
 
   mean_weight
 }
+
+// Accepts the leader's account, and returns what has happened in it since it was last accepted.
+pub fn Search.confirm(edit self) -> List<Mark> { replace(edit @leader.trail, Trail()).marks() }
 
 pub type State =
   | following  // The follower is sure enough of the position to act on it.

@@ -1,8 +1,5 @@
 import follow { Follower, Script }
-import ./stage { Stage, alphabet }
-
-// The capitals are a chorus, which comes twice.
-const song = "abcdefgCHORUSLINEhijklmnCHORUSLINEopqrstu"
+import ./stage { Stage, alphabet, song }
 
 test "a jump to anywhere is found within four symbols" {
   var stage = Stage(alphabet)

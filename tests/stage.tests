@@ -1,13 +1,23 @@
 // Helpers for performing scripts in which each letter is a symbol.
 
-import follow { Follower, Script, Update }
+import follow { Cue, CueReport, Follower, Script, Update }
 
 pub const alphabet = "abcdefghijklmnopqrstuvwxyz"
 
+// The capitals are a chorus, which comes twice.
+pub const song = "abcdefgCHORUSLINEhijklmnCHORUSLINEopqrstu"
+
 pub type Stage { pub follower: Follower<Char>, pub now: Duration = 0s }
 
-pub fn Stage.new(letters: Str, lengths: [Duration] = []) -> Stage {
-  Stage { follower: Follower(Script<Char> { symbols: letters.char_list(), lengths }, follow.exact) }
+// Each of the letters in `cued` has a cue wherever it occurs, which is named after it.
+pub fn Stage.new(letters: Str, lengths: [Duration] = [], cued: Str = "") -> Stage {
+  symbols = letters.char_list()
+  var cues = List<Cue>()
+  for at, letter in symbols {
+    if cued.char_list().has(letter) { cues.push(Cue { at, name: "{letter}" }) }
+  }
+
+  Stage { follower: Follower(Script<Char> { symbols, lengths, cues }, follow.exact) }
 }
 
 // Performs each letter a gap after the one before it.
@@ -24,4 +34,20 @@ pub fn Stage.perform(edit self, letters: Str, gap: Duration = 1s) -> List<Update
 // Performs the letters, and returns the update for the last one.
 pub fn Stage.after(edit self, letters: Str, gap: Duration = 1s) -> Update {
   @perform(letters, gap).last() else panic("there are no letters to perform")
+}
+
+// Performs the letters, and writes after each one the cues that it brought: [c] for one that fired,
+// and (c) for one that was skipped.
+pub fn Stage.transcript(edit self, letters: Str) -> Text {
+  var text = ""
+  for letter in letters.chars {
+    text.push_char(letter)
+    for report in @after("{letter}").reports { text.add(describe(report)) }
+  }
+
+  text
+}
+
+fn describe(report: CueReport) -> Text {
+  if report.outcome is :skipped { "({report.cue.name})" } else { "[{report.cue.name}]" }
 }

@@ -1,0 +1,26 @@
+// What a candidate says has happened that matters to the cues. It's held here until the follower is
+// sure of that candidate.
+
+pub type Mark = performed(Int, Duration)  // A symbol that has a cue, and when it was observed.
+
+// Candidates branch on every observation, so a trail shares its past with the one that it came
+// from.
+pub type Trail { latest: Frozen<Link>? }
+
+type Link { mark: Mark, earlier: Frozen<Link>? }
+
+pub fn Trail.new() -> Trail { Trail { latest: none } }
+
+pub fn Trail.add(edit self, mark: Mark) { @latest = Frozen.of(Link { mark, earlier: @latest }) }
+
+// The oldest comes first.
+pub fn Trail.marks(self) -> List<Mark> {
+  var marks = List<Mark>(), rest = @latest
+  while rest is some(link) {
+    marks.push(link.mark)
+    rest = link.earlier
+  }
+
+  marks.reverse()
+  marks
+}

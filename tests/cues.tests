@@ -1,0 +1,55 @@
+import follow { Cue, CueReport, Follower, Script }
+import ./stage { Stage, alphabet, song }
+
+fn in_alphabet(cued: Str, performance: Str) -> Text {
+  var stage = Stage(alphabet, cued: cued)
+  stage.transcript(performance)
+}
+
+test in_alphabet {
+  "acz", alphabet            => "a[a]bc[c]defghijklmnopqrstuvwxyz[z]"
+
+  // A cue whose symbol came out wrong fires once that's clear. One that was left out is skipped.
+  "c", "ab?de"               => "ab?d[c]e"
+  "c", "abde"                => "abde(c)"
+
+  // Going back doesn't fire a cue again.
+  "c", "abccde"              => "abc[c]cde"
+  "c", "abcdbcde"            => "abc[c]dbcde"
+  "c", "abcdefghijabcdefgh"  => "abc[c]defghijabcdefgh"
+
+  // A jump skips what's between, and fires what was performed while the follower caught up.
+  "fmsuw", "abcstuvw"        => "abcstuv(f)(m)[s][u]w[w]"
+
+  // A skipped cue fires if the performer goes back for it, and it's only reported as skipped once.
+  "fm", "abcstuvwxdefghtuvw" => "abcstuv(f)(m)wxdefg[f]htuvw"
+
+  // A stray symbol in an aside doesn't fire its cue.
+  "dm", "abc????d??m??def"   => "abc????d??m??def[d]"
+}
+
+test "cues in identical passages wait until it's clear which one was performed" {
+  var stage = Stage(song, cued: "R")
+  expect stage.transcript("abCHORUSLINE") == "abCHORUSLINE"
+  (letter, expected) = each(
+    ("h", [(10, follow.Outcome.due(7s))].list()),
+    ("o", [(10, follow.Outcome.skipped), (27, :due(7s))].list()),
+  )
+  expect stage.after(letter).reports.map(report => (report.cue.at, report.outcome)) == expected
+}
+
+test "cues in identical passages never fire if the performer leaves before it's clear" {
+  var stage = Stage(song, cued: "R")
+  expect stage.transcript("abCHORUSLqrstu") == "abCHORUSLqrst(R)(R)u"
+}
+
+test "cues may be given in any order, and may share a symbol" {
+  bell = Cue { at: 2, name: "bell" }
+  fog = Cue { at: 1, name: "fog" }
+  lamp = Cue { at: 2, name: "lamp" }
+  script = Script<Char> { symbols: alphabet.char_list(), cues: [bell, fog, lamp] }
+  var stage = Stage { follower: Follower(script, follow.exact) }
+  update = stage.after("acd")
+  expect update.due() == [bell, lamp] and update.skipped() == [fog]
+  expect update.reports.map(report => report.number) == [0, 1, 2]
+}
