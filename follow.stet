@@ -10,6 +10,7 @@ import ./src/search as searches { Search }
 
 pub type Script<Symbol: Owned> = scripts.Script<Symbol>
 pub type Cue = scripts.Cue
+pub type Repeat = scripts.Repeat
 pub type ScriptError = scripts.ScriptError
 pub type Likeness = costs.Likeness
 pub type State = searches.State
@@ -100,11 +101,12 @@ pub fn Follower.observe(edit self, symbol: Symbol, time: Duration) -> Update fai
 
   position = @search.leader.position
   state = @search.state(@confidence_needed)
+  confidence = @search.confidence()
   reports: List<CueReport> = if state is :following {
     @cues.catch_up(@search.confirm(), position, time)
   } else {
     []
   }
 
-  Update { position, state, confidence: @search.confidence(), pace: @pace.speed, reports }
+  Update { position, state, confidence, pace: @pace.speed, reports }
 }

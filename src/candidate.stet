@@ -2,7 +2,7 @@
 
 import ./costs
 import ./pace { Pace, Stride }
-import ./script { Layout }
+import ./script { Layout, Repeat }
 import ./trail { Trail }
 
 // How far one slip reaches.
@@ -34,8 +34,8 @@ pub data Candidate {
   trail: Trail = Trail(),
 }
 
-// A short way from a position to the symbol that's performed next.
-pub data Move { symbol: Int, kind: MoveKind }
+// A short way from a position to the symbol that's performed next, which may take a repeat.
+pub data Move { symbol: Int, kind: MoveKind, repeat: Repeat? = none }
 
 pub type MoveKind =
   | next
@@ -49,6 +49,14 @@ pub fn moves_from(layout: Layout, position: Int) -> List<Move> {
   for symbol in position..min(position + max_omitted + 1, layout.size) {
     kind = onward(symbol - position, layout.time_between(position, symbol))
     moves.push(Move { symbol, kind })
+  }
+
+  for repeat in layout.repeats_ending(position, position + max_omitted) {
+    before = repeat.to - position
+    for symbol in repeat.from..min(repeat.from + max_omitted - before + 1, repeat.to) {
+      written = layout.time_between(position, repeat.to) + layout.time_between(repeat.from, symbol)
+      moves.push(Move { symbol, kind: onward(before + symbol - repeat.from, written), repeat })
+    }
   }
 
   for back in 1..=min(max_restated, position) {
@@ -99,19 +107,32 @@ pub fn Candidate.after_move(
     misses: if is_alike { 0 } else { @misses + 1 },
     performed_at: now,
     stride: if move.kind is :next and is_alike { stride } else { none },
-    trail: trail_through(@trail, move.symbol, layout, now),
+    trail: trail_through(@trail, move.repeat, move.symbol, layout, now),
   }
 }
 
 // Takes an observation to be a symbol that the performer has jumped to. The trail starts afresh,
 // since a jump doesn't settle which candidate it was made from.
-pub fn after_jump(symbol: Int, cost: Int, layout: Layout, now: Duration) -> Candidate {
-  trail = trail_through(Trail(), symbol, layout, now)
+pub fn after_jump(
+  symbol: Int,
+  repeat: Repeat?,
+  cost: Int,
+  layout: Layout,
+  now: Duration,
+) -> Candidate {
+  trail = trail_through(Trail(), repeat, symbol, layout, now)
   Candidate { position: symbol + 1, cost, performed_at: now, trail }
 }
 
-fn trail_through(take trail: Trail, symbol: Int, layout: Layout, now: Duration) -> Trail {
+fn trail_through(
+  take trail: Trail,
+  repeat: Repeat?,
+  symbol: Int,
+  layout: Layout,
+  now: Duration,
+) -> Trail {
   var longer = trail
+  if repeat is some(taken) { longer.add(:repeated(taken)) }
   if layout.has_cue(symbol) { longer.add(:performed(symbol, now)) }
   longer
 }

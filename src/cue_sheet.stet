@@ -1,6 +1,6 @@
 // Keeps track of which cues have been reported, so that none fires twice or is passed in silence.
 
-import ./script { Cue }
+import ./script { Cue, Repeat }
 import ./trail { Mark }
 
 pub data CueReport {
@@ -8,6 +8,9 @@ pub data CueReport {
 
   // The cue's place among the script's cues, from 0, when they're in the order of their symbols.
   number: Int,
+
+  // This is 1 at first, and goes up each time that the performer takes a repeat around the cue.
+  pass: Int,
   outcome: Outcome,
 }
 
@@ -19,7 +22,7 @@ pub type Outcome =
 // A cue that was skipped can still fire, if the performer goes back for it.
 type Progress = waiting | skipped | fired
 
-type Entry { cue: Cue, progress: Progress = :waiting }
+type Entry { cue: Cue, pass: Int = 1, progress: Progress = :waiting }
 
 pub type CueSheet {
   // These are in the order of their symbols.
@@ -47,6 +50,10 @@ pub fn CueSheet.catch_up(
         @skip_before(symbol, edit reports)
         @fire_at(symbol, now - time, edit reports)
       }
+      :repeated(repeat) => {
+        @skip_before(repeat.to, edit reports)
+        @begin_pass(repeat)
+      }
     }
   }
 
@@ -67,10 +74,20 @@ fn CueSheet.fire_at(edit self, symbol: Int, delay: Duration, edit reports: List<
   }
 }
 
+fn CueSheet.begin_pass(edit self, repeat: Repeat) {
+  first = @first_from(repeat.from)
+  for number in first..@first_from(repeat.to) {
+    @entries[number].pass += 1
+    @entries[number].progress = :waiting
+  }
+
+  @cursor = min(@cursor, first)
+}
+
 fn CueSheet.report(edit self, number: Int, outcome: Outcome) -> CueReport {
   edit entry = @entries[number]
   entry.progress = if outcome is :skipped { :skipped } else { :fired }
-  CueReport { cue: entry.cue, number, outcome }
+  CueReport { cue: entry.cue, number, pass: entry.pass, outcome }
 }
 
 // The number of the first cue that's at this position or after it.

@@ -9,13 +9,23 @@ pub data Script<Symbol: Owned> {
 
   // These may be in any order, and several may be at one symbol.
   cues: List<Cue> = [],
+
+  // These may nest or overlap.
+  repeats: List<Repeat> = [],
 }
+
+// The symbols from `from` up to but not including `to` may be performed any number of times over.
+pub data Repeat { from: Int, to: Int }
 
 // A cue is due when the symbol whose index is `at` is performed.
 pub data Cue { at: Int, name: Text }
 
 // Why a script was refused. Each index is a place in one of the script's lists.
-pub type ScriptError = wrong_length_count(Int, Int) | negative_length(Int) | cue_outside(Int)
+pub type ScriptError =
+  | wrong_length_count(Int, Int)
+  | negative_length(Int)
+  | cue_outside(Int)
+  | bad_repeat(Int)
 
 ScriptError is Shown {
   fn text(self) -> Text {
@@ -24,6 +34,7 @@ ScriptError is Shown {
         "the script has {lengths} lengths for {symbols} symbols"
       :negative_length(index) => "symbol {index} has a negative length"
       :cue_outside(index) => "cue {index} isn't at one of the script's symbols"
+      :bad_repeat(index) => "repeat {index} is empty, or goes outside the script"
     }
   }
 }
@@ -37,6 +48,9 @@ pub type Layout {
   // When each position is reached, as written.
   starts: List<Duration>,
   cued_symbols: Set<Int>,
+
+  // These are in the order of their ends.
+  pub readonly repeats: List<Repeat>,
 } where starts.size == size + 1
 
 pub fn Layout.new<Symbol: Owned>(script: Script<Symbol>) -> Layout fails ScriptError {
@@ -56,7 +70,22 @@ pub fn Layout.new<Symbol: Owned>(script: Script<Symbol>) -> Layout fails ScriptE
     if not 0 <= cue.at < size { fail :cue_outside(index) }
   }
 
-  Layout { size, starts, cued_symbols: Set.of(script.cues.map(cue => cue.at)) }
+  for index, repeat in script.repeats {
+    if not 0 <= repeat.from < repeat.to <= size { fail :bad_repeat(index) }
+  }
+
+  Layout {
+    size,
+    starts,
+    cued_symbols: Set.of(script.cues.map(cue => cue.at)),
+    repeats: script.repeats.sorted_by(repeat => repeat.to),
+  }
+}
+
+// The repeats that end at a position from `first` to `last`.
+pub fn Layout.repeats_ending(self, first: Int, last: Int) -> [Repeat] {
+  rest = @repeats[@repeats.partition_point(repeat => repeat.to < first)..]
+  rest[..rest.partition_point(repeat => repeat.to <= last)]
 }
 
 pub fn Layout.has_cue(self, symbol: Int) -> Bool { @cued_symbols.has(symbol) }

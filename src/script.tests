@@ -20,8 +20,15 @@ test "a cue has to be at a symbol" {
   expect Layout(Script<Int> { symbols: [60, 62], cues }) fails :cue_outside(1)
 }
 
+test "a repeat has to cover some of the symbols" {
+  (from, to) = each((-1, 1), (1, 1), (2, 1), (0, 3))
+  repeats: List<Repeat> = [Repeat { from: 0, to: 2 }, Repeat { from, to }]
+  expect Layout(Script<Int> { symbols: [60, 62], repeats }) fails :bad_repeat(1)
+}
+
 test "a refusal says what's wrong" {
   expect "{ScriptError.wrong_length_count(3, 2)}" == "the script has 3 lengths for 2 symbols"
   expect "{ScriptError.negative_length(1)}" == "symbol 1 has a negative length"
   expect "{ScriptError.cue_outside(0)}" == "cue 0 isn't at one of the script's symbols"
+  expect "{ScriptError.bad_repeat(0)}" == "repeat 0 is empty, or goes outside the script"
 }

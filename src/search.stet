@@ -21,10 +21,18 @@ pub type Search {
   pub readonly leader: Candidate,
   pub readonly rivals: List<Candidate>,
   pub readonly observed_at: Duration?,
+
+  // The last position that the follower was sure of.
+  confirmed: Int,
 }
 
 pub fn Search.new() -> Search {
-  Search { leader: Candidate { position: 0, is_flawless: true }, rivals: [], observed_at: none }
+  Search {
+    leader: Candidate { position: 0, is_flawless: true },
+    rivals: [],
+    observed_at: none,
+    confirmed: 0,
+  }
 }
 
 // Takes in one observation. `mismatch` gives the cost of taking it for the symbol at an index.
@@ -62,7 +70,7 @@ pub fn Search.advance(
   // The beam has room for a jump, and for one slip after it.
   (leader, rivals) =
     pool.survivors(costs.of_landing(layout.size) + costs.slip, @leader.position + 1)
-  self = Search { leader, rivals, observed_at: now }
+  self = Search { leader, rivals, observed_at: now, confirmed: @confirmed }
 }
 
 // Offers a jump to each symbol that's like the observation. They all cost the same to reach, so
@@ -77,11 +85,16 @@ fn Search.search_widely(
   mismatch: fn(Int) -> Int,
 ) -> F64 {
   jump_cost = leaving_cost + costs.of_landing(layout.size) + costs.unknown_timing
+
+  // Going back to the start of a passage that has been finished is a repeat of it, even from
+  // further on. Of several that start together, this keeps the longest.
+  finished = Map.of(layout.repeats_ending(0, @confirmed), repeat => (repeat.from, repeat))
+
   var mean_weight = 0.0
   for symbol in 0..layout.size {
     mismatch_cost = mismatch(symbol)
     if not costs.is_alike(mismatch_cost) { continue }
-    pool.offer(after_jump(symbol, jump_cost + mismatch_cost, layout, now))
+    pool.offer(after_jump(symbol, finished.get(symbol), jump_cost + mismatch_cost, layout, now))
 
     stride: Stride? = if symbol > 0 and @observed_at is some(since) {
       Stride { written: layout.length_of(symbol - 1), taken: now - since }
@@ -96,7 +109,15 @@ fn Search.search_widely(
 }
 
 // Accepts the leader's account, and returns what has happened in it since it was last accepted.
-pub fn Search.confirm(edit self) -> List<Mark> { replace(edit @leader.trail, Trail()).marks() }
+pub fn Search.confirm(edit self) -> List<Mark> {
+  marks = replace(edit @leader.trail, Trail()).marks()
+  @confirmed = @leader.position
+
+  // A rival could take the same repeat a little later, and if it won, the cues would fire again.
+  if marks.any(mark => mark is :repeated(_)) { @rivals.clear() }
+
+  marks
+}
 
 pub type State =
   | following  // The follower is sure enough of the position to act on it.

@@ -1,7 +1,11 @@
 // What a candidate says has happened that matters to the cues. It's held here until the follower is
 // sure of that candidate.
 
-pub type Mark = performed(Int, Duration)  // A symbol that has a cue, and when it was observed.
+import ./script { Repeat }
+
+pub type Mark =
+  | performed(Int, Duration)  // A symbol that has a cue, and when it was observed.
+  | repeated(Repeat)
 
 // Candidates branch on every observation, so a trail shares its past with the one that it came
 // from.

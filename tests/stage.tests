@@ -1,6 +1,6 @@
 // Helpers for performing scripts in which each letter is a symbol.
 
-import follow { Cue, CueReport, Follower, Script, Update }
+import follow { Cue, CueReport, Follower, Repeat, Script, Update }
 
 pub const alphabet = "abcdefghijklmnopqrstuvwxyz"
 
@@ -10,14 +10,19 @@ pub const song = "abcdefgCHORUSLINEhijklmnCHORUSLINEopqrstu"
 pub type Stage { pub follower: Follower<Char>, pub now: Duration = 0s }
 
 // Each of the letters in `cued` has a cue wherever it occurs, which is named after it.
-pub fn Stage.new(letters: Str, lengths: [Duration] = [], cued: Str = "") -> Stage {
+pub fn Stage.new(
+  letters: Str,
+  lengths: [Duration] = [],
+  cued: Str = "",
+  repeats: [Repeat] = [],
+) -> Stage {
   symbols = letters.char_list()
   var cues = List<Cue>()
   for at, letter in symbols {
     if cued.char_list().has(letter) { cues.push(Cue { at, name: "{letter}" }) }
   }
 
-  Stage { follower: Follower(Script<Char> { symbols, lengths, cues }, follow.exact) }
+  Stage { follower: Follower(Script<Char> { symbols, lengths, cues, repeats }, follow.exact) }
 }
 
 // Performs each letter a gap after the one before it.
@@ -37,7 +42,7 @@ pub fn Stage.after(edit self, letters: Str, gap: Duration = 1s) -> Update {
 }
 
 // Performs the letters, and writes after each one the cues that it brought: [c] for one that fired,
-// and (c) for one that was skipped.
+// and (c) for one that was skipped. After the first pass, the pass follows the name.
 pub fn Stage.transcript(edit self, letters: Str) -> Text {
   var text = ""
   for letter in letters.chars {
@@ -49,5 +54,6 @@ pub fn Stage.transcript(edit self, letters: Str) -> Text {
 }
 
 fn describe(report: CueReport) -> Text {
-  if report.outcome is :skipped { "({report.cue.name})" } else { "[{report.cue.name}]" }
+  name = if report.pass == 1 { report.cue.name } else { "{report.cue.name}{report.pass}" }
+  if report.outcome is :skipped { "({name})" } else { "[{name}]" }
 }

@@ -1,0 +1,53 @@
+import follow { Repeat }
+import ./stage { Stage }
+
+// The capitals may be repeated.
+fn with_refrain(cued: Str, performance: Str) -> Text {
+  var stage = Stage("abCDEFGHIJklmnopq", cued: cued, repeats: [Repeat { from: 2, to: 10 }])
+  stage.transcript(performance)
+}
+
+test with_refrain {
+  "bCJk", "abCDEFGHIJk"                 => "ab[b]C[C]DEFGHIJ[J]k[k]"
+  "bCJk", "abCDEFGHIJCDEFGHIJCDEFGHIJk" => "ab[b]C[C]DEFGHIJ[J]C[C2]DEFGHIJ[J2]C[C3]DEFGHIJ[J3]k[k]"
+
+  // A repeat still counts if there's a slip or an aside at the turn.
+  "CJ", "abCDEFGHICDE"                  => "abC[C]DEFGHICD(J)[C2]E"
+  "CE", "abCDEFGHIJDEF"                 => "abC[C]DE[E]FGHIJDE(C2)[E2]F"
+  "CE", "abCDEFGHIJ?DEF"                => "abC[C]DE[E]FGHIJ?D[C2]E[E2]F"
+  "CE", "abCDEFGHIJkDEF"                => "abC[C]DE[E]FGHIJkDE[C2][E2]F"
+  "CE", "abCDEFGHIJ??????CDEF"          => "abC[C]DE[E]FGHIJ??????CDE[C2][E2]F"
+
+  // A stutter at the turn is one repeat, and not two.
+  "C", "abCDEFGHIJCCDE"                 => "abC[C]DEFGHIJC[C2]CDE"
+
+  // Starting again from partway through isn't a new pass.
+  "CE", "abCDEFGCDEFGHIJ"               => "abC[C]DE[E]FGCDEFGHIJ"
+
+  // A repeat that's remembered late is, but not for the cues outside it.
+  "Cl", "abCDEFGHIJklmnCDEFGHIJklm"     => "abC[C]DEFGHIJkl[l]mnCDEF[C2]GHIJklm"
+
+  // Leaving the second pass early skips the rest of it.
+  "Jo", "abCDEFGHIJCDlmnopq"            => "abCDEFGHIJ[J]CDlmno(J2)[o]pq"
+}
+
+test "a cue counts the passes of each repeat that's around it" {
+  repeats = [Repeat { from: 0, to: 4 }, Repeat { from: 1, to: 3 }]
+  var stage = Stage("abcde", cued: "abe", repeats: repeats)
+  expect stage.transcript("abcbcdabcde") == "a[a]b[b]cb[b2]cda[a2]b[b3]cde[e]"
+}
+
+test "a script may end with a repeat, even of one symbol" {
+  var stage = Stage("ab", cued: "b", repeats: [Repeat { from: 1, to: 2 }])
+  expect stage.transcript("abbb") == "ab[b]b[b2]b[b3]"
+}
+
+test "cues wait while a repeat sounds the same as going on" {
+  var stage = Stage("ABCDABxy", cued: "B", repeats: [Repeat { from: 0, to: 4 }])
+  _ = stage.perform("ABCD")
+  update = stage.after("AB")
+  expect update.state == :torn and update.position == 6 and update.reports.is_empty()
+
+  (letter, expected) = each(("x", "x[B]"), ("C", "C[B2]"))
+  expect stage.transcript(letter) == expected
+}
