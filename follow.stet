@@ -42,7 +42,13 @@ pub data Update {
   // The cues that have fired or been skipped since the last update, in the order that they were
   // reached. There are none unless the state is `following`.
   reports: List<CueReport>,
+
+  // What `Follower.next_cue` returns at the time of the observation.
+  next_cue: Upcoming?,
 }
+
+// A cue, and how long it's expected to be until it's due.
+pub data Upcoming { cue: Cue, wait: Duration }
 
 // The cues to act on now.
 pub fn Update.due(self) -> List<Cue> {
@@ -108,5 +114,23 @@ pub fn Follower.observe(edit self, symbol: Symbol, time: Duration) -> Update fai
     []
   }
 
-  Update { position, state, confidence, pace: @pace.speed, reports }
+  Update { position, state, confidence, pace: @pace.speed, reports, next_cue: @next_cue(time) }
+}
+
+// The cue that will fire next if the performer goes straight on at their present pace. It's none if
+// there are no more, or if the follower is lost or torn.
+//
+// Call this between observations for a countdown. In a pause the countdown stops, at the time that
+// it will take to reach the cue once the performer goes on.
+pub fn Follower.next_cue(self, now: Duration) -> Upcoming? {
+  if @search.state(@confidence_needed) is not :following { return none }
+  position = @search.leader.position
+  cue = try @cues.next_from(position)
+
+  var wait = @pace.time_for(@layout.time_between(position, cue.at))
+  if @search.leader.performed_at is some(since) {
+    wait += max(@pace.time_for(@layout.length_of(position - 1)) - (now - since), 0s)
+  }
+
+  Upcoming { cue, wait }
 }

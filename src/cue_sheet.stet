@@ -61,6 +61,11 @@ pub fn CueSheet.catch_up(
   reports
 }
 
+// The first cue from a position on that can still fire in its pass.
+pub fn CueSheet.next_from(self, position: Int) -> Cue? {
+  @entries[@first_from(position)..].first_where(entry => entry.progress is not :fired)?.cue
+}
+
 fn CueSheet.skip_before(edit self, position: Int, edit reports: List<CueReport>) {
   while @cursor < @entries.size and @entries[@cursor].cue.at < position {
     if @entries[@cursor].progress is :waiting { reports.push(@report(@cursor, :skipped)) }
