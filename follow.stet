@@ -103,9 +103,9 @@ pub fn Follower.observe(edit self, symbol: Symbol, time: Duration) -> Update fai
   }
 
   @search.advance(@layout, @pace, time, at => costs.of_mismatch(@likeness(@symbols[at], symbol)))
-  if @search.leader.stride is some(stride) { @pace.record(stride) }
+  if @search.leader().stride is some(stride) { @pace.record(stride) }
 
-  position = @search.leader.position
+  position = @search.leader().position
   state = @search.state(@confidence_needed)
   confidence = @search.confidence()
   reports: List<CueReport> = if state is :following {
@@ -124,11 +124,11 @@ pub fn Follower.observe(edit self, symbol: Symbol, time: Duration) -> Update fai
 // it will take to reach the cue once the performer goes on.
 pub fn Follower.next_cue(self, now: Duration) -> Upcoming? {
   if @search.state(@confidence_needed) is not :following { return none }
-  position = @search.leader.position
+  position = @search.leader().position
   cue = try @cues.next_from(position)
 
   var wait = @pace.time_for(@layout.time_between(position, cue.at))
-  if @search.leader.performed_at is some(since) {
+  if @search.leader().performed_at is some(since) {
     wait += max(@pace.time_for(@layout.length_of(position - 1)) - (now - since), 0s)
   }
 

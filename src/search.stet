@@ -17,23 +17,23 @@ const search_margin = 100
 const aside_beam = 600
 
 pub type Search {
-  // The best candidate. Costs are counted from its cost, so they don't grow over time.
-  pub readonly leader: Candidate,
-  pub readonly rivals: List<Candidate>,
+  // The best comes first. Costs are counted from its cost, so they don't grow over time.
+  candidates: List<Candidate>,
   pub readonly observed_at: Duration?,
 
   // The last position that the follower was sure of.
   confirmed: Int,
-}
+} where candidates.size > 0
 
 pub fn Search.new() -> Search {
   Search {
-    leader: Candidate { position: 0, is_flawless: true },
-    rivals: [],
+    candidates: [Candidate { position: 0, is_flawless: true }],
     observed_at: none,
     confirmed: 0,
   }
 }
+
+pub fn Search.leader(self) -> read Candidate { @candidates[0] }
 
 // Takes in one observation. `mismatch` gives the cost of taking it for the symbol at an index.
 pub fn Search.advance(
@@ -43,9 +43,8 @@ pub fn Search.advance(
   now: Duration,
   mismatch: fn(Int) -> Int,
 ) {
-  candidates = [@leader] + @rivals
-  var pool = Pool {}, leaving_cost = @leader.cost_to_leave()
-  for candidate in candidates {
+  var pool = Pool {}, leaving_cost = @leader().cost_to_leave()
+  for candidate in @candidates {
     for move in moves_from(layout, candidate.position) {
       if candidate.after_move(move, mismatch(move.symbol), layout, pace, now) is some(moved) {
         pool.offer(moved)
@@ -61,16 +60,16 @@ pub fn Search.advance(
     mean_weight = @search_widely(edit pool, leaving_cost, layout, pace, now, mismatch)
   }
 
-  for candidate in candidates {
+  for candidate in @candidates {
     if candidate.cost_to_leave() <= leaving_cost + aside_beam {
       pool.offer(candidate.after_aside(costs.of_aside(mean_weight)))
     }
   }
 
   // The beam has room for a jump, and for one slip after it.
-  (leader, rivals) =
-    pool.survivors(costs.of_landing(layout.size) + costs.slip, @leader.position + 1)
-  self = Search { leader, rivals, observed_at: now, confirmed: @confirmed }
+  beam = costs.of_landing(layout.size) + costs.slip
+  @candidates = survivors(pool.best.values(), beam, @leader().position + 1)
+  @observed_at = now
 }
 
 // Offers a jump to each symbol that's like the observation. They all cost the same to reach, so
@@ -110,11 +109,11 @@ fn Search.search_widely(
 
 // Accepts the leader's account, and returns what has happened in it since it was last accepted.
 pub fn Search.confirm(edit self) -> List<Mark> {
-  marks = replace(edit @leader.trail, Trail()).marks()
-  @confirmed = @leader.position
+  marks = replace(edit @candidates[0].trail, Trail()).marks()
+  @confirmed = @leader().position
 
   // A rival could take the same repeat a little later, and if it won, the cues would fire again.
-  if marks.any(mark => mark is :repeated(_)) { @rivals.clear() }
+  if marks.any(mark => mark is :repeated(_)) { @candidates.truncate(1) }
 
   marks
 }
@@ -125,7 +124,7 @@ pub type State =
   | lost       // What's being performed doesn't seem to be in the script.
 
 pub fn Search.state(self, confidence_needed: F64) -> State {
-  if @leader.is_aside {
+  if @leader().is_aside {
     :lost
   } else if @confidence() < confidence_needed {
     :torn
@@ -136,10 +135,10 @@ pub fn Search.state(self, confidence_needed: F64) -> State {
 
 // The leader's share of the likelihood of all the candidates, or 0 if it's off the script.
 pub fn Search.confidence(self) -> F64 {
-  if @leader.is_aside { return 0.0 }
+  if @leader().is_aside { return 0.0 }
 
   var total = 1.0
-  for rival in @rivals {
+  for rival in @candidates[1..] {
     if @is_contested_by(rival) { total += costs.weight(rival.cost) }
   }
 
@@ -148,7 +147,7 @@ pub fn Search.confidence(self) -> F64 {
 
 // A performer who may not have made any mistake gets the benefit of the doubt.
 fn Search.is_contested_by(self, rival: Candidate) -> Bool {
-  rival.is_flawless or not @leader.is_flawless
+  rival.is_flawless or not @leader().is_flawless
 }
 
 // The best candidate so far for each position, on the script and off it. A tie goes to the one that
@@ -161,25 +160,28 @@ fn Pool.offer(edit self, take candidate: Candidate) {
   @best[place] = candidate
 }
 
-// Returns the best candidate, and the others that cost at most `beam` more. Of several that tie,
-// the best is the nearest to the position that was expected.
-fn Pool.survivors(self, beam: Int, expected: Int) -> (Candidate, List<Candidate>) {
-  candidates = @best.values()
-  var first = 0
+// Returns the best candidate, and then the others that cost at most `beam` more.
+fn survivors(take candidates: List<Candidate>, beam: Int, expected: Int) -> List<Candidate> {
+  require candidates.size > 0
+
+  var kept = candidates
+  kept.swap(0, find_best(kept, expected))
+  lowest = kept[0].cost
+  for edit candidate in kept { candidate.cost -= lowest }
+  kept.retain(candidate => candidate.cost <= beam)
+  kept
+}
+
+// Of several that tie, the best is the nearest to the position that was expected.
+fn find_best(candidates: [Candidate], expected: Int) -> Int {
+  var found = 0
   for index, candidate in candidates {
-    best = candidates[first]
+    best = candidates[found]
     is_nearer = (candidate.position - expected).abs() < (best.position - expected).abs()
     if candidate.is_better_than(best) or (is_nearer and not best.is_better_than(candidate)) {
-      first = index
+      found = index
     }
   }
 
-  leader = candidates[first]
-  var rivals = List<Candidate>()
-  for index, candidate in candidates {
-    cost = candidate.cost - leader.cost
-    if index != first and cost <= beam { rivals.push(Candidate { ..candidate, cost }) }
-  }
-
-  (Candidate { ..leader, cost: 0 }, rivals)
+  found
 }
