@@ -84,6 +84,10 @@ pub fn Follower.new(
   take likeness: fn(Symbol, Symbol) -> Likeness,
   confidence_needed: ConfidenceNeeded = 0.9,
 ) -> Follower<Symbol> fails ScriptError {
+  claim if succeeds {
+    result.cues.history.size == 0 and is_permutation(result.cues.cues(), old script.cues)
+  }
+
   layout = Layout(script)
   Follower {
     symbols: take script.symbols,
@@ -98,6 +102,20 @@ pub fn Follower.new(
 
 // Takes in a symbol that began at `time`, which may be counted from any fixed moment.
 pub fn Follower.observe(edit self, symbol: Symbol, time: Duration) -> Update fails OutOfOrder {
+  claim fails == (old @search.observed_at is some(previous) and time < previous)
+  claim if fails { identical(self, old self) }
+  claim if succeeds { @history() == (old self).history() + result.reports }
+  claim @cues.cues() == (old self).cues.cues()
+
+  // No cue fires while the follower is lost or torn, and none is passed in silence.
+  claim if succeeds {
+    if result.state is :following {
+      @cues.has_reported_before(result.position)
+    } else {
+      result.reports.is_empty()
+    }
+  }
+
   if @search.observed_at is some(previous) and time < previous {
     fail OutOfOrder { time, previous }
   }
@@ -134,3 +152,6 @@ pub fn Follower.next_cue(self, now: Duration) -> Upcoming? {
 
   Upcoming { cue, wait }
 }
+
+// Every report that the follower has made. This is for claims, and isn't kept as the program runs.
+pub spec fn Follower.history(self) -> [CueReport] { @cues.history }

@@ -30,10 +30,21 @@ pub type CueSheet {
 
   // No entry before this one is waiting.
   cursor: Int,
+
+  // Every report that has been made.
+  pub readonly history: ProofOnly<List<CueReport>>,
 }
+  claim is_in_order(@entries)
+  claim 0 <= @cursor <= @entries.size
+  claim every entry in @entries[..@cursor] { entry.progress is not :waiting }
+  claim agrees(@entries, @history)
+  claim has_no_doubles(@history)
 
 pub fn CueSheet.new(cues: [Cue]) -> CueSheet {
-  CueSheet { entries: cues.sorted_by(cue => cue.at).map(cue => Entry { cue }), cursor: 0 }
+  claim result.history.size == 0 and is_permutation(result.cues(), cues)
+
+  entries = cues.sorted_by(cue => cue.at).map(cue => Entry { cue })
+  CueSheet { entries, cursor: 0, history: proof_only([]) }
 }
 
 // Reports the cues that were performed or jumped over on the way to a position, in that order.
@@ -43,8 +54,13 @@ pub fn CueSheet.catch_up(
   position: Int,
   now: Duration,
 ) -> List<CueReport> {
+  claim @history == old @history + result
+  claim @has_reported_before(position) and @cues() == (old self).cues()
+
   var reports = List<CueReport>()
   for mark in marks {
+    invariant @history == old @history + reports
+
     match mark {
       :performed(symbol, time) => {
         @skip_before(symbol, edit reports)
@@ -67,6 +83,9 @@ pub fn CueSheet.next_from(self, position: Int) -> Cue? {
 }
 
 fn CueSheet.skip_before(edit self, position: Int, edit reports: List<CueReport>) {
+  claim reports.starts_with(old reports) and @history == old @history + reports[old reports.size..]
+  claim @has_reported_before(position)
+
   while @cursor < @entries.size and @entries[@cursor].cue.at < position {
     if @entries[@cursor].progress is :waiting { reports.push(@report(@cursor, :skipped)) }
     @cursor += 1
@@ -74,6 +93,8 @@ fn CueSheet.skip_before(edit self, position: Int, edit reports: List<CueReport>)
 }
 
 fn CueSheet.fire_at(edit self, symbol: Int, delay: Duration, edit reports: List<CueReport>) {
+  claim reports.starts_with(old reports) and @history == old @history + reports[old reports.size..]
+
   for number in @first_from(symbol)..@first_from(symbol + 1) {
     if @entries[number].progress is not :fired { reports.push(@report(number, :due(delay))) }
   }
@@ -90,12 +111,68 @@ fn CueSheet.begin_pass(edit self, repeat: Repeat) {
 }
 
 fn CueSheet.report(edit self, number: Int, outcome: Outcome) -> CueReport {
+  proved require 0 <= number < @entries.size
+  proved require @entries[number].progress is :waiting
+    or (@entries[number].progress is :skipped and outcome is :due(_))
+
   edit entry = @entries[number]
   entry.progress = if outcome is :skipped { :skipped } else { :fired }
-  CueReport { cue: entry.cue, number, pass: entry.pass, outcome }
+  report = CueReport { cue: entry.cue, number, pass: entry.pass, outcome }
+  @history = proof_only(@history + [report])
+  report
 }
 
 // The number of the first cue that's at this position or after it.
 fn CueSheet.first_from(self, position: Int) -> Int {
   @entries.partition_point(entry => entry.cue.at < position)
+}
+
+// The claims above are written in these terms.
+
+// Once a cue has been reported in a pass, it's only reported again if it was skipped and now fires.
+pub spec fn has_no_doubles(reports: [CueReport]) -> Bool {
+  every later in 0..reports.size {
+    every earlier in 0..later {
+      if reports[earlier].number == reports[later].number
+          and reports[earlier].pass == reports[later].pass {
+        reports[earlier].outcome is :skipped and reports[later].outcome is :due(_)
+      }
+    }
+  }
+}
+
+pub spec fn CueSheet.cues(self) -> [Cue] { @entries.map(entry => entry.cue) }
+
+// Each cue before the position has been reported in its current pass.
+pub spec fn CueSheet.has_reported_before(self, position: Int) -> Bool {
+  every number, entry in @entries {
+    if entry.cue.at < position {
+      any report in @history { report.number == number and report.pass == entry.pass }
+    }
+  }
+}
+
+spec fn is_in_order(entries: [Entry]) -> Bool {
+  every later in 0..entries.size {
+    every earlier in 0..later { entries[earlier].cue.at <= entries[later].cue.at }
+  }
+}
+
+// The entries remember each report, and a cue only stops waiting when it's reported.
+spec fn agrees(entries: [Entry], history: [CueReport]) -> Bool {
+  (every report in history {
+    0 <= report.number < entries.size and remembers(entries[report.number], report)
+  })
+    and every number, entry in entries {
+      entry.progress is :waiting
+        or any report in history { report.number == number and report.pass == entry.pass }
+    }
+}
+
+spec fn remembers(entry: Entry, report: CueReport) -> Bool {
+  report.cue == entry.cue
+    and report.pass <= entry.pass
+    and if report.pass == entry.pass {
+      entry.progress is :fired or (entry.progress is :skipped and report.outcome is :skipped)
+    }
 }
