@@ -75,7 +75,7 @@ pub type Follower<Symbol: Owned> {
   search: Search,
   pace: Pace,
   cues: CueSheet,
-}
+} where symbols.size == layout.size
 
 // Makes a follower that expects the script's first symbol. `likeness` is given a written symbol and
 // then an observed one, and has to return 1 for a symbol that's performed as written.
@@ -102,7 +102,7 @@ pub fn Follower.new(
 
 // Takes in a symbol that began at `time`, which may be counted from any fixed moment.
 pub fn Follower.observe(edit self, symbol: Symbol, time: Duration) -> Update fails OutOfOrder {
-  claim fails == (old @search.observed_at is some(previous) and time < previous)
+  claim fails == ((old self).observed_at() is some(previous) and time < previous)
   claim if fails { identical(self, old self) }
   claim if succeeds { @history() == (old self).history() + result.reports }
   claim @cues.cues() == (old self).cues.cues()
@@ -115,6 +115,17 @@ pub fn Follower.observe(edit self, symbol: Symbol, time: Duration) -> Update fai
       result.reports.is_empty()
     }
   }
+
+  // A faithful performance is followed exactly.
+  spec before = (old self).search.leader().position
+  claim if succeeds and (old self).is_faithful_at(before) and (old self).matches(before, symbol) {
+    @is_faithful_at(before + 1)
+      and result.position == before + 1
+      and if not @has_repeats() { result.state is :following and result.confidence == 1.0 }
+  }
+
+  claim if succeeds { @observed_at() == time }
+  claim identical(self, Follower { ..old self, search: @search, pace: @pace, cues: @cues })
 
   if @search.observed_at is some(previous) and time < previous {
     fail OutOfOrder { time, previous }
@@ -155,3 +166,16 @@ pub fn Follower.next_cue(self, now: Duration) -> Upcoming? {
 
 // Every report that the follower has made. This is for claims, and isn't kept as the program runs.
 pub spec fn Follower.history(self) -> [CueReport] { @cues.history }
+
+// Whether the follower has seen the script's first symbols, and nothing else, and knows it.
+pub spec fn Follower.is_faithful_at(self, position: Int) -> Bool {
+  @search.is_faithful_at(position) and if not @has_repeats() { @search.is_certain_at(position) }
+}
+
+pub spec fn Follower.matches(self, index: Int, symbol: Symbol) -> Bool {
+  0 <= index < @symbols.size and @likeness(@symbols[index], symbol) == 1.0
+}
+
+pub spec fn Follower.has_repeats(self) -> Bool { not @layout.repeats.is_empty() }
+
+pub spec fn Follower.observed_at(self) -> Duration? { @search.observed_at }

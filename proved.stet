@@ -1,6 +1,6 @@
 // Rules about whole performances. This file is only here for its proofs, and users can't import it.
 
-import ./follow { CueReport, Follower, Likeness, Script }
+import ./follow { CueReport, Follower, Likeness, OutOfOrder, Script, Update }
 import ./src/cue_sheet { has_no_doubles }
 
 pub data Observation { symbol: Int, time: Duration }
@@ -22,4 +22,34 @@ pub fn all_reports(
   }
 
   reports
+}
+
+// A performance that goes straight through the script is followed exactly, whatever its timing. The
+// follower is also sure of it throughout, unless there's a repeat that it could be mistaken for.
+pub fn follow_faithfully(script: Script<Int>, times: [Duration]) -> List<Update> {
+  require times.size <= script.symbols.size, times.is_sorted()
+
+  claim never (fails OutOfOrder)
+  claim if succeeds {
+    result.size == times.size
+      and every index, update in result { is_exact(update, index + 1, script) }
+  }
+
+  var follower = Follower(script, follow.exact), updates = List<Update>()
+  for index, time in times {
+    invariant follower.is_faithful_at(index) and updates.size == index
+    invariant follower.has_repeats() == not script.repeats.is_empty()
+    invariant every at, symbol in script.symbols { follower.matches(at, symbol) }
+    invariant follower.observed_at() == times[..index].last()
+    invariant every earlier, update in updates { is_exact(update, earlier + 1, script) }
+
+    updates.push(follower.observe(script.symbols[index], time))
+  }
+
+  updates
+}
+
+spec fn is_exact(update: Update, position: Int, script: Script<Int>) -> Bool {
+  update.position == position
+    and if script.repeats.is_empty() { update.state is :following and update.confidence == 1.0 }
 }

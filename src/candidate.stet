@@ -45,6 +45,13 @@ pub type MoveKind =
 pub fn moves_from(layout: Layout, position: Int) -> List<Move> {
   require 0 <= position <= layout.size
 
+  claim if position < layout.size { result.first() == Move { symbol: position, kind: :next } }
+  claim if layout.repeats.is_empty() {
+    every move in result {
+      if move.kind is :next { move.symbol == position }
+    }
+  }
+
   var moves = List<Move>()
   for symbol in position..min(position + max_omitted + 1, layout.size) {
     kind = onward(symbol - position, layout.time_between(position, symbol))

@@ -34,6 +34,8 @@ const timing_jitter = 30ms
 
 // This rounds up, so only a perfect match is free.
 pub fn of_mismatch(likeness: Likeness) -> Int {
+  claim if likeness == 1.0 { result == 0 }
+
   ((1.0 - likeness) * F64(slip)).ceil().to_int(0, slip) else panic("a likeness is from 0 to 1")
 }
 

@@ -6,6 +6,7 @@
 import ./candidate { Candidate, after_jump, moves_from, timing_cost }
 import ./costs
 import ./pace { Pace, Stride }
+import ./pool { Pool }
 import ./script { Layout }
 import ./trail { Mark, Trail }
 
@@ -26,6 +27,8 @@ pub type Search {
 } where candidates.size > 0
 
 pub fn Search.new() -> Search {
+  claim result.is_certain_at(0)
+
   Search {
     candidates: [Candidate { position: 0, is_flawless: true }],
     observed_at: none,
@@ -43,33 +46,85 @@ pub fn Search.advance(
   now: Duration,
   mismatch: fn(Int) -> Int,
 ) {
-  var pool = Pool {}, leaving_cost = @leader().cost_to_leave()
-  for candidate in @candidates {
-    for move in moves_from(layout, candidate.position) {
-      if candidate.after_move(move, mismatch(move.symbol), layout, pace, now) is some(moved) {
-        pool.offer(moved)
-      }
+  spec position = (old self).leader().position
+  spec is_next = position < layout.size and mismatch(position) == 0
+
+  claim if is_next and (old self).is_faithful_at(position) { @is_faithful_at(position + 1) }
+  claim if is_next and (old self).is_certain_at(position) and layout.repeats.is_empty() {
+    @is_certain_at(position + 1)
+  }
+
+  var pool = Pool(), leaving_cost = @leader().cost_to_leave()
+  for index, candidate in @candidates {
+    invariant if index > 0 and is_next and @is_faithful_at(position) {
+      pool.has_flawless(position + 1)
     }
 
-    if candidate.after_extra() is some(stayed) { pool.offer(stayed) }
+    invariant if @is_certain_at(position) and layout.repeats.is_empty() {
+      every other: Int { other == position + 1 or not pool.has_flawless(other) }
+    }
+
+    offer_steps(edit pool, candidate, layout, pace, now, mismatch)
     leaving_cost = min(leaving_cost, candidate.cost_to_leave())
   }
 
   var mean_weight = 0.0
-  if pool.best.all((_, candidate) => candidate.cost >= leaving_cost - search_margin) {
+  if not pool.has_cheaper_than(leaving_cost - search_margin) {
     mean_weight = @search_widely(edit pool, leaving_cost, layout, pace, now, mismatch)
+  }
+
+  @offer_asides(edit pool, leaving_cost, costs.of_aside(mean_weight))
+
+  // The beam has room for a jump, and for one slip after it.
+  beam = costs.of_landing(layout.size) + costs.slip
+  @candidates = pool.survivors(beam, @leader().position + 1)
+  @observed_at = now
+}
+
+// Offers each way that a candidate can go on without leaving the script.
+fn offer_steps(
+  edit pool: Pool,
+  candidate: Candidate,
+  layout: Layout,
+  pace: Pace,
+  now: Duration,
+  mismatch: fn(Int) -> Int,
+) {
+  spec position = candidate.position
+  spec stays_flawless = candidate.is_flawless and position < layout.size and mismatch(position) == 0
+
+  claim if stays_flawless { pool.has_flawless(position + 1) }
+  claim every other: Int {
+    if (old pool).has_flawless(other) { pool.has_flawless(other) }
+  }
+
+  claim every other: Int {
+    if pool.has_flawless(other) and not (old pool).has_flawless(other) {
+      candidate.is_flawless and (other == position + 1 or not layout.repeats.is_empty())
+    }
+  }
+
+  for index, move in moves_from(layout, candidate.position) {
+    invariant if index > 0 and stays_flawless { pool.has_flawless(position + 1) }
+
+    if candidate.after_move(move, mismatch(move.symbol), layout, pace, now) is some(moved) {
+      pool.offer(moved)
+    }
+  }
+
+  if candidate.after_extra() is some(stayed) { pool.offer(stayed) }
+}
+
+fn Search.offer_asides(self, edit pool: Pool, leaving_cost: Int, aside_cost: Int) {
+  claim every position: Int {
+    pool.has_flawless(position) == (old pool).has_flawless(position)
   }
 
   for candidate in @candidates {
     if candidate.cost_to_leave() <= leaving_cost + aside_beam {
-      pool.offer(candidate.after_aside(costs.of_aside(mean_weight)))
+      pool.offer(candidate.after_aside(aside_cost))
     }
   }
-
-  // The beam has room for a jump, and for one slip after it.
-  beam = costs.of_landing(layout.size) + costs.slip
-  @candidates = survivors(pool.best.values(), beam, @leader().position + 1)
-  @observed_at = now
 }
 
 // Offers a jump to each symbol that's like the observation. They all cost the same to reach, so
@@ -83,6 +138,10 @@ fn Search.search_widely(
   now: Duration,
   mismatch: fn(Int) -> Int,
 ) -> F64 {
+  claim every position: Int {
+    pool.has_flawless(position) == (old pool).has_flawless(position)
+  }
+
   jump_cost = leaving_cost + costs.of_landing(layout.size) + costs.unknown_timing
 
   // Going back to the start of a passage that has been finished is a repeat of it, even from
@@ -109,6 +168,11 @@ fn Search.search_widely(
 
 // Accepts the leader's account, and returns what has happened in it since it was last accepted.
 pub fn Search.confirm(edit self) -> List<Mark> {
+  claim every position: Int {
+    (if (old self).is_faithful_at(position) { @is_faithful_at(position) })
+      and if (old self).is_certain_at(position) { @is_certain_at(position) }
+  }
+
   marks = replace(edit @candidates[0].trail, Trail()).marks()
   @confirmed = @leader().position
 
@@ -124,6 +188,8 @@ pub type State =
   | lost       // What's being performed doesn't seem to be in the script.
 
 pub fn Search.state(self, confidence_needed: F64) -> State {
+  claim if @is_certain_at(@leader().position) and confidence_needed <= 1.0 { result is :following }
+
   if @leader().is_aside {
     :lost
   } else if @confidence() < confidence_needed {
@@ -135,6 +201,8 @@ pub fn Search.state(self, confidence_needed: F64) -> State {
 
 // The leader's share of the likelihood of all the candidates, or 0 if it's off the script.
 pub fn Search.confidence(self) -> F64 {
+  claim if @is_certain_at(@leader().position) { result == 1.0 }
+
   if @leader().is_aside { return 0.0 }
 
   var total = 1.0
@@ -150,38 +218,12 @@ fn Search.is_contested_by(self, rival: Candidate) -> Bool {
   rival.is_flawless or not @leader().is_flawless
 }
 
-// The best candidate so far for each position, on the script and off it. A tie goes to the one that
-// was offered first.
-type Pool { best: Map<(Int, Bool), Candidate> = Map() }
-
-fn Pool.offer(edit self, take candidate: Candidate) {
-  place = (candidate.position, candidate.is_aside)
-  if @best.get(place) is some(held) and not candidate.is_better_than(held) { return }
-  @best[place] = candidate
+// The best candidate has reached this position without a mistake.
+pub spec fn Search.is_faithful_at(self, position: Int) -> Bool {
+  @leader().is_flawless and @leader().position == position and not @leader().is_aside
 }
 
-// Returns the best candidate, and then the others that cost at most `beam` more.
-fn survivors(take candidates: List<Candidate>, beam: Int, expected: Int) -> List<Candidate> {
-  require candidates.size > 0
-
-  var kept = candidates
-  kept.swap(0, find_best(kept, expected))
-  lowest = kept[0].cost
-  for edit candidate in kept { candidate.cost -= lowest }
-  kept.retain(candidate => candidate.cost <= beam)
-  kept
-}
-
-// Of several that tie, the best is the nearest to the position that was expected.
-fn find_best(candidates: [Candidate], expected: Int) -> Int {
-  var found = 0
-  for index, candidate in candidates {
-    best = candidates[found]
-    is_nearer = (candidate.position - expected).abs() < (best.position - expected).abs()
-    if candidate.is_better_than(best) or (is_nearer and not best.is_better_than(candidate)) {
-      found = index
-    }
-  }
-
-  found
+// It's also the only one that has made no mistake.
+pub spec fn Search.is_certain_at(self, position: Int) -> Bool {
+  @is_faithful_at(position) and every rival in @candidates[1..] { not rival.is_flawless }
 }

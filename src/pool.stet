@@ -1,0 +1,83 @@
+// Gathers the candidates for one observation, and keeps the best for each position, on the script
+// and off it.
+
+import ./candidate { Candidate }
+
+pub type Pool { best: Map<(Int, Bool), Candidate> }
+  claim every place, candidate in @best {
+    place == (candidate.position, candidate.is_aside)
+      and not (candidate.is_flawless and candidate.is_aside)
+  }
+
+pub fn Pool.new() -> Pool {
+  claim every position: Int { not result.has_flawless(position) }
+
+  Pool { best: Map() }
+}
+
+// A tie goes to the candidate that was offered first.
+pub fn Pool.offer(edit self, take candidate: Candidate) {
+  proved require not (candidate.is_flawless and candidate.is_aside)
+
+  claim every position: Int {
+    @has_flawless(position)
+      == ((old self).has_flawless(position)
+        or (old candidate.is_flawless and position == old candidate.position))
+  }
+
+  place = (candidate.position, candidate.is_aside)
+  if @best.get(place) is some(held) and not candidate.is_better_than(held) { return }
+  @best[place] = candidate
+}
+
+pub fn Pool.has_cheaper_than(self, cost: Int) -> Bool {
+  @best.any((_, candidate) => candidate.cost < cost)
+}
+
+// Returns the best candidate, and then the others that cost at most `beam` more. Their costs are
+// counted from the best one's.
+pub fn Pool.survivors(self, beam: Int, expected: Int) -> List<Candidate> {
+  claim result.size > 0
+  claim if @has_flawless(expected) {
+    result[0].is_flawless and result[0].position == expected and not result[0].is_aside
+  }
+
+  claim if @has_flawless(expected)
+      and every position: Int { position == expected or not @has_flawless(position) } {
+    every rival in result[1..] { not rival.is_flawless }
+  }
+
+  var candidates = @best.values()
+  leader = candidates.swap_remove(find_best(candidates, expected))
+  var kept: List<Candidate> = [Candidate { ..leader, cost: 0 }]
+  for rival in take candidates {
+    cost = rival.cost - leader.cost
+    if cost <= beam { kept.push(Candidate { ..rival, cost }) }
+  }
+
+  kept
+}
+
+// Of several that tie, the best is the nearest to the position that was expected.
+fn find_best(candidates: [Candidate], expected: Int) -> Int {
+  require not candidates.is_empty()
+
+  claim if candidates.any(candidate => candidate.is_flawless and candidate.position == expected) {
+    candidates[result].is_flawless and candidates[result].position == expected
+  }
+
+  var found = 0
+  for index, candidate in candidates {
+    best = candidates[found]
+    is_nearer = (candidate.position - expected).abs() < (best.position - expected).abs()
+    if candidate.is_better_than(best) or (is_nearer and not best.is_better_than(candidate)) {
+      found = index
+    }
+  }
+
+  found
+}
+
+pub spec fn Pool.has_flawless(self, position: Int) -> Bool {
+  @best.get((position, false)) is some(candidate) and candidate.is_flawless
+}
