@@ -17,7 +17,8 @@ pub type State = searches.State
 pub type CueReport = cue_sheet.CueReport
 pub type Outcome = cue_sheet.Outcome
 
-// This is more than a half, so that two passages that tie can't both have it.
+// How much confidence the follower needs before it's `following`. With a half or less, it would be
+// acting on a position that's as likely as not to be wrong.
 pub type ConfidenceNeeded = F64 where 0.5 < it < 1.0
 
 // The likeness for symbols that are either right or wrong.

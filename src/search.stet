@@ -17,6 +17,9 @@ const search_margin = 100
 // beam. Only the ones that are this close to the best aside are kept.
 const aside_beam = 600
 
+// A rival that's this close leaves the follower torn, however little confidence its user asks for.
+const close_margin = 100
+
 pub type Search {
   // The best comes first. Costs are counted from its cost, so they don't grow over time.
   candidates: List<Candidate>,
@@ -188,11 +191,13 @@ pub type State =
   | lost       // What's being performed doesn't seem to be in the script.
 
 pub fn Search.state(self, confidence_needed: F64) -> State {
+  claim (result is :lost) == @leader().is_aside
+  claim if @has_tie() { result is not :following }
   claim if @is_certain_at(@leader().position) and confidence_needed <= 1.0 { result is :following }
 
   if @leader().is_aside {
     :lost
-  } else if @confidence() < confidence_needed {
+  } else if @has_close_rival() or @confidence() < confidence_needed {
     :torn
   } else {
     :following
@@ -213,6 +218,10 @@ pub fn Search.confidence(self) -> F64 {
   1.0 / total
 }
 
+fn Search.has_close_rival(self) -> Bool {
+  @candidates[1..].any(rival => @is_contested_by(rival) and rival.cost <= close_margin)
+}
+
 // A performer who may not have made any mistake gets the benefit of the doubt.
 fn Search.is_contested_by(self, rival: Candidate) -> Bool {
   rival.is_flawless or not @leader().is_flawless
@@ -226,4 +235,11 @@ pub spec fn Search.is_faithful_at(self, position: Int) -> Bool {
 // It's also the only one that has made no mistake.
 pub spec fn Search.is_certain_at(self, position: Int) -> Bool {
   @is_faithful_at(position) and every rival in @candidates[1..] { not rival.is_flawless }
+}
+
+// Another candidate explains the performance just as well as the best one.
+spec fn Search.has_tie(self) -> Bool {
+  any rival in @candidates[1..] {
+    rival.cost == 0 and rival.is_flawless == @leader().is_flawless
+  }
 }

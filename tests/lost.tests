@@ -89,6 +89,13 @@ test "a caller may ask for more confidence" {
   expect stage.after("?e").state == :torn
 }
 
+test "a near tie leaves the follower torn, however little confidence is asked for" {
+  script = Script<Char> { symbols: alphabet.char_list() }
+  var stage = Stage { follower: Follower(script, follow.exact, confidence_needed: 0.51) }
+  update = stage.after("abc?")
+  expect update.confidence > 0.51 and update.state == :torn
+}
+
 test "going on past the end is an aside" {
   var stage = Stage(each("", "abc"))
   expect stage.after("abc??????").state == :lost
