@@ -117,6 +117,8 @@ pub fn Follower.observe(edit self, symbol: Symbol, time: Duration) -> Update fai
     }
   }
 
+  claim if succeeds and @search.has_tie() { result.state is not :following }
+
   // A faithful performance is followed exactly.
   spec before = (old self).search.leader().position
   claim if succeeds and (old self).is_faithful_at(before) and (old self).matches(before, symbol) {

@@ -238,7 +238,7 @@ pub spec fn Search.is_certain_at(self, position: Int) -> Bool {
 }
 
 // Another candidate explains the performance just as well as the best one.
-spec fn Search.has_tie(self) -> Bool {
+pub spec fn Search.has_tie(self) -> Bool {
   any rival in @candidates[1..] {
     rival.cost == 0 and rival.is_flawless == @leader().is_flawless
   }
