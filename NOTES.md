@@ -15,3 +15,23 @@
 3. No cue fires while the follower is lost, or torn between identical passages.
 4. A faithful performance from the start is followed exactly, whatever its timing.
 5. After a mistake, a pause, a skip or a repeat, the follower finds the performer again.
+
+## Other rules
+- A slip is up to three wrong or extra symbols in a row, one or two left out, or going back by up
+  to three. Anything more is an aside or a jump.
+- After an aside, only the very place where the script was left is favored. Anywhere else that
+  occurs twice leaves the follower torn, and the nearer is given as its best guess.
+- A performer who may have made no mistake at all is taken to have made none, whatever their timing.
+- A cue whose symbol came out wrong fires. One whose symbol was left out, or not observed, is skipped.
+- A held cue never fires if the performer jumps away before it's clear where they were.
+- A repeat counts if the turn is made within a slip of its place, or if the performer jumps back to
+  the passage's first symbol after finishing it. One that's taken while the follower is lost, and
+  only noticed further in, doesn't start a new pass.
+- If two ways of taking repeats lead through the same symbols to the same place, one is chosen, and
+  its cues fire.
+- A performance that starts in the middle skips the cues before that place. Cues beyond the last
+  place where the follower was sure are never reported.
+- The pace comes from the last 12 steps, leaving out any that's over three times slower or faster
+  than their median. It's 1 until there has been a step.
+- The next cue assumes that no more repeats are taken, and there's none while torn or lost.
+- Observations may share a time. A likeness outside 0 to 1 is the caller's bug, and panics.
