@@ -23,6 +23,17 @@ test "the pace follows a change of tempo" {
   expect pace_after(List.filled(50, 1s) + List.filled(window, later)).time_for(1s) == later
 }
 
+test "the pace comes from the last 12 strides" {
+  expect pace_after([2s].list() + List.filled(11, 1s)).speed == 12.0 / 13.0
+  expect pace_after([2s].list() + List.filled(12, 1s)).speed == 1.0
+}
+
+test "a stride is left out if it's over three times slower or faster than the median" {
+  expect pace_after([3s, 3s, 9s]).time_for(1s) == 5s
+  expect pace_after([3s, 3s, 3s, 1s]).time_for(1s) == 2.5s
+  expect pace_after([3s, 3s, each(9001ms, 999ms)]).time_for(1s) == 3s
+}
+
 test "a time that's too long to hold is the longest that there is" {
   forever = Duration.from_ms(Int.max_value())
   expect pace_after([forever]).time_for(1h) == forever

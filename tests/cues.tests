@@ -13,6 +13,10 @@ test in_alphabet {
   "c", "ab?de"               => "ab?d[c]e"
   "c", "abde"                => "abde(c)"
 
+  // Three wrong symbols in a row are a slip. Four are an aside, and a jump over their cues.
+  "gj", "abcdef???jklmn"     => "abcdef???j[g][j]klmn"
+  "gj", "abcdef????klmn"     => "abcdef????klmn(g)(j)"
+
   // Going back doesn't fire a cue again.
   "c", "abccde"              => "abc[c]cde"
   "c", "abcdbcde"            => "abc[c]dbcde"

@@ -1,4 +1,4 @@
-import follow { Follower, Script }
+import follow { Follower, Likeness, Script }
 import ./stage { Stage, alphabet, song }
 
 test "a jump to anywhere is found within four symbols" {
@@ -57,6 +57,13 @@ test "an aside doesn't settle which of two identical passages it interrupted" {
   expect stage.perform("CHORU??????SLINE").all(update => update.state != :following)
 }
 
+test "an aside doesn't settle a near tie either" {
+  // The second chorus is written a little slower, which isn't enough to tell them apart.
+  lengths = List.filled_by(song.size, at => if at >= 24 { 1.1s } else { 1s })
+  var stage = Stage(song, lengths)
+  expect stage.perform("CHORUS??????LINE").all(update => update.state != :following)
+}
+
 test "a thousand identical passages all stay in the running" {
   var stage = Stage("abcdefg" + "CHORUSLINE-".repeat(1000) + "z")
   expect stage.perform("CHORUSLINE-").all(update => update.state != :following)
@@ -80,6 +87,19 @@ test "rhythm tells apart passages that have the same symbols" {
 
   update = stage.after("L")
   expect update.position == 31 and update.state == :following
+}
+
+fn half_alike_in_another_case(written: Char, observed: Char) -> Likeness {
+  if written == observed { return 1.0 }
+  if written.lower_ascii() == observed.lower_ascii() { 0.5 } else { 0.0 }
+}
+
+test "a jump goes to the passage whose first symbol is more like the observation" {
+  script = Script<Char> { symbols: "abcdefghijXyz123klmnopqxyz123rstu".char_list() }
+  var stage = Stage { follower: Follower(script, half_alike_in_another_case) }
+  (letters, position) = each(("abXyz123", 16), ("abxyz123", 29))
+  update = stage.after(letters)
+  expect update.position == position and update.state == :following
 }
 
 test "a caller may ask for more confidence" {

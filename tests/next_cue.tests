@@ -29,3 +29,9 @@ test "a cue that has fired isn't next until a new pass" {
   expect stage.after("abcdefghbcde").next_cue?.cue.name == "z"
   expect stage.after("fghijklmna").next_cue?.cue.name == "g"
 }
+
+test "a cue that was skipped is next again if the performer goes back" {
+  var stage = Stage(alphabet, cued: "kz")
+  expect stage.transcript("abcstuv") == "abcstuv(k)"
+  expect stage.after("defg").next_cue == Upcoming { cue: Cue { at: 10, name: "k" }, wait: 4s }
+}

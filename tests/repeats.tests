@@ -1,5 +1,5 @@
 import follow { Repeat }
-import ./stage { Stage }
+import ./stage { Stage, alphabet }
 
 // The capitals may be repeated.
 fn with_refrain(cued: Str, performance: Str) -> Text {
@@ -50,4 +50,12 @@ test "cues wait while a repeat sounds the same as going on" {
 
   (letter, expected) = each(("x", "x[B]"), ("C", "C[B2]"))
   expect stage.transcript(letter) == expected
+}
+
+test "a jump back to where two repeats start takes the longest that has been finished" {
+  repeats = [Repeat { from: 0, to: 12 }, Repeat { from: 0, to: 6 }]
+  var stage = Stage(alphabet, cued: "ek", repeats: repeats)
+  (before, expected) = each((9, "abcde[e2]fghijk[k]"), (18, "abcde[e2]fghijk[k2]"))
+  _ = stage.perform(alphabet[..before])
+  expect stage.transcript("abcdefghijk") == expected
 }

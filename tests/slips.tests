@@ -21,6 +21,26 @@ test position_after {
   "?bc"      => 3
 }
 
+// A slip is cleared up by the symbol after it, and a jump takes longer.
+fn is_taken_for_a_slip(mistake: Str, next: Str) -> Bool {
+  var stage = Stage(alphabet)
+  stage.after("abcdef{mistake}{next}").state == :following
+}
+
+test is_taken_for_a_slip {
+  "???", "j"  => true  // Three wrong symbols, and then four.
+  "????", "k" => false
+  "i", "j"    => true  // Two left out, and then three.
+  "j", "k"    => false
+}
+
+test "going back by three is a slip, and going back by four is a jump" {
+  var stage = Stage(alphabet)
+  _ = stage.perform("abcdef")
+  (letters, position) = each(("de", 5), ("cd", 8))
+  expect stage.after(letters).position == position
+}
+
 test "a wrong symbol lowers the confidence until the next one explains it" {
   var stage = Stage(alphabet)
   expect stage.after("abc").confidence == 1.0
