@@ -3,8 +3,8 @@
 // Enough strides to smooth out uneven timing, and few enough to keep up with a change of tempo.
 const window = 12
 
-// A stride that's this many times slower or faster than the typical one is a pause or a blip.
-const outlier_ratio = 3.0
+// A stride that's over this many times slower or faster than the typical one is a pause or a blip.
+const outlier_ratio = 3
 
 // The way from one symbol to the next: how long it should take as written, and how long it took.
 pub data Stride { written: Duration, taken: Duration }
@@ -39,11 +39,11 @@ fn steady_speed(strides: [Stride]) -> F64 {
   require not strides.is_empty()
 
   // Of two middle strides this takes the faster, since the slower may be a pause.
-  median = strides.sorted_by(stride => stride.speed())[strides.size / 2].speed()
+  median = strides.sorted_by(stride => stride.speed())[strides.size / 2]
 
   var steady = Stride { written: 0s, taken: 0s }
   for stride in strides {
-    if median / outlier_ratio <= stride.speed() <= median * outlier_ratio {
+    if not stride.is_far_faster_than(median) and not median.is_far_faster_than(stride) {
       steady.written += stride.written
       steady.taken += stride.taken
     }
@@ -53,3 +53,9 @@ fn steady_speed(strides: [Stride]) -> F64 {
 }
 
 fn Stride.speed(self) -> F64 { @written.float_seconds() / @taken.float_seconds() }
+
+// This is in whole numbers, so that rounding can't leave out a stride that's just at the limit.
+fn Stride.is_far_faster_than(self, other: Stride) -> Bool {
+  i128(@written.micros()) * other.taken.micros()
+    > i128(other.written.micros()) * @taken.micros() * outlier_ratio
+}

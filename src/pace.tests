@@ -34,6 +34,12 @@ test "a stride is left out if it's over three times slower or faster than the me
   expect pace_after([3s, 3s, each(9001ms, 999ms)]).time_for(1s) == 3s
 }
 
+test "rounding doesn't leave out a stride that's just three times slower than the median" {
+  var pace = Pace()
+  for written in [700ms, 2100ms] { pace.record(Stride { written, taken: 100ms }) }
+  expect pace.time_for(1400ms) == 100ms
+}
+
 test "a time that's too long to hold is the longest that there is" {
   forever = Duration.from_ms(Int.max_value())
   expect pace_after([forever]).time_for(1h) == forever

@@ -45,8 +45,9 @@ ScriptError is Shown {
 pub type Layout {
   pub readonly size: Size,
 
-  // When each position is reached, as written.
-  starts: List<Duration>,
+  // When each position is reached as written, in microseconds. A Duration would stop at its limit,
+  // and so lose every length after a symbol that's held forever.
+  starts: List<i128>,
   cued_symbols: Set<Int>,
 
   // These are in the order of their ends.
@@ -59,11 +60,11 @@ pub fn Layout.new<Symbol: Owned>(script: Script<Symbol>) -> Layout fails ScriptE
     fail :wrong_length_count(script.lengths.size, size)
   }
 
-  var starts: List<Duration> = [0s]
+  var starts: List<i128> = [0]
   for index in 0..size {
     length = if script.lengths.is_empty() { 1s } else { script.lengths[index] }
     if length < 0s { fail :negative_length(index) }
-    starts.push(starts[index] + length)
+    starts.push(starts[index] + length.micros())
   }
 
   for index, cue in script.cues {
@@ -94,7 +95,7 @@ pub fn Layout.has_cue(self, symbol: Int) -> Bool { @cued_symbols.has(symbol) }
 pub fn Layout.time_between(self, from: Int, to: Int) -> Duration {
   require 0 <= from <= to <= @size
 
-  @starts[to] - @starts[from]
+  Int(min(@starts[to] - @starts[from], Int.max_value())) * 1us
 }
 
 pub fn Layout.length_of(self, index: Int) -> Duration {

@@ -10,6 +10,13 @@ test "without lengths, each symbol lasts a second" {
   expect Layout(Script<Int> { symbols: [] }).size == 0
 }
 
+test "a symbol that's held forever doesn't change the lengths after it" {
+  forever = Duration.from_ms(Int.max_value())
+  layout =
+    Layout(Script<Int> { symbols: List.filled(10, 60), lengths: List.filled(9, forever) + [2s] })
+  expect layout.length_of(9) == 2s and layout.time_between(0, 10) == forever
+}
+
 test "lengths that don't fit the symbols are refused" {
   expect Layout(Script<Int> { symbols: [60, 62], lengths: [1s] }) fails :wrong_length_count(1, 2)
   expect Layout(Script<Int> { symbols: [60, 62], lengths: [1s, -1us] }) fails :negative_length(1)
