@@ -171,6 +171,18 @@ pub fn Candidate.is_better_than(self, other: Candidate) -> Bool {
   if @is_flawless or other.is_flawless { not other.is_flawless } else { @cost < other.cost }
 }
 
+// Whether it should be kept in place of another candidate at the same position. A tie is settled by
+// all else that their later costs depend on. If it went by which came first, identical passages
+// could keep different candidates, and one of them would pull ahead.
+pub fn Candidate.displaces(self, other: Candidate) -> Bool {
+  if @is_better_than(other) { return true }
+  if other.is_better_than(self) { return false }
+  if @misses != other.misses { return @misses < other.misses }
+  time = @performed_at else return false
+  other_time = other.performed_at else return true
+  time > other_time
+}
+
 fn Candidate.may_miss(self) -> Bool { not @is_aside and @misses < max_misses }
 
 fn Candidate.stride_until(self, now: Duration, layout: Layout) -> Stride? {

@@ -15,7 +15,7 @@ pub fn Pool.new() -> Pool {
   Pool { best: Map() }
 }
 
-// A tie goes to the candidate that was offered first.
+// If neither displaces the other, the candidate that was offered first is kept.
 pub fn Pool.offer(edit self, take candidate: Candidate) {
   proved require not (candidate.is_flawless and candidate.is_aside)
 
@@ -26,7 +26,7 @@ pub fn Pool.offer(edit self, take candidate: Candidate) {
   }
 
   place = (candidate.position, candidate.is_aside)
-  if @best.get(place) is some(held) and not candidate.is_better_than(held) { return }
+  if @best.get(place) is some(held) and not candidate.displaces(held) { return }
   @best[place] = candidate
 }
 

@@ -1,0 +1,107 @@
+// A generated passage that comes twice, with its own rhythm and repeats, performed with mistakes.
+
+import follow { ConfidenceNeeded, Cue, Follower, Likeness, Repeat, Script }
+
+// The passage is made of these, and every other symbol in the script is different.
+type Pitch = Int where 0 <= it <= 3
+type Note { pitch: Pitch, millis: u16 }
+type Passage = List<Note> where 1 <= it.size <= 16
+
+const noise = -1
+
+// This many symbols come before, between and after the twins. It's more than slips can cross.
+const gap = 16
+
+fn likeness(written: Int, observed: Int) -> Likeness {
+  if written == observed { return 1.0 }
+  if not (0 <= written <= 3 and 0 <= observed <= 3) { return 0.0 }
+  if (written - observed).abs() == 1 { 0.6 } else { 0.2 }
+}
+
+// Each pair of numbers picks a part of the passage that may be repeated, in both twins.
+fn script_of(passage: [Note], parts: [(u8, u8)]) -> Script<Int> {
+  var script = Script<Int> { symbols: [] }
+  for section in 0..3 {
+    script.symbols.append(List.filled_by(gap, at => 100 + section * gap + at))
+    script.lengths.grow_by(gap, 1s)
+    if section == 2 { break }
+
+    start = script.symbols.size
+    for at, note in passage {
+      script.symbols.push(note.pitch)
+      script.lengths.push(Int(note.millis) * 1ms)
+      script.cues.push(Cue { at: start + at, name: "twin {section}" })
+    }
+
+    for (offset, extent) in parts {
+      from = Int(offset) % passage.size
+      to = from + 1 + Int(extent) % (passage.size - from)
+      script.repeats.push(Repeat { from: start + from, to: start + to })
+    }
+  }
+
+  script
+}
+
+type Opening = from_silence | while_following | while_lost
+type Action = play(u8, u16) | stray(Pitch, u16) | go_to(u8) | aside(u8)
+
+// The symbols that are observed, each with the time since the one before.
+fn performance_of(passage: [Note], opening: Opening, actions: [Action]) -> List<(Int, Duration)> {
+  var heard = List<(Int, Duration)>(), position = 0
+  if opening != :from_silence { heard.extend([(100, 1s), (101, 1s), (102, 1s)]) }
+  if opening == :while_lost { heard.grow_by(6, (noise, 1s)) }
+  for action in actions {
+    match action {
+      :play(count, percent) => for note in passage[position..].first_items(Int(count) % 12 + 1) {
+        written = passage.get(position - 1)?.millis else 1000
+        heard.push((note.pitch, Int(written) * 1ms * (100 + Int(percent) % 200) / 100))
+        position += 1
+      }
+      :stray(pitch, millis) => heard.push((pitch, Int(millis) * 1ms))
+      :go_to(at) => position = Int(at) % passage.size
+      :aside(count) => heard.grow_by(Int(count) % 8 + 1, (noise, 300ms))
+    }
+  }
+
+  heard
+}
+
+test "no cue fires in a passage that comes twice, until what follows shows which it was" (
+  passage: Passage,
+  parts: List<(u8, u8)>,
+  opening: Opening,
+  actions: List<Action>,
+  confidence_needed: ConfidenceNeeded,
+  is_second: Bool,
+) {
+  script = script_of(passage, parts)
+  var follower = Follower(script, likeness, confidence_needed), now = 0s
+  for (symbol, wait) in performance_of(passage, opening, actions) {
+    now += wait
+    update = follower.observe(symbol, now)
+    expect update.reports.is_empty()
+    expect update.state != :following or update.position < gap
+  }
+
+  end = (gap + passage.size) * (1 + Int(is_second))
+  for at in end..end + gap {
+    now += 1s
+    update = follower.observe(script.symbols[at], now)
+    if at == end + gap - 1 and confidence_needed <= 0.9 {
+      expect update.state == :following and update.position == at + 1
+    }
+
+    expect update.due().all(cue => cue.name == "twin {Int(is_second)}")
+  }
+}
+
+// A wrong symbol and an extra one cost the same in either order, but leave different timings.
+test "twins stay tied after mistakes that can be explained in two ways" {
+  passage = [0, 0, 1, 0].map(pitch => Note { pitch, millis: 0 })
+  var follower = Follower(script_of(passage, [(0, 3)]), likeness, confidence_needed: 0.6)
+  for symbol in [0, 0, 1, 0] { _ = follower.observe(symbol, 1s) }
+  for (symbol, time) in [(noise, 1.3s), (noise, 1.6s), (0, 1.6s), (1, 1.6s)] {
+    expect follower.observe(symbol, time).state != :following
+  }
+}
