@@ -2,6 +2,9 @@
 
 pub module
 
+// A panic would stop a live show.
+must not panic
+
 import ./src/costs
 import ./src/cue_sheet { CueSheet }
 import ./src/pace { Pace }
@@ -77,6 +80,8 @@ pub type Follower<Symbol: Owned> {
   pace: Pace,
   cues: CueSheet,
 } where symbols.size == layout.size
+  claim @search.fits(@layout)
+  claim every cue in @cues.cues() { cue.at < @layout.size }
 
 // Makes a follower that expects the script's first symbol. `likeness` is given a written symbol and
 // then an observed one, and has to return 1 for a symbol that's performed as written.
@@ -134,7 +139,10 @@ pub fn Follower.observe(edit self, symbol: Symbol, time: Duration) -> Update fai
     fail OutOfOrder { time, previous }
   }
 
-  @search.advance(@layout, @pace, time, at => costs.of_mismatch(@likeness(@symbols[at], symbol)))
+  @search.advance(@layout, @pace, time, @symbols, written => {
+    costs.of_mismatch(@likeness(written, symbol))
+  })
+
   if @search.leader().stride is some(stride) { @pace.record(stride) }
 
   position = @search.leader().position

@@ -25,7 +25,7 @@ fn word_likeness(written: Text, heard: Text) -> Likeness {
 
   var same = 0
   for at, letter in written.bytes { same += Int(heard.get(at) == letter) }
-  F64(same) / F64(max(written.size, heard.size))
+  Likeness.of(F64(same) / F64(max(written.size, heard.size))) else 0.0
 }
 
 fn describe(update: Update) -> Text {

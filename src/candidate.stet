@@ -1,6 +1,6 @@
 // One explanation of the performance so far, and the ways in which it can go on.
 
-import ./costs
+import ./costs { Mismatch, SlipLength }
 import ./pace { Pace, Stride }
 import ./script { Layout, Repeat }
 import ./trail { Trail }
@@ -14,8 +14,8 @@ const max_restated = 3
 const max_misses = 3
 
 pub data Candidate {
-  position: Int,
-  cost: Int = 0,
+  position: Size,
+  cost: Size = 0,
 
   // Whether it explains everything since the start without a single mistake.
   is_flawless: Bool = false,
@@ -35,16 +35,21 @@ pub data Candidate {
 }
 
 // A short way from a position to the symbol that's performed next, which may take a repeat.
-pub data Move { symbol: Int, kind: MoveKind, repeat: Repeat? = none }
+pub data Move { symbol: Size, kind: MoveKind, repeat: Repeat? = none }
 
 pub type MoveKind =
   | next
-  | omitting(Int, Duration)  // How many symbols are left out, and how long they're written to last.
-  | restating(Int)           // How many symbols it goes back.
+
+  // How many symbols are left out, and how long they're written to last.
+  | omitting(SlipLength, Duration)
+
+  // How many symbols it goes back.
+  | restating(SlipLength)
 
 pub fn moves_from(layout: Layout, position: Int) -> List<Move> {
   require 0 <= position <= layout.size
 
+  claim every move in result { move.fits(layout) }
   claim if position < layout.size { result.first() == Move { symbol: position, kind: :next } }
   claim if layout.repeats.is_empty() {
     every move in result {
@@ -74,6 +79,8 @@ pub fn moves_from(layout: Layout, position: Int) -> List<Move> {
 }
 
 fn onward(omitted: Int, written: Duration) -> MoveKind {
+  require 0 <= omitted <= max_omitted
+
   if omitted == 0 { :next } else { :omitting(omitted, written) }
 }
 
@@ -82,11 +89,15 @@ fn onward(omitted: Int, written: Duration) -> MoveKind {
 pub fn Candidate.after_move(
   self,
   move: Move,
-  mismatch: Int,
+  mismatch: Mismatch,
   layout: Layout,
   pace: Pace,
   now: Duration,
 ) -> Candidate? {
+  proved require @fits(layout, now) and @cost <= costs.widest_beam and move.fits(layout)
+
+  claim if result is some(moved) { moved.fits(layout, now) }
+
   is_alike = costs.is_alike(mismatch)
   if not is_alike and (move.kind is not :next or not @may_miss()) { return none }
 
@@ -121,12 +132,14 @@ pub fn Candidate.after_move(
 // Takes an observation to be a symbol that the performer has jumped to. The trail starts afresh,
 // since a jump doesn't settle which candidate it was made from.
 pub fn after_jump(
-  symbol: Int,
+  symbol: Size,
   repeat: Repeat?,
-  cost: Int,
+  cost: Size,
   layout: Layout,
   now: Duration,
 ) -> Candidate {
+  require symbol < layout.size
+
   trail = trail_through(Trail(), repeat, symbol, layout, now)
   Candidate { position: symbol + 1, cost, performed_at: now, trail }
 }
@@ -134,7 +147,7 @@ pub fn after_jump(
 fn trail_through(
   take trail: Trail,
   repeat: Repeat?,
-  symbol: Int,
+  symbol: Size,
   layout: Layout,
   now: Duration,
 ) -> Trail {
@@ -146,6 +159,8 @@ fn trail_through(
 
 // Takes an observation to be something extra, which isn't in the script.
 pub fn Candidate.after_extra(self) -> Candidate? {
+  proved require @cost <= costs.widest_beam
+
   if not @may_miss() { return none }
 
   cost = @cost + costs.slip + costs.unknown_timing
@@ -154,6 +169,8 @@ pub fn Candidate.after_extra(self) -> Candidate? {
 
 // Takes an observation to be the start of an aside, or more of one.
 pub fn Candidate.after_aside(self, aside_cost: Int) -> Candidate {
+  proved require @cost <= costs.widest_beam and 0 <= aside_cost <= costs.worst_aside
+
   Candidate {
     position: @position,
     cost: @cost_to_leave() + aside_cost,
@@ -186,11 +203,26 @@ pub fn Candidate.displaces(self, other: Candidate) -> Bool {
 fn Candidate.may_miss(self) -> Bool { not @is_aside and @misses < max_misses }
 
 fn Candidate.stride_until(self, now: Duration, layout: Layout) -> Stride? {
+  proved require @fits(layout, now)
+
   since = try @performed_at
   Stride { written: layout.length_of(@position - 1), taken: now - since }
 }
 
 pub fn timing_cost(stride: Stride?, also_written: Duration, pace: Pace) -> Int {
+  proved require also_written >= 0s
+  proved require if stride is some(known) { known.written >= 0s and known.taken >= 0s }
+
   known = stride else return costs.unknown_timing
   costs.of_timing(pace.time_for(known.written + also_written), known.taken)
+}
+
+// It's inside the script, and has performed nothing later than `now`.
+pub spec fn Candidate.fits(self, layout: Layout, now: Duration?) -> Bool {
+  @position <= layout.size
+    and if @performed_at is some(time) { @position > 0 and now is some(latest) and time <= latest }
+}
+
+pub spec fn Move.fits(self, layout: Layout) -> Bool {
+  @symbol < layout.size and if @kind is :omitting(_, written) { written >= 0s }
 }

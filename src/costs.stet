@@ -6,6 +6,12 @@
 // How alike a written symbol and an observed one are, from 0 for unrelated to 1 for the same.
 pub type Likeness = F64 where 0.0 <= it <= 1.0
 
+// What it costs to take an observation for a symbol, from 0 for the same to a slip for unrelated.
+pub type Mismatch = Int where 0 <= it <= slip
+
+// How many symbols one slip leaves out or goes back over.
+pub type SlipLength = Int where 1 <= it <= 3
+
 // One wrong, extra, missing or restated symbol.
 pub const slip = 500
 
@@ -16,9 +22,15 @@ const longer_slip = 75
 pub const leaving = 400
 pub const returning = 400
 
+// Picking one place in the script costs less than this, even in the longest list that there can be.
+const worst_place = 4000
+
+// A candidate that trails the best by more than this is never kept.
+pub const widest_beam = returning + worst_place + slip
+
 // The most that an observation costs during an aside. It's less than a slip, so that a run of
 // symbols that fit nowhere is taken for an aside.
-const worst_aside = 280 + unknown_timing
+pub const worst_aside = 280 + unknown_timing
 
 // Timing is weaker evidence than the symbols are. However long a pause is, it costs only this.
 const worst_timing = 200
@@ -33,7 +45,7 @@ const timing_spread = 0.35
 const timing_jitter = 30ms
 
 // This rounds up, so only a perfect match is free.
-pub fn of_mismatch(likeness: Likeness) -> Int {
+pub fn of_mismatch(likeness: Likeness) -> Mismatch {
   claim if likeness == 1.0 { result == 0 }
 
   ((1.0 - likeness) * F64(slip)).ceil().to_int(0, slip) else panic("a likeness is from 0 to 1")
@@ -43,14 +55,12 @@ pub fn of_mismatch(likeness: Likeness) -> Int {
 pub fn is_alike(mismatch: Int) -> Bool { mismatch <= slip / 2 }
 
 // Leaving out some symbols, or going back over them.
-pub fn of_slip(symbols: Int) -> Int {
-  require symbols >= 1
-
-  slip + (symbols - 1) * longer_slip
-}
+pub fn of_slip(symbols: SlipLength) -> Int { slip + (symbols - 1) * longer_slip }
 
 pub fn of_timing(expected: Duration, taken: Duration) -> Int {
   require expected >= 0s, taken >= 0s
+
+  claim 0 <= result <= worst_timing
 
   ratio = (taken + timing_jitter).float_seconds() / (expected + timing_jitter).float_seconds()
   error = ratio.ln() / timing_spread
@@ -58,8 +68,8 @@ pub fn of_timing(expected: Duration, taken: Duration) -> Int {
 }
 
 // Coming back to the script at one particular place, when any would do.
-pub fn of_landing(script_size: Int) -> Int {
-  returning + of_weight(1.0 / F64(script_size + 1), Int.max_value())
+pub fn of_landing(script_size: Size) -> Int {
+  returning + of_weight(1.0 / F64(script_size + 1), worst_place)
 }
 
 // An observation during an aside, given how well it would fit at a random place in the script. A
@@ -68,6 +78,8 @@ pub fn of_aside(mean_weight: F64) -> Int { of_weight(mean_weight, worst_aside) }
 
 fn of_weight(weight: F64, most: Int) -> Int {
   require most >= 0
+
+  claim 0 <= result <= most
 
   (-100.0 * weight.ln()).to_int_clamped(0, most)
 }

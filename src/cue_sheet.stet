@@ -79,6 +79,8 @@ pub fn CueSheet.catch_up(
 
 // The first cue from a position on that can still fire in its pass.
 pub fn CueSheet.next_from(self, position: Int) -> Cue? {
+  claim if result is some(cue) { cue.at >= position and @cues().has(cue) }
+
   @entries[@first_from(position)..].first_where(entry => entry.progress is not :fired)?.cue
 }
 
@@ -92,7 +94,7 @@ fn CueSheet.skip_before(edit self, position: Int, edit reports: List<CueReport>)
   }
 }
 
-fn CueSheet.fire_at(edit self, symbol: Int, delay: Duration, edit reports: List<CueReport>) {
+fn CueSheet.fire_at(edit self, symbol: Size, delay: Duration, edit reports: List<CueReport>) {
   claim reports.starts_with(old reports) and @history == old @history + reports[old reports.size..]
 
   for number in @first_from(symbol)..@first_from(symbol + 1) {
@@ -103,6 +105,8 @@ fn CueSheet.fire_at(edit self, symbol: Int, delay: Duration, edit reports: List<
 fn CueSheet.begin_pass(edit self, repeat: Repeat) {
   first = @first_from(repeat.from)
   for number in first..@first_from(repeat.to) {
+    // This would take centuries at a billion repeats a second. The cue then stays in its last pass.
+    if @entries[number].pass == Int.max_value() { continue }
     @entries[number].pass += 1
     @entries[number].progress = :waiting
   }

@@ -14,12 +14,13 @@ pub type Pace {
   pub readonly speed: F64 = 1.0,
   recent: List<Stride> = [],
 }
+  claim is_measurable(@speed)
+  claim every stride in @recent { stride.is_timed() }
 
 pub fn Pace.new() -> Pace { Pace {} }
 
 pub fn Pace.record(edit self, stride: Stride) {
-  // Symbols that are written or heard together say nothing about speed.
-  if stride.written <= 0s or stride.taken <= 0s { return }
+  if not stride.is_timed() { return }
 
   @recent.push(stride)
   if @recent.size > window { @recent.remove(0) }
@@ -28,6 +29,8 @@ pub fn Pace.record(edit self, stride: Stride) {
 
 // How long something will take at this pace.
 pub fn Pace.time_for(self, written: Duration) -> Duration {
+  claim if written >= 0s { result >= 0s }
+
   // Like the rest of a Duration's arithmetic, this stops at the longest Duration that there is.
   Duration.from_float_seconds(written.float_seconds() / @speed)
     else Duration.from_ms(Int.max_value())
@@ -37,12 +40,18 @@ pub fn Pace.time_for(self, written: Duration) -> Duration {
 // for speech, in which most words are short and a few are long.
 fn steady_speed(strides: [Stride]) -> F64 {
   require not strides.is_empty()
+  proved require every stride in strides { stride.is_timed() }
+
+  claim is_measurable(result)
 
   // Of two middle strides this takes the faster, since the slower may be a pause.
   median = strides.sorted_by(stride => stride.speed())[strides.size / 2]
 
   var steady = Stride { written: 0s, taken: 0s }
-  for stride in strides {
+  for at, stride in strides {
+    invariant steady.written >= 0s and steady.taken >= 0s
+    invariant if strides[..at].has(median) { steady.is_timed() }
+
     if not stride.is_far_faster_than(median) and not median.is_far_faster_than(stride) {
       steady.written += stride.written
       steady.taken += stride.taken
@@ -52,10 +61,20 @@ fn steady_speed(strides: [Stride]) -> F64 {
   steady.speed()
 }
 
-fn Stride.speed(self) -> F64 { @written.float_seconds() / @taken.float_seconds() }
+// Symbols that are written or heard together say nothing about speed.
+fn Stride.is_timed(self) -> Bool { @written > 0s and @taken > 0s }
+
+fn Stride.speed(self) -> F64 {
+  claim if @is_timed() { is_measurable(result) }
+
+  @written.float_seconds() / @taken.float_seconds()
+}
 
 // This is in whole numbers, so that rounding can't leave out a stride that's just at the limit.
 fn Stride.is_far_faster_than(self, other: Stride) -> Bool {
   i128(@written.micros()) * other.taken.micros()
     > i128(other.written.micros()) * @taken.micros() * outlier_ratio
 }
+
+// The ratio of any two positive Durations is in this range.
+spec fn is_measurable(speed: F64) -> Bool { 1e-19 <= speed <= 1e19 }

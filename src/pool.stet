@@ -2,11 +2,12 @@
 // and off it.
 
 import ./candidate { Candidate }
+import ./script { Layout }
 
 pub type Pool { best: Map<(Int, Bool), Candidate> }
   claim every place, candidate in @best {
     place == (candidate.position, candidate.is_aside)
-      and not (candidate.is_flawless and candidate.is_aside)
+      and if candidate.is_flawless { candidate.cost == 0 and not candidate.is_aside }
   }
 
 pub fn Pool.new() -> Pool {
@@ -17,8 +18,9 @@ pub fn Pool.new() -> Pool {
 
 // If neither displaces the other, the candidate that was offered first is kept.
 pub fn Pool.offer(edit self, take candidate: Candidate) {
-  proved require not (candidate.is_flawless and candidate.is_aside)
+  proved require if candidate.is_flawless { candidate.cost == 0 and not candidate.is_aside }
 
+  claim not @is_empty()
   claim every position: Int {
     @has_flawless(position)
       == ((old self).has_flawless(position)
@@ -36,8 +38,17 @@ pub fn Pool.has_cheaper_than(self, cost: Int) -> Bool {
 
 // Returns the best candidate, and then the others that cost at most `beam` more. Their costs are
 // counted from the best one's.
-pub fn Pool.survivors(self, beam: Int, expected: Int) -> List<Candidate> {
+pub fn Pool.survivors(self, beam: Size, expected: Int) -> List<Candidate> {
+  require 0 <= expected
+  proved require not @is_empty()
+
   claim result.size > 0
+  claim every kept in result { kept.cost <= beam }
+  claim every kept in result {
+    @at(kept.position, kept.is_aside) is some(held)
+      and identical(kept, Candidate { ..held, cost: kept.cost })
+  }
+
   claim if @has_flawless(expected) {
     result[0].is_flawless and result[0].position == expected and not result[0].is_aside
   }
@@ -60,8 +71,12 @@ pub fn Pool.survivors(self, beam: Int, expected: Int) -> List<Candidate> {
 
 // Of several that tie, the best is the nearest to the position that was expected.
 fn find_best(candidates: [Candidate], expected: Int) -> Int {
-  require not candidates.is_empty()
+  require not candidates.is_empty(), 0 <= expected
+  proved require every candidate in candidates {
+    if candidate.is_flawless { candidate.cost == 0 }
+  }
 
+  claim every candidate in candidates { candidates[result].cost <= candidate.cost }
   claim if candidates.any(candidate => candidate.is_flawless and candidate.position == expected) {
     candidates[result].is_flawless and candidates[result].position == expected
   }
@@ -80,4 +95,14 @@ fn find_best(candidates: [Candidate], expected: Int) -> Int {
 
 pub spec fn Pool.has_flawless(self, position: Int) -> Bool {
   @best.get((position, false)) is some(candidate) and candidate.is_flawless
+}
+
+pub spec fn Pool.is_empty(self) -> Bool { @best.size == 0 }
+
+pub spec fn Pool.fits(self, layout: Layout, now: Duration) -> Bool {
+  every _, candidate in @best { candidate.fits(layout, now) }
+}
+
+pub spec fn Pool.at(self, position: Int, is_aside: Bool) -> Candidate? {
+  @best.get((position, is_aside))
 }

@@ -53,6 +53,14 @@ pub type Layout {
   // These are in the order of their ends.
   pub readonly repeats: List<Repeat>,
 } where starts.size == size + 1
+  claim every repeat in @repeats { 0 <= repeat.from < repeat.to <= @size }
+  claim every later in 0..@repeats.size {
+    every earlier in 0..later { @repeats[earlier].to <= @repeats[later].to }
+  }
+
+  claim every later in 0..@starts.size {
+    every earlier in 0..=later { 0 <= @starts[earlier] <= @starts[later] }
+  }
 
 pub fn Layout.new<Symbol: Owned>(script: Script<Symbol>) -> Layout fails ScriptError {
   size = script.symbols.size
@@ -62,6 +70,8 @@ pub fn Layout.new<Symbol: Owned>(script: Script<Symbol>) -> Layout fails ScriptE
 
   var starts: List<i128> = [0]
   for index in 0..size {
+    invariant starts.size == index + 1 and starts[index] <= index * Int.max_value()
+
     length = if script.lengths.is_empty() { 1s } else { script.lengths[index] }
     if length < 0s { fail :negative_length(index) }
     starts.push(starts[index] + length.micros())
@@ -85,6 +95,8 @@ pub fn Layout.new<Symbol: Owned>(script: Script<Symbol>) -> Layout fails ScriptE
 
 // The repeats that end at a position from `first` to `last`.
 pub fn Layout.repeats_ending(self, first: Int, last: Int) -> [Repeat] {
+  claim every repeat in result { @repeats.has(repeat) and first <= repeat.to <= last }
+
   rest = @repeats[@repeats.partition_point(repeat => repeat.to < first)..]
   rest[..rest.partition_point(repeat => repeat.to <= last)]
 }
@@ -94,6 +106,8 @@ pub fn Layout.has_cue(self, symbol: Int) -> Bool { @cued_symbols.has(symbol) }
 // The written time from one position to a later one.
 pub fn Layout.time_between(self, from: Int, to: Int) -> Duration {
   require 0 <= from <= to <= @size
+
+  claim result >= 0s
 
   Int(min(@starts[to] - @starts[from], Int.max_value())) * 1us
 }

@@ -4,7 +4,7 @@
 // dropping one of two that tie would make the other look certain.
 
 import ./candidate { Candidate, after_jump, moves_from, timing_cost }
-import ./costs
+import ./costs { Mismatch }
 import ./pace { Pace, Stride }
 import ./pool { Pool }
 import ./script { Layout }
@@ -28,6 +28,7 @@ pub type Search {
   // The last position that the follower was sure of.
   confirmed: Int,
 } where candidates.size > 0
+  claim every candidate in @candidates { candidate.cost <= costs.widest_beam }
 
 pub fn Search.new() -> Search {
   claim result.is_certain_at(0)
@@ -41,16 +42,22 @@ pub fn Search.new() -> Search {
 
 pub fn Search.leader(self) -> read Candidate { @candidates[0] }
 
-// Takes in one observation. `mismatch` gives the cost of taking it for the symbol at an index.
-pub fn Search.advance(
+// Takes in one observation. `mismatch` gives the cost of taking it for a written symbol.
+pub fn Search.advance<Symbol: Owned>(
   edit self,
   layout: Layout,
   pace: Pace,
   now: Duration,
-  mismatch: fn(Int) -> Int,
+  symbols: [Symbol],
+  mismatch: fn(Symbol) -> Mismatch,
 ) {
+  require symbols.size == layout.size
+  proved require @fits(layout) and @is_before(now)
+
+  claim @fits(layout)
+
   spec position = (old self).leader().position
-  spec is_next = position < layout.size and mismatch(position) == 0
+  spec is_next = position < layout.size and mismatch(symbols[position]) == 0
 
   claim if is_next and (old self).is_faithful_at(position) { @is_faithful_at(position + 1) }
   claim if is_next and (old self).is_certain_at(position) and layout.repeats.is_empty() {
@@ -59,6 +66,8 @@ pub fn Search.advance(
 
   var pool = Pool(), leaving_cost = @leader().cost_to_leave()
   for index, candidate in @candidates {
+    invariant pool.fits(layout, now)
+    invariant any source in @candidates { source.cost_to_leave() == leaving_cost }
     invariant if index > 0 and is_next and @is_faithful_at(position) {
       pool.has_flawless(position + 1)
     }
@@ -67,13 +76,13 @@ pub fn Search.advance(
       every other: Int { other == position + 1 or not pool.has_flawless(other) }
     }
 
-    offer_steps(edit pool, candidate, layout, pace, now, mismatch)
+    offer_steps(edit pool, candidate, layout, pace, now, symbols, mismatch)
     leaving_cost = min(leaving_cost, candidate.cost_to_leave())
   }
 
   var mean_weight = 0.0
   if not pool.has_cheaper_than(leaving_cost - search_margin) {
-    mean_weight = @search_widely(edit pool, leaving_cost, layout, pace, now, mismatch)
+    mean_weight = @search_widely(edit pool, leaving_cost, layout, pace, now, symbols, mismatch)
   }
 
   @offer_asides(edit pool, leaving_cost, costs.of_aside(mean_weight))
@@ -85,16 +94,23 @@ pub fn Search.advance(
 }
 
 // Offers each way that a candidate can go on without leaving the script.
-fn offer_steps(
+fn offer_steps<Symbol: Owned>(
   edit pool: Pool,
   candidate: Candidate,
   layout: Layout,
   pace: Pace,
   now: Duration,
-  mismatch: fn(Int) -> Int,
+  symbols: [Symbol],
+  mismatch: fn(Symbol) -> Mismatch,
 ) {
+  require symbols.size == layout.size
+  proved require candidate.fits(layout, now) and candidate.cost <= costs.widest_beam
+
+  claim if (old pool).fits(layout, now) { pool.fits(layout, now) }
+
   spec position = candidate.position
-  spec stays_flawless = candidate.is_flawless and position < layout.size and mismatch(position) == 0
+  spec stays_flawless =
+    candidate.is_flawless and position < layout.size and mismatch(symbols[position]) == 0
 
   claim if stays_flawless { pool.has_flawless(position + 1) }
   claim every other: Int {
@@ -110,7 +126,8 @@ fn offer_steps(
   for index, move in moves_from(layout, candidate.position) {
     invariant if index > 0 and stays_flawless { pool.has_flawless(position + 1) }
 
-    if candidate.after_move(move, mismatch(move.symbol), layout, pace, now) is some(moved) {
+    if candidate.after_move(move, mismatch(symbols[move.symbol]), layout, pace, now)
+        is some(moved) {
       pool.offer(moved)
     }
   }
@@ -119,11 +136,25 @@ fn offer_steps(
 }
 
 fn Search.offer_asides(self, edit pool: Pool, leaving_cost: Int, aside_cost: Int) {
+  proved require any source in @candidates { source.cost_to_leave() == leaving_cost }
+  proved require 0 <= aside_cost <= costs.worst_aside
+
+  claim not pool.is_empty()
+  claim every layout: Layout {
+    every now: Duration {
+      if @fits(layout) and (old pool).fits(layout, now) { pool.fits(layout, now) }
+    }
+  }
+
   claim every position: Int {
     pool.has_flawless(position) == (old pool).has_flawless(position)
   }
 
-  for candidate in @candidates {
+  for index, candidate in @candidates {
+    invariant if any source in @candidates[..index] { source.cost_to_leave() == leaving_cost } {
+      not pool.is_empty()
+    }
+
     if candidate.cost_to_leave() <= leaving_cost + aside_beam {
       pool.offer(candidate.after_aside(aside_cost))
     }
@@ -132,15 +163,20 @@ fn Search.offer_asides(self, edit pool: Pool, leaving_cost: Int, aside_cost: Int
 
 // Offers a jump to each symbol that's like the observation. They all cost the same to reach, so
 // that identical passages tie. Returns how well the observation fits the script on average.
-fn Search.search_widely(
+fn Search.search_widely<Symbol: Owned>(
   self,
   edit pool: Pool,
   leaving_cost: Int,
   layout: Layout,
   pace: Pace,
   now: Duration,
-  mismatch: fn(Int) -> Int,
+  symbols: [Symbol],
+  mismatch: fn(Symbol) -> Mismatch,
 ) -> F64 {
+  require symbols.size == layout.size
+  proved require 0 <= leaving_cost <= costs.widest_beam + costs.leaving and @is_before(now)
+
+  claim if (old pool).fits(layout, now) { pool.fits(layout, now) }
   claim every position: Int {
     pool.has_flawless(position) == (old pool).has_flawless(position)
   }
@@ -153,7 +189,7 @@ fn Search.search_widely(
 
   var mean_weight = 0.0
   for symbol in 0..layout.size {
-    mismatch_cost = mismatch(symbol)
+    mismatch_cost = mismatch(symbols[symbol])
     if not costs.is_alike(mismatch_cost) { continue }
     pool.offer(after_jump(symbol, finished.get(symbol), jump_cost + mismatch_cost, layout, now))
 
@@ -242,4 +278,13 @@ pub spec fn Search.has_tie(self) -> Bool {
   any rival in @candidates[1..] {
     rival.cost == 0 and rival.is_flawless == @leader().is_flawless
   }
+}
+
+pub spec fn Search.fits(self, layout: Layout) -> Bool {
+  every candidate in @candidates { candidate.fits(layout, @observed_at) }
+}
+
+// Nothing has been observed later than `now`.
+pub spec fn Search.is_before(self, now: Duration) -> Bool {
+  if @observed_at is some(previous) { previous <= now }
 }

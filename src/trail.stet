@@ -4,7 +4,7 @@
 import ./script { Repeat }
 
 pub type Mark =
-  | performed(Int, Duration)  // A symbol that has a cue, and when it was observed.
+  | performed(Size, Duration)  // A symbol that has a cue, and when it was observed.
   | repeated(Repeat)
 
 // Candidates branch on every observation, so a trail shares its past with the one that it came
