@@ -56,11 +56,21 @@ pub data Upcoming { cue: Cue, wait: Duration }
 
 // The cues to act on now.
 pub fn Update.due(self) -> List<Cue> {
+  claim result.size == @reports.count(report => report.outcome is not :skipped)
+  claim every cue: Cue {
+    result.has(cue) == @reports.any(report => report.cue == cue and report.outcome is not :skipped)
+  }
+
   @reports.filter(report => report.outcome is :due(_)).map(report => report.cue)
 }
 
 // The cues that were jumped over.
 pub fn Update.skipped(self) -> List<Cue> {
+  claim result.size == @reports.count(report => report.outcome is :skipped)
+  claim every cue: Cue {
+    result.has(cue) == @reports.any(report => report.cue == cue and report.outcome is :skipped)
+  }
+
   @reports.filter(report => report.outcome is :skipped).map(report => report.cue)
 }
 

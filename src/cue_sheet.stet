@@ -42,6 +42,7 @@ pub type CueSheet {
 
 pub fn CueSheet.new(cues: [Cue]) -> CueSheet {
   claim result.history.size == 0 and is_permutation(result.cues(), cues)
+  claim every number in 0..cues.size { result.pass_of(number) == 1 }
 
   entries = cues.sorted_by(cue => cue.at).map(cue => Entry { cue })
   CueSheet { entries, cursor: 0, history: proof_only([]) }
@@ -57,9 +58,31 @@ pub fn CueSheet.catch_up(
   claim @history == old @history + result
   claim @has_reported_before(position) and @cues() == (old self).cues()
 
+  claim every report in result { is_called_for(report, marks, position, now) }
+
+  // A cue that was performed fires, unless it already has in that pass.
+  claim every number, cue in @cues() {
+    if marks.any(mark => mark.is_performance_of(cue.at)) {
+      @has_fired_since(number, (old self).pass_of(number))
+    }
+  }
+
+  // Each repeat around a cue starts one new pass for it, and nothing else does.
+  claim every number, cue in @cues() {
+    @pass_of(number) == pass_after((old self).pass_of(number), marks, cue.at)
+  }
+
   var reports = List<CueReport>()
-  for mark in marks {
-    invariant @history == old @history + reports
+  for index, mark in marks {
+    invariant @history == old @history + reports and @cues() == (old self).cues()
+    invariant every report in reports { is_called_for(report, marks, 0, now) }
+    invariant every number, entry in @entries {
+      entry.pass == pass_after((old self).pass_of(number), marks[..index], entry.cue.at)
+        and if marks[..index].any(done => done.is_performance_of(entry.cue.at)) {
+          @has_fired_since(number, (old self).pass_of(number))
+            and (entry.progress is :fired or marks.any(later => later.is_beyond(entry.cue.at)))
+        }
+    }
 
     match mark {
       :performed(symbol, time) => {
@@ -80,6 +103,7 @@ pub fn CueSheet.catch_up(
 // The first cue from a position on that can still fire in its pass.
 pub fn CueSheet.next_from(self, position: Int) -> Cue? {
   claim if result is some(cue) { cue.at >= position and @cues().has(cue) }
+  claim @is_next_from(position, result)
 
   @entries[@first_from(position)..].first_where(entry => entry.progress is not :fired)?.cue
 }
@@ -87,6 +111,9 @@ pub fn CueSheet.next_from(self, position: Int) -> Cue? {
 fn CueSheet.skip_before(edit self, position: Int, edit reports: List<CueReport>) {
   claim reports.starts_with(old reports) and @history == old @history + reports[old reports.size..]
   claim @has_reported_before(position)
+  claim every report in reports[old reports.size..] {
+    report.outcome is :skipped and report.cue.at < position
+  }
 
   while @cursor < @entries.size and @entries[@cursor].cue.at < position {
     if @entries[@cursor].progress is :waiting { reports.push(@report(@cursor, :skipped)) }
@@ -96,6 +123,14 @@ fn CueSheet.skip_before(edit self, position: Int, edit reports: List<CueReport>)
 
 fn CueSheet.fire_at(edit self, symbol: Size, delay: Duration, edit reports: List<CueReport>) {
   claim reports.starts_with(old reports) and @history == old @history + reports[old reports.size..]
+
+  claim every report in reports[old reports.size..] {
+    report.outcome == :due(delay) and report.cue.at == symbol
+  }
+
+  claim every entry in @entries {
+    if entry.cue.at == symbol { entry.progress is :fired }
+  }
 
   for number in @first_from(symbol)..@first_from(symbol + 1) {
     if @entries[number].progress is not :fired { reports.push(@report(number, :due(delay))) }
@@ -147,6 +182,51 @@ pub spec fn has_no_doubles(reports: [CueReport]) -> Bool {
 
 pub spec fn CueSheet.cues(self) -> [Cue] { @entries.map(entry => entry.cue) }
 
+pub spec fn CueSheet.pass_of(self, number: Int) -> Int { @entries.get(number)?.pass else 1 }
+
+// It has fired in this pass or a later one.
+pub spec fn CueSheet.has_fired_since(self, number: Int, pass: Int) -> Bool {
+  any report in @history {
+    report.number == number and report.pass >= pass and report.outcome is :due(_)
+  }
+}
+
+// `next` is the first cue from the position on that hasn't fired in its current pass.
+pub spec fn CueSheet.is_next_from(self, position: Int, next: Cue?) -> Bool {
+  if next is some(cue) {
+    any number, entry in @entries {
+      entry.cue == cue
+        and @is_ahead(number, position)
+        and every earlier in 0..number { not @is_ahead(earlier, position) }
+    }
+  } else {
+    every number in 0..@entries.size { not @is_ahead(number, position) }
+  }
+}
+
+spec fn CueSheet.is_ahead(self, number: Int, position: Int) -> Bool {
+  @entries.get(number) is some(entry)
+    and entry.cue.at >= position
+    and not @has_fired_since(number, entry.pass)
+}
+
+// A cue fires only if it was performed, and says how long ago. It's skipped only if the performer
+// has been further on.
+pub spec fn is_called_for(report: CueReport, marks: [Mark], position: Int, now: Duration) -> Bool {
+  at = report.cue.at
+  match report.outcome {
+    :due(delay) => any mark in marks {
+      mark is :performed(symbol, time) and symbol == at and delay == now - time
+    }
+    :skipped => marks.any(mark => mark.is_beyond(at))
+      or (at < position and not marks.any(mark => mark.is_performance_of(at)))
+  }
+}
+
+spec fn pass_after(pass: Int, marks: [Mark], at: Int) -> Int {
+  min(pass + marks.count(mark => mark.is_repeat_around(at)), Int.max_value())
+}
+
 // Each cue before the position has been reported in its current pass.
 pub spec fn CueSheet.has_reported_before(self, position: Int) -> Bool {
   every number, entry in @entries {
@@ -168,8 +248,11 @@ spec fn agrees(entries: [Entry], history: [CueReport]) -> Bool {
     0 <= report.number < entries.size and remembers(entries[report.number], report)
   })
     and every number, entry in entries {
-      entry.progress is :waiting
-        or any report in history { report.number == number and report.pass == entry.pass }
+      entry.progress is :waiting or any report in history {
+        report.number == number
+          and report.pass == entry.pass
+          and if entry.progress is :fired { report.outcome is :due(_) }
+      }
     }
 }
 

@@ -28,3 +28,19 @@ pub fn Trail.marks(self) -> List<Mark> {
   marks.reverse()
   marks
 }
+
+pub spec fn Mark.is_performance_of(self, at: Int) -> Bool {
+  self is :performed(symbol, _) and symbol == at
+}
+
+pub spec fn Mark.is_repeat_around(self, at: Int) -> Bool {
+  self is :repeated(repeat) and repeat.from <= at < repeat.to
+}
+
+// It shows that the performer has been past the symbol.
+pub spec fn Mark.is_beyond(self, at: Int) -> Bool {
+  match self {
+    :performed(symbol, _) => at < symbol
+    :repeated(repeat) => at < repeat.to
+  }
+}
