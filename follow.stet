@@ -8,7 +8,7 @@ must not panic
 import ./src/costs
 import ./src/cue_sheet { CueSheet }
 import ./src/pace { Pace }
-import ./src/script as scripts { Layout }
+import ./src/script as scripts { Layout, opens_a_repeat }
 import ./src/search as searches { Search }
 
 pub type Script<Symbol: Owned> = scripts.Script<Symbol>
@@ -91,6 +91,9 @@ pub type Follower<Symbol: Owned> {
   cues: CueSheet,
 } where symbols.size == layout.size
   claim @search.fits(@layout)
+  claim every repeat: Repeat {
+    if @search.has_taken(repeat) { @layout.repeats.has(repeat) }
+  }
   claim every cue in @cues.cues() { cue.at < @layout.size }
 
 // Makes a follower that expects the script's first symbol. `likeness` is given a written symbol and
@@ -121,7 +124,7 @@ pub fn Follower.observe(edit self, symbol: Symbol, time: Duration) -> Update fai
   claim fails == ((old self).observed_at() is some(previous) and time < previous)
   claim if fails { identical(self, old self) }
   claim if succeeds { @history() == (old self).history() + result.reports }
-  claim @cues.cues() == (old self).cues.cues()
+  claim @cue_list() == (old self).cue_list()
 
   // No cue fires while the follower is lost or torn, and none is passed in silence.
   claim if succeeds {
@@ -133,6 +136,28 @@ pub fn Follower.observe(edit self, symbol: Symbol, time: Duration) -> Update fai
   }
 
   claim if succeeds and @search.has_tie() { result.state is not :following }
+
+  // A cue can only come to fire if the observation is like its symbol or one of the three before.
+  // The symbols that open a repeat are let off, since the turn may be made on wrong ones.
+  claim every at: Int {
+    fires = succeeds and result.reports.any(report => report.is_due_at(at))
+    if (fires or @could_fire(at)) and not (old self).could_fire(at) {
+      @is_heard_near(at, symbol) or opens_a_repeat(@repeats(), at)
+    }
+  }
+
+  // A pass begins only for a repeat around the cue, which the performer was seen to take.
+  claim every number, cue in @cue_list() {
+    if @pass_of(number) != (old self).pass_of(number) {
+      (any repeat in @repeats() {
+        repeat.from <= cue.at < repeat.to and (old self).may_repeat(repeat, symbol)
+      }) and every repeat: Repeat { not @holds_repeat(repeat) }
+    }
+  }
+
+  claim every repeat: Repeat {
+    if @holds_repeat(repeat) { (old self).may_repeat(repeat, symbol) }
+  }
 
   // A faithful performance is followed exactly.
   spec before = (old self).search.leader().position
@@ -154,6 +179,13 @@ pub fn Follower.observe(edit self, symbol: Symbol, time: Duration) -> Update fai
   })
 
   if @search.leader().stride is some(stride) { @pace.record(stride) }
+
+  spec marks = @search.leader().trail.all()
+  prove every mark in marks {
+    if mark is :repeated(repeat) {
+      @search.has_taken(repeat) and @repeats().has(repeat) and (old self).may_repeat(repeat, symbol)
+    }
+  }
 
   position = @search.leader().position
   state = @search.state(@confidence_needed)
@@ -200,3 +232,33 @@ pub spec fn Follower.matches(self, index: Int, symbol: Symbol) -> Bool {
 pub spec fn Follower.has_repeats(self) -> Bool { not @layout.repeats.is_empty() }
 
 pub spec fn Follower.observed_at(self) -> Duration? { @search.observed_at }
+
+// The script's cues, in the order of their numbers.
+pub spec fn Follower.cue_list(self) -> [Cue] { @cues.cues() }
+
+pub spec fn Follower.pass_of(self, number: Int) -> Int { @cues.pass_of(number) }
+
+pub spec fn Follower.repeats(self) -> [Repeat] { @layout.repeats }
+
+pub spec fn Follower.could_fire(self, at: Int) -> Bool { @search.could_fire(at) }
+
+// The observation is like the symbol at `at`, or one of the three before it.
+pub spec fn Follower.is_heard_near(self, at: Int, symbol: Symbol) -> Bool {
+  any near in 0..@symbols.size { at - 3 <= near <= at and @is_like(near, symbol) }
+}
+
+// A likeness of a half is enough, and this leaves room for rounding.
+spec fn Follower.is_like(self, index: Int, symbol: Symbol) -> Bool {
+  0 <= index < @symbols.size and @likeness(@symbols[index], symbol) > 0.499
+}
+
+// A candidate has taken the repeat, and its pass will begin if that candidate wins.
+spec fn Follower.holds_repeat(self, repeat: Repeat) -> Bool { @search.has_taken(repeat) }
+
+// The performer may be within a slip of the repeat's end, or have finished it and now be performing
+// its first symbol, or have done one of those while the follower was unsure.
+spec fn Follower.may_repeat(self, repeat: Repeat, symbol: Symbol) -> Bool {
+  @search.is_at_turn(repeat)
+    or (repeat.to <= @search.confirmed and @is_like(repeat.from, symbol))
+    or @holds_repeat(repeat)
+}

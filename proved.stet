@@ -2,26 +2,72 @@
 
 import ./follow { CueReport, Follower, Likeness, OutOfOrder, Script, Update }
 import ./src/cue_sheet { has_no_doubles }
+import ./src/script as scripts { opens_a_repeat }
 
 pub data Observation { symbol: Int, time: Duration }
 
-// Whatever is performed, no cue fires twice in a pass.
+// Whatever is performed, no cue fires twice in a pass, and only a cue in a repeat has a second
+// pass.
 pub fn all_reports(
   script: Script<Int>,
   take likeness: fn(Int, Int) -> Likeness,
   performance: [Observation],
 ) -> List<CueReport> {
   claim if succeeds { has_no_doubles(result) }
+  claim if succeeds {
+    every report in result { report.pass == 1 or is_in_a_repeat(report.cue.at, script) }
+  }
 
   var follower = Follower(script, likeness), reports = List<CueReport>()
   for observation in performance {
     invariant follower.history() == reports
+    invariant every repeat in follower.repeats() { script.repeats.has(repeat) }
+    invariant every number, cue in follower.cue_list() {
+      follower.pass_of(number) == 1 or is_in_a_repeat(cue.at, script)
+    }
 
     update = follower.observe(observation.symbol, observation.time) catch _ { continue }
     reports.extend(update.reports)
   }
 
   reports
+}
+
+spec fn is_in_a_repeat(at: Int, script: Script<Int>) -> Bool {
+  any repeat in script.repeats { repeat.from <= at < repeat.to }
+}
+
+// A cue that was jumped over doesn't fire, if the three symbols before it were jumped over too. A
+// nearer one can't be told from a cue whose symbol came out wrong, and nor can one at the start of
+// the script or of a repeat.
+pub fn fires_at(
+  at: Int,
+  script: Script<Int>,
+  take likeness: fn(Int, Int) -> Likeness,
+  performance: [Observation],
+) -> Bool {
+  spec is_far_from_a_start = at >= 3 and not opens_a_repeat(script.repeats, at)
+  spec is_jumped_over = every near, written in script.symbols {
+    if at - 3 <= near <= at {
+      every observation in performance { (old likeness)(written, observation.symbol) <= 0.499 }
+    }
+  }
+
+  claim if succeeds and is_far_from_a_start and is_jumped_over { not result }
+
+  var follower = Follower(script, likeness)
+  for observation in performance {
+    invariant every repeat in follower.repeats() { script.repeats.has(repeat) }
+    invariant if is_far_from_a_start and is_jumped_over {
+      not follower.could_fire(at)
+        and every other in performance { not follower.is_heard_near(at, other.symbol) }
+    }
+
+    update = follower.observe(observation.symbol, observation.time) catch _ { continue }
+    if update.due().any(cue => cue.at == at) { return true }
+  }
+
+  false
 }
 
 // A performance that goes straight through the script is followed exactly, whatever its timing. The

@@ -3,7 +3,7 @@
 import ./costs { Mismatch, SlipLength }
 import ./pace { Pace, Stride }
 import ./script { Layout, Repeat }
-import ./trail { Trail }
+import ./trail { Mark, Trail }
 
 // How far one slip reaches.
 const max_omitted = 2
@@ -24,7 +24,7 @@ pub data Candidate {
   is_aside: Bool = false,
 
   // How many observations in a row it has taken for wrong or extra symbols.
-  misses: Int = 0,
+  misses: Size = 0,
 
   // When the symbol before its position was performed.
   performed_at: Duration? = none,
@@ -49,7 +49,10 @@ pub type MoveKind =
 pub fn moves_from(layout: Layout, position: Int) -> List<Move> {
   require 0 <= position <= layout.size
 
-  claim every move in result { move.fits(layout) }
+  claim every move in result {
+    move.fits(layout) and move.is_within_a_slip(position, layout)
+  }
+
   claim if position < layout.size { result.first() == Move { symbol: position, kind: :next } }
   claim if layout.repeats.is_empty() {
     every move in result {
@@ -98,6 +101,11 @@ pub fn Candidate.after_move(
 
   claim if result is some(moved) { moved.fits(layout, now) }
 
+  // Only the symbol that's moved to counts as performed, and not any that are left out on the way.
+  claim if result is some(moved) {
+    moved.trail.all() == @trail.all() + marks_of(move.repeat, move.symbol, layout, now)
+  }
+
   is_alike = costs.is_alike(mismatch)
   if not is_alike and (move.kind is not :next or not @may_miss()) { return none }
 
@@ -140,6 +148,8 @@ pub fn after_jump(
 ) -> Candidate {
   require symbol < layout.size
 
+  claim result.trail.all() == marks_of(repeat, symbol, layout, now)
+
   trail = trail_through(Trail(), repeat, symbol, layout, now)
   Candidate { position: symbol + 1, cost, performed_at: now, trail }
 }
@@ -151,6 +161,8 @@ fn trail_through(
   layout: Layout,
   now: Duration,
 ) -> Trail {
+  claim result.all() == (old trail).all() + marks_of(repeat, symbol, layout, now)
+
   var longer = trail
   if repeat is some(taken) { longer.add(:repeated(taken)) }
   if layout.has_cue(symbol) { longer.add(:performed(symbol, now)) }
@@ -225,4 +237,43 @@ pub spec fn Candidate.fits(self, layout: Layout, now: Duration?) -> Bool {
 
 pub spec fn Move.fits(self, layout: Layout) -> Bool {
   @symbol < layout.size and if @kind is :omitting(_, written) { written >= 0s }
+}
+
+// The limits of a slip are written out here as NOTES.md gives them, apart from the code's own.
+spec fn Move.is_within_a_slip(self, position: Int, layout: Layout) -> Bool {
+  // How many symbols it leaves out, or if it's negative, how many it goes back.
+  ahead = if @repeat is some(turn) {
+    turn.to - position + @symbol - turn.from
+  } else {
+    @symbol - position
+  }
+
+  (if @repeat is some(turn) {
+    layout.repeats.has(turn) and position <= turn.to and turn.from <= @symbol < turn.to
+  })
+    and match @kind {
+      :next => ahead == 0
+      :omitting(count, _) => ahead == count and count <= 2
+      :restating(count) => ahead == -count and count <= 3
+    }
+}
+
+spec fn marks_of(repeat: Repeat?, symbol: Size, layout: Layout, now: Duration) -> [Mark] {
+  turns: [Mark] = if repeat is some(taken) { [:repeated(taken)] } else { [] }
+  if layout.has_cue(symbol) { turns + [:performed(symbol, now)] } else { turns }
+}
+
+// It holds a cue at this symbol, or could get there by taking up to three symbols to be wrong.
+pub spec fn Candidate.could_fire(self, at: Int) -> Bool {
+  @trail.all().any(mark => mark.is_performance_of(at))
+    or (not @is_aside and @position <= at < @position + 3 - @misses)
+}
+
+pub spec fn Candidate.has_taken(self, repeat: Repeat) -> Bool {
+  @trail.all().has(:repeated(repeat))
+}
+
+// It's at the repeat's end, or would be if it left out one or two symbols.
+pub spec fn Candidate.is_at_turn(self, repeat: Repeat) -> Bool {
+  repeat.to - 2 <= @position <= repeat.to
 }

@@ -47,6 +47,7 @@ const timing_jitter = 30ms
 // This rounds up, so only a perfect match is free.
 pub fn of_mismatch(likeness: Likeness) -> Mismatch {
   claim if likeness == 1.0 { result == 0 }
+  claim if is_alike(result) { likeness > 0.499 }
 
   ((1.0 - likeness) * F64(slip)).ceil().to_int(0, slip) else panic("a likeness is from 0 to 1")
 }

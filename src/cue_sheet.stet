@@ -35,6 +35,7 @@ pub type CueSheet {
   pub readonly history: ProofOnly<List<CueReport>>,
 }
   claim is_in_order(@entries)
+  claim every entry in @entries { entry.pass >= 1 }
   claim 0 <= @cursor <= @entries.size
   claim every entry in @entries[..@cursor] { entry.progress is not :waiting }
   claim agrees(@entries, @history)
@@ -70,6 +71,8 @@ pub fn CueSheet.catch_up(
   // Each repeat around a cue starts one new pass for it, and nothing else does.
   claim every number, cue in @cues() {
     @pass_of(number) == pass_after((old self).pass_of(number), marks, cue.at)
+      and (@pass_of(number) == (old self).pass_of(number)
+        or any mark in marks { mark.is_repeat_around(cue.at) })
   }
 
   var reports = List<CueReport>()
@@ -258,8 +261,10 @@ spec fn agrees(entries: [Entry], history: [CueReport]) -> Bool {
 
 spec fn remembers(entry: Entry, report: CueReport) -> Bool {
   report.cue == entry.cue
-    and report.pass <= entry.pass
+    and 1 <= report.pass <= entry.pass
     and if report.pass == entry.pass {
       entry.progress is :fired or (entry.progress is :skipped and report.outcome is :skipped)
     }
 }
+
+pub spec fn CueReport.is_due_at(self, at: Int) -> Bool { @cue.at == at and @outcome is :due(_) }

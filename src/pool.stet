@@ -2,7 +2,7 @@
 // and off it.
 
 import ./candidate { Candidate }
-import ./script { Layout }
+import ./script { Layout, Repeat }
 
 pub type Pool { best: Map<(Int, Bool), Candidate> }
   claim every place, candidate in @best {
@@ -105,4 +105,12 @@ pub spec fn Pool.fits(self, layout: Layout, now: Duration) -> Bool {
 
 pub spec fn Pool.at(self, position: Int, is_aside: Bool) -> Candidate? {
   @best.get((position, is_aside))
+}
+
+pub spec fn Pool.could_fire(self, at: Int) -> Bool {
+  any _, candidate in @best { candidate.could_fire(at) }
+}
+
+pub spec fn Pool.has_taken(self, repeat: Repeat) -> Bool {
+  any _, candidate in @best { candidate.has_taken(repeat) }
 }

@@ -117,3 +117,8 @@ pub fn Layout.length_of(self, index: Int) -> Duration {
 
   @time_between(index, index + 1)
 }
+
+// The symbol is one of the first three of a passage that may be repeated.
+pub spec fn opens_a_repeat(repeats: [Repeat], at: Int) -> Bool {
+  any repeat in repeats { repeat.from <= at < repeat.from + 3 }
+}

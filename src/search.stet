@@ -7,7 +7,7 @@ import ./candidate { Candidate, after_jump, moves_from, timing_cost }
 import ./costs { Mismatch }
 import ./pace { Pace, Stride }
 import ./pool { Pool }
-import ./script { Layout }
+import ./script { Layout, Repeat, opens_a_repeat }
 import ./trail { Mark, Trail }
 
 // The whole script is searched once the best candidate is this close to being off the script.
@@ -26,7 +26,7 @@ pub type Search {
   pub readonly observed_at: Duration?,
 
   // The last position that the follower was sure of.
-  confirmed: Int,
+  pub readonly confirmed: Int,
 } where candidates.size > 0
   claim every candidate in @candidates { candidate.cost <= costs.widest_beam }
 
@@ -54,7 +54,20 @@ pub fn Search.advance<Symbol: Owned>(
   require symbols.size == layout.size
   proved require @fits(layout) and @is_before(now)
 
-  claim @fits(layout)
+  claim @fits(layout) and @confirmed == old @confirmed and @observed_at == now
+
+  claim every at: Int {
+    if @could_fire(at) and not (old self).could_fire(at) {
+      is_heard_near(at, symbols, mismatch) or opens_a_repeat(layout.repeats, at)
+    }
+  }
+
+  claim every repeat: Repeat {
+    if @has_taken(repeat) and not (old self).has_taken(repeat) {
+      layout.repeats.has(repeat)
+        and ((old self).is_at_turn(repeat) or @is_jump_back(repeat, symbols, mismatch))
+    }
+  }
 
   spec position = (old self).leader().position
   spec is_next = position < layout.size and mismatch(symbols[position]) == 0
@@ -67,6 +80,18 @@ pub fn Search.advance<Symbol: Owned>(
   var pool = Pool(), leaving_cost = @leader().cost_to_leave()
   for index, candidate in @candidates {
     invariant pool.fits(layout, now)
+    invariant every at: Int {
+      if pool.could_fire(at) and not @could_fire(at) {
+        is_heard_near(at, symbols, mismatch) or opens_a_repeat(layout.repeats, at)
+      }
+    }
+
+    invariant every repeat: Repeat {
+      if pool.has_taken(repeat) and not @has_taken(repeat) {
+        layout.repeats.has(repeat) and @is_at_turn(repeat)
+      }
+    }
+
     invariant any source in @candidates { source.cost_to_leave() == leaving_cost }
     invariant if index > 0 and is_next and @is_faithful_at(position) {
       pool.has_flawless(position + 1)
@@ -108,6 +133,20 @@ fn offer_steps<Symbol: Owned>(
 
   claim if (old pool).fits(layout, now) { pool.fits(layout, now) }
 
+  claim every at: Int {
+    if pool.could_fire(at) and not (old pool).could_fire(at) and not candidate.could_fire(at) {
+      is_heard_near(at, symbols, mismatch) or opens_a_repeat(layout.repeats, at)
+    }
+  }
+
+  claim every repeat: Repeat {
+    if pool.has_taken(repeat)
+        and not (old pool).has_taken(repeat)
+        and not candidate.has_taken(repeat) {
+      layout.repeats.has(repeat) and candidate.is_at_turn(repeat)
+    }
+  }
+
   spec position = candidate.position
   spec stays_flawless =
     candidate.is_flawless and position < layout.size and mismatch(symbols[position]) == 0
@@ -140,6 +179,14 @@ fn Search.offer_asides(self, edit pool: Pool, leaving_cost: Int, aside_cost: Int
   proved require 0 <= aside_cost <= costs.worst_aside
 
   claim not pool.is_empty()
+  claim every at: Int {
+    if pool.could_fire(at) { (old pool).could_fire(at) or @could_fire(at) }
+  }
+
+  claim every repeat: Repeat {
+    if pool.has_taken(repeat) { (old pool).has_taken(repeat) or @has_taken(repeat) }
+  }
+
   claim every layout: Layout {
     every now: Duration {
       if @fits(layout) and (old pool).fits(layout, now) { pool.fits(layout, now) }
@@ -181,6 +228,18 @@ fn Search.search_widely<Symbol: Owned>(
     pool.has_flawless(position) == (old pool).has_flawless(position)
   }
 
+  claim every at: Int {
+    if pool.could_fire(at) {
+      (old pool).could_fire(at) or is_heard_near(at, symbols, mismatch)
+    }
+  }
+
+  claim every repeat: Repeat {
+    if pool.has_taken(repeat) and not (old pool).has_taken(repeat) {
+      layout.repeats.has(repeat) and @is_jump_back(repeat, symbols, mismatch)
+    }
+  }
+
   jump_cost = leaving_cost + costs.of_landing(layout.size) + costs.unknown_timing
 
   // Going back to the start of a passage that has been finished is a repeat of it, even from
@@ -211,6 +270,22 @@ pub fn Search.confirm(edit self) -> List<Mark> {
     (if (old self).is_faithful_at(position) { @is_faithful_at(position) })
       and if (old self).is_certain_at(position) { @is_certain_at(position) }
   }
+
+  claim result == (old self).leader().trail.all() and @leader().trail.all().is_empty()
+  claim every at: Int {
+    if @could_fire(at) { (old self).could_fire(at) }
+  }
+
+  claim every repeat: Repeat {
+    if @has_taken(repeat) { (old self).has_taken(repeat) }
+  }
+
+  // Once a repeat has been accepted, no candidate is left that could start a pass for it again.
+  claim if result.any(mark => mark is :repeated(_)) {
+    every repeat: Repeat { not @has_taken(repeat) }
+  }
+
+  claim @confirmed == @leader().position and @observed_at == old @observed_at
 
   marks = replace(edit @candidates[0].trail, Trail()).marks()
   @confirmed = @leader().position
@@ -287,4 +362,42 @@ pub spec fn Search.fits(self, layout: Layout) -> Bool {
 // Nothing has been observed later than `now`.
 pub spec fn Search.is_before(self, now: Duration) -> Bool {
   if @observed_at is some(previous) { previous <= now }
+}
+
+pub spec fn Search.could_fire(self, at: Int) -> Bool {
+  any candidate in @candidates { candidate.could_fire(at) }
+}
+
+pub spec fn Search.has_taken(self, repeat: Repeat) -> Bool {
+  any candidate in @candidates { candidate.has_taken(repeat) }
+}
+
+pub spec fn Search.is_at_turn(self, repeat: Repeat) -> Bool {
+  any candidate in @candidates { candidate.is_at_turn(repeat) }
+}
+
+// The passage has been finished, and the observation is like its first symbol.
+spec fn Search.is_jump_back<Symbol: Owned>(
+  self,
+  repeat: Repeat,
+  symbols: [Symbol],
+  mismatch: fn(Symbol) -> Mismatch,
+) -> Bool {
+  repeat.to <= @confirmed and is_heard(repeat.from, symbols, mismatch)
+}
+
+spec fn is_heard_near<Symbol: Owned>(
+  at: Int,
+  symbols: [Symbol],
+  mismatch: fn(Symbol) -> Mismatch,
+) -> Bool {
+  any near in 0..symbols.size { at - 3 <= near <= at and is_heard(near, symbols, mismatch) }
+}
+
+spec fn is_heard<Symbol: Owned>(
+  at: Int,
+  symbols: [Symbol],
+  mismatch: fn(Symbol) -> Mismatch,
+) -> Bool {
+  0 <= at < symbols.size and costs.is_alike(mismatch(symbols[at]))
 }

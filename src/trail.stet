@@ -15,18 +15,33 @@ type Link { mark: Mark, earlier: Frozen<Link>? }
 
 pub fn Trail.new() -> Trail { Trail { latest: none } }
 
-pub fn Trail.add(edit self, mark: Mark) { @latest = Frozen.of(Link { mark, earlier: @latest }) }
+pub fn Trail.add(edit self, mark: Mark) {
+  claim @all() == (old self).all() + [mark]
+
+  @latest = Frozen.of(Link { mark, earlier: @latest })
+}
 
 // The oldest comes first.
 pub fn Trail.marks(self) -> List<Mark> {
+  claim result == @all()
+
   var marks = List<Mark>(), rest = @latest
   while rest is some(link) {
+    invariant marks_up_to(rest) + marks.reversed() == @all()
+
     marks.push(link.mark)
     rest = link.earlier
   }
 
   marks.reverse()
   marks
+}
+
+pub spec fn Trail.all(self) -> [Mark] { marks_up_to(@latest) }
+
+spec fn marks_up_to(latest: Frozen<Link>?) -> [Mark] {
+  link = latest else return []
+  marks_up_to(link.earlier) + [link.mark]
 }
 
 pub spec fn Mark.is_performance_of(self, at: Int) -> Bool {
