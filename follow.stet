@@ -6,7 +6,7 @@ pub module
 must not panic
 
 import ./src/costs
-import ./src/cue_sheet { CueSheet }
+import ./src/cue_sheet { CueSheet, are_due_now }
 import ./src/pace { Pace }
 import ./src/script as scripts { Layout, opens_a_repeat }
 import ./src/search as searches { Search }
@@ -94,7 +94,7 @@ pub type Follower<Symbol: Owned> {
   claim every repeat: Repeat {
     if @search.has_taken(repeat) { @layout.repeats.has(repeat) }
   }
-  claim every cue in @cues.cues() { cue.at < @layout.size }
+  claim every cue in @cues.cues() { cue.at < @layout.size and @layout.has_cue(cue.at) }
 
 // Makes a follower that expects the script's first symbol. `likeness` is given a written symbol and
 // then an observed one, and has to return 1 for a symbol that's performed as written.
@@ -164,7 +164,11 @@ pub fn Follower.observe(edit self, symbol: Symbol, time: Duration) -> Update fai
   claim if succeeds and (old self).is_faithful_at(before) and (old self).matches(before, symbol) {
     @is_faithful_at(before + 1)
       and result.position == before + 1
-      and if not @has_repeats() { result.state is :following and result.confidence == 1.0 }
+      and if not @has_repeats() {
+        result.state is :following
+          and result.confidence == 1.0
+          and are_due_now(result.reports, @cue_list(), before)
+      }
   }
 
   claim if succeeds { @observed_at() == time }
@@ -222,7 +226,12 @@ pub spec fn Follower.history(self) -> [CueReport] { @cues.history }
 
 // Whether the follower has seen the script's first symbols, and nothing else, and knows it.
 pub spec fn Follower.is_faithful_at(self, position: Int) -> Bool {
-  @search.is_faithful_at(position) and if not @has_repeats() { @search.is_certain_at(position) }
+  @search.is_faithful_at(position)
+    and if not @has_repeats() {
+      @search.is_certain_at(position)
+        and @search.leader().trail.all().is_empty()
+        and @cues.has_fired_up_to(position)
+    }
 }
 
 pub spec fn Follower.matches(self, index: Int, symbol: Symbol) -> Bool {

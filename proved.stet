@@ -1,7 +1,7 @@
 // Rules about whole performances. This file is only here for its proofs, and users can't import it.
 
 import ./follow { CueReport, Follower, Likeness, OutOfOrder, Script, Update }
-import ./src/cue_sheet { has_no_doubles }
+import ./src/cue_sheet { are_due_now, has_no_doubles }
 import ./src/script as scripts { opens_a_repeat }
 
 pub data Observation { symbol: Int, time: Duration }
@@ -71,7 +71,8 @@ pub fn fires_at(
 }
 
 // A performance that goes straight through the script is followed exactly, whatever its timing. The
-// follower is also sure of it throughout, unless there's a repeat that it could be mistaken for.
+// follower is also sure of it throughout, and fires each cue with its symbol, unless there's a
+// repeat that it could be mistaken for.
 pub fn follow_faithfully(script: Script<Int>, times: [Duration]) -> List<Update> {
   require times.size <= script.symbols.size, times.is_sorted()
 
@@ -84,12 +85,17 @@ pub fn follow_faithfully(script: Script<Int>, times: [Duration]) -> List<Update>
   var follower = Follower(script, follow.exact), updates = List<Update>()
   for index, time in times {
     invariant follower.is_faithful_at(index) and updates.size == index
+    invariant is_permutation(follower.cue_list(), script.cues)
     invariant follower.has_repeats() == not script.repeats.is_empty()
     invariant every at, symbol in script.symbols { follower.matches(at, symbol) }
     invariant follower.observed_at() == times[..index].last()
-    invariant every earlier, update in updates { is_exact(update, earlier + 1, script) }
+    invariant every earlier, done in updates { is_exact(done, earlier + 1, script) }
 
-    updates.push(follower.observe(script.symbols[index], time))
+    update = follower.observe(script.symbols[index], time)
+    prove every cue in follower.cue_list() { script.cues.has(cue) }
+    prove every cue in script.cues { follower.cue_list().has(cue) }
+    prove is_exact(update, index + 1, script)
+    updates.push(update)
   }
 
   updates
@@ -97,5 +103,9 @@ pub fn follow_faithfully(script: Script<Int>, times: [Duration]) -> List<Update>
 
 spec fn is_exact(update: Update, position: Int, script: Script<Int>) -> Bool {
   update.position == position
-    and if script.repeats.is_empty() { update.state is :following and update.confidence == 1.0 }
+    and if script.repeats.is_empty() {
+      update.state is :following
+        and update.confidence == 1.0
+        and are_due_now(update.reports, script.cues, position - 1)
+    }
 }

@@ -56,7 +56,7 @@ pub fn moves_from(layout: Layout, position: Int) -> List<Move> {
   claim if position < layout.size { result.first() == Move { symbol: position, kind: :next } }
   claim if layout.repeats.is_empty() {
     every move in result {
-      if move.kind is :next { move.symbol == position }
+      move.repeat is none and if move.kind is :next { move.symbol == position }
     }
   }
 
@@ -258,7 +258,7 @@ spec fn Move.is_within_a_slip(self, position: Int, layout: Layout) -> Bool {
     }
 }
 
-spec fn marks_of(repeat: Repeat?, symbol: Size, layout: Layout, now: Duration) -> [Mark] {
+pub spec fn marks_of(repeat: Repeat?, symbol: Size, layout: Layout, now: Duration) -> [Mark] {
   turns: [Mark] = if repeat is some(taken) { [:repeated(taken)] } else { [] }
   if layout.has_cue(symbol) { turns + [:performed(symbol, now)] } else { turns }
 }

@@ -44,6 +44,7 @@ pub type CueSheet {
 pub fn CueSheet.new(cues: [Cue]) -> CueSheet {
   claim result.history.size == 0 and is_permutation(result.cues(), cues)
   claim every number in 0..cues.size { result.pass_of(number) == 1 }
+  claim if cues.all(cue => cue.at >= 0) { result.has_fired_up_to(0) }
 
   entries = cues.sorted_by(cue => cue.at).map(cue => Entry { cue })
   CueSheet { entries, cursor: 0, history: proof_only([]) }
@@ -75,10 +76,34 @@ pub fn CueSheet.catch_up(
         or any mark in marks { mark.is_repeat_around(cue.at) })
   }
 
+  // If the performer has just gone on by one symbol, its cues fire and none is skipped.
+  spec is_one_step = position > 0
+    and (old self).has_fired_up_to(position - 1)
+    and if marks.is_empty() {
+      every cue in (old self).cues() { cue.at != position - 1 }
+    } else {
+      marks.size == 1
+        and marks[0] is :performed(symbol, time)
+        and symbol == position - 1
+        and time == now
+    }
+
+  claim if is_one_step {
+    @has_fired_up_to(position) and are_due_now(result, @cues(), position - 1)
+  }
+
   var reports = List<CueReport>()
   for index, mark in marks {
     invariant @history == old @history + reports and @cues() == (old self).cues()
     invariant every report in reports { is_called_for(report, marks, 0, now) }
+    invariant if is_one_step {
+      if index == 0 {
+        @has_fired_up_to(position - 1) and reports.is_empty()
+      } else {
+        @has_fired_up_to(position) and are_due_now(reports, @cues(), position - 1)
+      }
+    }
+
     invariant every number, entry in @entries {
       entry.pass == pass_after((old self).pass_of(number), marks[..index], entry.cue.at)
         and if marks[..index].any(done => done.is_performance_of(entry.cue.at)) {
@@ -118,6 +143,10 @@ fn CueSheet.skip_before(edit self, position: Int, edit reports: List<CueReport>)
     report.outcome is :skipped and report.cue.at < position
   }
 
+  claim if (old self).has_fired_up_to(position) {
+    reports == old reports and @entries == old @entries
+  }
+
   while @cursor < @entries.size and @entries[@cursor].cue.at < position {
     if @entries[@cursor].progress is :waiting { reports.push(@report(@cursor, :skipped)) }
     @cursor += 1
@@ -133,6 +162,10 @@ fn CueSheet.fire_at(edit self, symbol: Size, delay: Duration, edit reports: List
 
   claim every entry in @entries {
     if entry.cue.at == symbol { entry.progress is :fired }
+  }
+
+  claim if (old self).has_fired_up_to(symbol) and (old reports).is_empty() and delay == 0s {
+    @has_fired_up_to(symbol + 1) and are_due_now(reports, @cues(), symbol)
   }
 
   for number in @first_from(symbol)..@first_from(symbol + 1) {
@@ -228,6 +261,25 @@ pub spec fn is_called_for(report: CueReport, marks: [Mark], position: Int, now: 
 
 spec fn pass_after(pass: Int, marks: [Mark], at: Int) -> Int {
   min(pass + marks.count(mark => mark.is_repeat_around(at)), Int.max_value())
+}
+
+// Each cue before the position has fired in its current pass, and the rest are waiting.
+pub spec fn CueSheet.has_fired_up_to(self, position: Int) -> Bool {
+  every entry in @entries {
+    entry.progress == if entry.cue.at < position { :fired } else { :waiting }
+  }
+}
+
+// They fire the cues at this symbol on time, and say nothing else.
+pub spec fn are_due_now(reports: [CueReport], cues: [Cue], at: Int) -> Bool {
+  (every report in reports {
+    report.outcome == :due(0s) and report.cue.at == at and cues.has(report.cue)
+  })
+    and every cue in cues {
+      if cue.at == at {
+        any report in reports { report.cue == cue }
+      }
+    }
 }
 
 // Each cue before the position has been reported in its current pass.

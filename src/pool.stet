@@ -3,6 +3,7 @@
 
 import ./candidate { Candidate }
 import ./script { Layout, Repeat }
+import ./trail { Mark }
 
 pub type Pool { best: Map<(Int, Bool), Candidate> }
   claim every place, candidate in @best {
@@ -113,4 +114,21 @@ pub spec fn Pool.could_fire(self, at: Int) -> Bool {
 
 pub spec fn Pool.has_taken(self, repeat: Repeat) -> Bool {
   any _, candidate in @best { candidate.has_taken(repeat) }
+}
+
+pub spec fn Pool.flawless_marks_are(self, marks: [Mark]) -> Bool {
+  every _, candidate in @best {
+    if candidate.is_flawless { candidate.trail.all() == marks }
+  }
+}
+
+pub spec fn Pool.candidates(self) -> [Candidate] { @best.values() }
+
+// Both pools have just the same flawless candidates.
+pub spec fn Pool.has_flawless_ones_of(self, other: Pool) -> Bool {
+  every position: Int {
+    if @has_flawless(position) or other.has_flawless(position) {
+      identical(@at(position, false), other.at(position, false))
+    }
+  }
 }

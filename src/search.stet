@@ -3,7 +3,7 @@
 // This is a beam search. It has no limit on the number of candidates, only on their cost, because
 // dropping one of two that tie would make the other look certain.
 
-import ./candidate { Candidate, after_jump, moves_from, timing_cost }
+import ./candidate { Candidate, after_jump, marks_of, moves_from, timing_cost }
 import ./costs { Mismatch }
 import ./pace { Pace, Stride }
 import ./pool { Pool }
@@ -71,10 +71,11 @@ pub fn Search.advance<Symbol: Owned>(
 
   spec position = (old self).leader().position
   spec is_next = position < layout.size and mismatch(symbols[position]) == 0
+  spec marks = (old self).leader().trail.all() + marks_of(none, position, layout, now)
 
   claim if is_next and (old self).is_faithful_at(position) { @is_faithful_at(position + 1) }
   claim if is_next and (old self).is_certain_at(position) and layout.repeats.is_empty() {
-    @is_certain_at(position + 1)
+    @is_certain_at(position + 1) and @leader().trail.all() == marks
   }
 
   var pool = Pool(), leaving_cost = @leader().cost_to_leave()
@@ -98,7 +99,8 @@ pub fn Search.advance<Symbol: Owned>(
     }
 
     invariant if @is_certain_at(position) and layout.repeats.is_empty() {
-      every other: Int { other == position + 1 or not pool.has_flawless(other) }
+      pool.flawless_marks_are(marks)
+        and every other: Int { other == position + 1 or not pool.has_flawless(other) }
     }
 
     offer_steps(edit pool, candidate, layout, pace, now, symbols, mismatch)
@@ -152,6 +154,14 @@ fn offer_steps<Symbol: Owned>(
     candidate.is_flawless and position < layout.size and mismatch(symbols[position]) == 0
 
   claim if stays_flawless { pool.has_flawless(position + 1) }
+  claim every held in pool.candidates() {
+    if held.is_flawless and layout.repeats.is_empty() {
+      identical((old pool).at(held.position, false), held)
+        or (candidate.is_flawless
+          and held.trail.all() == candidate.trail.all() + marks_of(none, position, layout, now))
+    }
+  }
+
   claim every other: Int {
     if (old pool).has_flawless(other) { pool.has_flawless(other) }
   }
@@ -193,9 +203,7 @@ fn Search.offer_asides(self, edit pool: Pool, leaving_cost: Int, aside_cost: Int
     }
   }
 
-  claim every position: Int {
-    pool.has_flawless(position) == (old pool).has_flawless(position)
-  }
+  claim pool.has_flawless_ones_of(old pool)
 
   for index, candidate in @candidates {
     invariant if any source in @candidates[..index] { source.cost_to_leave() == leaving_cost } {
@@ -224,9 +232,7 @@ fn Search.search_widely<Symbol: Owned>(
   proved require 0 <= leaving_cost <= costs.widest_beam + costs.leaving and @is_before(now)
 
   claim if (old pool).fits(layout, now) { pool.fits(layout, now) }
-  claim every position: Int {
-    pool.has_flawless(position) == (old pool).has_flawless(position)
-  }
+  claim pool.has_flawless_ones_of(old pool)
 
   claim every at: Int {
     if pool.could_fire(at) {
