@@ -53,6 +53,8 @@ pub fn moves_from(layout: Layout, position: Int) -> List<Move> {
     move.fits(layout) and move.is_within_a_slip(position, layout)
   }
 
+  claim reaches(result, max(position - 3, 0), min(position + 3, layout.size))
+
   claim if position < layout.size { result.first() == Move { symbol: position, kind: :next } }
   claim if layout.repeats.is_empty() {
     every move in result {
@@ -62,6 +64,8 @@ pub fn moves_from(layout: Layout, position: Int) -> List<Move> {
 
   var moves = List<Move>()
   for symbol in position..min(position + max_omitted + 1, layout.size) {
+    invariant reaches(moves, position, symbol)
+
     kind = onward(symbol - position, layout.time_between(position, symbol))
     moves.push(Move { symbol, kind })
   }
@@ -74,7 +78,9 @@ pub fn moves_from(layout: Layout, position: Int) -> List<Move> {
     }
   }
 
-  for back in 1..=min(max_restated, position) {
+  for back in 1..min(max_restated, position) + 1 {
+    invariant reaches(moves, position - back + 1, min(position + 3, layout.size))
+
     moves.push(Move { symbol: position - back, kind: :restating(back) })
   }
 
@@ -149,6 +155,7 @@ pub fn after_jump(
   require symbol < layout.size
 
   claim result.trail.all() == marks_of(repeat, symbol, layout, now)
+  claim result.is_twin_of(Candidate { position: 0, cost, performed_at: now })
 
   trail = trail_through(Trail(), repeat, symbol, layout, now)
   Candidate { position: symbol + 1, cost, performed_at: now, trail }
@@ -258,6 +265,13 @@ spec fn Move.is_within_a_slip(self, position: Int, layout: Layout) -> Bool {
     }
 }
 
+// There's a move to each of these symbols that takes no repeat.
+spec fn reaches(moves: [Move], from: Int, to: Int) -> Bool {
+  every symbol in from..to {
+    any move in moves { move.symbol == symbol and move.repeat is none }
+  }
+}
+
 pub spec fn marks_of(repeat: Repeat?, symbol: Size, layout: Layout, now: Duration) -> [Mark] {
   turns: [Mark] = if repeat is some(taken) { [:repeated(taken)] } else { [] }
   if layout.has_cue(symbol) { turns + [:performed(symbol, now)] } else { turns }
@@ -276,4 +290,46 @@ pub spec fn Candidate.has_taken(self, repeat: Repeat) -> Bool {
 // It's at the repeat's end, or would be if it left out one or two symbols.
 pub spec fn Candidate.is_at_turn(self, repeat: Repeat) -> Bool {
   repeat.to - 2 <= @position <= repeat.to
+}
+
+// The two are alike in all that their later costs depend on, apart from where they are.
+pub spec fn Candidate.is_twin_of(self, other: Candidate) -> Bool {
+  @cost == other.cost
+    and @is_flawless == other.is_flawless
+    and @is_aside == other.is_aside
+    and @misses == other.misses
+    and @performed_at == other.performed_at
+}
+
+// Twins who make the same kind of move, in the same rhythm, to symbols that fit equally well, are
+// still twins.
+pub proof fn twins_move_alike(
+  one: Candidate,
+  other: Candidate,
+  move: Move,
+  other_move: Move,
+  mismatch: Mismatch,
+  layout: Layout,
+  pace: Pace,
+  now: Duration,
+) {
+  require one.is_twin_of(other), one.cost <= costs.widest_beam, move.kind == other_move.kind
+  require one.fits(layout, now), other.fits(layout, now), move.fits(layout), other_move.fits(layout)
+  require one.stride_until(now, layout) == other.stride_until(now, layout)
+
+  claim if one.after_move(move, mismatch, layout, pace, now) is some(moved) {
+    other.after_move(other_move, mismatch, layout, pace, now) is some(twin)
+      and moved.is_twin_of(twin)
+  }
+}
+
+// Which of two candidates is kept doesn't depend on which came first, unless they're twins.
+pub proof fn order_is_no_matter(one: Candidate, other: Candidate) {
+  require one.is_aside == other.is_aside, not one.is_flawless, not other.is_flawless
+
+  claim if one.is_twin_of(other) {
+    not one.displaces(other)
+  } else {
+    one.displaces(other) != other.displaces(one)
+  }
 }

@@ -22,6 +22,15 @@ pub fn Pool.offer(edit self, take candidate: Candidate) {
   proved require if candidate.is_flawless { candidate.cost == 0 and not candidate.is_aside }
 
   claim not @is_empty()
+    and @has_within(old candidate.position, old candidate.is_aside, old candidate.cost)
+  claim @has_improved_on(old self)
+  claim if (old self).at(old candidate.position, old candidate.is_aside) is some(held) {
+    identical(
+      @at(held.position, held.is_aside),
+      if (old candidate).displaces(held) { old candidate } else { held },
+    )
+  }
+
   claim every position: Int {
     @has_flawless(position)
       == ((old self).has_flawless(position)
@@ -50,6 +59,14 @@ pub fn Pool.survivors(self, beam: Size, expected: Int) -> List<Candidate> {
       and identical(kept, Candidate { ..held, cost: kept.cost })
   }
 
+  claim every _, held in @best {
+    cost = held.cost - @cost_of(result[0])
+    cost >= 0
+      and if cost <= beam {
+        any kept in result { identical(kept, Candidate { ..held, cost }) }
+      }
+  }
+
   claim if @has_flawless(expected) {
     result[0].is_flawless and result[0].position == expected and not result[0].is_aside
   }
@@ -61,8 +78,21 @@ pub fn Pool.survivors(self, beam: Size, expected: Int) -> List<Candidate> {
 
   var candidates = @best.values()
   leader = candidates.swap_remove(find_best(candidates, expected))
+  prove every _, held in @best {
+    identical(held, leader) or any rival in candidates { identical(rival, held) }
+  }
+
+  spec lowest = leader.cost
   var kept: List<Candidate> = [Candidate { ..leader, cost: 0 }]
-  for rival in take candidates {
+  spec rivals = candidates
+  for index, rival in take candidates {
+    invariant every done in rivals[..index] {
+      trailing = done.cost - lowest
+      if 0 <= trailing <= beam {
+        any held in kept { identical(held, Candidate { ..done, cost: trailing }) }
+      }
+    }
+
     cost = rival.cost - leader.cost
     if cost <= beam { kept.push(Candidate { ..rival, cost }) }
   }
@@ -131,4 +161,17 @@ pub spec fn Pool.has_flawless_ones_of(self, other: Pool) -> Bool {
       identical(@at(position, false), other.at(position, false))
     }
   }
+}
+
+// The cost of the pool's candidate at the same place.
+pub spec fn Pool.cost_of(self, candidate: Candidate) -> Int {
+  @at(candidate.position, candidate.is_aside)?.cost else 0
+}
+
+pub spec fn Pool.has_within(self, position: Int, is_aside: Bool, cost: Int) -> Bool {
+  @at(position, is_aside) is some(held) and held.cost <= cost
+}
+
+pub spec fn Pool.has_improved_on(self, earlier: Pool) -> Bool {
+  every _, held in earlier.best { @has_within(held.position, held.is_aside, held.cost) }
 }

@@ -27,6 +27,9 @@ pub type Search {
 
   // The last position that the follower was sure of.
   pub readonly confirmed: Int,
+
+  // What the leader cost after the last observation, before the costs were counted from it.
+  leader_cost: ProofOnly<Int> = proof_only(0),
 } where candidates.size > 0
   claim every candidate in @candidates { candidate.cost <= costs.widest_beam }
 
@@ -69,6 +72,24 @@ pub fn Search.advance<Symbol: Owned>(
     }
   }
 
+  // No close rival is overlooked, whether it's a move from any candidate or a jump to anywhere.
+  claim every candidate in old @candidates {
+    every move in moves_from(layout, candidate.position) {
+      cost = mismatch(symbols[move.symbol])
+      if candidate.after_move(move, cost, layout, pace, now) is some(moved) {
+        @has_weighed(moved.position, moved.cost)
+      }
+    }
+  }
+
+  claim every candidate in old @candidates {
+    every at in 0..layout.size {
+      if is_heard(at, symbols, mismatch) {
+        @has_weighed(at + 1, jump_cost(candidate.cost_to_leave(), layout) + mismatch(symbols[at]))
+      }
+    }
+  }
+
   spec position = (old self).leader().position
   spec is_next = position < layout.size and mismatch(symbols[position]) == 0
   spec marks = (old self).leader().trail.all() + marks_of(none, position, layout, now)
@@ -81,6 +102,15 @@ pub fn Search.advance<Symbol: Owned>(
   var pool = Pool(), leaving_cost = @leader().cost_to_leave()
   for index, candidate in @candidates {
     invariant pool.fits(layout, now)
+    invariant every done in @candidates[..index] {
+      leaving_cost <= done.cost_to_leave() and every move in moves_from(layout, done.position) {
+        cost = mismatch(symbols[move.symbol])
+        if done.after_move(move, cost, layout, pace, now) is some(moved) {
+          pool.has_within(moved.position, false, moved.cost)
+        }
+      }
+    }
+
     invariant every at: Int {
       if pool.could_fire(at) and not @could_fire(at) {
         is_heard_near(at, symbols, mismatch) or opens_a_repeat(layout.repeats, at)
@@ -107,6 +137,7 @@ pub fn Search.advance<Symbol: Owned>(
     leaving_cost = min(leaving_cost, candidate.cost_to_leave())
   }
 
+  spec after_moves = pool
   var mean_weight = 0.0
   if not pool.has_cheaper_than(leaving_cost - search_margin) {
     mean_weight = @search_widely(edit pool, leaving_cost, layout, pace, now, symbols, mismatch)
@@ -117,6 +148,15 @@ pub fn Search.advance<Symbol: Owned>(
   // The beam has room for a jump, and for one slip after it.
   beam = costs.of_landing(layout.size) + costs.slip
   @candidates = pool.survivors(beam, @leader().position + 1)
+  @leader_cost = proof_only(pool.cost_of(@leader()))
+  prove every at: Int {
+    every cost: Int {
+      if pool.has_within(at, false, cost) or after_moves.has_within(at, false, cost) {
+        @has_weighed(at, cost)
+      }
+    }
+  }
+
   @observed_at = now
 }
 
@@ -149,6 +189,14 @@ fn offer_steps<Symbol: Owned>(
     }
   }
 
+  claim pool.has_improved_on(old pool)
+  claim every move in moves_from(layout, candidate.position) {
+    cost = mismatch(symbols[move.symbol])
+    if candidate.after_move(move, cost, layout, pace, now) is some(moved) {
+      pool.has_within(moved.position, false, moved.cost)
+    }
+  }
+
   spec position = candidate.position
   spec stays_flawless =
     candidate.is_flawless and position < layout.size and mismatch(symbols[position]) == 0
@@ -173,6 +221,14 @@ fn offer_steps<Symbol: Owned>(
   }
 
   for index, move in moves_from(layout, candidate.position) {
+    invariant pool.has_improved_on(old pool)
+    invariant every done in moves_from(layout, candidate.position)[..index] {
+      cost = mismatch(symbols[done.symbol])
+      if candidate.after_move(done, cost, layout, pace, now) is some(moved) {
+        pool.has_within(moved.position, false, moved.cost)
+      }
+    }
+
     invariant if index > 0 and stays_flawless { pool.has_flawless(position + 1) }
 
     if candidate.after_move(move, mismatch(symbols[move.symbol]), layout, pace, now)
@@ -188,7 +244,7 @@ fn Search.offer_asides(self, edit pool: Pool, leaving_cost: Int, aside_cost: Int
   proved require any source in @candidates { source.cost_to_leave() == leaving_cost }
   proved require 0 <= aside_cost <= costs.worst_aside
 
-  claim not pool.is_empty()
+  claim not pool.is_empty() and pool.has_improved_on(old pool)
   claim every at: Int {
     if pool.could_fire(at) { (old pool).could_fire(at) or @could_fire(at) }
   }
@@ -246,7 +302,14 @@ fn Search.search_widely<Symbol: Owned>(
     }
   }
 
-  jump_cost = leaving_cost + costs.of_landing(layout.size) + costs.unknown_timing
+  claim pool.has_improved_on(old pool)
+  claim every at in 0..layout.size {
+    if is_heard(at, symbols, mismatch) {
+      pool.has_within(at + 1, false, jump_cost(leaving_cost, layout) + mismatch(symbols[at]))
+    }
+  }
+
+  cost = jump_cost(leaving_cost, layout)
 
   // Going back to the start of a passage that has been finished is a repeat of it, even from
   // further on. Of several that start together, this keeps the longest.
@@ -256,7 +319,7 @@ fn Search.search_widely<Symbol: Owned>(
   for symbol in 0..layout.size {
     mismatch_cost = mismatch(symbols[symbol])
     if not costs.is_alike(mismatch_cost) { continue }
-    pool.offer(after_jump(symbol, finished.get(symbol), jump_cost + mismatch_cost, layout, now))
+    pool.offer(after_jump(symbol, finished.get(symbol), cost + mismatch_cost, layout, now))
 
     stride: Stride? = if symbol > 0 and @observed_at is some(since) {
       Stride { written: layout.length_of(symbol - 1), taken: now - since }
@@ -268,6 +331,12 @@ fn Search.search_widely<Symbol: Owned>(
   }
 
   mean_weight
+}
+
+fn jump_cost(leaving_cost: Int, layout: Layout) -> Int {
+  require 0 <= leaving_cost <= costs.widest_beam + costs.leaving
+
+  leaving_cost + costs.of_landing(layout.size) + costs.unknown_timing
 }
 
 // Accepts the leader's account, and returns what has happened in it since it was last accepted.
@@ -310,6 +379,14 @@ pub type State =
 pub fn Search.state(self, confidence_needed: F64) -> State {
   claim (result is :lost) == @leader().is_aside
   claim if @has_tie() { result is not :following }
+
+  // No way to anywhere else was found to fit nearly as well, unless the leader has made no mistake.
+  claim if result is :following and not @leader().is_flawless {
+    every position: Int {
+      position == @leader().position or not @has_weighed(position, @leader_cost + close_margin)
+    }
+  }
+
   claim if @is_certain_at(@leader().position) and confidence_needed <= 1.0 { result is :following }
 
   if @leader().is_aside {
@@ -406,4 +483,12 @@ spec fn is_heard<Symbol: Owned>(
   mismatch: fn(Symbol) -> Mismatch,
 ) -> Bool {
   0 <= at < symbols.size and costs.is_alike(mismatch(symbols[at]))
+}
+
+// If a way to the position costs this much, and that's close to the leader, then it or a cheaper
+// way there is among the candidates.
+spec fn Search.has_weighed(self, position: Int, cost: Int) -> Bool {
+  cost > @leader_cost + close_margin or any kept in @candidates {
+    kept.position == position and kept.cost + @leader_cost <= cost
+  }
 }
