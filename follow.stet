@@ -8,7 +8,7 @@ must not panic
 import ./src/costs
 import ./src/cue_sheet { CueSheet, are_due_now }
 import ./src/pace { Pace }
-import ./src/script as scripts { Layout, opens_a_repeat }
+import ./src/script as scripts { Layout, may_go_on, opens_a_repeat }
 import ./src/search as searches { Search }
 
 pub type Script<Symbol: Owned> = scripts.Script<Symbol>
@@ -171,6 +171,16 @@ pub fn Follower.observe(edit self, symbol: Symbol, time: Duration) -> Update fai
       }
   }
 
+  // If it takes repeats, the follower may be torn, but it's never lost or sure of the wrong place.
+  claim every from: Int {
+    every at in 0..@symbols.size {
+      is_faithful = may_go_on(@repeats(), from, at) and @matches(at, symbol)
+      if succeeds and (old self).may_be_faithful_at(from) and is_faithful {
+        @may_be_faithful_at(at + 1) and result.is_torn_or_at(at + 1)
+      }
+    }
+  }
+
   claim if succeeds { @observed_at() == time }
   claim identical(self, Follower { ..old self, search: @search, pace: @pace, cues: @cues })
 
@@ -232,6 +242,15 @@ pub spec fn Follower.is_faithful_at(self, position: Int) -> Bool {
         and @search.leader().trail.all().is_empty()
         and @cues.has_fired_up_to(position)
     }
+}
+
+// Whether the follower knows that a performer who has made no mistake could be at this position.
+pub spec fn Follower.may_be_faithful_at(self, position: Int) -> Bool {
+  @search.may_be_faithful_at(position)
+}
+
+pub spec fn Update.is_torn_or_at(self, position: Int) -> Bool {
+  @state is :torn or (@state is :following and @position == position)
 }
 
 pub spec fn Follower.matches(self, index: Int, symbol: Symbol) -> Bool {

@@ -2,7 +2,7 @@
 
 import ./follow { CueReport, Follower, Likeness, OutOfOrder, Script, Update }
 import ./src/cue_sheet { are_due_now, has_no_doubles }
-import ./src/script as scripts { opens_a_repeat }
+import ./src/script as scripts { may_go_on, opens_a_repeat }
 
 pub data Observation { symbol: Int, time: Duration }
 
@@ -108,4 +108,37 @@ spec fn is_exact(update: Update, position: Int, script: Script<Int>) -> Bool {
         and update.confidence == 1.0
         and are_due_now(update.reports, script.cues, position - 1)
     }
+}
+
+// A symbol's index, and when it's performed.
+pub data Step { at: Size, time: Duration }
+
+// Whichever repeats a faithful performer takes, the follower is never lost, and whenever it's sure
+// of their position it's right.
+pub fn follow_repeats(script: Script<Int>, steps: [Step]) -> List<Update> {
+  proved require every index, step in steps {
+    step.at < script.symbols.size
+      and may_go_on(script.repeats, position_after(steps[..index]), step.at)
+  }
+
+  claim if succeeds {
+    result.size == steps.size
+      and every index, update in result { update.is_torn_or_at(steps[index].at + 1) }
+  }
+
+  var follower = Follower(script, follow.exact), updates = List<Update>()
+  for index, step in steps {
+    invariant follower.may_be_faithful_at(position_after(steps[..index])) and updates.size == index
+    invariant every repeat in script.repeats { follower.repeats().has(repeat) }
+    invariant every at, symbol in script.symbols { follower.matches(at, symbol) }
+    invariant every earlier, update in updates { update.is_torn_or_at(steps[earlier].at + 1) }
+
+    updates.push(follower.observe(script.symbols[step.at], step.time))
+  }
+
+  updates
+}
+
+spec fn position_after(steps: [Step]) -> Int {
+  if steps.last() is some(step) { step.at + 1 } else { 0 }
 }

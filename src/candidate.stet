@@ -55,6 +55,10 @@ pub fn moves_from(layout: Layout, position: Int) -> List<Move> {
 
   claim reaches(result, max(position - 3, 0), min(position + 3, layout.size))
 
+  claim every repeat in layout.repeats {
+    if repeat.to == position { takes(result, repeat) }
+  }
+
   claim if position < layout.size { result.first() == Move { symbol: position, kind: :next } }
   claim if layout.repeats.is_empty() {
     every move in result {
@@ -70,9 +74,16 @@ pub fn moves_from(layout: Layout, position: Int) -> List<Move> {
     moves.push(Move { symbol, kind })
   }
 
-  for repeat in layout.repeats_ending(position, position + max_omitted) {
+  repeats = layout.repeats_ending(position, position + max_omitted)
+  for index, repeat in repeats {
+    invariant every done in repeats[..index] {
+      if done.to == position { takes(moves, done) }
+    }
+
     before = repeat.to - position
     for symbol in repeat.from..min(repeat.from + max_omitted - before + 1, repeat.to) {
+      invariant if before == 0 and symbol > repeat.from { takes(moves, repeat) }
+
       written = layout.time_between(position, repeat.to) + layout.time_between(repeat.from, symbol)
       moves.push(Move { symbol, kind: onward(before + symbol - repeat.from, written), repeat })
     }
@@ -269,6 +280,13 @@ spec fn Move.is_within_a_slip(self, position: Int, layout: Layout) -> Bool {
 spec fn reaches(moves: [Move], from: Int, to: Int) -> Bool {
   every symbol in from..to {
     any move in moves { move.symbol == symbol and move.repeat is none }
+  }
+}
+
+// One of the moves takes the repeat without a slip.
+spec fn takes(moves: [Move], repeat: Repeat) -> Bool {
+  any move in moves {
+    move.symbol == repeat.from and move.kind is :next and move.repeat == repeat
   }
 }
 

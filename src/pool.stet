@@ -67,6 +67,14 @@ pub fn Pool.survivors(self, beam: Size, expected: Int) -> List<Candidate> {
       }
   }
 
+  claim every position: Int {
+    if @has_flawless(position) {
+      result[0].is_flawless and not result[0].is_aside and any kept in result {
+        kept.is_flawless and kept.position == position and kept.cost == 0
+      }
+    }
+  }
+
   claim if @has_flawless(expected) {
     result[0].is_flawless and result[0].position == expected and not result[0].is_aside
   }
@@ -108,6 +116,7 @@ fn find_best(candidates: [Candidate], expected: Int) -> Int {
   }
 
   claim every candidate in candidates { candidates[result].cost <= candidate.cost }
+  claim if candidates.any(candidate => candidate.is_flawless) { candidates[result].is_flawless }
   claim if candidates.any(candidate => candidate.is_flawless and candidate.position == expected) {
     candidates[result].is_flawless and candidates[result].position == expected
   }

@@ -96,6 +96,9 @@ pub fn Layout.new<Symbol: Owned>(script: Script<Symbol>) -> Layout fails ScriptE
 // The repeats that end at a position from `first` to `last`.
 pub fn Layout.repeats_ending(self, first: Int, last: Int) -> [Repeat] {
   claim every repeat in result { @repeats.has(repeat) and first <= repeat.to <= last }
+  claim every repeat in @repeats {
+    if first <= repeat.to <= last { result.has(repeat) }
+  }
 
   rest = @repeats[@repeats.partition_point(repeat => repeat.to < first)..]
   rest[..rest.partition_point(repeat => repeat.to <= last)]
@@ -121,4 +124,9 @@ pub fn Layout.length_of(self, index: Int) -> Duration {
 // The symbol is one of the first three of a passage that may be repeated.
 pub spec fn opens_a_repeat(repeats: [Repeat], at: Int) -> Bool {
   any repeat in repeats { repeat.from <= at < repeat.from + 3 }
+}
+
+// From the position, a faithful performer may go on with the symbol at `at`.
+pub spec fn may_go_on(repeats: [Repeat], position: Int, at: Int) -> Bool {
+  at == position or any repeat in repeats { repeat.to == position and repeat.from == at }
 }

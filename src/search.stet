@@ -7,7 +7,7 @@ import ./candidate { Candidate, after_jump, marks_of, moves_from, timing_cost }
 import ./costs { Mismatch }
 import ./pace { Pace, Stride }
 import ./pool { Pool }
-import ./script { Layout, Repeat, opens_a_repeat }
+import ./script { Layout, Repeat, may_go_on, opens_a_repeat }
 import ./trail { Mark, Trail }
 
 // The whole script is searched once the best candidate is this close to being off the script.
@@ -90,6 +90,13 @@ pub fn Search.advance<Symbol: Owned>(
     }
   }
 
+  claim every from: Int {
+    every at in 0..layout.size {
+      is_faithful = may_go_on(layout.repeats, from, at) and mismatch(symbols[at]) == 0
+      if (old self).may_be_faithful_at(from) and is_faithful { @may_be_faithful_at(at + 1) }
+    }
+  }
+
   spec position = (old self).leader().position
   spec is_next = position < layout.size and mismatch(symbols[position]) == 0
   spec marks = (old self).leader().trail.all() + marks_of(none, position, layout, now)
@@ -102,6 +109,13 @@ pub fn Search.advance<Symbol: Owned>(
   var pool = Pool(), leaving_cost = @leader().cost_to_leave()
   for index, candidate in @candidates {
     invariant pool.fits(layout, now)
+    invariant every done in @candidates[..index] {
+      every at in 0..layout.size {
+        is_faithful = may_go_on(layout.repeats, done.position, at) and mismatch(symbols[at]) == 0
+        if done.is_flawless and is_faithful { pool.has_flawless(at + 1) }
+      }
+    }
+
     invariant every done in @candidates[..index] {
       leaving_cost <= done.cost_to_leave() and every move in moves_from(layout, done.position) {
         cost = mismatch(symbols[move.symbol])
@@ -198,10 +212,12 @@ fn offer_steps<Symbol: Owned>(
   }
 
   spec position = candidate.position
-  spec stays_flawless =
-    candidate.is_flawless and position < layout.size and mismatch(symbols[position]) == 0
 
-  claim if stays_flawless { pool.has_flawless(position + 1) }
+  claim every at in 0..layout.size {
+    is_faithful = may_go_on(layout.repeats, position, at) and mismatch(symbols[at]) == 0
+    if candidate.is_flawless and is_faithful { pool.has_flawless(at + 1) }
+  }
+
   claim every held in pool.candidates() {
     if held.is_flawless and layout.repeats.is_empty() {
       identical((old pool).at(held.position, false), held)
@@ -229,7 +245,10 @@ fn offer_steps<Symbol: Owned>(
       }
     }
 
-    invariant if index > 0 and stays_flawless { pool.has_flawless(position + 1) }
+    invariant every done in moves_from(layout, position)[..index] {
+      is_faithful = done.kind is :next and mismatch(symbols[done.symbol]) == 0
+      if candidate.is_flawless and is_faithful { pool.has_flawless(done.symbol + 1) }
+    }
 
     if candidate.after_move(move, mismatch(symbols[move.symbol]), layout, pace, now)
         is some(moved) {
@@ -379,6 +398,9 @@ pub type State =
 pub fn Search.state(self, confidence_needed: F64) -> State {
   claim (result is :lost) == @leader().is_aside
   claim if @has_tie() { result is not :following }
+  claim every position: Int {
+    if @may_be_faithful_at(position) and result is :following { @is_faithful_at(position) }
+  }
 
   // No way to anywhere else was found to fit nearly as well, unless the leader has made no mistake.
   claim if result is :following and not @leader().is_flawless {
@@ -429,6 +451,13 @@ pub spec fn Search.is_faithful_at(self, position: Int) -> Bool {
 // It's also the only one that has made no mistake.
 pub spec fn Search.is_certain_at(self, position: Int) -> Bool {
   @is_faithful_at(position) and every rival in @candidates[1..] { not rival.is_flawless }
+}
+
+// One of the candidates that have made no mistake is at this position.
+pub spec fn Search.may_be_faithful_at(self, position: Int) -> Bool {
+  @is_faithful_at(@leader().position) and any candidate in @candidates {
+    candidate.is_flawless and candidate.position == position and candidate.cost == 0
+  }
 }
 
 // Another candidate explains the performance just as well as the best one.
