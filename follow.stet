@@ -181,7 +181,10 @@ pub fn Follower.observe(edit self, symbol: Symbol, time: Duration) -> Update fai
     }
   }
 
-  claim if succeeds { @observed_at() == time }
+  claim if succeeds {
+    @observed_at() == time and result.next_cue == @next_cue(time)
+  }
+
   claim identical(self, Follower { ..old self, search: @search, pace: @pace, cues: @cues })
 
   if @search.observed_at is some(previous) and time < previous {
@@ -219,6 +222,21 @@ pub fn Follower.observe(edit self, symbol: Symbol, time: Duration) -> Update fai
 // Call this between observations for a countdown. In a pause the countdown stops, at the time that
 // it will take to reach the cue once the performer goes on.
 pub fn Follower.next_cue(self, now: Duration) -> Upcoming? {
+  spec here = @search.leader().position
+
+  claim if @search.state(@confidence_needed) is :following {
+    @cues.is_next_from(here, result?.cue)
+  } else {
+    result is none
+  }
+
+  // The wait covers the symbols that are still to come, and at most the whole of the present one.
+  claim if result is some(next) {
+    to_come = @pace.time_for(@layout.time_between(here, next.cue.at))
+    present = if here > 0 { @pace.time_for(@layout.length_of(here - 1)) } else { 0s }
+    0s <= to_come <= next.wait and if @search.is_before(now) { next.wait <= to_come + present }
+  }
+
   if @search.state(@confidence_needed) is not :following { return none }
   position = @search.leader().position
   cue = try @cues.next_from(position)

@@ -15,11 +15,19 @@ pub type Pace {
   recent: List<Stride> = [],
 }
   claim is_measurable(@speed)
-  claim every stride in @recent { stride.is_timed() }
+  claim @recent.size <= 12 and every stride in @recent { stride.is_timed() }
 
 pub fn Pace.new() -> Pace { Pace {} }
 
 pub fn Pace.record(edit self, stride: Stride) {
+  spec all = old @recent + [stride]
+
+  claim if stride.is_timed() {
+    @recent == all[max(all.size - 12, 0)..] and @speed == steady_speed(@recent)
+  } else {
+    identical(self, old self)
+  }
+
   if not stride.is_timed() { return }
 
   @recent.push(stride)
