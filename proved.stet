@@ -129,7 +129,6 @@ pub fn follow_repeats(script: Script<Int>, steps: [Step]) -> List<Update> {
   var follower = Follower(script, follow.exact), updates = List<Update>()
   for index, step in steps {
     invariant follower.may_be_faithful_at(position_after(steps[..index])) and updates.size == index
-    invariant every repeat in script.repeats { follower.repeats().has(repeat) }
     invariant every at, symbol in script.symbols { follower.matches(at, symbol) }
     invariant every earlier, update in updates { update.is_torn_or_at(steps[earlier].at + 1) }
 

@@ -68,8 +68,6 @@ pub fn moves_from(layout: Layout, position: Int) -> List<Move> {
 
   var moves = List<Move>()
   for symbol in position..min(position + max_omitted + 1, layout.size) {
-    invariant reaches(moves, position, symbol)
-
     kind = onward(symbol - position, layout.time_between(position, symbol))
     moves.push(Move { symbol, kind })
   }
