@@ -2,7 +2,8 @@
 
 pub module
 
-// A panic would stop a live show.
+// A panic would stop a live show. A user's release checks the generic functions again, without the
+// help of most claims, so a guard that needs one belongs in a function that isn't generic.
 must not panic
 
 import ./src/costs
@@ -238,15 +239,8 @@ pub fn Follower.next_cue(self, now: Duration) -> Upcoming? {
   }
 
   if @search.state(@confidence_needed) is not :following { return none }
-  position = @search.leader().position
-  cue = try @cues.next_from(position)
-
-  var wait = @pace.time_for(@layout.time_between(position, cue.at))
-  if @search.leader().performed_at is some(since) {
-    wait += max(@pace.time_for(@layout.length_of(position - 1)) - (now - since), 0s)
-  }
-
-  Upcoming { cue, wait }
+  cue = try @cues.next_from(@search.leader().position)
+  Upcoming { cue, wait: @search.leader().time_until(cue.at, @layout, @pace, now) }
 }
 
 // Every report that the follower has made. This is for claims, and isn't kept as the program runs.

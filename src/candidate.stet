@@ -47,7 +47,7 @@ pub type MoveKind =
   | restating(SlipLength)
 
 pub fn moves_from(layout: Layout, position: Int) -> List<Move> {
-  require 0 <= position <= layout.size
+  proved require 0 <= position <= layout.size
 
   claim every move in result {
     move.fits(layout) and move.is_within_a_slip(position, layout)
@@ -94,6 +94,16 @@ pub fn moves_from(layout: Layout, position: Int) -> List<Move> {
   }
 
   moves
+}
+
+// The move's symbol, as an index that generic code can use with no guard of its own.
+pub fn Move.index_in(self, layout: Layout) -> Size {
+  proved require @fits(layout)
+
+  claim result == @symbol and result < layout.size
+
+  if @symbol >= layout.size { panic("a move stays inside the script") }
+  @symbol
 }
 
 fn onward(omitted: Int, written: Duration) -> MoveKind {
@@ -228,6 +238,18 @@ pub fn Candidate.displaces(self, other: Candidate) -> Bool {
   time > other_time
 }
 
+// How long it will be until the symbol at `at`, if the performer goes straight on.
+pub fn Candidate.time_until(self, at: Int, layout: Layout, pace: Pace, now: Duration) -> Duration {
+  proved require @position <= at <= layout.size and (@position > 0 or @performed_at is none)
+
+  var wait = pace.time_for(layout.time_between(@position, at))
+  if @performed_at is some(since) {
+    wait += max(pace.time_for(layout.length_of(@position - 1)) - (now - since), 0s)
+  }
+
+  wait
+}
+
 fn Candidate.may_miss(self) -> Bool { not @is_aside and @misses < max_misses }
 
 fn Candidate.stride_until(self, now: Duration, layout: Layout) -> Stride? {
@@ -240,6 +262,8 @@ fn Candidate.stride_until(self, now: Duration, layout: Layout) -> Stride? {
 pub fn timing_cost(stride: Stride?, also_written: Duration, pace: Pace) -> Int {
   proved require also_written >= 0s
   proved require if stride is some(known) { known.written >= 0s and known.taken >= 0s }
+
+  claim 0 <= result <= costs.worst_timing
 
   known = stride else return costs.unknown_timing
   costs.of_timing(pace.time_for(known.written + also_written), known.taken)

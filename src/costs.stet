@@ -33,7 +33,7 @@ pub const widest_beam = returning + worst_place + slip
 pub const worst_aside = 280 + unknown_timing
 
 // Timing is weaker evidence than the symbols are. However long a pause is, it costs only this.
-const worst_timing = 200
+pub const worst_timing = 200
 
 // The timing of a step for which the script gives none, such as an extra symbol.
 pub const unknown_timing = 100
@@ -70,6 +70,8 @@ pub fn of_timing(expected: Duration, taken: Duration) -> Int {
 
 // Coming back to the script at one particular place, when any would do.
 pub fn of_landing(script_size: Size) -> Int {
+  claim returning <= result <= returning + worst_place
+
   returning + of_weight(1.0 / F64(script_size + 1), worst_place)
 }
 

@@ -63,6 +63,8 @@ pub type Layout {
   }
 
 pub fn Layout.new<Symbol: Owned>(script: Script<Symbol>) -> Layout fails ScriptError {
+  claim if succeeds { result.size == script.symbols.size }
+
   size = script.symbols.size
   if not script.lengths.is_empty() and script.lengths.size != size {
     fail :wrong_length_count(script.lengths.size, size)

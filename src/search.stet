@@ -171,6 +171,12 @@ pub fn Search.advance<Symbol: Owned>(
     }
   }
 
+  prove every at in 0..layout.size {
+    if is_heard(at, symbols, mismatch) {
+      @has_weighed(at + 1, jump_cost(leaving_cost, layout) + mismatch(symbols[at]))
+    }
+  }
+
   @observed_at = now
 }
 
@@ -250,8 +256,8 @@ fn offer_steps<Symbol: Owned>(
       if candidate.is_flawless and is_faithful { pool.has_flawless(done.symbol + 1) }
     }
 
-    if candidate.after_move(move, mismatch(symbols[move.symbol]), layout, pace, now)
-        is some(moved) {
+    mismatch_cost = mismatch(symbols[move.index_in(layout)])
+    if candidate.after_move(move, mismatch_cost, layout, pace, now) is some(moved) {
       pool.offer(moved)
     }
   }
@@ -328,7 +334,7 @@ fn Search.search_widely<Symbol: Owned>(
     }
   }
 
-  cost = jump_cost(leaving_cost, layout)
+  cost = Int(jump_cost(leaving_cost, layout))
 
   // Going back to the start of a passage that has been finished is a repeat of it, even from
   // further on. Of several that start together, this keeps the longest.
@@ -352,10 +358,10 @@ fn Search.search_widely<Symbol: Owned>(
   mean_weight
 }
 
-fn jump_cost(leaving_cost: Int, layout: Layout) -> Int {
-  require 0 <= leaving_cost <= costs.widest_beam + costs.leaving
+fn jump_cost(leaving_cost: Int, layout: Layout) -> u32 {
+  proved require 0 <= leaving_cost <= costs.widest_beam + costs.leaving
 
-  leaving_cost + costs.of_landing(layout.size) + costs.unknown_timing
+  u32(leaving_cost + costs.of_landing(layout.size) + costs.unknown_timing)
 }
 
 // Accepts the leader's account, and returns what has happened in it since it was last accepted.
