@@ -2,8 +2,11 @@
 
 pub module
 
-// A panic would stop a live show. A user's release checks the generic functions again, without the
-// help of most claims, so a guard that needs one belongs in a function that isn't generic.
+// A panic would stop a live show.
+//
+// A user's release checks the generic functions again for their symbols. So those mustn't have a
+// guard that needs a claim, and no `pub` function may have a `proved require`. test/as_a_user.sh
+// checks both.
 must not panic
 
 import ./src/costs
@@ -86,16 +89,16 @@ pub type Follower<Symbol: Owned> {
   symbols: List<Symbol>,
   likeness: fn(Symbol, Symbol) -> Likeness,
   confidence_needed: ConfidenceNeeded,
-  layout: Layout,
   search: Search,
   pace: Pace,
   cues: CueSheet,
-} where symbols.size == layout.size
-  claim @search.fits(@layout)
+} where symbols.size == search.layout.size
   claim every repeat: Repeat {
-    if @search.has_taken(repeat) { @layout.repeats.has(repeat) }
+    if @search.has_taken(repeat) { @search.layout.repeats.has(repeat) }
   }
-  claim every cue in @cues.cues() { cue.at < @layout.size and @layout.has_cue(cue.at) }
+  claim every cue in @cues.cues() {
+    cue.at < @search.layout.size and @search.layout.has_cue(cue.at)
+  }
 
 // Makes a follower that expects the script's first symbol. `likeness` is given a written symbol and
 // then an observed one, and has to return 1 for a symbol that's performed as written.
@@ -108,13 +111,20 @@ pub fn Follower.new(
     result.cues.history.size == 0 and is_permutation(result.cues.cues(), old script.cues)
   }
 
+  claim if succeeds { is_permutation(result.repeats(), old script.repeats) }
+  claim if succeeds { result.is_faithful_at(0) and result.may_be_faithful_at(0) }
+  claim if succeeds {
+    every at: Int {
+      if result.could_fire(at) { at < 3 }
+    }
+  }
+
   layout = Layout(script)
   Follower {
     symbols: take script.symbols,
     likeness,
     confidence_needed,
-    layout,
-    search: Search(),
+    search: Search(layout),
     pace: Pace(),
     cues: CueSheet(script.cues),
   }
@@ -125,7 +135,7 @@ pub fn Follower.observe(edit self, symbol: Symbol, time: Duration) -> Update fai
   claim fails == ((old self).observed_at() is some(previous) and time < previous)
   claim if fails { identical(self, old self) }
   claim if succeeds { @history() == (old self).history() + result.reports }
-  claim @cue_list() == (old self).cue_list()
+  claim @cue_list() == (old self).cue_list() and @repeats() == (old self).repeats()
 
   // No cue fires while the follower is lost or torn, and none is passed in silence.
   claim if succeeds {
@@ -186,13 +196,14 @@ pub fn Follower.observe(edit self, symbol: Symbol, time: Duration) -> Update fai
     @observed_at() == time and result.next_cue == @next_cue(time)
   }
 
+  claim identical(@search.layout, old @search.layout)
   claim identical(self, Follower { ..old self, search: @search, pace: @pace, cues: @cues })
 
   if @search.observed_at is some(previous) and time < previous {
     fail OutOfOrder { time, previous }
   }
 
-  @search.advance(@layout, @pace, time, @symbols, written => {
+  @search.advance(@pace, time, @symbols, written => {
     costs.of_mismatch(@likeness(written, symbol))
   })
 
@@ -233,14 +244,14 @@ pub fn Follower.next_cue(self, now: Duration) -> Upcoming? {
 
   // The wait covers the symbols that are still to come, and at most the whole of the present one.
   claim if result is some(next) {
-    to_come = @pace.time_for(@layout.time_between(here, next.cue.at))
-    present = if here > 0 { @pace.time_for(@layout.length_of(here - 1)) } else { 0s }
+    to_come = @pace.time_for(@search.layout.time_between(here, next.cue.at))
+    present = if here > 0 { @pace.time_for(@search.layout.length_of(here - 1)) } else { 0s }
     0s <= to_come <= next.wait and if @search.is_before(now) { next.wait <= to_come + present }
   }
 
   if @search.state(@confidence_needed) is not :following { return none }
   cue = try @cues.next_from(@search.leader().position)
-  Upcoming { cue, wait: @search.leader().time_until(cue.at, @layout, @pace, now) }
+  Upcoming { cue, wait: try @search.time_until(cue.at, @pace, now) }
 }
 
 // Every report that the follower has made. This is for claims, and isn't kept as the program runs.
@@ -269,7 +280,7 @@ pub spec fn Follower.matches(self, index: Int, symbol: Symbol) -> Bool {
   0 <= index < @symbols.size and @likeness(@symbols[index], symbol) == 1.0
 }
 
-pub spec fn Follower.has_repeats(self) -> Bool { not @layout.repeats.is_empty() }
+pub spec fn Follower.has_repeats(self) -> Bool { not @search.layout.repeats.is_empty() }
 
 pub spec fn Follower.observed_at(self) -> Duration? { @search.observed_at }
 
@@ -278,7 +289,7 @@ pub spec fn Follower.cue_list(self) -> [Cue] { @cues.cues() }
 
 pub spec fn Follower.pass_of(self, number: Int) -> Int { @cues.pass_of(number) }
 
-pub spec fn Follower.repeats(self) -> [Repeat] { @layout.repeats }
+pub spec fn Follower.repeats(self) -> [Repeat] { @search.layout.repeats }
 
 pub spec fn Follower.could_fire(self, at: Int) -> Bool { @search.could_fire(at) }
 

@@ -57,9 +57,9 @@ pub fn fires_at(
 
   var follower = Follower(script, likeness)
   for observation in performance {
-    invariant every repeat in follower.repeats() { script.repeats.has(repeat) }
     invariant if is_far_from_a_start and is_jumped_over {
       not follower.could_fire(at)
+        and not opens_a_repeat(follower.repeats(), at)
         and every other in performance { not follower.is_heard_near(at, other.symbol) }
     }
 
@@ -129,9 +129,13 @@ pub fn follow_repeats(script: Script<Int>, steps: [Step]) -> List<Update> {
   var follower = Follower(script, follow.exact), updates = List<Update>()
   for index, step in steps {
     invariant follower.may_be_faithful_at(position_after(steps[..index])) and updates.size == index
+    invariant every repeat in script.repeats { follower.repeats().has(repeat) }
     invariant every at, symbol in script.symbols { follower.matches(at, symbol) }
     invariant every earlier, update in updates { update.is_torn_or_at(steps[earlier].at + 1) }
 
+    // These two steps only make the proof quicker.
+    prove may_go_on(follower.repeats(), position_after(steps[..index]), step.at)
+    prove position_after(steps[..index + 1]) == step.at + 1
     updates.push(follower.observe(script.symbols[step.at], step.time))
   }
 

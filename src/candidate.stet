@@ -46,7 +46,7 @@ pub type MoveKind =
   // How many symbols it goes back.
   | restating(SlipLength)
 
-pub fn moves_from(layout: Layout, position: Int) -> List<Move> {
+internal fn moves_from(layout: Layout, position: Int) -> List<Move> {
   proved require 0 <= position <= layout.size
 
   claim every move in result {
@@ -97,7 +97,7 @@ pub fn moves_from(layout: Layout, position: Int) -> List<Move> {
 }
 
 // The move's symbol, as an index that generic code can use with no guard of its own.
-pub fn Move.index_in(self, layout: Layout) -> Size {
+internal fn Move.index_in(self, layout: Layout) -> Size {
   proved require @fits(layout)
 
   claim result == @symbol and result < layout.size
@@ -114,7 +114,7 @@ fn onward(omitted: Int, written: Duration) -> MoveKind {
 
 // Takes an observation to be the move's symbol. Returns none if that would need both a slip and a
 // wrong symbol, since such guesses would spread over the script with no evidence for them.
-pub fn Candidate.after_move(
+internal fn Candidate.after_move(
   self,
   move: Move,
   mismatch: Mismatch,
@@ -196,7 +196,7 @@ fn trail_through(
 }
 
 // Takes an observation to be something extra, which isn't in the script.
-pub fn Candidate.after_extra(self) -> Candidate? {
+internal fn Candidate.after_extra(self) -> Candidate? {
   proved require @cost <= costs.widest_beam
 
   if not @may_miss() { return none }
@@ -206,7 +206,7 @@ pub fn Candidate.after_extra(self) -> Candidate? {
 }
 
 // Takes an observation to be the start of an aside, or more of one.
-pub fn Candidate.after_aside(self, aside_cost: Int) -> Candidate {
+internal fn Candidate.after_aside(self, aside_cost: Int) -> Candidate {
   proved require @cost <= costs.widest_beam and 0 <= aside_cost <= costs.worst_aside
 
   Candidate {
@@ -238,18 +238,6 @@ pub fn Candidate.displaces(self, other: Candidate) -> Bool {
   time > other_time
 }
 
-// How long it will be until the symbol at `at`, if the performer goes straight on.
-pub fn Candidate.time_until(self, at: Int, layout: Layout, pace: Pace, now: Duration) -> Duration {
-  proved require @position <= at <= layout.size and (@position > 0 or @performed_at is none)
-
-  var wait = pace.time_for(layout.time_between(@position, at))
-  if @performed_at is some(since) {
-    wait += max(pace.time_for(layout.length_of(@position - 1)) - (now - since), 0s)
-  }
-
-  wait
-}
-
 fn Candidate.may_miss(self) -> Bool { not @is_aside and @misses < max_misses }
 
 fn Candidate.stride_until(self, now: Duration, layout: Layout) -> Stride? {
@@ -259,7 +247,7 @@ fn Candidate.stride_until(self, now: Duration, layout: Layout) -> Stride? {
   Stride { written: layout.length_of(@position - 1), taken: now - since }
 }
 
-pub fn timing_cost(stride: Stride?, also_written: Duration, pace: Pace) -> Int {
+internal fn timing_cost(stride: Stride?, also_written: Duration, pace: Pace) -> Int {
   proved require also_written >= 0s
   proved require if stride is some(known) { known.written >= 0s and known.taken >= 0s }
 

@@ -18,7 +18,7 @@ pub fn Pool.new() -> Pool {
 }
 
 // If neither displaces the other, the candidate that was offered first is kept.
-pub fn Pool.offer(edit self, take candidate: Candidate) {
+internal fn Pool.offer(edit self, take candidate: Candidate) {
   proved require if candidate.is_flawless { candidate.cost == 0 and not candidate.is_aside }
 
   claim not @is_empty()
@@ -48,7 +48,7 @@ pub fn Pool.has_cheaper_than(self, cost: Int) -> Bool {
 
 // Returns the best candidate, and then the others that cost at most `beam` more. Their costs are
 // counted from the best one's.
-pub fn Pool.survivors(self, beam: Size, expected: Int) -> List<Candidate> {
+internal fn Pool.survivors(self, beam: Size, expected: Int) -> List<Candidate> {
   require 0 <= expected
   proved require not @is_empty()
 

@@ -21,6 +21,8 @@ const aside_beam = 600
 const close_margin = 100
 
 pub type Search {
+  pub readonly layout: Layout,
+
   // The best comes first. Costs are counted from its cost, so they don't grow over time.
   candidates: List<Candidate>,
   pub readonly observed_at: Duration?,
@@ -31,12 +33,15 @@ pub type Search {
   // What the leader cost after the last observation, before the costs were counted from it.
   leader_cost: ProofOnly<Int> = proof_only(0),
 } where candidates.size > 0
-  claim every candidate in @candidates { candidate.cost <= costs.widest_beam }
+  claim every candidate in @candidates {
+    candidate.fits(@layout, @observed_at) and candidate.cost <= costs.widest_beam
+  }
 
-pub fn Search.new() -> Search {
-  claim result.is_certain_at(0)
+pub fn Search.new(take layout: Layout) -> Search {
+  claim result.is_certain_at(0) and result.layout.size == old layout.size
 
   Search {
+    layout,
     candidates: [Candidate { position: 0, is_flawless: true }],
     observed_at: none,
     confirmed: 0,
@@ -45,81 +50,102 @@ pub fn Search.new() -> Search {
 
 pub fn Search.leader(self) -> read Candidate { @candidates[0] }
 
+// Nothing has been observed later than `now`.
+pub fn Search.is_before(self, now: Duration) -> Bool {
+  previous = @observed_at else return true
+  previous <= now
+}
+
+// How long it will be until the symbol at `at`, if the leader goes straight on. It's none if the
+// symbol isn't ahead of them.
+pub fn Search.time_until(self, at: Int, pace: Pace, now: Duration) -> Duration? {
+  leader = @leader()
+  if not leader.position <= at < @layout.size { return none }
+
+  var wait = pace.time_for(@layout.time_between(leader.position, at))
+  if leader.performed_at is some(since) {
+    wait += max(pace.time_for(@layout.length_of(leader.position - 1)) - (now - since), 0s)
+  }
+
+  wait
+}
+
 // Takes in one observation. `mismatch` gives the cost of taking it for a written symbol.
 pub fn Search.advance<Symbol: Owned>(
   edit self,
-  layout: Layout,
   pace: Pace,
   now: Duration,
   symbols: [Symbol],
   mismatch: fn(Symbol) -> Mismatch,
 ) {
-  require symbols.size == layout.size
-  proved require @fits(layout) and @is_before(now)
+  require symbols.size == @layout.size, @is_before(now)
 
-  claim @fits(layout) and @confirmed == old @confirmed and @observed_at == now
+  claim identical(@layout, old @layout) and @confirmed == old @confirmed and @observed_at == now
 
+  // A cue comes within reach only through a symbol near it, or a repeat's turn.
   claim every at: Int {
     if @could_fire(at) and not (old self).could_fire(at) {
-      is_heard_near(at, symbols, mismatch) or opens_a_repeat(layout.repeats, at)
+      is_heard_near(at, symbols, mismatch) or opens_a_repeat(@layout.repeats, at)
     }
   }
 
+  // A repeat is only taken at its turn, or by a jump back to its start.
   claim every repeat: Repeat {
     if @has_taken(repeat) and not (old self).has_taken(repeat) {
-      layout.repeats.has(repeat)
+      @layout.repeats.has(repeat)
         and ((old self).is_at_turn(repeat) or @is_jump_back(repeat, symbols, mismatch))
     }
   }
 
   // No close rival is overlooked, whether it's a move from any candidate or a jump to anywhere.
   claim every candidate in old @candidates {
-    every move in moves_from(layout, candidate.position) {
+    every move in moves_from(@layout, candidate.position) {
       cost = mismatch(symbols[move.symbol])
-      if candidate.after_move(move, cost, layout, pace, now) is some(moved) {
+      if candidate.after_move(move, cost, @layout, pace, now) is some(moved) {
         @has_weighed(moved.position, moved.cost)
       }
     }
   }
 
   claim every candidate in old @candidates {
-    every at in 0..layout.size {
+    every at in 0..@layout.size {
       if is_heard(at, symbols, mismatch) {
-        @has_weighed(at + 1, jump_cost(candidate.cost_to_leave(), layout) + mismatch(symbols[at]))
+        @has_weighed(at + 1, jump_cost(candidate.cost_to_leave(), @layout) + mismatch(symbols[at]))
       }
     }
   }
 
+  // A faithful performer is never dropped, and leads if they go straight on.
   claim every from: Int {
-    every at in 0..layout.size {
-      is_faithful = may_go_on(layout.repeats, from, at) and mismatch(symbols[at]) == 0
+    every at in 0..@layout.size {
+      is_faithful = may_go_on(@layout.repeats, from, at) and mismatch(symbols[at]) == 0
       if (old self).may_be_faithful_at(from) and is_faithful { @may_be_faithful_at(at + 1) }
     }
   }
 
   spec position = (old self).leader().position
-  spec is_next = position < layout.size and mismatch(symbols[position]) == 0
-  spec marks = (old self).leader().trail.all() + marks_of(none, position, layout, now)
+  spec is_next = position < symbols.size and mismatch(symbols[position]) == 0
+  spec marks = (old self).leader().trail.all() + marks_of(none, position, old @layout, now)
 
   claim if is_next and (old self).is_faithful_at(position) { @is_faithful_at(position + 1) }
-  claim if is_next and (old self).is_certain_at(position) and layout.repeats.is_empty() {
+  claim if is_next and (old self).is_certain_at(position) and @layout.repeats.is_empty() {
     @is_certain_at(position + 1) and @leader().trail.all() == marks
   }
 
   var pool = Pool(), leaving_cost = @leader().cost_to_leave()
   for index, candidate in @candidates {
-    invariant pool.fits(layout, now)
+    invariant pool.fits(@layout, now)
     invariant every done in @candidates[..index] {
-      every at in 0..layout.size {
-        is_faithful = may_go_on(layout.repeats, done.position, at) and mismatch(symbols[at]) == 0
+      every at in 0..@layout.size {
+        is_faithful = may_go_on(@layout.repeats, done.position, at) and mismatch(symbols[at]) == 0
         if done.is_flawless and is_faithful { pool.has_flawless(at + 1) }
       }
     }
 
     invariant every done in @candidates[..index] {
-      leaving_cost <= done.cost_to_leave() and every move in moves_from(layout, done.position) {
+      leaving_cost <= done.cost_to_leave() and every move in moves_from(@layout, done.position) {
         cost = mismatch(symbols[move.symbol])
-        if done.after_move(move, cost, layout, pace, now) is some(moved) {
+        if done.after_move(move, cost, @layout, pace, now) is some(moved) {
           pool.has_within(moved.position, false, moved.cost)
         }
       }
@@ -127,13 +153,13 @@ pub fn Search.advance<Symbol: Owned>(
 
     invariant every at: Int {
       if pool.could_fire(at) and not @could_fire(at) {
-        is_heard_near(at, symbols, mismatch) or opens_a_repeat(layout.repeats, at)
+        is_heard_near(at, symbols, mismatch) or opens_a_repeat(@layout.repeats, at)
       }
     }
 
     invariant every repeat: Repeat {
       if pool.has_taken(repeat) and not @has_taken(repeat) {
-        layout.repeats.has(repeat) and @is_at_turn(repeat)
+        @layout.repeats.has(repeat) and @is_at_turn(repeat)
       }
     }
 
@@ -142,26 +168,27 @@ pub fn Search.advance<Symbol: Owned>(
       pool.has_flawless(position + 1)
     }
 
-    invariant if @is_certain_at(position) and layout.repeats.is_empty() {
+    invariant if @is_certain_at(position) and @layout.repeats.is_empty() {
       pool.flawless_marks_are(marks)
         and every other: Int { other == position + 1 or not pool.has_flawless(other) }
     }
 
-    offer_steps(edit pool, candidate, layout, pace, now, symbols, mismatch)
+    offer_steps(edit pool, candidate, @layout, pace, now, symbols, mismatch)
     leaving_cost = min(leaving_cost, candidate.cost_to_leave())
   }
 
   spec after_moves = pool
   var mean_weight = 0.0
   if not pool.has_cheaper_than(leaving_cost - search_margin) {
-    mean_weight = @search_widely(edit pool, leaving_cost, layout, pace, now, symbols, mismatch)
+    mean_weight = @search_widely(edit pool, leaving_cost, pace, now, symbols, mismatch)
   }
 
   @offer_asides(edit pool, leaving_cost, costs.of_aside(mean_weight))
 
   // The beam has room for a jump, and for one slip after it.
-  beam = costs.of_landing(layout.size) + costs.slip
+  beam = costs.of_landing(@layout.size) + costs.slip
   @candidates = pool.survivors(beam, @leader().position + 1)
+  @observed_at = now
   @leader_cost = proof_only(pool.cost_of(@leader()))
   prove every at: Int {
     every cost: Int {
@@ -171,13 +198,11 @@ pub fn Search.advance<Symbol: Owned>(
     }
   }
 
-  prove every at in 0..layout.size {
+  prove every at in 0..@layout.size {
     if is_heard(at, symbols, mismatch) {
-      @has_weighed(at + 1, jump_cost(leaving_cost, layout) + mismatch(symbols[at]))
+      @has_weighed(at + 1, jump_cost(leaving_cost, @layout) + mismatch(symbols[at]))
     }
   }
-
-  @observed_at = now
 }
 
 // Offers each way that a candidate can go on without leaving the script.
@@ -278,10 +303,8 @@ fn Search.offer_asides(self, edit pool: Pool, leaving_cost: Int, aside_cost: Int
     if pool.has_taken(repeat) { (old pool).has_taken(repeat) or @has_taken(repeat) }
   }
 
-  claim every layout: Layout {
-    every now: Duration {
-      if @fits(layout) and (old pool).fits(layout, now) { pool.fits(layout, now) }
-    }
+  claim every now: Duration {
+    if (old pool).fits(@layout, now) { pool.fits(@layout, now) }
   }
 
   claim pool.has_flawless_ones_of(old pool)
@@ -303,16 +326,15 @@ fn Search.search_widely<Symbol: Owned>(
   self,
   edit pool: Pool,
   leaving_cost: Int,
-  layout: Layout,
   pace: Pace,
   now: Duration,
   symbols: [Symbol],
   mismatch: fn(Symbol) -> Mismatch,
 ) -> F64 {
-  require symbols.size == layout.size
+  require symbols.size == @layout.size
   proved require 0 <= leaving_cost <= costs.widest_beam + costs.leaving and @is_before(now)
 
-  claim if (old pool).fits(layout, now) { pool.fits(layout, now) }
+  claim if (old pool).fits(@layout, now) { pool.fits(@layout, now) }
   claim pool.has_flawless_ones_of(old pool)
 
   claim every at: Int {
@@ -323,41 +345,42 @@ fn Search.search_widely<Symbol: Owned>(
 
   claim every repeat: Repeat {
     if pool.has_taken(repeat) and not (old pool).has_taken(repeat) {
-      layout.repeats.has(repeat) and @is_jump_back(repeat, symbols, mismatch)
+      @layout.repeats.has(repeat) and @is_jump_back(repeat, symbols, mismatch)
     }
   }
 
   claim pool.has_improved_on(old pool)
-  claim every at in 0..layout.size {
+  claim every at in 0..@layout.size {
     if is_heard(at, symbols, mismatch) {
-      pool.has_within(at + 1, false, jump_cost(leaving_cost, layout) + mismatch(symbols[at]))
+      pool.has_within(at + 1, false, jump_cost(leaving_cost, @layout) + mismatch(symbols[at]))
     }
   }
 
-  cost = Int(jump_cost(leaving_cost, layout))
+  cost = Int(jump_cost(leaving_cost, @layout))
 
   // Going back to the start of a passage that has been finished is a repeat of it, even from
   // further on. Of several that start together, this keeps the longest.
-  finished = Map.of(layout.repeats_ending(0, @confirmed), repeat => (repeat.from, repeat))
+  finished = Map.of(@layout.repeats_ending(0, @confirmed), repeat => (repeat.from, repeat))
 
   var mean_weight = 0.0
-  for symbol in 0..layout.size {
+  for symbol in 0..@layout.size {
     mismatch_cost = mismatch(symbols[symbol])
     if not costs.is_alike(mismatch_cost) { continue }
-    pool.offer(after_jump(symbol, finished.get(symbol), cost + mismatch_cost, layout, now))
+    pool.offer(after_jump(symbol, finished.get(symbol), cost + mismatch_cost, @layout, now))
 
     stride: Stride? = if symbol > 0 and @observed_at is some(since) {
-      Stride { written: layout.length_of(symbol - 1), taken: now - since }
+      Stride { written: @layout.length_of(symbol - 1), taken: now - since }
     } else {
       none
     }
 
-    mean_weight += costs.weight(mismatch_cost + timing_cost(stride, 0s, pace)) / F64(layout.size)
+    mean_weight += costs.weight(mismatch_cost + timing_cost(stride, 0s, pace)) / F64(@layout.size)
   }
 
   mean_weight
 }
 
+// This returns a u32 so that generic code can add to it with no guard.
 fn jump_cost(leaving_cost: Int, layout: Layout) -> u32 {
   proved require 0 <= leaving_cost <= costs.widest_beam + costs.leaving
 
@@ -471,15 +494,6 @@ pub spec fn Search.has_tie(self) -> Bool {
   any rival in @candidates[1..] {
     rival.cost == 0 and rival.is_flawless == @leader().is_flawless
   }
-}
-
-pub spec fn Search.fits(self, layout: Layout) -> Bool {
-  every candidate in @candidates { candidate.fits(layout, @observed_at) }
-}
-
-// Nothing has been observed later than `now`.
-pub spec fn Search.is_before(self, now: Duration) -> Bool {
-  if @observed_at is some(previous) { previous <= now }
 }
 
 pub spec fn Search.could_fire(self, at: Int) -> Bool {
