@@ -20,7 +20,8 @@
 - A slip is up to three wrong or extra symbols in a row, one or two left out, or going back by up
   to three. Anything more is an aside or a jump.
 - After an aside, only the very place where the script was left is favored. Anywhere else that
-  occurs twice leaves the follower torn, and the nearer is given as its best guess.
+  occurs twice leaves the follower torn, and the nearer is given as its best guess. Wrong symbols
+  that run straight into an aside are part of it.
 - A performer who may have made no mistake at all is taken to have made none, whatever their timing.
 - A cue whose symbol came out wrong fires. One whose symbol was left out, or not observed, is skipped.
 - A held cue never fires if the performer jumps away before it's clear where they were.
@@ -33,6 +34,7 @@
 - A performance that starts in the middle skips the cues before that place. Cues beyond the last
   place where the follower was sure are never reported.
 - The pace comes from the last 12 steps, leaving out any that's over three times slower or faster
-  than their median. It's 1 until there has been a step.
+  than their median. A step to a wrong symbol, past a missing one or backward doesn't count, and nor
+  does one that's written or observed to take no time. It's 1 until there has been a step.
 - The next cue assumes that no more repeats are taken, and there's none while torn or lost.
 - Observations may share a time. A likeness outside 0 to 1 is the caller's bug, and panics.

@@ -163,7 +163,7 @@ pub fn Search.advance<Symbol: Owned>(
       }
     }
 
-    invariant any source in @candidates { source.cost_to_leave() == leaving_cost }
+    invariant 0 <= leaving_cost <= costs.widest_beam + costs.leaving
     invariant if index > 0 and is_next and @is_faithful_at(position) {
       pool.has_flawless(position + 1)
     }
@@ -291,7 +291,7 @@ fn offer_steps<Symbol: Owned>(
 }
 
 fn Search.offer_asides(self, edit pool: Pool, leaving_cost: Int, aside_cost: Int) {
-  proved require any source in @candidates { source.cost_to_leave() == leaving_cost }
+  proved require 0 <= leaving_cost <= costs.widest_beam + costs.leaving
   proved require 0 <= aside_cost <= costs.worst_aside
 
   claim not pool.is_empty() and pool.has_improved_on(old pool)
@@ -309,15 +309,20 @@ fn Search.offer_asides(self, edit pool: Pool, leaving_cost: Int, aside_cost: Int
 
   claim pool.has_flawless_ones_of(old pool)
 
-  for index, candidate in @candidates {
-    invariant if any source in @candidates[..index] { source.cost_to_leave() == leaving_cost } {
-      not pool.is_empty()
-    }
+  // An aside starts with the first of a run of misses. If it could start partway, its symbols would
+  // move the performer on, and fire the cues that they passed.
+  var has_offered = false
+  for candidate in @candidates {
+    invariant if has_offered { not pool.is_empty() }
 
-    if candidate.cost_to_leave() <= leaving_cost + aside_beam {
+    if candidate.misses == 0 and candidate.cost_to_leave() <= leaving_cost + aside_beam {
       pool.offer(candidate.after_aside(aside_cost))
+      has_offered = true
     }
   }
+
+  // Accepting a repeat drops every rival, so a leader that has just missed may be all that's left.
+  if not has_offered { pool.offer(@leader().after_aside(aside_cost)) }
 }
 
 // Offers a jump to each symbol that's like the observation. They all cost the same to reach, so

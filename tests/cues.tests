@@ -17,6 +17,9 @@ test in_alphabet {
   "gj", "abcdef???jklmn"     => "abcdef???j[g][j]klmn"
   "gj", "abcdef????klmn"     => "abcdef????klmn(g)(j)"
 
+  // An aside is no way to perform a cue, even if the performer comes back just after it.
+  "gh", "abcdef????????hijk" => "abcdef????????hijk(g)[h]"
+
   // Going back doesn't fire a cue again.
   "c", "abccde"              => "abc[c]cde"
   "c", "abcdbcde"            => "abc[c]dbcde"
@@ -45,6 +48,11 @@ test "cues in identical passages wait until it's clear which one was performed" 
 test "cues in identical passages never fire if the performer leaves before it's clear" {
   var stage = Stage(song, cued: "R")
   expect stage.transcript("abCHORUSLqrstu") == "abCHORUSLqrst(R)(R)u"
+}
+
+test "a cue that's being held outlasts an aside" {
+  var stage = Stage(song, cued: "R")
+  expect stage.transcript("abCHORUS??????LINEhi") == "abCHORUS??????LINEh[R]i"
 }
 
 test "cues may be given in any order, and may share a symbol" {

@@ -52,6 +52,14 @@ test "the best guess between identical passages is the nearer one" {
   expect update.position == 30 and update.state == :torn
 }
 
+test "after an aside, only the very place where the script was left is favored" {
+  var stage = Stage(song)
+  _ = stage.perform("abcdefgCHO??????")
+  (letters, state) =
+    each(("RUSLINE", follow.State.following), ("USLINE", :torn), ("ORUSLINE", :torn))
+  expect stage.after(letters).state == state
+}
+
 test "an aside doesn't settle which of two identical passages it interrupted" {
   var stage = Stage(song)
   expect stage.perform("CHORU??????SLINE").all(update => update.state != :following)

@@ -21,7 +21,7 @@ type Action =
   | go_back(Count)
   | wrong
   | extra
-  | aside
+  | aside(u8)  // Comes back at the same place, or up to three symbols further on.
 
 // `performed_at` is none for a cue that's skipped.
 data Call { at: Int, pass: Int, performed_at: Duration? }
@@ -105,7 +105,10 @@ fn Prompter.act(edit self, action: Action) {
     :go_back(count) => @position -= min(count, @position)
     :wrong => @perform(noise)
     :extra => @hear(noise)
-    :aside => for _ in 0..8 { @hear(noise) }
+    :aside(pick) => {
+      for _ in 0..8 { @hear(noise) }
+      @position += Int(pick) % 4
+    }
   }
 
   @perform_until(min(@position + clean_run, size))

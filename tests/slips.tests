@@ -1,4 +1,4 @@
-import follow { Follower, Likeness, OutOfOrder, Script }
+import follow { Follower, Likeness, OutOfOrder, Repeat, Script }
 import ./stage { Stage, alphabet }
 
 fn position_after(performance: Str) -> Int {
@@ -63,6 +63,17 @@ test "a pause changes neither the position nor the pace" {
   expect update.position == 6 and update.confidence > 0.9 and update.pace == 2.0
 }
 
+test "a step that has a slip in it doesn't change the pace" {
+  var stage = Stage(alphabet)
+  _ = stage.perform("abc", 400ms)
+  expect stage.after("de", 600ms).pace == 2.0
+
+  // One left out, a wrong one and an extra one.
+  (letter, gap, position) = each(("g", 1s, 7), ("?", 600ms, 6), ("?", 10ms, 5))
+  update = stage.after(letter, gap)
+  expect update.position == position and update.pace == 2.0
+}
+
 fn pitch_likeness(written: F64, observed: F64) -> Likeness {
   max(0.0, 1.0 - (written - observed).abs())
 }
@@ -74,6 +85,30 @@ test "symbols that are nearly right are followed" {
     update = follower.observe(pitch, index * 1s)
     expect update.position == index + 1 and update.confidence > 0.9
   }
+}
+
+test "a symbol has to be at least half alike for the performer to be found there" {
+  var follower =
+    Follower(Script<F64> { symbols: List.filled_by(30, at => F64(at * 2)) }, pitch_likeness)
+  (error, is_found) = each((0.5, true), (0.51, false))
+  for at in 10..29 { _ = follower.observe(F64(at * 2) + error, at * 1s) }
+  expect (follower.observe(58.0 + error, 29s).state == :following) == is_found
+}
+
+test "an aside may follow a repeat that was taken on a wrong symbol" {
+  script = Script<F64> {
+    symbols: [60.0, 62.0, 64.0, 66.0, 68.0],
+    repeats: [Repeat { from: 0, to: 5 }],
+  }
+
+  var follower = Follower(script, pitch_likeness, confidence_needed: 0.6)
+  for at, pitch in script.symbols { _ = follower.observe(pitch, at * 1s) }
+  update = follower.observe(60.55, 5s)
+  expect update.state == :following and update.position == 1
+
+  for at in 6..12 { _ = follower.observe(0.0, at * 1s) }
+  later = follower.observe(0.0, 12s)
+  expect later.state == :lost and later.position == 1
 }
 
 test "an observation that goes back in time is refused, and changes nothing" {
