@@ -39,6 +39,8 @@ ScriptError is Shown {
   }
 }
 
+const forever = Duration.from_ms(Int.max_value())
+
 // The shape of a script that has been checked, without its symbols.
 //
 // A position is the index of the symbol that comes next, so it runs from 0 to `size`.
@@ -114,7 +116,8 @@ pub fn Layout.time_between(self, from: Int, to: Int) -> Duration {
 
   claim result >= 0s
 
-  Int(min(@starts[to] - @starts[from], Int.max_value())) * 1us
+  micros = Int.of(@starts[to] - @starts[from]) else return forever
+  Duration.checked_from_micros(micros) else forever
 }
 
 pub fn Layout.length_of(self, index: Int) -> Duration {

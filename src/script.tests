@@ -11,7 +11,6 @@ test "without lengths, each symbol lasts a second" {
 }
 
 test "a symbol that's held forever doesn't change the lengths after it" {
-  forever = Duration.from_ms(Int.max_value())
   layout =
     Layout(Script<Int> { symbols: List.filled(10, 60), lengths: List.filled(9, forever) + [2s] })
   expect layout.length_of(9) == 2s and layout.time_between(0, 10) == forever
