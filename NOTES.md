@@ -7,6 +7,8 @@
 - **What is a pass?** Here only a permitted repeat starts a new one, and only for the cues inside
   it. A performer who goes back anywhere else is followed, but no cue fires for a second time.
 - **May a skipped cue still fire?** Here it may, once, if the performer goes back for it.
+- **When did an aside begin?** A wrong symbol just before one can't be told from its first word.
+  Here it's part of the aside, so its cue is skipped unless the performer goes back for it.
 
 ## Rules that must always hold
 1. No cue fires twice in one pass.
@@ -15,13 +17,13 @@
 3. No cue fires while the follower is lost, or torn between identical passages.
 4. A faithful performance from the start is followed exactly, whatever its timing.
 5. After a mistake, a pause, a skip or a repeat, the follower finds the performer again.
+6. The package never panics, since that would stop a live show.
 
 ## Other rules
 - A slip is up to three wrong or extra symbols in a row, one or two left out, or going back by up
   to three. Anything more is an aside or a jump.
 - After an aside, only the very place where the script was left is favored. Anywhere else that
-  occurs twice leaves the follower torn, and the nearer is given as its best guess. Wrong symbols
-  that run straight into an aside are part of it.
+  occurs twice leaves the follower torn, and the nearer is given as its best guess.
 - A performer who may have made no mistake at all is taken to have made none, whatever their timing.
 - A cue whose symbol came out wrong fires. One whose symbol was left out, or not observed, is skipped.
 - A held cue never fires if the performer jumps away before it's clear where they were.
@@ -37,4 +39,5 @@
   than their median. A step to a wrong symbol, past a missing one or backward doesn't count, and nor
   does one that's written or observed to take no time. It's 1 until there has been a step.
 - The next cue assumes that no more repeats are taken, and there's none while torn or lost.
-- Observations may share a time. A likeness outside 0 to 1 is the caller's bug, and panics.
+- Observations may share a time. A likeness outside 0 to 1 is the caller's bug, and panics in
+  their function.
