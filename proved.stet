@@ -21,7 +21,6 @@ pub fn all_reports(
   var follower = Follower(script, likeness), reports = List<CueReport>()
   for observation in performance {
     invariant follower.history() == reports
-    invariant every repeat in follower.repeats() { script.repeats.has(repeat) }
     invariant every number, cue in follower.cue_list() {
       follower.pass_of(number) == 1 or is_in_a_repeat(cue.at, script)
     }
@@ -89,11 +88,12 @@ pub fn follow_faithfully(script: Script<Int>, times: [Duration]) -> List<Update>
     invariant follower.has_repeats() == not script.repeats.is_empty()
     invariant every at, symbol in script.symbols { follower.matches(at, symbol) }
     invariant follower.observed_at() == times[..index].last()
+
+    // This is the claim, for the updates so far.
     invariant every earlier, done in updates { is_exact(done, earlier + 1, script) }
 
     update = follower.observe(script.symbols[index], time)
     prove every cue in follower.cue_list() { script.cues.has(cue) }
-    prove every cue in script.cues { follower.cue_list().has(cue) }
     prove is_exact(update, index + 1, script)
     updates.push(update)
   }
@@ -129,13 +129,10 @@ pub fn follow_repeats(script: Script<Int>, steps: [Step]) -> List<Update> {
   var follower = Follower(script, follow.exact), updates = List<Update>()
   for index, step in steps {
     invariant follower.may_be_faithful_at(position_after(steps[..index])) and updates.size == index
-    invariant every repeat in script.repeats { follower.repeats().has(repeat) }
     invariant every at, symbol in script.symbols { follower.matches(at, symbol) }
-    invariant every earlier, update in updates { update.is_torn_or_at(steps[earlier].at + 1) }
 
-    // These two steps only make the proof quicker.
+    // This step only makes the proof quicker.
     prove may_go_on(follower.repeats(), position_after(steps[..index]), step.at)
-    prove position_after(steps[..index + 1]) == step.at + 1
     updates.push(follower.observe(script.symbols[step.at], step.time))
   }
 

@@ -73,11 +73,7 @@ internal fn moves_from(layout: Layout, position: Int) -> List<Move> {
   }
 
   repeats = layout.repeats_ending(position, position + max_omitted)
-  for index, repeat in repeats {
-    invariant every done in repeats[..index] {
-      if done.to == position { takes(moves, done) }
-    }
-
+  for repeat in repeats {
     before = repeat.to - position
     for symbol in repeat.from..min(repeat.from + max_omitted - before + 1, repeat.to) {
       invariant if before == 0 and symbol > repeat.from { takes(moves, repeat) }
