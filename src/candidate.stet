@@ -53,6 +53,13 @@ internal fn moves_from(layout: Layout, position: Int) -> List<Move> {
     move.fits(layout) and move.is_within_a_slip(position, layout)
   }
 
+  // A pass is never begun on the strength of a longer slip than going back would be.
+  claim every move in result {
+    if move.repeat is not none and move.kind is :omitting(count, _) {
+      count < position - move.symbol
+    }
+  }
+
   claim reaches(result, max(position - 3, 0), min(position + 3, layout.size))
 
   claim every repeat in layout.repeats {

@@ -69,3 +69,25 @@ test "a stutter in a short passage isn't a repeat of it" {
   )
   expect stage.transcript(letters) == expected
 }
+
+type Length = Int where 2 <= it <= 10
+type Back = Int where 1 <= it <= 3
+type Position = Int where 3 <= it <= 20
+
+test "going back over no more than half of a passage fires each cue once, whatever the timing" (
+  length: Length,
+  position: Position,
+  back: Back,
+  gaps: List<u16>,
+) {
+  var stage = Stage(alphabet, cued: alphabet, repeats: [Repeat { from: 6, to: 6 + length }])
+  var fired = ""
+  letters = alphabet[..position] + alphabet[position - min(back, length / 2)..]
+  for index, letter in letters.char_list() {
+    update = stage.after("{letter}", Int(gaps.get(index) else 1000) * 1ms)
+    expect update.skipped().is_empty()
+    for cue in update.due() { fired.add(cue.name) }
+  }
+
+  expect fired == alphabet
+}
