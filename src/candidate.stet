@@ -53,7 +53,7 @@ internal fn moves_from(layout: Layout, position: Int) -> List<Move> {
     move.fits(layout) and move.is_within_a_slip(position, layout)
   }
 
-  // A pass is never begun on the strength of a longer slip than going back would be.
+  // A turn that leaves symbols out is a shorter slip than going back to its symbol would be.
   claim every move in result {
     if move.repeat is not none and move.kind is :omitting(count, _) {
       count < position - move.symbol
@@ -85,8 +85,12 @@ internal fn moves_from(layout: Layout, position: Int) -> List<Move> {
     for symbol in repeat.from..min(repeat.from + max_omitted - before + 1, repeat.to) {
       invariant if before == 0 and symbol > repeat.from { takes(moves, repeat) }
 
+      // In a short passage, a stutter would otherwise pass for a repeat, and fire its cues again.
+      omitted = before + symbol - repeat.from
+      if omitted >= position - symbol { continue }
+
       written = layout.time_between(position, repeat.to) + layout.time_between(repeat.from, symbol)
-      moves.push(Move { symbol, kind: onward(before + symbol - repeat.from, written), repeat })
+      moves.push(Move { symbol, kind: onward(omitted, written), repeat })
     }
   }
 

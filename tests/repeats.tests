@@ -61,7 +61,7 @@ test "a jump back to where two repeats start takes the longest that has been fin
 }
 
 test "a stutter in a short passage isn't a repeat of it" {
-  var stage = Stage("abCDEfgh", cued: "CE", repeats: [Repeat { from: 2, to: 5 }])
+  var stage = Stage("abCDEfghijklmnopqrstuvwxyz", cued: "CE", repeats: [Repeat { from: 2, to: 5 }])
   (letters, expected) = each(
     ("abCCDEfg", "abC[C]CDE[E]fg"),
     ("abCDDEfg", "abC[C]DDE[E]fg"),
