@@ -128,3 +128,12 @@ test "going on past the end is an aside" {
   var stage = Stage(each("", "abc"))
   expect stage.after("abc??????").state == :lost
 }
+
+test "a reprise at another tempo isn't ruled out by a pace that was measured from the first time" {
+  lengths = List.filled_by(song.size, at => if at >= 24 { 2s } else { 1s })
+  var stage = Stage(song, lengths, cued: "R")
+
+  // Neither chorus is written anywhere near this slow, or this fast.
+  updates = stage.perform("CHORUSLINE", each(8s, 200ms))
+  expect updates.all(update => update.state != :following)
+}
