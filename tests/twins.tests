@@ -1,6 +1,6 @@
 // A generated passage that comes twice, with its own rhythm and repeats, performed with mistakes.
 
-import follow { ConfidenceNeeded, Cue, Follower, Likeness, Repeat, Script }
+import follow { ConfidenceNeeded, Cue, Follower, Likeness, Repeat, Script, State }
 
 // The passage is made of these, and every other symbol in the script is different.
 type Pitch = Int where 0 <= it <= 3
@@ -104,4 +104,37 @@ test "twins stay tied after mistakes that can be explained in two ways" {
   for (symbol, time) in [(noise, 1.3s), (noise, 1.6s), (0, 1.6s), (1, 1.6s)] {
     expect follower.observe(symbol, time).state != :following
   }
+}
+
+// Two passages have the same symbols, and each pair of lengths has one for either of them. Returns
+// what the follower makes of one of them, played with these gaps.
+fn verdicts(lengths: [(u16, u16)], gaps: [u16], is_swapped: Bool) -> List<(State, List<Text>)> {
+  var script = Script<Int> { symbols: [] }
+  for section, is_first in [not is_swapped, is_swapped] {
+    script.symbols.append(List.filled_by(gap, at => 100 + section * gap + at))
+    script.lengths.grow_by(gap, 1s)
+    for at, (first, second) in lengths {
+      script.cues.push(Cue { at: script.symbols.size, name: "{is_first}" })
+      script.symbols.push(at)
+      script.lengths.push(Int(if is_first { first } else { second }) * 1ms)
+    }
+  }
+
+  var follower = Follower(script, follow.exact), now = 0s, seen = List<(State, List<Text>)>()
+  for at in 0..lengths.size {
+    update = follower.observe(at, now)
+    seen.push((update.state, update.due().map(cue => cue.name)))
+    now += Int(gaps.get(at) else 1000) * 1ms
+  }
+
+  seen
+}
+
+type Lengths = List<(u16, u16)> where it.size <= 24
+
+test "only timing tells twins apart, and not which is the nearer" (
+  lengths: Lengths,
+  gaps: List<u16>,
+) {
+  expect verdicts(lengths, gaps, false) == verdicts(lengths, gaps, true)
 }
