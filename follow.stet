@@ -207,7 +207,7 @@ pub fn Follower.observe(edit self, symbol: Symbol, time: Duration) -> Update fai
     costs.of_mismatch(@likeness(written, symbol))
   })
 
-  if @search.leader().stride is some(stride) { @pace.record(stride) }
+  if @search.agreed_stride(@confidence_needed) is some(stride) { @pace.record(stride) }
 
   spec marks = @search.leader().trail.all()
   prove every mark in marks {

@@ -468,6 +468,22 @@ pub fn Search.confidence(self) -> F64 {
   1.0 / total
 }
 
+// The leader's last step, unless rivals that took a different one are enough to leave it in doubt.
+// A pace that was measured from such a step would count against them, with no evidence behind it.
+pub fn Search.agreed_stride(self, confidence_needed: F64) -> Stride? {
+  stride = try @leader().stride
+
+  var total = 1.0
+  for rival in @candidates[1..] {
+    if @is_contested_by(rival) and rival.stride is some(other) and other != stride {
+      if rival.cost <= close_margin { return none }
+      total += costs.weight(rival.cost)
+    }
+  }
+
+  if 1.0 / total < confidence_needed { none } else { stride }
+}
+
 fn Search.has_close_rival(self) -> Bool {
   @candidates[1..].any(rival => @is_contested_by(rival) and rival.cost <= close_margin)
 }
