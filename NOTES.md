@@ -40,6 +40,8 @@
   than their median. A step to a wrong symbol, past a missing one or backward doesn't count, and nor
   does one that's written or observed to take no time, or one that the follower is torn over. It's 1
   until there has been a step.
+- Once the follower has been unsure for four observations, a step that's off the pace counts for
+  less, so that a performer who has changed their tempo is found.
 - Passages with the same symbols and different lengths aren't identical, so timing may settle them.
 - The next cue assumes that no more repeats are taken, and there's none while torn or lost.
 - Observations may share a time. A likeness outside 0 to 1 is the caller's bug, and panics in

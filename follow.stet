@@ -219,6 +219,8 @@ pub fn Follower.observe(edit self, symbol: Symbol, time: Duration) -> Update fai
   position = @search.leader().position
   state = @search.state(@confidence_needed)
   confidence = @search.confidence()
+  if state is :following { @pace.trust() } else { @pace.doubt() }
+
   reports: List<CueReport> = if state is :following {
     @cues.catch_up(@search.confirm(), position, time)
   } else {

@@ -261,7 +261,10 @@ internal fn timing_cost(stride: Stride?, also_written: Duration, pace: Pace) -> 
   claim 0 <= result <= costs.worst_timing
 
   known = stride else return costs.unknown_timing
-  costs.of_timing(pace.time_for(known.written + also_written), known.taken)
+  cost = costs.of_timing(pace.time_for(known.written + also_written), known.taken)
+
+  // A new tempo is only measured once the performer is found, so the old one mustn't prevent that.
+  if pace.is_in_doubt() { min(cost, costs.unknown_timing) } else { cost }
 }
 
 // It's inside the script, and has performed nothing later than `now`.

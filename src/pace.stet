@@ -6,6 +6,11 @@ const window = 12
 // A stride that's over this many times slower or faster than the typical one is a pause or a blip.
 const outlier_ratio = 3
 
+// The pace is in doubt once the follower has been unsure for longer than one slip can last.
+const max_doubts = 4
+
+type Doubts = Int where 0 <= it <= max_doubts
+
 // The way from one symbol to the next: how long it should take as written, and how long it took.
 pub data Stride { written: Duration, taken: Duration }
 
@@ -13,6 +18,9 @@ pub type Pace {
   // 1 is as written, and 2 is twice as fast.
   pub readonly speed: F64 = 1.0,
   recent: List<Stride> = [],
+
+  // How many observations in a row have left the follower unsure.
+  doubts: Doubts = 0,
 }
   claim is_measurable(@speed)
   claim @recent.size <= 12 and every stride in @recent { stride.is_timed() }
@@ -34,6 +42,13 @@ pub fn Pace.record(edit self, stride: Stride) {
   if @recent.size > window { @recent.remove(0) }
   @speed = steady_speed(@recent)
 }
+
+pub fn Pace.trust(edit self) { @doubts = 0 }
+
+pub fn Pace.doubt(edit self) { @doubts = min(@doubts + 1, max_doubts) }
+
+// Whether the performer may have changed their tempo without its being measured.
+pub fn Pace.is_in_doubt(self) -> Bool { @doubts == max_doubts }
 
 // How long something will take at this pace.
 pub fn Pace.time_for(self, written: Duration) -> Duration {
