@@ -91,3 +91,8 @@ test "going back over no more than half of a passage fires each cue once, whatev
 
   expect fired == alphabet
 }
+
+test "a jump back is a repeat, even if its first symbol is also the one that came next" {
+  var stage = Stage("abCDEFGHIJklmnCopqrs", cued: "H", repeats: [Repeat { from: 2, to: 10 }])
+  expect stage.transcript("abCDEFGHIJklmnCDEFGHIJk") == "abCDEFGH[H]IJklmnCDEFGH[H2]IJk"
+}
