@@ -1,4 +1,5 @@
-import follow { Repeat }
+import follow { Cue, CueReport, Follower, Repeat, Script }
+import random
 import ./stage { Stage, alphabet }
 
 // The capitals may be repeated.
@@ -95,4 +96,51 @@ test "going back over no more than half of a passage fires each cue once, whatev
 test "a jump back is a repeat, even if its first symbol is also the one that came next" {
   var stage = Stage("abCDEFGHIJklmnCopqrs", cued: "H", repeats: [Repeat { from: 2, to: 10 }])
   expect stage.transcript("abCDEFGHIJklmnCDEFGHIJk") == "abCDEFGH[H]IJklmnCDEFGH[H2]IJk"
+}
+
+type Opening = Int where 0 <= it <= 8
+type Further = Int where 8 <= it <= 20
+
+// The symbols are all different, but for a copy of the passage's opening where the performer jumps.
+test "a jump back to a finished passage begins one pass, however much of it sounds like going on" (
+  opening: Opening,
+  further: Further,
+  gaps: List<u16>,
+) {
+  repeat = Repeat { from: 10, to: 30 }
+  left_at = repeat.to + further
+  var symbols = List.filled_by(80, at => at)
+  for offset in 0..opening { symbols[left_at + offset] = repeat.from + offset }
+
+  cues = List.filled_by(20, offset => Cue { at: repeat.from + offset, name: "cue" })
+  var follower = Follower(Script<Int> { symbols, cues, repeats: [repeat] }, follow.exact)
+  var now = 0s, reports = List<CueReport>()
+  for index, symbol in symbols[..left_at] + symbols[repeat.from..] {
+    now += Int(gaps.get(index) else 1000) * 1ms
+    reports.extend(follower.observe(symbol, now).reports)
+  }
+
+  expect reports.map(report => (report.cue, report.pass))
+    == cues.map(cue => (cue, 1)) + cues.map(cue => (cue, 2))
+
+  // The opening has been taken for its copy by then.
+  expect reports.filter(report => report.outcome is :skipped).map(report => report.cue)
+    == cues[..opening]
+}
+
+test "a jump back to a finished passage begins a pass, in any tune" {
+  var rng = random.new(each(0..200))
+  symbols = List.filled_by(200, _ => rng.below(7))
+  script = Script<Int> {
+    symbols,
+    cues: [Cue { at: 70, name: "cue" }],
+    repeats: [Repeat { from: 40, to: 80 }],
+  }
+
+  var follower = Follower(script, follow.exact), fired = 0
+  for index, symbol in symbols[..100] + symbols[40..] {
+    fired += follower.observe(symbol, index * 1s).due().size
+  }
+
+  expect fired == 2
 }
