@@ -30,6 +30,8 @@
 - A repeat counts if the turn is made within a slip of its place, or if the performer jumps back to
   the passage's first symbol after finishing it. One that's taken while the follower is lost, and
   only noticed further in, doesn't start a new pass.
+- If a jump back starts with symbols that also came next, they're taken to have been performed
+  there. The repeat still counts, and its cues on those symbols are skipped.
 - Going back over no more than half of a passage is a slip, and isn't a turn with symbols left out.
 - A jump back to where several finished repeats start counts as the longest of them.
 - If two ways of taking repeats lead through the same symbols to the same place, one is chosen, and

@@ -305,7 +305,7 @@ spec fn Follower.is_like(self, index: Int, symbol: Symbol) -> Bool {
   0 <= index < @symbols.size and @likeness(@symbols[index], symbol) > 0.499
 }
 
-// A candidate has taken the repeat, and its pass will begin if that candidate wins.
+// The repeat may have been taken, and its pass will begin if that explanation wins.
 spec fn Follower.holds_repeat(self, repeat: Repeat) -> Bool { @search.has_taken(repeat) }
 
 // The performer may be within a slip of the repeat's end, or have finished it and now be performing

@@ -20,6 +20,11 @@ const aside_beam = 600
 // A rival that's this close leaves the follower torn, however little confidence its user asks for.
 const close_margin = 100
 
+// A finished passage that the performer may have jumped back to, since the latest observations are
+// like its symbols before `at`. They may also have fitted where the performer was, and then the
+// jump is only looked for further in.
+data Restart { repeat: Repeat, at: Int }
+
 pub type Search {
   pub readonly layout: Layout,
 
@@ -29,6 +34,7 @@ pub type Search {
 
   // The last position that the follower was sure of.
   pub readonly confirmed: Int,
+  restarts: List<Restart> = [],
 
   // What the leader cost after the last observation, before the costs were counted from it.
   leader_cost: ProofOnly<Int> = proof_only(0),
@@ -187,6 +193,7 @@ pub fn Search.advance<Symbol: Owned>(
 
   // The beam has room for a jump, and for one slip after it.
   beam = costs.of_landing(@layout.size) + costs.slip
+  @restarts = @restarts_after(symbols, mismatch)
   @candidates = pool.survivors(beam, @leader().position + 1)
   @observed_at = now
   @leader_cost = proof_only(pool.cost_of(@leader()))
@@ -349,7 +356,7 @@ fn Search.search_widely<Symbol: Owned>(
   }
 
   claim every repeat: Repeat {
-    if pool.has_taken(repeat) and not (old pool).has_taken(repeat) {
+    if pool.has_taken(repeat) and not (old pool).has_taken(repeat) and not @has_taken(repeat) {
       @layout.repeats.has(repeat) and @is_jump_back(repeat, symbols, mismatch)
     }
   }
@@ -363,15 +370,14 @@ fn Search.search_widely<Symbol: Owned>(
 
   cost = Int(jump_cost(leaving_cost, @layout))
 
-  // Going back to the start of a passage that has been finished is a repeat of it, even from
-  // further on. Of several that start together, this keeps the longest.
-  finished = Map.of(@layout.repeats_ending(0, @confirmed), repeat => (repeat.from, repeat))
+  // Of several passages that start together, this keeps the longest.
+  repeats = Map.of(@open_restarts(), restart => (restart.at, restart.repeat))
 
   var mean_weight = 0.0
   for symbol in 0..@layout.size {
     mismatch_cost = mismatch(symbols[symbol])
     if not costs.is_alike(mismatch_cost) { continue }
-    pool.offer(after_jump(symbol, finished.get(symbol), cost + mismatch_cost, @layout, now))
+    pool.offer(after_jump(symbol, repeats.get(symbol), cost + mismatch_cost, @layout, now))
 
     stride: Stride? = if symbol > 0 and @observed_at is some(since) {
       Stride { written: @layout.length_of(symbol - 1), taken: now - since }
@@ -383,6 +389,42 @@ fn Search.search_widely<Symbol: Owned>(
   }
 
   mean_weight
+}
+
+// Going back to the start of a passage that has been finished is a repeat of it, even from further
+// on. These are the ones that the next observation could go on with or begin.
+fn Search.open_restarts(self) -> List<Restart> {
+  claim every restart in result {
+    @restarts.has(restart)
+      or (@layout.repeats.has(restart.repeat)
+        and restart.repeat.to <= @confirmed
+        and restart.at == restart.repeat.from)
+  }
+
+  finished = @layout.repeats_ending(0, @confirmed)
+  @restarts + finished.map(repeat => Restart { repeat, at: repeat.from })
+}
+
+fn Search.restarts_after<Symbol: Owned>(
+  self,
+  symbols: [Symbol],
+  mismatch: fn(Symbol) -> Mismatch,
+) -> List<Restart> {
+  claim every restart in result {
+    @has_taken(restart.repeat)
+      or (@layout.repeats.has(restart.repeat) and @is_jump_back(restart.repeat, symbols, mismatch))
+  }
+
+  var restarts = List<Restart>()
+  for restart in @open_restarts() {
+    if restart.at < restart.repeat.to
+        and symbols.get(restart.at) is some(written)
+        and costs.is_alike(mismatch(written)) {
+      restarts.push(Restart { ..restart, at: restart.at + 1 })
+    }
+  }
+
+  restarts
 }
 
 // This returns a u32 so that generic code can add to it with no guard.
@@ -419,7 +461,10 @@ pub fn Search.confirm(edit self) -> List<Mark> {
   @confirmed = @leader().position
 
   // A rival could take the same repeat a little later, and if it won, the cues would fire again.
-  if marks.any(mark => mark is :repeated(_)) { @candidates.truncate(1) }
+  if marks.any(mark => mark is :repeated(_)) {
+    @candidates.truncate(1)
+    @restarts.clear()
+  }
 
   marks
 }
@@ -522,7 +567,8 @@ pub spec fn Search.could_fire(self, at: Int) -> Bool {
 }
 
 pub spec fn Search.has_taken(self, repeat: Repeat) -> Bool {
-  any candidate in @candidates { candidate.has_taken(repeat) }
+  (any candidate in @candidates { candidate.has_taken(repeat) })
+    or any restart in @restarts { restart.repeat == repeat }
 }
 
 pub spec fn Search.is_at_turn(self, repeat: Repeat) -> Bool {
