@@ -107,6 +107,8 @@ pub fn Follower.new(
   take likeness: fn(Symbol, Symbol) -> Likeness,
   confidence_needed: ConfidenceNeeded = 0.9,
 ) -> Follower<Symbol> fails ScriptError {
+  claim succeeds == (old script).is_valid()
+  claim if succeeds { result.confidence_needed == confidence_needed }
   claim if succeeds {
     result.cues.history.size == 0 and is_permutation(result.cues.cues(), old script.cues)
   }
@@ -146,6 +148,7 @@ pub fn Follower.observe(edit self, symbol: Symbol, time: Duration) -> Update fai
     }
   }
 
+  claim if succeeds and result.state is :following { result.confidence >= @confidence_needed }
   claim if succeeds and @search.has_tie() { result.state is not :following }
 
   // A cue can only come to fire if the observation is like its symbol or one of the three before.

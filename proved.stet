@@ -1,6 +1,6 @@
 // Rules about whole performances. This file is only here for its proofs, and users can't import it.
 
-import ./follow { CueReport, Follower, Likeness, OutOfOrder, Script, Update }
+import ./follow { CueReport, Follower, Likeness, Script, Update }
 import ./src/cue_sheet { are_due_now, has_no_doubles }
 import ./src/script as scripts { may_go_on, opens_a_repeat }
 
@@ -75,7 +75,7 @@ pub fn fires_at(
 pub fn follow_faithfully(script: Script<Int>, times: [Duration]) -> List<Update> {
   require times.size <= script.symbols.size, times.is_sorted()
 
-  claim never (fails OutOfOrder)
+  claim succeeds == script.is_valid()
   claim if succeeds {
     result.size == times.size
       and every index, update in result { is_exact(update, index + 1, script) }

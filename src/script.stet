@@ -65,6 +65,7 @@ pub type Layout {
   }
 
 pub fn Layout.new<Symbol: Owned>(script: Script<Symbol>) -> Layout fails ScriptError {
+  claim succeeds == script.is_valid()
   claim if succeeds { result.size == script.symbols.size }
 
   size = script.symbols.size
@@ -124,6 +125,14 @@ pub fn Layout.length_of(self, index: Int) -> Duration {
   require 0 <= index < @size
 
   @time_between(index, index + 1)
+}
+
+// Its lengths, cues and repeats fit its symbols.
+pub spec fn Script.is_valid(self) -> Bool {
+  (@lengths.is_empty() or @lengths.size == @symbols.size)
+    and (every length in @lengths { length >= 0s })
+    and (every cue in @cues { 0 <= cue.at < @symbols.size })
+    and every repeat in @repeats { 0 <= repeat.from < repeat.to <= @symbols.size }
 }
 
 // The symbol is one of the first three of a passage that may be repeated.

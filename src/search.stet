@@ -476,6 +476,7 @@ pub type State =
 
 pub fn Search.state(self, confidence_needed: F64) -> State {
   claim (result is :lost) == @leader().is_aside
+  claim if result is :following { @confidence() >= confidence_needed }
   claim if @has_tie() { result is not :following }
   claim every position: Int {
     if @may_be_faithful_at(position) and result is :following { @is_faithful_at(position) }
@@ -492,10 +493,10 @@ pub fn Search.state(self, confidence_needed: F64) -> State {
 
   if @leader().is_aside {
     :lost
-  } else if @has_close_rival() or @confidence() < confidence_needed {
-    :torn
-  } else {
+  } else if not @has_close_rival() and @confidence() >= confidence_needed {
     :following
+  } else {
+    :torn
   }
 }
 
