@@ -50,3 +50,11 @@ test "any strides give a speed that can be divided by" (strides: List<Stride>) {
   for stride in strides { pace.record(stride) }
   expect pace.speed.is_finite() and pace.speed > 0.0
 }
+
+test "the pace is in doubt after four unsure observations in a row" {
+  var pace = Pace()
+  for _ in 0..3 { pace.doubt() }
+  expect not pace.is_in_doubt()
+  pace.doubt()
+  expect pace.is_in_doubt()
+}

@@ -144,3 +144,9 @@ test "a jump back to a finished passage begins a pass, in any tune" {
 
   expect fired == 2
 }
+
+test "a turn may leave out less than half of a short passage" {
+  (to, letters) = each((5, "abcdedefgh"), (7, "abcdefgefghij"))
+  var stage = Stage(alphabet, cued: "e", repeats: [Repeat { from: 2, to }])
+  expect stage.transcript(letters).contains("[e2]")
+}

@@ -1,7 +1,8 @@
-// Finding a performer who has changed their tempo while the follower was lost.
+// A performer whose tempo changes, or has to be measured, while the follower is unsure.
 
 import follow { Follower, Likeness, Script }
 import random
+import ./stage { Stage, alphabet, song }
 
 // For a recognizer that's never more than this sure of a symbol.
 fn at_best(written: Int, observed: Int, best: Likeness) -> Likeness {
@@ -63,4 +64,19 @@ test "a rhythm of two symbols is found within fifty, at any tempo" {
       expect update.state == :following and update.position == at + 1
     }
   }
+}
+
+test "timing counts in full again once the performer has been found" {
+  var stage = Stage(alphabet)
+  _ = stage.perform("abc????????defg")
+  expect stage.after("?", 200ms).position == 7
+}
+
+test "the pace is measured between twins only if they're written at the same tempo" {
+  (length, confidence_needed, pace) = each((1s, 0.9, 1.25), (1.1s, 0.51, 1.0), (1.3s, 0.99, 1.0))
+  lengths = List.filled_by(song.size, at => if at >= 24 { length } else { 1s })
+  script = Script<Char> { symbols: song.char_list(), lengths }
+  var stage = Stage { follower: Follower(script, follow.exact, confidence_needed) }
+  update = stage.after("CHORU", 800ms)
+  expect update.state == :torn and update.pace == pace
 }
