@@ -9,6 +9,14 @@
 - **May a skipped cue still fire?** Here it may, once, if the performer goes back for it.
 - **When did an aside begin?** A wrong symbol just before one can't be told from its first word.
   Here it's part of the aside, so its cue is skipped unless the performer goes back for it.
+- **Is noise beside a very short repeat another pass?** In a passage of up to four symbols, as many
+  as three stray ones can be taken for a pass that was misheard, and its cues then fire again. Here
+  that's allowed, since a wrong symbol fires its cue. A pass could need one symbol that's right.
+- **Is a jump to just after a repeat's start another pass?** Here it isn't, even if the first symbol
+  was only misheard, so that time through has no cues. Landing within a slip of it could count.
+- **What about the last cues?** A performer who jumps to the last few symbols, or gets the last one
+  wrong, ends before the follower is sure. Here those cues are never reported. A call that ends the
+  performance could report them.
 
 ## Rules that must always hold
 1. No cue fires twice in one pass.
