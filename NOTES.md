@@ -1,14 +1,6 @@
 # Notes
 
 ## Open questions about the spec
-- **A faithful performance can itself be ambiguous.** If a passage that may be repeated is followed
-  by the same symbols that it starts with, nobody can tell yet whether the repeat was taken. Here
-  "no cue fires while torn" wins over "followed exactly": the cues wait, and fire once it's clear.
-- **What is a pass?** Here only a permitted repeat starts a new one, and only for the cues inside
-  it. A performer who goes back anywhere else is followed, but no cue fires for a second time.
-- **May a skipped cue still fire?** Here it may, once, if the performer goes back for it.
-- **When did an aside begin?** A wrong symbol just before one can't be told from its first word.
-  Here it's part of the aside, so its cue is skipped unless the performer goes back for it.
 - **Is noise beside a very short repeat another pass?** In a passage of up to four symbols, as many
   as three stray ones can be taken for a pass that was misheard, and its cues then fire again. Here
   that's allowed, since a wrong symbol fires its cue. A pass could need one symbol that's right.
@@ -23,7 +15,8 @@
 2. A cue that the performer jumped over is reported as skipped. It doesn't fire, and it's never
    passed in silence.
 3. No cue fires while the follower is lost, or torn between identical passages.
-4. A faithful performance from the start is followed exactly, whatever its timing.
+4. A faithful performance from the start is followed exactly, whatever its timing. Rule 3 comes first
+   where a repeat sounds like going on: the cues wait, and fire once it's clear.
 5. After a mistake, a pause, a skip or a repeat, the follower finds the performer again.
 6. The package never panics, since that would stop a live show.
 
@@ -34,6 +27,10 @@
   occurs twice leaves the follower torn, and the nearer is given as its best guess.
 - A performer who may have made no mistake at all is taken to have made none, whatever their timing.
 - A cue whose symbol came out wrong fires. One whose symbol was left out, or not observed, is skipped.
+- A wrong symbol that runs into an aside is part of it, so its cue is skipped.
+- A skipped cue may still fire once in its pass, if the performer goes back for it.
+- Only a permitted repeat starts a new pass, and only for the cues inside it. A performer who goes
+  back anywhere else is followed, but no cue fires for a second time.
 - A held cue never fires if the performer jumps away before it's clear where they were.
 - A repeat counts if the turn is made within a slip of its place, or if the performer jumps back to
   the passage's first symbol after finishing it. One that's taken while the follower is lost, and
@@ -50,8 +47,8 @@
   than their median. A step to a wrong symbol, past a missing one or backward doesn't count, and nor
   does one that's written or observed to take no time, or one that the follower is torn over. It's 1
   until there has been a step.
-- Once the follower has been unsure for four observations, a step that's off the pace counts for
-  less, so that a performer who has changed their tempo is found.
+- Once the follower has been unsure for four observations in a row, a step that's off the pace
+  counts for less, so that a performer who has changed their tempo is found.
 - Passages with the same symbols and different lengths aren't identical, so timing may settle them.
 - The next cue assumes that no more repeats are taken, and there's none while torn or lost.
 - Observations may share a time. A likeness outside 0 to 1 is the caller's bug, and panics in
