@@ -58,3 +58,11 @@ test "the pace is in doubt after four unsure observations in a row" {
   pace.doubt()
   expect pace.is_in_doubt()
 }
+
+test "one sure observation starts the count of unsure ones again" {
+  var pace = Pace()
+  for _ in 0..4 { pace.doubt() }
+  pace.trust()
+  pace.doubt()
+  expect not pace.is_in_doubt()
+}
