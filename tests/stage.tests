@@ -53,6 +53,11 @@ pub fn Stage.transcript(edit self, letters: Str) -> Text {
   text
 }
 
+// Like `transcript`, but without the letters.
+pub fn Stage.reports(edit self, letters: Str) -> Text {
+  @perform(letters).flat_map(update => update.reports.map(describe)).join("")
+}
+
 fn describe(report: CueReport) -> Text {
   name = if report.pass == 1 { report.cue.name } else { "{report.cue.name}{report.pass}" }
   if report.outcome is :skipped { "({name})" } else { "[{name}]" }
