@@ -1,6 +1,6 @@
 // Wrong symbols beside a repeat, which could pass for another time through it.
 
-import follow { Repeat }
+import follow { ConfidenceNeeded, Cue, CueReport, Follower, Likeness, Repeat, Script }
 import ./stage { Stage }
 
 const letters = "abcdefghijklmnopqrst"
@@ -39,4 +39,95 @@ test with_c_repeatable {
   "abcddefg"  => "[c][d]"
   "abxdefg"   => "[c][d]"
   "abcxcdefg" => "[c][c2][d]"
+}
+
+const size = 30
+const noise = -1
+
+// Noise may be a near miss, but it's never like a symbol.
+type NearMiss = Int where 0 <= it <= 49
+
+fn likeness(written: Int, observed: Int, near_miss: NearMiss) -> Likeness {
+  if written == observed { return 1.0 }
+  if observed == noise { F64(near_miss) / 100.0 } else { 0.0 }
+}
+
+// The symbols are all different, and each has a cue.
+fn script_with(take repeats: List<Repeat>) -> Script<Int> {
+  symbols = List.filled_by(size, at => at)
+  Script<Int> { symbols, cues: symbols.map(at => Cue { at, name: "cue" }), repeats }
+}
+
+fn reports_for(take follower: Follower<Int>, heard: [Int], gaps: [u16]) -> List<CueReport> {
+  var listener = follower, now = 0s, reports = List<CueReport>()
+  for index, symbol in heard {
+    now += Int(gaps.get(index) else 1000) * 1ms
+    reports.extend(listener.observe(symbol, now).reports)
+  }
+
+  reports
+}
+
+type Length = Int where 1 <= it <= 6
+type Times = Int where 1 <= it <= 3
+type Burst = Int where 0 <= it <= 3
+
+test "with noise on either side of a passage, its cues fire once for each time that it's performed" (
+  length: Length,
+  times: Times,
+  before: Burst,
+  after: Burst,
+  gaps: List<u16>,
+) {
+  repeat = Repeat { from: 8, to: 8 + length }
+  script = script_with([repeat])
+  var heard = script.symbols[..repeat.from] + List.filled(before, noise)
+  var expected = List.filled_by(repeat.from, at => (at, 1))
+  for pass in 1..=times {
+    heard.extend(script.symbols[repeat.from..repeat.to])
+    for at in repeat.from..repeat.to { expected.push((at, pass)) }
+  }
+
+  heard += List.filled(after, noise) + script.symbols[repeat.to..]
+  for at in repeat.to..size { expected.push((at, 1)) }
+
+  reports = reports_for(Follower(script, follow.exact), heard, gaps)
+  expect reports.map(report => (report.cue.at, report.pass)) == expected
+  expect reports.all(report => report.outcome is :due(_))
+}
+
+type Start = Int where 0 <= it <= 5
+type Passages = List<(Start, Length)> where 1 <= it.size <= 4
+type Step = right | wrong | extra | take_repeat(u8)
+
+test "a cue has no more passes than there were right symbols in the passages around it" (
+  passages: Passages,
+  steps: List<Step>,
+  gaps: List<u16>,
+  near_miss: NearMiss,
+  confidence_needed: ConfidenceNeeded,
+) {
+  script = script_with(passages.map(((from, length)) => Repeat { from, to: from + length }))
+  var heard = List<Int>(), position = 0
+  for step in steps.first_items(size) {
+    match step {
+      :right | :wrong => {
+        heard.push(if step is :right { position } else { noise })
+        position += 1
+      }
+      :extra => heard.push(noise)
+      :take_repeat(pick) => {
+        turns = script.repeats.filter(repeat => repeat.to == position)
+        if not turns.is_empty() { position = turns[Int(pick) % turns.size].from }
+      }
+    }
+  }
+
+  heard.extend(script.symbols[position..])
+  follower = Follower(script, likeness(_, _, near_miss), confidence_needed)
+  for report in reports_for(follower, heard, gaps) {
+    around = script.repeats.filter(repeat => repeat.from <= report.cue.at < repeat.to)
+    right = heard.count(at => around.any(repeat => repeat.from <= at < repeat.to))
+    expect report.pass <= max(right, 1)
+  }
 }
