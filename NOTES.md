@@ -1,9 +1,10 @@
 # Notes
 
 ## Open questions about the spec
-- **Is noise beside a very short repeat another pass?** In a passage of up to four symbols, as many
-  as three stray ones can be taken for a pass that was misheard, and its cues then fire again. Here
-  that's allowed, since a wrong symbol fires its cue. A pass could need one symbol that's right.
+- **Is noise in the middle of a very short passage a turn?** With `cd` repeatable, `cxyd` can be one
+  time through with two coughs, or two that each have a symbol right. Here it's two, as it was.
+- **Is a jump back to a passage that was all wrong a repeat?** Here it is, if something after the
+  passage had been heard, just as it is when the passage was jumped over. So its cues fire again.
 - **Is a jump to just after a repeat's start another pass?** Here it isn't, even if the first symbol
   was only misheard, so that time through has no cues. Landing within a slip of it could count.
 - **What about the last cues?** A performer who jumps to the last few symbols, or gets the last one
@@ -19,6 +20,7 @@
    where a repeat sounds like going on: the cues wait, and fire once it's clear.
 5. After a mistake, a pause, a skip or a repeat, the follower finds the performer again.
 6. The package never panics, since that would stop a live show.
+7. A cue never fires again unless some of its passage was heard again.
 
 ## Other rules
 - A slip is up to three wrong or extra symbols in a row, one or two left out, or going back by up
@@ -35,6 +37,8 @@
 - A repeat counts if the turn is made within a slip of its place, or if the performer jumps back to
   the passage's first symbol after finishing it. One that's taken while the follower is lost, and
   only noticed further in, doesn't start a new pass.
+- A turn needs a right symbol in the time through before it, and one in the time after. The follower
+  is torn while its best guess is a turn that has had only wrong ones since.
 - If a jump back starts with symbols that also came next, they're taken to have been performed
   there. The repeat still counts, and its cues on those symbols are skipped.
 - Going back over no more than half of a passage is a slip, and isn't a turn with symbols left out.

@@ -26,6 +26,13 @@ pub data Candidate {
   // How many observations in a row it has taken for wrong or extra symbols.
   misses: Size = 0,
 
+  // The position after the last symbol that was heard, which means that the observation was like
+  // it.
+  heard_to: Size = 0,
+
+  // A repeat that it has taken on a wrong symbol, if nothing has been heard since.
+  unheard_turn: Repeat? = none,
+
   // When the symbol before its position was performed.
   performed_at: Duration? = none,
 
@@ -144,6 +151,8 @@ internal fn Candidate.after_move(
   // Any other way back from an aside is left to the wide search, which favors no place.
   if @is_aside and move.kind is not :next { return none }
 
+  if @adds_unheard_time(move, is_alike) { return none }
+
   stride = @stride_until(now, layout)
   move_cost = match move.kind {
     :next if @is_aside => costs.returning + costs.unknown_timing
@@ -163,10 +172,24 @@ internal fn Candidate.after_move(
     cost: if is_flawless { 0 } else { @cost + move_cost + mismatch },
     is_flawless,
     misses: if is_alike { 0 } else { @misses + 1 },
+    heard_to: if is_alike { move.symbol + 1 } else { @heard_to },
+    unheard_turn: if is_alike { none } else { move.repeat else @unheard_turn },
     performed_at: now,
     stride: if move.kind is :next and is_alike { stride } else { none },
     trail: trail_through(@trail, move.repeat, move.symbol, layout, now),
   }
+}
+
+// Whether the move would leave nothing heard in the time through a passage before a turn, or in the
+// one after it. Noise beside a short passage would otherwise fire its cues again.
+fn Candidate.adds_unheard_time(self, move: Move, is_alike: Bool) -> Bool {
+  if move.repeat is some(repeat) and (@heard_to <= repeat.from or @unheard_turn is not none) {
+    return true
+  }
+
+  turn = (move.repeat else @unheard_turn) else return false
+  end = move.symbol + 1
+  not (turn.from < end <= turn.to) or (end == turn.to and not is_alike)
 }
 
 // Takes an observation to be a symbol that the performer has jumped to. The trail starts afresh,
@@ -184,7 +207,7 @@ pub fn after_jump(
   claim result.is_twin_of(Candidate { position: 0, cost, performed_at: now })
 
   trail = trail_through(Trail(), repeat, symbol, layout, now)
-  Candidate { position: symbol + 1, cost, performed_at: now, trail }
+  Candidate { position: symbol + 1, cost, heard_to: symbol + 1, performed_at: now, trail }
 }
 
 fn trail_through(
@@ -220,6 +243,8 @@ internal fn Candidate.after_aside(self, aside_cost: Int) -> Candidate {
     position: @position,
     cost: @cost_to_leave() + aside_cost,
     is_aside: true,
+    heard_to: @heard_to,
+    unheard_turn: @unheard_turn,
     trail: @trail,
   }
 }
@@ -240,9 +265,17 @@ pub fn Candidate.displaces(self, other: Candidate) -> Bool {
   if @is_better_than(other) { return true }
   if other.is_better_than(self) { return false }
   if @misses != other.misses { return @misses < other.misses }
+  if @performed_at == other.performed_at { return @unheard() < other.unheard() }
   time = @performed_at else return false
   other_time = other.performed_at else return true
   time > other_time
+}
+
+// All that `adds_unheard_time` depends on, counted from its position so that twins agree.
+fn Candidate.unheard(self) -> (Bool, i128, i128, i128) {
+  here = i128(@position)
+  turn = @unheard_turn else return (false, here - @heard_to, 0, 0)
+  (true, here - @heard_to, here - turn.from, turn.to - here)
 }
 
 fn Candidate.may_miss(self) -> Bool { not @is_aside and @misses < max_misses }
@@ -337,6 +370,7 @@ pub spec fn Candidate.is_twin_of(self, other: Candidate) -> Bool {
     and @is_aside == other.is_aside
     and @misses == other.misses
     and @performed_at == other.performed_at
+    and @unheard() == other.unheard()
 }
 
 // Twins who make the same kind of move, in the same rhythm, to symbols that fit equally well, are

@@ -34,6 +34,9 @@ pub type Search {
 
   // The last position that the follower was sure of.
   pub readonly confirmed: Int,
+
+  // How far the script had been heard by then. It's less if the last symbols were wrong.
+  confirmed_heard_to: Int = 0,
   restarts: List<Restart> = [],
 
   // What the leader cost after the last observation, before the costs were counted from it.
@@ -401,8 +404,13 @@ fn Search.open_restarts(self) -> List<Restart> {
         and restart.at == restart.repeat.from)
   }
 
-  finished = @layout.repeats_ending(0, @confirmed)
-  @restarts + finished.map(repeat => Restart { repeat, at: repeat.from })
+  @restarts + @finished().map(repeat => Restart { repeat, at: repeat.from })
+}
+
+// The passages that the follower was last sure were behind the performer. Wrong symbols alone don't
+// put one there, since they may have been noise before its first time through.
+fn Search.finished(self) -> List<Repeat> {
+  @layout.repeats_ending(0, @confirmed).filter(repeat => repeat.from < @confirmed_heard_to)
 }
 
 fn Search.restarts_after<Symbol: Owned>(
@@ -459,6 +467,7 @@ pub fn Search.confirm(edit self) -> List<Mark> {
 
   marks = replace(edit @candidates[0].trail, Trail()).marks()
   @confirmed = @leader().position
+  @confirmed_heard_to = @leader().heard_to
 
   // A rival could take the same repeat a little later, and if it won, the cues would fire again.
   if marks.any(mark => mark is :repeated(_)) {
@@ -493,6 +502,8 @@ pub fn Search.state(self, confidence_needed: F64) -> State {
 
   if @leader().is_aside {
     :lost
+  } else if @leader().unheard_turn is not none {
+    :torn  // The repeat may yet turn out to be noise.
   } else if not @has_close_rival() and @confidence() >= confidence_needed {
     :following
   } else {

@@ -34,11 +34,21 @@ fn with_c_repeatable(performance: Str) -> Text {
 }
 
 test with_c_repeatable {
-  "abxcdefg"  => "[c][d]"
-  "abbcdefg"  => "[c][d]"
-  "abcddefg"  => "[c][d]"
-  "abxdefg"   => "[c][d]"
-  "abcxcdefg" => "[c][c2][d]"
+  "abxcdefg"        => "[c][d]"
+  "abbcdefg"        => "[c][d]"
+  "abcddefg"        => "[c][d]"
+  "abxdefg"         => "[c][d]"
+  "abcxcdefg"       => "[c][c2][d]"
+
+  // A jump back is a repeat of a passage that was wrong, as it is of one that was left out.
+  "abxdefghijcdefg" => "[c][d][c2]"
+  "abdefghijcdefg"  => "(c)[d][c2]"
+}
+
+test "noise at an inner repeat doesn't lose the pass of an outer one, or add to it" {
+  var stage =
+    Stage(letters, cued: "cd", repeats: [Repeat { from: 2, to: 10 }, Repeat { from: 2, to: 3 }])
+  expect stage.reports("abcdefghijxcdefg") == "[c][d][c2][d2]"
 }
 
 const size = 30
@@ -68,6 +78,17 @@ fn reports_for(take follower: Follower<Int>, heard: [Int], gaps: [u16]) -> List<
   reports
 }
 
+test "near misses that were taken for a passage don't make its first real time a jump back" {
+  var follower = Follower(script_with([Repeat { from: 2, to: 5 }]), likeness(_, _, 49), 0.6)
+  for index, symbol in [0, 1, noise, noise] { _ = follower.observe(symbol, index * 100ms) }
+  update = follower.observe(noise, 400ms)
+  expect update.state == :following and update.position == 5
+
+  heard = List.filled(6, size) + List.filled_by(10, at => 3 + at)
+  expect reports_for(follower, heard, []).map(report => report.cue.at)
+    == List.filled_by(8, at => 5 + at)
+}
+
 type Length = Int where 1 <= it <= 6
 type Times = Int where 1 <= it <= 3
 type Burst = Int where 0 <= it <= 3
@@ -93,7 +114,15 @@ test "with noise on either side of a passage, its cues fire once for each time t
 
   reports = reports_for(Follower(script, follow.exact), heard, gaps)
   expect reports.map(report => (report.cue.at, report.pass)) == expected
-  expect reports.all(report => report.outcome is :due(_))
+
+  // A lone symbol amid noise may be taken for part of an aside, just as if there were no repeat.
+  if length * times == 1 and before > 0 and after > 0 {
+    plain = reports_for(Follower(script_with([]), follow.exact), heard, gaps)
+    expect reports.map(report => report.outcome is :skipped)
+      == plain.map(report => report.outcome is :skipped)
+  } else {
+    expect reports.all(report => report.outcome is :due(_))
+  }
 }
 
 type Start = Int where 0 <= it <= 5
@@ -128,6 +157,13 @@ test "a cue has no more passes than there were right symbols in the passages aro
   for report in reports_for(follower, heard, gaps) {
     around = script.repeats.filter(repeat => repeat.from <= report.cue.at < repeat.to)
     right = heard.count(at => around.any(repeat => repeat.from <= at < repeat.to))
-    expect report.pass <= max(right, 1)
+
+    // Once the performer has been heard beyond a passage, it has had a pass, whatever was heard of
+    // it.
+    was_passed = around.any(repeat => {
+      heard.first_where(at => at >= repeat.from) is some(first) and first >= repeat.to
+    })
+
+    expect report.pass <= max(right + Int(was_passed), 1)
   }
 }

@@ -95,7 +95,8 @@ test "a symbol has to be at least half alike for the performer to be found there
   expect (follower.observe(58.0 + error, 29s).state == :following) == is_found
 }
 
-test "an aside may follow a repeat that was taken on a wrong symbol" {
+// A scale that may be repeated, and has been played once.
+fn after_a_scale() -> Follower<F64> {
   script = Script<F64> {
     symbols: [60.0, 62.0, 64.0, 66.0, 68.0],
     repeats: [Repeat { from: 0, to: 5 }],
@@ -103,12 +104,28 @@ test "an aside may follow a repeat that was taken on a wrong symbol" {
 
   var follower = Follower(script, pitch_likeness, confidence_needed: 0.6)
   for at, pitch in script.symbols { _ = follower.observe(pitch, at * 1s) }
+  follower
+}
+
+test "a wrong symbol at a turn isn't a repeat yet, and is part of an aside that follows it" {
+  var follower = after_a_scale()
   update = follower.observe(60.55, 5s)
-  expect update.state == :following and update.position == 1
+  expect update.state == :torn and update.position == 1
 
   for at in 6..12 { _ = follower.observe(0.0, at * 1s) }
   later = follower.observe(0.0, 12s)
-  expect later.state == :lost and later.position == 1
+  expect later.state == :lost and later.position == 5
+}
+
+test "an aside may follow a repeat that was accepted on a wrong symbol" {
+  var follower = after_a_scale()
+  expect follower.observe(62.0, 5s).state == :torn
+  update = follower.observe(64.55, 6s)
+  expect update.state == :following and update.position == 3
+
+  for at in 7..12 { _ = follower.observe(0.0, at * 1s) }
+  later = follower.observe(0.0, 12s)
+  expect later.state == :lost and later.position == 3
 }
 
 test "an observation that goes back in time is refused, and changes nothing" {
