@@ -1,6 +1,6 @@
 // Jumps back into a passage that has been finished, and may be repeated.
 
-import follow { Repeat }
+import follow { Cue, CueReport, Follower, Repeat, Script }
 import ./stage { Stage }
 
 const letters = "abcdefghijklmnopqrst"
@@ -28,4 +28,31 @@ test "a jump back into two finished passages repeats the one that starts nearer"
   repeats = [Repeat { from: 0, to: 16 }, Repeat { from: 2, to: 10 }]
   var stage = Stage(letters, cued: "bcf", repeats: repeats)
   expect stage.reports(letters + "defghij") == "[b][c][f](c2)[f2]"
+}
+
+// The symbols are all different. The performer goes `further` symbols past the passage, and then
+// back into it, missing its first few. Checks the reports of every later pass.
+fn check_going_back(size: Size, length: Int, further: Int, aside: Size, missed: Int) {
+  repeat = Repeat { from: 4, to: 4 + length }
+  symbols = List.filled_by(size, at => at)
+  cues = List.filled_by(length, offset => Cue { at: repeat.from + offset, name: "cue" })
+  var follower = Follower(Script<Int> { symbols, cues, repeats: [repeat] }, follow.exact)
+  heard =
+    symbols[..repeat.to + further] + List.filled(aside, -1) + symbols[repeat.from + missed..30]
+  var reports = List<CueReport>()
+  for index, symbol in heard { reports.extend(follower.observe(symbol, index * 1s).reports) }
+
+  var expected = cues.map(cue => (cue, 1, false))
+  if (length - missed) * 2 > length {
+    for offset, cue in cues { expected.push((cue, 2, offset < missed)) }
+  }
+
+  expect reports.map(report => (report.cue, report.pass, report.outcome is :skipped)) == expected
+}
+
+// From one to three symbols further on, those may be taken for a turn on wrong symbols.
+test "a jump back is a repeat just if it lands in the first half" {
+  length = each(1..13)
+  (further, aside) = each((0, 0), (0, 8), (1, 8), (4, 0), (9, 0), (9, 1))
+  check_going_back(30, length, further, aside, each(0..length))
 }

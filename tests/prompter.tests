@@ -17,6 +17,7 @@ type Action =
   | take_repeat(u8)     // Goes on to the end of a repeat that's ahead, and takes it.
   | jump_to_repeat(u8)  // Jumps to the start of a repeat, whether or not it's been finished.
   | jump(Place)
+  | jump_after_aside(Place)
   | leave_out(Bool)  // One symbol or two.
   | go_back(Count)
   | wrong
@@ -78,8 +79,9 @@ fn Prompter.jump(edit self, to: Int) {
   // A short way back is a slip, or can be taken for an extra symbol and a slip.
   if @position - 6 <= to <= @position { return }
 
-  finished = @script.repeats.filter(repeat => repeat.from == to and repeat.to <= @position)
-  if finished.max_by(repeat => repeat.to) is some(repeat) { @begin_pass(repeat) }
+  finished = @script.repeats.filter(repeat => repeat.from <= to and repeat.to <= @position)
+  qualified = finished.filter(repeat => (repeat.to - to) * 2 > repeat.to - repeat.from)
+  if qualified.max_by(repeat => (repeat.from, repeat.to)) is some(repeat) { @begin_pass(repeat) }
   @position = to
 }
 
@@ -101,6 +103,10 @@ fn Prompter.act(edit self, action: Action) {
       @jump(repeats[Int(pick) % repeats.size].from)
     }
     :jump(to) => @jump(to)
+    :jump_after_aside(to) => {
+      for _ in 0..8 { @hear(noise) }
+      @jump(to)
+    }
     :leave_out(is_two) => @position += 1 + Int(is_two)
     :go_back(count) => @position -= min(count, @position)
     :wrong => @perform(noise)

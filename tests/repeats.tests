@@ -100,22 +100,25 @@ test "a jump back is a repeat, even if its first symbol is also the one that cam
 
 type Opening = Int where 0 <= it <= 8
 type Further = Int where 8 <= it <= 20
+type FirstHalf = Int where 0 <= it < 10
 
-// The symbols are all different, but for a copy of the passage's opening where the performer jumps.
+// The symbols are all different, but for a copy of those at the landing where the performer jumps.
 test "a jump back to a finished passage begins one pass, however much of it sounds like going on" (
   opening: Opening,
   further: Further,
+  missed: FirstHalf,
   gaps: List<u16>,
 ) {
   repeat = Repeat { from: 10, to: 30 }
   left_at = repeat.to + further
+  landing = repeat.from + missed
   var symbols = List.filled_by(80, at => at)
-  for offset in 0..opening { symbols[left_at + offset] = repeat.from + offset }
+  for offset in 0..opening { symbols[left_at + offset] = landing + offset }
 
   cues = List.filled_by(20, offset => Cue { at: repeat.from + offset, name: "cue" })
   var follower = Follower(Script<Int> { symbols, cues, repeats: [repeat] }, follow.exact)
   var now = 0s, reports = List<CueReport>()
-  for index, symbol in symbols[..left_at] + symbols[repeat.from..] {
+  for index, symbol in symbols[..left_at] + symbols[landing..] {
     now += Int(gaps.get(index) else 1000) * 1ms
     reports.extend(follower.observe(symbol, now).reports)
   }
@@ -125,7 +128,7 @@ test "a jump back to a finished passage begins one pass, however much of it soun
 
   // The opening has been taken for its copy by then.
   expect reports.filter(report => report.outcome is :skipped).map(report => report.cue)
-    == cues[..opening]
+    == cues[..missed + opening]
 }
 
 test "a jump back to a finished passage begins a pass, in any tune" {
@@ -137,8 +140,10 @@ test "a jump back to a finished passage begins a pass, in any tune" {
     repeats: [Repeat { from: 40, to: 80 }],
   }
 
+  // The first and last symbols of the first half.
+  landing = each(40, 59)
   var follower = Follower(script, follow.exact), fired = 0
-  for index, symbol in symbols[..100] + symbols[40..] {
+  for index, symbol in symbols[..100] + symbols[landing..] {
     fired += follower.observe(symbol, index * 1s).due().size
   }
 
