@@ -5,8 +5,9 @@
   time through with two coughs, or two that each have a symbol right. Here it's two, as it was.
 - **Is a jump back to a passage that was all wrong a repeat?** Here it is, if something after the
   passage had been heard, just as it is when the passage was jumped over. So its cues fire again.
-- **Is a jump to just after a repeat's start another pass?** Here it isn't, even if the first symbol
-  was only misheard, so that time through has no cues. Landing within a slip of it could count.
+- **Does a passage stay finished?** Here it's only finished while the last place that the follower
+  was sure of is at or past its end, as it always was for a jump to its first symbol. So a performer
+  who is found in its second half, and then jumps on back to its first, starts no pass.
 - **What about the last cues?** A performer who jumps to the last few symbols, or gets the last one
   wrong, ends before the follower is sure. Here those cues are never reported. A call that ends the
   performance could report them.
@@ -34,15 +35,14 @@
 - Only a permitted repeat starts a new pass, and only for the cues inside it. A performer who goes
   back anywhere else is followed, but no cue fires for a second time.
 - A held cue never fires if the performer jumps away before it's clear where they were.
-- A repeat counts if the turn is made within a slip of its place, or if the performer jumps back to
-  the passage's first symbol after finishing it. One that's taken while the follower is lost, and
-  only noticed further in, doesn't start a new pass.
+- A repeat counts if the turn is made within a slip of its place. So up to three symbols after a
+  passage's end may be taken for its opening, misheard, if the performer then goes on from just after
+  that opening. The cues there fire, even if the jump would have been into the second half.
 - A turn needs a right symbol in the time through before it, and one in the time after. The follower
   is torn while its best guess is a turn that has had only wrong ones since.
 - If a jump back starts with symbols that also came next, they're taken to have been performed
   there. The repeat still counts, and its cues on those symbols are skipped.
 - Going back over no more than half of a passage is a slip, and isn't a turn with symbols left out.
-- A jump back to where several finished repeats start counts as the longest of them.
 - If two ways of taking repeats lead through the same symbols to the same place, one is chosen, and
   its cues fire.
 - A performance that starts in the middle skips the cues before that place. Cues beyond the last

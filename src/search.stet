@@ -5,6 +5,7 @@
 
 import ./candidate { Candidate, after_jump, marks_of, moves_from, timing_cost }
 import ./costs { Mismatch }
+import ./landings { Landings, Restart, end_of_first_half }
 import ./pace { Pace, Stride }
 import ./pool { Pool }
 import ./script { Layout, Repeat, may_go_on, opens_a_repeat }
@@ -19,11 +20,6 @@ const aside_beam = 600
 
 // A rival that's this close leaves the follower torn, however little confidence its user asks for.
 const close_margin = 100
-
-// A finished passage that the performer may have jumped back to, since the latest observations are
-// like its symbols before `at`. They may also have fitted where the performer was, and then the
-// jump is only looked for further in.
-data Restart { repeat: Repeat, at: Int }
 
 pub type Search {
   pub readonly layout: Layout,
@@ -372,15 +368,11 @@ fn Search.search_widely<Symbol: Owned>(
   }
 
   cost = Int(jump_cost(leaving_cost, @layout))
-
-  // Of several passages that start together, this keeps the longest.
-  repeats = Map.of(@open_restarts(), restart => (restart.at, restart.repeat))
-
-  var mean_weight = 0.0
+  var landings = Landings(@finished(), @restarts), mean_weight = 0.0
   for symbol in 0..@layout.size {
     mismatch_cost = mismatch(symbols[symbol])
     if not costs.is_alike(mismatch_cost) { continue }
-    pool.offer(after_jump(symbol, repeats.get(symbol), cost + mismatch_cost, @layout, now))
+    pool.offer(after_jump(symbol, landings.repeat_at(symbol), cost + mismatch_cost, @layout, now))
 
     stride: Stride? = if symbol > 0 and @observed_at is some(since) {
       Stride { written: @layout.length_of(symbol - 1), taken: now - since }
@@ -394,17 +386,17 @@ fn Search.search_widely<Symbol: Owned>(
   mean_weight
 }
 
-// Going back to the start of a passage that has been finished is a repeat of it, even from further
-// on. These are the ones that the next observation could go on with or begin.
+// The restarts that the next observation could go on with or begin. A jump to a passage's first
+// half has to pass the end of that half before it needs one, so no other symbol has to be watched.
 fn Search.open_restarts(self) -> List<Restart> {
   claim every restart in result {
     @restarts.has(restart)
       or (@layout.repeats.has(restart.repeat)
         and restart.repeat.to <= @confirmed
-        and restart.at == restart.repeat.from)
+        and restart.at == end_of_first_half(restart.repeat))
   }
 
-  @restarts + @finished().map(repeat => Restart { repeat, at: repeat.from })
+  @restarts + @finished().map(repeat => Restart { repeat, at: end_of_first_half(repeat) })
 }
 
 // The passages that the follower was last sure were behind the performer. Wrong symbols alone don't

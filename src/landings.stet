@@ -1,0 +1,52 @@
+// Says which finished passage a jump back to each symbol would be a repeat of.
+
+import ./script { Repeat }
+
+// The latest observations are like a finished passage's symbols before `at`, from the end of its
+// first half on. They may also have fitted where the performer was, and then a jump back to it is
+// only looked for further in.
+pub data Restart { repeat: Repeat, at: Int }
+
+// The symbols have to be asked about in order, so that a whole search sorts through the passages
+// only once.
+pub type Landings {
+  // The passages that start after the last symbol that was asked about, with the earliest last.
+  ahead: List<Repeat>,
+
+  // Those that start at or before it, with the one that counts first last.
+  begun: List<Repeat>,
+  restarts: Map<Int, Repeat>,
+}
+
+pub fn Landings.new(finished: [Repeat], restarts: [Restart]) -> Landings {
+  in_order = restarts.sorted_by(restart => rank(restart.repeat))
+  Landings {
+    ahead: finished.sorted_by(rank).reversed(),
+    begun: [],
+    restarts: Map.of(in_order, restart => (restart.at, restart.repeat)),
+  }
+}
+
+pub fn Landings.repeat_at(edit self, symbol: Int) -> Repeat? {
+  while @ahead.last() is some(repeat) and repeat.from <= symbol {
+    decreases @ahead.size
+
+    @begun.push(repeat)
+    _ = @ahead.pop()
+  }
+
+  while @begun.last() is some(repeat) and end_of_first_half(repeat) < symbol {
+    decreases @begun.size
+
+    _ = @begun.pop()
+  }
+
+  restarted = @restarts.get(symbol) else return @begun.last()
+  if @begun.last() is some(repeat) and rank(repeat) > rank(restarted) { repeat } else { restarted }
+}
+
+// Of several passages, the one that starts nearest before the landing counts, and then the longest.
+fn rank(repeat: Repeat) -> (Int, Int) { (repeat.from, repeat.to) }
+
+// The last symbol that makes up more than half of the passage, with those after it.
+pub fn end_of_first_half(repeat: Repeat) -> Int { Int((i128(repeat.from) + repeat.to - 1) / 2) }
