@@ -30,6 +30,11 @@ test "a jump back into two finished passages repeats the one that starts nearer"
   expect stage.reports(letters + "defghij") == "[b][c][f](c2)[f2]"
 }
 
+test "a jump back by four is a repeat in a long script, where a stray symbol and a slip are likelier" {
+  var stage = Stage(letters + "-".repeat(200), cued: "cfi", repeats: [Repeat { from: 2, to: 9 }])
+  expect stage.reports("abcdefghifghijkl") == "[c][f][i](c2)[f2][i2]"
+}
+
 // The symbols are all different. The performer goes `further` symbols past the passage, and then
 // back into it, missing its first few. Checks the reports of every later pass.
 fn check_going_back(size: Size, length: Int, further: Int, aside: Size, missed: Int) {
