@@ -59,5 +59,27 @@ fn check_going_back(size: Size, length: Int, further: Int, aside: Size, missed: 
 test "a jump back is a repeat just if it lands in the first half" {
   length = each(1..13)
   (further, aside) = each((0, 0), (0, 8), (1, 8), (4, 0), (9, 0), (9, 1))
-  check_going_back(30, length, further, aside, each(0..length))
+  check_going_back(each(30, 1000), length, further, aside, each(0..length))
+}
+
+test "the shortest jumps back go by their landing too, however long the script is" {
+  size = each(100, 1000, 100_000)
+  (length, further, missed) = each(
+    (1, 3, 0),
+    (2, 2, 0),
+    (7, 0, 3),
+    (1, 4, 0),
+    (2, 3, 0),
+    (8, 0, 3),
+    (9, 0, 4),
+    (8, 0, 4),
+    (10, 0, 5),
+  )
+  check_going_back(size, length, further, 0, missed)
+}
+
+test "a slip backward into the first half isn't a repeat" {
+  (length, further) = each((1, 1), (1, 2), (2, 1))
+  var stage = Stage(letters, cued: "c", repeats: [Repeat { from: 2, to: 2 + length }])
+  expect stage.reports(letters[..2 + length + further] + letters[2..]) == "[c]"
 }
