@@ -38,6 +38,7 @@
 - A repeat counts if the turn is made within a slip of its place. So up to three symbols after a
   passage's end may be taken for its opening, misheard, if the performer then goes on from just after
   that opening. The cues there fire, even if the jump would have been into the second half.
+- After an aside, going back by any distance is a jump. So it can be a repeat, however short it is.
 - A turn needs a right symbol in the time through before it, and one in the time after. The follower
   is torn while its best guess is a turn that has had only wrong ones since.
 - If a jump back starts with symbols that also came next, they're taken to have been performed

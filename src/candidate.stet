@@ -7,11 +7,11 @@ import ./trail { Mark, Trail }
 
 // How far one slip reaches.
 const max_omitted = 2
-const max_restated = 3
+pub const max_restated = 3
 
 // A longer run of wrong or extra symbols can only be an aside. Otherwise a follower that had been
 // lost could count its way through the noise, and be sure of the nearer of two identical passages.
-const max_misses = 3
+pub const max_misses = 3
 
 pub data Candidate {
   position: Size,
@@ -210,7 +210,7 @@ pub fn after_jump(
   Candidate { position: symbol + 1, cost, heard_to: symbol + 1, performed_at: now, trail }
 }
 
-fn trail_through(
+pub fn trail_through(
   take trail: Trail,
   repeat: Repeat?,
   symbol: Size,

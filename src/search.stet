@@ -3,7 +3,9 @@
 // This is a beam search. It has no limit on the number of candidates, only on their cost, because
 // dropping one of two that tie would make the other look certain.
 
-import ./candidate { Candidate, after_jump, marks_of, moves_from, timing_cost }
+import ./candidate {
+  Candidate, after_jump, marks_of, max_misses, max_restated, moves_from, timing_cost, trail_through,
+}
 import ./costs { Mismatch }
 import ./landings { Landings, Restart, end_of_first_half }
 import ./pace { Pace, Stride }
@@ -21,6 +23,11 @@ const aside_beam = 600
 // A rival that's this close leaves the follower torn, however little confidence its user asks for.
 const close_margin = 100
 
+// A short jump back into a finished passage, which the observations have fitted up to `at`. In a
+// long script it costs more than extra symbols and a slip to the same place, so it loses as a
+// candidate. It's kept here so that its repeat still counts.
+data ShortJump { repeat: Repeat, at: Size, trail: Trail }
+
 pub type Search {
   pub readonly layout: Layout,
 
@@ -29,11 +36,12 @@ pub type Search {
   pub readonly observed_at: Duration?,
 
   // The last position that the follower was sure of.
-  pub readonly confirmed: Int,
+  pub readonly confirmed: Size,
 
   // How far the script had been heard by then. It's less if the last symbols were wrong.
   confirmed_heard_to: Int = 0,
   restarts: List<Restart> = [],
+  short_jumps: List<ShortJump> = [],
 
   // What the leader cost after the last observation, before the costs were counted from it.
   leader_cost: ProofOnly<Int> = proof_only(0),
@@ -192,7 +200,9 @@ pub fn Search.advance<Symbol: Owned>(
 
   // The beam has room for a jump, and for one slip after it.
   beam = costs.of_landing(@layout.size) + costs.slip
+  short_jumps = @short_jumps_after(now, symbols, mismatch)
   @restarts = @restarts_after(symbols, mismatch)
+  @short_jumps = short_jumps
   @candidates = pool.survivors(beam, @leader().position + 1)
   @observed_at = now
   @leader_cost = proof_only(pool.cost_of(@leader()))
@@ -368,7 +378,7 @@ fn Search.search_widely<Symbol: Owned>(
   }
 
   cost = Int(jump_cost(leaving_cost, @layout))
-  var landings = Landings(@finished(), @restarts), mean_weight = 0.0
+  var landings = Landings(@finished_from(0), @restarts), mean_weight = 0.0
   for symbol in 0..@layout.size {
     mismatch_cost = mismatch(symbols[symbol])
     if not costs.is_alike(mismatch_cost) { continue }
@@ -396,13 +406,13 @@ fn Search.open_restarts(self) -> List<Restart> {
         and restart.at == end_of_first_half(restart.repeat))
   }
 
-  @restarts + @finished().map(repeat => Restart { repeat, at: end_of_first_half(repeat) })
+  @restarts + @finished_from(0).map(repeat => Restart { repeat, at: end_of_first_half(repeat) })
 }
 
-// The passages that the follower was last sure were behind the performer. Wrong symbols alone don't
-// put one there, since they may have been noise before its first time through.
-fn Search.finished(self) -> List<Repeat> {
-  @layout.repeats_ending(0, @confirmed).filter(repeat => repeat.from < @confirmed_heard_to)
+// The passages that end at `first` or later, and that the follower was last sure were behind the
+// performer. Wrong symbols alone don't put one there, since they may have been noise before it.
+fn Search.finished_from(self, first: Int) -> List<Repeat> {
+  @layout.repeats_ending(first, @confirmed).filter(repeat => repeat.from < @confirmed_heard_to)
 }
 
 fn Search.restarts_after<Symbol: Owned>(
@@ -425,6 +435,42 @@ fn Search.restarts_after<Symbol: Owned>(
   }
 
   restarts
+}
+
+// The short jumps that the next observation could go on with. It could begin one too, if nothing
+// has been heard since the follower was sure.
+fn Search.open_short_jumps(self) -> List<ShortJump> {
+  var jumps = copy @short_jumps
+  if @leader().heard_to != @confirmed_heard_to { return jumps }
+
+  // After an aside, there's no such thing as a slip backward.
+  end = if @leader().is_aside { @confirmed } else { @confirmed - max_restated }
+  first = max(@confirmed - max_restated - max_misses, 0)
+  var landings = Landings(@finished_from(first), [])
+  for at in first..end {
+    if landings.repeat_at(at) is some(repeat) {
+      jumps.push(ShortJump { repeat, at, trail: Trail() })
+    }
+  }
+
+  jumps
+}
+
+fn Search.short_jumps_after<Symbol: Owned>(
+  self,
+  now: Duration,
+  symbols: [Symbol],
+  mismatch: fn(Symbol) -> Mismatch,
+) -> List<ShortJump> {
+  var jumps = List<ShortJump>()
+  for jump in @open_short_jumps() {
+    if symbols.get(jump.at) is some(written) and costs.is_alike(mismatch(written)) {
+      trail = trail_through(jump.trail, none, jump.at, @layout, now)
+      jumps.push(ShortJump { ..jump, at: jump.at + 1, trail })
+    }
+  }
+
+  jumps
 }
 
 // This returns a u32 so that generic code can add to it with no guard.
@@ -457,7 +503,13 @@ pub fn Search.confirm(edit self) -> List<Mark> {
 
   claim @confirmed == @leader().position and @observed_at == old @observed_at
 
-  marks = replace(edit @candidates[0].trail, Trail()).marks()
+  var marks = replace(edit @candidates[0].trail, Trail()).marks()
+  if @short_jumps.first_where(jump => jump.at == @leader().position) is some(jump)
+      and not marks.any(mark => mark is :repeated(_)) {
+    marks = [Mark.repeated(jump.repeat)].list() + jump.trail.marks()
+  }
+
+  @short_jumps.clear()
   @confirmed = @leader().position
   @confirmed_heard_to = @leader().heard_to
 

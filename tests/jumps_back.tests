@@ -78,6 +78,11 @@ test "the shortest jumps back go by their landing too, however long the script i
   check_going_back(size, length, further, 0, missed)
 }
 
+test "a short jump back is a repeat after noise or an aside, however long the script is" {
+  (length, further, aside, missed) = each((1, 3, 1, 0), (2, 2, 1, 0), (3, 0, 8, 1), (5, 0, 8, 2))
+  check_going_back(each(30, 100_000), length, further, aside, missed)
+}
+
 test "a slip backward into the first half isn't a repeat" {
   (length, further) = each((1, 1), (1, 2), (2, 1))
   var stage = Stage(letters, cued: "c", repeats: [Repeat { from: 2, to: 2 + length }])
