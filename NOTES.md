@@ -8,9 +8,6 @@
 - **Does a passage stay finished?** Here it's only finished while the last place that the follower
   was sure of is at or past its end, as it always was for a jump to its first symbol. So a performer
   who is found in its second half, and then jumps on back to its first, starts no pass.
-- **What about the last cues?** A performer who jumps to the last few symbols, or gets the last one
-  wrong, ends before the follower is sure. Here those cues are never reported. A call that ends the
-  performance could report them.
 
 ## Rules that must always hold
 1. No cue fires twice in one pass.
@@ -22,6 +19,7 @@
 5. After a mistake, a pause, a skip or a repeat, the follower finds the performer again.
 6. The package never panics, since that would stop a live show.
 7. A cue never fires again unless some of its passage was heard again.
+8. Once the performance has been ended, every cue has been reported in its current pass.
 
 ## Other rules
 - A slip is up to three wrong or extra symbols in a row, one or two left out, or going back by up
@@ -47,7 +45,7 @@
 - If two ways of taking repeats lead through the same symbols to the same place, one is chosen, and
   its cues fire.
 - A performance that starts in the middle skips the cues before that place. Cues beyond the last
-  place where the follower was sure are never reported.
+  place where the follower was sure are only reported when the performance is ended.
 - The pace comes from the last 12 steps, leaving out any that's over three times slower or faster
   than their median. A step to a wrong symbol, past a missing one or backward doesn't count, and nor
   does one that's written or observed to take no time, or one that the follower is torn over. It's 1

@@ -233,6 +233,12 @@ pub fn Follower.observe(edit self, symbol: Symbol, time: Duration) -> Update fai
   Update { position, state, confidence, pace: @pace.speed, reports, next_cue: @next_cue(time) }
 }
 
+// Ends the performance, and reports as skipped each cue that has had no report in its current pass,
+// in the script's order. That includes any that's being held while the follower is torn or lost.
+//
+// Nothing else changes, so observations may still follow, and each of those cues may still fire.
+pub fn Follower.end_performance(edit self) -> List<CueReport> { @cues.skip_rest(@symbols.size) }
+
 // The cue that will fire next if the performer goes straight on at their present pace. It's none if
 // there are no more, or if the follower is lost or torn.
 //

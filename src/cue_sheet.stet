@@ -128,6 +128,13 @@ pub fn CueSheet.catch_up(
   reports
 }
 
+// Reports as skipped each cue before the position that has had no report in its current pass.
+pub fn CueSheet.skip_rest(edit self, position: Int) -> List<CueReport> {
+  var reports = List<CueReport>()
+  @skip_before(position, edit reports)
+  reports
+}
+
 // The first cue from a position on that can still fire in its pass.
 pub fn CueSheet.next_from(self, position: Int) -> Cue? {
   claim if result is some(cue) { cue.at >= position and @cues().has(cue) }

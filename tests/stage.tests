@@ -58,6 +58,9 @@ pub fn Stage.reports(edit self, letters: Str) -> Text {
   @perform(letters).flat_map(update => update.reports.map(describe)).join("")
 }
 
+// Ends the performance, and describes the reports in the same way.
+pub fn Stage.end(edit self) -> Text { @follower.end_performance().map(describe).join("") }
+
 fn describe(report: CueReport) -> Text {
   name = if report.pass == 1 { report.cue.name } else { "{report.cue.name}{report.pass}" }
   if report.outcome is :skipped { "({name})" } else { "[{name}]" }
