@@ -10,7 +10,8 @@ pub module
 must not panic
 
 import ./src/costs
-import ./src/cue_sheet { CueSheet, are_due_now }
+import ./src/cue_sheet { CueSheet, are_due_now, are_skips_in_order }
+import ./src/landings { is_in_first_half }
 import ./src/pace { Pace }
 import ./src/script as scripts { Layout, may_go_on, opens_a_repeat }
 import ./src/search as searches { Search }
@@ -160,17 +161,26 @@ pub fn Follower.observe(edit self, symbol: Symbol, time: Duration) -> Update fai
     }
   }
 
-  // A pass begins only for a repeat around the cue, which the performer was seen to take.
+  // A pass begins only for a repeat around the cue, which the performer was seen to take, and some
+  // of which has been heard since.
   claim every number, cue in @cue_list() {
     if @pass_of(number) != (old self).pass_of(number) {
       (any repeat in @repeats() {
-        repeat.from <= cue.at < repeat.to and (old self).may_repeat(repeat, symbol)
+        repeat.from <= cue.at < repeat.to
+          and (old self).may_repeat(repeat, symbol)
+          and (old self).may_hear_again(repeat, symbol)
       }) and every repeat: Repeat { not @holds_repeat(repeat) }
     }
   }
 
   claim every repeat: Repeat {
     if @holds_repeat(repeat) { (old self).may_repeat(repeat, symbol) }
+  }
+
+  claim every repeat: Repeat {
+    if @has_heard_again(repeat) {
+      @holds_repeat(repeat) and (old self).may_hear_again(repeat, symbol)
+    }
   }
 
   // A faithful performance is followed exactly.
@@ -212,11 +222,10 @@ pub fn Follower.observe(edit self, symbol: Symbol, time: Duration) -> Update fai
 
   if @search.agreed_stride(@confidence_needed) is some(stride) { @pace.record(stride) }
 
-  spec marks = @search.leader().trail.all()
-  prove every mark in marks {
-    if mark is :repeated(repeat) {
-      @search.has_taken(repeat) and @repeats().has(repeat) and (old self).may_repeat(repeat, symbol)
-    }
+  prove every repeat: Repeat {
+    (if @holds_repeat(repeat) {
+      @repeats().has(repeat) and (old self).may_repeat(repeat, symbol)
+    }) and if @has_heard_again(repeat) { (old self).may_hear_again(repeat, symbol) }
   }
 
   position = @search.leader().position
@@ -237,7 +246,18 @@ pub fn Follower.observe(edit self, symbol: Symbol, time: Duration) -> Update fai
 // in the script's order. That includes any that's being held while the follower is torn or lost.
 //
 // Nothing else changes, so observations may still follow, and each of those cues may still fire.
-pub fn Follower.end_performance(edit self) -> List<CueReport> { @cues.skip_rest(@symbols.size) }
+pub fn Follower.end_performance(edit self) -> List<CueReport> {
+  claim @history() == (old self).history() + result and are_skips_in_order(result)
+  claim @has_reported_every_cue()
+  claim if (old self).has_reported_every_cue() { result.is_empty() }
+  claim every report in result { report.pass == @pass_of(report.number) }
+
+  claim every number: Int { @pass_of(number) == (old self).pass_of(number) }
+  claim @cue_list() == (old self).cue_list()
+  claim identical(self, Follower { ..old self, cues: @cues })
+
+  @cues.skip_rest(@symbols.size)
+}
 
 // The cue that will fire next if the performer goes straight on at their present pace. It's none if
 // there are no more, or if the follower is lost or torn.
@@ -267,6 +287,13 @@ pub fn Follower.next_cue(self, now: Duration) -> Upcoming? {
 
 // Every report that the follower has made. This is for claims, and isn't kept as the program runs.
 pub spec fn Follower.history(self) -> [CueReport] { @cues.history }
+
+// Each cue has had a report in its current pass.
+pub spec fn Follower.has_reported_every_cue(self) -> Bool {
+  every number in 0..@cue_list().size {
+    any report in @history() { report.number == number and report.pass == @pass_of(number) }
+  }
+}
 
 // Whether the follower has seen the script's first symbols, and nothing else, and knows it.
 pub spec fn Follower.is_faithful_at(self, position: Int) -> Bool {
@@ -318,9 +345,19 @@ spec fn Follower.is_like(self, index: Int, symbol: Symbol) -> Bool {
 spec fn Follower.holds_repeat(self, repeat: Repeat) -> Bool { @search.has_taken(repeat) }
 
 // The performer may be within a slip of the repeat's end, or have finished it and now be performing
-// its first symbol, or have done one of those while the follower was unsure.
+// a symbol in its first half, or have done one of those while the follower was unsure.
 spec fn Follower.may_repeat(self, repeat: Repeat, symbol: Symbol) -> Bool {
   @search.is_at_turn(repeat)
-    or (repeat.to <= @search.confirmed and @is_like(repeat.from, symbol))
+    or (repeat.to <= @search.confirmed
+      and any at in 0..@symbols.size { is_in_first_half(repeat, at) and @is_like(at, symbol) })
     or @holds_repeat(repeat)
+}
+
+// The repeat is held, and some of its passage has been heard since it was taken.
+spec fn Follower.has_heard_again(self, repeat: Repeat) -> Bool { @search.has_heard_again(repeat) }
+
+// That's so already, or the observation is like one of the passage's symbols.
+spec fn Follower.may_hear_again(self, repeat: Repeat, symbol: Symbol) -> Bool {
+  @has_heard_again(repeat)
+    or any at in 0..@symbols.size { repeat.from <= at < repeat.to and @is_like(at, symbol) }
 }

@@ -145,6 +145,18 @@ internal fn Candidate.after_move(
     moved.trail.all() == @trail.all() + marks_of(move.repeat, move.symbol, layout, now)
   }
 
+  // A turn needs a symbol to have been heard since the passage began, and then one more inside it.
+  claim if result is some(moved) {
+    (if move.repeat is some(turn) { turn.from < @heard_to and @unheard_turn is none })
+      and moved.heard_to == if costs.is_alike(mismatch) { move.symbol + 1 } else { @heard_to }
+  }
+
+  claim every repeat: Repeat {
+    if result is some(moved) and moved.has_heard_again(repeat) and not @has_heard_again(repeat) {
+      costs.is_alike(mismatch) and repeat.from <= move.symbol < repeat.to
+    }
+  }
+
   is_alike = costs.is_alike(mismatch)
   if not is_alike and (move.kind is not :next or not @may_miss()) { return none }
 
@@ -300,9 +312,11 @@ internal fn timing_cost(stride: Stride?, also_written: Duration, pace: Pace) -> 
   if pace.is_in_doubt() { min(cost, costs.unknown_timing) } else { cost }
 }
 
-// It's inside the script, and has performed nothing later than `now`.
+// It's inside the script, and has performed nothing later than `now`. If it's flawless, it has
+// heard every symbol.
 pub spec fn Candidate.fits(self, layout: Layout, now: Duration?) -> Bool {
   @position <= layout.size
+    and (if @is_flawless { @heard_to == @position and @unheard_turn is none })
     and if @performed_at is some(time) { @position > 0 and now is some(latest) and time <= latest }
 }
 
@@ -358,6 +372,12 @@ pub spec fn Candidate.has_taken(self, repeat: Repeat) -> Bool {
   @trail.all().has(:repeated(repeat))
 }
 
+// It has taken the repeat, and not just in a turn that nothing has been heard since.
+pub spec fn Candidate.has_heard_again(self, repeat: Repeat) -> Bool {
+  @trail.all().count(mark => mark == :repeated(repeat))
+    > if @unheard_turn == repeat { 1 } else { 0 }
+}
+
 // It's at the repeat's end, or would be if it left out one or two symbols.
 pub spec fn Candidate.is_at_turn(self, repeat: Repeat) -> Bool {
   repeat.to - 2 <= @position <= repeat.to
@@ -365,16 +385,30 @@ pub spec fn Candidate.is_at_turn(self, repeat: Repeat) -> Bool {
 
 // The two are alike in all that their later costs depend on, apart from where they are.
 pub spec fn Candidate.is_twin_of(self, other: Candidate) -> Bool {
+  @ties_with(other) and @unheard() == other.unheard()
+}
+
+spec fn Candidate.ties_with(self, other: Candidate) -> Bool {
   @cost == other.cost
     and @is_flawless == other.is_flawless
     and @is_aside == other.is_aside
     and @misses == other.misses
     and @performed_at == other.performed_at
-    and @unheard() == other.unheard()
 }
 
-// Twins who make the same kind of move, in the same rhythm, to symbols that fit equally well, are
-// still twins.
+// The two moves are the same, when each one's places are counted from its own position.
+spec fn Move.is_same_from(self, position: Int, other: Move, other_position: Int) -> Bool {
+  shift = other_position - position
+  other.symbol == @symbol + shift
+    and if @repeat is some(turn) {
+      other.repeat is some(twin) and twin.from == turn.from + shift and twin.to == turn.to + shift
+    } else {
+      other.repeat is none
+    }
+}
+
+// Twins who make the same kind of move, in the same rhythm, to symbols that fit equally well, still
+// tie. If it's the very same move, then both may make it or neither, and they're still twins.
 pub proof fn twins_move_alike(
   one: Candidate,
   other: Candidate,
@@ -390,8 +424,12 @@ pub proof fn twins_move_alike(
   require one.stride_until(now, layout) == other.stride_until(now, layout)
 
   claim if one.after_move(move, mismatch, layout, pace, now) is some(moved) {
-    other.after_move(other_move, mismatch, layout, pace, now) is some(twin)
-      and moved.is_twin_of(twin)
+    is_same = move.is_same_from(one.position, other_move, other.position)
+    if other.after_move(other_move, mismatch, layout, pace, now) is some(twin) {
+      moved.ties_with(twin) and if is_same { moved.is_twin_of(twin) }
+    } else {
+      not is_same and other.adds_unheard_time(other_move, costs.is_alike(mismatch))
+    }
   }
 }
 

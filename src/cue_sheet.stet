@@ -130,6 +130,13 @@ pub fn CueSheet.catch_up(
 
 // Reports as skipped each cue before the position that has had no report in its current pass.
 pub fn CueSheet.skip_rest(edit self, position: Int) -> List<CueReport> {
+  claim @history == old @history + result and @cues() == (old self).cues()
+  claim @has_reported_before(position)
+  claim if (old self).has_reported_before(position) { result.is_empty() }
+  claim are_skips_in_order(result)
+  claim every report in result { report.pass == @pass_of(report.number) }
+  claim every number: Int { @pass_of(number) == (old self).pass_of(number) }
+
   var reports = List<CueReport>()
   @skip_before(position, edit reports)
   reports
@@ -274,6 +281,15 @@ spec fn pass_after(pass: Int, marks: [Mark], at: Int) -> Int {
 pub spec fn CueSheet.has_fired_up_to(self, position: Int) -> Bool {
   every entry in @entries {
     entry.progress == if entry.cue.at < position { :fired } else { :waiting }
+  }
+}
+
+// They skip cues in the order of their symbols, and say nothing else.
+pub spec fn are_skips_in_order(reports: [CueReport]) -> Bool {
+  every later, report in reports {
+    report.outcome is :skipped and every earlier in reports[..later] {
+      earlier.number < report.number and earlier.cue.at <= report.cue.at
+    }
   }
 }
 

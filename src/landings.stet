@@ -19,6 +19,16 @@ pub type Landings {
 }
 
 pub fn Landings.new(finished: [Repeat], restarts: [Restart]) -> Landings {
+  claim every repeat: Repeat {
+    if result.is_finished(repeat) { finished.has(repeat) }
+  }
+
+  claim every repeat: Repeat {
+    if result.is_restarted(repeat) { restarts.any(restart => restart.repeat == repeat) }
+  }
+
+  claim every symbol: Int { result.may_be_asked(symbol) }
+
   in_order = restarts.sorted_by(restart => rank(restart.repeat))
   Landings {
     ahead: finished.sorted_by(rank).reversed(),
@@ -27,7 +37,23 @@ pub fn Landings.new(finished: [Repeat], restarts: [Restart]) -> Landings {
   }
 }
 
-pub fn Landings.repeat_at(edit self, symbol: Int) -> Repeat? {
+internal fn Landings.repeat_at(edit self, symbol: Int) -> Repeat? {
+  proved require @may_be_asked(symbol)
+
+  claim every later: Int {
+    if later >= symbol { @may_be_asked(later) }
+  }
+
+  claim @restarts == old @restarts and every repeat: Repeat {
+    if @is_finished(repeat) { (old self).is_finished(repeat) }
+  }
+
+  claim if result is some(repeat) {
+    @is_restarted(repeat)
+      or (@is_finished(repeat)
+        and if 0 <= repeat.from < repeat.to { is_in_first_half(repeat, symbol) })
+  }
+
   while @ahead.last() is some(repeat) and repeat.from <= symbol {
     decreases @ahead.size
 
@@ -48,5 +74,28 @@ pub fn Landings.repeat_at(edit self, symbol: Int) -> Repeat? {
 // Of several passages, the one that starts nearest before the landing counts, and then the longest.
 fn rank(repeat: Repeat) -> (Int, Int) { (repeat.from, repeat.to) }
 
-// The last symbol that makes up more than half of the passage, with those after it.
-pub fn end_of_first_half(repeat: Repeat) -> Int { Int((i128(repeat.from) + repeat.to - 1) / 2) }
+// The last symbol that's in the passage's first half.
+pub fn end_of_first_half(repeat: Repeat) -> Int {
+  claim if 0 <= repeat.from < repeat.to {
+    is_in_first_half(repeat, result) and not is_in_first_half(repeat, result + 1)
+  }
+
+  Int((i128(repeat.from) + repeat.to - 1) / 2)
+}
+
+// The symbol and those after it make up more than half of the passage.
+pub spec fn is_in_first_half(repeat: Repeat, symbol: Int) -> Bool {
+  repeat.from <= symbol and (repeat.to - symbol) * 2 > repeat.to - repeat.from
+}
+
+pub spec fn Landings.may_be_asked(self, symbol: Int) -> Bool {
+  every repeat in @begun { repeat.from <= symbol }
+}
+
+pub spec fn Landings.is_finished(self, repeat: Repeat) -> Bool {
+  @ahead.has(repeat) or @begun.has(repeat)
+}
+
+pub spec fn Landings.is_restarted(self, repeat: Repeat) -> Bool {
+  any _, restarted in @restarts { restarted == repeat }
+}

@@ -155,6 +155,10 @@ pub spec fn Pool.has_taken(self, repeat: Repeat) -> Bool {
   any _, candidate in @best { candidate.has_taken(repeat) }
 }
 
+pub spec fn Pool.has_heard_again(self, repeat: Repeat) -> Bool {
+  any _, candidate in @best { candidate.has_heard_again(repeat) }
+}
+
 pub spec fn Pool.flawless_marks_are(self, marks: [Mark]) -> Bool {
   every _, candidate in @best {
     if candidate.is_flawless { candidate.trail.all() == marks }

@@ -7,7 +7,7 @@ import ./candidate {
   Candidate, after_jump, marks_of, max_misses, max_restated, moves_from, timing_cost, trail_through,
 }
 import ./costs { Mismatch }
-import ./landings { Landings, Restart, end_of_first_half }
+import ./landings { Landings, Restart, end_of_first_half, is_in_first_half }
 import ./pace { Pace, Stride }
 import ./pool { Pool }
 import ./script { Layout, Repeat, may_go_on, opens_a_repeat }
@@ -26,7 +26,7 @@ const close_margin = 100
 // A short jump back into a finished passage, which the observations have fitted up to `at`. In a
 // long script it costs more than extra symbols and a slip to the same place, so it loses as a
 // candidate. It's kept here so that its repeat still counts.
-data ShortJump { repeat: Repeat, at: Size, trail: Trail }
+data ShortJump { at: Size, trail: Trail }
 
 pub type Search {
   pub readonly layout: Layout,
@@ -49,6 +49,8 @@ pub type Search {
   claim every candidate in @candidates {
     candidate.fits(@layout, @observed_at) and candidate.cost <= costs.widest_beam
   }
+
+  claim @short_jumps.is_empty() or not @layout.repeats.is_empty()
 
 pub fn Search.new(take layout: Layout) -> Search {
   claim result.is_certain_at(0) and result.layout.size == old layout.size
@@ -102,7 +104,13 @@ pub fn Search.advance<Symbol: Owned>(
     }
   }
 
-  // A repeat is only taken at its turn, or by a jump back to its start.
+  claim every repeat: Repeat {
+    if @has_heard_again(repeat) and not (old self).has_heard_again(repeat) {
+      is_heard_in(repeat, symbols, mismatch)
+    }
+  }
+
+  // A repeat is only taken at its turn, or by a jump back into its first half.
   claim every repeat: Repeat {
     if @has_taken(repeat) and not (old self).has_taken(repeat) {
       @layout.repeats.has(repeat)
@@ -173,6 +181,12 @@ pub fn Search.advance<Symbol: Owned>(
     invariant every repeat: Repeat {
       if pool.has_taken(repeat) and not @has_taken(repeat) {
         @layout.repeats.has(repeat) and @is_at_turn(repeat)
+      }
+    }
+
+    invariant every repeat: Repeat {
+      if pool.has_heard_again(repeat) and not @has_heard_again(repeat) {
+        is_heard_in(repeat, symbols, mismatch)
       }
     }
 
@@ -250,6 +264,14 @@ fn offer_steps<Symbol: Owned>(
     }
   }
 
+  claim every repeat: Repeat {
+    if pool.has_heard_again(repeat)
+        and not (old pool).has_heard_again(repeat)
+        and not candidate.has_heard_again(repeat) {
+      is_heard_in(repeat, symbols, mismatch)
+    }
+  }
+
   claim pool.has_improved_on(old pool)
   claim every move in moves_from(layout, candidate.position) {
     cost = mismatch(symbols[move.symbol])
@@ -319,6 +341,12 @@ fn Search.offer_asides(self, edit pool: Pool, leaving_cost: Int, aside_cost: Int
     if pool.has_taken(repeat) { (old pool).has_taken(repeat) or @has_taken(repeat) }
   }
 
+  claim every repeat: Repeat {
+    if pool.has_heard_again(repeat) {
+      (old pool).has_heard_again(repeat) or @has_heard_again(repeat)
+    }
+  }
+
   claim every now: Duration {
     if (old pool).fits(@layout, now) { pool.fits(@layout, now) }
   }
@@ -370,6 +398,12 @@ fn Search.search_widely<Symbol: Owned>(
     }
   }
 
+  claim every repeat: Repeat {
+    if pool.has_heard_again(repeat) and not (old pool).has_heard_again(repeat) {
+      @has_heard_again(repeat) or is_heard_in(repeat, symbols, mismatch)
+    }
+  }
+
   claim pool.has_improved_on(old pool)
   claim every at in 0..@layout.size {
     if is_heard(at, symbols, mismatch) {
@@ -380,6 +414,25 @@ fn Search.search_widely<Symbol: Owned>(
   cost = Int(jump_cost(leaving_cost, @layout))
   var landings = Landings(@finished_from(0), @restarts), mean_weight = 0.0
   for symbol in 0..@layout.size {
+    invariant landings.may_be_asked(symbol) and @may_use(landings)
+    invariant every at in 0..symbol {
+      if is_heard(at, symbols, mismatch) {
+        pool.has_within(at + 1, false, cost + mismatch(symbols[at]))
+      }
+    }
+
+    invariant every repeat: Repeat {
+      if pool.has_taken(repeat) and not (old pool).has_taken(repeat) and not @has_taken(repeat) {
+        @layout.repeats.has(repeat) and @is_jump_back(repeat, symbols, mismatch)
+      }
+    }
+
+    invariant every repeat: Repeat {
+      if pool.has_heard_again(repeat) and not (old pool).has_heard_again(repeat) {
+        @has_heard_again(repeat) or is_heard_in(repeat, symbols, mismatch)
+      }
+    }
+
     mismatch_cost = mismatch(symbols[symbol])
     if not costs.is_alike(mismatch_cost) { continue }
     pool.offer(after_jump(symbol, landings.repeat_at(symbol), cost + mismatch_cost, @layout, now))
@@ -421,7 +474,7 @@ fn Search.restarts_after<Symbol: Owned>(
   mismatch: fn(Symbol) -> Mismatch,
 ) -> List<Restart> {
   claim every restart in result {
-    @has_taken(restart.repeat)
+    @restarts.any(earlier => earlier.repeat == restart.repeat)
       or (@layout.repeats.has(restart.repeat) and @is_jump_back(restart.repeat, symbols, mismatch))
   }
 
@@ -440,6 +493,8 @@ fn Search.restarts_after<Symbol: Owned>(
 // The short jumps that the next observation could go on with. It could begin one too, if nothing
 // has been heard since the follower was sure.
 fn Search.open_short_jumps(self) -> List<ShortJump> {
+  claim every jump in result { @may_go_on_with(jump) }
+
   var jumps = copy @short_jumps
   if @leader().heard_to != @confirmed_heard_to { return jumps }
 
@@ -448,8 +503,14 @@ fn Search.open_short_jumps(self) -> List<ShortJump> {
   first = max(@confirmed - max_restated - max_misses, 0)
   var landings = Landings(@finished_from(first), [])
   for at in first..end {
+    invariant landings.may_be_asked(at) and @may_use(landings)
+    invariant every repeat: Repeat { not landings.is_restarted(repeat) }
+    invariant every jump in jumps { @may_go_on_with(jump) }
+
     if landings.repeat_at(at) is some(repeat) {
-      jumps.push(ShortJump { repeat, at, trail: Trail() })
+      var trail = Trail()
+      trail.add(:repeated(repeat))
+      jumps.push(ShortJump { at, trail })
     }
   }
 
@@ -462,11 +523,22 @@ fn Search.short_jumps_after<Symbol: Owned>(
   symbols: [Symbol],
   mismatch: fn(Symbol) -> Mismatch,
 ) -> List<ShortJump> {
+  claim result.is_empty() or not @layout.repeats.is_empty()
+  claim every jump in result {
+    every mark in jump.trail.all() {
+      @holds_in_short_jump(mark) or match mark {
+        :performed(at, _) => is_heard(at, symbols, mismatch)
+        :repeated(repeat) =>
+          @layout.repeats.has(repeat) and @is_jump_back(repeat, symbols, mismatch)
+      }
+    }
+  }
+
   var jumps = List<ShortJump>()
   for jump in @open_short_jumps() {
     if symbols.get(jump.at) is some(written) and costs.is_alike(mismatch(written)) {
       trail = trail_through(jump.trail, none, jump.at, @layout, now)
-      jumps.push(ShortJump { ..jump, at: jump.at + 1, trail })
+      jumps.push(ShortJump { at: jump.at + 1, trail })
     }
   }
 
@@ -487,13 +559,27 @@ pub fn Search.confirm(edit self) -> List<Mark> {
       and if (old self).is_certain_at(position) { @is_certain_at(position) }
   }
 
-  claim result == (old self).leader().trail.all() and @leader().trail.all().is_empty()
+  claim @leader().trail.all().is_empty()
+  claim result == (old self).leader().trail.all()
+    or any jump in old @short_jumps { result == jump.trail.all() }
+  claim every mark in result {
+    match mark {
+      :performed(at, _) => (old self).could_fire(at)
+      :repeated(repeat) => (old self).has_taken(repeat)
+        and if (old self).leader().unheard_turn is none { (old self).has_heard_again(repeat) }
+    }
+  }
+
   claim every at: Int {
     if @could_fire(at) { (old self).could_fire(at) }
   }
 
   claim every repeat: Repeat {
     if @has_taken(repeat) { (old self).has_taken(repeat) }
+  }
+
+  claim every repeat: Repeat {
+    if @has_heard_again(repeat) { (old self).has_heard_again(repeat) }
   }
 
   // Once a repeat has been accepted, no candidate is left that could start a pass for it again.
@@ -506,7 +592,7 @@ pub fn Search.confirm(edit self) -> List<Mark> {
   var marks = replace(edit @candidates[0].trail, Trail()).marks()
   if @short_jumps.first_where(jump => jump.at == @leader().position) is some(jump)
       and not marks.any(mark => mark is :repeated(_)) {
-    marks = [Mark.repeated(jump.repeat)].list() + jump.trail.marks()
+    marks = jump.trail.marks()
   }
 
   @short_jumps.clear()
@@ -530,7 +616,7 @@ pub type State =
 pub fn Search.state(self, confidence_needed: F64) -> State {
   claim (result is :lost) == @leader().is_aside
   claim if result is :following { @confidence() >= confidence_needed }
-  claim if @has_tie() { result is not :following }
+  claim if @has_tie() or @leader().unheard_turn is not none { result is not :following }
   claim every position: Int {
     if @may_be_faithful_at(position) and result is :following { @is_faithful_at(position) }
   }
@@ -619,26 +705,68 @@ pub spec fn Search.has_tie(self) -> Bool {
 }
 
 pub spec fn Search.could_fire(self, at: Int) -> Bool {
-  any candidate in @candidates { candidate.could_fire(at) }
+  (any candidate in @candidates { candidate.could_fire(at) })
+    or any jump in @short_jumps { jump.trail.all().any(mark => mark.is_performance_of(at)) }
 }
 
 pub spec fn Search.has_taken(self, repeat: Repeat) -> Bool {
-  (any candidate in @candidates { candidate.has_taken(repeat) })
-    or any restart in @restarts { restart.repeat == repeat }
+  (any candidate in @candidates { candidate.has_taken(repeat) }) or @may_have_jumped_to(repeat)
+}
+
+pub spec fn Search.has_heard_again(self, repeat: Repeat) -> Bool {
+  (any candidate in @candidates { candidate.has_heard_again(repeat) })
+    or @may_have_jumped_to(repeat)
+}
+
+spec fn Search.may_have_jumped_to(self, repeat: Repeat) -> Bool {
+  (any restart in @restarts { restart.repeat == repeat }) or @holds_in_short_jump(:repeated(repeat))
+}
+
+// Its passages are ones that have been finished, or may have been jumped to already.
+spec fn Search.may_use(self, landings: Landings) -> Bool {
+  every repeat: Repeat {
+    (if landings.is_finished(repeat) { @layout.repeats.has(repeat) and repeat.to <= @confirmed })
+      and if landings.is_restarted(repeat) { @may_have_jumped_to(repeat) }
+  }
+}
+
+// The jump is under way, or is about to land in the first half of a finished passage.
+spec fn Search.may_go_on_with(self, jump: ShortJump) -> Bool {
+  @short_jumps.any(earlier => identical(earlier, jump)) or any repeat in @layout.repeats {
+    repeat.to <= @confirmed
+      and is_in_first_half(repeat, jump.at)
+      and jump.trail.all() == [:repeated(repeat)]
+  }
+}
+
+spec fn Search.holds_in_short_jump(self, mark: Mark) -> Bool {
+  any jump in @short_jumps { jump.trail.all().has(mark) }
 }
 
 pub spec fn Search.is_at_turn(self, repeat: Repeat) -> Bool {
   any candidate in @candidates { candidate.is_at_turn(repeat) }
 }
 
-// The passage has been finished, and the observation is like its first symbol.
+// The passage has been finished, and the observation is like a symbol in its first half.
 spec fn Search.is_jump_back<Symbol: Owned>(
   self,
   repeat: Repeat,
   symbols: [Symbol],
   mismatch: fn(Symbol) -> Mismatch,
 ) -> Bool {
-  repeat.to <= @confirmed and is_heard(repeat.from, symbols, mismatch)
+  repeat.to <= @confirmed and any at in 0..symbols.size {
+    is_in_first_half(repeat, at) and is_heard(at, symbols, mismatch)
+  }
+}
+
+spec fn is_heard_in<Symbol: Owned>(
+  repeat: Repeat,
+  symbols: [Symbol],
+  mismatch: fn(Symbol) -> Mismatch,
+) -> Bool {
+  any at in 0..symbols.size {
+    repeat.from <= at < repeat.to and is_heard(at, symbols, mismatch)
+  }
 }
 
 spec fn is_heard_near<Symbol: Owned>(
