@@ -155,3 +155,12 @@ test "a turn may leave out less than half of a short passage" {
   var stage = Stage(alphabet, cued: "e", repeats: [Repeat { from: 2, to }])
   expect stage.transcript(letters).contains("[e2]")
 }
+
+// Only the order of the candidates decides this, so it's easily changed by accident.
+test "of two faithful ways to the same place, the one that's chosen is the one that always was" {
+  repeats = [(4, 5), (1, 2), (0, 4), (1, 3)].map(((from, to)) => Repeat { from, to })
+  var stage = Stage("bababa", cued: "ab", repeats: repeats)
+  reports = stage.after("baaababababaa").reports
+  expect reports.map(report => (report.cue.at, report.pass))
+    == [(3, 1), (0, 2), (1, 4), (2, 2), (1, 5), (2, 3), (1, 6), (1, 7)]
+}
