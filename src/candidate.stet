@@ -33,6 +33,9 @@ pub data Candidate {
   // A repeat that it has taken on a wrong symbol, if nothing has been heard since.
   unheard_turn: Repeat? = none,
 
+  // Whether it has added a time through a passage with nothing heard in it, and so can't be right.
+  is_void: Bool = false,
+
   // When the symbol before its position was performed.
   performed_at: Duration? = none,
 
@@ -137,6 +140,7 @@ internal fn Candidate.after_move(
   now: Duration,
 ) -> Candidate? {
   proved require @fits(layout, now) and @cost <= costs.widest_beam and move.fits(layout)
+  proved require move.is_within_a_slip(@position, layout)
 
   claim if result is some(moved) { moved.fits(layout, now) }
 
@@ -146,7 +150,7 @@ internal fn Candidate.after_move(
   }
 
   // A turn needs a symbol to have been heard since the passage began, and then one more inside it.
-  claim if result is some(moved) {
+  claim if result is some(moved) and not moved.is_void {
     (if move.repeat is some(turn) { turn.from < @heard_to and @unheard_turn is none })
       and moved.heard_to == if costs.is_alike(mismatch) { move.symbol + 1 } else { @heard_to }
   }
@@ -162,8 +166,6 @@ internal fn Candidate.after_move(
 
   // Any other way back from an aside is left to the wide search, which favors no place.
   if @is_aside and move.kind is not :next { return none }
-
-  if @adds_unheard_time(move, is_alike) { return none }
 
   stride = @stride_until(now, layout)
   move_cost = match move.kind {
@@ -186,6 +188,7 @@ internal fn Candidate.after_move(
     misses: if is_alike { 0 } else { @misses + 1 },
     heard_to: if is_alike { move.symbol + 1 } else { @heard_to },
     unheard_turn: if is_alike { none } else { move.repeat else @unheard_turn },
+    is_void: @is_void or @adds_unheard_time(move, is_alike),
     performed_at: now,
     stride: if move.kind is :next and is_alike { stride } else { none },
     trail: trail_through(@trail, move.repeat, move.symbol, layout, now),
@@ -257,6 +260,7 @@ internal fn Candidate.after_aside(self, aside_cost: Int) -> Candidate {
     is_aside: true,
     heard_to: @heard_to,
     unheard_turn: @unheard_turn,
+    is_void: @is_void,
     trail: @trail,
   }
 }
@@ -277,7 +281,10 @@ pub fn Candidate.displaces(self, other: Candidate) -> Bool {
   if @is_better_than(other) { return true }
   if other.is_better_than(self) { return false }
   if @misses != other.misses { return @misses < other.misses }
-  if @performed_at == other.performed_at { return @unheard() < other.unheard() }
+  if @performed_at == other.performed_at {
+    return (@is_void, @unheard()) < (other.is_void, other.unheard())
+  }
+
   time = @performed_at else return false
   other_time = other.performed_at else return true
   time > other_time
@@ -289,6 +296,9 @@ fn Candidate.unheard(self) -> (Bool, i128, i128, i128) {
   turn = @unheard_turn else return (false, here - @heard_to, 0, 0)
   (true, here - @heard_to, here - turn.from, turn.to - here)
 }
+
+// It counts a time through a passage in which nothing has been heard, so its cues mustn't fire.
+pub fn Candidate.has_unheard_time(self) -> Bool { @is_void or @unheard_turn is not none }
 
 fn Candidate.may_miss(self) -> Bool { not @is_aside and @misses < max_misses }
 
@@ -316,7 +326,9 @@ internal fn timing_cost(stride: Stride?, also_written: Duration, pace: Pace) -> 
 // heard every symbol.
 pub spec fn Candidate.fits(self, layout: Layout, now: Duration?) -> Bool {
   @position <= layout.size
-    and (if @is_flawless { @heard_to == @position and @unheard_turn is none })
+    and (if @is_flawless {
+      @heard_to == @position and @unheard_turn is none and not @is_void
+    })
     and if @performed_at is some(time) { @position > 0 and now is some(latest) and time <= latest }
 }
 
@@ -374,8 +386,9 @@ pub spec fn Candidate.has_taken(self, repeat: Repeat) -> Bool {
 
 // It has taken the repeat, and not just in a turn that nothing has been heard since.
 pub spec fn Candidate.has_heard_again(self, repeat: Repeat) -> Bool {
-  @trail.all().count(mark => mark == :repeated(repeat))
-    > if @unheard_turn == repeat { 1 } else { 0 }
+  not @is_void
+    and @trail.all().count(mark => mark == :repeated(repeat))
+      > if @unheard_turn == repeat { 1 } else { 0 }
 }
 
 // It's at the repeat's end, or would be if it left out one or two symbols.
@@ -385,7 +398,7 @@ pub spec fn Candidate.is_at_turn(self, repeat: Repeat) -> Bool {
 
 // The two are alike in all that their later costs depend on, apart from where they are.
 pub spec fn Candidate.is_twin_of(self, other: Candidate) -> Bool {
-  @ties_with(other) and @unheard() == other.unheard()
+  @ties_with(other) and @is_void == other.is_void and @unheard() == other.unheard()
 }
 
 spec fn Candidate.ties_with(self, other: Candidate) -> Bool {
@@ -408,7 +421,7 @@ spec fn Move.is_same_from(self, position: Int, other: Move, other_position: Int)
 }
 
 // Twins who make the same kind of move, in the same rhythm, to symbols that fit equally well, still
-// tie. If it's the very same move, then both may make it or neither, and they're still twins.
+// tie. If it's the very same move, they're still twins.
 pub proof fn twins_move_alike(
   one: Candidate,
   other: Candidate,
@@ -421,15 +434,15 @@ pub proof fn twins_move_alike(
 ) {
   require one.is_twin_of(other), one.cost <= costs.widest_beam, move.kind == other_move.kind
   require one.fits(layout, now), other.fits(layout, now), move.fits(layout), other_move.fits(layout)
+  require move.is_within_a_slip(one.position, layout)
+  require other_move.is_within_a_slip(other.position, layout)
   require one.stride_until(now, layout) == other.stride_until(now, layout)
 
   claim if one.after_move(move, mismatch, layout, pace, now) is some(moved) {
     is_same = move.is_same_from(one.position, other_move, other.position)
-    if other.after_move(other_move, mismatch, layout, pace, now) is some(twin) {
-      moved.ties_with(twin) and if is_same { moved.is_twin_of(twin) }
-    } else {
-      not is_same and other.adds_unheard_time(other_move, costs.is_alike(mismatch))
-    }
+    other.after_move(other_move, mismatch, layout, pace, now) is some(twin)
+      and moved.ties_with(twin)
+      and if is_same { moved.is_twin_of(twin) }
   }
 }
 

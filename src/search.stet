@@ -122,7 +122,7 @@ pub fn Search.advance<Symbol: Owned>(
   claim every candidate in old @candidates {
     every move in moves_from(@layout, candidate.position) {
       cost = mismatch(symbols[move.symbol])
-      if candidate.after_move(move, cost, @layout, pace, now) is some(moved) {
+      if candidate.after_move(move, cost, @layout, pace, now) is some(moved) and not moved.is_void {
         @has_weighed(moved.position, moved.cost)
       }
     }
@@ -153,6 +153,10 @@ pub fn Search.advance<Symbol: Owned>(
     @is_certain_at(position + 1) and @leader().trail.all() == marks
   }
 
+  // Void candidates are kept until the first mistake. They can't lead, but they affect the order of
+  // the others, and that decides between two faithful ways to the same place.
+  keeps_void = @stays_faithful(symbols, mismatch)
+
   var pool = Pool(), leaving_cost = @leader().cost_to_leave()
   for index, candidate in @candidates {
     invariant pool.fits(@layout, now)
@@ -166,7 +170,7 @@ pub fn Search.advance<Symbol: Owned>(
     invariant every done in @candidates[..index] {
       leaving_cost <= done.cost_to_leave() and every move in moves_from(@layout, done.position) {
         cost = mismatch(symbols[move.symbol])
-        if done.after_move(move, cost, @layout, pace, now) is some(moved) {
+        if done.after_move(move, cost, @layout, pace, now) is some(moved) and not moved.is_void {
           pool.has_within(moved.position, false, moved.cost)
         }
       }
@@ -200,7 +204,7 @@ pub fn Search.advance<Symbol: Owned>(
         and every other: Int { other == position + 1 or not pool.has_flawless(other) }
     }
 
-    offer_steps(edit pool, candidate, @layout, pace, now, symbols, mismatch)
+    offer_steps(edit pool, candidate, keeps_void, @layout, pace, now, symbols, mismatch)
     leaving_cost = min(leaving_cost, candidate.cost_to_leave())
   }
 
@@ -210,7 +214,7 @@ pub fn Search.advance<Symbol: Owned>(
     mean_weight = @search_widely(edit pool, leaving_cost, pace, now, symbols, mismatch)
   }
 
-  @offer_asides(edit pool, leaving_cost, costs.of_aside(mean_weight))
+  @offer_asides(edit pool, leaving_cost, costs.of_aside(mean_weight), keeps_void)
 
   // The beam has room for a jump, and for one slip after it.
   beam = costs.of_landing(@layout.size) + costs.slip
@@ -235,10 +239,29 @@ pub fn Search.advance<Symbol: Owned>(
   }
 }
 
+// Whether the performer may still have made no mistake, after this observation.
+fn Search.stays_faithful<Symbol: Owned>(
+  self,
+  symbols: [Symbol],
+  mismatch: fn(Symbol) -> Mismatch,
+) -> Bool {
+  require symbols.size == @layout.size
+
+  for candidate in @candidates {
+    if not candidate.is_flawless { continue }
+    for move in moves_from(@layout, candidate.position) {
+      if move.kind is :next and mismatch(symbols[move.index_in(@layout)]) == 0 { return true }
+    }
+  }
+
+  false
+}
+
 // Offers each way that a candidate can go on without leaving the script.
 fn offer_steps<Symbol: Owned>(
   edit pool: Pool,
   candidate: Candidate,
+  keeps_void: Bool,
   layout: Layout,
   pace: Pace,
   now: Duration,
@@ -275,7 +298,7 @@ fn offer_steps<Symbol: Owned>(
   claim pool.has_improved_on(old pool)
   claim every move in moves_from(layout, candidate.position) {
     cost = mismatch(symbols[move.symbol])
-    if candidate.after_move(move, cost, layout, pace, now) is some(moved) {
+    if candidate.after_move(move, cost, layout, pace, now) is some(moved) and not moved.is_void {
       pool.has_within(moved.position, false, moved.cost)
     }
   }
@@ -309,7 +332,7 @@ fn offer_steps<Symbol: Owned>(
     invariant pool.has_improved_on(old pool)
     invariant every done in moves_from(layout, candidate.position)[..index] {
       cost = mismatch(symbols[done.symbol])
-      if candidate.after_move(done, cost, layout, pace, now) is some(moved) {
+      if candidate.after_move(done, cost, layout, pace, now) is some(moved) and not moved.is_void {
         pool.has_within(moved.position, false, moved.cost)
       }
     }
@@ -321,14 +344,22 @@ fn offer_steps<Symbol: Owned>(
 
     mismatch_cost = mismatch(symbols[move.index_in(layout)])
     if candidate.after_move(move, mismatch_cost, layout, pace, now) is some(moved) {
-      pool.offer(moved)
+      if keeps_void or not moved.is_void { pool.offer(moved) }
     }
   }
 
-  if candidate.after_extra() is some(stayed) { pool.offer(stayed) }
+  if candidate.after_extra() is some(stayed) and (keeps_void or not stayed.is_void) {
+    pool.offer(stayed)
+  }
 }
 
-fn Search.offer_asides(self, edit pool: Pool, leaving_cost: Int, aside_cost: Int) {
+fn Search.offer_asides(
+  self,
+  edit pool: Pool,
+  leaving_cost: Int,
+  aside_cost: Int,
+  keeps_void: Bool,
+) {
   proved require 0 <= leaving_cost <= costs.widest_beam + costs.leaving
   proved require 0 <= aside_cost <= costs.worst_aside
 
@@ -359,6 +390,7 @@ fn Search.offer_asides(self, edit pool: Pool, leaving_cost: Int, aside_cost: Int
   for candidate in @candidates {
     invariant if has_offered { not pool.is_empty() }
 
+    if candidate.is_void and not keeps_void { continue }
     if candidate.misses == 0 and candidate.cost_to_leave() <= leaving_cost + aside_beam {
       pool.offer(candidate.after_aside(aside_cost))
       has_offered = true
@@ -566,7 +598,7 @@ pub fn Search.confirm(edit self) -> List<Mark> {
     match mark {
       :performed(at, _) => (old self).could_fire(at)
       :repeated(repeat) => (old self).has_taken(repeat)
-        and if (old self).leader().unheard_turn is none { (old self).has_heard_again(repeat) }
+        and if not (old self).leader().has_unheard_time() { (old self).has_heard_again(repeat) }
     }
   }
 
@@ -616,7 +648,7 @@ pub type State =
 pub fn Search.state(self, confidence_needed: F64) -> State {
   claim (result is :lost) == @leader().is_aside
   claim if result is :following { @confidence() >= confidence_needed }
-  claim if @has_tie() or @leader().unheard_turn is not none { result is not :following }
+  claim if @has_tie() or @leader().has_unheard_time() { result is not :following }
   claim every position: Int {
     if @may_be_faithful_at(position) and result is :following { @is_faithful_at(position) }
   }
@@ -632,7 +664,7 @@ pub fn Search.state(self, confidence_needed: F64) -> State {
 
   if @leader().is_aside {
     :lost
-  } else if @leader().unheard_turn is not none {
+  } else if @leader().has_unheard_time() {
     :torn  // The repeat may yet turn out to be noise.
   } else if not @has_close_rival() and @confidence() >= confidence_needed {
     :following
