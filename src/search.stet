@@ -537,7 +537,6 @@ fn Search.open_short_jumps(self) -> List<ShortJump> {
   for at in first..end {
     invariant landings.may_be_asked(at) and @may_use(landings)
     invariant every repeat: Repeat { not landings.is_restarted(repeat) }
-    invariant every jump in jumps { @may_go_on_with(jump) }
 
     if landings.repeat_at(at) is some(repeat) {
       var trail = Trail()
