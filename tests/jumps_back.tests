@@ -48,7 +48,7 @@ fn check_going_back(size: Size, length: Int, further: Int, aside: Size, missed: 
   for index, symbol in heard { reports.extend(follower.observe(symbol, index * 1s).reports) }
 
   var expected = cues.map(cue => (cue, 1, false))
-  if (length - missed) * 2 > length {
+  if missed >= 0 and (length - missed) * 2 > length {
     for offset, cue in cues { expected.push((cue, 2, offset < missed)) }
   }
 
@@ -81,6 +81,11 @@ test "the shortest jumps back go by their landing too, however long the script i
 test "a short jump back is a repeat after noise or an aside, however long the script is" {
   (length, further, aside, missed) = each((1, 3, 1, 0), (2, 2, 1, 0), (3, 0, 8, 1), (5, 0, 8, 2))
   check_going_back(each(30, 100_000), length, further, aside, missed)
+}
+
+test "a jump back to before a passage isn't a repeat, though the performer goes on into it" {
+  (further, aside) = each((3, 0), (4, 0), (1, 8), (4, 8))
+  check_going_back(each(30, 1000), each(1..8), further, aside, -each(1..5))
 }
 
 test "a slip backward into the first half isn't a repeat" {
