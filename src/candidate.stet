@@ -300,6 +300,9 @@ fn Candidate.unheard(self) -> (Bool, i128, i128, i128) {
 // It counts a time through a passage in which nothing has been heard, so its cues mustn't fire.
 pub fn Candidate.has_unheard_time(self) -> Bool { @is_void or @unheard_turn is not none }
 
+// It took the last observation for a symbol that's like it.
+pub fn Candidate.has_just_heard(self) -> Bool { not @is_aside and @misses == 0 }
+
 fn Candidate.may_miss(self) -> Bool { not @is_aside and @misses < max_misses }
 
 fn Candidate.stride_until(self, now: Duration, layout: Layout) -> Stride? {

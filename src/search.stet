@@ -538,7 +538,7 @@ fn Search.open_short_jumps(self) -> List<ShortJump> {
     invariant landings.may_be_asked(at) and @may_use(landings)
     invariant every repeat: Repeat { not landings.is_restarted(repeat) }
 
-    if landings.repeat_at(at) is some(repeat) {
+    if landings.repeat_at(at) is some(repeat) and not @has_landed_before(at) {
       var trail = Trail()
       trail.add(:repeated(repeat))
       jumps.push(ShortJump { at, trail })
@@ -546,6 +546,13 @@ fn Search.open_short_jumps(self) -> List<ShortJump> {
   }
 
   jumps
+}
+
+// The leader took the last observation for noise, but it fits the symbol before this one. So a jump
+// there has already landed, perhaps outside the passage.
+fn Search.has_landed_before(self, at: Int) -> Bool {
+  not @leader().has_just_heard()
+    and @candidates.any(rival => rival.position == at and rival.has_just_heard())
 }
 
 fn Search.short_jumps_after<Symbol: Owned>(
