@@ -218,9 +218,8 @@ pub fn Search.advance<Symbol: Owned>(
 
   // The beam has room for a jump, and for one slip after it.
   beam = costs.of_landing(@layout.size) + costs.slip
-  short_jumps = @short_jumps_after(now, symbols, mismatch)
   @restarts = @restarts_after(symbols, mismatch)
-  @short_jumps = short_jumps
+  @short_jumps = @short_jumps_after(now, symbols, mismatch)
   @candidates = pool.survivors(beam, @leader().position + 1)
   @observed_at = now
   @leader_cost = proof_only(pool.cost_of(@leader()))
@@ -245,12 +244,11 @@ fn Search.stays_faithful<Symbol: Owned>(
   symbols: [Symbol],
   mismatch: fn(Symbol) -> Mismatch,
 ) -> Bool {
-  require symbols.size == @layout.size
-
   for candidate in @candidates {
     if not candidate.is_flawless { continue }
-    for move in moves_from(@layout, candidate.position) {
-      if move.kind is :next and mismatch(symbols[move.index_in(@layout)]) == 0 { return true }
+    if symbols.get(candidate.position) is some(next) and mismatch(next) == 0 { return true }
+    for repeat in @layout.repeats_ending(candidate.position, candidate.position) {
+      if symbols.get(repeat.from) is some(first) and mismatch(first) == 0 { return true }
     }
   }
 
@@ -533,7 +531,10 @@ fn Search.open_short_jumps(self) -> List<ShortJump> {
   // After an aside, there's no such thing as a slip backward.
   end = if @leader().is_aside { @confirmed } else { @confirmed - max_restated }
   first = max(@confirmed - max_restated - max_misses, 0)
-  var landings = Landings(@finished_from(first), [])
+  finished = @finished_from(first)
+  if finished.is_empty() { return jumps }
+
+  var landings = Landings(finished, [])
   for at in first..end {
     invariant landings.may_be_asked(at) and @may_use(landings)
     invariant every repeat: Repeat { not landings.is_restarted(repeat) }
