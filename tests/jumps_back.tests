@@ -30,6 +30,14 @@ test "a jump back into two finished passages repeats the one that starts nearer"
   expect stage.reports(letters + "defghij") == "[b][c][f](c2)[f2]"
 }
 
+test "a jump back that starts out like going on still repeats the passage that starts nearest" {
+  repeats = [(0, 16), (2, 10), (8, 12)].map(((from, to)) => Repeat { from, to })
+  (last, rest, expected) = each(("f", "ghijk", "(c2)[j2]"), ("h", "ijklm", "[j2]"))
+  var stage = Stage(letters + last + "uvwxyz", cued: "bcj", repeats: repeats)
+  _ = stage.perform(letters + last)
+  expect stage.reports(rest) == expected
+}
+
 test "a jump back by four is a repeat in a long script, where a stray symbol and a slip are likelier" {
   var stage = Stage(letters + "-".repeat(200), cued: "cfi", repeats: [Repeat { from: 2, to: 9 }])
   expect stage.reports("abcdefghifghijkl") == "[c][f][i](c2)[f2][i2]"
