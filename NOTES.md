@@ -8,14 +8,16 @@
 - **Does a passage stay finished?** Here it's only finished while the last place that the follower
   was sure of is at or past its end, as it always was for a jump to its first symbol. So a performer
   who is found in its second half, and then jumps on back to its first, starts no pass.
+- **May the choice between two faithful ways to one place change?** It's arbitrary, but here it
+  stays just as it was. If it may, `keeps_void` in src/search.stet can go.
 
 ## Rules that must always hold
 1. No cue fires twice in one pass.
 2. A cue that the performer jumped over is reported as skipped. It doesn't fire, and it's never
    passed in silence.
 3. No cue fires while the follower is lost, or torn between identical passages.
-4. A faithful performance from the start is followed exactly, whatever its timing. Rule 3 comes first
-   where a repeat sounds like going on: the cues wait, and fire once it's clear.
+4. A faithful performance from the start is followed exactly, whatever its timing. Rule 3 comes
+   first where a repeat sounds like going on: the cues wait, and fire once it's clear.
 5. After a mistake, a pause, a skip or a repeat, the follower finds the performer again.
 6. The package never panics, since that would stop a live show.
 7. A cue never fires again unless some of its passage was heard again.
@@ -27,15 +29,16 @@
 - After an aside, only the very place where the script was left is favored. Anywhere else that
   occurs twice leaves the follower torn, and the nearer is given as its best guess.
 - A performer who may have made no mistake at all is taken to have made none, whatever their timing.
-- A cue whose symbol came out wrong fires. One whose symbol was left out, or not observed, is skipped.
+- A cue whose symbol came out wrong fires. One whose symbol was left out, or not observed, is
+  skipped.
 - A wrong symbol that runs into an aside is part of it, so its cue is skipped.
 - A skipped cue may still fire once in its pass, if the performer goes back for it.
 - Only a permitted repeat starts a new pass, and only for the cues inside it. A performer who goes
   back anywhere else is followed, but no cue fires for a second time.
 - A held cue never fires if the performer jumps away before it's clear where they were.
 - A repeat counts if the turn is made within a slip of its place. So up to three symbols after a
-  passage's end may be taken for its opening, misheard, if the performer then goes on from just after
-  that opening. The cues there fire, even if the jump would have been into the second half.
+  passage's end may be taken for its opening, misheard, if the performer then goes on from just
+  after that opening. The cues there fire, even if the jump would have been into the second half.
 - After an aside, going back by any distance is a jump. So it can be a repeat, however short it is.
 - A turn needs a right symbol in the time through before it, and one in the time after. The follower
   is torn while its best guess is a turn that has had only wrong ones since.
