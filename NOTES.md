@@ -1,31 +1,37 @@
 # Notes
 
 ## Open questions about the spec
-- **Is noise in the middle of a very short passage a turn?** With `cd` repeatable, `cxyd` can be one
-  time through with two coughs, or two that each have a symbol right. Here it's two, as it was.
-- **Is a jump back to a passage that was all wrong a repeat?** Here it is, if something after the
-  passage had been heard, just as it is when the passage was jumped over. So its cues fire again.
-- **Does a passage stay finished?** Here it's only finished while the last place that the follower
-  was sure of is at or past its end, as it always was for a jump to its first symbol. So a performer
-  who is found in its second half, and then jumps on back to its first, starts no pass.
-- **May the choice between two faithful ways to one place change?** It's arbitrary, but here it
-  stays just as it was. If it may, `keeps_void` in src/search.stet can go.
+- **What if the count itself can't be heard?** If an uncounted repeat sounds like a counted one
+  beside or around it, a faithful performer may be in any of several times through. Here the
+  follower keeps them all and is torn, so its memory grows with the times that are performed until
+  it's clear. Rules 3 and 4 are put before "a million times takes no more memory than two".
+- **Is leaving two passages early at one place one slip, or two?** Here it's one.
 
 ## Rules that must always hold
 1. No cue fires twice in one pass.
 2. A cue that the performer jumped over is reported as skipped. It doesn't fire, and it's never
-   passed in silence.
+   passed in silence. That's in the times through that it's for.
 3. No cue fires while the follower is lost, or torn between identical passages.
 4. A faithful performance from the start is followed exactly, whatever its timing. Rule 3 comes
-   first where a repeat sounds like going on: the cues wait, and fire once it's clear.
+   first where a repeat sounds like going on: the cues wait, and fire once it's clear. A faithful
+   performer takes every counted repeat in full, inner ones first, and leaves out a first ending the
+   last time.
 5. After a mistake, a pause, a skip or a repeat, the follower finds the performer again.
 6. The package never panics, since that would stop a live show.
 7. A cue never fires again unless some of its passage was heard again.
-8. Once the performance has been ended, every cue has been reported in its current pass.
+8. Once the performance has been ended, every cue has been reported in its current pass, unless its
+   time is past or it's in a first ending on the last time.
+9. A cue fires only in a time through that it's for, and no repeat is counted more often than
+   written.
+10. If every repeat has a count, a faithful performance gets the same cues, at the same moments and
+    with the same waits, as the script written out in full.
 
 ## Other rules
 - A slip is up to three wrong or extra symbols in a row, one or two left out, or going back by up
-  to three. Anything more is an aside or a jump.
+  to three. Anything more is an aside or a jump. A first ending that's left out on its last time
+  doesn't count toward those distances.
+- Leaving a passage early is a slip too, and so is going into a first ending on the last time. Like
+  any slip, it needs a right symbol to land on, and it isn't favored as a way back from an aside.
 - After an aside, only the very place where the script was left is favored. Anywhere else that
   occurs twice leaves the follower torn, and the nearer is given as its best guess.
 - A performer who may have made no mistake at all is taken to have made none, whatever their timing.
@@ -36,17 +42,30 @@
 - Only a permitted repeat starts a new pass, and only for the cues inside it. A performer who goes
   back anywhere else is followed, but no cue fires for a second time.
 - A held cue never fires if the performer jumps away before it's clear where they were.
+- A passage is only finished while the last place that the follower was sure of is at or past its
+  end, or just before a first ending that's to be left out and runs to that end. So a performer who
+  is found in its second half, and then jumps on back to its first, starts no pass.
+- A jump back to a passage that was all wrong, or was jumped over, is a repeat if something after
+  the passage had been heard.
+- A passage's first half is measured with its first ending. One whose count is used up is ignored
+  in a jump back, which may then be a repeat of a passage around it.
+- Going back to before a counted passage doesn't start its count afresh, unless it's a repeat around
+  it. The performer comes to it again in the time through that they left it in.
 - A repeat counts if the turn is made within a slip of its place. So up to three symbols after a
   passage's end may be taken for its opening, misheard, if the performer then goes on from just
   after that opening. The cues there fire, even if the jump would have been into the second half.
 - After an aside, going back by any distance is a jump. So it can be a repeat, however short it is.
 - A turn needs a right symbol in the time through before it, and one in the time after. The follower
-  is torn while its best guess is a turn that has had only wrong ones since.
+  is torn while its best guess is a turn that has had only wrong ones since. So with `cd`
+  repeatable, `cxyd` is two times through. A counted time that's wholly misheard goes uncounted too.
 - If a jump back starts with symbols that also came next, they're taken to have been performed
   there. The repeat still counts, and its cues on those symbols are skipped.
 - Going back over no more than half of a passage is a slip, and isn't a turn with symbols left out.
 - If two ways of taking repeats lead through the same symbols to the same place, one is chosen, and
-  its cues fire.
+  its cues fire. Until the first mistake, they also have to agree on the time through each counted
+  passage around that place, or the follower is torn. After it, the likelier way is chosen.
+- A cue that was skipped before its time had begun can't fire in that pass, even if the performer
+  goes back for it. A cue in a first ending that's on its last time isn't skipped, whatever its time.
 - A performance that starts in the middle skips the cues before that place. Cues beyond the last
   place where the follower was sure are only reported when the performance is ended.
 - The pace comes from the last 12 steps, leaving out any that's over three times slower or faster
@@ -56,6 +75,7 @@
 - Once the follower has been unsure for four observations in a row, a step that's off the pace
   counts for less, so that a performer who has changed their tempo is found.
 - Passages with the same symbols and different lengths aren't identical, so timing may settle them.
-- The next cue assumes that no more repeats are taken, and there's none while torn or lost.
+- The next cue assumes that the counted repeats ahead are taken in full, and no others. One that was
+  left early is behind the performer. There's no next cue while torn or lost.
 - Observations may share a time. A likeness outside 0 to 1 is the caller's bug, and panics in
   their function.
