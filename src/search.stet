@@ -599,8 +599,13 @@ pub fn Search.confirm(edit self) -> List<Mark> {
   }
 
   claim @leader().trail.all().is_empty()
-  claim result == (old self).leader().trail.all()
-    or any jump in old @short_jumps { result == jump.trail.all() }
+
+  // A short jump only stands in for an account that has no repeat of its own.
+  spec held = (old self).leader().trail.all()
+  claim result == held
+    or (not held.any(mark => mark is :repeated(_))
+      and any jump in old @short_jumps { result == jump.trail.all() })
+
   claim every mark in result {
     match mark {
       :performed(at, _) => (old self).could_fire(at)

@@ -101,3 +101,9 @@ test "a slip backward into the first half isn't a repeat" {
   var stage = Stage(letters, cued: "c", repeats: [Repeat { from: 2, to: 2 + length }])
   expect stage.reports(letters[..2 + length + further] + letters[2..]) == "[c]"
 }
+
+// A short jump back to c fits as well, and would skip the cue.
+test "a turn with a misheard opening wins over reading it as a short jump back" {
+  var stage = Stage(letters, cued: "b", repeats: [Repeat { from: 1, to: 6 }])
+  expect stage.reports("abcdefgcdefg") == "[b][b2]"
+}
