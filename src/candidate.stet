@@ -2,7 +2,8 @@
 
 import ./costs { Mismatch, SlipLength }
 import ./pace { Pace, Stride }
-import ./script { Layout, Repeat }
+import ./script { Layout, Repeat, Sign }
+import ./times { Times }
 import ./trail { Mark, Trail }
 
 // How far one slip reaches.
@@ -42,10 +43,22 @@ pub data Candidate {
   // The step that it has just taken, if that one shows the pace.
   stride: Stride? = none,
   trail: Trail = Trail(),
+
+  // If it's flawless, its time through each counted passage that it's in.
+  times_around: List<Int> = [],
 }
 
 // A short way from a position to the symbol that's performed next, which may take a repeat.
-pub data Move { symbol: Size, kind: MoveKind, repeat: Repeat? = none }
+pub data Move {
+  symbol: Size,
+  kind: MoveKind,
+  repeat: Repeat? = none,
+
+  // Whether it goes against a count, which is a slip in itself.
+  departs: Bool = false,
+}
+
+pub fn Move.is_as_written(self) -> Bool { @kind is :next and not @departs }
 
 pub type MoveKind =
   | next
@@ -56,7 +69,7 @@ pub type MoveKind =
   // How many symbols it goes back.
   | restating(SlipLength)
 
-internal fn moves_from(layout: Layout, position: Int) -> List<Move> {
+internal fn moves_from(layout: Layout, position: Int, trail: Trail, times: Times) -> List<Move> {
   proved require 0 <= position <= layout.size
 
   claim every move in result {
@@ -83,14 +96,21 @@ internal fn moves_from(layout: Layout, position: Int) -> List<Move> {
     }
   }
 
+  // The first sign within reach that sends a faithful performer elsewhere.
+  diversion: Sign? = layout.signs_between(position, position + max_omitted)
+    .first_where(sign => sign.diverts_in(trail.time_through(sign.repeat, times)))
+
   var moves = List<Move>()
   for symbol in position..min(position + max_omitted + 1, layout.size) {
     kind = onward(symbol - position, layout.time_between(position, symbol))
-    moves.push(Move { symbol, kind })
+    moves.push(Move { symbol, kind, departs: diversion is some(sign) and sign.at <= symbol })
   }
 
   repeats = layout.repeats_ending(position, position + max_omitted)
   for repeat in repeats {
+    if not repeat.is_permitted_in(trail.time_through(repeat, times)) { continue }
+
+    departs = diversion is some(sign) and sign.repeat != repeat and repeat.holds(sign.repeat)
     before = repeat.to - position
     for symbol in repeat.from..min(repeat.from + max_omitted - before + 1, repeat.to) {
       invariant if before == 0 and symbol > repeat.from { takes(moves, repeat) }
@@ -100,7 +120,7 @@ internal fn moves_from(layout: Layout, position: Int) -> List<Move> {
       if omitted >= position - symbol { continue }
 
       written = layout.time_between(position, repeat.to) + layout.time_between(repeat.from, symbol)
-      moves.push(Move { symbol, kind: onward(omitted, written), repeat })
+      moves.push(Move { symbol, kind: onward(omitted, written), repeat, departs })
     }
   }
 
@@ -136,6 +156,7 @@ internal fn Candidate.after_move(
   move: Move,
   mismatch: Mismatch,
   layout: Layout,
+  times: Times,
   pace: Pace,
   now: Duration,
 ) -> Candidate? {
@@ -162,10 +183,10 @@ internal fn Candidate.after_move(
   }
 
   is_alike = costs.is_alike(mismatch)
-  if not is_alike and (move.kind is not :next or not @may_miss()) { return none }
+  if not is_alike and (not move.is_as_written() or not @may_miss()) { return none }
 
   // Any other way back from an aside is left to the wide search, which favors no place.
-  if @is_aside and move.kind is not :next { return none }
+  if @is_aside and not move.is_as_written() { return none }
 
   stride = @stride_until(now, layout)
   move_cost = match move.kind {
@@ -179,11 +200,14 @@ internal fn Candidate.after_move(
     :restating(count) => costs.of_slip(count) + costs.unknown_timing
   }
 
+  departure_cost = if move.departs { costs.slip } else { 0 }
+  trail = trail_through(@trail, move.repeat, move.symbol, layout, times, now)
+
   // A flawless performer may take any time that they like, so timing never argues with them.
-  is_flawless = @is_flawless and move.kind is :next and mismatch == 0
+  is_flawless = @is_flawless and move.is_as_written() and mismatch == 0
   Candidate {
     position: move.symbol + 1,
-    cost: if is_flawless { 0 } else { @cost + move_cost + mismatch },
+    cost: if is_flawless { 0 } else { @cost + move_cost + departure_cost + mismatch },
     is_flawless,
     misses: if is_alike { 0 } else { @misses + 1 },
     heard_to: if is_alike { move.symbol + 1 } else { @heard_to },
@@ -191,7 +215,12 @@ internal fn Candidate.after_move(
     is_void: @is_void or @adds_unheard_time(move, is_alike),
     performed_at: now,
     stride: if move.kind is :next and is_alike { stride } else { none },
-    trail: trail_through(@trail, move.repeat, move.symbol, layout, now),
+    times_around: if is_flawless {
+      layout.counted_around(move.symbol).map(passage => trail.time_through(passage, times))
+    } else {
+      []
+    },
+    trail,
   }
 }
 
@@ -214,6 +243,7 @@ pub fn after_jump(
   repeat: Repeat?,
   cost: Size,
   layout: Layout,
+  times: Times,
   now: Duration,
 ) -> Candidate {
   require symbol < layout.size
@@ -221,7 +251,7 @@ pub fn after_jump(
   claim result.trail.all() == marks_of(repeat, symbol, layout, now)
   claim result.is_twin_of(Candidate { position: 0, cost, performed_at: now })
 
-  trail = trail_through(Trail(), repeat, symbol, layout, now)
+  trail = trail_through(Trail(), repeat, symbol, layout, times, now)
   Candidate { position: symbol + 1, cost, heard_to: symbol + 1, performed_at: now, trail }
 }
 
@@ -230,13 +260,23 @@ pub fn trail_through(
   repeat: Repeat?,
   symbol: Size,
   layout: Layout,
+  times: Times,
   now: Duration,
 ) -> Trail {
   claim result.all() == (old trail).all() + marks_of(repeat, symbol, layout, now)
 
   var longer = trail
-  if repeat is some(taken) { longer.add(:repeated(taken)) }
+  if repeat is some(taken) { longer = trail_after_turn(longer, taken, layout, times) }
   if layout.has_cue(symbol) { longer.add(:performed(symbol, now)) }
+  longer
+}
+
+pub fn trail_after_turn(take trail: Trail, repeat: Repeat, layout: Layout, times: Times) -> Trail {
+  claim result.all() == (old trail).all() + [:repeated(repeat)]
+
+  var longer = trail
+  longer.add(:repeated(repeat))
+  if layout.has_counts() { longer.count_turn(repeat, times) }
   longer
 }
 
@@ -432,18 +472,20 @@ pub proof fn twins_move_alike(
   other_move: Move,
   mismatch: Mismatch,
   layout: Layout,
+  times: Times,
   pace: Pace,
   now: Duration,
 ) {
   require one.is_twin_of(other), one.cost <= costs.widest_beam, move.kind == other_move.kind
+  require move.departs == other_move.departs
   require one.fits(layout, now), other.fits(layout, now), move.fits(layout), other_move.fits(layout)
   require move.is_within_a_slip(one.position, layout)
   require other_move.is_within_a_slip(other.position, layout)
   require one.stride_until(now, layout) == other.stride_until(now, layout)
 
-  claim if one.after_move(move, mismatch, layout, pace, now) is some(moved) {
+  claim if one.after_move(move, mismatch, layout, times, pace, now) is some(moved) {
     is_same = move.is_same_from(one.position, other_move, other.position)
-    other.after_move(other_move, mismatch, layout, pace, now) is some(twin)
+    other.after_move(other_move, mismatch, layout, times, pace, now) is some(twin)
       and moved.ties_with(twin)
       and if is_same { moved.is_twin_of(twin) }
   }

@@ -1,6 +1,7 @@
 // Keeps track of which cues have been reported, so that none fires twice or is passed in silence.
 
 import ./script { Cue, Repeat }
+import ./times { Times }
 import ./trail { Mark }
 
 pub data CueReport {
@@ -31,6 +32,9 @@ pub type CueSheet {
   // No entry before this one is waiting.
   cursor: Int,
 
+  // The times through that the passes so far have led to.
+  pub readonly times: Times,
+
   // Every report that has been made.
   pub readonly history: ProofOnly<List<CueReport>>,
 }
@@ -47,7 +51,7 @@ pub fn CueSheet.new(cues: [Cue]) -> CueSheet {
   claim if cues.all(cue => cue.at >= 0) { result.has_fired_up_to(0) }
 
   entries = cues.sorted_by(cue => cue.at).map(cue => Entry { cue })
-  CueSheet { entries, cursor: 0, history: proof_only([]) }
+  CueSheet { entries, cursor: 0, times: Times(), history: proof_only([]) }
 }
 
 // Reports the cues that were performed or jumped over on the way to a position, in that order.
@@ -188,6 +192,7 @@ fn CueSheet.fire_at(edit self, symbol: Size, delay: Duration, edit reports: List
 }
 
 fn CueSheet.begin_pass(edit self, repeat: Repeat) {
+  @times.begin_next(repeat)
   first = @first_from(repeat.from)
   for number in first..@first_from(repeat.to) {
     // This would take centuries at a billion repeats a second. The cue then stays in its last pass.

@@ -5,7 +5,13 @@ import ./candidate { Candidate }
 import ./script { Layout, Repeat }
 import ./trail { Mark }
 
-pub type Pool { best: Map<(Int, Bool), Candidate> }
+pub type Pool {
+  best: Map<(Int, Bool), Candidate>,
+
+  // Flawless candidates that share a position with the best, but are in other times through. They
+  // are written to go on differently, so dropping one could lose a faithful performer.
+  other_times: Map<(Int, List<Int>), Candidate>,
+}
   claim every place, candidate in @best {
     place == (candidate.position, candidate.is_aside)
       and if candidate.is_flawless { candidate.cost == 0 and not candidate.is_aside }
@@ -14,7 +20,7 @@ pub type Pool { best: Map<(Int, Bool), Candidate> }
 pub fn Pool.new() -> Pool {
   claim every position: Int { not result.has_flawless(position) }
 
-  Pool { best: Map() }
+  Pool { best: Map(), other_times: Map() }
 }
 
 // If neither displaces the other, the candidate that was offered first is kept.
@@ -38,7 +44,14 @@ internal fn Pool.offer(edit self, take candidate: Candidate) {
   }
 
   place = (candidate.position, candidate.is_aside)
-  if @best.get(place) is some(held) and not candidate.displaces(held) { return }
+  if @best.get(place) is some(held) and not candidate.displaces(held) {
+    if candidate.is_flawless and candidate.times_around != held.times_around {
+      @other_times[(candidate.position, candidate.times_around)] = candidate
+    }
+
+    return
+  }
+
   @best[place] = candidate
 }
 
@@ -104,6 +117,8 @@ internal fn Pool.survivors(self, beam: Size, expected: Int) -> List<Candidate> {
     cost = rival.cost - leader.cost
     if cost <= beam { kept.push(Candidate { ..rival, cost }) }
   }
+
+  for _, rival in @other_times { kept.push(rival) }
 
   kept
 }

@@ -10,12 +10,43 @@ pub data Script<Symbol: Owned> {
   // These may be in any order, and several may be at one symbol.
   cues: List<Cue> = [],
 
-  // These may nest or overlap.
+  // These may nest. Those without counts may also overlap.
   repeats: List<Repeat> = [],
 }
 
-// The symbols from `from` up to but not including `to` may be performed any number of times over.
-pub data Repeat { from: Int, to: Int }
+// The symbols from `from` up to but not including `to` may be performed again.
+pub data Repeat {
+  from: Int,
+  to: Int,
+
+  // How many times the passage is performed in all. Without a count, it's any number of times.
+  count: Int? = none,
+}
+
+// The other passage is this one, or lies inside it.
+pub fn Repeat.holds(self, other: Repeat) -> Bool { @from <= other.from and other.to <= @to }
+
+// Whether the repeat may be taken in this time through.
+pub fn Repeat.is_permitted_in(self, time: Int) -> Bool { @count is none or @is_due_in(time) }
+
+// Whether it's written to be taken in this time through.
+pub fn Repeat.is_due_in(self, time: Int) -> Bool { @count is some(count) and time < count }
+
+// The time through that taking the repeat leads to. Only the written ones are counted.
+pub fn Repeat.time_after(self, time: Int) -> Int {
+  if @is_due_in(time) { time + 1 } else { time }
+}
+
+// Whether it would be unclear which of the two passages a count belongs to.
+fn Repeat.clashes_with(self, counted: Repeat) -> Bool {
+  @from < counted.to and counted.from < @to and @holds(counted) == counted.holds(self)
+}
+
+// A position where the way on depends on the time through a counted passage, which is at its end.
+pub data Sign { at: Int, repeat: Repeat }
+
+// Whether the written way leaves the script's order here, in this time through the passage.
+pub fn Sign.diverts_in(self, time: Int) -> Bool { @repeat.is_due_in(time) }
 
 // A cue is due when the symbol whose index is `at` is performed.
 pub data Cue { at: Int, name: Text }
@@ -26,6 +57,10 @@ pub type ScriptError =
   | negative_length(Int)
   | cue_outside(Int)
   | bad_repeat(Int)
+  | count_below_two(Int)
+
+  // The repeat that's at fault, and the counted one that it clashes with.
+  | clashing_repeat(Int, Int)
 
 ScriptError is Shown {
   fn text(self) -> Text {
@@ -35,6 +70,9 @@ ScriptError is Shown {
       :negative_length(index) => "symbol {index} has a negative length"
       :cue_outside(index) => "cue {index} isn't at one of the script's symbols"
       :bad_repeat(index) => "repeat {index} is empty, or goes outside the script"
+      :count_below_two(index) => "repeat {index} has a count below two"
+      :clashing_repeat(index, counted) =>
+        "repeat {index} has the same bounds as counted repeat {counted}, or crosses one of them"
     }
   }
 }
@@ -54,6 +92,9 @@ pub type Layout {
 
   // These are in the order of their ends.
   pub readonly repeats: List<Repeat>,
+
+  // These are in the order that a performer comes to them, so an inner passage's is first.
+  signs: List<Sign>,
 } where starts.size == size + 1
   claim every repeat in @repeats { 0 <= repeat.from < repeat.to <= @size }
   claim every later in 0..@repeats.size {
@@ -90,12 +131,54 @@ pub fn Layout.new<Symbol: Owned>(script: Script<Symbol>) -> Layout fails ScriptE
     if not 0 <= repeat.from < repeat.to <= size { fail :bad_repeat(index) }
   }
 
+  check_counts(script.repeats)
+
   Layout {
     size,
     starts,
     cued_symbols: Set.of(script.cues.map(cue => cue.at)),
     repeats: script.repeats.sorted_by(repeat => repeat.to),
+    signs: signs_of(script.repeats),
   }
+}
+
+fn check_counts(repeats: [Repeat]) fails ScriptError {
+  for index, repeat in repeats {
+    count = repeat.count else continue
+    if count < 2 { fail :count_below_two(index) }
+    for other_index, other in repeats {
+      if other_index != index and other.clashes_with(repeat) {
+        fail :clashing_repeat(other_index, index)
+      }
+    }
+  }
+}
+
+fn signs_of(repeats: [Repeat]) -> List<Sign> {
+  var signs = List<Sign>()
+  for repeat in repeats {
+    if repeat.count is not none { signs.push(Sign { at: repeat.to, repeat }) }
+  }
+
+  signs.sorted_by(sign => (sign.at, -i128(sign.repeat.from)))
+}
+
+pub fn Layout.has_counts(self) -> Bool { not @signs.is_empty() }
+
+// The signs at the positions from `first` to `last`.
+pub fn Layout.signs_between(self, first: Int, last: Int) -> [Sign] {
+  rest = @signs[@signs.partition_point(sign => sign.at < first)..]
+  rest[..rest.partition_point(sign => sign.at <= last)]
+}
+
+// The counted passages that the symbol is in, with the innermost first.
+pub fn Layout.counted_around(self, symbol: Int) -> List<Repeat> {
+  var around = List<Repeat>()
+  for sign in @signs_between(symbol, @size) {
+    if sign.repeat.from <= symbol < sign.at { around.push(sign.repeat) }
+  }
+
+  around
 }
 
 // The repeats that end at a position from `first` to `last`.
@@ -132,7 +215,26 @@ pub spec fn Script.is_valid(self) -> Bool {
   (@lengths.is_empty() or @lengths.size == @symbols.size)
     and (every length in @lengths { length >= 0s })
     and (every cue in @cues { 0 <= cue.at < @symbols.size })
-    and every repeat in @repeats { 0 <= repeat.from < repeat.to <= @symbols.size }
+    and (every repeat in @repeats { 0 <= repeat.from < repeat.to <= @symbols.size })
+    and are_counts_valid(@repeats)
+}
+
+// A count is at least two, and each other repeat is apart from its passage, around it or inside it.
+spec fn are_counts_valid(repeats: [Repeat]) -> Bool {
+  every index, counted in repeats {
+    if counted.count is some(count) {
+      count >= 2 and every other_index, other in repeats {
+        other_index == index or fits_with(other, counted)
+      }
+    }
+  }
+}
+
+spec fn fits_with(other: Repeat, counted: Repeat) -> Bool {
+  is_apart = other.to <= counted.from or counted.to <= other.from
+  is_around = other.from <= counted.from and counted.to <= other.to
+  is_inside = counted.from <= other.from and other.to <= counted.to
+  is_apart or ((other.from, other.to) != (counted.from, counted.to) and (is_around or is_inside))
 }
 
 // The symbol is one of the first three of a passage that may be repeated.

@@ -32,9 +32,30 @@ test "a repeat has to cover some of the symbols" {
   expect Layout(Script<Int> { symbols: [60, 62], repeats }) fails :bad_repeat(1)
 }
 
+fn with_repeats(take repeats: List<Repeat>) -> Script<Int> {
+  Script<Int> { symbols: List.filled(20, 60), repeats }
+}
+
+test "a count is at least two" {
+  repeat = Repeat { from: 2, to: 10, count: each(1, 0, Int.min_value()) }
+  expect Layout(with_repeats([Repeat { from: 12, to: 14 }, repeat])) fails :count_below_two(1)
+}
+
+test "no repeat has the same bounds as a counted one, or partly overlaps it" {
+  (from, to) = each((2, 10), (0, 5), (9, 11))
+  counted = Repeat { from: 2, to: 10, count: 2 }
+  other = Repeat { from, to }
+  expect Layout(with_repeats([counted, other])) fails :clashing_repeat(1, 0)
+  expect Layout(with_repeats([other, counted])) fails :clashing_repeat(0, 1)
+  expect Layout(with_repeats([counted, Repeat { ..other, count: 2 }])) fails :clashing_repeat(1, 0)
+}
+
 test "a refusal says what's wrong" {
   expect "{ScriptError.wrong_length_count(3, 2)}" == "the script has 3 lengths for 2 symbols"
   expect "{ScriptError.negative_length(1)}" == "symbol 1 has a negative length"
   expect "{ScriptError.cue_outside(0)}" == "cue 0 isn't at one of the script's symbols"
   expect "{ScriptError.bad_repeat(0)}" == "repeat 0 is empty, or goes outside the script"
+  expect "{ScriptError.count_below_two(2)}" == "repeat 2 has a count below two"
+  expect "{ScriptError.clashing_repeat(1, 0)}"
+    == "repeat 1 has the same bounds as counted repeat 0, or crosses one of them"
 }

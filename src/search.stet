@@ -4,13 +4,15 @@
 // dropping one of two that tie would make the other look certain.
 
 import ./candidate {
-  Candidate, after_jump, marks_of, max_misses, max_restated, moves_from, timing_cost, trail_through,
+  Candidate, after_jump, marks_of, max_misses, max_restated, moves_from, timing_cost,
+  trail_after_turn, trail_through,
 }
 import ./costs { Mismatch }
 import ./landings { Landings, Restart, end_of_first_half, is_in_first_half }
 import ./pace { Pace, Stride }
 import ./pool { Pool }
 import ./script { Layout, Repeat, may_go_on, opens_a_repeat }
+import ./times { Times }
 import ./trail { Mark, Trail }
 
 // The whole script is searched once the best candidate is this close to being off the script.
@@ -85,9 +87,11 @@ pub fn Search.time_until(self, at: Int, pace: Pace, now: Duration) -> Duration? 
   wait
 }
 
-// Takes in one observation. `mismatch` gives the cost of taking it for a written symbol.
+// Takes in one observation. `mismatch` gives the cost of taking it for a written symbol, and
+// `times` has the times through after the repeats that have been confirmed.
 pub fn Search.advance<Symbol: Owned>(
   edit self,
+  times: Times,
   pace: Pace,
   now: Duration,
   symbols: [Symbol],
@@ -120,9 +124,10 @@ pub fn Search.advance<Symbol: Owned>(
 
   // No close rival is overlooked, whether it's a move from any candidate or a jump to anywhere.
   claim every candidate in old @candidates {
-    every move in moves_from(@layout, candidate.position) {
+    every move in moves_from(@layout, candidate.position, candidate.trail, times) {
       cost = mismatch(symbols[move.symbol])
-      if candidate.after_move(move, cost, @layout, pace, now) is some(moved) and not moved.is_void {
+      if candidate.after_move(move, cost, @layout, times, pace, now) is some(moved)
+          and not moved.is_void {
         @has_weighed(moved.position, moved.cost)
       }
     }
@@ -154,8 +159,9 @@ pub fn Search.advance<Symbol: Owned>(
   }
 
   // Void candidates are kept until the first mistake. They can't lead, but they affect the order of
-  // the others, and that decides between two faithful ways to the same place.
-  keeps_void = @stays_faithful(symbols, mismatch)
+  // the others, and which are left after it. That keeps the answers for a script without counts as
+  // they always were.
+  keeps_void = not @layout.has_counts() and @stays_faithful(symbols, mismatch)
 
   var pool = Pool(), leaving_cost = @leader().cost_to_leave()
   for index, candidate in @candidates {
@@ -168,12 +174,14 @@ pub fn Search.advance<Symbol: Owned>(
     }
 
     invariant every done in @candidates[..index] {
-      leaving_cost <= done.cost_to_leave() and every move in moves_from(@layout, done.position) {
-        cost = mismatch(symbols[move.symbol])
-        if done.after_move(move, cost, @layout, pace, now) is some(moved) and not moved.is_void {
-          pool.has_within(moved.position, false, moved.cost)
+      leaving_cost <= done.cost_to_leave()
+        and every move in moves_from(@layout, done.position, done.trail, times) {
+          cost = mismatch(symbols[move.symbol])
+          if done.after_move(move, cost, @layout, times, pace, now) is some(moved)
+              and not moved.is_void {
+            pool.has_within(moved.position, false, moved.cost)
+          }
         }
-      }
     }
 
     invariant every at: Int {
@@ -204,22 +212,22 @@ pub fn Search.advance<Symbol: Owned>(
         and every other: Int { other == position + 1 or not pool.has_flawless(other) }
     }
 
-    offer_steps(edit pool, candidate, keeps_void, @layout, pace, now, symbols, mismatch)
+    offer_steps(edit pool, candidate, keeps_void, @layout, times, pace, now, symbols, mismatch)
     leaving_cost = min(leaving_cost, candidate.cost_to_leave())
   }
 
   spec after_moves = pool
   var mean_weight = 0.0
   if not pool.has_cheaper_than(leaving_cost - search_margin) {
-    mean_weight = @search_widely(edit pool, leaving_cost, pace, now, symbols, mismatch)
+    mean_weight = @search_widely(edit pool, leaving_cost, times, pace, now, symbols, mismatch)
   }
 
   @offer_asides(edit pool, leaving_cost, costs.of_aside(mean_weight), keeps_void)
 
   // The beam has room for a jump, and for one slip after it.
   beam = costs.of_landing(@layout.size) + costs.slip
-  @restarts = @restarts_after(symbols, mismatch)
-  @short_jumps = @short_jumps_after(now, symbols, mismatch)
+  @restarts = @restarts_after(times, symbols, mismatch)
+  @short_jumps = @short_jumps_after(times, now, symbols, mismatch)
   @candidates = pool.survivors(beam, @leader().position + 1)
   @observed_at = now
   @leader_cost = proof_only(pool.cost_of(@leader()))
@@ -261,6 +269,7 @@ fn offer_steps<Symbol: Owned>(
   candidate: Candidate,
   keeps_void: Bool,
   layout: Layout,
+  times: Times,
   pace: Pace,
   now: Duration,
   symbols: [Symbol],
@@ -294,9 +303,10 @@ fn offer_steps<Symbol: Owned>(
   }
 
   claim pool.has_improved_on(old pool)
-  claim every move in moves_from(layout, candidate.position) {
+  claim every move in moves_from(layout, candidate.position, candidate.trail, times) {
     cost = mismatch(symbols[move.symbol])
-    if candidate.after_move(move, cost, layout, pace, now) is some(moved) and not moved.is_void {
+    if candidate.after_move(move, cost, layout, times, pace, now) is some(moved)
+        and not moved.is_void {
       pool.has_within(moved.position, false, moved.cost)
     }
   }
@@ -326,22 +336,25 @@ fn offer_steps<Symbol: Owned>(
     }
   }
 
-  for index, move in moves_from(layout, candidate.position) {
+  for index, move in moves_from(layout, candidate.position, candidate.trail, times) {
     invariant pool.has_improved_on(old pool)
-    invariant every done in moves_from(layout, candidate.position)[..index] {
+    invariant every done in moves_from(
+      layout, candidate.position, candidate.trail, times,
+    )[..index] {
       cost = mismatch(symbols[done.symbol])
-      if candidate.after_move(done, cost, layout, pace, now) is some(moved) and not moved.is_void {
+      if candidate.after_move(done, cost, layout, times, pace, now) is some(moved)
+          and not moved.is_void {
         pool.has_within(moved.position, false, moved.cost)
       }
     }
 
-    invariant every done in moves_from(layout, position)[..index] {
-      is_faithful = done.kind is :next and mismatch(symbols[done.symbol]) == 0
+    invariant every done in moves_from(layout, position, candidate.trail, times)[..index] {
+      is_faithful = done.is_as_written() and mismatch(symbols[done.symbol]) == 0
       if candidate.is_flawless and is_faithful { pool.has_flawless(done.symbol + 1) }
     }
 
     mismatch_cost = mismatch(symbols[move.index_in(layout)])
-    if candidate.after_move(move, mismatch_cost, layout, pace, now) is some(moved) {
+    if candidate.after_move(move, mismatch_cost, layout, times, pace, now) is some(moved) {
       if keeps_void or not moved.is_void { pool.offer(moved) }
     }
   }
@@ -405,6 +418,7 @@ fn Search.search_widely<Symbol: Owned>(
   self,
   edit pool: Pool,
   leaving_cost: Int,
+  times: Times,
   pace: Pace,
   now: Duration,
   symbols: [Symbol],
@@ -442,7 +456,7 @@ fn Search.search_widely<Symbol: Owned>(
   }
 
   cost = Int(jump_cost(leaving_cost, @layout))
-  var landings = Landings(@finished_from(0), @restarts), mean_weight = 0.0
+  var landings = Landings(@finished_from(0, times), @restarts), mean_weight = 0.0
   for symbol in 0..@layout.size {
     invariant landings.may_be_asked(symbol) and @may_use(landings)
     invariant every at in 0..symbol {
@@ -465,7 +479,8 @@ fn Search.search_widely<Symbol: Owned>(
 
     mismatch_cost = mismatch(symbols[symbol])
     if not costs.is_alike(mismatch_cost) { continue }
-    pool.offer(after_jump(symbol, landings.repeat_at(symbol), cost + mismatch_cost, @layout, now))
+    taken = landings.repeat_at(symbol)
+    pool.offer(after_jump(symbol, taken, cost + mismatch_cost, @layout, times, now))
 
     stride: Stride? = if symbol > 0 and @observed_at is some(since) {
       Stride { written: @layout.length_of(symbol - 1), taken: now - since }
@@ -481,7 +496,7 @@ fn Search.search_widely<Symbol: Owned>(
 
 // The restarts that the next observation could go on with or begin. A jump to a passage's first
 // half has to pass the end of that half before it needs one, so no other symbol has to be watched.
-fn Search.open_restarts(self) -> List<Restart> {
+fn Search.open_restarts(self, times: Times) -> List<Restart> {
   claim every restart in result {
     @restarts.has(restart)
       or (@layout.repeats.has(restart.repeat)
@@ -489,17 +504,22 @@ fn Search.open_restarts(self) -> List<Restart> {
         and restart.at == end_of_first_half(restart.repeat))
   }
 
-  @restarts + @finished_from(0).map(repeat => Restart { repeat, at: end_of_first_half(repeat) })
+  @restarts
+    + @finished_from(0, times).map(repeat => Restart { repeat, at: end_of_first_half(repeat) })
 }
 
-// The passages that end at `first` or later, and that the follower was last sure were behind the
-// performer. Wrong symbols alone don't put one there, since they may have been noise before it.
-fn Search.finished_from(self, first: Int) -> List<Repeat> {
-  @layout.repeats_ending(first, @confirmed).filter(repeat => repeat.from < @confirmed_heard_to)
+// The passages that end at `first` or later, that may still be repeated, and that the follower was
+// last sure were behind the performer. Wrong symbols alone don't put one there, since they may have
+// been noise before it.
+fn Search.finished_from(self, first: Int, times: Times) -> List<Repeat> {
+  @layout.repeats_ending(first, @confirmed).filter(repeat => {
+    repeat.from < @confirmed_heard_to and repeat.is_permitted_in(times.of(repeat))
+  })
 }
 
 fn Search.restarts_after<Symbol: Owned>(
   self,
+  times: Times,
   symbols: [Symbol],
   mismatch: fn(Symbol) -> Mismatch,
 ) -> List<Restart> {
@@ -509,7 +529,7 @@ fn Search.restarts_after<Symbol: Owned>(
   }
 
   var restarts = List<Restart>()
-  for restart in @open_restarts() {
+  for restart in @open_restarts(times) {
     if restart.at < restart.repeat.to
         and symbols.get(restart.at) is some(written)
         and costs.is_alike(mismatch(written)) {
@@ -522,7 +542,7 @@ fn Search.restarts_after<Symbol: Owned>(
 
 // The short jumps that the next observation could go on with. It could begin one too, if nothing
 // has been heard since the follower was sure.
-fn Search.open_short_jumps(self) -> List<ShortJump> {
+fn Search.open_short_jumps(self, times: Times) -> List<ShortJump> {
   claim every jump in result { @may_go_on_with(jump) }
 
   var jumps = copy @short_jumps
@@ -531,7 +551,7 @@ fn Search.open_short_jumps(self) -> List<ShortJump> {
   // After an aside, there's no such thing as a slip backward.
   end = if @leader().is_aside { @confirmed } else { @confirmed - max_restated }
   first = max(@confirmed - max_restated - max_misses, 0)
-  finished = @finished_from(first)
+  finished = @finished_from(first, times)
   if finished.is_empty() { return jumps }
 
   var landings = Landings(finished, [])
@@ -540,9 +560,7 @@ fn Search.open_short_jumps(self) -> List<ShortJump> {
     invariant every repeat: Repeat { not landings.is_restarted(repeat) }
 
     if landings.repeat_at(at) is some(repeat) and not @has_landed_before(at) {
-      var trail = Trail()
-      trail.add(:repeated(repeat))
-      jumps.push(ShortJump { at, trail })
+      jumps.push(ShortJump { at, trail: trail_after_turn(Trail(), repeat, @layout, times) })
     }
   }
 
@@ -558,6 +576,7 @@ fn Search.has_landed_before(self, at: Int) -> Bool {
 
 fn Search.short_jumps_after<Symbol: Owned>(
   self,
+  times: Times,
   now: Duration,
   symbols: [Symbol],
   mismatch: fn(Symbol) -> Mismatch,
@@ -574,9 +593,9 @@ fn Search.short_jumps_after<Symbol: Owned>(
   }
 
   var jumps = List<ShortJump>()
-  for jump in @open_short_jumps() {
+  for jump in @open_short_jumps(times) {
     if symbols.get(jump.at) is some(written) and costs.is_alike(mismatch(written)) {
-      trail = trail_through(jump.trail, none, jump.at, @layout, now)
+      trail = trail_through(jump.trail, none, jump.at, @layout, times, now)
       jumps.push(ShortJump { at: jump.at + 1, trail })
     }
   }

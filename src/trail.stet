@@ -2,6 +2,7 @@
 // sure of that candidate.
 
 import ./script { Repeat }
+import ./times { Times }
 
 pub type Mark =
   | performed(Size, Duration)  // A symbol that has a cue, and when it was observed.
@@ -9,7 +10,16 @@ pub type Mark =
 
 // Candidates branch on every observation, so a trail shares its past with the one that it came
 // from.
-pub type Trail { latest: Frozen<Link>? }
+pub type Trail {
+  latest: Frozen<Link>?,
+
+  // The repeats among the marks, in order, without those that a later one holds. A time through is
+  // found from these, since the marks grow for as long as the follower is unsure.
+  turns: Frozen<List<Turn>>? = none,
+}
+
+// A repeat that was taken, and the time through that it led to.
+data Turn { repeat: Repeat, time: Int }
 
 type Link { mark: Mark, earlier: Frozen<Link>? }
 
@@ -19,6 +29,24 @@ pub fn Trail.add(edit self, mark: Mark) {
   claim @all() == (old self).all() + [mark]
 
   @latest = Frozen.of(Link { mark, earlier: @latest })
+}
+
+// Counts a repeat that's being taken. A script without counts has no need of this.
+pub fn Trail.count_turn(edit self, repeat: Repeat, times: Times) {
+  var turns = List<Turn>()
+  if @turns is some(earlier) {
+    turns = earlier.filter(turn => not repeat.holds(turn.repeat))
+  }
+
+  turns.push(Turn { repeat, time: repeat.time_after(@time_through(repeat, times)) })
+  @turns = Frozen.of(turns)
+}
+
+// Which time through a counted passage is in, given the times when the trail began.
+pub fn Trail.time_through(self, repeat: Repeat, times: Times) -> Int {
+  turns = @turns else return times.of(repeat)
+  turn = turns.last_where(turn => turn.repeat.holds(repeat)) else return times.of(repeat)
+  if turn.repeat == repeat { turn.time } else { 1 }
 }
 
 // The oldest comes first.
