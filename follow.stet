@@ -123,13 +123,14 @@ pub fn Follower.new(
   }
 
   layout = Layout(script)
+  cues = CueSheet(script.cues, layout)
   Follower {
     symbols: take script.symbols,
     likeness,
     confidence_needed,
     search: Search(layout),
     pace: Pace(),
-    cues: CueSheet(script.cues),
+    cues,
   }
 }
 
@@ -234,7 +235,7 @@ pub fn Follower.observe(edit self, symbol: Symbol, time: Duration) -> Update fai
   if state is :following { @pace.trust() } else { @pace.doubt() }
 
   reports: List<CueReport> = if state is :following {
-    @cues.catch_up(@search.confirm(), position, time)
+    @cues.catch_up(@search.confirm(@cues.times), position, time)
   } else {
     []
   }
@@ -348,7 +349,7 @@ spec fn Follower.holds_repeat(self, repeat: Repeat) -> Bool { @search.has_taken(
 // a symbol in its first half, or have done one of those while the follower was unsure.
 spec fn Follower.may_repeat(self, repeat: Repeat, symbol: Symbol) -> Bool {
   @search.is_at_turn(repeat)
-    or (repeat.to <= @search.confirmed
+    or (repeat.to <= @search.finished_to
       and any at in 0..@symbols.size { is_in_first_half(repeat, at) and @is_like(at, symbol) })
     or @holds_repeat(repeat)
 }

@@ -2,6 +2,7 @@
 
 import ./costs { Mismatch, SlipLength }
 import ./pace { Pace, Stride }
+import ./route
 import ./script { Layout, Repeat, Sign }
 import ./times { Times }
 import ./trail { Mark, Trail }
@@ -54,7 +55,8 @@ pub data Move {
   kind: MoveKind,
   repeat: Repeat? = none,
 
-  // Whether it goes against a count, which is a slip in itself.
+  // Whether it leaves a passage early or goes into a first ending on the last time, which is a
+  // slip in itself.
   departs: Bool = false,
 }
 
@@ -96,22 +98,62 @@ internal fn moves_from(layout: Layout, position: Int, trail: Trail, times: Times
     }
   }
 
-  // The first sign within reach that sends a faithful performer elsewhere.
-  diversion: Sign? = layout.signs_between(position, position + max_omitted)
-    .first_where(sign => sign.diverts_in(trail.time_through(sign.repeat, times)))
+  var leg = Leg { at: position }, moves = leg.moves(position, layout, trail, times)
+  while leg.after_first_ending(layout, trail, times) is some(next) {
+    decreases layout.size - leg.at
 
-  var moves = List<Move>()
-  for symbol in position..min(position + max_omitted + 1, layout.size) {
-    kind = onward(symbol - position, layout.time_between(position, symbol))
-    moves.push(Move { symbol, kind, departs: diversion is some(sign) and sign.at <= symbol })
+    leg = next
+    moves.append(leg.moves(position, layout, trail, times))
   }
 
-  repeats = layout.repeats_ending(position, position + max_omitted)
-  for repeat in repeats {
-    if not repeat.is_permitted_in(trail.time_through(repeat, times)) { continue }
+  for back in 1..min(max_restated, position) + 1 {
+    invariant reaches(moves, position - back + 1, min(position + 3, layout.size))
 
-    departs = diversion is some(sign) and sign.repeat != repeat and repeat.holds(sign.repeat)
-    before = repeat.to - position
+    moves.push(Move { symbol: position - back, kind: :restating(back) })
+    symbol = route.symbol_before(position, back, layout, trail, times)
+    if 0 <= symbol < position - back { moves.push(Move { symbol, kind: :restating(back) }) }
+  }
+
+  moves
+}
+
+// A part of the way ahead that's in the script's order. The first begins at the performer's
+// position, and each of the others just after a first ending that's passed over.
+data Leg {
+  at: Size,
+
+  // How many symbols are left out on the way here, apart from those endings, and how long they
+  // last.
+  omitted: Omitted = 0,
+  written: Duration = 0s,
+  departs: Bool = false,
+
+  // The passage that was left to get here.
+  left: Repeat? = none,
+}
+
+type Omitted = Int where 0 <= it <= max_omitted
+
+// The moves from the position that go on along this leg, or take a repeat from it.
+fn Leg.moves(self, position: Int, layout: Layout, trail: Trail, times: Times) -> List<Move> {
+  diversion = @diversion(layout, trail, times)
+
+  var moves = List<Move>()
+  for symbol in @at..min(@reach() + 1, layout.size) {
+    kind = onward(@omitted_before(symbol), @time_until(symbol, layout))
+    departs = @departs or (diversion is some(sign) and sign.at <= symbol)
+    moves.push(Move { symbol, kind, departs })
+  }
+
+  repeats = layout.repeats_ending(@at, @reach())
+  for repeat in repeats {
+    if @has_left(repeat) or not repeat.is_permitted_in(trail.time_through(repeat, times)) {
+      continue
+    }
+
+    departs =
+      @departs or (diversion is some(sign) and sign.repeat != repeat and repeat.holds(sign.repeat))
+    before = @omitted_before(repeat.to)
     for symbol in repeat.from..min(repeat.from + max_omitted - before + 1, repeat.to) {
       invariant if before == 0 and symbol > repeat.from { takes(moves, repeat) }
 
@@ -119,18 +161,42 @@ internal fn moves_from(layout: Layout, position: Int, trail: Trail, times: Times
       omitted = before + symbol - repeat.from
       if omitted >= position - symbol { continue }
 
-      written = layout.time_between(position, repeat.to) + layout.time_between(repeat.from, symbol)
+      written = @time_until(repeat.to, layout) + layout.time_between(repeat.from, symbol)
       moves.push(Move { symbol, kind: onward(omitted, written), repeat, departs })
     }
   }
 
-  for back in 1..min(max_restated, position) + 1 {
-    invariant reaches(moves, position - back + 1, min(position + 3, layout.size))
-
-    moves.push(Move { symbol: position - back, kind: :restating(back) })
-  }
-
   moves
+}
+
+// The next leg, if a first ending begins within this one's reach.
+fn Leg.after_first_ending(self, layout: Layout, trail: Trail, times: Times) -> Leg? {
+  sign = try layout.signs_between(@at, @reach()).first_where(sign => not sign.is_end())
+  Leg {
+    at: sign.repeat.to,
+    omitted: @omitted_before(sign.at),
+    written: @time_until(sign.at, layout),
+    departs: @departs or @diversion(layout, trail, times) != sign,
+    left: sign.repeat,
+  }
+}
+
+// The first sign within reach that sends a faithful performer elsewhere.
+fn Leg.diversion(self, layout: Layout, trail: Trail, times: Times) -> Sign? {
+  layout.signs_between(@at, @reach()).first_where(sign => {
+    not @has_left(sign.repeat) and sign.diverts_in(trail.time_through(sign.repeat, times))
+  })
+}
+
+// The furthest position that one slip gets to.
+fn Leg.reach(self) -> Int { @at + max_omitted - @omitted }
+
+fn Leg.has_left(self, repeat: Repeat) -> Bool { @left is some(passage) and passage.holds(repeat) }
+
+fn Leg.omitted_before(self, position: Int) -> Int { @omitted + position - @at }
+
+fn Leg.time_until(self, position: Int, layout: Layout) -> Duration {
+  @written + layout.time_between(@at, position)
 }
 
 // The move's symbol, as an index that generic code can use with no guard of its own.

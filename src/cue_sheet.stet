@@ -1,6 +1,6 @@
 // Keeps track of which cues have been reported, so that none fires twice or is passed in silence.
 
-import ./script { Cue, Repeat }
+import ./script { Cue, Layout, Repeat }
 import ./times { Times }
 import ./trail { Mark }
 
@@ -23,13 +23,45 @@ pub type Outcome =
 // A cue that was skipped can still fire, if the performer goes back for it.
 type Progress = waiting | skipped | fired
 
-type Entry { cue: Cue, pass: Int = 1, progress: Progress = :waiting }
+// What the times through make of a cue. They only change with its pass, so this does too.
+type Role =
+  | called_for
+  | excused  // It's in a first ending on the last time.
+
+type Entry {
+  cue: Cue,
+
+  // The counted passages that it's in, with the innermost first.
+  passages: List<Repeat>,
+  pass: Int = 1,
+  role: Role,
+  progress: Progress = :waiting,
+}
+
+fn Entry.new(cue: Cue, layout: Layout) -> Entry {
+  passages = layout.counted_around(cue.at)
+  role = role_of(cue, passages, Times())
+  Entry { cue, passages, role }
+}
+
+fn role_of(cue: Cue, passages: [Repeat], times: Times) -> Role {
+  if passages.any(passage => passage.leaves_out(cue.at, times.of(passage))) {
+    :excused
+  } else {
+    :called_for
+  }
+}
+
+fn Entry.may_fire(self) -> Bool { @role is :called_for and @progress is not :fired }
+
+// It has yet to be reported in its pass, and has to be.
+fn Entry.is_owed(self) -> Bool { @role is not :excused and @progress is :waiting }
 
 pub type CueSheet {
   // These are in the order of their symbols.
   entries: List<Entry>,
 
-  // No entry before this one is waiting.
+  // No entry before this one is owed a report.
   cursor: Int,
 
   // The times through that the passes so far have led to.
@@ -41,16 +73,16 @@ pub type CueSheet {
   claim is_in_order(@entries)
   claim every entry in @entries { entry.pass >= 1 }
   claim 0 <= @cursor <= @entries.size
-  claim every entry in @entries[..@cursor] { entry.progress is not :waiting }
+  claim every entry in @entries[..@cursor] { not entry.is_owed() }
   claim agrees(@entries, @history)
   claim has_no_doubles(@history)
 
-pub fn CueSheet.new(cues: [Cue]) -> CueSheet {
+pub fn CueSheet.new(cues: [Cue], layout: Layout) -> CueSheet {
   claim result.history.size == 0 and is_permutation(result.cues(), cues)
   claim every number in 0..cues.size { result.pass_of(number) == 1 }
   claim if cues.all(cue => cue.at >= 0) { result.has_fired_up_to(0) }
 
-  entries = cues.sorted_by(cue => cue.at).map(cue => Entry { cue })
+  entries = cues.sorted_by(cue => cue.at).map(cue => Entry(cue, layout))
   CueSheet { entries, cursor: 0, times: Times(), history: proof_only([]) }
 }
 
@@ -151,7 +183,7 @@ pub fn CueSheet.next_from(self, position: Int) -> Cue? {
   claim if result is some(cue) { cue.at >= position and @cues().has(cue) }
   claim @is_next_from(position, result)
 
-  @entries[@first_from(position)..].first_where(entry => entry.progress is not :fired)?.cue
+  @entries[@first_from(position)..].first_where(entry => entry.may_fire())?.cue
 }
 
 fn CueSheet.skip_before(edit self, position: Int, edit reports: List<CueReport>) {
@@ -166,7 +198,7 @@ fn CueSheet.skip_before(edit self, position: Int, edit reports: List<CueReport>)
   }
 
   while @cursor < @entries.size and @entries[@cursor].cue.at < position {
-    if @entries[@cursor].progress is :waiting { reports.push(@report(@cursor, :skipped)) }
+    if @entries[@cursor].is_owed() { reports.push(@report(@cursor, :skipped)) }
     @cursor += 1
   }
 }
@@ -187,7 +219,7 @@ fn CueSheet.fire_at(edit self, symbol: Size, delay: Duration, edit reports: List
   }
 
   for number in @first_from(symbol)..@first_from(symbol + 1) {
-    if @entries[number].progress is not :fired { reports.push(@report(number, :due(delay))) }
+    if @entries[number].may_fire() { reports.push(@report(number, :due(delay))) }
   }
 }
 
@@ -195,6 +227,8 @@ fn CueSheet.begin_pass(edit self, repeat: Repeat) {
   @times.begin_next(repeat)
   first = @first_from(repeat.from)
   for number in first..@first_from(repeat.to) {
+    @entries[number].role = role_of(@entries[number].cue, @entries[number].passages, @times)
+
     // This would take centuries at a billion repeats a second. The cue then stays in its last pass.
     if @entries[number].pass == Int.max_value() { continue }
     @entries[number].pass += 1

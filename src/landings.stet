@@ -7,6 +7,16 @@ import ./script { Repeat }
 // only looked for further in.
 pub data Restart { repeat: Repeat, at: Int }
 
+// Watches for a jump back that would begin this time through the passage.
+pub fn Restart.new(repeat: Repeat, time: Int) -> Restart {
+  at = end_of_first_half(repeat)
+  if repeat.first_ending is some(start) and repeat.leaves_out(at, time) {
+    return Restart { repeat, at: start - 1 }
+  }
+
+  Restart { repeat, at }
+}
+
 // The symbols have to be asked about in order, so that a whole search sorts through the passages
 // only once.
 pub type Landings {

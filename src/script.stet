@@ -21,6 +21,9 @@ pub data Repeat {
 
   // How many times the passage is performed in all. Without a count, it's any number of times.
   count: Int? = none,
+
+  // The symbols from this one to the passage's end are left out the last time. It needs a count.
+  first_ending: Int? = none,
 }
 
 // The other passage is this one, or lies inside it.
@@ -37,16 +40,26 @@ pub fn Repeat.time_after(self, time: Int) -> Int {
   if @is_due_in(time) { time + 1 } else { time }
 }
 
-// Whether it would be unclear which of the two passages a count belongs to.
-fn Repeat.clashes_with(self, counted: Repeat) -> Bool {
-  @from < counted.to and counted.from < @to and @holds(counted) == counted.holds(self)
+// Whether the symbol is in the first ending, and this is the last time through.
+pub fn Repeat.leaves_out(self, symbol: Int, time: Int) -> Bool {
+  @first_ending is some(start) and start <= symbol < @to and not @is_due_in(time)
 }
 
-// A position where the way on depends on the time through a counted passage, which is at its end.
+// Whether it would be unclear which of the two passages a count belongs to.
+fn Repeat.clashes_with(self, counted: Repeat) -> Bool {
+  if @to <= counted.from or counted.to <= @from { return false }
+  if not counted.holds(self) { return not @holds(counted) }
+  @holds(counted) or (counted.first_ending is some(start) and @from < start < @to)
+}
+
+// A position where the way on depends on the time through a counted passage. That's its end, or
+// the start of its first ending.
 pub data Sign { at: Int, repeat: Repeat }
 
 // Whether the written way leaves the script's order here, in this time through the passage.
-pub fn Sign.diverts_in(self, time: Int) -> Bool { @repeat.is_due_in(time) }
+pub fn Sign.diverts_in(self, time: Int) -> Bool { @repeat.is_due_in(time) == @is_end() }
+
+pub fn Sign.is_end(self) -> Bool { @at == @repeat.to }
 
 // A cue is due when the symbol whose index is `at` is performed.
 pub data Cue { at: Int, name: Text }
@@ -58,6 +71,7 @@ pub type ScriptError =
   | cue_outside(Int)
   | bad_repeat(Int)
   | count_below_two(Int)
+  | bad_first_ending(Int)
 
   // The repeat that's at fault, and the counted one that it clashes with.
   | clashing_repeat(Int, Int)
@@ -71,8 +85,9 @@ ScriptError is Shown {
       :cue_outside(index) => "cue {index} isn't at one of the script's symbols"
       :bad_repeat(index) => "repeat {index} is empty, or goes outside the script"
       :count_below_two(index) => "repeat {index} has a count below two"
-      :clashing_repeat(index, counted) =>
-        "repeat {index} has the same bounds as counted repeat {counted}, or crosses one of them"
+      :bad_first_ending(index) =>
+        "repeat {index}'s first ending needs a count, and must begin partway through the passage"
+      :clashing_repeat(index, counted) => "repeat {index} has the same bounds as counted repeat {counted}, or crosses its start, its end or the start of its first ending"
     }
   }
 }
@@ -144,6 +159,11 @@ pub fn Layout.new<Symbol: Owned>(script: Script<Symbol>) -> Layout fails ScriptE
 
 fn check_counts(repeats: [Repeat]) fails ScriptError {
   for index, repeat in repeats {
+    if repeat.first_ending is some(start)
+        and (repeat.count is none or not repeat.from < start < repeat.to) {
+      fail :bad_first_ending(index)
+    }
+
     count = repeat.count else continue
     if count < 2 { fail :count_below_two(index) }
     for other_index, other in repeats {
@@ -158,9 +178,10 @@ fn signs_of(repeats: [Repeat]) -> List<Sign> {
   var signs = List<Sign>()
   for repeat in repeats {
     if repeat.count is not none { signs.push(Sign { at: repeat.to, repeat }) }
+    if repeat.first_ending is some(start) { signs.push(Sign { at: start, repeat }) }
   }
 
-  signs.sorted_by(sign => (sign.at, -i128(sign.repeat.from)))
+  signs.sorted_by(sign => (sign.at, not sign.is_end(), -i128(sign.repeat.from)))
 }
 
 pub fn Layout.has_counts(self) -> Bool { not @signs.is_empty() }
@@ -175,7 +196,7 @@ pub fn Layout.signs_between(self, first: Int, last: Int) -> [Sign] {
 pub fn Layout.counted_around(self, symbol: Int) -> List<Repeat> {
   var around = List<Repeat>()
   for sign in @signs_between(symbol, @size) {
-    if sign.repeat.from <= symbol < sign.at { around.push(sign.repeat) }
+    if sign.is_end() and sign.repeat.from <= symbol < sign.at { around.push(sign.repeat) }
   }
 
   around
@@ -220,20 +241,27 @@ pub spec fn Script.is_valid(self) -> Bool {
 }
 
 // A count is at least two, and each other repeat is apart from its passage, around it or inside it.
+// A first ending has a count, and begins after the passage's first symbol and in no repeat inside
+// it.
 spec fn are_counts_valid(repeats: [Repeat]) -> Bool {
   every index, counted in repeats {
-    if counted.count is some(count) {
-      count >= 2 and every other_index, other in repeats {
-        other_index == index or fits_with(other, counted)
+    (if counted.first_ending is some(start) {
+      counted.count is not none and counted.from < start < counted.to
+    })
+      and if counted.count is some(count) {
+        count >= 2 and every other_index, other in repeats {
+          other_index == index or fits_with(other, counted)
+        }
       }
-    }
   }
 }
 
 spec fn fits_with(other: Repeat, counted: Repeat) -> Bool {
   is_apart = other.to <= counted.from or counted.to <= other.from
   is_around = other.from <= counted.from and counted.to <= other.to
-  is_inside = counted.from <= other.from and other.to <= counted.to
+  is_inside = counted.from <= other.from
+    and other.to <= counted.to
+    and if counted.first_ending is some(start) { other.to <= start or start <= other.from }
   is_apart or ((other.from, other.to) != (counted.from, counted.to) and (is_around or is_inside))
 }
 

@@ -41,9 +41,22 @@ test "a count is at least two" {
   expect Layout(with_repeats([Repeat { from: 12, to: 14 }, repeat])) fails :count_below_two(1)
 }
 
-test "no repeat has the same bounds as a counted one, or partly overlaps it" {
-  (from, to) = each((2, 10), (0, 5), (9, 11))
-  counted = Repeat { from: 2, to: 10, count: 2 }
+const verse = Repeat { from: 2, to: 10, count: 2, first_ending: 7 }
+
+test "a first ending needs a count, and begins partway through its passage" {
+  (count, first_ending) = each((some(2), 2), (some(2), 10), (some(2), -1), (none, 7))
+  repeats: List<Repeat> = [Repeat { from: 0, to: 5 }, Repeat { ..verse, count, first_ending }]
+  expect Layout(with_repeats(repeats)) fails :bad_first_ending(1)
+}
+
+test "a repeat may be beside a counted one, around it, or on either side of its first ending" {
+  (from, to) = each((0, 2), (10, 12), (0, 10), (2, 11), (3, 7), (7, 10))
+  expect Layout(with_repeats([verse, Repeat { from, to, count: each(none, 2) }])) succeeds
+}
+
+test "no repeat has the same bounds as a counted one, or crosses them or its first ending's start" {
+  (from, to) = each((2, 10), (0, 5), (9, 11), (5, 9), (2, 8), (0, 7))
+  counted = verse
   other = Repeat { from, to }
   expect Layout(with_repeats([counted, other])) fails :clashing_repeat(1, 0)
   expect Layout(with_repeats([other, counted])) fails :clashing_repeat(0, 1)
@@ -57,5 +70,7 @@ test "a refusal says what's wrong" {
   expect "{ScriptError.bad_repeat(0)}" == "repeat 0 is empty, or goes outside the script"
   expect "{ScriptError.count_below_two(2)}" == "repeat 2 has a count below two"
   expect "{ScriptError.clashing_repeat(1, 0)}"
-    == "repeat 1 has the same bounds as counted repeat 0, or crosses one of them"
+    == "repeat 1 has the same bounds as counted repeat 0, or crosses its start, its end or the start of its first ending"
+  expect "{ScriptError.bad_first_ending(0)}"
+    == "repeat 0's first ending needs a count, and must begin partway through the passage"
 }

@@ -8,9 +8,10 @@ import ./candidate {
   trail_after_turn, trail_through,
 }
 import ./costs { Mismatch }
-import ./landings { Landings, Restart, end_of_first_half, is_in_first_half }
+import ./landings { Landings, Restart, is_in_first_half }
 import ./pace { Pace, Stride }
 import ./pool { Pool }
+import ./route
 import ./script { Layout, Repeat, may_go_on, opens_a_repeat }
 import ./times { Times }
 import ./trail { Mark, Trail }
@@ -38,7 +39,11 @@ pub type Search {
   pub readonly observed_at: Duration?,
 
   // The last position that the follower was sure of.
-  pub readonly confirmed: Size,
+  confirmed: Size,
+
+  // The passages that end here or earlier were behind the performer then. It's further on than that
+  // position if they were about to leave out a first ending.
+  pub readonly finished_to: Size = 0,
 
   // How far the script had been heard by then. It's less if the last symbols were wrong.
   confirmed_heard_to: Int = 0,
@@ -99,7 +104,7 @@ pub fn Search.advance<Symbol: Owned>(
 ) {
   require symbols.size == @layout.size, @is_before(now)
 
-  claim identical(@layout, old @layout) and @confirmed == old @confirmed and @observed_at == now
+  claim identical(@layout, old @layout) and @finished_to == old @finished_to and @observed_at == now
 
   // A cue comes within reach only through a symbol near it, or a repeat's turn.
   claim every at: Int {
@@ -500,19 +505,18 @@ fn Search.open_restarts(self, times: Times) -> List<Restart> {
   claim every restart in result {
     @restarts.has(restart)
       or (@layout.repeats.has(restart.repeat)
-        and restart.repeat.to <= @confirmed
-        and restart.at == end_of_first_half(restart.repeat))
+        and restart.repeat.to <= @finished_to
+        and is_in_first_half(restart.repeat, restart.at))
   }
 
-  @restarts
-    + @finished_from(0, times).map(repeat => Restart { repeat, at: end_of_first_half(repeat) })
+  @restarts + @finished_from(0, times).map(repeat => Restart(repeat, times.next_of(repeat)))
 }
 
 // The passages that end at `first` or later, that may still be repeated, and that the follower was
 // last sure were behind the performer. Wrong symbols alone don't put one there, since they may have
 // been noise before it.
 fn Search.finished_from(self, first: Int, times: Times) -> List<Repeat> {
-  @layout.repeats_ending(first, @confirmed).filter(repeat => {
+  @layout.repeats_ending(first, @finished_to).filter(repeat => {
     repeat.from < @confirmed_heard_to and repeat.is_permitted_in(times.of(repeat))
   })
 }
@@ -533,7 +537,9 @@ fn Search.restarts_after<Symbol: Owned>(
     if restart.at < restart.repeat.to
         and symbols.get(restart.at) is some(written)
         and costs.is_alike(mismatch(written)) {
-      restarts.push(Restart { ..restart, at: restart.at + 1 })
+      repeat = restart.repeat
+      is_left_out = repeat.leaves_out(restart.at + 1, times.next_of(repeat))
+      restarts.push(Restart { repeat, at: if is_left_out { repeat.to } else { restart.at + 1 } })
     }
   }
 
@@ -549,8 +555,8 @@ fn Search.open_short_jumps(self, times: Times) -> List<ShortJump> {
   if @leader().heard_to != @confirmed_heard_to { return jumps }
 
   // After an aside, there's no such thing as a slip backward.
-  end = if @leader().is_aside { @confirmed } else { @confirmed - max_restated }
-  first = max(@confirmed - max_restated - max_misses, 0)
+  end = if @leader().is_aside { @confirmed } else { @confirmed_less(max_restated, times) }
+  first = max(@confirmed_less(max_restated + max_misses, times), 0)
   finished = @finished_from(first, times)
   if finished.is_empty() { return jumps }
 
@@ -565,6 +571,10 @@ fn Search.open_short_jumps(self, times: Times) -> List<ShortJump> {
   }
 
   jumps
+}
+
+fn Search.confirmed_less(self, back: Size, times: Times) -> Int {
+  route.symbol_before(@confirmed, back, @layout, Trail(), times)
 }
 
 // The leader took the last observation for noise, but it fits the symbol before this one. So a jump
@@ -596,7 +606,7 @@ fn Search.short_jumps_after<Symbol: Owned>(
   for jump in @open_short_jumps(times) {
     if symbols.get(jump.at) is some(written) and costs.is_alike(mismatch(written)) {
       trail = trail_through(jump.trail, none, jump.at, @layout, times, now)
-      jumps.push(ShortJump { at: jump.at + 1, trail })
+      jumps.push(ShortJump { at: route.symbol_after(jump.at + 1, @layout, trail, times), trail })
     }
   }
 
@@ -611,7 +621,7 @@ fn jump_cost(leaving_cost: Int, layout: Layout) -> u32 {
 }
 
 // Accepts the leader's account, and returns what has happened in it since it was last accepted.
-pub fn Search.confirm(edit self) -> List<Mark> {
+pub fn Search.confirm(edit self, times: Times) -> List<Mark> {
   claim every position: Int {
     (if (old self).is_faithful_at(position) { @is_faithful_at(position) })
       and if (old self).is_certain_at(position) { @is_certain_at(position) }
@@ -651,15 +661,21 @@ pub fn Search.confirm(edit self) -> List<Mark> {
   }
 
   claim @confirmed == @leader().position and @observed_at == old @observed_at
+  claim @finished_to == @confirmed
+    or @layout.repeats.any(repeat => repeat.first_ending == @confirmed)
 
-  var marks = replace(edit @candidates[0].trail, Trail()).marks()
-  if @short_jumps.first_where(jump => jump.at == @leader().position) is some(jump)
-      and not marks.any(mark => mark is :repeated(_)) {
-    marks = jump.trail.marks()
+  position = @leader().position
+  var trail = replace(edit @candidates[0].trail, Trail()), marks = trail.marks()
+  if @short_jumps.first_where(
+    jump => jump.at == route.symbol_after(position, @layout, jump.trail, times)
+  ) is some(jump) and not marks.any(mark => mark is :repeated(_)) {
+    trail = jump.trail
+    marks = trail.marks()
   }
 
   @short_jumps.clear()
-  @confirmed = @leader().position
+  @confirmed = position
+  @finished_to = route.symbol_after(position, @layout, trail, times)
   @confirmed_heard_to = @leader().heard_to
 
   // A rival could take the same repeat a little later, and if it won, the cues would fire again.
@@ -788,7 +804,7 @@ spec fn Search.may_have_jumped_to(self, repeat: Repeat) -> Bool {
 // Its passages are ones that have been finished, or may have been jumped to already.
 spec fn Search.may_use(self, landings: Landings) -> Bool {
   every repeat: Repeat {
-    (if landings.is_finished(repeat) { @layout.repeats.has(repeat) and repeat.to <= @confirmed })
+    (if landings.is_finished(repeat) { @layout.repeats.has(repeat) and repeat.to <= @finished_to })
       and if landings.is_restarted(repeat) { @may_have_jumped_to(repeat) }
   }
 }
@@ -796,7 +812,7 @@ spec fn Search.may_use(self, landings: Landings) -> Bool {
 // The jump is under way, or is about to land in the first half of a finished passage.
 spec fn Search.may_go_on_with(self, jump: ShortJump) -> Bool {
   @short_jumps.any(earlier => identical(earlier, jump)) or any repeat in @layout.repeats {
-    repeat.to <= @confirmed
+    repeat.to <= @finished_to
       and is_in_first_half(repeat, jump.at)
       and jump.trail.all() == [:repeated(repeat)]
   }
@@ -817,7 +833,7 @@ spec fn Search.is_jump_back<Symbol: Owned>(
   symbols: [Symbol],
   mismatch: fn(Symbol) -> Mismatch,
 ) -> Bool {
-  repeat.to <= @confirmed and any at in 0..symbols.size {
+  repeat.to <= @finished_to and any at in 0..symbols.size {
     is_in_first_half(repeat, at) and is_heard(at, symbols, mismatch)
   }
 }

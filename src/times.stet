@@ -13,9 +13,12 @@ pub fn Times.new() -> Times { Times { later: Map() } }
 // Which time through the passage is in, from 1. A repeat without a count is always in its first.
 pub fn Times.of(self, repeat: Repeat) -> Int { @later.get(repeat) else 1 }
 
+// The time through that taking the repeat would begin.
+pub fn Times.next_of(self, repeat: Repeat) -> Int { repeat.time_after(@of(repeat)) }
+
 // Begins the repeat's next time through, and the first of each passage inside it.
 pub fn Times.begin_next(edit self, repeat: Repeat) {
-  time = repeat.time_after(@of(repeat))
+  time = @next_of(repeat)
   @later.retain((other, _) => other == repeat or not repeat.holds(other))
   if repeat.count is not none { @later[repeat] = time }
 }
