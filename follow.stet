@@ -244,7 +244,9 @@ pub fn Follower.observe(edit self, symbol: Symbol, time: Duration) -> Update fai
 }
 
 // Ends the performance, and reports as skipped each cue that has had no report in its current pass,
-// in the script's order. That includes any that's being held while the follower is torn or lost.
+// in the script's order. That includes any that's being held while the follower is torn or lost, or
+// whose time through is still to come. It leaves out one whose time is past, or that's in a first
+// ending on the last time.
 //
 // Nothing else changes, so observations may still follow, and each of those cues may still fire.
 pub fn Follower.end_performance(edit self) -> List<CueReport> {

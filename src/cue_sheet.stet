@@ -26,7 +26,8 @@ type Progress = waiting | skipped | fired
 // What the times through make of a cue. They only change with its pass, so this does too.
 type Role =
   | called_for
-  | excused  // It's in a first ending on the last time.
+  | early    // Its time is still to come.
+  | excused  // Its time is past, or it's in a first ending on the last time.
 
 type Entry {
   cue: Cue,
@@ -45,11 +46,11 @@ fn Entry.new(cue: Cue, layout: Layout) -> Entry {
 }
 
 fn role_of(cue: Cue, passages: [Repeat], times: Times) -> Role {
-  if passages.any(passage => passage.leaves_out(cue.at, times.of(passage))) {
-    :excused
-  } else {
-    :called_for
-  }
+  if passages.any(passage => passage.leaves_out(cue.at, times.of(passage))) { return :excused }
+
+  named = cue.time_through else return :called_for
+  time = times.of(passages.first() else return :called_for)
+  if time < named { :early } else if time == named { :called_for } else { :excused }
 }
 
 fn Entry.may_fire(self) -> Bool { @role is :called_for and @progress is not :fired }
@@ -57,12 +58,28 @@ fn Entry.may_fire(self) -> Bool { @role is :called_for and @progress is not :fir
 // It has yet to be reported in its pass, and has to be.
 fn Entry.is_owed(self) -> Bool { @role is not :excused and @progress is :waiting }
 
+// Its time is still to come, and a performer in this place hasn't left its passage.
+fn Entry.may_yet_come(self, place: Repeat) -> Bool {
+  @role is :early and @passages.first() is some(passage) and passage.holds(place)
+}
+
+// An early cue isn't skipped while the performer is in its passage. The cursor goes past it, so
+// that the cues after it aren't looked at again and again, and comes back to `first` if they leave
+// `within`.
+data PutOff { first: Int, within: Repeat }
+
+fn PutOff.with_one(self, number: Int, passage: Repeat) -> PutOff {
+  within = Repeat { from: max(@within.from, passage.from), to: min(@within.to, passage.to) }
+  PutOff { first: min(@first, number), within }
+}
+
 pub type CueSheet {
   // These are in the order of their symbols.
   entries: List<Entry>,
 
-  // No entry before this one is owed a report.
+  // No entry before this one is owed a report, unless it has been put off.
   cursor: Int,
+  put_off: PutOff? = none,
 
   // The times through that the passes so far have led to.
   pub readonly times: Times,
@@ -73,7 +90,13 @@ pub type CueSheet {
   claim is_in_order(@entries)
   claim every entry in @entries { entry.pass >= 1 }
   claim 0 <= @cursor <= @entries.size
-  claim every entry in @entries[..@cursor] { not entry.is_owed() }
+  claim if @put_off is some(put_off) { put_off.first >= 0 }
+  claim every number, entry in @entries[..@cursor] {
+    if entry.is_owed() {
+      @put_off is some(put_off) and put_off.first <= number and entry.may_yet_come(put_off.within)
+    }
+  }
+
   claim agrees(@entries, @history)
   claim has_no_doubles(@history)
 
@@ -150,22 +173,22 @@ pub fn CueSheet.catch_up(
 
     match mark {
       :performed(symbol, time) => {
-        @skip_before(symbol, edit reports)
+        @skip_before(symbol, Repeat { from: symbol, to: symbol + 1 }, edit reports)
         @fire_at(symbol, now - time, edit reports)
       }
       :repeated(repeat) => {
-        @skip_before(repeat.to, edit reports)
+        @skip_before(repeat.to, repeat, edit reports)
         @begin_pass(repeat)
       }
     }
   }
 
-  @skip_before(position, edit reports)
+  @skip_before(position, Repeat { from: position, to: position }, edit reports)
   reports
 }
 
-// Reports as skipped each cue before the position that has had no report in its current pass.
-pub fn CueSheet.skip_rest(edit self, position: Int) -> List<CueReport> {
+// Reports as skipped each cue before the position that's owed a report in its current pass.
+pub fn CueSheet.skip_rest(edit self, position: Size) -> List<CueReport> {
   claim @history == old @history + result and @cues() == (old self).cues()
   claim @has_reported_before(position)
   claim if (old self).has_reported_before(position) { result.is_empty() }
@@ -174,7 +197,7 @@ pub fn CueSheet.skip_rest(edit self, position: Int) -> List<CueReport> {
   claim every number: Int { @pass_of(number) == (old self).pass_of(number) }
 
   var reports = List<CueReport>()
-  @skip_before(position, edit reports)
+  @skip_before(position, Repeat { from: position, to: position + 1 }, edit reports)
   reports
 }
 
@@ -186,7 +209,8 @@ pub fn CueSheet.next_from(self, position: Int) -> Cue? {
   @entries[@first_from(position)..].first_where(entry => entry.may_fire())?.cue
 }
 
-fn CueSheet.skip_before(edit self, position: Int, edit reports: List<CueReport>) {
+// `place` is the part of the script that the performer is in, or is repeating.
+fn CueSheet.skip_before(edit self, position: Int, place: Repeat, edit reports: List<CueReport>) {
   claim reports.starts_with(old reports) and @history == old @history + reports[old reports.size..]
   claim @has_reported_before(position)
   claim every report in reports[old reports.size..] {
@@ -197,8 +221,22 @@ fn CueSheet.skip_before(edit self, position: Int, edit reports: List<CueReport>)
     reports == old reports and @entries == old @entries
   }
 
+  if @put_off is some(put_off) and not put_off.within.holds(place) {
+    @cursor = min(@cursor, put_off.first)
+    @put_off = none
+  }
+
   while @cursor < @entries.size and @entries[@cursor].cue.at < position {
-    if @entries[@cursor].is_owed() { reports.push(@report(@cursor, :skipped)) }
+    entry = @entries[@cursor]
+    if entry.is_owed() {
+      if entry.may_yet_come(place) and entry.passages.first() is some(passage) {
+        @put_off =
+          (@put_off else PutOff { first: @cursor, within: passage }).with_one(@cursor, passage)
+      } else {
+        reports.push(@report(@cursor, :skipped))
+      }
+    }
+
     @cursor += 1
   }
 }

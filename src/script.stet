@@ -62,7 +62,14 @@ pub fn Sign.diverts_in(self, time: Int) -> Bool { @repeat.is_due_in(time) == @is
 pub fn Sign.is_end(self) -> Bool { @at == @repeat.to }
 
 // A cue is due when the symbol whose index is `at` is performed.
-pub data Cue { at: Int, name: Text }
+pub data Cue {
+  at: Int,
+  name: Text,
+
+  // The one time that it's for, from 1, through the innermost counted passage around it. Without
+  // this, it's for every time.
+  time_through: Int? = none,
+}
 
 // Why a script was refused. Each index is a place in one of the script's lists.
 pub type ScriptError =
@@ -75,6 +82,7 @@ pub type ScriptError =
 
   // The repeat that's at fault, and the counted one that it clashes with.
   | clashing_repeat(Int, Int)
+  | bad_time_through(Int)
 
 ScriptError is Shown {
   fn text(self) -> Text {
@@ -88,6 +96,8 @@ ScriptError is Shown {
       :bad_first_ending(index) =>
         "repeat {index}'s first ending needs a count, and must begin partway through the passage"
       :clashing_repeat(index, counted) => "repeat {index} has the same bounds as counted repeat {counted}, or crosses its start, its end or the start of its first ending"
+      :bad_time_through(index) =>
+        "cue {index} names a time through, and no counted passage performs its symbol that time"
     }
   }
 }
@@ -148,13 +158,28 @@ pub fn Layout.new<Symbol: Owned>(script: Script<Symbol>) -> Layout fails ScriptE
 
   check_counts(script.repeats)
 
-  Layout {
+  layout = Layout {
     size,
     starts,
     cued_symbols: Set.of(script.cues.map(cue => cue.at)),
     repeats: script.repeats.sorted_by(repeat => repeat.to),
     signs: signs_of(script.repeats),
   }
+
+  for index, cue in script.cues {
+    if cue.time_through is some(time) and not layout.is_performed_in(cue.at, time) {
+      fail :bad_time_through(index)
+    }
+  }
+
+  layout
+}
+
+// Whether the symbol is written to be performed that time through its innermost counted passage.
+fn Layout.is_performed_in(self, symbol: Int, time: Int) -> Bool {
+  around = @counted_around(symbol)
+  passage = around.first() else return false
+  passage.count is some(count) and 1 <= time <= count and not passage.leaves_out(symbol, time)
 }
 
 fn check_counts(repeats: [Repeat]) fails ScriptError {
@@ -238,6 +263,30 @@ pub spec fn Script.is_valid(self) -> Bool {
     and (every cue in @cues { 0 <= cue.at < @symbols.size })
     and (every repeat in @repeats { 0 <= repeat.from < repeat.to <= @symbols.size })
     and are_counts_valid(@repeats)
+    and every cue in @cues { is_time_valid(cue, @repeats) }
+}
+
+// If it names a time, its symbol is performed that time through its innermost counted passage.
+spec fn is_time_valid(cue: Cue, repeats: [Repeat]) -> Bool {
+  if cue.time_through is some(time) {
+    any passage in repeats {
+      is_innermost(passage, cue.at, repeats)
+        and passage.count is some(count)
+        and 1 <= time <= count
+        and if time == count and passage.first_ending is some(start) { cue.at < start }
+    }
+  }
+}
+
+// It's a counted passage around the symbol, and is inside all the others that are.
+pub spec fn is_innermost(passage: Repeat, at: Int, repeats: [Repeat]) -> Bool {
+  passage.is_counted_around(at) and every other in repeats {
+    if other.is_counted_around(at) { other.from <= passage.from and passage.to <= other.to }
+  }
+}
+
+pub spec fn Repeat.is_counted_around(self, at: Int) -> Bool {
+  @count is not none and @from <= at < @to
 }
 
 // A count is at least two, and each other repeat is apart from its passage, around it or inside it.

@@ -63,6 +63,26 @@ test "no repeat has the same bounds as a counted one, or crosses them or its fir
   expect Layout(with_repeats([counted, Repeat { ..other, count: 2 }])) fails :clashing_repeat(1, 0)
 }
 
+fn with_cue(take repeats: List<Repeat>, at: Int, time_through: Int) -> Script<Int> {
+  cues: List<Cue> = [Cue { at: 0, name: "any time" }, Cue { at, name: "one time", time_through }]
+  Script<Int> { ..with_repeats(repeats), cues }
+}
+
+test "a cue may only name a time when its symbol is performed" {
+  (at, time) = each((5, 0), (5, 3), (8, 2), (10, 1), (1, 1))
+  expect Layout(with_cue([verse, Repeat { from: 0, to: 12 }], at, time)) fails :bad_time_through(1)
+  expect Layout(with_cue([verse], each(2, 6), each(1, 2))) succeeds
+  expect Layout(with_cue([verse], each(7, 9), 1)) succeeds
+}
+
+test "a cue's time is through the innermost counted passage around it" {
+  repeats: List<Repeat> = [verse, Repeat { from: 7, to: 10, count: 3 }, Repeat { from: 8, to: 9 }]
+  expect Layout(with_cue(repeats, 8, 3)) succeeds
+  expect Layout(
+    with_cue([verse, Repeat { from: 0, to: 10, count: 3 }], 5, 3)
+  ) fails :bad_time_through(1)
+}
+
 test "a refusal says what's wrong" {
   expect "{ScriptError.wrong_length_count(3, 2)}" == "the script has 3 lengths for 2 symbols"
   expect "{ScriptError.negative_length(1)}" == "symbol 1 has a negative length"
@@ -73,4 +93,6 @@ test "a refusal says what's wrong" {
     == "repeat 1 has the same bounds as counted repeat 0, or crosses its start, its end or the start of its first ending"
   expect "{ScriptError.bad_first_ending(0)}"
     == "repeat 0's first ending needs a count, and must begin partway through the passage"
+  expect "{ScriptError.bad_time_through(3)}"
+    == "cue 3 names a time through, and no counted passage performs its symbol that time"
 }

@@ -25,6 +25,19 @@ pub fn Stage.new(
   Stage { follower: Follower(Script<Char> { symbols, lengths, cues, repeats }, follow.exact) }
 }
 
+// Each word of `cued` is a cue's letter, and then perhaps the one time through that it's for.
+pub fn Stage.with_times(letters: Str, cued: Str, repeats: [Repeat]) -> Stage {
+  cues = cued.words().map(word => Cue {
+    at: letters.find_bytes(word[..1]) else panic("the script has no such letter"),
+    name: word[..1],
+    time_through: word[1..].to_int(),
+  })
+
+  Stage {
+    follower: Follower(Script<Char> { symbols: letters.char_list(), cues, repeats }, follow.exact),
+  }
+}
+
 // Performs each letter a gap after the one before it.
 pub fn Stage.perform(edit self, letters: Str, gap: Duration = 1s) -> List<Update> {
   var updates = List<Update>()
