@@ -12,6 +12,7 @@ must not panic
 import ./src/costs
 import ./src/cue_sheet { CueSheet, are_due_now, are_skips_in_order }
 import ./src/landings { is_in_first_half }
+import ./src/lookahead
 import ./src/pace { Pace }
 import ./src/script as scripts { Layout, may_go_on, opens_a_repeat }
 import ./src/search as searches { Search }
@@ -262,8 +263,9 @@ pub fn Follower.end_performance(edit self) -> List<CueReport> {
   @cues.skip_rest(@symbols.size)
 }
 
-// The cue that will fire next if the performer goes straight on at their present pace. It's none if
-// there are no more, or if the follower is lost or torn.
+// The cue that will fire next if the performer goes on as written at their present pace, taking
+// only the repeats that have counts. It's none if there are no more, or if the follower is lost or
+// torn.
 //
 // Call this between observations for a countdown. In a pause the countdown stops, at the time that
 // it will take to reach the cue once the performer goes on.
@@ -284,8 +286,8 @@ pub fn Follower.next_cue(self, now: Duration) -> Upcoming? {
   }
 
   if @search.state(@confidence_needed) is not :following { return none }
-  cue = try @cues.next_from(@search.leader().position)
-  Upcoming { cue, wait: try @search.time_until(cue.at, @pace, now) }
+  ahead = try lookahead.next_cue(@search.leader().position, @search.layout, @cues)
+  Upcoming { cue: ahead.cue, wait: @search.time_until(ahead.written, @pace, now) }
 }
 
 // Every report that the follower has made. This is for claims, and isn't kept as the program runs.

@@ -29,6 +29,8 @@ pub data Repeat {
 // The other passage is this one, or lies inside it.
 pub fn Repeat.holds(self, other: Repeat) -> Bool { @from <= other.from and other.to <= @to }
 
+pub fn Repeat.is_inside(self, other: Repeat) -> Bool { other.holds(self) and not @holds(other) }
+
 // Whether the repeat may be taken in this time through.
 pub fn Repeat.is_permitted_in(self, time: Int) -> Bool { @count is none or @is_due_in(time) }
 
@@ -39,6 +41,9 @@ pub fn Repeat.is_due_in(self, time: Int) -> Bool { @count is some(count) and tim
 pub fn Repeat.time_after(self, time: Int) -> Int {
   if @is_due_in(time) { time + 1 } else { time }
 }
+
+// Where the last time through ends.
+pub fn Repeat.last_end(self) -> Int { @first_ending else @to }
 
 // Whether the symbol is in the first ending, and this is the last time through.
 pub fn Repeat.leaves_out(self, symbol: Int, time: Int) -> Bool {
@@ -54,7 +59,13 @@ fn Repeat.clashes_with(self, counted: Repeat) -> Bool {
 
 // A position where the way on depends on the time through a counted passage. That's its end, or
 // the start of its first ending.
-pub data Sign { at: Int, repeat: Repeat }
+pub data Sign {
+  at: Int,
+  repeat: Repeat,
+
+  // At the passage's end, the written time for all but its first time through.
+  added: Duration = 0s,
+}
 
 // Whether the written way leaves the script's order here, in this time through the passage.
 pub fn Sign.diverts_in(self, time: Int) -> Bool { @repeat.is_due_in(time) == @is_end() }
@@ -158,7 +169,7 @@ pub fn Layout.new<Symbol: Owned>(script: Script<Symbol>) -> Layout fails ScriptE
 
   check_counts(script.repeats)
 
-  layout = Layout {
+  var layout = Layout {
     size,
     starts,
     cued_symbols: Set.of(script.cues.map(cue => cue.at)),
@@ -172,7 +183,16 @@ pub fn Layout.new<Symbol: Owned>(script: Script<Symbol>) -> Layout fails ScriptE
     }
   }
 
+  layout.time_repeats()
   layout
+}
+
+// Each passage's time needs those of the passages inside it, which come before it.
+fn Layout.time_repeats(edit self) {
+  for index in 0..@signs.size {
+    sign = @signs[index]
+    if sign.is_end() { @signs[index].added = @time_to_finish(sign.repeat, 1) }
+  }
 }
 
 // Whether the symbol is written to be performed that time through its innermost counted passage.
@@ -248,6 +268,31 @@ pub fn Layout.time_between(self, from: Int, to: Int) -> Duration {
 
   micros = Int.of(@starts[to] - @starts[from]) else return forever
   Duration.checked_from_micros(micros) else forever
+}
+
+// The written time from a passage's start to a position in it, with each counted repeat on the way
+// taken in full.
+pub fn Layout.time_inside(self, passage: Repeat, to: Int) -> Duration {
+  require 0 <= passage.from <= to <= @size
+
+  var time = @time_between(passage.from, to)
+  for sign in @signs_between(passage.from, to) {
+    if sign.repeat.is_inside(passage) { time += sign.added }
+  }
+
+  time
+}
+
+// The written time for the times through a passage that come after this one.
+pub fn Layout.time_to_finish(self, passage: Repeat, time: Int) -> Duration {
+  require 0 <= passage.from <= passage.last_end() <= passage.to <= @size
+
+  if passage.count is some(count) and 0 < time < count {
+    @time_inside(passage, passage.to) * (count - time - 1)
+      + @time_inside(passage, passage.last_end())
+  } else {
+    0s
+  }
 }
 
 pub fn Layout.length_of(self, index: Int) -> Duration {

@@ -78,13 +78,10 @@ pub fn Search.is_before(self, now: Duration) -> Bool {
   previous <= now
 }
 
-// How long it will be until the symbol at `at`, if the leader goes straight on. It's none if the
-// symbol isn't ahead of them.
-pub fn Search.time_until(self, at: Int, pace: Pace, now: Duration) -> Duration? {
+// How long it will be until a symbol that's written this long after the leader's position.
+pub fn Search.time_until(self, written: Duration, pace: Pace, now: Duration) -> Duration {
   leader = @leader()
-  if not leader.position <= at < @layout.size { return none }
-
-  var wait = pace.time_for(@layout.time_between(leader.position, at))
+  var wait = pace.time_for(written)
   if leader.performed_at is some(since) {
     wait += max(pace.time_for(@layout.length_of(leader.position - 1)) - (now - since), 0s)
   }

@@ -35,3 +35,56 @@ test "a cue that was skipped is next again if the performer goes back" {
   expect stage.transcript("abcstuv") == "abcstuv(k)"
   expect stage.after("defg").next_cue == Upcoming { cue: Cue { at: 10, name: "k" }, wait: 4s }
 }
+
+const verse = Repeat { from: 2, to: 10, count: 2, first_ending: 7 }
+
+fn next_after(cued: Str, repeats: [Repeat], performance: Str) -> Text {
+  var stage = Stage.with_times(alphabet[..20], cued, repeats)
+  next = stage.after(performance).next_cue else return "none"
+  "{next.cue.name} in {next.wait}"
+}
+
+fn next_in_song(cued: Str, performance: Str) -> Text { next_after(cued, [verse], performance) }
+
+test next_in_song {
+  "c f2 i k", "abc"            => "i in 6s"
+  "c f2 i k", "abcdefghi"      => "c in 2s"
+  "c f2 i k", "abcdefghijcdef" => "k in 2s"
+  "f2", "a"                    => "f in 13s"
+  "i k", "abcdefghi"           => "k in 7s"
+
+  // After leaving early, and after going into the first ending on the last time.
+  "f2 p", "abcdefghijkl"       => "p in 4s"
+  "j k", "abcdefghijcdefghi"   => "k in 2s"
+}
+
+test "the wait runs through an outer repeat and then an inner one" {
+  repeats = [
+    Repeat { from: 0, to: 10, count: 2, first_ending: 6 },
+    Repeat { from: 2, to: 6, count: 2 },
+  ]
+  expect next_after("d2 h k", repeats, "abcdefcdefgh") == "d in 10s"
+}
+
+test "a repeat in a first ending on the last time takes its time, and has no next cue" {
+  repeats = [verse, Repeat { from: 8, to: 10, count: 2 }]
+  expect next_after("j k", repeats, "abcdefghijijcdefghi") == "k in 4s"
+}
+
+test "there's no next cue after the first ending of a D.C. al Fine" {
+  repeat = Repeat { from: 0, to: 20, count: 2, first_ending: 10 }
+  expect next_after("t", [repeat], alphabet[..20] + alphabet[..each(0..=10)]) == "none"
+}
+
+test "a passage that's performed a million times is timed without going through them" {
+  vamp = Repeat { from: 2, to: 3, count: 1_000_000 }
+  expect next_after("d", [vamp], "a") == "d in 1000002s"
+  expect next_after("c999999", [vamp], "abcc") == "c in 999997s"
+}
+
+test "a wait that's too long for a Duration stops at the longest, and the next after it is exact" {
+  count = Int.max_value()
+  repeats = [Repeat { from: 2, to: 4, count }, Repeat { from: 2, to: 3, count }]
+  expect next_after("k", repeats, "a") == "k in {Duration.from_ms(count)}"
+  expect next_after("k", repeats, "abcdefgh") == "k in 3s"
+}

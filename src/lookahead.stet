@@ -1,0 +1,64 @@
+// Finds the next cue along the written way, without going through a passage once for each time.
+
+import ./cue_sheet { CueSheet, Firing }
+import ./script { Cue, Layout, Repeat }
+
+// A cue, and the written time until its symbol.
+pub data Ahead { cue: Cue, written: Duration }
+
+// The first cue that would fire if a performer went on as written from the position, taking no
+// repeat that has no count.
+pub fn next_cue(position: Size, layout: Layout, cues: CueSheet) -> Ahead? {
+  if position > layout.size { return none }
+
+  var at = position, written = 0s, left: Repeat? = none
+  for sign in layout.signs_between(position, layout.size) {
+    repeat = sign.repeat
+    if sign.at < at or (left is some(passage) and passage.holds(repeat)) { continue }
+    if cues.first_between(at, sign.at) is some(cue) {
+      return Ahead { cue, written: written + layout.time_between(at, cue.at) }
+    }
+
+    written += layout.time_between(at, sign.at)
+    at = sign.at
+    time = cues.times.of(repeat)
+    if not sign.diverts_in(time) { continue }
+
+    if not sign.is_end() {
+      at = repeat.to
+      left = repeat
+    } else if first_after_turn(repeat, layout, cues) is some(ahead) {
+      return Ahead { ..ahead, written: written + ahead.written }
+    } else {
+      written += layout.time_to_finish(repeat, time)
+    }
+  }
+
+  cue = try cues.first_between(at, layout.size)
+  Ahead { cue, written: written + layout.time_between(at, cue.at) }
+}
+
+// The first cue in the times through a passage that are still to come, timed from the turn.
+fn first_after_turn(repeat: Repeat, layout: Layout, cues: CueSheet) -> Ahead? {
+  // A performer who has gone into a first ending on the last time may come to a repeat in it.
+  for outer in layout.counted_around(repeat.from) {
+    if outer.holds(repeat) and outer.leaves_out(repeat.from, cues.times.of(outer)) { return none }
+  }
+
+  var passage = repeat, time = cues.times.next_of(repeat), written = 0s
+  loop {
+    decreases passage.to - passage.from
+
+    Firing { cue, times_before } = try cues.first_from_time(passage, time)
+    written += layout.time_inside(passage, passage.to) * times_before
+
+    // If the cue is in an inner passage, the first to fire there may be another.
+    around = layout.counted_around(cue.at)
+    inner = around.last_where(other => other.is_inside(passage))
+      else return Ahead { cue, written: written + layout.time_inside(passage, cue.at) }
+
+    written += layout.time_inside(passage, inner.from)
+    passage = inner
+    time = 1
+  }
+}
