@@ -30,8 +30,8 @@
 - A slip is up to three wrong or extra symbols in a row, one or two left out, or going back by up
   to three. Anything more is an aside or a jump. A first ending that's left out on its last time
   doesn't count toward those distances.
-- Leaving a passage early is a slip too, and so is going into a first ending on the last time. Like
-  any slip, it needs a right symbol to land on, and it isn't favored as a way back from an aside.
+- Leaving a passage early is a slip too, and so is going into a first ending on the last time. The
+  symbol after it may be wrong as well. It isn't favored as a way back from an aside.
 - After an aside, only the very place where the script was left is favored. Anywhere else that
   occurs twice leaves the follower torn, and the nearer is given as its best guess.
 - A performer who may have made no mistake at all is taken to have made none, whatever their timing.

@@ -215,8 +215,8 @@ fn onward(omitted: Int, written: Duration) -> MoveKind {
   if omitted == 0 { :next } else { :omitting(omitted, written) }
 }
 
-// Takes an observation to be the move's symbol. Returns none if that would need both a slip and a
-// wrong symbol, since such guesses would spread over the script with no evidence for them.
+// Takes an observation to be the move's symbol. Returns none if it's a wrong symbol and the move
+// leaves some out or goes back, since such guesses would spread over the script with no evidence.
 internal fn Candidate.after_move(
   self,
   move: Move,
@@ -249,7 +249,7 @@ internal fn Candidate.after_move(
   }
 
   is_alike = costs.is_alike(mismatch)
-  if not is_alike and (not move.is_as_written() or not @may_miss()) { return none }
+  if not is_alike and (move.kind is not :next or not @may_miss()) { return none }
 
   // Any other way back from an aside is left to the wide search, which favors no place.
   if @is_aside and not move.is_as_written() { return none }

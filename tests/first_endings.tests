@@ -30,6 +30,11 @@ test with_two_endings {
   "abcdefghijcdefxxl"    => "abcdefg[g]hi[i]jcdefxxl[g2][k]"
 }
 
+test "a cue whose symbol came out wrong fires, though the passage before it was left early" {
+  var stage = Stage(letters, cued: "k", repeats: [verse])
+  expect stage.reports(each("abcdefghij", "abcdefg") + "xlmn") == "[k]"
+}
+
 test "going into a first ending on the last time is one slip" {
   var stage = Stage(letters, repeats: [verse])
   expect stage.after("abcdefghijcdefgh").state == :torn
