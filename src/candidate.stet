@@ -32,8 +32,9 @@ pub data Candidate {
   // it.
   heard_to: Size = 0,
 
-  // A repeat that it has taken on a wrong symbol, if nothing has been heard since.
-  unheard_turn: Repeat? = none,
+  // A repeat that it has taken on a wrong symbol, if nothing has been heard since. It's out of line
+  // because candidates are moved about a great deal, and seldom have one.
+  unheard_turn: Frozen<Repeat>? = none,
 
   // Whether it has added a time through a passage with nothing heard in it, and so can't be right.
   is_void: Bool = false,
@@ -139,6 +140,7 @@ fn Leg.moves(self, position: Int, layout: Layout, trail: Trail, times: Times) ->
   diversion = @diversion(layout, trail, times)
 
   var moves = List<Move>()
+  moves.reserve(1 + max_omitted + max_restated)
   for symbol in @at..min(@reach() + 1, layout.size) {
     kind = onward(@omitted_before(symbol), @time_until(symbol, layout))
     departs = @departs or (diversion is some(sign) and sign.at <= symbol)
@@ -277,7 +279,11 @@ internal fn Candidate.after_move(
     is_flawless,
     misses: if is_alike { 0 } else { @misses + 1 },
     heard_to: if is_alike { move.symbol + 1 } else { @heard_to },
-    unheard_turn: if is_alike { none } else { move.repeat else @unheard_turn },
+    unheard_turn: if is_alike {
+      none
+    } else {
+      move.repeat.map(turn => Frozen.of(turn)) else @unheard_turn
+    },
     is_void: @is_void or @adds_unheard_time(move, is_alike),
     performed_at: now,
     stride: if move.kind is :next and is_alike { stride } else { none },
@@ -297,7 +303,7 @@ fn Candidate.adds_unheard_time(self, move: Move, is_alike: Bool) -> Bool {
     return true
   }
 
-  turn = (move.repeat else @unheard_turn) else return false
+  turn = (move.repeat else @unheard_turn?.value) else return false
   end = move.symbol + 1
   not (turn.from < end <= turn.to) or (end == turn.to and not is_alike)
 }
@@ -497,7 +503,7 @@ pub spec fn Candidate.has_taken(self, repeat: Repeat) -> Bool {
 pub spec fn Candidate.has_heard_again(self, repeat: Repeat) -> Bool {
   not @is_void
     and @trail.all().count(mark => mark == :repeated(repeat))
-      > if @unheard_turn == repeat { 1 } else { 0 }
+      > if @unheard_turn?.value == repeat { 1 } else { 0 }
 }
 
 // It's at the repeat's end, or would be if it left out one or two symbols.

@@ -1,20 +1,30 @@
 // Says which finished passage a jump back to each symbol would be a repeat of.
 
 import ./script { Repeat }
+import ./times { Times }
 
 // The latest observations are like a finished passage's symbols before `at`, from the end of its
 // first half on. They may also have fitted where the performer was, and then a jump back to it is
 // only looked for further in.
 pub data Restart { repeat: Repeat, at: Int }
 
-// Watches for a jump back that would begin this time through the passage.
-pub fn Restart.new(repeat: Repeat, time: Int) -> Restart {
+// A jump to a passage's first half has to pass the end of that half, or come to a first ending
+// that's left out, before it needs a restart. So no other symbol has to be watched.
+pub fn Restart.new(repeat: Repeat, times: Times) -> Restart {
   at = end_of_first_half(repeat)
-  if repeat.first_ending is some(start) and repeat.leaves_out(at, time) {
+  if repeat.first_ending is some(start)
+      and repeat.from < start
+      and repeat.leaves_out(at, times.next_of(repeat)) {
     return Restart { repeat, at: start - 1 }
   }
 
   Restart { repeat, at }
+}
+
+// Where it has got to once its symbol has been heard.
+pub fn Restart.next(self, times: Times) -> Restart {
+  is_last = @at >= @repeat.to or @repeat.leaves_out(@at + 1, times.next_of(@repeat))
+  Restart { ..self, at: if is_last { @repeat.to } else { @at + 1 } }
 }
 
 // The symbols have to be asked about in order, so that a whole search sorts through the passages

@@ -105,6 +105,7 @@ internal fn Pool.survivors(self, beam: Size, expected: Int) -> List<Candidate> {
 
   spec lowest = leader.cost
   var kept: List<Candidate> = [Candidate { ..leader, cost: 0 }]
+  kept.reserve(candidates.size)
   spec rivals = candidates
   for index, rival in take candidates {
     invariant every done in rivals[..index] {

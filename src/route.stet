@@ -25,6 +25,8 @@ pub fn symbol_before(
   trail: Trail,
   times: Times,
 ) -> Int {
+  if not layout.has_counts() { return position - back }
+
   var at = position - min(back, 1)
   for _ in 1..back { at = position_before(at, layout, trail, times) - 1 }
   at

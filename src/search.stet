@@ -496,28 +496,18 @@ fn Search.search_widely<Symbol: Owned>(
   mean_weight
 }
 
-// The restarts that the next observation could go on with or begin. A jump to a passage's first
-// half has to pass the end of that half before it needs one, so no other symbol has to be watched.
-fn Search.open_restarts(self, times: Times) -> List<Restart> {
-  claim every restart in result {
-    @restarts.has(restart)
-      or (@layout.repeats.has(restart.repeat)
-        and restart.repeat.to <= @finished_to
-        and is_in_first_half(restart.repeat, restart.at))
-  }
-
-  @restarts + @finished_from(0, times).map(repeat => Restart(repeat, times.next_of(repeat)))
-}
-
-// The passages that end at `first` or later, that may still be repeated, and that the follower was
-// last sure were behind the performer. Wrong symbols alone don't put one there, since they may have
-// been noise before it.
+// The finished passages that end at `first` or later.
 fn Search.finished_from(self, first: Int, times: Times) -> List<Repeat> {
-  @layout.repeats_ending(first, @finished_to).filter(repeat => {
-    repeat.from < @confirmed_heard_to and repeat.is_permitted_in(times.of(repeat))
-  })
+  @layout.repeats_ending(first, @finished_to).filter(repeat => @may_jump_back_to(repeat, times))
 }
 
+// Whether a passage that ends behind the performer may still be repeated. Wrong symbols alone don't
+// put one there, since they may have been noise before it.
+fn Search.may_jump_back_to(self, repeat: Repeat, times: Times) -> Bool {
+  repeat.from < @confirmed_heard_to and repeat.is_permitted_in(times.of(repeat))
+}
+
+// The restarts that the observation goes on with or begins.
 fn Search.restarts_after<Symbol: Owned>(
   self,
   times: Times,
@@ -530,17 +520,24 @@ fn Search.restarts_after<Symbol: Owned>(
   }
 
   var restarts = List<Restart>()
-  for restart in @open_restarts(times) {
-    if restart.at < restart.repeat.to
-        and symbols.get(restart.at) is some(written)
-        and costs.is_alike(mismatch(written)) {
-      repeat = restart.repeat
-      is_left_out = repeat.leaves_out(restart.at + 1, times.next_of(repeat))
-      restarts.push(Restart { repeat, at: if is_left_out { repeat.to } else { restart.at + 1 } })
+  for restart in @restarts {
+    if restart.at < restart.repeat.to and fits_at(restart.at, symbols, mismatch) {
+      restarts.push(restart.next(times))
     }
   }
 
+  for repeat in @layout.repeats_ending(0, @finished_to) {
+    if not @may_jump_back_to(repeat, times) { continue }
+
+    restart = Restart(repeat, times)
+    if fits_at(restart.at, symbols, mismatch) { restarts.push(restart.next(times)) }
+  }
+
   restarts
+}
+
+fn fits_at<Symbol: Owned>(at: Int, symbols: [Symbol], mismatch: fn(Symbol) -> Mismatch) -> Bool {
+  symbols.get(at) is some(written) and costs.is_alike(mismatch(written))
 }
 
 // The short jumps that the next observation could go on with. It could begin one too, if nothing

@@ -11,7 +11,9 @@ pub type Times {
 pub fn Times.new() -> Times { Times { later: Map() } }
 
 // Which time through the passage is in, from 1. A repeat without a count is always in its first.
-pub fn Times.of(self, repeat: Repeat) -> Int { @later.get(repeat) else 1 }
+pub fn Times.of(self, repeat: Repeat) -> Int {
+  if repeat.count is none { 1 } else { @later.get(repeat) else 1 }
+}
 
 // The time through that taking the repeat would begin.
 pub fn Times.next_of(self, repeat: Repeat) -> Int { repeat.time_after(@of(repeat)) }
