@@ -201,16 +201,12 @@ pub fn CueSheet.skip_rest(edit self, position: Size) -> List<CueReport> {
   reports
 }
 
-// The first cue from one position up to another that can still fire in its pass.
-pub fn CueSheet.first_between(self, from: Int, to: Int) -> Cue? {
-  claim if result is some(cue) { from <= cue.at < to and @cues().has(cue) }
+// The first cue from a position on that can still fire in its pass.
+pub fn CueSheet.next_from(self, position: Int) -> Cue? {
+  claim if result is some(cue) { cue.at >= position and @cues().has(cue) }
+  claim @is_next_from(position, result)
 
-  for entry in @entries[@first_from(from)..] {
-    if entry.cue.at >= to { break }
-    if entry.may_fire() { return entry.cue }
-  }
-
-  none
+  @entries[@first_from(position)..].first_where(entry => entry.may_fire())?.cue
 }
 
 // A cue that fires after this many whole times through a passage.
@@ -220,8 +216,10 @@ pub data Firing { cue: Cue, times_before: Int }
 // fires or is in a counted passage inside it.
 pub fn CueSheet.first_from_time(self, passage: Repeat, time: Int) -> Firing? {
   var found: (Int, Int)? = none
-  for number in @first_from(passage.from)..@first_from(passage.to) {
+  for number in @first_from(passage.from)..@entries.size {
     entry = @entries[number]
+    if entry.cue.at >= passage.to { break }
+
     named = if entry.passages.first() == passage { entry.cue.time_through else time } else { time }
     if named < time or passage.leaves_out(entry.cue.at, named) { continue }
     if named == time { return Firing { cue: entry.cue, times_before: 0 } }

@@ -9,15 +9,16 @@ pub data Ahead { cue: Cue, written: Duration }
 // The first cue that would fire if a performer went on as written from the position, taking no
 // repeat that has no count.
 pub fn next_cue(position: Size, layout: Layout, cues: CueSheet) -> Ahead? {
-  if position > layout.size { return none }
+  // This is the answer unless a repeat on the way to it brings another. It's never in a first
+  // ending that's left out, since no cue may fire there.
+  in_this_pass = cues.next_from(position)
+  end = in_this_pass?.at else layout.size
+  if not position <= end <= layout.size { return none }
 
   var at = position, written = 0s, left: Repeat? = none
-  for sign in layout.signs_between(position, layout.size) {
+  for sign in layout.signs_between(position, end) {
     repeat = sign.repeat
     if sign.at < at or (left is some(passage) and passage.holds(repeat)) { continue }
-    if cues.first_between(at, sign.at) is some(cue) {
-      return Ahead { cue, written: written + layout.time_between(at, cue.at) }
-    }
 
     written += layout.time_between(at, sign.at)
     at = sign.at
@@ -30,21 +31,16 @@ pub fn next_cue(position: Size, layout: Layout, cues: CueSheet) -> Ahead? {
     } else if first_after_turn(repeat, layout, cues) is some(ahead) {
       return Ahead { ..ahead, written: written + ahead.written }
     } else {
-      written += layout.time_to_finish(repeat, time)
+      written += if time == 1 { sign.added } else { layout.time_to_finish(repeat, time) }
     }
   }
 
-  cue = try cues.first_between(at, layout.size)
-  Ahead { cue, written: written + layout.time_between(at, cue.at) }
+  if at > end { return none }
+  Ahead { cue: try in_this_pass, written: written + layout.time_between(at, end) }
 }
 
 // The first cue in the times through a passage that are still to come, timed from the turn.
 fn first_after_turn(repeat: Repeat, layout: Layout, cues: CueSheet) -> Ahead? {
-  // A performer who has gone into a first ending on the last time may come to a repeat in it.
-  for outer in layout.counted_around(repeat.from) {
-    if outer.holds(repeat) and outer.leaves_out(repeat.from, cues.times.of(outer)) { return none }
-  }
-
   var passage = repeat, time = cues.times.next_of(repeat), written = 0s
   loop {
     decreases passage.to - passage.from
@@ -52,8 +48,15 @@ fn first_after_turn(repeat: Repeat, layout: Layout, cues: CueSheet) -> Ahead? {
     Firing { cue, times_before } = try cues.first_from_time(passage, time)
     written += layout.time_inside(passage, passage.to) * times_before
 
-    // If the cue is in an inner passage, the first to fire there may be another.
+    // A performer who has gone into a first ending on the last time may come to a repeat in it.
     around = layout.counted_around(cue.at)
+    if around.any(
+      outer => repeat.is_inside(outer) and outer.leaves_out(cue.at, cues.times.of(outer))
+    ) {
+      return none
+    }
+
+    // If the cue is in an inner passage, the first to fire there may be another.
     inner = around.last_where(other => other.is_inside(passage))
       else return Ahead { cue, written: written + layout.time_inside(passage, cue.at) }
 
