@@ -14,8 +14,9 @@ import ./src/cue_sheet { CueSheet, are_due_now, are_skips_in_order }
 import ./src/landings { is_in_first_half }
 import ./src/lookahead
 import ./src/pace { Pace }
-import ./src/script as scripts { Layout, may_go_on, opens_a_repeat }
+import ./src/script as scripts { Layout, is_signposted, is_within_count, may_go_on, opens_a_repeat }
 import ./src/search as searches { Search }
+import ./src/trail { are_permitted }
 
 pub type Script<Symbol: Owned> = scripts.Script<Symbol>
 pub type Cue = scripts.Cue
@@ -102,6 +103,9 @@ pub type Follower<Symbol: Owned> {
     cue.at < @search.layout.size and @search.layout.has_cue(cue.at)
   }
 
+  claim @cues.repeats == @search.layout.repeats and @search.keeps_count(@cues.times)
+  claim @cues.has_a_pass_for_each_time()
+
 // Makes a follower that expects the script's first symbol. `likeness` is given a written symbol and
 // then an observed one, and has to return 1 for a symbol that's performed as written.
 pub fn Follower.new(
@@ -185,9 +189,15 @@ pub fn Follower.observe(edit self, symbol: Symbol, time: Duration) -> Update fai
     }
   }
 
+  // No repeat is counted more often than written.
+  claim before CueSheet.catch_up(sheet, marks, _, _) { are_permitted(marks, sheet.times) }
+
   // A faithful performance is followed exactly.
   spec before = (old self).search.leader().position
-  claim if succeeds and (old self).is_faithful_at(before) and (old self).matches(before, symbol) {
+  claim if succeeds
+      and (old self).is_faithful_at(before)
+      and (old self).matches(before, symbol)
+      and not is_signposted(@repeats(), before) {
     @is_faithful_at(before + 1)
       and result.position == before + 1
       and if not @has_repeats() {
@@ -260,7 +270,8 @@ pub fn Follower.end_performance(edit self) -> List<CueReport> {
   claim @cue_list() == (old self).cue_list()
   claim identical(self, Follower { ..old self, cues: @cues })
 
-  @cues.skip_rest(@symbols.size)
+  // No time through is still to come for a performer who is beyond the script.
+  @cues.skip_rest(@symbols.size + 1)
 }
 
 // The cue that will fire next if the performer goes on as written at their present pace, taking
@@ -273,13 +284,15 @@ pub fn Follower.next_cue(self, now: Duration) -> Upcoming? {
   spec here = @search.leader().position
 
   claim if @search.state(@confidence_needed) is :following {
-    @cues.is_next_from(here, result?.cue)
+    @search.layout.has_counts() or @cues.is_next_from(here, result?.cue)
   } else {
     result is none
   }
 
+  claim if result is some(next) { next.wait >= 0s }
+
   // The wait covers the symbols that are still to come, and at most the whole of the present one.
-  claim if result is some(next) {
+  claim if result is some(next) and not @search.layout.has_counts() {
     to_come = @pace.time_for(@search.layout.time_between(here, next.cue.at))
     present = if here > 0 { @pace.time_for(@search.layout.length_of(here - 1)) } else { 0s }
     0s <= to_come <= next.wait and if @search.is_before(now) { next.wait <= to_come + present }
@@ -293,10 +306,20 @@ pub fn Follower.next_cue(self, now: Duration) -> Upcoming? {
 // Every report that the follower has made. This is for claims, and isn't kept as the program runs.
 pub spec fn Follower.history(self) -> [CueReport] { @cues.history }
 
-// Each cue has had a report in its current pass.
+pub proof fn passes_are_within_counts<Symbol: Owned>(follower: Follower<Symbol>) {
+  claim every report in follower.history() {
+    is_within_count(report.pass, report.cue.at, follower.repeats())
+  }
+
+  cue_sheet.passes_are_within_counts(follower.cues, follower.search.layout)
+}
+
+// Each cue has had a report in its current pass, unless its time is past or it's in a first ending
+// on the last time.
 pub spec fn Follower.has_reported_every_cue(self) -> Bool {
-  every number in 0..@cue_list().size {
-    any report in @history() { report.number == number and report.pass == @pass_of(number) }
+  every number, cue in @cue_list() {
+    @cues.times.excuses(cue, @repeats())
+      or any report in @history() { report.number == number and report.pass == @pass_of(number) }
   }
 }
 

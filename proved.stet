@@ -2,7 +2,7 @@
 
 import ./follow { CueReport, Follower, Likeness, Script, Update }
 import ./src/cue_sheet { are_due_now, has_no_doubles }
-import ./src/script as scripts { may_go_on, opens_a_repeat }
+import ./src/script as scripts { is_signposted, is_within_count, may_go_on, opens_a_repeat }
 
 pub data Observation { symbol: Int, time: Duration }
 
@@ -32,13 +32,37 @@ pub fn all_reports(
   reports
 }
 
+// Whatever is performed, a cue in just one repeat has no more passes than that repeat's count.
+pub fn counted_reports(
+  script: Script<Int>,
+  take likeness: fn(Int, Int) -> Likeness,
+  performance: [Observation],
+) -> List<CueReport> {
+  claim if succeeds {
+    every report in result { is_within_count(report.pass, report.cue.at, script.repeats) }
+  }
+
+  var follower = Follower(script, likeness), reports = List<CueReport>()
+  for observation in performance {
+    invariant follower.history() == reports and is_permutation(follower.repeats(), script.repeats)
+
+    update = follower.observe(observation.symbol, observation.time) catch _ { continue }
+    reports.extend(update.reports)
+  }
+
+  reports.extend(follower.end_performance())
+  prove follower.history() == reports and is_permutation(follower.repeats(), script.repeats)
+  proof follow.passes_are_within_counts(follower)
+  reports
+}
+
 spec fn is_in_a_repeat(at: Int, script: Script<Int>) -> Bool {
   any repeat in script.repeats { repeat.from <= at < repeat.to }
 }
 
 // A cue that was jumped over doesn't fire, if the three symbols before it were jumped over too. A
 // nearer one can't be told from a cue whose symbol came out wrong, and nor can one at the start of
-// the script or of a repeat.
+// the script or of a repeat, or just after a first ending.
 pub fn fires_at(
   at: Int,
   script: Script<Int>,
@@ -71,9 +95,11 @@ pub fn fires_at(
 
 // A performance that goes straight through the script is followed exactly, whatever its timing. The
 // follower is also sure of it throughout, and fires each cue with its symbol, unless there's a
-// repeat that it could be mistaken for.
+// repeat that it could be mistaken for. This goes as far as the first place where a count decides
+// the way on.
 pub fn follow_faithfully(script: Script<Int>, times: [Duration]) -> List<Update> {
   require times.size <= script.symbols.size, times.is_sorted()
+  proved require every at in 0..times.size { not is_signposted(script.repeats, at) }
 
   claim succeeds == script.is_valid()
   claim if succeeds {
@@ -85,6 +111,7 @@ pub fn follow_faithfully(script: Script<Int>, times: [Duration]) -> List<Update>
   for index, time in times {
     invariant follower.is_faithful_at(index) and updates.size == index
     invariant is_permutation(follower.cue_list(), script.cues)
+    invariant is_permutation(follower.repeats(), script.repeats)
     invariant follower.has_repeats() == not script.repeats.is_empty()
     invariant every at, symbol in script.symbols { follower.matches(at, symbol) }
     invariant follower.observed_at() == times[..index].last()
@@ -92,6 +119,8 @@ pub fn follow_faithfully(script: Script<Int>, times: [Duration]) -> List<Update>
     // This is the claim, for the updates so far.
     invariant every earlier, done in updates { is_exact(done, earlier + 1, script) }
 
+    prove not is_signposted(script.repeats, index)
+    prove not is_signposted(follower.repeats(), index)
     update = follower.observe(script.symbols[index], time)
     prove every cue in follower.cue_list() { script.cues.has(cue) }
     prove is_exact(update, index + 1, script)
@@ -114,7 +143,7 @@ spec fn is_exact(update: Update, position: Int, script: Script<Int>) -> Bool {
 pub data Step { at: Size, time: Duration }
 
 // Whichever repeats a faithful performer takes, the follower is never lost, and whenever it's sure
-// of their position it's right.
+// of their position it's right. This too goes as far as the first place where a count decides.
 pub fn follow_repeats(script: Script<Int>, steps: [Step]) -> List<Update> {
   proved require every index, step in steps {
     step.at < script.symbols.size

@@ -3,7 +3,7 @@
 import ./costs { Mismatch, SlipLength }
 import ./pace { Pace, Stride }
 import ./route
-import ./script { Layout, Repeat, Sign }
+import ./script { Layout, Repeat, Sign, has_ending_over, is_near_an_ending, is_signposted }
 import ./times { Times }
 import ./trail { Mark, Trail }
 
@@ -79,20 +79,21 @@ internal fn moves_from(layout: Layout, position: Int, trail: Trail, times: Times
     move.fits(layout) and move.is_within_a_slip(position, layout)
   }
 
-  // A turn that leaves symbols out is a shorter slip than going back to its symbol would be.
-  claim every move in result {
-    if move.repeat is not none and move.kind is :omitting(count, _) {
-      count < position - move.symbol
-    }
-  }
+  claim every move in result { move.is_shorter_than_going_back(position) }
+  claim every move in result { may_take(move.repeat, trail, layout, times) }
 
   claim reaches(result, max(position - 3, 0), min(position + 3, layout.size))
 
   claim every repeat in layout.repeats {
-    if repeat.to == position { takes(result, repeat) }
+    if repeat.to == position and not is_signposted(layout.repeats, position) {
+      takes(result, repeat)
+    }
   }
 
-  claim if position < layout.size { result.first() == Move { symbol: position, kind: :next } }
+  claim if position < layout.size and not is_signposted(layout.repeats, position) {
+    result.first() == Move { symbol: position, kind: :next }
+  }
+
   claim if layout.repeats.is_empty() {
     every move in result {
       move.repeat is none and if move.kind is :next { move.symbol == position }
@@ -100,8 +101,11 @@ internal fn moves_from(layout: Layout, position: Int, trail: Trail, times: Times
   }
 
   var leg = Leg { at: position }, moves = leg.moves(position, layout, trail, times)
+  spec first_moves = moves
   while leg.after_first_ending(layout, trail, times) is some(next) {
     decreases layout.size - leg.at
+    invariant leg.fits(position, layout) and moves.starts_with(first_moves)
+    invariant layout.has_counts() or moves == first_moves
 
     leg = next
     moves.append(leg.moves(position, layout, trail, times))
@@ -137,11 +141,41 @@ type Omitted = Int where 0 <= it <= max_omitted
 
 // The moves from the position that go on along this leg, or take a repeat from it.
 fn Leg.moves(self, position: Int, layout: Layout, trail: Trail, times: Times) -> List<Move> {
+  proved require @fits(position, layout)
+
+  claim every move in result {
+    move.fits(layout)
+      and move.is_within_a_slip(position, layout)
+      and move.is_shorter_than_going_back(position)
+      and may_take(move.repeat, trail, layout, times)
+  }
+
+  claim reaches(result, @at, min(@reach() + 1, layout.size))
+
+  spec is_plain = @left is none and not is_signposted(layout.repeats, position)
+  claim every repeat in layout.repeats {
+    if is_plain and repeat.to == position { takes(result, repeat) }
+  }
+
+  claim if is_plain and position < layout.size {
+    result.first() == Move { symbol: position, kind: :next }
+  }
+
+  claim if layout.repeats.is_empty() {
+    every move in result {
+      move.repeat is none and if move.kind is :next { move.symbol == position }
+    }
+  }
+
   diversion = @diversion(layout, trail, times)
 
   var moves = List<Move>()
   moves.reserve(1 + max_omitted + max_restated)
   for symbol in @at..min(@reach() + 1, layout.size) {
+    invariant if is_plain {
+      moves.first() == if symbol > @at { Move { symbol: position, kind: :next } } else { none }
+    }
+
     kind = onward(@omitted_before(symbol), @time_until(symbol, layout))
     departs = @departs or (diversion is some(sign) and sign.at <= symbol)
     moves.push(Move { symbol, kind, departs })
@@ -157,7 +191,7 @@ fn Leg.moves(self, position: Int, layout: Layout, trail: Trail, times: Times) ->
       @departs or (diversion is some(sign) and sign.repeat != repeat and repeat.holds(sign.repeat))
     before = @omitted_before(repeat.to)
     for symbol in repeat.from..min(repeat.from + max_omitted - before + 1, repeat.to) {
-      invariant if before == 0 and symbol > repeat.from { takes(moves, repeat) }
+      invariant if is_plain and before == 0 and symbol > repeat.from { takes(moves, repeat) }
 
       // In a short passage, a stutter would otherwise pass for a repeat, and fire its cues again.
       omitted = before + symbol - repeat.from
@@ -173,6 +207,14 @@ fn Leg.moves(self, position: Int, layout: Layout, trail: Trail, times: Times) ->
 
 // The next leg, if a first ending begins within this one's reach.
 fn Leg.after_first_ending(self, layout: Layout, trail: Trail, times: Times) -> Leg? {
+  proved require @at <= layout.size and @written >= 0s
+
+  claim if result is some(next) {
+    @at < next.at and layout.has_counts() and every position: Int {
+      if @fits(position, layout) { next.fits(position, layout) }
+    }
+  }
+
   sign = try layout.signs_between(@at, @reach()).first_where(sign => not sign.is_end())
   Leg {
     at: sign.repeat.to,
@@ -195,9 +237,11 @@ fn Leg.reach(self) -> Int { @at + max_omitted - @omitted }
 
 fn Leg.has_left(self, repeat: Repeat) -> Bool { @left is some(passage) and passage.holds(repeat) }
 
-fn Leg.omitted_before(self, position: Int) -> Int { @omitted + position - @at }
+fn Leg.omitted_before(self, position: Size) -> Int { @omitted + position - @at }
 
 fn Leg.time_until(self, position: Int, layout: Layout) -> Duration {
+  require @at <= position <= layout.size
+
   @written + layout.time_between(@at, position)
 }
 
@@ -232,6 +276,11 @@ internal fn Candidate.after_move(
   proved require move.is_within_a_slip(@position, layout)
 
   claim if result is some(moved) { moved.fits(layout, now) }
+  claim if result is some(moved)
+      and @keeps_count(layout, times)
+      and may_take(move.repeat, @trail, layout, times) {
+    moved.keeps_count(layout, times)
+  }
 
   // Only the symbol that's moved to counts as performed, and not any that are left out on the way.
   claim if result is some(moved) {
@@ -321,6 +370,8 @@ pub fn after_jump(
   require symbol < layout.size
 
   claim result.trail.all() == marks_of(repeat, symbol, layout, now)
+  claim if may_take(repeat, Trail(), layout, times) { result.keeps_count(layout, times) }
+  claim result.times_around.is_empty()
   claim result.is_twin_of(Candidate { position: 0, cost, performed_at: now })
 
   trail = trail_through(Trail(), repeat, symbol, layout, times, now)
@@ -336,6 +387,10 @@ pub fn trail_through(
   now: Duration,
 ) -> Trail {
   claim result.all() == (old trail).all() + marks_of(repeat, symbol, layout, now)
+  claim if (old trail).keeps_count(layout.repeats, times)
+      and may_take(repeat, old trail, layout, times) {
+    result.keeps_count(layout.repeats, times)
+  }
 
   var longer = trail
   if repeat is some(taken) { longer = trail_after_turn(longer, taken, layout, times) }
@@ -345,6 +400,10 @@ pub fn trail_through(
 
 pub fn trail_after_turn(take trail: Trail, repeat: Repeat, layout: Layout, times: Times) -> Trail {
   claim result.all() == (old trail).all() + [:repeated(repeat)]
+  claim if (old trail).keeps_count(layout.repeats, times)
+      and may_take(repeat, old trail, layout, times) {
+    result.keeps_count(layout.repeats, times)
+  }
 
   var longer = trail
   longer.add(:repeated(repeat))
@@ -441,10 +500,39 @@ internal fn timing_cost(stride: Stride?, also_written: Duration, pace: Pace) -> 
 // heard every symbol.
 pub spec fn Candidate.fits(self, layout: Layout, now: Duration?) -> Bool {
   @position <= layout.size
+    and (layout.has_counts() or @times_around.is_empty())
     and (if @is_flawless {
       @heard_to == @position and @unheard_turn is none and not @is_void
     })
     and if @performed_at is some(time) { @position > 0 and now is some(latest) and time <= latest }
+}
+
+pub spec fn Candidate.keeps_count(self, layout: Layout, times: Times) -> Bool {
+  @trail.keeps_count(layout.repeats, times)
+}
+
+// There's no repeat, or it's one of the script's and its count isn't used up.
+pub spec fn may_take(repeat: Repeat?, trail: Trail, layout: Layout, times: Times) -> Bool {
+  if repeat is some(taken) {
+    layout.repeats.has(taken)
+      and if taken.count is some(count) { trail.time_through(taken, times) < count }
+  }
+}
+
+// It begins at the position, or at the end of a first ending that a slip from there passes over.
+spec fn Leg.fits(self, position: Int, layout: Layout) -> Bool {
+  0 <= position <= @at <= layout.size
+    and @written >= 0s
+    and if @left is none {
+      @at == position and @omitted == 0 and not @departs
+    } else {
+      is_near_an_ending(layout.repeats, position, @at) and has_ending_over(layout.repeats, @at, @at)
+    }
+}
+
+// A turn that leaves symbols out is a shorter slip than going back to its symbol would be.
+spec fn Move.is_shorter_than_going_back(self, position: Int) -> Bool {
+  if @repeat is not none and @kind is :omitting(count, _) { count < position - @symbol }
 }
 
 pub spec fn Move.fits(self, layout: Layout) -> Bool {
@@ -453,6 +541,28 @@ pub spec fn Move.fits(self, layout: Layout) -> Bool {
 
 // The limits of a slip are written out here as NOTES.md gives them, apart from the code's own.
 spec fn Move.is_within_a_slip(self, position: Int, layout: Layout) -> Bool {
+  @is_near(position, layout) or @crosses_an_ending(position, layout.repeats)
+}
+
+spec fn Move.crosses_an_ending(self, position: Int, repeats: [Repeat]) -> Bool {
+  if @repeat is some(turn) {
+    repeats.has(turn)
+      and turn.from <= @symbol < min(turn.from + 3, position)
+      and (@kind is not :next or @symbol == turn.from)
+      and is_near_an_ending(repeats, position, turn.to)
+  } else {
+    match @kind {
+      :next =>
+        is_near_an_ending(repeats, position, @symbol) and has_ending_over(repeats, @symbol, @symbol)
+      :omitting(count, _) => is_near_an_ending(repeats, position, @symbol)
+        and has_ending_over(repeats, @symbol - count, @symbol)
+      :restating(count) =>
+        @symbol < position and has_ending_over(repeats, position - count + 1, position - 1)
+    }
+  }
+}
+
+spec fn Move.is_near(self, position: Int, layout: Layout) -> Bool {
   // How many symbols it leaves out, or if it's negative, how many it goes back.
   ahead = if @repeat is some(turn) {
     turn.to - position + @symbol - turn.from
@@ -480,7 +590,7 @@ spec fn reaches(moves: [Move], from: Int, to: Int) -> Bool {
 // One of the moves takes the repeat without a slip.
 spec fn takes(moves: [Move], repeat: Repeat) -> Bool {
   any move in moves {
-    move.symbol == repeat.from and move.kind is :next and move.repeat == repeat
+    move.symbol == repeat.from and move.is_as_written() and move.repeat == repeat
   }
 }
 
@@ -506,9 +616,11 @@ pub spec fn Candidate.has_heard_again(self, repeat: Repeat) -> Bool {
       > if @unheard_turn?.value == repeat { 1 } else { 0 }
 }
 
-// It's at the repeat's end, or would be if it left out one or two symbols.
-pub spec fn Candidate.is_at_turn(self, repeat: Repeat) -> Bool {
+// It's at the repeat's end, or would be if it left out one or two symbols. Or it's as near to a
+// first ending inside the repeat.
+pub spec fn Candidate.is_at_turn(self, repeat: Repeat, layout: Layout) -> Bool {
   repeat.to - 2 <= @position <= repeat.to
+    or (repeat.from < @position and is_near_an_ending(layout.repeats, @position, repeat.to))
 }
 
 // The two are alike in all that their later costs depend on, apart from where they are.

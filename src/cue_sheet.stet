@@ -1,8 +1,8 @@
 // Keeps track of which cues have been reported, so that none fires twice or is passed in silence.
 
-import ./script { Cue, Layout, Repeat }
-import ./times { Times }
-import ./trail { Mark }
+import ./script { Cue, Layout, Repeat, are_counted_around, is_only_repeat_around, is_within_count }
+import ./times { Times, time_once_taken }
+import ./trail { Mark, are_permitted, passes_are_times, time_after }
 
 pub data CueReport {
   cue: Cue,
@@ -40,6 +40,8 @@ type Entry {
 }
 
 fn Entry.new(cue: Cue, layout: Layout) -> Entry {
+  claim result.fits(layout.repeats, Times())
+
   passages = layout.counted_around(cue.at)
   role = role_of(cue, passages, Times())
   Entry { cue, passages, role }
@@ -86,7 +88,9 @@ pub type CueSheet {
 
   // Every report that has been made.
   pub readonly history: ProofOnly<List<CueReport>>,
+  pub readonly repeats: ProofOnly<List<Repeat>>,
 }
+  claim every entry in @entries { entry.fits(@repeats, @times) }
   claim is_in_order(@entries)
   claim every entry in @entries { entry.pass >= 1 }
   claim 0 <= @cursor <= @entries.size
@@ -103,10 +107,17 @@ pub type CueSheet {
 pub fn CueSheet.new(cues: [Cue], layout: Layout) -> CueSheet {
   claim result.history.size == 0 and is_permutation(result.cues(), cues)
   claim every number in 0..cues.size { result.pass_of(number) == 1 }
-  claim if cues.all(cue => cue.at >= 0) { result.has_fired_up_to(0) }
+  claim result.repeats == layout.repeats and result.has_a_pass_for_each_time()
+  claim if cues.all(cue => cue.at >= 0) and layout.repeats.is_empty() { result.has_fired_up_to(0) }
 
   entries = cues.sorted_by(cue => cue.at).map(cue => Entry(cue, layout))
-  CueSheet { entries, cursor: 0, times: Times(), history: proof_only([]) }
+  CueSheet {
+    entries,
+    cursor: 0,
+    times: Times(),
+    history: proof_only([]),
+    repeats: proof_only(layout.repeats),
+  }
 }
 
 // Reports the cues that were performed or jumped over on the way to a position, in that order.
@@ -121,9 +132,10 @@ pub fn CueSheet.catch_up(
 
   claim every report in result { is_called_for(report, marks, position, now) }
 
-  // A cue that was performed fires, unless it already has in that pass.
+  // A cue that was performed fires, unless it already has in that pass or is for another time.
   claim every number, cue in @cues() {
-    if marks.any(mark => mark.is_performance_of(cue.at)) {
+    if marks.any(mark => mark.is_performance_of(cue.at))
+        and (old self).stays_called_for(number, marks) {
       @has_fired_since(number, (old self).pass_of(number))
     }
   }
@@ -134,6 +146,20 @@ pub fn CueSheet.catch_up(
       and (@pass_of(number) == (old self).pass_of(number)
         or any mark in marks { mark.is_repeat_around(cue.at) })
   }
+
+  claim @repeats == old @repeats
+  claim marks.any(mark => mark is :repeated(_)) or identical(@times, old @times)
+  claim every passage: Repeat {
+    if passage.count is not none and are_permitted(marks, old @times) {
+      @times.of(passage) == time_after(marks, passage, old @times)
+    }
+  }
+
+  spec are_written = are_permitted(marks, old @times) and every mark in marks {
+    if mark is :repeated(repeat) { (old @repeats).has(repeat) }
+  }
+
+  claim if are_written and (old self).has_a_pass_for_each_time() { @has_a_pass_for_each_time() }
 
   // If the performer has just gone on by one symbol, its cues fire and none is skipped.
   spec is_one_step = position > 0
@@ -154,6 +180,19 @@ pub fn CueSheet.catch_up(
   var reports = List<CueReport>()
   for index, mark in marks {
     invariant @history == old @history + reports and @cues() == (old self).cues()
+    invariant @repeats == old @repeats
+    invariant marks[..index].any(done => done is :repeated(_)) or identical(@times, old @times)
+    invariant every passage: Repeat {
+      if passage.count is not none and are_permitted(marks[..index], old @times) {
+        @times.of(passage) == time_after(marks[..index], passage, old @times)
+      }
+    }
+
+    invariant every number, entry in @entries {
+      entry.passages == (old self).entries[number].passages
+        and if (old self).stays_called_for(number, marks) { entry.role is :called_for }
+    }
+
     invariant every report in reports { is_called_for(report, marks, 0, now) }
     invariant if is_one_step {
       if index == 0 {
@@ -166,8 +205,9 @@ pub fn CueSheet.catch_up(
     invariant every number, entry in @entries {
       entry.pass == pass_after((old self).pass_of(number), marks[..index], entry.cue.at)
         and if marks[..index].any(done => done.is_performance_of(entry.cue.at)) {
-          @has_fired_since(number, (old self).pass_of(number))
-            and (entry.progress is :fired or marks.any(later => later.is_beyond(entry.cue.at)))
+          (if (old self).stays_called_for(number, marks) {
+            @has_fired_since(number, (old self).pass_of(number))
+          }) and (not entry.may_fire() or marks.any(later => later.is_beyond(entry.cue.at)))
         }
     }
 
@@ -184,20 +224,33 @@ pub fn CueSheet.catch_up(
   }
 
   @skip_before(position, Repeat { from: position, to: position }, edit reports)
+  prove every entry in @entries {
+    every only in @repeats {
+      if are_written and is_only_repeat_around(only, entry.cue.at, @repeats) {
+        time_after(marks, only, old @times)
+          == (old @times).of(only) + marks.count(mark => mark.is_repeat_around(entry.cue.at))
+      }
+    }
+  } by {
+    passes_are_times(marks, only, entry.cue.at, old @times)
+  }
+
   reports
 }
 
-// Reports as skipped each cue before the position that's owed a report in its current pass.
-pub fn CueSheet.skip_rest(edit self, position: Size) -> List<CueReport> {
+// Reports as skipped each cue that's owed a report in its current pass, as if the performer had
+// gone on to this position.
+pub fn CueSheet.skip_rest(edit self, position: Int) -> List<CueReport> {
   claim @history == old @history + result and @cues() == (old self).cues()
   claim @has_reported_before(position)
   claim if (old self).has_reported_before(position) { result.is_empty() }
   claim are_skips_in_order(result)
   claim every report in result { report.pass == @pass_of(report.number) }
   claim every number: Int { @pass_of(number) == (old self).pass_of(number) }
+  claim @repeats == old @repeats and identical(@times, old @times)
 
   var reports = List<CueReport>()
-  @skip_before(position, Repeat { from: position, to: position + 1 }, edit reports)
+  @skip_before(position, Repeat { from: position, to: position }, edit reports)
   reports
 }
 
@@ -215,8 +268,18 @@ pub data Firing { cue: Cue, times_before: Int }
 // Goes through a counted passage from the start of one of its times, and finds the first cue that
 // fires or is in a counted passage inside it.
 pub fn CueSheet.first_from_time(self, passage: Repeat, time: Int) -> Firing? {
+  require time >= 1
+
+  claim if result is some(firing) {
+    passage.from <= firing.cue.at < passage.to and firing.times_before >= 0
+  }
+
   var found: (Int, Int)? = none
   for number in @first_from(passage.from)..@entries.size {
+    invariant if found is some((later, index)) {
+      later > time and 0 <= index < number and passage.from <= @entries[index].cue.at < passage.to
+    }
+
     entry = @entries[number]
     if entry.cue.at >= passage.to { break }
 
@@ -233,7 +296,12 @@ pub fn CueSheet.first_from_time(self, passage: Repeat, time: Int) -> Firing? {
 // `place` is the part of the script that the performer is in, or is repeating.
 fn CueSheet.skip_before(edit self, position: Int, place: Repeat, edit reports: List<CueReport>) {
   claim reports.starts_with(old reports) and @history == old @history + reports[old reports.size..]
-  claim @has_reported_before(position)
+  claim every number, entry in @entries {
+    if entry.cue.at < position and entry.role is not :excused and not entry.may_yet_come(place) {
+      @has_reported(number)
+    }
+  }
+
   claim every report in reports[old reports.size..] {
     report.outcome is :skipped and report.cue.at < position
   }
@@ -270,7 +338,7 @@ fn CueSheet.fire_at(edit self, symbol: Size, delay: Duration, edit reports: List
   }
 
   claim every entry in @entries {
-    if entry.cue.at == symbol { entry.progress is :fired }
+    if entry.cue.at == symbol and entry.role is :called_for { entry.progress is :fired }
   }
 
   claim if (old self).has_fired_up_to(symbol) and (old reports).is_empty() and delay == 0s {
@@ -283,9 +351,14 @@ fn CueSheet.fire_at(edit self, symbol: Size, delay: Duration, edit reports: List
 }
 
 fn CueSheet.begin_pass(edit self, repeat: Repeat) {
-  @times.begin_next(repeat)
+  claim every passage: Repeat {
+    @times.of(passage) == time_once_taken(repeat, passage, (old @times).of(passage))
+  }
+
   first = @first_from(repeat.from)
-  for number in first..@first_from(repeat.to) {
+  end = @first_from(repeat.to)
+  @times.begin_next(repeat)
+  for number in first..end {
     @entries[number].role = role_of(@entries[number].cue, @entries[number].passages, @times)
 
     // This would take centuries at a billion repeats a second. The cue then stays in its last pass.
@@ -301,6 +374,11 @@ fn CueSheet.report(edit self, number: Int, outcome: Outcome) -> CueReport {
   proved require 0 <= number < @entries.size
   proved require @entries[number].progress is :waiting
     or (@entries[number].progress is :skipped and outcome is :due(_))
+
+  // Every report is made here. So a cue fires only in a time through that it's for, and isn't even
+  // skipped once that's past or in a first ending on the last time.
+  proved require outcome is :skipped or @times.is_for(@entries[number].cue, @repeats)
+  proved require not @times.excuses(@entries[number].cue, @repeats)
 
   edit entry = @entries[number]
   entry.progress = if outcome is :skipped { :skipped } else { :fired }
@@ -339,7 +417,8 @@ pub spec fn CueSheet.has_fired_since(self, number: Int, pass: Int) -> Bool {
   }
 }
 
-// `next` is the first cue from the position on that hasn't fired in its current pass.
+// `next` is the first cue from the position on that's for this time and hasn't fired in its current
+// pass.
 pub spec fn CueSheet.is_next_from(self, position: Int, next: Cue?) -> Bool {
   if next is some(cue) {
     any number, entry in @entries {
@@ -355,11 +434,12 @@ pub spec fn CueSheet.is_next_from(self, position: Int, next: Cue?) -> Bool {
 spec fn CueSheet.is_ahead(self, number: Int, position: Int) -> Bool {
   @entries.get(number) is some(entry)
     and entry.cue.at >= position
+    and @times.is_for(entry.cue, @repeats)
     and not @has_fired_since(number, entry.pass)
 }
 
 // A cue fires only if it was performed, and says how long ago. It's skipped only if the performer
-// has been further on.
+// has been further on, and didn't perform it or did so before its time.
 pub spec fn is_called_for(report: CueReport, marks: [Mark], position: Int, now: Duration) -> Bool {
   at = report.cue.at
   match report.outcome {
@@ -367,7 +447,9 @@ pub spec fn is_called_for(report: CueReport, marks: [Mark], position: Int, now: 
       mark is :performed(symbol, time) and symbol == at and delay == now - time
     }
     :skipped => marks.any(mark => mark.is_beyond(at))
-      or (at < position and not marks.any(mark => mark.is_performance_of(at)))
+      or (at < position
+        and (report.cue.time_through is not none
+          or not marks.any(mark => mark.is_performance_of(at))))
   }
 }
 
@@ -378,7 +460,8 @@ spec fn pass_after(pass: Int, marks: [Mark], at: Int) -> Int {
 // Each cue before the position has fired in its current pass, and the rest are waiting.
 pub spec fn CueSheet.has_fired_up_to(self, position: Int) -> Bool {
   every entry in @entries {
-    entry.progress == if entry.cue.at < position { :fired } else { :waiting }
+    entry.role is :called_for
+      and entry.progress == if entry.cue.at < position { :fired } else { :waiting }
   }
 }
 
@@ -403,13 +486,55 @@ pub spec fn are_due_now(reports: [CueReport], cues: [Cue], at: Int) -> Bool {
     }
 }
 
-// Each cue before the position has been reported in its current pass.
+// Each cue before the position has been reported in its current pass, unless it's excused, or its
+// time is still to come and the position isn't beyond its passage.
 pub spec fn CueSheet.has_reported_before(self, position: Int) -> Bool {
   every number, entry in @entries {
     if entry.cue.at < position {
-      any report in @history { report.number == number and report.pass == entry.pass }
+      @has_reported(number)
+        or entry.role is :excused
+        or entry.may_yet_come(Repeat { from: position, to: position })
     }
   }
+}
+
+// A cue in just one repeat, which has a count, is in the pass that has that time through's number.
+pub spec fn CueSheet.has_a_pass_for_each_time(self) -> Bool {
+  every entry in @entries {
+    every only in @repeats {
+      if only.count is not none and is_only_repeat_around(only, entry.cue.at, @repeats) {
+        entry.pass == @times.of(only)
+      }
+    }
+  }
+}
+
+pub proof fn passes_are_within_counts(sheet: CueSheet, layout: Layout) {
+  require sheet.has_a_pass_for_each_time(), sheet.repeats == layout.repeats
+
+  claim every report in sheet.history {
+    is_within_count(report.pass, report.cue.at, layout.repeats)
+  }
+}
+
+spec fn CueSheet.has_reported(self, number: Int) -> Bool {
+  any report in @history { report.number == number and report.pass == @pass_of(number) }
+}
+
+// It's for every time through, or for this one and the marks start no other.
+spec fn CueSheet.stays_called_for(self, number: Int, marks: [Mark]) -> Bool {
+  @entries.get(number) is some(entry)
+    and ((entry.cue.time_through is none
+        and every passage in entry.passages { entry.cue.at < passage.last_end() })
+      or (entry.role is :called_for and not marks.any(mark => mark.is_repeat_around(entry.cue.at))))
+}
+
+// Its role is the one that the script gives it in these times through.
+spec fn Entry.fits(self, repeats: [Repeat], times: Times) -> Bool {
+  are_counted_around(@passages, @cue.at, repeats)
+    and @role == role_of(@cue, @passages, times)
+    and (@role is :called_for) == times.is_for(@cue, repeats)
+    and (@role is :excused) == times.excuses(@cue, repeats)
 }
 
 spec fn is_in_order(entries: [Entry]) -> Bool {

@@ -11,6 +11,9 @@ pub data Restart { repeat: Repeat, at: Int }
 // A jump to a passage's first half has to pass the end of that half, or come to a first ending
 // that's left out, before it needs a restart. So no other symbol has to be watched.
 pub fn Restart.new(repeat: Repeat, times: Times) -> Restart {
+  claim result.repeat == repeat
+    and if 0 <= repeat.from < repeat.to { is_in_first_half(repeat, result.at) }
+
   at = end_of_first_half(repeat)
   if repeat.first_ending is some(start)
       and repeat.from < start

@@ -9,6 +9,14 @@ pub data Ahead { cue: Cue, written: Duration }
 // The first cue that would fire if a performer went on as written from the position, taking no
 // repeat that has no count.
 pub fn next_cue(position: Size, layout: Layout, cues: CueSheet) -> Ahead? {
+  claim if result is some(ahead) { ahead.written >= 0s }
+  claim if not layout.has_counts()
+      and position <= layout.size
+      and every cue in cues.cues() { cue.at < layout.size } {
+    result?.cue == cues.next_from(position)
+      and if result is some(ahead) { ahead.written == layout.time_between(position, ahead.cue.at) }
+  }
+
   // This is the answer unless a repeat on the way to it brings another. It's never in a first
   // ending that's left out, since no cue may fire there.
   in_this_pass = cues.next_from(position)
@@ -41,9 +49,14 @@ pub fn next_cue(position: Size, layout: Layout, cues: CueSheet) -> Ahead? {
 
 // The first cue in the times through a passage that are still to come, timed from the turn.
 fn first_after_turn(repeat: Repeat, layout: Layout, cues: CueSheet) -> Ahead? {
+  proved require layout.repeats.has(repeat)
+
+  claim if result is some(ahead) { ahead.written >= 0s }
+
   var passage = repeat, time = cues.times.next_of(repeat), written = 0s
   loop {
     decreases passage.to - passage.from
+    invariant layout.repeats.has(passage) and time >= 1 and written >= 0s
 
     Firing { cue, times_before } = try cues.first_from_time(passage, time)
     written += layout.time_inside(passage, passage.to) * times_before

@@ -3,6 +3,7 @@
 
 import ./candidate { Candidate }
 import ./script { Layout, Repeat }
+import ./times { Times }
 import ./trail { Mark }
 
 pub type Pool {
@@ -15,6 +16,10 @@ pub type Pool {
   claim every place, candidate in @best {
     place == (candidate.position, candidate.is_aside)
       and if candidate.is_flawless { candidate.cost == 0 and not candidate.is_aside }
+  }
+
+  claim every _, other in @other_times {
+    other.is_flawless and other.cost == 0 and not other.is_aside
   }
 
 pub fn Pool.new() -> Pool {
@@ -68,8 +73,9 @@ internal fn Pool.survivors(self, beam: Size, expected: Int) -> List<Candidate> {
   claim result.size > 0
   claim every kept in result { kept.cost <= beam }
   claim every kept in result {
-    @at(kept.position, kept.is_aside) is some(held)
-      and identical(kept, Candidate { ..held, cost: kept.cost })
+    (@at(kept.position, kept.is_aside) is some(held)
+        and identical(kept, Candidate { ..held, cost: kept.cost }))
+      or any _, other in @other_times { identical(kept, other) }
   }
 
   claim every _, held in @best {
@@ -93,6 +99,7 @@ internal fn Pool.survivors(self, beam: Size, expected: Int) -> List<Candidate> {
   }
 
   claim if @has_flawless(expected)
+      and @other_times.is_empty()
       and every position: Int { position == expected or not @has_flawless(position) } {
     every rival in result[1..] { not rival.is_flawless }
   }
@@ -156,7 +163,14 @@ pub spec fn Pool.has_flawless(self, position: Int) -> Bool {
 pub spec fn Pool.is_empty(self) -> Bool { @best.size == 0 }
 
 pub spec fn Pool.fits(self, layout: Layout, now: Duration) -> Bool {
-  every _, candidate in @best { candidate.fits(layout, now) }
+  (every _, candidate in @best { candidate.fits(layout, now) })
+    and (every _, other in @other_times { other.fits(layout, now) })
+    and (layout.has_counts() or @other_times.is_empty())
+}
+
+pub spec fn Pool.keeps_count(self, layout: Layout, times: Times) -> Bool {
+  (every _, candidate in @best { candidate.keeps_count(layout, times) })
+    and every _, other in @other_times { other.keeps_count(layout, times) }
 }
 
 pub spec fn Pool.at(self, position: Int, is_aside: Bool) -> Candidate? {
@@ -164,15 +178,18 @@ pub spec fn Pool.at(self, position: Int, is_aside: Bool) -> Candidate? {
 }
 
 pub spec fn Pool.could_fire(self, at: Int) -> Bool {
-  any _, candidate in @best { candidate.could_fire(at) }
+  (any _, candidate in @best { candidate.could_fire(at) })
+    or any _, other in @other_times { other.could_fire(at) }
 }
 
 pub spec fn Pool.has_taken(self, repeat: Repeat) -> Bool {
-  any _, candidate in @best { candidate.has_taken(repeat) }
+  (any _, candidate in @best { candidate.has_taken(repeat) })
+    or any _, other in @other_times { other.has_taken(repeat) }
 }
 
 pub spec fn Pool.has_heard_again(self, repeat: Repeat) -> Bool {
-  any _, candidate in @best { candidate.has_heard_again(repeat) }
+  (any _, candidate in @best { candidate.has_heard_again(repeat) })
+    or any _, other in @other_times { other.has_heard_again(repeat) }
 }
 
 pub spec fn Pool.flawless_marks_are(self, marks: [Mark]) -> Bool {

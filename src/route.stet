@@ -1,11 +1,13 @@
 // The written way over the first endings that are left out on their last time.
 
-import ./script { Layout }
+import ./script { Layout, has_ending_over }
 import ./times { Times }
 import ./trail { Trail }
 
 // The symbol that comes after a position, if no repeat is taken there.
 pub fn symbol_after(position: Size, layout: Layout, trail: Trail, times: Times) -> Size {
+  claim result == position or layout.repeats.any(repeat => repeat.first_ending == position)
+
   var at = position
   while layout.signs_between(at, at).last() is some(sign)
       and sign.repeat.leaves_out(at, trail.time_through(sign.repeat, times)) {
@@ -25,15 +27,31 @@ pub fn symbol_before(
   trail: Trail,
   times: Times,
 ) -> Int {
+  require back >= 1
+
+  claim result <= position - back
+  claim result == position - back
+    or has_ending_over(layout.repeats, position - back + 1, position - 1)
+
   if not layout.has_counts() { return position - back }
 
-  var at = position - min(back, 1)
-  for _ in 1..back { at = position_before(at, layout, trail, times) - 1 }
+  var at = position - 1
+  for step in 1..back {
+    invariant -step <= at <= position - step
+    invariant at == position - step
+      or has_ending_over(layout.repeats, position - step + 1, position - 1)
+
+    at = position_before(at, layout, trail, times) - 1
+  }
+
   at
 }
 
 // Where the performer was, just before they came to the symbol without taking a repeat.
 fn position_before(symbol: Int, layout: Layout, trail: Trail, times: Times) -> Int {
+  claim result == symbol
+    or (0 < result < symbol and has_ending_over(layout.repeats, symbol, symbol))
+
   var at = symbol
   loop {
     decreases at

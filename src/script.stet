@@ -72,6 +72,8 @@ pub fn Sign.diverts_in(self, time: Int) -> Bool { @repeat.is_due_in(time) == @is
 
 pub fn Sign.is_end(self) -> Bool { @at == @repeat.to }
 
+fn Sign.is_end_around(self, symbol: Int) -> Bool { @is_end() and @repeat.from <= symbol < @at }
+
 // A cue is due when the symbol whose index is `at` is performed.
 pub data Cue {
   at: Int,
@@ -133,6 +135,7 @@ pub type Layout {
   signs: List<Sign>,
 } where starts.size == size + 1
   claim every repeat in @repeats { 0 <= repeat.from < repeat.to <= @size }
+  claim are_nested(@repeats) and are_signs_of(@signs, @repeats) and are_in_order(@signs)
   claim every later in 0..@repeats.size {
     every earlier in 0..later { @repeats[earlier].to <= @repeats[later].to }
   }
@@ -144,6 +147,10 @@ pub type Layout {
 pub fn Layout.new<Symbol: Owned>(script: Script<Symbol>) -> Layout fails ScriptError {
   claim succeeds == script.is_valid()
   claim if succeeds { result.size == script.symbols.size }
+  claim if succeeds { is_permutation(result.repeats, script.repeats) }
+  claim if succeeds {
+    every cue in script.cues { result.has_cue(cue.at) }
+  }
 
   size = script.symbols.size
   if not script.lengths.is_empty() and script.lengths.size != size {
@@ -169,18 +176,17 @@ pub fn Layout.new<Symbol: Owned>(script: Script<Symbol>) -> Layout fails ScriptE
 
   check_counts(script.repeats)
 
+  repeats = script.repeats.sorted_by(repeat => repeat.to)
   var layout = Layout {
     size,
     starts,
     cued_symbols: Set.of(script.cues.map(cue => cue.at)),
-    repeats: script.repeats.sorted_by(repeat => repeat.to),
-    signs: signs_of(script.repeats),
+    signs: signs_of(repeats),
+    repeats,
   }
 
   for index, cue in script.cues {
-    if cue.time_through is some(time) and not layout.is_performed_in(cue.at, time) {
-      fail :bad_time_through(index)
-    }
+    if not layout.has_time_for(cue) { fail :bad_time_through(index) }
   }
 
   layout.time_repeats()
@@ -189,20 +195,29 @@ pub fn Layout.new<Symbol: Owned>(script: Script<Symbol>) -> Layout fails ScriptE
 
 // Each passage's time needs those of the passages inside it, which come before it.
 fn Layout.time_repeats(edit self) {
+  claim identical(self, Layout { ..old self, signs: @signs })
+
   for index in 0..@signs.size {
     sign = @signs[index]
     if sign.is_end() { @signs[index].added = @time_to_finish(sign.repeat, 1) }
   }
 }
 
-// Whether the symbol is written to be performed that time through its innermost counted passage.
-fn Layout.is_performed_in(self, symbol: Int, time: Int) -> Bool {
-  around = @counted_around(symbol)
+// Whether the cue names no time, or one when its symbol is written to be performed.
+fn Layout.has_time_for(self, cue: Cue) -> Bool {
+  claim result == is_time_valid(cue, @repeats)
+
+  time = cue.time_through else return true
+  around = @counted_around(cue.at)
   passage = around.first() else return false
-  passage.count is some(count) and 1 <= time <= count and not passage.leaves_out(symbol, time)
+  passage.count is some(count) and 1 <= time <= count and not passage.leaves_out(cue.at, time)
 }
 
 fn check_counts(repeats: [Repeat]) fails ScriptError {
+  proved require every repeat in repeats { repeat.from < repeat.to }
+
+  claim succeeds == are_counts_valid(repeats)
+
   for index, repeat in repeats {
     if repeat.first_ending is some(start)
         and (repeat.count is none or not repeat.from < start < repeat.to) {
@@ -220,6 +235,10 @@ fn check_counts(repeats: [Repeat]) fails ScriptError {
 }
 
 fn signs_of(repeats: [Repeat]) -> List<Sign> {
+  proved require are_nested(repeats)
+
+  claim are_signs_of(result, repeats) and are_in_order(result)
+
   var signs = List<Sign>()
   for repeat in repeats {
     if repeat.count is not none { signs.push(Sign { at: repeat.to, repeat }) }
@@ -229,19 +248,43 @@ fn signs_of(repeats: [Repeat]) -> List<Sign> {
   signs.sorted_by(sign => (sign.at, not sign.is_end(), -i128(sign.repeat.from)))
 }
 
-pub fn Layout.has_counts(self) -> Bool { not @signs.is_empty() }
+pub fn Layout.has_counts(self) -> Bool {
+  claim result == any repeat in @repeats { repeat.count is not none }
+
+  not @signs.is_empty()
+}
 
 // The signs at the positions from `first` to `last`.
 pub fn Layout.signs_between(self, first: Int, last: Int) -> [Sign] {
+  claim every sign in result { @has_sign(sign) and first <= sign.at <= last }
+  claim every sign in @signs {
+    if first <= sign.at <= last { result.has(sign) }
+  }
+
+  claim are_in_order(result) and (@has_counts() or result.is_empty())
+
   rest = @signs[@signs.partition_point(sign => sign.at < first)..]
   rest[..rest.partition_point(sign => sign.at <= last)]
 }
 
 // The counted passages that the symbol is in, with the innermost first.
 pub fn Layout.counted_around(self, symbol: Int) -> List<Repeat> {
+  claim are_counted_around(result, symbol, @repeats)
+
   var around = List<Repeat>()
-  for sign in @signs_between(symbol, @size) {
-    if sign.is_end() and sign.repeat.from <= symbol < sign.at { around.push(sign.repeat) }
+  signs = @signs_between(symbol, @size)
+  for index, sign in signs {
+    invariant every done in signs[..index] {
+      if done.is_end_around(symbol) {
+        around.first() is some(inner) and done.repeat.holds(inner) and around.has(done.repeat)
+      }
+    }
+
+    invariant every passage in around {
+      any done in signs[..index] { done.repeat == passage and done.is_end_around(symbol) }
+    }
+
+    if sign.is_end_around(symbol) { around.push(sign.repeat) }
   }
 
   around
@@ -275,6 +318,8 @@ pub fn Layout.time_between(self, from: Int, to: Int) -> Duration {
 pub fn Layout.time_inside(self, passage: Repeat, to: Int) -> Duration {
   require 0 <= passage.from <= to <= @size
 
+  claim result >= 0s
+
   var time = @time_between(passage.from, to)
   for sign in @signs_between(passage.from, to) {
     if sign.repeat.is_inside(passage) { time += sign.added }
@@ -286,6 +331,8 @@ pub fn Layout.time_inside(self, passage: Repeat, to: Int) -> Duration {
 // The written time for the times through a passage that come after this one.
 pub fn Layout.time_to_finish(self, passage: Repeat, time: Int) -> Duration {
   require 0 <= passage.from <= passage.last_end() <= passage.to <= @size
+
+  claim result >= 0s
 
   if passage.count is some(count) and 0 < time < count {
     @time_inside(passage, passage.to) * (count - time - 1)
@@ -359,12 +406,106 @@ spec fn fits_with(other: Repeat, counted: Repeat) -> Bool {
   is_apart or ((other.from, other.to) != (counted.from, counted.to) and (is_around or is_inside))
 }
 
-// The symbol is one of the first three of a passage that may be repeated.
-pub spec fn opens_a_repeat(repeats: [Repeat], at: Int) -> Bool {
-  any repeat in repeats { repeat.from <= at < repeat.from + 3 }
+// What's left of that once the repeats have been put in another order.
+spec fn are_nested(repeats: [Repeat]) -> Bool {
+  every counted in repeats {
+    (if counted.first_ending is some(start) {
+      counted.count is not none and counted.from < start < counted.to
+    })
+      and if counted.count is some(count) {
+        count >= 2 and every other in repeats { other == counted or fits_with(other, counted) }
+      }
+  }
 }
 
-// From the position, a faithful performer may go on with the symbol at `at`.
+// There's a sign for each counted passage's end and each first ending, and for nothing else.
+spec fn are_signs_of(signs: [Sign], repeats: [Repeat]) -> Bool {
+  (every sign in signs { is_sign_of(sign, repeats) }) and every repeat in repeats {
+    (if repeat.count is not none {
+      any sign in signs { sign.repeat == repeat and sign.at == repeat.to }
+    })
+      and if repeat.first_ending is some(start) {
+        any sign in signs { sign.repeat == repeat and sign.at == start }
+      }
+  }
+}
+
+spec fn is_sign_of(sign: Sign, repeats: [Repeat]) -> Bool {
+  repeats.has(sign.repeat)
+    and sign.repeat.count is not none
+    and (sign.at == sign.repeat.to or sign.at == sign.repeat.first_ending)
+    and sign.added >= 0s
+}
+
+pub spec fn Layout.has_sign(self, sign: Sign) -> Bool { is_sign_of(sign, @repeats) }
+
+spec fn are_in_order(signs: [Sign]) -> Bool {
+  every later in 0..signs.size {
+    every earlier in 0..later {
+      one = signs[earlier]
+      other = signs[later]
+      one.at <= other.at
+        and if one.at == other.at and other.is_end() {
+          one.is_end() and other.repeat.from <= one.repeat.from
+        }
+    }
+  }
+}
+
+// They're just the counted passages around the symbol, and the first is the innermost.
+pub spec fn are_counted_around(passages: [Repeat], at: Int, repeats: [Repeat]) -> Bool {
+  (every passage in passages { repeats.has(passage) and passage.is_counted_around(at) })
+    and (every repeat in repeats {
+      if repeat.is_counted_around(at) { passages.has(repeat) }
+    })
+    and every repeat in repeats {
+      is_innermost(repeat, at, repeats) == (passages.first() == repeat)
+    }
+}
+
+// The symbol is one of the first three of a passage that may be repeated, or after a first ending.
+pub spec fn opens_a_repeat(repeats: [Repeat], at: Int) -> Bool {
+  any repeat in repeats {
+    repeat.from <= at < repeat.from + 3
+      or (repeat.first_ending is not none and repeat.to <= at < repeat.to + 3)
+  }
+}
+
+pub spec fn is_only_repeat_around(only: Repeat, at: Int, repeats: [Repeat]) -> Bool {
+  only.from <= at < only.to
+    and every other in repeats { other == only or not other.from <= at < other.to }
+}
+
+// If there's just one repeat around the symbol, the pass is no later than its count.
+pub spec fn is_within_count(pass: Int, at: Int, repeats: [Repeat]) -> Bool {
+  every only in repeats {
+    if is_only_repeat_around(only, at, repeats) and only.count is some(count) { pass <= count }
+  }
+}
+
+// The way on from this position depends on a count.
+pub spec fn is_signposted(repeats: [Repeat], position: Int) -> Bool {
+  any repeat in repeats {
+    repeat.count is not none and (repeat.to == position or repeat.first_ending == position)
+  }
+}
+
+// From the position, a faithful performer may go on with the symbol at `at`, in any time through.
 pub spec fn may_go_on(repeats: [Repeat], position: Int, at: Int) -> Bool {
-  at == position or any repeat in repeats { repeat.to == position and repeat.from == at }
+  not is_signposted(repeats, position)
+    and (at == position or any repeat in repeats { repeat.to == position and repeat.from == at })
+}
+
+// A first ending begins at the position or up to two symbols on, and is over by `end`.
+pub spec fn is_near_an_ending(repeats: [Repeat], position: Int, end: Int) -> Bool {
+  any passage in repeats {
+    passage.first_ending is some(start) and start - 2 <= position <= start and passage.to <= end
+  }
+}
+
+// A first ending is over at one of the positions from `first` to `last`.
+pub spec fn has_ending_over(repeats: [Repeat], first: Int, last: Int) -> Bool {
+  any passage in repeats {
+    passage.first_ending is not none and first <= passage.to <= last
+  }
 }

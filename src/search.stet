@@ -12,9 +12,9 @@ import ./landings { Landings, Restart, is_in_first_half }
 import ./pace { Pace, Stride }
 import ./pool { Pool }
 import ./route
-import ./script { Layout, Repeat, may_go_on, opens_a_repeat }
+import ./script { Layout, Repeat, is_signposted, may_go_on, opens_a_repeat }
 import ./times { Times }
-import ./trail { Mark, Trail }
+import ./trail { Mark, Trail, are_permitted }
 
 // The whole script is searched once the best candidate is this close to being off the script.
 const search_margin = 100
@@ -61,6 +61,7 @@ pub type Search {
 
 pub fn Search.new(take layout: Layout) -> Search {
   claim result.is_certain_at(0) and result.layout.size == old layout.size
+  claim result.is_fresh()
 
   Search {
     layout,
@@ -102,6 +103,7 @@ pub fn Search.advance<Symbol: Owned>(
   require symbols.size == @layout.size, @is_before(now)
 
   claim identical(@layout, old @layout) and @finished_to == old @finished_to and @observed_at == now
+  claim if (old self).keeps_count(times) { @keeps_count(times) }
 
   // A cue comes within reach only through a symbol near it, or a repeat's turn.
   claim every at: Int {
@@ -152,7 +154,9 @@ pub fn Search.advance<Symbol: Owned>(
   }
 
   spec position = (old self).leader().position
-  spec is_next = position < symbols.size and mismatch(symbols[position]) == 0
+  spec is_next = position < symbols.size
+    and mismatch(symbols[position]) == 0
+    and not is_signposted(old @layout.repeats, position)
   spec marks = (old self).leader().trail.all() + marks_of(none, position, old @layout, now)
 
   claim if is_next and (old self).is_faithful_at(position) { @is_faithful_at(position + 1) }
@@ -168,6 +172,7 @@ pub fn Search.advance<Symbol: Owned>(
   var pool = Pool(), leaving_cost = @leader().cost_to_leave()
   for index, candidate in @candidates {
     invariant pool.fits(@layout, now)
+    invariant if @keeps_count(times) { pool.keeps_count(@layout, times) }
     invariant every done in @candidates[..index] {
       every at in 0..@layout.size {
         is_faithful = may_go_on(@layout.repeats, done.position, at) and mismatch(symbols[at]) == 0
@@ -281,6 +286,9 @@ fn offer_steps<Symbol: Owned>(
   proved require candidate.fits(layout, now) and candidate.cost <= costs.widest_beam
 
   claim if (old pool).fits(layout, now) { pool.fits(layout, now) }
+  claim if (old pool).keeps_count(layout, times) and candidate.keeps_count(layout, times) {
+    pool.keeps_count(layout, times)
+  }
 
   claim every at: Int {
     if pool.could_fire(at) and not (old pool).could_fire(at) and not candidate.could_fire(at) {
@@ -292,7 +300,7 @@ fn offer_steps<Symbol: Owned>(
     if pool.has_taken(repeat)
         and not (old pool).has_taken(repeat)
         and not candidate.has_taken(repeat) {
-      layout.repeats.has(repeat) and candidate.is_at_turn(repeat)
+      layout.repeats.has(repeat) and candidate.is_at_turn(repeat, layout)
     }
   }
 
@@ -395,6 +403,12 @@ fn Search.offer_asides(
     if (old pool).fits(@layout, now) { pool.fits(@layout, now) }
   }
 
+  claim every times: Times {
+    if (old pool).keeps_count(@layout, times) and @keeps_count(times) {
+      pool.keeps_count(@layout, times)
+    }
+  }
+
   claim pool.has_flawless_ones_of(old pool)
 
   // An aside starts with the first of a run of misses. If it could start partway, its symbols would
@@ -430,6 +444,10 @@ fn Search.search_widely<Symbol: Owned>(
   proved require 0 <= leaving_cost <= costs.widest_beam + costs.leaving and @is_before(now)
 
   claim if (old pool).fits(@layout, now) { pool.fits(@layout, now) }
+  claim if (old pool).keeps_count(@layout, times) and @keeps_count(times) {
+    pool.keeps_count(@layout, times)
+  }
+
   claim pool.has_flawless_ones_of(old pool)
 
   claim every at: Int {
@@ -460,7 +478,7 @@ fn Search.search_widely<Symbol: Owned>(
   cost = Int(jump_cost(leaving_cost, @layout))
   var landings = Landings(@finished_from(0, times), @restarts), mean_weight = 0.0
   for symbol in 0..@layout.size {
-    invariant landings.may_be_asked(symbol) and @may_use(landings)
+    invariant landings.may_be_asked(symbol) and @may_use(landings, times)
     invariant every at in 0..symbol {
       if is_heard(at, symbols, mismatch) {
         pool.has_within(at + 1, false, cost + mismatch(symbols[at]))
@@ -514,6 +532,10 @@ fn Search.restarts_after<Symbol: Owned>(
   symbols: [Symbol],
   mismatch: fn(Symbol) -> Mismatch,
 ) -> List<Restart> {
+  claim if @keeps_count(times) {
+    every restart in result { @may_repeat(restart.repeat, times) }
+  }
+
   claim every restart in result {
     @restarts.any(earlier => earlier.repeat == restart.repeat)
       or (@layout.repeats.has(restart.repeat) and @is_jump_back(restart.repeat, symbols, mismatch))
@@ -544,6 +566,9 @@ fn fits_at<Symbol: Owned>(at: Int, symbols: [Symbol], mismatch: fn(Symbol) -> Mi
 // has been heard since the follower was sure.
 fn Search.open_short_jumps(self, times: Times) -> List<ShortJump> {
   claim every jump in result { @may_go_on_with(jump) }
+  claim if @keeps_count(times) {
+    every jump in result { jump.trail.keeps_count(@layout.repeats, times) }
+  }
 
   var jumps = copy @short_jumps
   if @leader().heard_to != @confirmed_heard_to { return jumps }
@@ -556,7 +581,7 @@ fn Search.open_short_jumps(self, times: Times) -> List<ShortJump> {
 
   var landings = Landings(finished, [])
   for at in first..end {
-    invariant landings.may_be_asked(at) and @may_use(landings)
+    invariant landings.may_be_asked(at) and @may_use(landings, times)
     invariant every repeat: Repeat { not landings.is_restarted(repeat) }
 
     if landings.repeat_at(at) is some(repeat) and not @has_landed_before(at) {
@@ -568,6 +593,8 @@ fn Search.open_short_jumps(self, times: Times) -> List<ShortJump> {
 }
 
 fn Search.confirmed_less(self, back: Size, times: Times) -> Int {
+  require back >= 1
+
   route.symbol_before(@confirmed, back, @layout, Trail(), times)
 }
 
@@ -586,6 +613,10 @@ fn Search.short_jumps_after<Symbol: Owned>(
   mismatch: fn(Symbol) -> Mismatch,
 ) -> List<ShortJump> {
   claim result.is_empty() or not @layout.repeats.is_empty()
+  claim if @keeps_count(times) {
+    every jump in result { jump.trail.keeps_count(@layout.repeats, times) }
+  }
+
   claim every jump in result {
     every mark in jump.trail.all() {
       @holds_in_short_jump(mark) or match mark {
@@ -651,8 +682,10 @@ pub fn Search.confirm(edit self, times: Times) -> List<Mark> {
 
   // Once a repeat has been accepted, no candidate is left that could start a pass for it again.
   claim if result.any(mark => mark is :repeated(_)) {
-    every repeat: Repeat { not @has_taken(repeat) }
+    @is_fresh() and every repeat: Repeat { not @has_taken(repeat) }
   }
+
+  claim if (old self).keeps_count(times) { @keeps_count(times) and are_permitted(result, times) }
 
   claim @confirmed == @leader().position and @observed_at == old @observed_at
   claim @finished_to == @confirmed
@@ -795,11 +828,29 @@ spec fn Search.may_have_jumped_to(self, repeat: Repeat) -> Bool {
   (any restart in @restarts { restart.repeat == repeat }) or @holds_in_short_jump(:repeated(repeat))
 }
 
+// Nothing that it holds would take a repeat whose count is used up.
+pub spec fn Search.keeps_count(self, times: Times) -> Bool {
+  (every candidate in @candidates { candidate.keeps_count(@layout, times) })
+    and (every jump in @short_jumps { jump.trail.keeps_count(@layout.repeats, times) })
+    and every restart in @restarts { @may_repeat(restart.repeat, times) }
+}
+
+// It holds nothing that depends on the times through.
+pub spec fn Search.is_fresh(self) -> Bool {
+  every times: Times { @keeps_count(times) }
+}
+
+spec fn Search.may_repeat(self, repeat: Repeat, times: Times) -> Bool {
+  @layout.repeats.has(repeat) and if repeat.count is some(count) { times.of(repeat) < count }
+}
+
 // Its passages are ones that have been finished, or may have been jumped to already.
-spec fn Search.may_use(self, landings: Landings) -> Bool {
+spec fn Search.may_use(self, landings: Landings, times: Times) -> Bool {
   every repeat: Repeat {
-    (if landings.is_finished(repeat) { @layout.repeats.has(repeat) and repeat.to <= @finished_to })
-      and if landings.is_restarted(repeat) { @may_have_jumped_to(repeat) }
+    (if landings.is_finished(repeat) { @may_repeat(repeat, times) and repeat.to <= @finished_to })
+      and if landings.is_restarted(repeat) {
+        any restart in @restarts { restart.repeat == repeat }
+      }
   }
 }
 
@@ -817,7 +868,7 @@ spec fn Search.holds_in_short_jump(self, mark: Mark) -> Bool {
 }
 
 pub spec fn Search.is_at_turn(self, repeat: Repeat) -> Bool {
-  any candidate in @candidates { candidate.is_at_turn(repeat) }
+  any candidate in @candidates { candidate.is_at_turn(repeat, @layout) }
 }
 
 // The passage has been finished, and the observation is like a symbol in its first half.

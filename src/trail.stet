@@ -2,7 +2,7 @@
 // sure of that candidate.
 
 import ./script { Repeat }
-import ./times { Times }
+import ./times { Times, time_once_taken }
 
 pub type Mark =
   | performed(Size, Duration)  // A symbol that has a cue, and when it was observed.
@@ -33,6 +33,12 @@ pub fn Trail.add(edit self, mark: Mark) {
 
 // Counts a repeat that's being taken. A script without counts has no need of this.
 pub fn Trail.count_turn(edit self, repeat: Repeat, times: Times) {
+  claim @all() == (old self).all()
+  claim every passage: Repeat {
+    @time_through(passage, times)
+      == time_once_taken(repeat, passage, (old self).time_through(passage, times))
+  }
+
   var turns = List<Turn>()
   if @turns is some(earlier) {
     turns = earlier.filter(turn => not repeat.holds(turn.repeat))
@@ -70,6 +76,45 @@ pub spec fn Trail.all(self) -> [Mark] { marks_up_to(@latest) }
 spec fn marks_up_to(latest: Frozen<Link>?) -> [Mark] {
   link = latest else return []
   marks_up_to(link.earlier) + [link.mark]
+}
+
+// It takes no repeat whose count is used up, and knows its time through each counted passage.
+pub spec fn Trail.keeps_count(self, repeats: [Repeat], times: Times) -> Bool {
+  opaque
+
+  are_permitted(@all(), times) and every passage in repeats {
+    if passage.count is not none {
+      @time_through(passage, times) == time_after(@all(), passage, times)
+    }
+  }
+}
+
+// Each repeat among the marks has no count, or is taken before its last time through.
+pub spec fn are_permitted(marks: [Mark], times: Times) -> Bool {
+  last = marks.last() else return true
+  earlier = marks[..marks.size - 1]
+  are_permitted(earlier, times)
+    and if last is :repeated(taken) and taken.count is some(count) {
+      time_after(earlier, taken, times) < count
+    }
+}
+
+// A passage's time through after the marks. Every repeat of it counts, even if it's one too many.
+pub spec fn time_after(marks: [Mark], passage: Repeat, times: Times) -> Int {
+  last = marks.last() else return times.of(passage)
+  time = time_after(marks[..marks.size - 1], passage, times)
+  :repeated(taken) = last else return time
+  if taken == passage { time + 1 } else if taken.holds(passage) { 1 } else { time }
+}
+
+// If no other repeat around a symbol is taken, each of its passes is a time through this one.
+pub proof fn passes_are_times(marks: [Mark], only: Repeat, at: Int, times: Times) {
+  claim if only.from <= at < only.to and every mark in marks {
+    if mark.is_repeat_around(at) { mark == :repeated(only) }
+  } {
+    time_after(marks, only, times)
+      == times.of(only) + marks.count(mark => mark.is_repeat_around(at))
+  }
 }
 
 pub spec fn Mark.is_performance_of(self, at: Int) -> Bool {
