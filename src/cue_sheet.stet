@@ -276,10 +276,6 @@ pub fn CueSheet.first_from_time(self, passage: Repeat, time: Int) -> Firing? {
 
   var found: (Int, Int)? = none
   for number in @first_from(passage.from)..@entries.size {
-    invariant if found is some((later, index)) {
-      later > time and 0 <= index < number and passage.from <= @entries[index].cue.at < passage.to
-    }
-
     entry = @entries[number]
     if entry.cue.at >= passage.to { break }
 

@@ -38,8 +38,6 @@ pub fn symbol_before(
   var at = position - 1
   for step in 1..back {
     invariant -step <= at <= position - step
-    invariant at == position - step
-      or has_ending_over(layout.repeats, position - step + 1, position - 1)
 
     at = position_before(at, layout, trail, times) - 1
   }

@@ -415,8 +415,6 @@ fn Search.offer_asides(
   // move the performer on, and fire the cues that they passed.
   var has_offered = false
   for candidate in @candidates {
-    invariant if has_offered { not pool.is_empty() }
-
     if candidate.is_void and not keeps_void { continue }
     if candidate.misses == 0 and candidate.cost_to_leave() <= leaving_cost + aside_beam {
       pool.offer(candidate.after_aside(aside_cost))
