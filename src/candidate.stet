@@ -453,7 +453,12 @@ pub fn Candidate.displaces(self, other: Candidate) -> Bool {
   if other.is_better_than(self) { return false }
   if @misses != other.misses { return @misses < other.misses }
   if @performed_at == other.performed_at {
-    return (@is_void, @unheard()) < (other.is_void, other.unheard())
+    if (@is_void, @unheard()) != (other.is_void, other.unheard()) {
+      return (@is_void, @unheard()) < (other.is_void, other.unheard())
+    }
+
+    // The pool keeps flawless candidates for each time through.
+    return not @is_flawless and @turns() < other.turns()
   }
 
   time = @performed_at else return false
@@ -467,6 +472,8 @@ fn Candidate.unheard(self) -> (Bool, i128, i128, i128) {
   turn = @unheard_turn else return (false, here - @heard_to, 0, 0)
   (true, here - @heard_to, here - turn.from, turn.to - here)
 }
+
+fn Candidate.turns(self) -> List<(i128, i128, Int)> { @trail.turns_from(@position) }
 
 // It counts a time through a passage in which nothing has been heard, so its cues mustn't fire.
 pub fn Candidate.has_unheard_time(self) -> Bool { @is_void or @unheard_turn is not none }
@@ -623,7 +630,8 @@ pub spec fn Candidate.is_at_turn(self, repeat: Repeat, layout: Layout) -> Bool {
     or (repeat.from < @position and is_near_an_ending(layout.repeats, @position, repeat.to))
 }
 
-// The two are alike in all that their later costs depend on, apart from where they are.
+// The two are alike in all that their later costs depend on, apart from where they are and their
+// times through.
 pub spec fn Candidate.is_twin_of(self, other: Candidate) -> Bool {
   @ties_with(other) and @is_void == other.is_void and @unheard() == other.unheard()
 }
@@ -675,11 +683,12 @@ pub proof fn twins_move_alike(
   }
 }
 
-// Which of two candidates is kept doesn't depend on which came first, unless they're twins.
+// Which of two candidates is kept doesn't depend on which came first, unless they're twins who
+// have taken the same repeats.
 pub proof fn order_is_no_matter(one: Candidate, other: Candidate) {
   require one.is_aside == other.is_aside, not one.is_flawless, not other.is_flawless
 
-  claim if one.is_twin_of(other) {
+  claim if one.is_twin_of(other) and one.turns() == other.turns() {
     not one.displaces(other)
   } else {
     one.displaces(other) != other.displaces(one)

@@ -55,6 +55,13 @@ pub fn Trail.time_through(self, repeat: Repeat, times: Times) -> Int {
   if turn.repeat == repeat { turn.time } else { 1 }
 }
 
+// All that its times through depend on, counted from a position so that twins agree.
+pub fn Trail.turns_from(self, position: Int) -> List<(i128, i128, Int)> {
+  turns = @turns else return []
+  here = i128(position)
+  turns.map(turn => (turn.repeat.from - here, turn.repeat.to - here, turn.time))
+}
+
 // The oldest comes first.
 pub fn Trail.marks(self) -> List<Mark> {
   claim result == @all()

@@ -1,6 +1,8 @@
 // A generated passage that comes twice, with its own rhythm and repeats, performed with mistakes.
 
 import follow { ConfidenceNeeded, Cue, Follower, Likeness, Repeat, Script, State }
+import random
+import ./reader { with_those_that_fit }
 
 // The passage is made of these, and every other symbol in the script is different.
 type Pitch = Int where 0 <= it <= 3
@@ -75,7 +77,47 @@ test "no cue fires in a passage that comes twice, until what follows shows which
   confidence_needed: ConfidenceNeeded,
   is_second: Bool,
 ) {
-  script = script_of(passage, parts)
+  check_twins(script_of(passage, parts), passage, opening, actions, confidence_needed, is_second)
+}
+
+// A way to a place that has taken a repeat ties with one that hasn't, and they go on differently.
+test "twins stay tied when mistakes leave the time through in doubt" { check_twin_road_maps(19) }
+
+test "no cue fires in a road map that comes twice, until what follows shows which it was" (
+  seed: u32,
+) {
+  check_twin_road_maps(seed)
+}
+
+// Each twin has the same counted repeats, which are short so that mistakes often come at a turn.
+fn check_twin_road_maps(seed: Int) {
+  var rng = random.new(seed)
+  passage = List.filled_by(rng.between(2, 8), _ => Note { pitch: rng.below(3), millis: 0 })
+  var repeats = List<Repeat>()
+  for _ in 0..3 {
+    from = rng.below(passage.size)
+    length = 1 + rng.below(min(passage.size - from, 3))
+    count = 2 + rng.below(3)
+    has_ending = rng.chance(0.3)
+    for start in [gap + from, 2 * gap + passage.size + from] {
+      first_ending: Int? = if has_ending { start + length - 1 } else { none }
+      repeats.push(Repeat { from: start, to: start + length, count, first_ending })
+    }
+  }
+
+  script = with_those_that_fit(script_of(passage, []), repeats, [])
+  actions = List.filled_by(20, _ => Action.stray(rng.below(3), 0))
+  check_twins(script, passage, :from_silence, actions, 0.6, rng.chance(0.5))
+}
+
+fn check_twins(
+  script: Script<Int>,
+  passage: [Note],
+  opening: Opening,
+  actions: [Action],
+  confidence_needed: ConfidenceNeeded,
+  is_second: Bool,
+) {
   var follower = Follower(script, likeness, confidence_needed), now = 0s
   for (symbol, wait) in performance_of(passage, opening, actions) {
     now += wait
