@@ -3,7 +3,9 @@
 import ./costs { Mismatch, SlipLength }
 import ./pace { Pace, Stride }
 import ./route
-import ./script { Layout, Repeat, Sign, has_ending_over, is_near_an_ending, is_signposted }
+import ./script {
+  Layout, Repeat, Sign, has_ending_over, is_near_an_ending, is_signposted, opens_a_repeat,
+}
 import ./times { Times }
 import ./trail { Mark, Trail }
 
@@ -296,6 +298,13 @@ internal fn Candidate.after_move(
   claim every repeat: Repeat {
     if result is some(moved) and moved.has_heard_again(repeat) and not @has_heard_again(repeat) {
       costs.is_alike(mismatch) and repeat.from <= move.symbol < repeat.to
+    }
+  }
+
+  claim every at: Int {
+    if result is some(moved) and moved.could_fire(at) and not @could_fire(at) {
+      (costs.is_alike(mismatch) and at - 3 <= move.symbol <= at)
+        or opens_a_repeat(layout.repeats, at)
     }
   }
 

@@ -204,11 +204,14 @@ pub fn CueSheet.catch_up(
 
     invariant every number, entry in @entries {
       entry.pass == pass_after((old self).pass_of(number), marks[..index], entry.cue.at)
-        and if marks[..index].any(done => done.is_performance_of(entry.cue.at)) {
-          (if (old self).stays_called_for(number, marks) {
-            @has_fired_since(number, (old self).pass_of(number))
-          }) and (not entry.may_fire() or marks.any(later => later.is_beyond(entry.cue.at)))
-        }
+    }
+
+    invariant every number, entry in @entries {
+      if marks[..index].any(done => done.is_performance_of(entry.cue.at)) {
+        (if (old self).stays_called_for(number, marks) {
+          @has_fired_since(number, (old self).pass_of(number))
+        }) and (not entry.may_fire() or marks.any(later => later.is_beyond(entry.cue.at)))
+      }
     }
 
     match mark {
@@ -299,7 +302,11 @@ fn CueSheet.skip_before(edit self, position: Int, place: Repeat, edit reports: L
   }
 
   claim every report in reports[old reports.size..] {
-    report.outcome is :skipped and report.cue.at < position
+    report.outcome is :skipped
+      and report.cue.at < position
+      and (old self).entries.get(report.number) is some(entry)
+      and entry.cue == report.cue
+      and (entry.may_fire() or report.cue.time_through is not none)
   }
 
   claim if (old self).has_fired_up_to(position) {
@@ -349,6 +356,16 @@ fn CueSheet.fire_at(edit self, symbol: Size, delay: Duration, edit reports: List
 fn CueSheet.begin_pass(edit self, repeat: Repeat) {
   claim every passage: Repeat {
     @times.of(passage) == time_once_taken(repeat, passage, (old @times).of(passage))
+  }
+
+  claim @cues() == (old self).cues() and every number, entry in @entries {
+    before = (old self).entries[number].pass
+    entry.pass
+      == if repeat.from <= entry.cue.at < repeat.to {
+        min(before + 1, Int.max_value())
+      } else {
+        before
+      }
   }
 
   first = @first_from(repeat.from)

@@ -27,26 +27,28 @@ pub data Repeat {
 }
 
 // The other passage is this one, or lies inside it.
-pub fn Repeat.holds(self, other: Repeat) -> Bool { @from <= other.from and other.to <= @to }
+internal fn Repeat.holds(self, other: Repeat) -> Bool { @from <= other.from and other.to <= @to }
 
-pub fn Repeat.is_inside(self, other: Repeat) -> Bool { other.holds(self) and not @holds(other) }
+internal fn Repeat.is_inside(self, other: Repeat) -> Bool {
+  other.holds(self) and not @holds(other)
+}
 
 // Whether the repeat may be taken in this time through.
-pub fn Repeat.is_permitted_in(self, time: Int) -> Bool { @count is none or @is_due_in(time) }
+internal fn Repeat.is_permitted_in(self, time: Int) -> Bool { @count is none or @is_due_in(time) }
 
 // Whether it's written to be taken in this time through.
-pub fn Repeat.is_due_in(self, time: Int) -> Bool { @count is some(count) and time < count }
+internal fn Repeat.is_due_in(self, time: Int) -> Bool { @count is some(count) and time < count }
 
 // The time through that taking the repeat leads to. Only the written ones are counted.
-pub fn Repeat.time_after(self, time: Int) -> Int {
+internal fn Repeat.time_after(self, time: Int) -> Int {
   if @is_due_in(time) { time + 1 } else { time }
 }
 
 // Where the last time through ends.
-pub fn Repeat.last_end(self) -> Int { @first_ending else @to }
+internal fn Repeat.last_end(self) -> Int { @first_ending else @to }
 
 // Whether the symbol is in the first ending, and this is the last time through.
-pub fn Repeat.leaves_out(self, symbol: Int, time: Int) -> Bool {
+internal fn Repeat.leaves_out(self, symbol: Int, time: Int) -> Bool {
   @first_ending is some(start) and start <= symbol < @to and not @is_due_in(time)
 }
 
@@ -108,7 +110,9 @@ ScriptError is Shown {
       :count_below_two(index) => "repeat {index} has a count below two"
       :bad_first_ending(index) =>
         "repeat {index}'s first ending needs a count, and must begin partway through the passage"
-      :clashing_repeat(index, counted) => "repeat {index} has the same bounds as counted repeat {counted}, or crosses its start, its end or the start of its first ending"
+      :clashing_repeat(index, counted) =>
+        "repeat {index} has the same bounds as counted repeat {counted}, "
+          + "or crosses its start, its end or the start of its first ending"
       :bad_time_through(index) =>
         "cue {index} names a time through, and no counted passage performs its symbol that time"
     }

@@ -90,7 +90,8 @@ test "a refusal says what's wrong" {
   expect "{ScriptError.bad_repeat(0)}" == "repeat 0 is empty, or goes outside the script"
   expect "{ScriptError.count_below_two(2)}" == "repeat 2 has a count below two"
   expect "{ScriptError.clashing_repeat(1, 0)}"
-    == "repeat 1 has the same bounds as counted repeat 0, or crosses its start, its end or the start of its first ending"
+    == "repeat 1 has the same bounds as counted repeat 0, "
+      + "or crosses its start, its end or the start of its first ending"
   expect "{ScriptError.bad_first_ending(0)}"
     == "repeat 0's first ending needs a count, and must begin partway through the passage"
   expect "{ScriptError.bad_time_through(3)}"

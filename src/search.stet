@@ -348,6 +348,14 @@ fn offer_steps<Symbol: Owned>(
 
   for index, move in moves_from(layout, candidate.position, candidate.trail, times) {
     invariant pool.has_improved_on(old pool)
+
+    // This step only makes the proof quicker.
+    invariant every at: Int {
+      if pool.could_fire(at) and not (old pool).could_fire(at) and not candidate.could_fire(at) {
+        is_heard_near(at, symbols, mismatch) or opens_a_repeat(layout.repeats, at)
+      }
+    }
+
     invariant every done in moves_from(
       layout, candidate.position, candidate.trail, times,
     )[..index] {
@@ -365,6 +373,13 @@ fn offer_steps<Symbol: Owned>(
 
     mismatch_cost = mismatch(symbols[move.index_in(layout)])
     if candidate.after_move(move, mismatch_cost, layout, times, pace, now) is some(moved) {
+      // This step only makes the proof quicker.
+      prove every repeat: Repeat {
+        if moved.has_heard_again(repeat) and not candidate.has_heard_again(repeat) {
+          is_heard(move.symbol, symbols, mismatch) and is_heard_in(repeat, symbols, mismatch)
+        }
+      }
+
       if keeps_void or not moved.is_void { pool.offer(moved) }
     }
   }
