@@ -81,3 +81,9 @@ test "a slip that could have been a turn doesn't leave the count in doubt" {
   var stage = Stage(letters, cued: "e", repeats: [Repeat { from: 2, to: 5, count: 1000 }])
   expect stage.transcript("abcdedecdecde") == "abcde[e]de[e2]cde[e3]cde[e4]"
 }
+
+test "after an aside, leaving a passage early isn't favored over an identical place" {
+  repeat = Repeat { from: 2, to: 10, count: 2 }
+  var stage = Stage(letters + "-".repeat(10_000) + letters[10..], cued: "l", repeats: [repeat])
+  expect stage.after("abcdefghij????????klmnopq").state == :torn
+}

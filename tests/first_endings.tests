@@ -71,8 +71,10 @@ test "a short jump back for the last time goes on over the first ending" {
 }
 
 test "a jump back for the last time still counts if it sounds like going on up to the ending" {
-  var stage = Stage("abcdefghijklmncdefgopqrst", cued: "d", repeats: [verse])
-  expect stage.reports("abcdefghijklmncdefgklmn") == "[d][d](d2)"
+  (first_ending, body) = each((7, "cdefg"), (5, "cde"))
+  var stage =
+    Stage("abcdefghijklmn{body}opqrst", cued: "d", repeats: [Repeat { ..verse, first_ending }])
+  expect stage.reports("abcdefghijklmn{body}klmn") == "[d][d](d2)"
 }
 
 test "ending the performance on the last time doesn't report a first ending's cues" {
