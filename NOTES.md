@@ -65,7 +65,7 @@
   its cues fire. Until the first mistake, they also have to agree on the time through each counted
   passage around that place, or the follower is torn. After it, the likelier way is chosen.
 - A cue that was skipped before its time had begun can't fire in that pass, even if the performer
-  goes back for it. A cue in a first ending that's on its last time isn't skipped, whatever its time.
+  goes back for it. One in a first ending on the last time isn't skipped, whatever its own time.
 - A performance that starts in the middle skips the cues before that place. Cues beyond the last
   place where the follower was sure are only reported when the performance is ended.
 - The pace comes from the last 12 steps, leaving out any that's over three times slower or faster

@@ -38,7 +38,7 @@ pub fn exact<Symbol: Equal>(written: Symbol, observed: Symbol) -> Likeness {
 
 // What the follower makes of the performance after an observation.
 pub data Update {
-  // The index of the symbol that comes next: 0 at the start, and the script's size at the end.
+  // The index after the last symbol performed: 0 at the start, and the script's size at the end.
   // While the follower is torn it's the best guess, and while it's lost it's where the script was
   // left.
   position: Int,

@@ -1,6 +1,6 @@
 // Cues that are for one time through a counted passage.
 
-import follow { Repeat }
+import follow { Cue, Follower, Repeat, Script }
 import ./stage { Stage }
 
 const letters = "abcdefghijklmnopqrst"
@@ -115,4 +115,19 @@ test "a D.C. al Fine ends where its first ending begins" {
   }
 
   expect stage.end() == ""
+}
+
+test "README.md's page turner counts down through the repeat, and turns the second time" {
+  score = Script<Char> {
+    symbols: "ABCDEFGH".char_list(),
+    lengths: List.filled(8, 2s),
+    repeats: [Repeat { from: 1, to: 6, count: 2, first_ending: 4 }],
+    cues: [Cue { at: 3, name: "turn the page", time_through: 2 }],
+  }
+
+  var stage = Stage { follower: Follower(score, follow.exact) }
+  updates = stage.perform("ABCDEFBCDGH", 2s)
+  expect updates.filter_map(update => update.next_cue?.wait)
+    == List.filled_by(8, bar => (8 - bar) * 2s)
+  expect updates.map(update => update.due().size) == [0, 0, 0, 0, 0, 0, 0, 0, 1, 0, 0]
 }
