@@ -1,22 +1,24 @@
 # Notes
 
 ## Open questions about the spec
-- **What if the count itself can't be heard?** If an uncounted repeat sounds like a counted one
-  beside or around it, a faithful performer may be in any of several times through. Here the
-  follower keeps them all and is torn, so its memory grows with the times that are performed until
-  it's clear. Rules 3 and 4 are put before "a million times takes no more memory than two".
-- **Is leaving two passages early at one place one slip, or two?** Here it's one.
+- **Does the operator's word count as hearing the performer?** Here it doesn't, so the rules that
+  need something to have been heard still need it. A new follower that's placed beyond a passage,
+  and then at its start, is in its first time through. And rule 7 is put before "followed as from
+  the start": if a placing takes a repeat and the passage then comes out all wrong, its cues are
+  skipped.
 
 ## Rules that must always hold
 1. No cue fires twice in one pass.
 2. A cue that the performer jumped over is reported as skipped. It doesn't fire, and it's never
    passed in silence. That's in the times through that it's for.
 3. No cue fires while the follower is lost, or torn between identical passages.
-4. A faithful performance from the start is followed exactly, whatever its timing. Rule 3 comes
-   first where a repeat sounds like going on: the cues wait, and fire once it's clear. A faithful
+4. A faithful performance from the start is followed exactly, whatever its timing. So is one from
+   a symbol where the follower has been placed, whatever was observed before. Rule 3 comes first
+   where a repeat sounds like going on: the cues wait, and fire once it's clear. A faithful
    performer takes every counted repeat in full, inner ones first, and leaves out a first ending the
    last time.
-5. After a mistake, a pause, a skip or a repeat, the follower finds the performer again.
+5. After a mistake, a pause, a skip, a repeat or a wrong placing, the follower finds the performer
+   again.
 6. The package never panics, since that would stop a live show.
 7. A cue never fires again unless some of its passage was heard again.
 8. Once the performance has been ended, every cue has been reported in its current pass, unless its
@@ -25,13 +27,15 @@
    written.
 10. If every repeat has a count, a faithful performance gets the same cues, at the same moments and
     with the same waits, as the script written out in full.
+11. Placing never fires a cue itself, and placing twice at one symbol is the same as placing once.
 
 ## Other rules
 - A slip is up to three wrong or extra symbols in a row, one or two left out, or going back by up
   to three. Anything more is an aside or a jump. A first ending that's left out on its last time
   doesn't count toward those distances.
 - Leaving a passage early is a slip too, and so is going into a first ending on the last time. The
-  symbol after it may be wrong as well. It isn't favored as a way back from an aside.
+  symbol after it may be wrong as well. It isn't favored as a way back from an aside. Leaving two
+  passages early at one place is one slip.
 - After an aside, only the very place where the script was left is favored. Anywhere else that
   occurs twice leaves the follower torn, and the nearer is given as its best guess.
 - A performer who may have made no mistake at all is taken to have made none, whatever their timing.
@@ -64,6 +68,8 @@
 - If two ways of taking repeats lead through the same symbols to the same place, one is chosen, and
   its cues fire. Until the first mistake, they also have to agree on the time through each counted
   passage around that place, or the follower is torn. After it, the likelier way is chosen.
+- If an uncounted repeat sounds like a counted one beside or around it, the follower keeps every
+  time through that a faithful performer may be in, and is torn. Its memory grows until it's clear.
 - A cue that was skipped before its time had begun can't fire in that pass, even if the performer
   goes back for it. One in a first ending on the last time isn't skipped, whatever its own time.
 - A performance that starts in the middle skips the cues before that place. Cues beyond the last
@@ -77,5 +83,13 @@
 - Passages with the same symbols and different lengths aren't identical, so timing may settle them.
 - The next cue assumes that the counted repeats ahead are taken in full, and no others. One that was
   left early is behind the performer. There's no next cue while torn or lost.
+- Placing forgets the mistakes so far, and any cue or repeat that was being held. It skips the cues
+  before its symbol at once, with those whose time was to come in a passage that the symbol is
+  beyond.
+- A placed performer is past any passage's end, and inside any first ending, that's just before the
+  symbol. That holds through extra symbols and asides, and to go another way is a slip or a jump.
+- A placing is a place that the follower was sure of, but it hears nothing. After one that takes a
+  repeat, that passage's cues can't fire until some of it has been heard. The follower is torn while
+  its best guess is in there on wrong symbols.
 - Observations may share a time. A likeness outside 0 to 1 is the caller's bug, and panics in
   their function.
