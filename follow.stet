@@ -36,11 +36,11 @@ pub fn exact<Symbol: Equal>(written: Symbol, observed: Symbol) -> Likeness {
   if written == observed { 1.0 } else { 0.0 }
 }
 
-// What the follower makes of the performance after an observation.
+// What the follower makes of the performance after an observation or a placing.
 pub data Update {
   // The index after the last symbol performed: 0 at the start, and the script's size at the end.
   // While the follower is torn it's the best guess, and while it's lost it's where the script was
-  // left.
+  // left. After a placing, it's the index that was given.
   position: Int,
   state: State,
 
@@ -86,6 +86,15 @@ pub data OutOfOrder { time: Duration, previous: Duration }
 
 OutOfOrder is Shown {
   fn text(self) -> Text { "an observation at {@time} came after one at {@previous}" }
+}
+
+// The follower was placed at an index that isn't one of the script's symbols.
+pub data NoSuchSymbol { index: Int, symbol_count: Int }
+
+NoSuchSymbol is Shown {
+  fn text(self) -> Text {
+    "there's no symbol {@index} in a script of {@symbol_count} symbols"
+  }
 }
 
 pub type Follower<Symbol: Owned> {
@@ -254,6 +263,27 @@ pub fn Follower.observe(edit self, symbol: Symbol, time: Duration) -> Update fai
   Update { position, state, confidence, pace: @pace.speed, reports, next_cue: @next_cue(time) }
 }
 
+// Takes an operator's word that the symbol at `index` will be performed next, and drops every other
+// guess. The cues that this jumps over are skipped, and none fires.
+pub fn Follower.place(edit self, index: Int) -> Update fails NoSuchSymbol {
+  if not 0 <= index < @symbols.size { fail NoSuchSymbol { index, symbol_count: @symbols.size } }
+
+  @search.place(index)
+  @pace.trust()
+  reports = @cues.jump_to(index)
+
+  // The countdown stands still until the next observation, so any time will do.
+  next_cue = @next_cue(0s)
+  Update {
+    position: index,
+    state: :following,
+    confidence: 1.0,
+    pace: @pace.speed,
+    reports,
+    next_cue,
+  }
+}
+
 // Ends the performance, and reports as skipped each cue that has had no report in its current pass,
 // in the script's order. That includes any that's being held while the follower is torn or lost, or
 // whose time through is still to come. It leaves out one whose time is past, or that's in a first
@@ -279,7 +309,7 @@ pub fn Follower.end_performance(edit self) -> List<CueReport> {
 // torn.
 //
 // Call this between observations for a countdown. In a pause the countdown stops, at the time that
-// it will take to reach the cue once the performer goes on.
+// it will take to reach the cue once the performer goes on. It also stands still after a placing.
 pub fn Follower.next_cue(self, now: Duration) -> Upcoming? {
   spec here = @search.leader().position
 

@@ -241,6 +241,13 @@ pub fn CueSheet.catch_up(
   reports
 }
 
+// Reports as skipped the cues that are jumped over on the way to a symbol that's performed next.
+pub fn CueSheet.jump_to(edit self, symbol: Size) -> List<CueReport> {
+  var reports = List<CueReport>()
+  @skip_before(symbol, Repeat { from: symbol, to: symbol + 1 }, edit reports)
+  reports
+}
+
 // Reports as skipped each cue that's owed a report in its current pass, as if the performer had
 // gone on to this position.
 pub fn CueSheet.skip_rest(edit self, position: Int) -> List<CueReport> {

@@ -727,6 +727,15 @@ pub fn Search.confirm(edit self, times: Times) -> List<Mark> {
   marks
 }
 
+// Starts again, sure that the symbol is performed next.
+pub fn Search.place(edit self, symbol: Size) {
+  @candidates = [Candidate { position: symbol, is_flawless: true, heard_to: @confirmed_heard_to }]
+  @confirmed = symbol
+  @finished_to = symbol
+  @restarts.clear()
+  @short_jumps.clear()
+}
+
 pub type State =
   | following  // The follower is sure enough of the position to act on it.
   | torn       // Another explanation fits nearly as well, as after a slip or in identical passages.

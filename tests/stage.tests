@@ -71,6 +71,11 @@ pub fn Stage.reports(edit self, letters: Str) -> Text {
   @perform(letters).flat_map(update => update.reports.map(describe)).join("")
 }
 
+// Places the follower, and describes the reports in the same way.
+pub fn Stage.place(edit self, index: Int) -> Text {
+  @follower.place(index).reports.map(describe).join("")
+}
+
 // Ends the performance, and describes the reports in the same way.
 pub fn Stage.end(edit self) -> Text { @follower.end_performance().map(describe).join("") }
 
