@@ -329,7 +329,8 @@ pub fn Follower.next_cue(self, now: Duration) -> Upcoming? {
   }
 
   if @search.state(@confidence_needed) is not :following { return none }
-  ahead = try lookahead.next_cue(@search.leader().position, @search.layout, @cues)
+  leader = @search.leader()
+  ahead = try lookahead.next_cue(leader.position, leader.is_placed, @search.layout, @cues)
   Upcoming { cue: ahead.cue, wait: @search.time_until(ahead.written, @pace, now) }
 }
 

@@ -21,11 +21,15 @@ pub data Candidate {
   position: Size,
   cost: Size = 0,
 
-  // Whether it explains everything since the start without a single mistake.
+  // Whether it explains everything since the start, or the last placing, without a single mistake.
   is_flawless: Bool = false,
 
   // Whether the performer has left the script. Its position is then where they left it.
   is_aside: Bool = false,
+
+  // Whether an operator has said that the symbol at its position is next, whatever the road map
+  // says.
+  is_placed: Bool = false,
 
   // How many observations in a row it has taken for wrong or extra symbols.
   misses: Size = 0,
@@ -74,7 +78,19 @@ pub type MoveKind =
   // How many symbols it goes back.
   | restating(SlipLength)
 
-internal fn moves_from(layout: Layout, position: Int, trail: Trail, times: Times) -> List<Move> {
+internal fn Candidate.moves(self, layout: Layout, times: Times) -> List<Move> {
+  proved require @position <= layout.size
+
+  moves_from(layout, @position, @is_placed, @trail, times)
+}
+
+fn moves_from(
+  layout: Layout,
+  position: Int,
+  is_placed: Bool,
+  trail: Trail,
+  times: Times,
+) -> List<Move> {
   proved require 0 <= position <= layout.size
 
   claim every move in result {
@@ -102,7 +118,7 @@ internal fn moves_from(layout: Layout, position: Int, trail: Trail, times: Times
     }
   }
 
-  var leg = Leg { at: position }, moves = leg.moves(position, layout, trail, times)
+  var leg = Leg { at: position, is_placed }, moves = leg.moves(position, layout, trail, times)
   spec first_moves = moves
   while leg.after_first_ending(layout, trail, times) is some(next) {
     decreases layout.size - leg.at
@@ -137,6 +153,9 @@ data Leg {
 
   // The passage that was left to get here.
   left: Repeat? = none,
+
+  // Whether it begins at a symbol that an operator has said is next.
+  is_placed: Bool = false,
 }
 
 type Omitted = Int where 0 <= it <= max_omitted
@@ -183,7 +202,7 @@ fn Leg.moves(self, position: Int, layout: Layout, trail: Trail, times: Times) ->
     moves.push(Move { symbol, kind, departs })
   }
 
-  repeats = layout.repeats_ending(@at, @reach())
+  repeats = layout.repeats_ending(@first_fork(), @reach())
   for repeat in repeats {
     if @has_left(repeat) or not repeat.is_permitted_in(trail.time_through(repeat, times)) {
       continue
@@ -217,7 +236,7 @@ fn Leg.after_first_ending(self, layout: Layout, trail: Trail, times: Times) -> L
     }
   }
 
-  sign = try layout.signs_between(@at, @reach()).first_where(sign => not sign.is_end())
+  sign = try layout.signs_between(@first_fork(), @reach()).first_where(sign => not sign.is_end())
   Leg {
     at: sign.repeat.to,
     omitted: @omitted_before(sign.at),
@@ -229,10 +248,13 @@ fn Leg.after_first_ending(self, layout: Layout, trail: Trail, times: Times) -> L
 
 // The first sign within reach that sends a faithful performer elsewhere.
 fn Leg.diversion(self, layout: Layout, trail: Trail, times: Times) -> Sign? {
-  layout.signs_between(@at, @reach()).first_where(sign => {
+  layout.signs_between(@first_fork(), @reach()).first_where(sign => {
     not @has_left(sign.repeat) and sign.diverts_in(trail.time_through(sign.repeat, times))
   })
 }
+
+// The first position where a repeat or a first ending may lead elsewhere.
+fn Leg.first_fork(self) -> Int { @at + Int(@is_placed) }
 
 // The furthest position that one slip gets to.
 fn Leg.reach(self) -> Int { @at + max_omitted - @omitted }
@@ -438,6 +460,7 @@ internal fn Candidate.after_aside(self, aside_cost: Int) -> Candidate {
     position: @position,
     cost: @cost_to_leave() + aside_cost,
     is_aside: true,
+    is_placed: @is_placed,
     heard_to: @heard_to,
     unheard_turn: @unheard_turn,
     is_void: @is_void,

@@ -7,8 +7,8 @@ import ./script { Cue, Layout, Repeat }
 pub data Ahead { cue: Cue, written: Duration }
 
 // The first cue that would fire if a performer went on as written from the position, taking no
-// repeat that has no count.
-pub fn next_cue(position: Size, layout: Layout, cues: CueSheet) -> Ahead? {
+// repeat that has no count. One who has been placed there begins with that very symbol.
+pub fn next_cue(position: Size, is_placed: Bool, layout: Layout, cues: CueSheet) -> Ahead? {
   claim if result is some(ahead) { ahead.written >= 0s }
   claim if not layout.has_counts()
       and position <= layout.size
@@ -24,7 +24,7 @@ pub fn next_cue(position: Size, layout: Layout, cues: CueSheet) -> Ahead? {
   if not position <= end <= layout.size { return none }
 
   var at = position, written = 0s, left: Repeat? = none
-  for sign in layout.signs_between(position, end) {
+  for sign in layout.signs_between(position + Int(is_placed), end) {
     repeat = sign.repeat
     if sign.at < at or (left is some(passage) and passage.holds(repeat)) { continue }
 

@@ -4,8 +4,8 @@
 // dropping one of two that tie would make the other look certain.
 
 import ./candidate {
-  Candidate, after_jump, marks_of, max_misses, max_restated, moves_from, timing_cost,
-  trail_after_turn, trail_through,
+  Candidate, after_jump, marks_of, max_misses, max_restated, timing_cost, trail_after_turn,
+  trail_through,
 }
 import ./costs { Mismatch }
 import ./landings { Landings, Restart, is_in_first_half }
@@ -128,7 +128,7 @@ pub fn Search.advance<Symbol: Owned>(
 
   // No close rival is overlooked, whether it's a move from any candidate or a jump to anywhere.
   claim every candidate in old @candidates {
-    every move in moves_from(@layout, candidate.position, candidate.trail, times) {
+    every move in candidate.moves(@layout, times) {
       cost = mismatch(symbols[move.symbol])
       if candidate.after_move(move, cost, @layout, times, pace, now) is some(moved)
           and not moved.is_void {
@@ -181,14 +181,13 @@ pub fn Search.advance<Symbol: Owned>(
     }
 
     invariant every done in @candidates[..index] {
-      leaving_cost <= done.cost_to_leave()
-        and every move in moves_from(@layout, done.position, done.trail, times) {
-          cost = mismatch(symbols[move.symbol])
-          if done.after_move(move, cost, @layout, times, pace, now) is some(moved)
-              and not moved.is_void {
-            pool.has_within(moved.position, false, moved.cost)
-          }
+      leaving_cost <= done.cost_to_leave() and every move in done.moves(@layout, times) {
+        cost = mismatch(symbols[move.symbol])
+        if done.after_move(move, cost, @layout, times, pace, now) is some(moved)
+            and not moved.is_void {
+          pool.has_within(moved.position, false, moved.cost)
         }
+      }
     }
 
     invariant every at: Int {
@@ -262,6 +261,7 @@ fn Search.stays_faithful<Symbol: Owned>(
   for candidate in @candidates {
     if not candidate.is_flawless { continue }
     if symbols.get(candidate.position) is some(next) and mismatch(next) == 0 { return true }
+    if candidate.is_placed { continue }
     for repeat in @layout.repeats_ending(candidate.position, candidate.position) {
       if symbols.get(repeat.from) is some(first) and mismatch(first) == 0 { return true }
     }
@@ -313,7 +313,7 @@ fn offer_steps<Symbol: Owned>(
   }
 
   claim pool.has_improved_on(old pool)
-  claim every move in moves_from(layout, candidate.position, candidate.trail, times) {
+  claim every move in candidate.moves(layout, times) {
     cost = mismatch(symbols[move.symbol])
     if candidate.after_move(move, cost, layout, times, pace, now) is some(moved)
         and not moved.is_void {
@@ -346,7 +346,7 @@ fn offer_steps<Symbol: Owned>(
     }
   }
 
-  for index, move in moves_from(layout, candidate.position, candidate.trail, times) {
+  for index, move in candidate.moves(layout, times) {
     invariant pool.has_improved_on(old pool)
 
     // This step only makes the proof quicker.
@@ -356,9 +356,7 @@ fn offer_steps<Symbol: Owned>(
       }
     }
 
-    invariant every done in moves_from(
-      layout, candidate.position, candidate.trail, times,
-    )[..index] {
+    invariant every done in candidate.moves(layout, times)[..index] {
       cost = mismatch(symbols[done.symbol])
       if candidate.after_move(done, cost, layout, times, pace, now) is some(moved)
           and not moved.is_void {
@@ -366,7 +364,7 @@ fn offer_steps<Symbol: Owned>(
       }
     }
 
-    invariant every done in moves_from(layout, position, candidate.trail, times)[..index] {
+    invariant every done in candidate.moves(layout, times)[..index] {
       is_faithful = done.is_as_written() and mismatch(symbols[done.symbol]) == 0
       if candidate.is_flawless and is_faithful { pool.has_flawless(done.symbol + 1) }
     }
@@ -667,7 +665,7 @@ pub fn Search.confirm(edit self, times: Times) -> List<Mark> {
 
   claim @leader().trail.all().is_empty()
 
-  // A short jump only stands in for an account that has no repeat of its own.
+  // A short jump only stands in for an account that has a mistake, and no repeat of its own.
   spec held = (old self).leader().trail.all()
   claim result == held
     or (not held.any(mark => mark is :repeated(_))
@@ -706,9 +704,11 @@ pub fn Search.confirm(edit self, times: Times) -> List<Mark> {
 
   position = @leader().position
   var trail = replace(edit @candidates[0].trail, Trail()), marks = trail.marks()
-  if @short_jumps.first_where(
-    jump => jump.at == route.symbol_after(position, @layout, jump.trail, times)
-  ) is some(jump) and not marks.any(mark => mark is :repeated(_)) {
+  if not @leader().is_flawless
+      and @short_jumps.first_where(
+        jump => jump.at == route.symbol_after(position, @layout, jump.trail, times)
+      ) is some(jump)
+      and not marks.any(mark => mark is :repeated(_)) {
     trail = jump.trail
     marks = trail.marks()
   }
@@ -729,7 +729,14 @@ pub fn Search.confirm(edit self, times: Times) -> List<Mark> {
 
 // Starts again, sure that the symbol is performed next.
 pub fn Search.place(edit self, symbol: Size) {
-  @candidates = [Candidate { position: symbol, is_flawless: true, heard_to: @confirmed_heard_to }]
+  @candidates = [
+    Candidate {
+      position: symbol,
+      is_flawless: true,
+      is_placed: true,
+      heard_to: @confirmed_heard_to,
+    },
+  ]
   @confirmed = symbol
   @finished_to = symbol
   @restarts.clear()
