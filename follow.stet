@@ -264,13 +264,14 @@ pub fn Follower.observe(edit self, symbol: Symbol, time: Duration) -> Update fai
 }
 
 // Takes an operator's word that the symbol at `index` will be performed next, and drops every other
-// guess. The cues that this jumps over are skipped, and none fires.
+// guess. It counts as a jump from the last place that the follower was sure of, so it may take a
+// repeat. The cues that it jumps over are skipped, and none fires.
 pub fn Follower.place(edit self, index: Int) -> Update fails NoSuchSymbol {
   if not 0 <= index < @symbols.size { fail NoSuchSymbol { index, symbol_count: @symbols.size } }
 
-  @search.place(index)
+  turn = @search.place(index, @cues.times)
+  reports = @cues.jump_to(index, turn)
   @pace.trust()
-  reports = @cues.jump_to(index)
 
   // The countdown stands still until the next observation, so any time will do.
   next_cue = @next_cue(0s)

@@ -241,9 +241,15 @@ pub fn CueSheet.catch_up(
   reports
 }
 
-// Reports as skipped the cues that are jumped over on the way to a symbol that's performed next.
-pub fn CueSheet.jump_to(edit self, symbol: Size) -> List<CueReport> {
+// Reports as skipped the cues that are jumped over on the way to a symbol that's performed next,
+// which may be by taking a repeat.
+pub fn CueSheet.jump_to(edit self, symbol: Size, turn: Repeat?) -> List<CueReport> {
   var reports = List<CueReport>()
+  if turn is some(repeat) {
+    @skip_before(repeat.to, repeat, edit reports)
+    @begin_pass(repeat)
+  }
+
   @skip_before(symbol, Repeat { from: symbol, to: symbol + 1 }, edit reports)
   reports
 }

@@ -45,8 +45,9 @@ pub type Search {
   // position if they were about to leave out a first ending.
   pub readonly finished_to: Size = 0,
 
-  // How far the script had been heard by then. It's less if the last symbols were wrong.
-  confirmed_heard_to: Int = 0,
+  // How far the script had been heard by then. It's less if the last symbols were wrong, and a
+  // placing may leave it on either side.
+  confirmed_heard_to: Size = 0,
   restarts: List<Restart> = [],
   short_jumps: List<ShortJump> = [],
 
@@ -582,7 +583,7 @@ fn Search.open_short_jumps(self, times: Times) -> List<ShortJump> {
   }
 
   var jumps = copy @short_jumps
-  if @leader().heard_to != @confirmed_heard_to { return jumps }
+  if @leader().heard_to != @heard_before_confirmed() { return jumps }
 
   // After an aside, there's no such thing as a slip backward.
   end = if @leader().is_aside { @confirmed } else { @confirmed_less(max_restated, times) }
@@ -602,6 +603,9 @@ fn Search.open_short_jumps(self, times: Times) -> List<ShortJump> {
 
   jumps
 }
+
+// What was heard further on, before a placing, says nothing of the way on from here.
+fn Search.heard_before_confirmed(self) -> Size { min(@confirmed_heard_to, @confirmed) }
 
 fn Search.confirmed_less(self, back: Size, times: Times) -> Int {
   require back >= 1
@@ -727,20 +731,22 @@ pub fn Search.confirm(edit self, times: Times) -> List<Mark> {
   marks
 }
 
-// Starts again, sure that the symbol is performed next.
-pub fn Search.place(edit self, symbol: Size) {
-  @candidates = [
-    Candidate {
-      position: symbol,
-      is_flawless: true,
-      is_placed: true,
-      heard_to: @confirmed_heard_to,
-    },
-  ]
+// Starts again, sure that the symbol is performed next. Returns the repeat that's taken by jumping
+// there from the last place that the follower was sure of.
+pub fn Search.place(edit self, symbol: Size, times: Times) -> Repeat? {
+  var landings = Landings(@finished_from(0, times), [])
+  turn = landings.repeat_at(symbol)
+
+  // Nothing has been heard in the time through that begins here.
+  if turn is some(repeat) { @confirmed_heard_to = repeat.from }
+
   @confirmed = symbol
   @finished_to = symbol
+  heard_to = @heard_before_confirmed()
+  @candidates = [Candidate { position: symbol, is_flawless: true, is_placed: true, heard_to }]
   @restarts.clear()
   @short_jumps.clear()
+  turn
 }
 
 pub type State =

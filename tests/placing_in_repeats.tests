@@ -64,3 +64,89 @@ test "a performer who is placed in a first ending on the last time isn't taken t
   expect stage.place(6) == ""
   expect stage.reports("cghi") == ""
 }
+
+test "placing at the start of a finished passage repeats it, once" {
+  var stage = song("c f2 i k")
+  _ = stage.perform("abcdefghijxyxyxy")
+  for _ in 0..each(1, 2) {
+    placed = stage.follower.place(2)
+    expect placed.reports.is_empty()
+    expect placed.next_cue?.cue.name == "c" and placed.next_cue?.wait == 0s
+  }
+
+  updates = stage.perform("cdefgk")
+  expect updates.all(is_exact)
+  expect updates.flat_map(update => update.reports.map(report => (report.cue.at, report.pass)))
+    == [(2, 2), (5, 2), (10, 1)]
+}
+
+fn wait_for_second_f(performance: Str, index: Int) -> Duration? {
+  var stage = song("f2")
+  _ = stage.perform(performance)
+  stage.follower.place(index).next_cue?.wait
+}
+
+test wait_for_second_f {
+  "", 4           => 9s
+  "abcdefghij", 7 => 6s
+  "abcdefghij", 3 => 2s
+}
+
+// Each digit of the steps is a placing, and each letter is performed.
+fn rehearse(repeats: [Repeat], steps: Str) -> Text {
+  var stage = Stage(letters, cued: "cd", repeats: repeats), text = ""
+  for step in steps.chars {
+    text.add(
+      if step.to_digit(10) is some(index) { stage.place(index) } else { stage.reports("{step}") }
+    )
+  }
+
+  text
+}
+
+// The letters from c to f may be repeated.
+fn with_verse(steps: Str) -> Text { rehearse([Repeat { from: 2, to: 6 }], steps) }
+
+test with_verse {
+  "abcdef2cd"        => "[c][d][c2][d2]"
+  "abcdefghijklm2cd" => "[c][d][c2][d2]"
+
+  // Going back by three would be a slip, if the performer did it.
+  "abcdef3de"        => "[c][d](c2)[d2]"
+
+  // The second half, before the passage, and a passage that hasn't been finished.
+  "abcdef4ef"        => "[c][d]"
+  "abcdef1bcd"       => "[c][d]"
+  "abcde2cd"         => "[c][d]"
+
+  // A placing is a place that the follower was sure of.
+  "abcd82cd"         => "[c][d][c2][d2]"
+  "abcdef42cd"       => "[c][d]"
+  "abcdef082cd"      => "[c][d][c2][d2]"
+  "abcdef8cdefg"     => "[c][d][c2][d2]"
+
+  // Nothing has been heard of the passage or after it, in this time through.
+  "82cd"             => "(c)(d)[c][d]"
+  "8cdefg"           => "(c)(d)[c][d]"
+  "abcdef282cd"      => "[c][d](c2)(d2)[c2][d2]"
+  "8i2cd"            => "(c)(d)[c2][d2]"
+}
+
+test "placing repeats the finished passage that starts nearest, and no other when it's done again" {
+  repeats = [Repeat { from: 0, to: 10 }, Repeat { from: 3, to: 6 }]
+  expect rehearse(repeats, each("abcdefghij3de", "abcdefghij33de")) == "[c][d][d2]"
+}
+
+test "placing doesn't repeat a passage whose count is used up" {
+  expect rehearse([Repeat { from: 2, to: 6, count: 2 }], "abcdefcdef2cd") == "[c][d][c2][d2]"
+}
+
+test "a repeat that was being held is dropped, so placing doesn't count it twice" {
+  expect rehearse([Repeat { from: 2, to: 6 }], "abcdefx3de") == "[c][d](c2)[d2]"
+}
+
+test "noise after a placing adds no time through" {
+  vamp = Repeat { from: 2, to: 3 }
+  expect rehearse([vamp], "abc2xcdef") == "[c][c2][d]"
+  expect rehearse([vamp], "abcdef1xycdef") == "[c][d]"
+}
