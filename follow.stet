@@ -16,7 +16,7 @@ import ./src/lookahead
 import ./src/pace { Pace }
 import ./src/script as scripts { Layout, is_signposted, is_within_count, may_go_on, opens_a_repeat }
 import ./src/search as searches { Search }
-import ./src/trail { are_permitted }
+import ./src/trail { are_permitted, without_symbols_in }
 
 pub type Script<Symbol: Owned> = scripts.Script<Symbol>
 pub type Cue = scripts.Cue
@@ -241,6 +241,8 @@ pub fn Follower.observe(edit self, symbol: Symbol, time: Duration) -> Update fai
     costs.of_mismatch(@likeness(written, symbol))
   })
 
+  @search.listen_for_passages(@symbols, written => costs.of_mismatch(@likeness(written, symbol)))
+
   if @search.agreed_stride(@confidence_needed) is some(stride) { @pace.record(stride) }
 
   prove every repeat: Repeat {
@@ -255,7 +257,8 @@ pub fn Follower.observe(edit self, symbol: Symbol, time: Duration) -> Update fai
   if state is :following { @pace.trust() } else { @pace.doubt() }
 
   reports: List<CueReport> = if state is :following {
-    @cues.catch_up(@search.confirm(@cues.times), position, time)
+    marks = @search.confirm(@cues.times)
+    @cues.catch_up(without_symbols_in(marks, @search.unheard_passages), position, time)
   } else {
     []
   }

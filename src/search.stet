@@ -51,6 +51,10 @@ pub type Search {
   restarts: List<Restart> = [],
   short_jumps: List<ShortJump> = [],
 
+  // The passages that a placing has repeated, and that nothing has been heard of since. Noise
+  // mustn't fire their cues again.
+  pub readonly unheard_passages: List<Repeat> = [],
+
   // What the leader cost after the last observation, before the costs were counted from it.
   leader_cost: ProofOnly<Int> = proof_only(0),
 } where candidates.size > 0
@@ -660,6 +664,22 @@ fn jump_cost(leaving_cost: Int, layout: Layout) -> u32 {
   u32(leaving_cost + costs.of_landing(layout.size) + costs.unknown_timing)
 }
 
+// A passage is heard once an observation is like a symbol in it that some candidate has come to.
+pub fn Search.listen_for_passages<Symbol: Owned>(
+  edit self,
+  symbols: [Symbol],
+  mismatch: fn(Symbol) -> Mismatch,
+) {
+  if @unheard_passages.is_empty() { return }
+
+  for candidate in @candidates {
+    at = candidate.position - 1
+    if fits_at(at, symbols, mismatch) {
+      @unheard_passages.retain(passage => not passage.from <= at < passage.to)
+    }
+  }
+}
+
 // Accepts the leader's account, and returns what has happened in it since it was last accepted.
 pub fn Search.confirm(edit self, times: Times) -> List<Mark> {
   claim every position: Int {
@@ -738,7 +758,10 @@ pub fn Search.place(edit self, symbol: Size, times: Times) -> Repeat? {
   turn = landings.repeat_at(symbol)
 
   // Nothing has been heard in the time through that begins here.
-  if turn is some(repeat) { @confirmed_heard_to = repeat.from }
+  if turn is some(repeat) {
+    @confirmed_heard_to = repeat.from
+    @unheard_passages.push_unique(repeat)
+  }
 
   @confirmed = symbol
   @finished_to = symbol
@@ -773,8 +796,8 @@ pub fn Search.state(self, confidence_needed: F64) -> State {
 
   if @leader().is_aside {
     :lost
-  } else if @leader().has_unheard_time() {
-    :torn  // The repeat may yet turn out to be noise.
+  } else if @leader().has_unheard_time() or @is_in_unheard_passage() {
+    :torn  // The time through may yet turn out to be noise.
   } else if not @has_close_rival() and @confidence() >= confidence_needed {
     :following
   } else {
@@ -810,6 +833,13 @@ pub fn Search.agreed_stride(self, confidence_needed: F64) -> Stride? {
   }
 
   if 1.0 / total < confidence_needed { none } else { stride }
+}
+
+// The leader has come into one on wrong symbols.
+fn Search.is_in_unheard_passage(self) -> Bool {
+  position = @leader().position
+  not @leader().is_flawless
+    and @unheard_passages.any(passage => passage.from < position <= passage.to)
 }
 
 fn Search.has_close_rival(self) -> Bool {

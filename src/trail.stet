@@ -78,6 +78,16 @@ pub fn Trail.marks(self) -> List<Mark> {
   marks
 }
 
+// Leaves out the symbols that were performed in any of the passages.
+pub fn without_symbols_in(take marks: List<Mark>, passages: [Repeat]) -> List<Mark> {
+  if passages.is_empty() { return marks }
+  marks.filter(mark => not mark.is_performance_in(passages))
+}
+
+pub fn Mark.is_performance_in(self, passages: [Repeat]) -> Bool {
+  self is :performed(symbol, _) and passages.any(passage => passage.from <= symbol < passage.to)
+}
+
 pub spec fn Trail.all(self) -> [Mark] { marks_up_to(@latest) }
 
 spec fn marks_up_to(latest: Frozen<Link>?) -> [Mark] {

@@ -1,6 +1,6 @@
 // An operator places the follower in a script that has repeats.
 
-import follow { Repeat, Update }
+import follow { Cue, Follower, Likeness, Repeat, Script, Update }
 import ./stage { Stage }
 
 const letters = "abcdefghijklmnopqrst"
@@ -149,4 +149,38 @@ test "noise after a placing adds no time through" {
   vamp = Repeat { from: 2, to: 3 }
   expect rehearse([vamp], "abc2xcdef") == "[c][c2][d]"
   expect rehearse([vamp], "abcdef1xycdef") == "[c][d]"
+}
+
+// The letters c and d may be repeated.
+fn with_vamp(steps: Str) -> Text { rehearse([Repeat { from: 2, to: 4 }], steps) }
+
+// A cue never fires again unless some of its passage was heard again.
+test with_vamp {
+  "abcd2xdef"         => "[c][d][c2][d2]"
+  "abcd2cxef"         => "[c][d][c2][d2]"
+  "abcd2xyefg"        => "[c][d](c2)(d2)"
+  "abcd23xefg"        => "[c][d](c2)(d2)"
+
+  // The performer comes to the passage later, or goes back for it.
+  "abcd2abxyefg"      => "[c][d](c2)(d2)"
+  "abcd20abxyefg"     => "[c][d](c2)(d2)"
+  "abcd2xyefghijabcd" => "[c][d](c2)(d2)[c2][d2]"
+}
+
+// A capital is nearly enough like its letter to be heard as it.
+fn by_case(written: Char, observed: Char) -> Likeness {
+  if written == observed { 1.0 } else if written == observed.lower_ascii() { 0.49 } else { 0.0 }
+}
+
+test "after a placing has taken a repeat, a cue on a poor likeness is held until more is heard" {
+  script = Script<Char> {
+    symbols: letters.char_list(),
+    cues: [Cue { at: 2, name: "c" }],
+    repeats: [Repeat { from: 2, to: 6 }],
+  }
+
+  var stage = Stage { follower: Follower(script, by_case, 0.6) }
+  expect stage.transcript("abCdef") == "abC[c]def"
+  expect stage.place(2) == ""
+  expect stage.transcript("Cdef") == "Cd[c2]ef"
 }
