@@ -1,5 +1,9 @@
 // Rules about the follower that its users can't see directly.
 
+import random { Rng }
+import ./tests/as_written { check_faithful, road_map }
+import ./tests/reader { Reader, Way, call_of }
+
 // True is the next symbol, and false is noise.
 test "the pace is in doubt just when the last four observations have left the follower unsure" (
   performance: List<Bool>,
@@ -12,5 +16,64 @@ test "the pace is in doubt just when the last four observations have left the fo
     position += Int(is_right)
     unsure = states.last_items(4).count(state => state != :following)
     expect follower.pace.is_in_doubt() == (unsure == 4)
+  }
+}
+
+// Performs runs of the script from anywhere, with noise and placings. Returns the reports.
+fn muddle(edit follower: Follower<Int>, edit rng: Rng) -> List<CueReport> {
+  symbols = copy follower.symbols
+  var reports = List<CueReport>(), at = 0
+  for index in 0..rng.below(40) {
+    if at == symbols.size or rng.chance(0.15) { at = rng.below(symbols.size) }
+    if rng.chance(0.1) {
+      reports.extend(follower.place(rng.below(symbols.size)).reports)
+    }
+
+    symbol = if rng.chance(0.2) { rng.below(6) } else { symbols[at] }
+    reports.extend(follower.observe(symbol, index * 500ms).reports)
+    at += 1
+  }
+
+  reports
+}
+
+// The reader starts from the follower's own times through and passes.
+test "after a placing, a faithful performance is followed exactly, whatever came before" (
+  seed: u32,
+) {
+  var rng = random.new(seed)
+  script = road_map(edit rng, F64(rng.below(3)) / 2.0)
+  var follower = Follower(script, exact), reports = muddle(edit follower, edit rng)
+  index = rng.below(script.symbols.size)
+  placed = follower.place(index)
+  expect placed.due().is_empty()
+  reports.extend(placed.reports)
+
+  var reader = Reader(script)
+  reader.times = script.repeats.map(repeat => follower.cues.times.of(repeat))
+  reader.passes = List.filled_by(script.cues.size, number => follower.cues.pass_of(number))
+  reader.calls = reports.map(call_of)
+  reader.place(Way { symbol: index })
+  expect reader.calls.size == reports.size
+  expect placed.next_cue?.cue == reader.next_cue().map(next => next.0)
+  check_faithful(follower, reader, 1m, edit rng)
+}
+
+test "placing twice is the same as placing once, and the gap after it makes no difference" (
+  seed: u32,
+) {
+  var rng = random.new(seed)
+  script = road_map(edit rng, 0.5)
+  var once = Follower(script, exact)
+  _ = muddle(edit once, edit rng)
+  index = rng.below(script.symbols.size)
+  placed = once.place(index)
+
+  var twice = copy once
+  expect twice.place(index) == Update { ..placed, reports: [] }
+  for step in 0..20 {
+    symbol = rng.below(6)
+    now = 20s + step * 500ms
+    expect once.observe(symbol, now) == twice.observe(symbol, now + 1h)
   }
 }

@@ -434,7 +434,7 @@ pub spec fn has_no_doubles(reports: [CueReport]) -> Bool {
 
 pub spec fn CueSheet.cues(self) -> [Cue] { @entries.map(entry => entry.cue) }
 
-pub spec fn CueSheet.pass_of(self, number: Int) -> Int { @entries.get(number)?.pass else 1 }
+pub fn CueSheet.pass_of(self, number: Int) -> Int { @entries.get(number)?.pass else 1 }
 
 // It has fired in this pass or a later one.
 pub spec fn CueSheet.has_fired_since(self, number: Int, pass: Int) -> Bool {

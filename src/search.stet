@@ -78,6 +78,9 @@ pub fn Search.new(take layout: Layout) -> Search {
 
 pub fn Search.leader(self) -> read Candidate { @candidates[0] }
 
+// Nothing has been observed since the last placing.
+pub fn Search.is_just_placed(self) -> Bool { @leader().is_placed and @leader().is_flawless }
+
 // Nothing has been observed later than `now`.
 pub fn Search.is_before(self, now: Duration) -> Bool {
   previous = @observed_at else return true
@@ -518,7 +521,7 @@ fn Search.search_widely<Symbol: Owned>(
     taken = landings.repeat_at(symbol)
     pool.offer(after_jump(symbol, taken, cost + mismatch_cost, @layout, times, now))
 
-    stride: Stride? = if symbol > 0 and @observed_at is some(since) {
+    stride: Stride? = if symbol > 0 and not @is_just_placed() and @observed_at is some(since) {
       Stride { written: @layout.length_of(symbol - 1), taken: now - since }
     } else {
       none

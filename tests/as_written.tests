@@ -5,7 +5,7 @@ import random { Rng }
 import ./reader { Call, Reader, call_of, with_those_that_fit }
 
 // Its repeats often share a start or an end, and each has a count with this chance.
-fn road_map(edit rng: Rng, chance_of_count: F64) -> Script<Int> {
+pub fn road_map(edit rng: Rng, chance_of_count: F64) -> Script<Int> {
   size = rng.between(2, 10)
   alphabet = rng.between(1, 5)
   var script = Script<Int> { symbols: [] }, repeats = List<Repeat>(), cues = List<Cue>()
@@ -78,14 +78,20 @@ fn place_of(reader: Reader) -> (Int, List<Int>) {
   (reader.position, reader.around(reader.position - 1).map(index => reader.times[index]))
 }
 
-// The model is every place that a faithful performer of the same symbols could be in.
 test "a faithful performance of a road map is followed exactly, unless a repeat makes it ambiguous" (
   seed: u32,
 ) {
   var rng = random.new(seed)
   script = road_map(edit rng, 0.6)
-  var follower = Follower(script, follow.exact), performer = Reader(script), now = 0s
-  var possible: List<Reader> = [performer], calls = List<Call>(), has_one_way = true
+  check_faithful(Follower(script, follow.exact), Reader(script), 0s, edit rng)
+}
+
+// The model is every place that a faithful performer of the same symbols could be in.
+pub fn check_faithful(take ready: Follower<Int>, start: Reader, since: Duration, edit rng: Rng) {
+  script = start.script
+  var follower = ready, performer = copy start, now = since
+  var possible: List<Reader> = [performer], calls = copy start.calls, has_one_way = true
+  var was_clear = true
   for _ in 0..30 {
     ways = performer.ways()
     way = rng.choice(ways) else break
@@ -116,6 +122,11 @@ test "a faithful performance of a road map is followed exactly, unless a repeat 
       expect update.state == :following and update.confidence == 1.0
       expect update.next_cue?.cue == performer.next_cue().map(next => next.0)
       if has_one_way { expect calls == performer.calls }
+      if was_clear {
+        expect update.reports.all(report => report.outcome == :due(0s))
+      }
     }
+
+    was_clear = possible.size == 1
   }
 }

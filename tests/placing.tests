@@ -102,3 +102,12 @@ test "time still can't go backward after a placing" {
   _ = stage.place(12)
   expect stage.follower.observe('m', 4s) fails OutOfOrder { .. }
 }
+
+test "the gap after a placing doesn't count in a search of the whole script" {
+  var soon = Stage("aaaabaaaacd")
+  _ = soon.perform("aa")
+  _ = soon.place(9)
+
+  var later = Stage { ..soon, now: soon.now + 1h }
+  expect soon.perform("aaaab") == later.perform("aaaab")
+}

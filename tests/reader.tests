@@ -43,6 +43,9 @@ pub data Reader {
   script: Script<Int>,
   position: Int = 0,
 
+  // An operator has said that the symbol at the position is next.
+  is_placed: Bool = false,
+
   // One for each repeat, and one for each cue.
   times: List<Int>,
   passes: List<Int>,
@@ -69,6 +72,8 @@ pub fn Reader.around(self, symbol: Int) -> List<Int> {
 
 // Each way that a faithful performer may go on.
 pub fn Reader.ways(self) -> List<Way> {
+  if @is_placed { return [Way { symbol: @position }] }
+
   var ways = List<Way>(), at = @position
   for index in @around(@position - 1) {
     repeat = @script.repeats[index]
@@ -100,6 +105,40 @@ pub fn Reader.go(edit self, way: Way) {
   }
 
   @position = way.symbol + 1
+  @is_placed = false
+}
+
+// Goes as far as the way's symbol, without performing it.
+pub fn Reader.place(edit self, way: Way) {
+  if way.turn is some(index) { @take_repeat(index) }
+  @skip_before(way.symbol, way.symbol, way.symbol + 1)
+  @position = way.symbol
+  @is_placed = true
+}
+
+// A jump to the symbol, from a place where the passages that end by `at` are finished.
+pub fn Reader.jump_from(self, at: Int, symbol: Int) -> Way {
+  repeats = @script.repeats
+  turn = @around(symbol)
+    .filter(index => {
+      repeat = repeats[index]
+      repeat.to <= at
+        and (repeat.to - symbol) * 2 > repeat.to - repeat.from
+        and not @is_last_time(index)
+    })
+    .max_by(index => (repeats[index].from, repeats[index].to))
+  Way { symbol, turn }
+}
+
+// The position, or the end of the first endings that are about to be left out there.
+pub fn Reader.finished_to(self) -> Int {
+  var at = @position
+  for index in @around(@position - 1) {
+    repeat = @script.repeats[index]
+    if repeat.first_ending == at and @is_last_time(index) { at = repeat.to }
+  }
+
+  at
 }
 
 fn Reader.take_repeat(edit self, taken: Int) {

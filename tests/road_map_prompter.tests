@@ -82,23 +82,29 @@ fn Rehearsal.jump(edit self, to: Int, aside: Int) {
   if (to - at).abs() <= 6 { return }
 
   for _ in 0..aside { @hear(noise) }
-  repeats = copy @reader.script.repeats
-  turn = @reader.around(to)
-    .filter(index => {
-      repeat = repeats[index]
-      repeat.to <= at
-        and (repeat.to - to) * 2 > repeat.to - repeat.from
-        and not @reader.is_last_time(index)
-    })
-    .max_by(index => (repeats[index].from, repeats[index].to))
-  @go(Way { symbol: to, turn })
+  @go(@reader.jump_from(at, to))
 }
 
-type Action = go_on | choose | jump | jump_after_aside | leave_out | wrong | extra
+// The operator may place the follower anywhere, from anywhere.
+fn Rehearsal.place(edit self, to: Int, noises: Int) {
+  for _ in 0..noises { @hear(noise) }
+  @reader.place(@reader.jump_from(@reader.finished_to(), to))
+
+  update = @follower.place(to)
+  @calls.append(update.reports.map(call_of))
+  expect @calls == @reader.calls
+  expect update.next_cue.map(upcoming => (upcoming.cue, upcoming.wait)) == @expected_next()
+}
+
+fn Rehearsal.expected_next(self) -> (Cue, Duration)? {
+  @reader.next_cue().map(((cue, steps)) => (cue, (steps - 1) * 1s))
+}
+
+type Action = go_on | choose | jump | jump_after_aside | leave_out | wrong | extra | place
 
 fn Rehearsal.act(edit self, action: Action, edit rng: Rng) {
   way = @reader.written_way() else return
-  if @reader.position > bar * bars and action is not (:jump | :jump_after_aside) { return }
+  if @reader.position > bar * bars and action is not (:jump | :jump_after_aside | :place) { return }
 
   match action {
     :go_on => @go_on(rng.below(3 * bar))
@@ -119,6 +125,12 @@ fn Rehearsal.act(edit self, action: Action, edit rng: Rng) {
       @hear(noise, 400ms)
       @now -= 400ms  // It comes between two beats, so the pace stays as written.
     }
+    :place => {
+      // It's often to a bar line, or just behind the performer.
+      @go_on(rng.below(bar))
+      places = [rng.below(bar * bars), rng.below(bars + 1) * bar, @reader.position - rng.below(5)]
+      @place(places[rng.below(3)].clamp(0, bar * bars), rng.below(3) * rng.below(5))
+    }
   }
 
   @go_on(clean_run)
@@ -138,8 +150,7 @@ test "the reports, the next cue and what's left at the end are those of a reader
     expect rehearsal.calls == rehearsal.reader.calls
 
     next = rehearsal.follower.next_cue(rehearsal.now + 1s)
-    expect next.map(upcoming => (upcoming.cue, upcoming.wait))
-      == rehearsal.reader.next_cue().map(((cue, steps)) => (cue, (steps - 1) * 1s))
+    expect next.map(upcoming => (upcoming.cue, upcoming.wait)) == rehearsal.expected_next()
   }
 
   expect rehearsal.follower.end_performance().map(call_of) == rehearsal.reader.left_over()
