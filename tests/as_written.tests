@@ -120,7 +120,12 @@ pub fn check_faithful(take ready: Follower<Int>, start: Reader, since: Duration,
       expect update.state == :torn and update.reports.is_empty()
     } else {
       expect update.state == :following and update.confidence == 1.0
-      expect update.next_cue?.cue == performer.next_cue().map(next => next.0)
+
+      // Of two ways here, one may have begun a new pass for cues ahead that fired before a placing.
+      if has_one_way or not start.is_placed {
+        expect update.next_cue?.cue == performer.next_cue().map(next => next.0)
+      }
+
       if has_one_way { expect calls == performer.calls }
       if was_clear {
         expect update.reports.all(report => report.outcome == :due(0s))

@@ -116,13 +116,15 @@ pub fn Reader.place(edit self, way: Way) {
   @is_placed = true
 }
 
-// A jump to the symbol, from a place where the passages that end by `at` are finished.
+// A jump to the symbol, from a place where the passages that end by `at` are finished. One
+// that has been passed over only counts once something after it has been performed.
 pub fn Reader.jump_from(self, at: Int, symbol: Int) -> Way {
   repeats = @script.repeats
   turn = @around(symbol)
     .filter(index => {
       repeat = repeats[index]
       repeat.to <= at
+        and repeat.from < @position
         and (repeat.to - symbol) * 2 > repeat.to - repeat.from
         and not @is_last_time(index)
     })
