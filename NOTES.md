@@ -67,7 +67,8 @@
 - Going back over no more than half of a passage is a slip, and isn't a turn with symbols left out.
 - If two ways of taking repeats lead through the same symbols to the same place, one is chosen, and
   its cues fire. Until the first mistake, they also have to agree on the time through each counted
-  passage around that place, or the follower is torn. After it, the likelier way is chosen.
+  passage around or ahead of that place, or the follower is torn. After it, the likelier way is
+  chosen.
 - If an uncounted repeat sounds like a counted one beside or around it, the follower keeps every
   time through that a faithful performer may be in, and is torn. Its memory grows until it's clear.
 - A cue that was skipped before its time had begun can't fire in that pass, even if the performer

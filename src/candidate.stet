@@ -52,7 +52,8 @@ pub data Candidate {
   stride: Stride? = none,
   trail: Trail = Trail(),
 
-  // If it's flawless, its time through each counted passage that it's in.
+  // If it's flawless, its time through each counted passage that it's in, and each one ahead that a
+  // placing may have left past its first time.
   times_around: List<Int> = [],
 }
 
@@ -368,7 +369,8 @@ internal fn Candidate.after_move(
     performed_at: now,
     stride: if move.kind is :next and is_alike { stride } else { none },
     times_around: if is_flawless {
-      layout.counted_around(move.symbol).map(passage => trail.time_through(passage, times))
+      passages = layout.counted_around(move.symbol) + times.begun_after(move.symbol)
+      passages.map(passage => trail.time_through(passage, times))
     } else {
       []
     },

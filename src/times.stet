@@ -21,6 +21,11 @@ pub fn Times.of(self, repeat: Repeat) -> Int {
 // The time through that taking the repeat would begin.
 pub fn Times.next_of(self, repeat: Repeat) -> Int { repeat.time_after(@of(repeat)) }
 
+// The passages that start after the symbol, and are past their first time.
+pub fn Times.begun_after(self, symbol: Int) -> List<Repeat> {
+  @later.filter_map((passage, _) => if passage.from > symbol { passage } else { none })
+}
+
 // Begins the repeat's next time through, and the first of each passage inside it.
 pub fn Times.begin_next(edit self, repeat: Repeat) {
   claim every passage: Repeat {

@@ -75,7 +75,11 @@ test "if every repeat has a count, the cues and waits are those of the script wr
 
 // Where a reader is. Two that agree on this go on alike.
 fn place_of(reader: Reader) -> (Int, List<Int>) {
-  (reader.position, reader.around(reader.position - 1).map(index => reader.times[index]))
+  times = List.filled_by(reader.times.size, index => {
+    if reader.script.repeats[index].to >= reader.position { reader.times[index] } else { 0 }
+  })
+
+  (reader.position, times)
 }
 
 test "a faithful performance of a road map is followed exactly, unless a repeat makes it ambiguous" (

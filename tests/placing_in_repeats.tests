@@ -184,3 +184,19 @@ test "after a placing has taken a repeat, a cue on a poor likeness is held until
   expect stage.place(2) == ""
   expect stage.transcript("Cdef") == "Cd[c2]ef"
 }
+
+// Going round the outer repeat starts the count afresh, and going round the first a doesn't.
+test "two ways to one place that disagree about a count ahead are both followed" {
+  repeats = [
+    Repeat { from: 0, to: 1 },
+    Repeat { from: 0, to: 4 },
+    Repeat { from: 1, to: 4, count: 2, first_ending: 3 },
+  ]
+  var stage = Stage("aaabc", repeats: repeats)
+  _ = stage.perform("aaaba")
+  _ = stage.place(0)
+
+  (performance, position) = each(("aaaaaaab", 4), ("aaaaaaac", 5))
+  update = stage.after(performance)
+  expect is_exact(update) and update.position == position
+}
