@@ -1,4 +1,5 @@
-// Follows a passage that's performed a million times, and a long score with a D.C. al Fine.
+// Follows a passage that's performed a million times, and a long score with a D.C. al Fine, which
+// is also rehearsed from many places.
 
 import follow { Cue, Follower, Repeat, Script }
 
@@ -62,6 +63,28 @@ fn score() {
     index => if index % 140 == 20 { noise } else { whole[index] },
     script.cues.size,
   )
+  rehearse(script)
+}
+
+// The operator goes to and fro in the score, and the performer gives them a few symbols each time.
+fn rehearse(script: Script<Int>) {
+  count = 2000
+  start = Clock.monotonic()
+  var follower = Follower(script, follow.exact)
+  for index in 0..count {
+    at = index * 379 % 1000 * 100 + 10
+    fired = follower.place(at).due().size
+    if fired > 0 { fail FollowedBadly { name: "placing", reports: fired } }
+
+    for symbol in at..at + 10 {
+      update = follower.observe(symbol, (index * 100 + symbol - at) * 1s)
+      if update.position != symbol + 1 or update.confidence != 1.0 {
+        fail FollowedBadly { name: "rehearsal", reports: update.reports.size }
+      }
+    }
+  }
+
+  Console.print("rehearsal: {(Clock.monotonic() - start) / count} a placing and ten observations")
 }
 
 fn main() {
