@@ -273,7 +273,7 @@ pub fn Follower.place(edit self, index: Int) -> Update fails NoSuchSymbol {
   if not 0 <= index < @symbols.size { fail NoSuchSymbol { index, symbol_count: @symbols.size } }
 
   turn = @search.place(index, @cues.times)
-  reports = @cues.jump_to(index, turn)
+  reports = @cues.place(index, turn)
   @pace.trust()
 
   // The countdown stands still until the next observation, so any time will do.

@@ -369,7 +369,8 @@ internal fn Candidate.after_move(
     performed_at: now,
     stride: if move.kind is :next and is_alike { stride } else { none },
     times_around: if is_flawless {
-      passages = layout.counted_around(move.symbol) + times.begun_after(move.symbol)
+      var passages = layout.counted_around(move.symbol)
+      passages.append(times.begun_after(move.symbol))
       passages.map(passage => trail.time_through(passage, times))
     } else {
       []

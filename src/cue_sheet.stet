@@ -243,7 +243,7 @@ pub fn CueSheet.catch_up(
 
 // Reports as skipped the cues that are jumped over on the way to a symbol that's performed next,
 // which may be by taking a repeat.
-pub fn CueSheet.jump_to(edit self, symbol: Size, turn: Repeat?) -> List<CueReport> {
+pub fn CueSheet.place(edit self, symbol: Size, turn: Repeat?) -> List<CueReport> {
   var reports = List<CueReport>()
   if turn is some(repeat) {
     @skip_before(repeat.to, repeat, edit reports)
@@ -251,6 +251,7 @@ pub fn CueSheet.jump_to(edit self, symbol: Size, turn: Repeat?) -> List<CueRepor
   }
 
   @skip_before(symbol, Repeat { from: symbol, to: symbol + 1 }, edit reports)
+  @times.note_placing(symbol)
   reports
 }
 

@@ -6,6 +6,9 @@ import ./script { Cue, Repeat, is_innermost }
 pub type Times {
   // This only has the passages that are past their first time.
   later: Map<Repeat, Int>,
+
+  // Those of them that were ahead of the last placing.
+  left_ahead: List<Repeat> = [],
 }
   claim every repeat, time in @later {
     time >= 1 and if repeat.count is some(count) { time <= max(count, 1) }
@@ -21,9 +24,13 @@ pub fn Times.of(self, repeat: Repeat) -> Int {
 // The time through that taking the repeat would begin.
 pub fn Times.next_of(self, repeat: Repeat) -> Int { repeat.time_after(@of(repeat)) }
 
-// The passages that start after the symbol, and are past their first time.
+pub fn Times.note_placing(edit self, symbol: Int) {
+  @left_ahead = @later.keys().filter(passage => passage.from > symbol)
+}
+
+// The passages after the symbol that a faithful performer may come to past their first time.
 pub fn Times.begun_after(self, symbol: Int) -> List<Repeat> {
-  @later.filter_map((passage, _) => if passage.from > symbol { passage } else { none })
+  @left_ahead.filter(passage => passage.from > symbol)
 }
 
 // Begins the repeat's next time through, and the first of each passage inside it.
