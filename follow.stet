@@ -10,7 +10,7 @@ pub module
 must not panic
 
 import ./src/costs
-import ./src/cue_sheet { CueSheet, are_due_now, are_skips_in_order }
+import ./src/cue_sheet { CueSheet, are_due_now, are_on_time, are_skips_in_order }
 import ./src/landings { is_in_first_half }
 import ./src/lookahead
 import ./src/pace { Pace }
@@ -198,6 +198,18 @@ pub fn Follower.observe(edit self, symbol: Symbol, time: Duration) -> Update fai
     }
   }
 
+  // If a placing began the pass, its cues don't fire until some of the passage has been heard.
+  claim every repeat: Repeat {
+    if (old self).awaits(repeat) and not @is_like_any_of(repeat, symbol) {
+      @awaits(repeat)
+        and if succeeds {
+          every report in result.reports {
+            report.outcome is :skipped or not repeat.from <= report.cue.at < repeat.to
+          }
+        }
+    }
+  }
+
   // No repeat is counted more often than written.
   claim before CueSheet.catch_up(sheet, marks, _, _) { are_permitted(marks, sheet.times) }
 
@@ -216,6 +228,22 @@ pub fn Follower.observe(edit self, symbol: Symbol, time: Duration) -> Update fai
       }
   }
 
+  // So is one from a placing, which begins with that very symbol.
+  claim if succeeds
+      and (old self).is_on_course_at(before)
+      and (old self).matches(before, symbol)
+      and ((old self).is_placed_at(before) or not is_signposted(@repeats(), before)) {
+    @is_on_course_at(before + 1)
+      and result.position == before + 1
+      and result.state is not :lost
+      and if not @has_repeats() {
+        result.state is :following
+          and result.confidence == 1.0
+          and are_on_time(result.reports, before)
+          and @has_fired_at(before)
+      }
+  }
+
   // If it takes repeats, the follower may be torn, but it's never lost or sure of the wrong place.
   claim every from: Int {
     every at in 0..@symbols.size {
@@ -224,6 +252,10 @@ pub fn Follower.observe(edit self, symbol: Symbol, time: Duration) -> Update fai
         @may_be_faithful_at(at + 1) and result.is_torn_or_at(at + 1)
       }
     }
+  }
+
+  claim if succeeds and (old self).is_placed_at(before) and (old self).matches(before, symbol) {
+    @may_be_faithful_at(before + 1) and result.is_torn_or_at(before + 1)
   }
 
   claim if succeeds {
@@ -258,7 +290,17 @@ pub fn Follower.observe(edit self, symbol: Symbol, time: Duration) -> Update fai
 
   reports: List<CueReport> = if state is :following {
     marks = @search.confirm(@cues.times)
-    @cues.catch_up(without_symbols_in(marks, @search.unheard_passages), position, time)
+    heard = without_symbols_in(marks, @search.unheard_passages)
+    prove every mark in heard {
+      if mark is :repeated(repeat) {
+        @repeats().has(repeat)
+          and (old self).may_repeat(repeat, symbol)
+          and (old self).may_hear_again(repeat, symbol)
+          and every other: Repeat { not @holds_repeat(other) }
+      }
+    }
+
+    @cues.catch_up(heard, position, time)
   } else {
     []
   }
@@ -270,6 +312,65 @@ pub fn Follower.observe(edit self, symbol: Symbol, time: Duration) -> Update fai
 // guess. It counts as a jump from the last place that the follower was sure of, so it may take a
 // repeat. The cues that it jumps over are skipped, and none fires.
 pub fn Follower.place(edit self, index: Int) -> Update fails NoSuchSymbol {
+  claim succeeds == (0 <= index < @symbols.size)
+  claim if fails { identical(self, old self) }
+  claim if succeeds { @history() == (old self).history() + result.reports }
+  claim @cue_list() == (old self).cue_list() and @repeats() == (old self).repeats()
+  claim identical(self, Follower { ..old self, search: @search, pace: @pace, cues: @cues })
+  claim @observed_at() == (old self).observed_at()
+
+  // It fires nothing, and passes nothing in silence.
+  claim if succeeds {
+    @cues.has_reported_before(index)
+      and every report in result.reports { report.outcome is :skipped }
+  }
+
+  claim if succeeds {
+    @is_placed_at(index)
+      and @is_on_course_at(index)
+      and result.position == index
+      and result.state is :following
+      and result.confidence == 1.0
+      and identical(result.pace, old @pace.speed)
+  }
+
+  // The countdown stands still.
+  claim if succeeds {
+    every now: Duration { result.next_cue == @next_cue(now) }
+  }
+
+  // No cue or repeat that was being held is left.
+  claim if succeeds {
+    (every at: Int {
+      if @could_fire(at) { index <= at < index + 3 }
+    }) and every repeat: Repeat { not @holds_repeat(repeat) }
+  }
+
+  // A pass begins only for a finished repeat around the cue, with the symbol in its first half.
+  claim every number, cue in @cue_list() {
+    @pass_of(number) == (old self).pass_of(number) or any repeat in @repeats() {
+      repeat.from <= cue.at < repeat.to
+        and repeat.to <= old @search.finished_to
+        and is_in_first_half(repeat, index)
+        and @awaits(repeat)
+    }
+  }
+
+  claim every repeat: Repeat {
+    if (old self).awaits(repeat) { @awaits(repeat) }
+  }
+
+  // No repeat is counted more often than written.
+  claim before CueSheet.place(sheet, _, turn) {
+    if turn is some(repeat) and repeat.count is some(count) { sheet.times.of(repeat) < count }
+  }
+
+  // Doing it again reports nothing, and starts no pass.
+  claim if succeeds and (old self).is_placed_at(index) {
+    result.reports.is_empty()
+      and every number, _ in @cue_list() { @pass_of(number) == (old self).pass_of(number) }
+  }
+
   if not 0 <= index < @symbols.size { fail NoSuchSymbol { index, symbol_count: @symbols.size } }
 
   turn = @search.place(index, @cues.times)
@@ -368,6 +469,24 @@ pub spec fn Follower.is_faithful_at(self, position: Int) -> Bool {
     }
 }
 
+// Nothing has been observed since it was placed at this symbol.
+pub spec fn Follower.is_placed_at(self, index: Int) -> Bool {
+  @search.is_placed_at(index) and @cues.owes_nothing_before(index)
+}
+
+// Whether the follower has seen no mistake between a placing and this position, and knows it.
+pub spec fn Follower.is_on_course_at(self, position: Int) -> Bool {
+  @search.is_faithful_at(position)
+    and if not @has_repeats() {
+      @search.is_certain_at(position)
+        and @search.leader().trail.all().is_empty()
+        and @cues.owes_nothing_before(position)
+    }
+}
+
+// Each cue at the symbol has fired in its current pass.
+pub spec fn Follower.has_fired_at(self, at: Int) -> Bool { @cues.has_fired_at(at) }
+
 // Whether the follower knows that a performer who has made no mistake could be at this position.
 pub spec fn Follower.may_be_faithful_at(self, position: Int) -> Bool {
   @search.may_be_faithful_at(position)
@@ -421,6 +540,12 @@ spec fn Follower.has_heard_again(self, repeat: Repeat) -> Bool { @search.has_hea
 
 // That's so already, or the observation is like one of the passage's symbols.
 spec fn Follower.may_hear_again(self, repeat: Repeat, symbol: Symbol) -> Bool {
-  @has_heard_again(repeat)
-    or any at in 0..@symbols.size { repeat.from <= at < repeat.to and @is_like(at, symbol) }
+  @has_heard_again(repeat) or @is_like_any_of(repeat, symbol)
 }
+
+spec fn Follower.is_like_any_of(self, repeat: Repeat, symbol: Symbol) -> Bool {
+  any at in 0..@symbols.size { repeat.from <= at < repeat.to and @is_like(at, symbol) }
+}
+
+// A placing has taken the repeat, and none of its passage has been heard since.
+spec fn Follower.awaits(self, repeat: Repeat) -> Bool { @search.unheard_passages.has(repeat) }

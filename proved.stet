@@ -1,17 +1,24 @@
 // Rules about whole performances. This file is only here for its proofs, and users can't import it.
 
 import ./follow { CueReport, Follower, Likeness, Script, Update }
-import ./src/cue_sheet { are_due_now, has_no_doubles }
+import ./src/cue_sheet { are_due_now, are_on_time, has_no_doubles }
 import ./src/script as scripts { is_signposted, is_within_count, may_go_on, opens_a_repeat }
 
-pub data Observation { symbol: Int, time: Duration }
+pub type Event = observation(Int, Duration) | placing(Int)
 
-// Whatever is performed, no cue fires twice in a pass, and only a cue in a repeat has a second
-// pass.
+inline fn take_in(edit follower: Follower<Int>, event: Event) -> Update {
+  match event {
+    :observation(symbol, time) => follower.observe(symbol, time)
+    :placing(index) => follower.place(index)
+  }
+}
+
+// Whatever is performed, and wherever the follower is placed, no cue fires twice in a pass, and
+// only a cue in a repeat has a second pass.
 pub fn all_reports(
   script: Script<Int>,
   take likeness: fn(Int, Int) -> Likeness,
-  performance: [Observation],
+  performance: [Event],
 ) -> List<CueReport> {
   claim if succeeds { has_no_doubles(result) }
   claim if succeeds {
@@ -19,13 +26,13 @@ pub fn all_reports(
   }
 
   var follower = Follower(script, likeness), reports = List<CueReport>()
-  for observation in performance {
+  for event in performance {
     invariant follower.history() == reports
     invariant every number, cue in follower.cue_list() {
       follower.pass_of(number) == 1 or is_in_a_repeat(cue.at, script)
     }
 
-    update = follower.observe(observation.symbol, observation.time) catch _ { continue }
+    update = take_in(edit follower, event) catch _ { continue }
     reports.extend(update.reports)
   }
 
@@ -36,17 +43,17 @@ pub fn all_reports(
 pub fn counted_reports(
   script: Script<Int>,
   take likeness: fn(Int, Int) -> Likeness,
-  performance: [Observation],
+  performance: [Event],
 ) -> List<CueReport> {
   claim if succeeds {
     every report in result { is_within_count(report.pass, report.cue.at, script.repeats) }
   }
 
   var follower = Follower(script, likeness), reports = List<CueReport>()
-  for observation in performance {
+  for event in performance {
     invariant follower.history() == reports and is_permutation(follower.repeats(), script.repeats)
 
-    update = follower.observe(observation.symbol, observation.time) catch _ { continue }
+    update = take_in(edit follower, event) catch _ { continue }
     reports.extend(update.reports)
   }
 
@@ -62,31 +69,40 @@ spec fn is_in_a_repeat(at: Int, script: Script<Int>) -> Bool {
 
 // A cue that was jumped over doesn't fire, if the three symbols before it were jumped over too. A
 // nearer one can't be told from a cue whose symbol came out wrong, and nor can one at the start of
-// the script or of a repeat, or just after a first ending.
+// the script or of a repeat, or just after a first ending or a placing.
 pub fn fires_at(
   at: Int,
   script: Script<Int>,
   take likeness: fn(Int, Int) -> Likeness,
-  performance: [Observation],
+  performance: [Event],
 ) -> Bool {
-  spec is_far_from_a_start = at >= 3 and not opens_a_repeat(script.repeats, at)
+  spec is_far_from_a_start = at >= 3
+    and not opens_a_repeat(script.repeats, at)
+    and every event in performance {
+      if event is :placing(index) { not index <= at < index + 3 }
+    }
+
   spec is_jumped_over = every near, written in script.symbols {
     if at - 3 <= near <= at {
-      every observation in performance { (old likeness)(written, observation.symbol) <= 0.499 }
+      every event in performance {
+        if event is :observation(symbol, _) { (old likeness)(written, symbol) <= 0.499 }
+      }
     }
   }
 
   claim if succeeds and is_far_from_a_start and is_jumped_over { not result }
 
   var follower = Follower(script, likeness)
-  for observation in performance {
+  for event in performance {
     invariant if is_far_from_a_start and is_jumped_over {
       not follower.could_fire(at)
         and not opens_a_repeat(follower.repeats(), at)
-        and every other in performance { not follower.is_heard_near(at, other.symbol) }
+        and every other in performance {
+          if other is :observation(symbol, _) { not follower.is_heard_near(at, symbol) }
+        }
     }
 
-    update = follower.observe(observation.symbol, observation.time) catch _ { continue }
+    update = take_in(edit follower, event) catch _ { continue }
     if update.due().any(cue => cue.at == at) { return true }
   }
 
@@ -163,6 +179,100 @@ pub fn follow_repeats(script: Script<Int>, steps: [Step]) -> List<Update> {
     // This step only makes the proof quicker.
     prove may_go_on(follower.repeats(), position_after(steps[..index]), step.at)
     updates.push(follower.observe(script.symbols[step.at], step.time))
+  }
+
+  updates
+}
+
+// Whatever came before a placing, a performance that goes straight on from there is followed as
+// `follow_faithfully` says. Each cue that it comes to fires with its symbol, unless it had already.
+pub fn follow_from(
+  edit follower: Follower<Int>,
+  first: Size,
+  symbols: [Int],
+  times: [Duration],
+) -> List<Update> {
+  require symbols.size == times.size, times.is_sorted()
+  proved require symbols.size > 0
+    and every index, symbol in symbols { follower.matches(first + index, symbol) }
+  proved require if follower.observed_at() is some(previous) { previous <= times[0] }
+  proved require every at in first + 1..first + symbols.size {
+    not is_signposted(follower.repeats(), at)
+  }
+
+  claim succeeds
+  claim if succeeds {
+    result.size == symbols.size and every index, update in result {
+      is_on_course(update, first + index + 1, follower.has_repeats())
+    }
+  }
+
+  claim if succeeds and not follower.has_repeats() {
+    every at in first..first + symbols.size { follower.has_fired_at(at) }
+  }
+
+  _ = follower.place(first)
+  var updates = List<Update>()
+  for index, symbol in symbols {
+    invariant follower.is_on_course_at(first + index) and updates.size == index
+    invariant if index == 0 { follower.is_placed_at(first) }
+    invariant follower.has_repeats()
+      or every at in first..first + index { follower.has_fired_at(at) }
+    invariant follower.repeats() == (old follower).repeats()
+    invariant every later, written in symbols { follower.matches(first + later, written) }
+    invariant follower.observed_at()
+      == if index == 0 { (old follower).observed_at() } else { times[index - 1] }
+    invariant every earlier, done in updates {
+      is_on_course(done, first + earlier + 1, follower.has_repeats())
+    }
+
+    updates.push(follower.observe(symbol, times[index]))
+  }
+
+  updates
+}
+
+spec fn is_on_course(update: Update, position: Int, has_repeats: Bool) -> Bool {
+  update.position == position
+    and update.state is not :lost
+    and if not has_repeats {
+      update.state is :following
+        and update.confidence == 1.0
+        and are_on_time(update.reports, position - 1)
+    }
+}
+
+// And one that takes repeats is followed as `follow_repeats` says. Its first symbol may be
+// anywhere.
+pub fn follow_repeats_from(
+  edit follower: Follower<Int>,
+  steps: [Step],
+  symbols: [Int],
+) -> List<Update> {
+  require steps.size == symbols.size, steps.size > 0
+  proved require every index, step in steps {
+    follower.matches(step.at, symbols[index])
+      and (index == 0 or may_go_on(follower.repeats(), steps[index - 1].at + 1, step.at))
+  }
+
+  claim if succeeds {
+    result.size == steps.size
+      and every index, update in result { update.is_torn_or_at(steps[index].at + 1) }
+  }
+
+  _ = follower.place(steps[0].at)
+  var updates = List<Update>()
+  for index, step in steps {
+    invariant updates.size == index and follower.repeats() == (old follower).repeats()
+    invariant if index == 0 {
+      follower.is_placed_at(steps[0].at)
+    } else {
+      follower.may_be_faithful_at(steps[index - 1].at + 1)
+    }
+
+    invariant every later, other in steps { follower.matches(other.at, symbols[later]) }
+
+    updates.push(follower.observe(symbols[index], step.time))
   }
 
   updates

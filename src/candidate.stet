@@ -4,7 +4,8 @@ import ./costs { Mismatch, SlipLength }
 import ./pace { Pace, Stride }
 import ./route
 import ./script {
-  Layout, Repeat, Sign, has_ending_over, is_near_an_ending, is_signposted, opens_a_repeat,
+  Layout, Repeat, Sign, has_ending_over, is_near_an_ending, is_signposted, may_go_on,
+  opens_a_repeat,
 }
 import ./times { Times }
 import ./trail { Mark, Trail }
@@ -104,13 +105,17 @@ fn moves_from(
   claim reaches(result, max(position - 3, 0), min(position + 3, layout.size))
 
   claim every repeat in layout.repeats {
-    if repeat.to == position and not is_signposted(layout.repeats, position) {
+    if repeat.to == position and not is_placed and not is_signposted(layout.repeats, position) {
       takes(result, repeat)
     }
   }
 
-  claim if position < layout.size and not is_signposted(layout.repeats, position) {
+  claim if position < layout.size and (is_placed or not is_signposted(layout.repeats, position)) {
     result.first() == Move { symbol: position, kind: :next }
+  }
+
+  claim if is_placed {
+    every move in result { move.keeps_to(position) }
   }
 
   claim if layout.repeats.is_empty() {
@@ -125,6 +130,7 @@ fn moves_from(
     decreases layout.size - leg.at
     invariant leg.fits(position, layout) and moves.starts_with(first_moves)
     invariant layout.has_counts() or moves == first_moves
+    invariant if is_placed { leg.is_placed or leg.omitted > 0 }
 
     leg = next
     moves.append(leg.moves(position, layout, trail, times))
@@ -174,13 +180,17 @@ fn Leg.moves(self, position: Int, layout: Layout, trail: Trail, times: Times) ->
 
   claim reaches(result, @at, min(@reach() + 1, layout.size))
 
-  spec is_plain = @left is none and not is_signposted(layout.repeats, position)
+  spec is_plain = @left is none and (@is_placed or not is_signposted(layout.repeats, position))
   claim every repeat in layout.repeats {
-    if is_plain and repeat.to == position { takes(result, repeat) }
+    if is_plain and not @is_placed and repeat.to == position { takes(result, repeat) }
   }
 
   claim if is_plain and position < layout.size {
     result.first() == Move { symbol: position, kind: :next }
+  }
+
+  claim if @is_placed or @omitted > 0 {
+    every move in result { move.keeps_to(position) }
   }
 
   claim if layout.repeats.is_empty() {
@@ -204,7 +214,11 @@ fn Leg.moves(self, position: Int, layout: Layout, trail: Trail, times: Times) ->
   }
 
   repeats = layout.repeats_ending(@first_fork(), @reach())
-  for repeat in repeats {
+  for index, repeat in repeats {
+    invariant every done in repeats[..index] {
+      if is_plain and not @is_placed and done.to == position { takes(moves, done) }
+    }
+
     if @has_left(repeat) or not repeat.is_permitted_in(trail.time_through(repeat, times)) {
       continue
     }
@@ -236,6 +250,8 @@ fn Leg.after_first_ending(self, layout: Layout, trail: Trail, times: Times) -> L
       if @fits(position, layout) { next.fits(position, layout) }
     }
   }
+
+  claim if result is some(next) and (@is_placed or @omitted > 0) { next.omitted > 0 }
 
   sign = try layout.signs_between(@first_fork(), @reach()).first_where(sign => not sign.is_end())
   Leg {
@@ -299,8 +315,9 @@ internal fn Candidate.after_move(
 ) -> Candidate? {
   proved require @fits(layout, now) and @cost <= costs.widest_beam and move.fits(layout)
   proved require move.is_within_a_slip(@position, layout)
+  proved require if @is_placed { move.keeps_to(@position) }
 
-  claim if result is some(moved) { moved.fits(layout, now) }
+  claim if result is some(moved) { moved.fits(layout, now) and not moved.is_placed }
   claim if result is some(moved)
       and @keeps_count(layout, times)
       and may_take(move.repeat, @trail, layout, times) {
@@ -368,7 +385,7 @@ internal fn Candidate.after_move(
     is_void: @is_void or @adds_unheard_time(move, is_alike),
     performed_at: now,
     stride: if move.kind is :next and is_alike { stride } else { none },
-    times_around: if is_flawless {
+    times_around: if is_flawless and layout.has_counts() {
       var passages = layout.counted_around(move.symbol)
       passages.append(times.begun_after(move.symbol))
       passages.map(passage => trail.time_through(passage, times))
@@ -539,14 +556,19 @@ internal fn timing_cost(stride: Stride?, also_written: Duration, pace: Pace) -> 
 }
 
 // It's inside the script, and has performed nothing later than `now`. If it's flawless, it has
-// heard every symbol.
+// heard every symbol since the start or the last placing.
 pub spec fn Candidate.fits(self, layout: Layout, now: Duration?) -> Bool {
   @position <= layout.size
     and (layout.has_counts() or @times_around.is_empty())
     and (if @is_flawless {
-      @heard_to == @position and @unheard_turn is none and not @is_void
+      (@is_placed or @heard_to == @position) and @unheard_turn is none and not @is_void
     })
     and if @performed_at is some(time) { @position > 0 and now is some(latest) and time <= latest }
+}
+
+// A faithful performer may go on from here with the symbol at `at`, in any time through.
+pub spec fn Candidate.may_go_on(self, layout: Layout, at: Int) -> Bool {
+  if @is_placed { at == @position } else { may_go_on(layout.repeats, @position, at) }
 }
 
 pub spec fn Candidate.keeps_count(self, layout: Layout, times: Times) -> Bool {
@@ -568,13 +590,20 @@ spec fn Leg.fits(self, position: Int, layout: Layout) -> Bool {
     and if @left is none {
       @at == position and @omitted == 0 and not @departs
     } else {
-      is_near_an_ending(layout.repeats, position, @at) and has_ending_over(layout.repeats, @at, @at)
+      not @is_placed
+        and is_near_an_ending(layout.repeats, position, @at)
+        and has_ending_over(layout.repeats, @at, @at)
     }
 }
 
 // A turn that leaves symbols out is a shorter slip than going back to its symbol would be.
 spec fn Move.is_shorter_than_going_back(self, position: Int) -> Bool {
   if @repeat is not none and @kind is :omitting(count, _) { count < position - @symbol }
+}
+
+// It's to the symbol at the position, or else it's a slip.
+spec fn Move.keeps_to(self, position: Int) -> Bool {
+  if @kind is :next { @symbol == position and @repeat is none }
 }
 
 pub spec fn Move.fits(self, layout: Layout) -> Bool {
@@ -708,6 +737,8 @@ pub proof fn twins_move_alike(
   require one.fits(layout, now), other.fits(layout, now), move.fits(layout), other_move.fits(layout)
   require move.is_within_a_slip(one.position, layout)
   require other_move.is_within_a_slip(other.position, layout)
+  require if one.is_placed { move.keeps_to(one.position) }
+  require if other.is_placed { other_move.keeps_to(other.position) }
   require one.stride_until(now, layout) == other.stride_until(now, layout)
 
   claim if one.after_move(move, mismatch, layout, times, pace, now) is some(moved) {

@@ -162,8 +162,7 @@ pub fn CueSheet.catch_up(
   claim if are_written and (old self).has_a_pass_for_each_time() { @has_a_pass_for_each_time() }
 
   // If the performer has just gone on by one symbol, its cues fire and none is skipped.
-  spec is_one_step = position > 0
-    and (old self).has_fired_up_to(position - 1)
+  spec is_next = position > 0
     and if marks.is_empty() {
       every cue in (old self).cues() { cue.at != position - 1 }
     } else {
@@ -173,8 +172,17 @@ pub fn CueSheet.catch_up(
         and time == now
     }
 
+  spec is_one_step = is_next and (old self).has_fired_up_to(position - 1)
+
   claim if is_one_step {
     @has_fired_up_to(position) and are_due_now(result, @cues(), position - 1)
+  }
+
+  // After a placing, some cues have been skipped, and some ahead may have fired already.
+  claim if is_next and (old @repeats).is_empty() and (old self).owes_nothing_before(position - 1) {
+    @owes_nothing_before(position)
+      and are_on_time(result, position - 1)
+      and @has_fired_at(position - 1)
   }
 
   var reports = List<CueReport>()
@@ -200,6 +208,10 @@ pub fn CueSheet.catch_up(
       } else {
         @has_fired_up_to(position) and are_due_now(reports, @cues(), position - 1)
       }
+    }
+
+    invariant if is_next and @repeats.is_empty() and (old self).owes_nothing_before(position - 1) {
+      @owes_nothing_before(position - 1 + index) and are_on_time(reports, position - 1)
     }
 
     invariant every number, entry in @entries {
@@ -244,6 +256,25 @@ pub fn CueSheet.catch_up(
 // Reports as skipped the cues that are jumped over on the way to a symbol that's performed next,
 // which may be by taking a repeat.
 pub fn CueSheet.place(edit self, symbol: Size, turn: Repeat?) -> List<CueReport> {
+  claim @history == old @history + result and @cues() == (old self).cues()
+  claim @repeats == old @repeats
+  claim @has_reported_before(symbol) and @owes_nothing_before(symbol)
+  claim every report in result {
+    report.outcome is :skipped and report.cue.at < max(symbol, turn?.to else 0)
+  }
+
+  claim if turn is none and (old self).owes_nothing_before(symbol) { result.is_empty() }
+  claim every number, cue in @cues() {
+    @pass_of(number) == (old self).pass_of(number)
+      or (turn is some(repeat) and repeat.from <= cue.at < repeat.to)
+  }
+
+  spec is_written = if turn is some(repeat) {
+    (old @repeats).has(repeat) and repeat.is_permitted_in((old @times).of(repeat))
+  }
+
+  claim if is_written and (old self).has_a_pass_for_each_time() { @has_a_pass_for_each_time() }
+
   var reports = List<CueReport>()
   if turn is some(repeat) {
     @skip_before(repeat.to, repeat, edit reports)
@@ -326,6 +357,12 @@ fn CueSheet.skip_before(edit self, position: Int, place: Repeat, edit reports: L
   claim if (old self).has_fired_up_to(position) {
     reports == old reports and @entries == old @entries
   }
+
+  spec is_settled = every entry in old @entries {
+    if entry.cue.at < position and entry.is_owed() { entry.may_yet_come(place) }
+  }
+
+  claim if is_settled { reports == old reports and @entries == old @entries }
 
   if @put_off is some(put_off) and not put_off.within.holds(place) {
     @cursor = min(@cursor, put_off.first)
@@ -444,6 +481,13 @@ pub spec fn CueSheet.has_fired_since(self, number: Int, pass: Int) -> Bool {
   }
 }
 
+// Each cue at the symbol has fired in its current pass.
+pub spec fn CueSheet.has_fired_at(self, symbol: Int) -> Bool {
+  every number, entry in @entries {
+    if entry.cue.at == symbol { @has_fired_since(number, entry.pass) }
+  }
+}
+
 // `next` is the first cue from the position on that's for this time and hasn't fired in its current
 // pass.
 pub spec fn CueSheet.is_next_from(self, position: Int, next: Cue?) -> Bool {
@@ -490,6 +534,22 @@ pub spec fn CueSheet.has_fired_up_to(self, position: Int) -> Bool {
     entry.role is :called_for
       and entry.progress == if entry.cue.at < position { :fired } else { :waiting }
   }
+}
+
+// A performer who comes to this symbol has no cue before it to skip.
+pub spec fn CueSheet.owes_nothing_before(self, symbol: Int) -> Bool {
+  every entry in @entries {
+    if entry.cue.at < symbol and entry.is_owed() {
+      entry.role is :early
+        and entry.passages.first() is some(passage)
+        and passage.from <= symbol < passage.to
+    }
+  }
+}
+
+// They only fire cues at this symbol, and on time.
+pub spec fn are_on_time(reports: [CueReport], at: Int) -> Bool {
+  every report in reports { report.outcome == :due(0s) and report.cue.at == at }
 }
 
 // They skip cues in the order of their symbols, and say nothing else.

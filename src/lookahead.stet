@@ -25,6 +25,8 @@ pub fn next_cue(position: Size, is_placed: Bool, layout: Layout, cues: CueSheet)
 
   var at = position, written = 0s, left: Repeat? = none
   for sign in layout.signs_between(position + Int(is_placed), end) {
+    invariant written >= 0s
+
     repeat = sign.repeat
     if sign.at < at or (left is some(passage) and passage.holds(repeat)) { continue }
 

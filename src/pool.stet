@@ -15,11 +15,13 @@ pub type Pool {
 }
   claim every place, candidate in @best {
     place == (candidate.position, candidate.is_aside)
-      and if candidate.is_flawless { candidate.cost == 0 and not candidate.is_aside }
+      and if candidate.is_flawless {
+        candidate.cost == 0 and not candidate.is_aside and not candidate.is_placed
+      }
   }
 
   claim every _, other in @other_times {
-    other.is_flawless and other.cost == 0 and not other.is_aside
+    other.is_flawless and other.cost == 0 and not other.is_aside and not other.is_placed
   }
 
 pub fn Pool.new() -> Pool {
@@ -30,7 +32,9 @@ pub fn Pool.new() -> Pool {
 
 // If neither displaces the other, the candidate that was offered first is kept.
 internal fn Pool.offer(edit self, take candidate: Candidate) {
-  proved require if candidate.is_flawless { candidate.cost == 0 and not candidate.is_aside }
+  proved require if candidate.is_flawless {
+    candidate.cost == 0 and not candidate.is_aside and not candidate.is_placed
+  }
 
   claim not @is_empty()
     and @has_within(old candidate.position, old candidate.is_aside, old candidate.cost)
@@ -70,7 +74,7 @@ internal fn Pool.survivors(self, beam: Size, expected: Int) -> List<Candidate> {
   require 0 <= expected
   proved require not @is_empty()
 
-  claim result.size > 0
+  claim result.size > 0 and result[0].cost == 0
   claim every kept in result { kept.cost <= beam }
   claim every kept in result {
     (@at(kept.position, kept.is_aside) is some(held)
@@ -89,7 +93,7 @@ internal fn Pool.survivors(self, beam: Size, expected: Int) -> List<Candidate> {
   claim every position: Int {
     if @has_flawless(position) {
       result[0].is_flawless and not result[0].is_aside and any kept in result {
-        kept.is_flawless and kept.position == position and kept.cost == 0
+        kept.is_flawless and not kept.is_placed and kept.position == position and kept.cost == 0
       }
     }
   }

@@ -63,6 +63,7 @@ pub type Search {
   }
 
   claim @short_jumps.is_empty() or not @layout.repeats.is_empty()
+  claim @unheard_passages.is_empty() or not @layout.repeats.is_empty()
 
 pub fn Search.new(take layout: Layout) -> Search {
   claim result.is_certain_at(0) and result.layout.size == old layout.size
@@ -111,6 +112,8 @@ pub fn Search.advance<Symbol: Owned>(
   require symbols.size == @layout.size, @is_before(now)
 
   claim identical(@layout, old @layout) and @finished_to == old @finished_to and @observed_at == now
+  claim @unheard_passages == old @unheard_passages
+  claim if @leader().is_flawless { @leader().cost == 0 and not @leader().is_placed }
   claim if (old self).keeps_count(times) { @keeps_count(times) }
 
   // A cue comes within reach only through a symbol near it, or a repeat's turn.
@@ -164,10 +167,13 @@ pub fn Search.advance<Symbol: Owned>(
   spec position = (old self).leader().position
   spec is_next = position < symbols.size
     and mismatch(symbols[position]) == 0
-    and not is_signposted(old @layout.repeats, position)
+    and ((old self).leader().is_placed or not is_signposted(old @layout.repeats, position))
   spec marks = (old self).leader().trail.all() + marks_of(none, position, old @layout, now)
 
-  claim if is_next and (old self).is_faithful_at(position) { @is_faithful_at(position + 1) }
+  claim if is_next and (old self).is_faithful_at(position) {
+    @is_faithful_at(position + 1) and @may_be_faithful_at(position + 1)
+  }
+
   claim if is_next and (old self).is_certain_at(position) and @layout.repeats.is_empty() {
     @is_certain_at(position + 1) and @leader().trail.all() == marks
   }
@@ -183,7 +189,7 @@ pub fn Search.advance<Symbol: Owned>(
     invariant if @keeps_count(times) { pool.keeps_count(@layout, times) }
     invariant every done in @candidates[..index] {
       every at in 0..@layout.size {
-        is_faithful = may_go_on(@layout.repeats, done.position, at) and mismatch(symbols[at]) == 0
+        is_faithful = done.may_go_on(@layout, at) and mismatch(symbols[at]) == 0
         if done.is_flawless and is_faithful { pool.has_flawless(at + 1) }
       }
     }
@@ -332,7 +338,7 @@ fn offer_steps<Symbol: Owned>(
   spec position = candidate.position
 
   claim every at in 0..layout.size {
-    is_faithful = may_go_on(layout.repeats, position, at) and mismatch(symbols[at]) == 0
+    is_faithful = candidate.may_go_on(layout, at) and mismatch(symbols[at]) == 0
     if candidate.is_flawless and is_faithful { pool.has_flawless(at + 1) }
   }
 
@@ -673,6 +679,13 @@ pub fn Search.listen_for_passages<Symbol: Owned>(
   symbols: [Symbol],
   mismatch: fn(Symbol) -> Mismatch,
 ) {
+  claim identical(self, Search { ..old self, unheard_passages: @unheard_passages })
+  claim every passage in old @unheard_passages {
+    @unheard_passages.has(passage) or is_heard_in(passage, symbols, mismatch)
+  }
+
+  claim every passage in @unheard_passages { (old @unheard_passages).has(passage) }
+
   if @unheard_passages.is_empty() { return }
 
   for candidate in @candidates {
@@ -691,6 +704,7 @@ pub fn Search.confirm(edit self, times: Times) -> List<Mark> {
   }
 
   claim @leader().trail.all().is_empty()
+  claim identical(@leader(), Candidate { ..(old self).leader(), trail: @leader().trail })
 
   // A short jump only stands in for an account that has a mistake, and no repeat of its own.
   spec held = (old self).leader().trail.all()
@@ -725,6 +739,7 @@ pub fn Search.confirm(edit self, times: Times) -> List<Mark> {
 
   claim if (old self).keeps_count(times) { @keeps_count(times) and are_permitted(result, times) }
 
+  claim @unheard_passages == old @unheard_passages
   claim @confirmed == @leader().position and @observed_at == old @observed_at
   claim @finished_to == @confirmed
     or @layout.repeats.any(repeat => repeat.first_ending == @confirmed)
@@ -757,6 +772,23 @@ pub fn Search.confirm(edit self, times: Times) -> List<Mark> {
 // Starts again, sure that the symbol is performed next. Returns the repeat that's taken by jumping
 // there from the last place that the follower was sure of.
 pub fn Search.place(edit self, symbol: Size, times: Times) -> Repeat? {
+  require symbol < @layout.size
+
+  claim @is_placed_at(symbol) and @is_fresh() and every repeat: Repeat { not @has_taken(repeat) }
+  claim identical(@layout, old @layout) and @observed_at == old @observed_at
+  claim every at: Int {
+    if @could_fire(at) { symbol <= at < symbol + 3 }
+  }
+
+  claim if result is some(repeat) {
+    @may_repeat(repeat, times)
+      and repeat.to <= old @finished_to
+      and is_in_first_half(repeat, symbol)
+      and @unheard_passages.has(repeat)
+  }
+
+  claim every passage in old @unheard_passages { @unheard_passages.has(passage) }
+
   var landings = Landings(@finished_from(0, times), [])
   turn = landings.repeat_at(symbol)
 
@@ -864,10 +896,22 @@ pub spec fn Search.is_certain_at(self, position: Int) -> Bool {
   @is_faithful_at(position) and every rival in @candidates[1..] { not rival.is_flawless }
 }
 
-// One of the candidates that have made no mistake is at this position.
+// It has just been placed at this symbol, and holds nothing else.
+pub spec fn Search.is_placed_at(self, symbol: Int) -> Bool {
+  @candidates.size == 1
+    and @is_faithful_at(symbol)
+    and @leader().is_placed
+    and @leader().trail.all().is_empty()
+    and @finished_to == symbol
+}
+
+// One of the candidates that have made no mistake has come to this position.
 pub spec fn Search.may_be_faithful_at(self, position: Int) -> Bool {
   @is_faithful_at(@leader().position) and any candidate in @candidates {
-    candidate.is_flawless and candidate.position == position and candidate.cost == 0
+    candidate.is_flawless
+      and not candidate.is_placed
+      and candidate.position == position
+      and candidate.cost == 0
   }
 }
 

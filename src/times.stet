@@ -25,6 +25,8 @@ pub fn Times.of(self, repeat: Repeat) -> Int {
 pub fn Times.next_of(self, repeat: Repeat) -> Int { repeat.time_after(@of(repeat)) }
 
 pub fn Times.note_placing(edit self, symbol: Int) {
+  claim every passage: Repeat { @of(passage) == (old self).of(passage) }
+
   @left_ahead = @later.keys().filter(passage => passage.from > symbol)
 }
 

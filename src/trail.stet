@@ -80,6 +80,18 @@ pub fn Trail.marks(self) -> List<Mark> {
 
 // Leaves out the symbols that were performed in any of the passages.
 pub fn without_symbols_in(take marks: List<Mark>, passages: [Repeat]) -> List<Mark> {
+  claim if passages.is_empty() { result == old marks }
+  claim every mark: Mark {
+    result.has(mark) == ((old marks).has(mark) and not mark.is_performance_in(passages))
+  }
+
+  claim every mark in result { (old marks).has(mark) }
+  claim every times: Times {
+    if are_permitted(old marks, times) { are_permitted(result, times) }
+  } by {
+    only_turns_count(old marks, passages, times)
+  }
+
   if passages.is_empty() { return marks }
   marks.filter(mark => not mark.is_performance_in(passages))
 }
@@ -132,6 +144,18 @@ pub proof fn passes_are_times(marks: [Mark], only: Repeat, at: Int, times: Times
     time_after(marks, only, times)
       == times.of(only) + marks.count(mark => mark.is_repeat_around(at))
   }
+}
+
+proof fn only_turns_count(marks: [Mark], passages: [Repeat], times: Times) {
+  spec kept = marks.filter(mark => not mark.is_performance_in(passages))
+
+  claim every passage: Repeat {
+    time_after(kept, passage, times) == time_after(marks, passage, times)
+  }
+
+  claim if are_permitted(marks, times) { are_permitted(kept, times) }
+
+  if not marks.is_empty() { only_turns_count(marks[..marks.size - 1], passages, times) }
 }
 
 pub spec fn Mark.is_performance_of(self, at: Int) -> Bool {
