@@ -32,6 +32,7 @@ fn main() {
   chord = Chord { notes: [60, 64, 67], loudness: 0.8 }
   script = Script<Chord> { symbols: [chord], cues: [Cue { at: 0, name: "lights" }] }
   var follower = Follower(script, likeness)
+  _ = follower.place(0)
   for cue in follower.observe(chord, 0s).due() { Console.print(cue.name) }
 }
 END

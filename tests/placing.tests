@@ -111,3 +111,9 @@ test "the gap after a placing doesn't count in a search of the whole script" {
   var later = Stage { ..soon, now: soon.now + 1h }
   expect soon.perform("aaaab") == later.perform("aaaab")
 }
+
+test "README.md's minuet is followed from its fifth bar" {
+  var stage = Stage("ABCDABEF", cued: "B")
+  expect stage.follower.place(4).skipped().map(cue => cue.at) == [1]
+  expect stage.perform("ABEF").map(update => update.due().map(cue => cue.at)) == [[], [5], [], []]
+}
