@@ -222,6 +222,8 @@ pub fn follow_from(
     invariant every later, written in symbols { follower.matches(first + later, written) }
     invariant follower.observed_at()
       == if index == 0 { (old follower).observed_at() } else { times[index - 1] }
+
+    // This is the claim, for the updates so far.
     invariant every earlier, done in updates {
       is_on_course(done, first + earlier + 1, follower.has_repeats())
     }
@@ -263,14 +265,11 @@ pub fn follow_repeats_from(
   _ = follower.place(steps[0].at)
   var updates = List<Update>()
   for index, step in steps {
-    invariant updates.size == index and follower.repeats() == (old follower).repeats()
     invariant if index == 0 {
       follower.is_placed_at(steps[0].at)
     } else {
       follower.may_be_faithful_at(steps[index - 1].at + 1)
     }
-
-    invariant every later, other in steps { follower.matches(other.at, symbols[later]) }
 
     updates.push(follower.observe(symbols[index], step.time))
   }

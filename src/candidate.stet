@@ -129,7 +129,6 @@ fn moves_from(
   while leg.after_first_ending(layout, trail, times) is some(next) {
     decreases layout.size - leg.at
     invariant leg.fits(position, layout) and moves.starts_with(first_moves)
-    invariant layout.has_counts() or moves == first_moves
     invariant if is_placed { leg.is_placed or leg.omitted > 0 }
 
     leg = next

@@ -188,20 +188,13 @@ pub fn CueSheet.catch_up(
   var reports = List<CueReport>()
   for index, mark in marks {
     invariant @history == old @history + reports and @cues() == (old self).cues()
-    invariant @repeats == old @repeats
     invariant marks[..index].any(done => done is :repeated(_)) or identical(@times, old @times)
-    invariant every passage: Repeat {
-      if passage.count is not none and are_permitted(marks[..index], old @times) {
-        @times.of(passage) == time_after(marks[..index], passage, old @times)
-      }
-    }
 
     invariant every number, entry in @entries {
       entry.passages == (old self).entries[number].passages
         and if (old self).stays_called_for(number, marks) { entry.role is :called_for }
     }
 
-    invariant every report in reports { is_called_for(report, marks, 0, now) }
     invariant if is_one_step {
       if index == 0 {
         @has_fired_up_to(position - 1) and reports.is_empty()

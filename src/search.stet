@@ -504,6 +504,14 @@ fn Search.search_widely<Symbol: Owned>(
   var landings = Landings(@finished_from(0, times), @restarts), mean_weight = 0.0
   for symbol in 0..@layout.size {
     invariant landings.may_be_asked(symbol) and @may_use(landings, times)
+
+    // This step only makes the proof quicker.
+    invariant every at: Int {
+      if pool.could_fire(at) {
+        (old pool).could_fire(at) or is_heard_near(at, symbols, mismatch)
+      }
+    }
+
     invariant every at in 0..symbol {
       if is_heard(at, symbols, mismatch) {
         pool.has_within(at + 1, false, cost + mismatch(symbols[at]))
