@@ -90,6 +90,15 @@ internal fn Pool.survivors(self, beam: Size, expected: Int) -> List<Candidate> {
       }
   }
 
+  claim every at: Int {
+    every cost: Int {
+      lowest = @cost_of(result[0])
+      if @has_within(at, false, cost) and cost <= lowest + beam {
+        any kept in result { kept.position == at and kept.cost + lowest <= cost }
+      }
+    }
+  }
+
   claim every position: Int {
     if @has_flawless(position) {
       result[0].is_flawless and not result[0].is_aside and any kept in result {

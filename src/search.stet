@@ -244,6 +244,13 @@ pub fn Search.advance<Symbol: Owned>(
 
   @offer_asides(edit pool, leaving_cost, costs.of_aside(mean_weight), keeps_void)
 
+  // This step only makes the proof quicker.
+  prove every at: Int {
+    every cost: Int {
+      if after_moves.has_within(at, false, cost) { pool.has_within(at, false, cost) }
+    }
+  }
+
   // The beam has room for a jump, and for one slip after it.
   beam = costs.of_landing(@layout.size) + costs.slip
   @restarts = @restarts_after(times, symbols, mismatch)
@@ -253,9 +260,7 @@ pub fn Search.advance<Symbol: Owned>(
   @leader_cost = proof_only(pool.cost_of(@leader()))
   prove every at: Int {
     every cost: Int {
-      if pool.has_within(at, false, cost) or after_moves.has_within(at, false, cost) {
-        @has_weighed(at, cost)
-      }
+      if pool.has_within(at, false, cost) { @has_weighed(at, cost) }
     }
   }
 
