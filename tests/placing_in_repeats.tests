@@ -200,3 +200,61 @@ test "two ways to one place that disagree about a count ahead are both followed"
   update = stage.after(performance)
   expect is_exact(update) and update.position == position
 }
+
+test "a mistyped placing beyond a passage can be taken back" {
+  var stage = song("c f2 i k")
+  expect stage.reports("abcd") == "[c]"
+  expect stage.place(12) == "(f)(i)(k)"
+  expect stage.place(4) == ""
+
+  var watched = copy stage
+  expect watched.perform("efghijcdefgklm").all(is_exact)
+  expect stage.transcript("efghijcdefgklm") == "efghi[i]jc[c2]def[f2]gk[k]lm"
+}
+
+test "a mistyped placing beyond a passage adds no repeat if it's left uncorrected" {
+  var stage = song("c f2 i k")
+  _ = stage.perform("abcd")
+  _ = stage.place(12)
+  expect stage.reports("efghijcdefgklm") == "[i][c2][f2][k]"
+}
+
+test "a mistyped placing inside a finished passage doesn't lose its repeat" {
+  var stage = song("c f2 i k")
+  _ = stage.perform("abcdefghij")
+  expect stage.place(7) == ""
+  if each(true, false) { expect stage.place(2) == "" }
+  expect stage.reports("cdefgk") == "[c2][f2][k]"
+}
+
+test "a passage is finished once the performer is heard beyond it, after a placing" {
+  var stage = song("c f2 i k")
+  _ = stage.perform("abcd")
+  _ = stage.place(12)
+  _ = stage.perform("mnop")
+  expect stage.place(2) == ""
+  expect stage.reports("cdefgk") == "[c2][f2][k]"
+}
+
+test "a new follower that's placed at a passage's end and then its start is in its first time" {
+  var stage = song("c f2 i k")
+  _ = stage.place(9)
+  _ = stage.place(2)
+  expect stage.reports("cdefghijcdefgk") == "[c][i][c2][f2][k]"
+}
+
+test "a poor likeness after a placing neither finishes a passage nor undoes that" {
+  script = Script<Char> {
+    symbols: letters.char_list(),
+    cues: [Cue { at: 2, name: "c" }],
+    repeats: [Repeat { from: 2, to: 10 }],
+  }
+
+  (performed, index, poor, expected) = each(("abcd", 12, "M", ""), ("abcdefghij", 6, "G", "[c2]"))
+  var stage = Stage { follower: Follower(script, by_case, 0.6) }
+  _ = stage.perform(performed)
+  _ = stage.place(index)
+  expect stage.after(poor).state == :following
+  _ = stage.place(2)
+  expect stage.reports("cdef") == expected
+}
