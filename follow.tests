@@ -77,3 +77,38 @@ test "placing twice is the same as placing once, and the gap after it makes no d
     expect once.observe(symbol, now) == twice.observe(symbol, now + 1h)
   }
 }
+
+// Performs on from a symbol with some noise, and returns the reports of the cues that fire.
+fn fired_from(edit follower: Follower<Int>, index: Int, seed: u32) -> List<CueReport> {
+  var rng = random.new(seed), reports = follower.place(index).reports, at = index
+  for step in 0..20 {
+    if at == follower.symbols.size or rng.chance(0.15) { at = rng.below(follower.symbols.size) }
+    symbol = if rng.chance(0.2) { rng.below(6) } else { follower.symbols[at] }
+    reports.extend(follower.observe(symbol, 20s + step * 500ms).reports)
+    at += 1
+  }
+
+  reports.filter(report => report.outcome is :due(_))
+}
+
+test "a placing that takes no repeat, and is corrected at once, doesn't change which cues fire" (
+  seed: u32,
+) {
+  var rng = random.new(seed), script = road_map(edit rng, 0.5)
+  size = script.symbols.size
+
+  // With a cue on every symbol, any repeat that's taken starts a pass.
+  for at in 0..size { script.cues.push(Cue { at, name: "every" }) }
+
+  var follower = Follower(script, exact)
+  _ = muddle(edit follower, edit rng)
+  index = rng.below(size)
+  passes = List.filled_by(script.cues.size, number => follower.cues.pass_of(number))
+  for mistyped in 0..size {
+    var corrected = copy follower, plain = copy follower
+    _ = corrected.place(mistyped)
+    if List.filled_by(passes.size, number => corrected.cues.pass_of(number)) == passes {
+      expect fired_from(edit corrected, index, seed) == fired_from(edit plain, index, seed)
+    }
+  }
+}

@@ -46,6 +46,12 @@ pub data Reader {
   // An operator has said that the symbol at the position is next.
   is_placed: Bool = false,
 
+  // Jumps are measured from where they were last heard, or from a placing since then that took a
+  // repeat. Passages that end by `finished_to` were behind them there, and those that start before
+  // `heard_to` had been come to.
+  finished_to: Int = 0,
+  heard_to: Int = 0,
+
   // One for each repeat, and one for each cue.
   times: List<Int>,
   passes: List<Int>,
@@ -106,25 +112,32 @@ pub fn Reader.go(edit self, way: Way) {
 
   @position = way.symbol + 1
   @is_placed = false
+  @heard_to = @position
+  @finished_to = @past_endings(@position)
 }
 
 // Goes as far as the way's symbol, without performing it.
 pub fn Reader.place(edit self, way: Way) {
-  if way.turn is some(index) { @take_repeat(index) }
+  if way.turn is some(index) {
+    @take_repeat(index)
+    @heard_to = @script.repeats[index].from
+    @finished_to = way.symbol
+  }
+
   @skip_before(way.symbol, way.symbol, way.symbol + 1)
   @position = way.symbol
   @is_placed = true
 }
 
-// A jump to the symbol, from a place where the passages that end by `at` are finished. One
-// that has been passed over only counts once something after it has been performed.
-pub fn Reader.jump_from(self, at: Int, symbol: Int) -> Way {
+// A jump to the symbol. A passage that has been passed over only counts once something after it has
+// been performed.
+pub fn Reader.jump_to(self, symbol: Int) -> Way {
   repeats = @script.repeats
   turn = @around(symbol)
     .filter(index => {
       repeat = repeats[index]
-      repeat.to <= at
-        and repeat.from < @position
+      repeat.to <= @finished_to
+        and repeat.from < @heard_to
         and (repeat.to - symbol) * 2 > repeat.to - repeat.from
         and not @is_last_time(index)
     })
@@ -133,9 +146,9 @@ pub fn Reader.jump_from(self, at: Int, symbol: Int) -> Way {
 }
 
 // The position, or the end of the first endings that are about to be left out there.
-pub fn Reader.finished_to(self) -> Int {
-  var at = @position
-  for index in @around(@position - 1) {
+fn Reader.past_endings(self, position: Int) -> Int {
+  var at = position
+  for index in @around(position - 1) {
     repeat = @script.repeats[index]
     if repeat.first_ending == at and @is_last_time(index) { at = repeat.to }
   }

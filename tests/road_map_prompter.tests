@@ -82,13 +82,13 @@ fn Rehearsal.jump(edit self, to: Int, aside: Int) {
   if (to - at).abs() <= 6 { return }
 
   for _ in 0..aside { @hear(noise) }
-  @go(@reader.jump_from(at, to))
+  @go(@reader.jump_to(to))
 }
 
 // The operator may place the follower anywhere, from anywhere.
 fn Rehearsal.place(edit self, to: Int, noises: Int) {
   for _ in 0..noises { @hear(noise) }
-  @reader.place(@reader.jump_from(@reader.finished_to(), to))
+  @reader.place(@reader.jump_to(to))
 
   update = @follower.place(to)
   @calls.append(update.reports.map(call_of))
@@ -100,7 +100,16 @@ fn Rehearsal.expected_next(self) -> (Cue, Duration)? {
   @reader.next_cue().map(((cue, steps)) => (cue, (steps - 1) * 1s))
 }
 
-type Action = go_on | choose | jump | jump_after_aside | leave_out | wrong | extra | place
+type Action =
+  | go_on
+  | choose
+  | jump
+  | jump_after_aside
+  | leave_out
+  | wrong
+  | extra
+  | place
+  | misplace
 
 fn Rehearsal.act(edit self, action: Action, edit rng: Rng) {
   way = @reader.written_way() else return
@@ -128,8 +137,16 @@ fn Rehearsal.act(edit self, action: Action, edit rng: Rng) {
     :place => {
       // It's often to a bar line, or just behind the performer.
       @go_on(rng.below(bar))
-      places = [rng.below(bar * bars), rng.below(bars + 1) * bar, @reader.position - rng.below(5)]
-      @place(places[rng.below(3)].clamp(0, bar * bars), rng.below(3) * rng.below(5))
+      for _ in 0..rng.between(1, 3) {
+        places = [rng.below(bar * bars), rng.below(bars + 1) * bar, @reader.position - rng.below(5)]
+        @place(places[rng.below(3)].clamp(0, bar * bars), rng.below(3) * rng.below(5))
+      }
+    }
+    :misplace => {
+      // The performer turns out to be somewhere else.
+      @go_on(rng.below(bar))
+      @place(rng.below(bars) * bar + bar / 2, 0)
+      @jump(rng.below(bar * bars), rng.below(2) * 8)
     }
   }
 
