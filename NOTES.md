@@ -1,11 +1,10 @@
 # Notes
 
 ## Open questions about the spec
-- **Does the operator's word count as hearing the performer?** Here it doesn't, so the rules that
-  need something to have been heard still need it. A new follower that's placed beyond a passage,
-  and then at its start, is in its first time through. And rule 7 is put before "followed as from
-  the start": if a placing takes a repeat and the passage then comes out all wrong, its cues are
-  skipped.
+- **Is a slip just after a placing measured from the placing?** Here it is, and only jumps and
+  placings are measured from where the performer was last heard. So a performer who is placed at a
+  passage's last symbol, and is next heard at its first, takes the repeat. And one who has finished
+  it, is placed just before it and is next heard at its first symbol, takes none.
 
 ## Rules that must always hold
 1. No cue fires twice in one pass.
@@ -28,6 +27,8 @@
 10. If every repeat has a count, a faithful performance gets the same cues, at the same moments and
     with the same waits, as the script written out in full.
 11. Placing never fires a cue itself, and placing twice at one symbol is the same as placing once.
+12. A placing that takes no repeat, and is corrected before the next observation, doesn't change
+    which cues fire afterward.
 
 ## Other rules
 - A slip is up to three wrong or extra symbols in a row, one or two left out, or going back by up
@@ -46,9 +47,9 @@
 - Only a permitted repeat starts a new pass, and only for the cues inside it. A performer who goes
   back anywhere else is followed, but no cue fires for a second time.
 - A held cue never fires if the performer jumps away before it's clear where they were.
-- A passage is only finished while the last place that the follower was sure of is at or past its
-  end, or just before a first ending that's to be left out and runs to that end. So a performer who
-  is found in its second half, and then jumps on back to its first, starts no pass.
+- A passage is only finished while the place that jumps are measured from is at or past its end, or
+  just before a first ending that's to be left out and runs to that end. So a performer who is found
+  in its second half, and then jumps on back to its first, starts no pass.
 - A jump back to a passage that was all wrong, or was jumped over, is a repeat if something after
   the passage had been heard.
 - A passage's first half is measured with its first ending. One whose count is used up is ignored
@@ -89,8 +90,10 @@
   beyond.
 - A placed performer is past any passage's end, and inside any first ending, that's just before the
   symbol. That holds through extra symbols and asides, and to go another way is a slip or a jump.
-- A placing is a place that the follower was sure of, but it hears nothing. After one that takes a
-  repeat, that passage's cues can't fire until some of it has been heard. The follower is torn while
-  its best guess is in there on wrong symbols.
+- The operator's word isn't hearing. A placing that takes no repeat neither finishes a passage nor
+  undoes its being finished, and nor do wrong symbols after it.
+- After a placing that takes a repeat, that passage's cues can't fire until some of it has been
+  heard, since rule 7 comes before rule 4. The follower is torn while its best guess is in there on
+  wrong symbols.
 - Observations may share a time. A likeness outside 0 to 1 is the caller's bug, and panics in
   their function.

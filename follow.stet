@@ -309,8 +309,9 @@ pub fn Follower.observe(edit self, symbol: Symbol, time: Duration) -> Update fai
 }
 
 // Takes an operator's word that the symbol at `index` will be performed next, and drops every other
-// guess. It counts as a jump from the last place that the follower was sure of, so it may take a
-// repeat. The cues that it jumps over are skipped, and none fires.
+// guess. It counts as a jump from where the performer was last heard for sure, or from a placing
+// since then that took a repeat. So it may take one too, and that can't be taken back. The cues
+// that it jumps over are skipped, and none fires.
 pub fn Follower.place(edit self, index: Int) -> Update fails NoSuchSymbol {
   claim succeeds == (0 <= index < @symbols.size)
   claim if fails { identical(self, old self) }
@@ -350,7 +351,7 @@ pub fn Follower.place(edit self, index: Int) -> Update fails NoSuchSymbol {
   claim every number, cue in @cue_list() {
     @pass_of(number) == (old self).pass_of(number) or any repeat in @repeats() {
       repeat.from <= cue.at < repeat.to
-        and repeat.to <= old @search.finished_to
+        and repeat.to <= old @search.origin.finished_to
         and is_in_first_half(repeat, index)
         and @awaits(repeat)
     }
@@ -530,7 +531,7 @@ spec fn Follower.holds_repeat(self, repeat: Repeat) -> Bool { @search.has_taken(
 // a symbol in its first half, or have done one of those while the follower was unsure.
 spec fn Follower.may_repeat(self, repeat: Repeat, symbol: Symbol) -> Bool {
   @search.is_at_turn(repeat)
-    or (repeat.to <= @search.finished_to
+    or (repeat.to <= @search.origin.finished_to
       and any at in 0..@symbols.size { is_in_first_half(repeat, at) and @is_like(at, symbol) })
     or @holds_repeat(repeat)
 }

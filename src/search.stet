@@ -9,6 +9,7 @@ import ./candidate {
 }
 import ./costs { Mismatch }
 import ./landings { Landings, Restart, is_in_first_half }
+import ./origin { Origin }
 import ./pace { Pace, Stride }
 import ./pool { Pool }
 import ./route
@@ -38,16 +39,10 @@ pub type Search {
   candidates: List<Candidate>,
   pub readonly observed_at: Duration?,
 
-  // The last position that the follower was sure of.
+  // The last position that the follower was sure of or placed at, and the leader's `heard_to` then.
   confirmed: Size,
-
-  // The passages that end here or earlier were behind the performer then. It's further on than that
-  // position if they were about to leave out a first ending.
-  pub readonly finished_to: Size = 0,
-
-  // How far the script had been heard by then. It's less if the last symbols were wrong, and a
-  // placing may leave it on either side.
   confirmed_heard_to: Size = 0,
+  pub readonly origin: Origin = Origin {},
   restarts: List<Restart> = [],
   short_jumps: List<ShortJump> = [],
 
@@ -111,7 +106,7 @@ pub fn Search.advance<Symbol: Owned>(
 ) {
   require symbols.size == @layout.size, @is_before(now)
 
-  claim identical(@layout, old @layout) and @finished_to == old @finished_to and @observed_at == now
+  claim identical(@layout, old @layout) and @origin == old @origin and @observed_at == now
   claim @unheard_passages == old @unheard_passages
   claim if @leader().is_flawless { @leader().cost == 0 and not @leader().is_placed }
   claim if (old self).keeps_count(times) { @keeps_count(times) }
@@ -506,7 +501,7 @@ fn Search.search_widely<Symbol: Owned>(
   }
 
   cost = Int(jump_cost(leaving_cost, @layout))
-  var landings = Landings(@finished_from(0, times), @restarts), mean_weight = 0.0
+  var landings = Landings(@origin.finished_from(0, @layout, times), @restarts), mean_weight = 0.0
   for symbol in 0..@layout.size {
     invariant landings.may_be_asked(symbol) and @may_use(landings, times)
 
@@ -552,17 +547,6 @@ fn Search.search_widely<Symbol: Owned>(
   mean_weight
 }
 
-// The finished passages that end at `first` or later.
-fn Search.finished_from(self, first: Int, times: Times) -> List<Repeat> {
-  @layout.repeats_ending(first, @finished_to).filter(repeat => @may_jump_back_to(repeat, times))
-}
-
-// Whether a passage that ends behind the performer may still be repeated. Wrong symbols alone don't
-// put one there, since they may have been noise before it.
-fn Search.may_jump_back_to(self, repeat: Repeat, times: Times) -> Bool {
-  repeat.from < @confirmed_heard_to and repeat.is_permitted_in(times.of(repeat))
-}
-
 // The restarts that the observation goes on with or begins.
 fn Search.restarts_after<Symbol: Owned>(
   self,
@@ -586,8 +570,8 @@ fn Search.restarts_after<Symbol: Owned>(
     }
   }
 
-  for repeat in @layout.repeats_ending(0, @finished_to) {
-    if not @may_jump_back_to(repeat, times) { continue }
+  for repeat in @layout.repeats_ending(0, @origin.finished_to) {
+    if not @origin.may_go_back_to(repeat, times) { continue }
 
     restart = Restart(repeat, times)
     if fits_at(restart.at, symbols, mismatch) { restarts.push(restart.next(times)) }
@@ -609,12 +593,12 @@ fn Search.open_short_jumps(self, times: Times) -> List<ShortJump> {
   }
 
   var jumps = copy @short_jumps
-  if @leader().heard_to != @heard_before_confirmed() { return jumps }
+  if @leader().heard_to != @confirmed_heard_to { return jumps }
 
   // After an aside, there's no such thing as a slip backward.
   end = if @leader().is_aside { @confirmed } else { @confirmed_less(max_restated, times) }
   first = max(@confirmed_less(max_restated + max_misses, times), 0)
-  finished = @finished_from(first, times)
+  finished = @origin.finished_from(first, @layout, times)
   if finished.is_empty() { return jumps }
 
   var landings = Landings(finished, [])
@@ -629,9 +613,6 @@ fn Search.open_short_jumps(self, times: Times) -> List<ShortJump> {
 
   jumps
 }
-
-// What was heard further on, before a placing, says nothing of the way on from here.
-fn Search.heard_before_confirmed(self) -> Size { min(@confirmed_heard_to, @confirmed) }
 
 fn Search.confirmed_less(self, back: Size, times: Times) -> Int {
   require back >= 1
@@ -754,8 +735,10 @@ pub fn Search.confirm(edit self, times: Times) -> List<Mark> {
 
   claim @unheard_passages == old @unheard_passages
   claim @confirmed == @leader().position and @observed_at == old @observed_at
-  claim @finished_to == @confirmed
-    or @layout.repeats.any(repeat => repeat.first_ending == @confirmed)
+  claim @origin == old @origin
+    or (@origin.position == @confirmed
+      and (@origin.finished_to == @confirmed
+        or @layout.repeats.any(repeat => repeat.first_ending == @confirmed)))
 
   position = @leader().position
   var trail = replace(edit @candidates[0].trail, Trail()), marks = trail.marks()
@@ -768,13 +751,20 @@ pub fn Search.confirm(edit self, times: Times) -> List<Mark> {
     marks = trail.marks()
   }
 
+  // Wrong symbols after a placing don't bear out the operator's word.
+  takes_repeat = marks.any(mark => mark is :repeated(_))
+  heard_to = @leader().heard_to
+  if takes_repeat or @leader().has_just_heard() or @origin.position == @confirmed {
+    finished_to = route.symbol_after(position, @layout, trail, times)
+    @origin = Origin { position, finished_to, heard_to }
+  }
+
   @short_jumps.clear()
   @confirmed = position
-  @finished_to = route.symbol_after(position, @layout, trail, times)
-  @confirmed_heard_to = @leader().heard_to
+  @confirmed_heard_to = heard_to
 
   // A rival could take the same repeat a little later, and if it won, the cues would fire again.
-  if marks.any(mark => mark is :repeated(_)) {
+  if takes_repeat {
     @candidates.truncate(1)
     @restarts.clear()
   }
@@ -783,7 +773,7 @@ pub fn Search.confirm(edit self, times: Times) -> List<Mark> {
 }
 
 // Starts again, sure that the symbol is performed next. Returns the repeat that's taken by jumping
-// there from the last place that the follower was sure of.
+// there from the origin.
 pub fn Search.place(edit self, symbol: Size, times: Times) -> Repeat? {
   require symbol < @layout.size
 
@@ -795,25 +785,27 @@ pub fn Search.place(edit self, symbol: Size, times: Times) -> Repeat? {
 
   claim if result is some(repeat) {
     @may_repeat(repeat, times)
-      and repeat.to <= old @finished_to
+      and repeat.to <= old @origin.finished_to
       and is_in_first_half(repeat, symbol)
       and @unheard_passages.has(repeat)
   }
 
+  claim if result is none { @origin == old @origin }
   claim every passage in old @unheard_passages { @unheard_passages.has(passage) }
 
-  var landings = Landings(@finished_from(0, times), [])
+  var landings = Landings(@origin.finished_from(0, @layout, times), [])
   turn = landings.repeat_at(symbol)
 
   // Nothing has been heard in the time through that begins here.
   if turn is some(repeat) {
-    @confirmed_heard_to = repeat.from
+    @origin = Origin { position: symbol, finished_to: symbol, heard_to: repeat.from }
     @unheard_passages.push_unique(repeat)
   }
 
+  // What was heard further on says nothing of the way on from here.
+  heard_to = min(@origin.heard_to, symbol)
   @confirmed = symbol
-  @finished_to = symbol
-  heard_to = @heard_before_confirmed()
+  @confirmed_heard_to = heard_to
   @candidates = [Candidate { position: symbol, is_flawless: true, is_placed: true, heard_to }]
   @restarts.clear()
   @short_jumps.clear()
@@ -915,7 +907,6 @@ pub spec fn Search.is_placed_at(self, symbol: Int) -> Bool {
     and @is_faithful_at(symbol)
     and @leader().is_placed
     and @leader().trail.all().is_empty()
-    and @finished_to == symbol
 }
 
 // One of the candidates that have made no mistake has come to this position.
@@ -972,7 +963,9 @@ spec fn Search.may_repeat(self, repeat: Repeat, times: Times) -> Bool {
 // Its passages are ones that have been finished, or may have been jumped to already.
 spec fn Search.may_use(self, landings: Landings, times: Times) -> Bool {
   every repeat: Repeat {
-    (if landings.is_finished(repeat) { @may_repeat(repeat, times) and repeat.to <= @finished_to })
+    (if landings.is_finished(repeat) {
+      @may_repeat(repeat, times) and repeat.to <= @origin.finished_to
+    })
       and if landings.is_restarted(repeat) {
         any restart in @restarts { restart.repeat == repeat }
       }
@@ -982,7 +975,7 @@ spec fn Search.may_use(self, landings: Landings, times: Times) -> Bool {
 // The jump is under way, or is about to land in the first half of a finished passage.
 spec fn Search.may_go_on_with(self, jump: ShortJump) -> Bool {
   @short_jumps.any(earlier => identical(earlier, jump)) or any repeat in @layout.repeats {
-    repeat.to <= @finished_to
+    repeat.to <= @origin.finished_to
       and is_in_first_half(repeat, jump.at)
       and jump.trail.all() == [:repeated(repeat)]
   }
@@ -1003,7 +996,7 @@ spec fn Search.is_jump_back<Symbol: Owned>(
   symbols: [Symbol],
   mismatch: fn(Symbol) -> Mismatch,
 ) -> Bool {
-  repeat.to <= @finished_to and any at in 0..symbols.size {
+  repeat.to <= @origin.finished_to and any at in 0..symbols.size {
     is_in_first_half(repeat, at) and is_heard(at, symbols, mismatch)
   }
 }

@@ -119,9 +119,9 @@ test with_verse {
   "abcdef1bcd"       => "[c][d]"
   "abcde2cd"         => "[c][d]"
 
-  // A placing is a place that the follower was sure of.
-  "abcd82cd"         => "[c][d][c2][d2]"
-  "abcdef42cd"       => "[c][d]"
+  // A placing that takes no repeat neither finishes the passage nor undoes that.
+  "abcd82cd"         => "[c][d]"
+  "abcdef42cd"       => "[c][d][c2][d2]"
   "abcdef082cd"      => "[c][d][c2][d2]"
   "abcdef8cdefg"     => "[c][d][c2][d2]"
 
