@@ -1,6 +1,7 @@
 // Going back to a passage's first symbol from just short of its end.
 
-import follow { Repeat }
+import follow { Cue, CueReport, Follower, Repeat, Script }
+import ./reader { Call, call_of }
 import ./stage { Stage }
 
 const letters = "abcdefghijklmnopqrst"
@@ -39,4 +40,66 @@ test in_song {
   "abcdefg xyxyxy cdefghij cdefgk" => "[c][i][c2][f2][k]"
   "abcdefghi xyxyxy defghij"       => "[c][i]"
   "abcdefghi xyxyxy bcdefghij"     => "[c][i]"
+}
+
+type Manner = straight | after_aside | by_placing
+
+// The symbols are all different, and those in `4..end` have cues. The performer goes along the
+// route, and then back to 4 and straight on.
+fn calls_on_going_back(
+  size: Size,
+  take repeats: List<Repeat>,
+  route: [Int],
+  manner: Manner,
+  end: Int,
+) -> List<Call> {
+  symbols = List.filled_by(size, at => at)
+  cues = symbols[4..end].map(at => Cue { at, name: "cue" })
+  var follower = Follower(Script<Int> { symbols, cues, repeats }, follow.exact)
+  var reports = List<CueReport>()
+  heard = route + List.filled(if manner is :after_aside { 8 } else { 0 }, -1) + symbols[4..30]
+  for index, symbol in heard {
+    if manner is :by_placing and index == route.size { reports.extend(follower.place(4).reports) }
+    reports.extend(follower.observe(symbol, index * 1s).reports)
+  }
+
+  reports.map(call_of)
+}
+
+test "going back to the first symbol is a repeat from up to two short, over more than half" {
+  (size, length) = (each(30, 20_000), each(1..10))
+  performed = length - each(0..min(length, 4))
+  repeat = Repeat { from: 4, to: 4 + length, count: each(none, 2) }
+  route = List.filled_by(4 + performed, at => at)
+
+  is_repeat = length - performed <= 2 and performed * 2 > length
+  var expected = List.filled_by(length, number => Call {
+    number,
+    pass: 1,
+    fires: number < performed or not is_repeat,
+  })
+
+  if is_repeat {
+    expected.append(List.filled_by(length, number => Call { number, pass: 2, fires: true }))
+  }
+
+  expect calls_on_going_back(size, [repeat], route, each(Manner.all), repeat.to) == expected
+}
+
+test "of passages that start together, the one that's repeated is as for going straight back" {
+  inner = Repeat { from: 4, to: each(9..14) }
+  repeats = [inner, Repeat { from: 4, to: 14 }]
+  route = List.filled_by(each(inner.to - 2..=14), at => at)
+  expect calls_on_going_back(30, repeats, route, each(:after_aside, :by_placing), 14)
+    == calls_on_going_back(30, repeats, route, :straight, 14)
+}
+
+test "a first ending that's left out doesn't count toward how far short the performer is" {
+  inner = Repeat { from: 6, to: 16, count: 2, first_ending: 11 }
+  after = each(0..3)
+  outer = Repeat { from: 4, to: 16 + after }
+  short = each(0..4)
+  whole = List.filled_by(16, at => at) + [6, 7, 8, 9, 10] + List.filled_by(after, at => 16 + at)
+  calls = calls_on_going_back(30, [inner, outer], whole[..whole.size - short], each(Manner.all), 5)
+  expect calls.size == if short <= 2 { 2 } else { 1 }
 }

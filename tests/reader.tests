@@ -49,6 +49,7 @@ pub data Reader {
   // Jumps are measured from where they were last heard, or from a placing since then that took a
   // repeat. Passages that end by `finished_to` were behind them there, and those that start before
   // `heard_to` had been come to.
+  origin: Int = 0,
   finished_to: Int = 0,
   heard_to: Int = 0,
 
@@ -112,6 +113,7 @@ pub fn Reader.go(edit self, way: Way) {
 
   @position = way.symbol + 1
   @is_placed = false
+  @origin = @position
   @heard_to = @position
   @finished_to = @past_endings(@position)
 }
@@ -120,6 +122,7 @@ pub fn Reader.go(edit self, way: Way) {
 pub fn Reader.place(edit self, way: Way) {
   if way.turn is some(index) {
     @take_repeat(index)
+    @origin = way.symbol
     @heard_to = @script.repeats[index].from
     @finished_to = way.symbol
   }
@@ -133,13 +136,23 @@ pub fn Reader.place(edit self, way: Way) {
 // been performed.
 pub fn Reader.jump_to(self, symbol: Int) -> Way {
   repeats = @script.repeats
-  turn = @around(symbol)
+  open =
+    @around(symbol).filter(index => repeats[index].from < @heard_to and not @is_last_time(index))
+
+  // Going to a passage's first symbol repeats it from up to two symbols short of its end.
+  var end = @finished_to
+  for short in 0..=2 {
+    turn = open.last_where(
+      index => repeats[index].from == symbol and @origin <= repeats[index].to <= end
+    )
+    if turn is not none and @origin - symbol > short { return Way { symbol, turn } }
+    end = @past_endings(end + 1)
+  }
+
+  turn = open
     .filter(index => {
       repeat = repeats[index]
-      repeat.to <= @finished_to
-        and repeat.from < @heard_to
-        and (repeat.to - symbol) * 2 > repeat.to - repeat.from
-        and not @is_last_time(index)
+      repeat.to <= @finished_to and (repeat.to - symbol) * 2 > repeat.to - repeat.from
     })
     .max_by(index => (repeats[index].from, repeats[index].to))
   Way { symbol, turn }

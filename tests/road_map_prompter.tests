@@ -110,6 +110,7 @@ type Action =
   | extra
   | place
   | misplace
+  | retake
 
 fn Rehearsal.act(edit self, action: Action, edit rng: Rng) {
   way = @reader.written_way() else return
@@ -140,6 +141,18 @@ fn Rehearsal.act(edit self, action: Action, edit rng: Rng) {
       for _ in 0..rng.between(1, 3) {
         places = [rng.below(bar * bars), rng.below(bars + 1) * bar, @reader.position - rng.below(5)]
         @place(places[rng.below(3)].clamp(0, bar * bars), rng.below(3) * rng.below(5))
+      }
+    }
+    :retake => {
+      // They stop just short of a bar line, and go back to the start of a passage.
+      @go_on((-@reader.position - rng.below(4)).floor_mod(bar))
+      index = rng.choice(@reader.around(@reader.position - 1)) else return
+      from = @reader.script.repeats[index].from
+      if rng.chance(0.5) {
+        @place(from, rng.below(3))
+      } else {
+        for _ in 0..8 { @hear(noise) }
+        @go(@reader.jump_to(from))
       }
     }
     :misplace => {
