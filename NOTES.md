@@ -5,6 +5,10 @@
   placings are measured from where the performer was last heard. So a performer who is placed at a
   passage's last symbol, and is next heard at its first, takes the repeat. And one who has finished
   it, is placed just before it and is next heard at its first symbol, takes none.
+- **Is a performer just before a first ending near the end of a repeat around it?** Here that's only
+  if the ending is to be left out. Otherwise going straight back to the outer repeat's start takes
+  it, as leaving the inner passage early, but going there after an aside or by a placing doesn't.
+  An ending that's to be left out doesn't count in "more than half of the passage" either.
 
 ## Rules that must always hold
 1. No cue fires twice in one pass.
@@ -50,6 +54,8 @@
 - A passage is only finished while the place that jumps are measured from is at or past its end, or
   just before a first ending that's to be left out and runs to that end. So a performer who is found
   in its second half, and then jumps on back to its first, starts no pass.
+- If several passages start at the symbol that's gone back to, the one whose end the performer is
+  at or least short of is repeated, ahead of any that ended earlier.
 - A jump back to a passage that was all wrong, or was jumped over, is a repeat if something after
   the passage had been heard.
 - A passage's first half is measured with its first ending. One whose count is used up is ignored

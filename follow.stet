@@ -11,7 +11,6 @@ must not panic
 
 import ./src/costs
 import ./src/cue_sheet { CueSheet, are_due_now, are_on_time, are_skips_in_order }
-import ./src/landings { is_in_first_half }
 import ./src/lookahead
 import ./src/pace { Pace }
 import ./src/script as scripts { Layout, is_signposted, is_within_count, may_go_on, opens_a_repeat }
@@ -347,12 +346,12 @@ pub fn Follower.place(edit self, index: Int) -> Update fails NoSuchSymbol {
     }) and every repeat: Repeat { not @holds_repeat(repeat) }
   }
 
-  // A pass begins only for a finished repeat around the cue, with the symbol in its first half.
+  // A pass begins only for a repeat around the cue. It has to be finished, with the symbol in its
+  // first half, or nearly finished, with the symbol at its start.
   claim every number, cue in @cue_list() {
     @pass_of(number) == (old self).pass_of(number) or any repeat in @repeats() {
       repeat.from <= cue.at < repeat.to
-        and repeat.to <= old @search.origin.finished_to
-        and is_in_first_half(repeat, index)
+        and (old @search).may_land_in(repeat, index)
         and @awaits(repeat)
     }
   }
@@ -527,12 +526,11 @@ spec fn Follower.is_like(self, index: Int, symbol: Symbol) -> Bool {
 // The repeat may have been taken, and its pass will begin if that explanation wins.
 spec fn Follower.holds_repeat(self, repeat: Repeat) -> Bool { @search.has_taken(repeat) }
 
-// The performer may be within a slip of the repeat's end, or have finished it and now be performing
-// a symbol in its first half, or have done one of those while the follower was unsure.
+// The performer may be within a slip of the repeat's end, or be performing a symbol where a jump
+// back takes it, or have done one of those while the follower was unsure.
 spec fn Follower.may_repeat(self, repeat: Repeat, symbol: Symbol) -> Bool {
   @search.is_at_turn(repeat)
-    or (repeat.to <= @search.origin.finished_to
-      and any at in 0..@symbols.size { is_in_first_half(repeat, at) and @is_like(at, symbol) })
+    or (any at in 0..@symbols.size { @search.may_land_in(repeat, at) and @is_like(at, symbol) })
     or @holds_repeat(repeat)
 }
 

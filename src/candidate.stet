@@ -11,7 +11,7 @@ import ./times { Times }
 import ./trail { Mark, Trail }
 
 // How far one slip reaches.
-const max_omitted = 2
+pub const max_omitted = 2
 pub const max_restated = 3
 
 // A longer run of wrong or extra symbols can only be an aside. Otherwise a follower that had been

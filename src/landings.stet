@@ -1,4 +1,4 @@
-// Says which finished passage a jump back to each symbol would be a repeat of.
+// Says which passage a jump back to each symbol would be a repeat of.
 
 import ./script { Repeat }
 import ./times { Times }
@@ -39,9 +39,17 @@ pub type Landings {
   // Those that start at or before it, with the one that counts first last.
   begun: List<Repeat>,
   restarts: Map<Int, Repeat>,
+
+  // The passages that needn't be finished if the landing is on their first symbol, by that symbol.
+  pub readonly turns: Map<Int, Repeat>,
 }
 
-pub fn Landings.new(finished: [Repeat], restarts: [Restart]) -> Landings {
+pub fn Landings.new(
+  finished: [Repeat],
+  take turns: Map<Int, Repeat>,
+  restarts: [Restart],
+) -> Landings {
+  claim identical(result.turns, old turns)
   claim every repeat: Repeat {
     if result.is_finished(repeat) { finished.has(repeat) }
   }
@@ -57,6 +65,7 @@ pub fn Landings.new(finished: [Repeat], restarts: [Restart]) -> Landings {
     ahead: finished.sorted_by(rank).reversed(),
     begun: [],
     restarts: Map.of(in_order, restart => (restart.at, restart.repeat)),
+    turns,
   }
 }
 
@@ -67,12 +76,14 @@ internal fn Landings.repeat_at(edit self, symbol: Int) -> Repeat? {
     if later >= symbol { @may_be_asked(later) }
   }
 
+  claim identical(@turns, old @turns)
   claim @restarts == old @restarts and every repeat: Repeat {
     if @is_finished(repeat) { (old self).is_finished(repeat) }
   }
 
   claim if result is some(repeat) {
-    @is_restarted(repeat)
+    @turns.get(symbol) == repeat
+      or @is_restarted(repeat)
       or (@is_finished(repeat)
         and if 0 <= repeat.from < repeat.to { is_in_first_half(repeat, symbol) })
   }
@@ -90,6 +101,7 @@ internal fn Landings.repeat_at(edit self, symbol: Int) -> Repeat? {
     _ = @begun.pop()
   }
 
+  if @turns.get(symbol) is some(repeat) { return repeat }
   restarted = @restarts.get(symbol) else return @begun.last()
   if @begun.last() is some(repeat) and rank(repeat) > rank(restarted) { repeat } else { restarted }
 }

@@ -1,7 +1,10 @@
 // The place that a jump or a placing is measured from, to tell whether it takes a repeat.
 
+import ./candidate { max_omitted }
+import ./route
 import ./script { Layout, Repeat }
 import ./times { Times }
+import ./trail { Trail }
 
 // It's where the follower last heard the performer for sure, or a placing since then that took a
 // repeat. Any other placing leaves it alone, since that may have been mistyped.
@@ -22,8 +25,42 @@ pub fn Origin.finished_from(self, first: Int, layout: Layout, times: Times) -> L
   layout.repeats_ending(first, @finished_to).filter(repeat => @may_go_back_to(repeat, times))
 }
 
+// The repeats that going straight back from here would take, by their first symbols. Of several
+// that start together, it's the one that leaves out the fewest symbols, and then the longest.
+pub fn Origin.turns(self, layout: Layout, times: Times) -> Map<Int, Repeat> {
+  claim every first, repeat in result {
+    first == repeat.from
+      and layout.repeats.has(repeat)
+      and @may_go_back_to(repeat, times)
+      and @is_near_end_of(repeat, layout.repeats)
+  }
+
+  var turns = Map<Int, Repeat>(), nearest = @position, furthest = @finished_to
+  for omitted in 0..max_omitted + 1 {
+    for repeat in reverse layout.repeats_ending(nearest, furthest) {
+      // Going back over no more than half of a passage isn't a turn.
+      is_turn = omitted < @position - repeat.from and @may_go_back_to(repeat, times)
+      if is_turn and not turns.has(repeat.from) { turns[repeat.from] = repeat }
+    }
+
+    if furthest >= layout.size { break }
+    nearest = furthest + 1
+    furthest = route.symbol_after(nearest, layout, Trail(), times)
+  }
+
+  turns
+}
+
 // Wrong symbols alone don't put the performer in a passage, since they may have been noise before
 // it.
 pub fn Origin.may_go_back_to(self, repeat: Repeat, times: Times) -> Bool {
   repeat.from < @heard_to and repeat.is_permitted_in(times.of(repeat))
+}
+
+// It's inside the passage, and at most two symbols short of its end or of a first ending.
+pub spec fn Origin.is_near_end_of(self, repeat: Repeat, repeats: [Repeat]) -> Bool {
+  repeat.from < @position
+    and (repeat.to <= @finished_to + 2 or any passage in repeats {
+      passage.first_ending is some(start) and @finished_to < start <= @finished_to + 2
+    })
 }

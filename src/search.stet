@@ -27,7 +27,7 @@ const aside_beam = 600
 // A rival that's this close leaves the follower torn, however little confidence its user asks for.
 const close_margin = 100
 
-// A short jump back into a finished passage, which the observations have fitted up to `at`. In a
+// A short jump back that takes a repeat, and that the observations have fitted up to `at`. In a
 // long script it costs more than extra symbols and a slip to the same place, so it loses as a
 // candidate. It's kept here so that its repeat still counts.
 data ShortJump { at: Size, trail: Trail }
@@ -501,7 +501,7 @@ fn Search.search_widely<Symbol: Owned>(
   }
 
   cost = Int(jump_cost(leaving_cost, @layout))
-  var landings = Landings(@origin.finished_from(0, @layout, times), @restarts), mean_weight = 0.0
+  var landings = @landings(@restarts, times), mean_weight = 0.0
   for symbol in 0..@layout.size {
     invariant landings.may_be_asked(symbol) and @may_use(landings, times)
 
@@ -545,6 +545,10 @@ fn Search.search_widely<Symbol: Owned>(
   }
 
   mean_weight
+}
+
+fn Search.landings(self, restarts: [Restart], times: Times) -> Landings {
+  Landings(@origin.finished_from(0, @layout, times), @origin.turns(@layout, times), restarts)
 }
 
 // The restarts that the observation goes on with or begins.
@@ -599,14 +603,15 @@ fn Search.open_short_jumps(self, times: Times) -> List<ShortJump> {
   end = if @leader().is_aside { @confirmed } else { @confirmed_less(max_restated, times) }
   first = max(@confirmed_less(max_restated + max_misses, times), 0)
   finished = @origin.finished_from(first, @layout, times)
-  if finished.is_empty() { return jumps }
+  turns = @origin.turns(@layout, times)
+  if finished.is_empty() and turns.is_empty() { return jumps }
 
-  var landings = Landings(finished, [])
+  var landings = Landings(finished, turns, [])
   for at in first..end {
     invariant landings.may_be_asked(at) and @may_use(landings, times)
     invariant every repeat: Repeat { not landings.is_restarted(repeat) }
 
-    if landings.repeat_at(at) is some(repeat) and not @has_landed_before(at) {
+    if landings.repeat_at(at) is some(repeat) and not @has_landed_before(at, times) {
       jumps.push(ShortJump { at, trail: trail_after_turn(Trail(), repeat, @layout, times) })
     }
   }
@@ -622,9 +627,12 @@ fn Search.confirmed_less(self, back: Size, times: Times) -> Int {
 
 // The leader took the last observation for noise, but it fits the symbol before this one. So a jump
 // there has already landed, perhaps outside the passage.
-fn Search.has_landed_before(self, at: Int) -> Bool {
-  not @leader().has_just_heard()
-    and @candidates.any(rival => rival.position == at and rival.has_just_heard())
+fn Search.has_landed_before(self, at: Int, times: Times) -> Bool {
+  not @leader().has_just_heard() and @candidates.any(rival => {
+    rival.has_just_heard()
+      and (rival.position == at
+        or route.symbol_after(rival.position, @layout, rival.trail, times) == at)
+  })
 }
 
 fn Search.short_jumps_after<Symbol: Owned>(
@@ -785,15 +793,14 @@ pub fn Search.place(edit self, symbol: Size, times: Times) -> Repeat? {
 
   claim if result is some(repeat) {
     @may_repeat(repeat, times)
-      and repeat.to <= old @origin.finished_to
-      and is_in_first_half(repeat, symbol)
+      and (old self).may_land_in(repeat, symbol)
       and @unheard_passages.has(repeat)
   }
 
   claim if result is none { @origin == old @origin }
   claim every passage in old @unheard_passages { @unheard_passages.has(passage) }
 
-  var landings = Landings(@origin.finished_from(0, @layout, times), [])
+  var landings = @landings([], times)
   turn = landings.repeat_at(symbol)
 
   // Nothing has been heard in the time through that begins here.
@@ -960,24 +967,31 @@ spec fn Search.may_repeat(self, repeat: Repeat, times: Times) -> Bool {
   @layout.repeats.has(repeat) and if repeat.count is some(count) { times.of(repeat) < count }
 }
 
-// Its passages are ones that have been finished, or may have been jumped to already.
-spec fn Search.may_use(self, landings: Landings, times: Times) -> Bool {
-  every repeat: Repeat {
-    (if landings.is_finished(repeat) {
-      @may_repeat(repeat, times) and repeat.to <= @origin.finished_to
-    })
-      and if landings.is_restarted(repeat) {
-        any restart in @restarts { restart.repeat == repeat }
-      }
-  }
+// The symbol is in the first half of a finished passage, or is the first of one that nearly is.
+pub spec fn Search.may_land_in(self, repeat: Repeat, symbol: Int) -> Bool {
+  (repeat.to <= @origin.finished_to and is_in_first_half(repeat, symbol))
+    or (symbol == repeat.from < repeat.to and @origin.is_near_end_of(repeat, @layout.repeats))
 }
 
-// The jump is under way, or is about to land in the first half of a finished passage.
+// Its passages are ones that have been finished or nearly so, or may have been jumped to already.
+spec fn Search.may_use(self, landings: Landings, times: Times) -> Bool {
+  (every first, repeat in landings.turns {
+    @may_repeat(repeat, times) and @may_land_in(repeat, first)
+  })
+    and every repeat: Repeat {
+      (if landings.is_finished(repeat) {
+        @may_repeat(repeat, times) and repeat.to <= @origin.finished_to
+      })
+        and if landings.is_restarted(repeat) {
+          any restart in @restarts { restart.repeat == repeat }
+        }
+    }
+}
+
+// The jump is under way, or is about to land where it takes a repeat.
 spec fn Search.may_go_on_with(self, jump: ShortJump) -> Bool {
   @short_jumps.any(earlier => identical(earlier, jump)) or any repeat in @layout.repeats {
-    repeat.to <= @origin.finished_to
-      and is_in_first_half(repeat, jump.at)
-      and jump.trail.all() == [:repeated(repeat)]
+    @may_land_in(repeat, jump.at) and jump.trail.all() == [:repeated(repeat)]
   }
 }
 
@@ -989,16 +1003,14 @@ pub spec fn Search.is_at_turn(self, repeat: Repeat) -> Bool {
   any candidate in @candidates { candidate.is_at_turn(repeat, @layout) }
 }
 
-// The passage has been finished, and the observation is like a symbol in its first half.
+// The observation is like a symbol where a jump would take the repeat.
 spec fn Search.is_jump_back<Symbol: Owned>(
   self,
   repeat: Repeat,
   symbols: [Symbol],
   mismatch: fn(Symbol) -> Mismatch,
 ) -> Bool {
-  repeat.to <= @origin.finished_to and any at in 0..symbols.size {
-    is_in_first_half(repeat, at) and is_heard(at, symbols, mismatch)
-  }
+  any at in 0..symbols.size { @may_land_in(repeat, at) and is_heard(at, symbols, mismatch) }
 }
 
 spec fn is_heard_in<Symbol: Owned>(

@@ -103,3 +103,10 @@ test "a first ending that's left out doesn't count toward how far short the perf
   calls = calls_on_going_back(30, [inner, outer], whole[..whole.size - short], each(Manner.all), 5)
   expect calls.size == if short <= 2 { 2 } else { 1 }
 }
+
+test "a jump that lands before a first ending that's left out isn't one to the passage after it" {
+  repeats = [Repeat { from: 2, to: 7, count: 2, first_ending: 5 }, Repeat { from: 7, to: 12 }]
+  var stage = Stage(letters, cued: "h", repeats: repeats)
+  _ = stage.perform("abcdefgcdehij" + each("", "k") + "xyxyxyxy")
+  expect stage.reports("ehijklmn") == ""
+}

@@ -117,7 +117,11 @@ test with_verse {
   // The second half, before the passage, and a passage that hasn't been finished.
   "abcdef4ef"        => "[c][d]"
   "abcdef1bcd"       => "[c][d]"
-  "abcde2cd"         => "[c][d]"
+  "abcde3de"         => "[c][d]"
+
+  // From just short of its end, the first symbol repeats it if that's back over more than half.
+  "abcde2cd"         => "[c][d][c2][d2]"
+  "abcd2cd"          => "[c][d]"
 
   // A placing that takes no repeat neither finishes the passage nor undoes that.
   "abcd82cd"         => "[c][d]"
@@ -189,14 +193,14 @@ test "after a placing has taken a repeat, a cue on a poor likeness is held until
 test "two ways to one place that disagree about a count ahead are both followed" {
   repeats = [
     Repeat { from: 0, to: 1 },
-    Repeat { from: 0, to: 4 },
-    Repeat { from: 1, to: 4, count: 2, first_ending: 3 },
+    Repeat { from: 0, to: 6 },
+    Repeat { from: 1, to: 6, count: 2, first_ending: 5 },
   ]
-  var stage = Stage("aaabc", repeats: repeats)
-  _ = stage.perform("aaaba")
+  var stage = Stage("aaaaabc", repeats: repeats)
+  _ = stage.perform("aaaaaba")
   _ = stage.place(0)
 
-  (performance, position) = each(("aaaaaaab", 4), ("aaaaaaac", 5))
+  (performance, position) = each(("aaaaaaaaaaab", 6), ("aaaaaaaaaaac", 7))
   update = stage.after(performance)
   expect is_exact(update) and update.position == position
 }
