@@ -1,4 +1,4 @@
-import follow { Follower, Likeness, Script }
+import follow { ConfidenceNeeded, Cue, Follower, Likeness, Outcome, Script }
 import ./stage { Stage, alphabet, song }
 
 test "a jump to anywhere is found within four symbols" {
@@ -136,4 +136,15 @@ test "a reprise at another tempo isn't ruled out by a pace that was measured fro
   // Neither chorus is written anywhere near this slow, or this fast.
   updates = stage.perform("CHORUSLINE", each(8s, 200ms))
   expect updates.all(update => update.state != :following)
+}
+
+test "the most confidence that can be asked for doesn't stop the cues after a mistake" {
+  expect ConfidenceNeeded.of(each(0.991, 0.999, 1.0)) is none
+
+  cues = [1, 5, 10, 19].map(at => Cue { at, name: "cue" })
+  script = Script<Char> { symbols: alphabet[..20].char_list(), cues }
+  var stage = Stage { follower: Follower(script, follow.exact, confidence_needed: 0.99) }
+  reports = stage.perform("abxdefghijklmnopqrst").flat_map(update => update.reports)
+  expect reports.map(report => (report.cue, report.outcome))
+    == cues.map(cue => (cue, Outcome.due(0s)))
 }
