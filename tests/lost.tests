@@ -148,3 +148,14 @@ test "the most confidence that can be asked for doesn't stop the cues after a mi
   expect reports.map(report => (report.cue, report.outcome))
     == cues.map(cue => (cue, Outcome.due(0s)))
 }
+
+test "whatever confidence is accepted, the follower is sure again after a mistake" (
+  confidence_needed: ConfidenceNeeded,
+) {
+  script = Script<Char> { symbols: alphabet.char_list() }
+  for opening in ["ab?defg", "ab?cdefg", "abdefg", "abcbcdefg", "abg", "abc??????defg"] {
+    var stage = Stage { follower: Follower(script, follow.exact, confidence_needed) }
+    _ = stage.perform(opening + "hijk")
+    expect stage.perform(alphabet[11..]).all(update => update.state == :following)
+  }
+}
