@@ -27,8 +27,10 @@ pub type CueReport = cue_sheet.CueReport
 pub type Outcome = cue_sheet.Outcome
 
 // How much confidence the follower needs before it's `following`. With a half or less, it would be
-// acting on a position that's as likely as not to be wrong.
-pub type ConfidenceNeeded = F64 where 0.5 < it < 1.0
+// acting on a position that's as likely as not to be wrong. After a mistake there are always
+// rivals, which keep the confidence below about 0.997, so asking for much more than 0.99 would stop
+// the cues.
+pub type ConfidenceNeeded = F64 where 0.5 < it <= 0.99
 
 // The likeness for symbols that are either right or wrong.
 pub fn exact<Symbol: Equal>(written: Symbol, observed: Symbol) -> Likeness {

@@ -112,9 +112,13 @@ test "a jump goes to the passage whose first symbol is more like the observation
 
 test "a caller may ask for more confidence" {
   script = Script<Char> { symbols: alphabet.char_list() }
-  var stage = Stage { follower: Follower(script, follow.exact, confidence_needed: 0.9999) }
+  var stage = Stage { follower: Follower(script, follow.exact, confidence_needed: 0.99) }
   expect stage.after("abc").state == :following
-  expect stage.after("?e").state == :torn
+
+  // The e is off the beat.
+  _ = stage.perform("?")
+  update = stage.after("e", 3s)
+  expect update.state == :torn and update.confidence > 0.9
 }
 
 test "a near tie leaves the follower torn, however little confidence is asked for" {
