@@ -1,6 +1,8 @@
 // Jumps that could be read as a run of slips, which would fire cues that nobody performed.
 
 import follow { Cue, Follower, Outcome, Repeat, Script }
+import random
+import ./as_written { road_map }
 
 // The script is a to t and then others, all different. Each letter that's performed is its index.
 fn outcomes(others: Size, repeat: Repeat, cued: Str, performance: Str) -> List<(Text, Outcome)> {
@@ -20,4 +22,47 @@ test "a jump ahead out of a first ending skips the cues between, however long th
   seen = outcomes(each(0, 480, 20_000), repeat, "ghmnp", "abcdefghopqrst")
   expect seen.first_items(4) == [("g", :due(0s)), ("h", :due(0s)), ("m", :skipped), ("n", :skipped)]
   expect seen[4..] is [("p", :due(delay))] and delay > 0s
+}
+
+test "after any jump ahead out of a first ending, the cues that were jumped over are skipped" {
+  letters = "abcdefghijklmnopqrstuvwxyz"
+  repeat = Repeat { from: 2, to: 12, count: 2, first_ending: 6 }
+  left_at = each(7..=12)
+  landing = each(left_at + 1..19)
+  jumped_over = letters[left_at..landing]
+  seen =
+    outcomes(each(6, 480, 20_000), repeat, jumped_over, letters[..left_at] + letters[landing..])
+  expect seen == jumped_over.char_list().map(letter => ("{letter}", Outcome.skipped))
+}
+
+test "a symbol that was heard as written, and followed for sure, fires no other symbol's cue" (
+  seed: u32,
+) {
+  var rng = random.new(seed), script = road_map(edit rng, 0.5)
+  size = script.symbols.size
+  script.cues = List.filled_by(size + 6, at => Cue { at, name: "cue" })
+  script.symbols.append(List.filled_by(6 + rng.below(2) * 2000, at => 10 + at))
+  script.lengths.clear()
+
+  // The symbol that each observation was followed at, if it's one of those.
+  var follower = Follower(script, follow.exact), followed = List<Int?>(), at = 0
+  for index in 0..40 {
+    if at == size + 6 or rng.chance(0.15) { at = rng.below(size + 6) }
+    symbol = if rng.chance(0.05) { rng.below(6) } else { script.symbols[at] }
+    at += 1
+
+    update = follower.observe(symbol, index * 1s)
+    last = update.position - 1
+    is_sure = update.state == :following and script.symbols.get(last) == symbol
+    followed.push(if is_sure { last } else { none })
+    for report in update.reports {
+      :due(delay) = report.outcome else continue
+      written = followed[index - delay.seconds()] else continue
+
+      // The three symbols after a passage's end may be taken for its opening.
+      expect report.cue.at == written or script.repeats.any(repeat => {
+        0 <= written - repeat.to < 3 and 0 <= report.cue.at - repeat.from < 3
+      })
+    }
+  }
 }
