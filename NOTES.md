@@ -33,6 +33,9 @@
 11. Placing never fires a cue itself, and placing twice at one symbol is the same as placing once.
 12. A placing that takes no repeat, and is corrected before the next observation, doesn't change
     which cues fire afterward.
+13. A symbol that was heard as written, and followed for sure, never fires another symbol's cue
+    later, unless it's one of the three after a passage's end and is taken for one of its first
+    three.
 
 ## Other rules
 - A slip is up to three wrong or extra symbols in a row, one or two left out, or going back by up
@@ -50,6 +53,8 @@
 - A skipped cue may still fire once in its pass, if the performer goes back for it.
 - Only a permitted repeat starts a new pass, and only for the cues inside it. A performer who goes
   back anywhere else is followed, but no cue fires for a second time.
+- Once the follower is sure, the observations so far fire no more cues, even the ones that it took
+  for noise. Rule 13 has the exception.
 - A held cue never fires if the performer jumps away before it's clear where they were.
 - A passage is only finished while the place that jumps are measured from is at or past its end, or
   just before a first ending that's to be left out and runs to that end. So a performer who is found

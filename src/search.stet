@@ -27,10 +27,12 @@ const aside_beam = 600
 // A rival that's this close leaves the follower torn, however little confidence its user asks for.
 const close_margin = 100
 
-// A short jump back that takes a repeat, and that the observations have fitted up to `at`. In a
-// long script it costs more than extra symbols and a slip to the same place, so it loses as a
-// candidate. It's kept here so that its repeat still counts.
-data ShortJump { at: Size, trail: Trail }
+// A short jump back that takes a repeat. In a long script it costs more than extra symbols and a
+// slip to the same place, so it loses as a candidate. It's kept here so that its repeat still
+// counts.
+//
+// The observations have fitted it up to `position`, and `at` is the symbol that comes next.
+data ShortJump { position: Size, at: Size, trail: Trail }
 
 pub type Search {
   pub readonly layout: Layout,
@@ -612,7 +614,11 @@ fn Search.open_short_jumps(self, times: Times) -> List<ShortJump> {
     invariant every repeat: Repeat { not landings.is_restarted(repeat) }
 
     if landings.repeat_at(at) is some(repeat) and not @has_landed_before(at, times) {
-      jumps.push(ShortJump { at, trail: trail_after_turn(Trail(), repeat, @layout, times) })
+      jumps.push(ShortJump {
+        position: at,
+        at,
+        trail: trail_after_turn(Trail(), repeat, @layout, times),
+      })
     }
   }
 
@@ -661,7 +667,12 @@ fn Search.short_jumps_after<Symbol: Owned>(
   for jump in @open_short_jumps(times) {
     if symbols.get(jump.at) is some(written) and costs.is_alike(mismatch(written)) {
       trail = trail_through(jump.trail, none, jump.at, @layout, times, now)
-      jumps.push(ShortJump { at: route.symbol_after(jump.at + 1, @layout, trail, times), trail })
+      position = jump.at + 1
+      jumps.push(ShortJump {
+        position,
+        at: route.symbol_after(position, @layout, trail, times),
+        trail,
+      })
     }
   }
 
@@ -751,9 +762,7 @@ pub fn Search.confirm(edit self, times: Times) -> List<Mark> {
   position = @leader().position
   var trail = replace(edit @candidates[0].trail, Trail()), marks = trail.marks()
   if not @leader().is_flawless
-      and @short_jumps.first_where(
-        jump => jump.at == route.symbol_after(position, @layout, jump.trail, times)
-      ) is some(jump)
+      and @short_jumps.first_where(jump => jump.position == position) is some(jump)
       and not marks.any(mark => mark is :repeated(_)) {
     trail = jump.trail
     marks = trail.marks()
@@ -777,7 +786,19 @@ pub fn Search.confirm(edit self, times: Times) -> List<Mark> {
     @restarts.clear()
   }
 
+  @settle_rivals()
   marks
+}
+
+// The observations so far have been taken for the leader's symbols, so a rival that wins later
+// can't fire other cues with them. But those just after a passage may still turn out to be its
+// opening.
+fn Search.settle_rivals(edit self) {
+  position = @leader().position
+  openings = @layout.repeats_ending(position - max_misses, position - 1)
+    .map(repeat => { Repeat { from: repeat.from, to: repeat.from + max_misses } })
+
+  for edit rival in @candidates[1..] { rival.trail.settle(openings) }
 }
 
 // Starts again, sure that the symbol is performed next. Returns the repeat that's taken by jumping

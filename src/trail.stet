@@ -21,7 +21,7 @@ pub type Trail {
 // A repeat that was taken, and the time through that it led to.
 data Turn { repeat: Repeat, time: Int }
 
-type Link { mark: Mark, earlier: Frozen<Link>? }
+type Link { mark: Mark, earlier: Frozen<Link>?, is_settled: Bool = false }
 
 pub fn Trail.new() -> Trail { Trail { latest: none } }
 
@@ -29,6 +29,20 @@ pub fn Trail.add(edit self, mark: Mark) {
   claim @all() == (old self).all() + [mark]
 
   @latest = Frozen.of(Link { mark, earlier: @latest })
+}
+
+// Forgets the symbols that were performed since the trail was last settled, apart from those in the
+// parts of the script that are spared. Its repeats stay.
+pub fn Trail.settle(edit self, spared: [Repeat]) {
+  var kept = List<Mark>()
+  while @latest is some(link) and not link.is_settled {
+    if link.mark is :repeated(_) or link.mark.is_performance_in(spared) { kept.push(link.mark) }
+    @latest = link.earlier
+  }
+
+  for mark in reverse kept {
+    @latest = Frozen.of(Link { mark, earlier: @latest, is_settled: true })
+  }
 }
 
 // Counts a repeat that's being taken. A script without counts has no need of this.

@@ -3,6 +3,7 @@
 import follow { Cue, Follower, Outcome, Repeat, Script }
 import random
 import ./as_written { road_map }
+import ./stage { Stage }
 
 // The script is a to t and then others, all different. Each letter that's performed is its index.
 fn outcomes(others: Size, repeat: Repeat, cued: Str, performance: Str) -> List<(Text, Outcome)> {
@@ -65,4 +66,11 @@ test "a symbol that was heard as written, and followed for sure, fires no other 
       })
     }
   }
+}
+
+// The last c could also be a jump back to the first, which the last time through would end with.
+test "a passage's last symbol isn't taken for a short jump back that it sounds like" {
+  repeat = Repeat { from: 2, to: 8, count: 2, first_ending: 3 }
+  var stage = Stage("abcdefgcijkl", cued: "c", repeats: [repeat])
+  expect stage.transcript("axcdefgcci") == "axc[c]defgc[c]c[c2]i"
 }
