@@ -74,3 +74,20 @@ test "a passage's last symbol isn't taken for a short jump back that it sounds l
   var stage = Stage("abcdefgcijkl", cued: "c", repeats: [repeat])
   expect stage.transcript("axcdefgcci") == "axc[c]defgc[c]c[c2]i"
 }
+
+// The letters from c to i may be repeated.
+fn with_retake(performance: Str) -> Text {
+  repeat = Repeat { from: 2, to: 9, count: each(none, 2) }
+  var stage = Stage("abcdefghijklmnopqrst", cued: "cgi", repeats: [repeat])
+  stage.reports(performance.replace(" ", ""))
+}
+
+test "a retake from just before a passage takes no repeat, and fires no cue early" {
+  expect with_retake("abcdef bcdef") == "[c]"
+  expect with_retake("abcdef bcdefghijkl") == "[c][g][i]"
+}
+
+test "the symbol before a passage is a slip at its turn, or amid a performance that goes on" {
+  expect with_retake("abcdefghi bcdefghijkl") == "[c][g][i][c2][g2][i2]"
+  expect with_retake("abcdef b hi cdefghijkl") == "[c][g][i][c2][g2][i2]"
+}
