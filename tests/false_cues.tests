@@ -91,3 +91,36 @@ test "the symbol before a passage is a slip at its turn, or amid a performance t
   expect with_retake("abcdefghi bcdefghijkl") == "[c][g][i][c2][g2][i2]"
   expect with_retake("abcdef b hi cdefghijkl") == "[c][g][i][c2][g2][i2]"
 }
+
+// The performer gets to `left_at`, makes some noises, and goes back to before the passages, which
+// start at 4 or later. Each cue has to fire just once, when its symbol is first performed.
+fn check_retake(size: Size, take repeats: List<Repeat>, left_at: Int, noises: Size, landing: Int) {
+  symbols = List.filled_by(size, at => at)
+
+  // The noises may be taken for the symbols that came next, so those have no cues.
+  cued = symbols[..left_at] + symbols[left_at + noises..20]
+  cues = cued.map(at => Cue { at, name: "cue" })
+  var follower = Follower(Script<Int> { symbols, cues, repeats }, follow.exact)
+  heard = symbols[..left_at] + List.filled(noises, -1) + symbols[landing..30]
+
+  var fired = List<(Int, Int?)>()
+  for index, symbol in heard {
+    for report in follower.observe(symbol, index * 1s).reports {
+      performed: Int? = if report.outcome is :due(delay) { index - delay.seconds() } else { none }
+      fired.push((report.cue.at, performed))
+    }
+  }
+
+  expect fired == cues.map(cue => (cue.at, heard.find(cue.at)))
+}
+
+test "from three or more short of its end, going back to before a passage is only a retake" {
+  repeat = Repeat { from: 4, to: each(8..14), count: each(none, 2) }
+  left_at = each(5..=repeat.to - 3)
+  check_retake(each(30, 20_000), [repeat], left_at, each(0..3), each(1..4))
+}
+
+test "a retake from near a first ending doesn't leave it early for a repeat around it" {
+  repeats = [Repeat { from: 4, to: 14 }, Repeat { from: 6, to: 14, count: 2, first_ending: 10 }]
+  check_retake(each(30, 20_000), repeats, each(7..12), each(0..3), each(1..4))
+}
