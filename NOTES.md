@@ -70,6 +70,10 @@
 - A repeat counts if the turn is made within a slip of its place. So up to three symbols after a
   passage's end may be taken for its opening, misheard, if the performer then goes on from just
   after that opening. The cues there fire, even if the jump would have been into the second half.
+- A performer who was last heard three or more symbols short of a passage's end, and is then heard
+  out of place at the symbol just before it, isn't taking its repeat, even with noise on either side
+  of that symbol. It may still be a wrong symbol if they go on where they were, or be a slip at the
+  turn of a shorter passage that starts at the same place.
 - After an aside, going back by any distance is a jump. So it can be a repeat, however short it is.
 - A turn needs a right symbol in the time through before it, and one in the time after. The follower
   is torn while its best guess is a turn that has had only wrong ones since. So with `cd`

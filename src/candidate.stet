@@ -560,7 +560,10 @@ pub spec fn Candidate.fits(self, layout: Layout, now: Duration?) -> Bool {
   @position <= layout.size
     and (layout.has_counts() or @times_around.is_empty())
     and (if @is_flawless {
-      (@is_placed or @heard_to == @position) and @unheard_turn is none and not @is_void
+      (@is_placed or @heard_to == @position)
+        and @misses == 0
+        and @unheard_turn is none
+        and not @is_void
     })
     and if @performed_at is some(time) { @position > 0 and now is some(latest) and time <= latest }
 }

@@ -9,6 +9,7 @@ import ./candidate {
 }
 import ./costs { Mismatch }
 import ./landings { Landings, Restart, is_in_first_half }
+import ./lead_ins { LeadIns }
 import ./origin { Origin }
 import ./pace { Pace, Stride }
 import ./pool { Pool }
@@ -47,6 +48,7 @@ pub type Search {
   pub readonly origin: Origin = Origin {},
   restarts: List<Restart> = [],
   short_jumps: List<ShortJump> = [],
+  lead_ins: LeadIns = LeadIns(),
 
   // The passages that a placing has repeated, and that nothing has been heard of since. Noise
   // mustn't fire their cues again.
@@ -139,7 +141,8 @@ pub fn Search.advance<Symbol: Owned>(
     every move in candidate.moves(@layout, times) {
       cost = mismatch(symbols[move.symbol])
       if candidate.after_move(move, cost, @layout, times, pace, now) is some(moved)
-          and not moved.is_void {
+          and not moved.is_void
+          and not (old @lead_ins).rule_out(candidate, move.repeat, @layout, times) {
         @has_weighed(moved.position, moved.cost)
       }
     }
@@ -195,7 +198,8 @@ pub fn Search.advance<Symbol: Owned>(
       leaving_cost <= done.cost_to_leave() and every move in done.moves(@layout, times) {
         cost = mismatch(symbols[move.symbol])
         if done.after_move(move, cost, @layout, times, pace, now) is some(moved)
-            and not moved.is_void {
+            and not moved.is_void
+            and not @lead_ins.rule_out(done, move.repeat, @layout, times) {
           pool.has_within(moved.position, false, moved.cost)
         }
       }
@@ -229,14 +233,26 @@ pub fn Search.advance<Symbol: Owned>(
         and every other: Int { other == position + 1 or not pool.has_flawless(other) }
     }
 
-    offer_steps(edit pool, candidate, keeps_void, @layout, times, pace, now, symbols, mismatch)
+    offer_steps(
+      edit pool,
+      candidate,
+      keeps_void,
+      @lead_ins,
+      @layout,
+      times,
+      pace,
+      now,
+      symbols,
+      mismatch,
+    )
     leaving_cost = min(leaving_cost, candidate.cost_to_leave())
   }
 
   spec after_moves = pool
-  var mean_weight = 0.0
+  var mean_weight = 0.0, led_in_to = List<Repeat>()
   if not pool.has_cheaper_than(leaving_cost - search_margin) {
     mean_weight = @search_widely(edit pool, leaving_cost, times, pace, now, symbols, mismatch)
+    led_in_to = passages_after(@layout, symbols, mismatch)
   }
 
   @offer_asides(edit pool, leaving_cost, costs.of_aside(mean_weight), keeps_void)
@@ -250,6 +266,7 @@ pub fn Search.advance<Symbol: Owned>(
 
   // The beam has room for a jump, and for one slip after it.
   beam = costs.of_landing(@layout.size) + costs.slip
+  @lead_ins = @lead_ins.after(led_in_to)
   @restarts = @restarts_after(times, symbols, mismatch)
   @short_jumps = @short_jumps_after(times, now, symbols, mismatch)
   @candidates = pool.survivors(beam, @leader().position + 1)
@@ -291,6 +308,7 @@ fn offer_steps<Symbol: Owned>(
   edit pool: Pool,
   candidate: Candidate,
   keeps_void: Bool,
+  lead_ins: LeadIns,
   layout: Layout,
   times: Times,
   pace: Pace,
@@ -332,7 +350,8 @@ fn offer_steps<Symbol: Owned>(
   claim every move in candidate.moves(layout, times) {
     cost = mismatch(symbols[move.symbol])
     if candidate.after_move(move, cost, layout, times, pace, now) is some(moved)
-        and not moved.is_void {
+        and not moved.is_void
+        and not lead_ins.rule_out(candidate, move.repeat, layout, times) {
       pool.has_within(moved.position, false, moved.cost)
     }
   }
@@ -375,7 +394,8 @@ fn offer_steps<Symbol: Owned>(
     invariant every done in candidate.moves(layout, times)[..index] {
       cost = mismatch(symbols[done.symbol])
       if candidate.after_move(done, cost, layout, times, pace, now) is some(moved)
-          and not moved.is_void {
+          and not moved.is_void
+          and not lead_ins.rule_out(candidate, done.repeat, layout, times) {
         pool.has_within(moved.position, false, moved.cost)
       }
     }
@@ -384,6 +404,8 @@ fn offer_steps<Symbol: Owned>(
       is_faithful = done.is_as_written() and mismatch(symbols[done.symbol]) == 0
       if candidate.is_flawless and is_faithful { pool.has_flawless(done.symbol + 1) }
     }
+
+    if lead_ins.rule_out(candidate, move.repeat, layout, times) { continue }
 
     mismatch_cost = mismatch(symbols[move.index_in(layout)])
     if candidate.after_move(move, mismatch_cost, layout, times, pace, now) is some(moved) {
@@ -398,6 +420,7 @@ fn offer_steps<Symbol: Owned>(
     }
   }
 
+  if lead_ins.rule_out(candidate, none, layout, times) { return }
   if candidate.after_extra() is some(stayed) and (keeps_void or not stayed.is_void) {
     pool.offer(stayed)
   }
@@ -584,6 +607,20 @@ fn Search.restarts_after<Symbol: Owned>(
   }
 
   restarts
+}
+
+// The passages that start just after a symbol that's like the observation.
+fn passages_after<Symbol: Owned>(
+  layout: Layout,
+  symbols: [Symbol],
+  mismatch: fn(Symbol) -> Mismatch,
+) -> List<Repeat> {
+  var passages = List<Repeat>()
+  for repeat in layout.repeats {
+    if repeat.from > 0 and fits_at(repeat.from - 1, symbols, mismatch) { passages.push(repeat) }
+  }
+
+  passages
 }
 
 fn fits_at<Symbol: Owned>(at: Int, symbols: [Symbol], mismatch: fn(Symbol) -> Mismatch) -> Bool {
