@@ -1,6 +1,7 @@
 // Losing the performer while a repeat sounds the same as going on.
 
 import follow { Cue, Follower, Repeat, Script }
+import ./reader { Call, call_of }
 import ./stage { Stage }
 
 // The chorus may be repeated, and is then written once more with another ending.
@@ -23,4 +24,67 @@ fn after_chorus(performance: Str) -> Text {
 test after_chorus {
   "abcdefxxxxklmnop" + reprise => "[b2][o2]"
   "abcdefxxxxklmUVWYZ"         => ""
+}
+
+const noise = -1
+
+// The passage is 4..24, and a copy of its first 14 symbols comes next. The performer has been
+// through it once, and goes through `again` more times and then on. In the last of those, or in the
+// copy, they miss the symbols from `lost_at` to `found_at`, and make some noises there.
+fn check_held(others: Size, again: Size, lost_at: Int, noises: Size, found_at: Int) {
+  passage = List.filled_by(20, offset => 4 + offset)
+  rest = passage[..14] + List.filled_by(12 + others, offset => 100 + offset)
+  cues = passage.map(at => Cue { at, name: "cue" })
+  script = Script<Int> {
+    symbols: List.filled_by(24, at => at) + rest,
+    cues,
+    repeats: [Repeat { from: 4, to: 24 }],
+  }
+
+  var heard = copy script.symbols[..24]
+  for _ in 1..again { heard.extend(passage) }
+  broken = if again > 0 { passage + rest[..26] } else { copy rest[..26] }
+  heard += broken[..lost_at] + List.filled(noises, noise) + broken[found_at..]
+
+  var follower = Follower(script, follow.exact), calls = List<Call>()
+  for index, symbol in heard {
+    calls.append(follower.observe(symbol, index * 1s).reports.map(call_of))
+  }
+
+  var expected = List<Call>()
+  for pass in 1..=again + 1 {
+    for number in 0..20 {
+      is_missed = again > 0 and pass == again + 1 and lost_at <= number < found_at
+      expected.push(Call { number, pass, fires: not is_missed })
+    }
+  }
+
+  expect calls == expected
+}
+
+test "a performer who is lost in a held repeat has taken it just if they're found further on in it" {
+  lost_at = each(1, 3, 8, 11)
+  check_held(each(0, 20_000), each(0..3), lost_at, each(4, 9), each(lost_at..16))
+}
+
+test "a held repeat counts if the performer jumps further on in it with no noise" {
+  lost_at = each(1, 3, 8)
+  check_held(each(0, 20_000), each(0..3), lost_at, 0, each(lost_at + 3..16))
+}
+
+test "a repeat isn't held once the follower has been sure that the performer went on" {
+  expect after_chorus("abcdefghijklmUVxxxxxxmnop" + reprise) == ""
+}
+
+test "a repeat around the place where the performer is found counts, with those taken inside it" {
+  passage = "abcdefghijklmnop"
+  script = Script<Char> {
+    symbols: (passage + "abcbcdefghijklmUVW").char_list(),
+    cues: [Cue { at: 1, name: "b" }, Cue { at: 14, name: "o" }],
+    repeats: [Repeat { from: 0, to: 16 }, Repeat { from: 1, to: 3 }],
+  }
+
+  var stage = Stage { follower: Follower(script, follow.exact) }
+  _ = stage.perform(passage)
+  expect stage.reports("abcbcdexxxxxklmnop") == "[b2][b3][o2]"
 }
