@@ -270,7 +270,7 @@ pub fn Follower.observe(edit self, symbol: Symbol, time: Duration) -> Update fai
     fail OutOfOrder { time, previous }
   }
 
-  @search.advance(@cues.times, @pace, time, @symbols, written => {
+  @search.advance(@cues.times, @pace, @confidence_needed, time, @symbols, written => {
     costs.of_mismatch(@likeness(written, symbol))
   })
 

@@ -407,9 +407,10 @@ fn Candidate.adds_unheard_time(self, move: Move, is_alike: Bool) -> Bool {
   not (turn.from < end <= turn.to) or (end == turn.to and not is_alike)
 }
 
-// Takes an observation to be a symbol that the performer has jumped to. The trail starts afresh,
-// since a jump doesn't settle which candidate it was made from.
+// Takes an observation to be a symbol that the performer has jumped to, after the marks in
+// `earlier`.
 pub fn after_jump(
+  earlier: Trail,
   symbol: Size,
   repeat: Repeat?,
   cost: Size,
@@ -419,12 +420,15 @@ pub fn after_jump(
 ) -> Candidate {
   require symbol < layout.size
 
-  claim result.trail.all() == marks_of(repeat, symbol, layout, now)
-  claim if may_take(repeat, Trail(), layout, times) { result.keeps_count(layout, times) }
+  claim result.trail.all() == earlier.all() + marks_of(repeat, symbol, layout, now)
+  claim if earlier.keeps_count(layout.repeats, times) and may_take(repeat, earlier, layout, times) {
+    result.keeps_count(layout, times)
+  }
+
   claim result.times_around.is_empty()
   claim result.is_twin_of(Candidate { position: 0, cost, performed_at: now })
 
-  trail = trail_through(Trail(), repeat, symbol, layout, times, now)
+  trail = trail_through(earlier, repeat, symbol, layout, times, now)
   Candidate { position: symbol + 1, cost, heard_to: symbol + 1, performed_at: now, trail }
 }
 

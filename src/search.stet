@@ -8,6 +8,7 @@ import ./candidate {
   trail_through,
 }
 import ./costs { Mismatch }
+import ./held_repeats { HeldRepeats }
 import ./landings { Landings, Restart, is_in_first_half }
 import ./lead_ins { LeadIns }
 import ./origin { Origin }
@@ -104,6 +105,7 @@ pub fn Search.advance<Symbol: Owned>(
   edit self,
   times: Times,
   pace: Pace,
+  confidence_needed: F64,
   now: Duration,
   symbols: [Symbol],
   mismatch: fn(Symbol) -> Mismatch,
@@ -251,7 +253,16 @@ pub fn Search.advance<Symbol: Owned>(
   spec after_moves = pool
   var mean_weight = 0.0, led_in_to = List<Repeat>()
   if not pool.has_cheaper_than(leaving_cost - search_margin) {
-    mean_weight = @search_widely(edit pool, leaving_cost, times, pace, now, symbols, mismatch)
+    mean_weight = @search_widely(
+      edit pool,
+      leaving_cost,
+      times,
+      pace,
+      confidence_needed,
+      now,
+      symbols,
+      mismatch,
+    )
     led_in_to = passages_after(@layout, symbols, mismatch)
   }
 
@@ -486,6 +497,7 @@ fn Search.search_widely<Symbol: Owned>(
   leaving_cost: Int,
   times: Times,
   pace: Pace,
+  confidence_needed: F64,
   now: Duration,
   symbols: [Symbol],
   mismatch: fn(Symbol) -> Mismatch,
@@ -502,7 +514,7 @@ fn Search.search_widely<Symbol: Owned>(
 
   claim every at: Int {
     if pool.could_fire(at) {
-      (old pool).could_fire(at) or is_heard_near(at, symbols, mismatch)
+      (old pool).could_fire(at) or @could_fire(at) or is_heard_near(at, symbols, mismatch)
     }
   }
 
@@ -527,13 +539,20 @@ fn Search.search_widely<Symbol: Owned>(
 
   cost = Int(jump_cost(leaving_cost, @layout))
   var landings = @landings(@restarts, times), mean_weight = 0.0
+  var held = HeldRepeats(@holders(confidence_needed))
   for symbol in 0..@layout.size {
     invariant landings.may_be_asked(symbol) and @may_use(landings, times)
+    invariant every holder: Candidate {
+      if held.has(holder) {
+        not holder.has_unheard_time()
+          and any candidate in @candidates { identical(candidate, holder) }
+      }
+    }
 
     // This step only makes the proof quicker.
     invariant every at: Int {
       if pool.could_fire(at) {
-        (old pool).could_fire(at) or is_heard_near(at, symbols, mismatch)
+        (old pool).could_fire(at) or @could_fire(at) or is_heard_near(at, symbols, mismatch)
       }
     }
 
@@ -557,8 +576,11 @@ fn Search.search_widely<Symbol: Owned>(
 
     mismatch_cost = mismatch(symbols[symbol])
     if not costs.is_alike(mismatch_cost) { continue }
-    taken = landings.repeat_at(symbol)
-    pool.offer(after_jump(symbol, taken, cost + mismatch_cost, @layout, times, now))
+    trail = held.trail_to(symbol)
+    taken = if trail is none { landings.repeat_at(symbol) } else { none }
+    pool.offer(
+      after_jump(trail else Trail(), symbol, taken, cost + mismatch_cost, @layout, times, now)
+    )
 
     stride: Stride? = if symbol > 0 and not @is_just_placed() and @observed_at is some(since) {
       Stride { written: @layout.length_of(symbol - 1), taken: now - since }
@@ -570,6 +592,24 @@ fn Search.search_widely<Symbol: Owned>(
   }
 
   mean_weight
+}
+
+// The candidates that are inside a repeat that they've taken, and are likely enough to leave the
+// follower torn. A run of misses is part of the aside or the jump, so those are taken from before
+// it.
+fn Search.holders(self, confidence_needed: F64) -> List<Candidate> {
+  var lowest = Int.max_value()
+  for candidate in @candidates {
+    if candidate.misses == 0 { lowest = min(lowest, candidate.cost_to_leave()) }
+  }
+
+  @candidates.filter(candidate => {
+    trailing = candidate.cost_to_leave() - lowest
+    candidate.misses == 0
+      and candidate.position < candidate.trail.repeated_to()
+      and not candidate.has_unheard_time()
+      and (trailing <= close_margin or 1.0 / (1.0 + costs.weight(trailing)) < confidence_needed)
+  })
 }
 
 fn Search.landings(self, restarts: [Restart], times: Times) -> Landings {

@@ -21,15 +21,28 @@ pub type Trail {
 // A repeat that was taken, and the time through that it led to.
 data Turn { repeat: Repeat, time: Int }
 
-type Link { mark: Mark, earlier: Frozen<Link>?, is_settled: Bool = false }
+type Link {
+  mark: Mark,
+  earlier: Frozen<Link>?,
+
+  // Whether it was kept when the trail was settled.
+  is_settled: Bool,
+
+  // The furthest end of a repeat among the marks so far.
+  repeated_to: Int,
+}
 
 pub fn Trail.new() -> Trail { Trail { latest: none } }
 
-pub fn Trail.add(edit self, mark: Mark) {
+pub fn Trail.add(edit self, mark: Mark, is_settled: Bool = false) {
   claim @all() == (old self).all() + [mark]
 
-  @latest = Frozen.of(Link { mark, earlier: @latest })
+  repeated_to = max(@repeated_to(), if mark is :repeated(repeat) { repeat.to } else { 0 })
+  @latest = Frozen.of(Link { mark, earlier: @latest, is_settled, repeated_to })
 }
+
+// The furthest end of a repeat that it has taken, or 0 if there's none.
+pub fn Trail.repeated_to(self) -> Int { @latest?.repeated_to else 0 }
 
 // Forgets the symbols that were performed since the trail was last settled, apart from those in the
 // parts of the script that are spared. Its repeats stay.
@@ -40,9 +53,7 @@ pub fn Trail.settle(edit self, spared: [Repeat]) {
     @latest = link.earlier
   }
 
-  for mark in reverse kept {
-    @latest = Frozen.of(Link { mark, earlier: @latest, is_settled: true })
-  }
+  for mark in reverse kept { @add(mark, is_settled: true) }
 }
 
 // Counts a repeat that's being taken. A script without counts has no need of this.
