@@ -57,7 +57,8 @@
   for noise. Rule 13 has the exception.
 - A held cue never fires if the performer jumps away before it's clear where they were, unless they
   are found further on in a repeat that was being held. Then its held cues fire late, and the others
-  before that place are skipped. That's so even if the follower was never lost on the way.
+  before that place are skipped. That's so even if the follower was never lost on the way. If it was torn
+  between several places in the passage, the nearest before that place counts.
 - A passage is only finished while the place that jumps are measured from is at or past its end, or
   just before a first ending that's to be left out and runs to that end. So a performer who is found
   in its second half, and then jumps on back to its first, starts no pass.

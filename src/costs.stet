@@ -28,6 +28,9 @@ const worst_place = 4000
 // A candidate that trails the best by more than this is never kept.
 pub const widest_beam = returning + worst_place + slip
 
+// A rival that's this close leaves the follower torn, however little confidence its user asks for.
+pub const close_margin = 100
+
 // The most that an observation costs during an aside. It's less than a slip, so that a run of
 // symbols that fit nowhere is taken for an aside.
 pub const worst_aside = 280 + unknown_timing

@@ -1,59 +1,51 @@
-// Says which held repeats a jump to each symbol would bear out.
+// Says which held repeats a jump would bear out.
 //
 // A repeat is held while it sounds like going on. A performer who is then found further on in its
 // passage has taken it, though a jump doesn't otherwise settle which candidate it was made from.
 
 import ./candidate { Candidate }
+import ./costs { close_margin }
 import ./trail { Trail }
 
-// The symbols have to be asked about in order, so that a whole search sorts through the candidates
-// only once.
-pub type HeldRepeats {
-  // Those that are beyond the last symbol that was asked about, with the earliest last.
-  ahead: List<Candidate>,
+// The candidates that the follower is torn between, unless none is inside a repeat that it has
+// taken. They're in the script's order, and the likelier comes last at one position.
+//
+// A run of misses is part of the aside or the jump, so only candidates from before it count.
+pub fn contenders(candidates: [Candidate], confidence_needed: F64) -> List<Candidate> {
+  proved require every candidate in candidates { candidate.cost <= costs.widest_beam }
 
-  // The others, with the nearest last, and of those the likeliest.
-  behind: List<Candidate>,
-}
-
-pub fn HeldRepeats.new(holders: [Candidate]) -> HeldRepeats {
-  claim every candidate: Candidate {
-    if result.has(candidate) {
-      any holder in holders { identical(holder, candidate) }
-    }
+  claim every contender in result {
+    not contender.has_unheard_time()
+      and any candidate in candidates { identical(candidate, contender) }
   }
 
-  ahead = holders.sorted_by(holder => (-holder.position, holder.cost_to_leave()))
-  HeldRepeats { ahead, behind: [] }
-}
-
-// The trail that a jump to the symbol carries on.
-pub fn HeldRepeats.trail_to(edit self, symbol: Int) -> Trail? {
-  claim every candidate: Candidate {
-    if @has(candidate) { (old self).has(candidate) }
+  var lowest = costs.widest_beam + costs.leaving, is_any_held = false
+  for candidate in candidates {
+    if candidate.misses > 0 { continue }
+    lowest = min(lowest, candidate.cost_to_leave())
+    if candidate.position < candidate.trail.repeated_to() { is_any_held = true }
   }
 
+  if not is_any_held { return [] }
+
+  likely = candidates.filter(candidate => {
+    trailing = candidate.cost_to_leave() - lowest
+    candidate.misses == 0
+      and not candidate.has_unheard_time()
+      and (trailing <= close_margin or 1.0 / (1.0 + costs.weight(trailing)) < confidence_needed)
+  })
+
+  likely.sorted_by(candidate => (candidate.position, -candidate.cost_to_leave()))
+}
+
+// The trail that a jump to the symbol carries on. It's the nearest contender's behind the symbol,
+// if that has taken a repeat around both.
+pub fn trail_to(symbol: Int, in_order: [Candidate]) -> Trail? {
   claim if result is some(trail) {
-    any holder in @behind { identical(holder.trail, trail) }
+    any contender in in_order { identical(contender.trail, trail) }
   }
 
-  while @ahead.last() is some(holder) and holder.position <= symbol {
-    decreases @ahead.size
-
-    @behind.push(holder)
-    _ = @ahead.pop()
-  }
-
-  while @behind.last() is some(holder) and holder.trail.repeated_to() <= symbol {
-    decreases @behind.size
-
-    _ = @behind.pop()
-  }
-
-  @behind.last()?.trail
-}
-
-pub spec fn HeldRepeats.has(self, candidate: Candidate) -> Bool {
-  (any holder in @ahead { identical(holder, candidate) })
-    or any holder in @behind { identical(holder, candidate) }
+  nearest =
+    try in_order.get(in_order.partition_point(contender => contender.position <= symbol) - 1)
+  if symbol < nearest.trail.repeated_to() { nearest.trail } else { none }
 }

@@ -7,8 +7,8 @@ import ./candidate {
   Candidate, after_jump, marks_of, max_misses, max_restated, timing_cost, trail_after_turn,
   trail_through,
 }
-import ./costs { Mismatch }
-import ./held_repeats { HeldRepeats }
+import ./costs { Mismatch, close_margin }
+import ./held_repeats
 import ./landings { Landings, Restart, is_in_first_half }
 import ./lead_ins { LeadIns }
 import ./origin { Origin }
@@ -25,9 +25,6 @@ const search_margin = 100
 // An aside costs the same for every candidate, so those that trail would never be dropped by the
 // beam. Only the ones that are this close to the best aside are kept.
 const aside_beam = 600
-
-// A rival that's this close leaves the follower torn, however little confidence its user asks for.
-const close_margin = 100
 
 // A short jump back that takes a repeat. In a long script it costs more than extra symbols and a
 // slip to the same place, so it loses as a candidate. It's kept here so that its repeat still
@@ -539,15 +536,9 @@ fn Search.search_widely<Symbol: Owned>(
 
   cost = Int(jump_cost(leaving_cost, @layout))
   var landings = @landings(@restarts, times), mean_weight = 0.0
-  var held = HeldRepeats(@holders(confidence_needed))
+  contenders = held_repeats.contenders(@candidates, confidence_needed)
   for symbol in 0..@layout.size {
     invariant landings.may_be_asked(symbol) and @may_use(landings, times)
-    invariant every holder: Candidate {
-      if held.has(holder) {
-        not holder.has_unheard_time()
-          and any candidate in @candidates { identical(candidate, holder) }
-      }
-    }
 
     // This step only makes the proof quicker.
     invariant every at: Int {
@@ -576,7 +567,7 @@ fn Search.search_widely<Symbol: Owned>(
 
     mismatch_cost = mismatch(symbols[symbol])
     if not costs.is_alike(mismatch_cost) { continue }
-    trail = held.trail_to(symbol)
+    trail = held_repeats.trail_to(symbol, contenders)
     taken = if trail is none { landings.repeat_at(symbol) } else { none }
     pool.offer(
       after_jump(trail else Trail(), symbol, taken, cost + mismatch_cost, @layout, times, now)
@@ -592,24 +583,6 @@ fn Search.search_widely<Symbol: Owned>(
   }
 
   mean_weight
-}
-
-// The candidates that are inside a repeat that they've taken, and are likely enough to leave the
-// follower torn. A run of misses is part of the aside or the jump, so those are taken from before
-// it.
-fn Search.holders(self, confidence_needed: F64) -> List<Candidate> {
-  var lowest = Int.max_value()
-  for candidate in @candidates {
-    if candidate.misses == 0 { lowest = min(lowest, candidate.cost_to_leave()) }
-  }
-
-  @candidates.filter(candidate => {
-    trailing = candidate.cost_to_leave() - lowest
-    candidate.misses == 0
-      and candidate.position < candidate.trail.repeated_to()
-      and not candidate.has_unheard_time()
-      and (trailing <= close_margin or 1.0 / (1.0 + costs.weight(trailing)) < confidence_needed)
-  })
 }
 
 fn Search.landings(self, restarts: [Restart], times: Times) -> Landings {

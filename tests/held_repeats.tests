@@ -88,3 +88,10 @@ test "a repeat around the place where the performer is found counts, with those 
   _ = stage.perform(passage)
   expect stage.reports("abcbcdexxxxxklmnop") == "[b2][b3][o2]"
 }
+
+test "a repeat isn't borne out by going on from a twin in its second half" {
+  letters = "abCHORUSLINEcdefghijklmnCHORUSLINEopqrstuvw0123456789"
+  var stage = Stage(letters, cued: "R", repeats: [Repeat { from: 0, to: 43 }])
+  _ = stage.perform(letters)
+  expect stage.reports("CHORUSLINE??????pqrstuvw") == ""
+}
