@@ -1,6 +1,7 @@
 // The place that a jump or a placing is measured from, to tell whether it takes a repeat.
 
 import ./candidate { max_omitted }
+import ./landings { is_in_first_half }
 import ./route
 import ./script { Layout, Repeat }
 import ./times { Times }
@@ -29,10 +30,9 @@ pub fn Origin.finished_from(self, first: Int, layout: Layout, times: Times) -> L
 // that start together, it's the one that leaves out the fewest symbols, and then the longest.
 pub fn Origin.turns(self, layout: Layout, times: Times) -> Map<Int, Repeat> {
   claim every first, repeat in result {
-    first == repeat.from
-      and layout.repeats.has(repeat)
+    layout.repeats.has(repeat)
       and @may_go_back_to(repeat, times)
-      and @is_near_end_of(repeat, layout.repeats)
+      and @may_land_in(repeat, first, layout.repeats)
   }
 
   var turns = Map<Int, Repeat>(), nearest = @position, furthest = @finished_to
@@ -57,8 +57,18 @@ pub fn Origin.may_go_back_to(self, repeat: Repeat, times: Times) -> Bool {
   repeat.from < @heard_to and repeat.is_permitted_in(times.of(repeat))
 }
 
+// The symbol is in the first half of a finished passage, or is the first of one that nearly is.
+pub spec fn Origin.may_land_in(self, repeat: Repeat, symbol: Int, repeats: [Repeat]) -> Bool {
+  opaque
+
+  claim if result { repeat.from <= symbol < repeat.to }
+
+  (repeat.to <= @finished_to and is_in_first_half(repeat, symbol))
+    or (symbol == repeat.from < repeat.to and @is_near_end_of(repeat, repeats))
+}
+
 // It's inside the passage, and at most two symbols short of its end or of a first ending.
-pub spec fn Origin.is_near_end_of(self, repeat: Repeat, repeats: [Repeat]) -> Bool {
+spec fn Origin.is_near_end_of(self, repeat: Repeat, repeats: [Repeat]) -> Bool {
   repeat.from < @position
     and (repeat.to <= @finished_to + 2 or any passage in repeats {
       passage.first_ending is some(start) and @finished_to < start <= @finished_to + 2

@@ -109,7 +109,7 @@ pub fn Search.advance<Symbol: Owned>(
 ) {
   require symbols.size == @layout.size, @is_before(now)
 
-  claim identical(@layout, old @layout) and @origin == old @origin and @observed_at == now
+  claim identical(@layout, old @layout) and identical(@origin, old @origin) and @observed_at == now
   claim @unheard_passages == old @unheard_passages
   claim if @leader().is_flawless { @leader().cost == 0 and not @leader().is_placed }
   claim if (old self).keeps_count(times) { @keeps_count(times) }
@@ -270,6 +270,16 @@ pub fn Search.advance<Symbol: Owned>(
     every cost: Int {
       if after_moves.has_within(at, false, cost) { pool.has_within(at, false, cost) }
     }
+  }
+
+  prove every repeat: Repeat {
+    if pool.has_heard_again(repeat) and not @has_heard_again(repeat) {
+      is_heard_in(repeat, symbols, mismatch)
+    }
+  }
+
+  prove every repeat: Repeat {
+    if @is_jump_back(repeat, symbols, mismatch) { is_heard_in(repeat, symbols, mismatch) }
   }
 
   // The beam has room for a jump, and for one slip after it.
@@ -567,11 +577,7 @@ fn Search.search_widely<Symbol: Owned>(
 
     mismatch_cost = mismatch(symbols[symbol])
     if not costs.is_alike(mismatch_cost) { continue }
-    trail = held_repeats.trail_to(symbol, contenders)
-    taken = if trail is none { landings.repeat_at(symbol) } else { none }
-    pool.offer(
-      after_jump(trail else Trail(), symbol, taken, cost + mismatch_cost, @layout, times, now)
-    )
+    pool.offer(@jump_to(symbol, cost + mismatch_cost, edit landings, contenders, times, now))
 
     stride: Stride? = if symbol > 0 and not @is_just_placed() and @observed_at is some(since) {
       Stride { written: @layout.length_of(symbol - 1), taken: now - since }
@@ -583,6 +589,50 @@ fn Search.search_widely<Symbol: Owned>(
   }
 
   mean_weight
+}
+
+// A jump's trail starts afresh, unless it bears out a repeat that was being held.
+fn Search.jump_to(
+  self,
+  symbol: Size,
+  cost: Size,
+  edit landings: Landings,
+  contenders: [Candidate],
+  times: Times,
+  now: Duration,
+) -> Candidate {
+  require symbol < @layout.size
+  proved require landings.may_be_asked(symbol) and @may_use(landings, times)
+  proved require every contender in contenders {
+    not contender.has_unheard_time()
+      and any candidate in @candidates { identical(candidate, contender) }
+  }
+
+  claim landings.may_be_asked(symbol + 1) and @may_use(landings, times)
+  claim result.position == symbol + 1 and result.cost == cost and result.fits(@layout, now)
+  claim not result.is_flawless and not result.is_aside
+  claim if @keeps_count(times) { result.keeps_count(@layout, times) }
+  claim every at: Int {
+    if result.could_fire(at) { @could_fire(at) or at - 3 <= symbol <= at }
+  }
+
+  claim every repeat: Repeat {
+    if result.has_taken(repeat) and not @has_taken(repeat) {
+      @layout.repeats.has(repeat) and @may_land_in(repeat, symbol)
+    }
+  }
+
+  claim every repeat: Repeat {
+    if result.has_heard_again(repeat) {
+      @has_heard_again(repeat) or repeat.from <= symbol < repeat.to
+    }
+  }
+
+  if held_repeats.trail_to(symbol, contenders) is some(held) {
+    return after_jump(held, symbol, none, cost, @layout, times, now)
+  }
+
+  after_jump(Trail(), symbol, landings.repeat_at(symbol), cost, @layout, times, now)
 }
 
 fn Search.landings(self, restarts: [Restart], times: Times) -> Landings {
@@ -834,9 +884,10 @@ pub fn Search.confirm(edit self, times: Times) -> List<Mark> {
   if takes_repeat {
     @candidates.truncate(1)
     @restarts.clear()
+  } else {
+    @settle_rivals()
   }
 
-  @settle_rivals()
   marks
 }
 
@@ -844,11 +895,39 @@ pub fn Search.confirm(edit self, times: Times) -> List<Mark> {
 // can't fire other cues with them. But those just after a passage may still turn out to be its
 // opening.
 fn Search.settle_rivals(edit self) {
+  claim identical(self, Search { ..old self, candidates: @candidates })
+  claim identical(@leader(), (old self).leader())
+  claim every position: Int {
+    if (old self).is_certain_at(position) { @is_certain_at(position) }
+  }
+
+  claim every at: Int {
+    if @could_fire(at) { (old self).could_fire(at) }
+  }
+
+  claim every repeat: Repeat {
+    (if @has_taken(repeat) { (old self).has_taken(repeat) })
+      and if @has_heard_again(repeat) { (old self).has_heard_again(repeat) }
+  }
+
+  claim every times: Times {
+    if (old self).keeps_count(times) { @keeps_count(times) }
+  }
+
   position = @leader().position
   openings = @layout.repeats_ending(position - max_misses, position - 1)
-    .map(repeat => { Repeat { from: repeat.from, to: repeat.from + max_misses } })
+    .map(repeat => Repeat { from: repeat.from, to: repeat.from + max_misses })
 
-  for edit rival in @candidates[1..] { rival.trail.settle(openings) }
+  for index in 1..@candidates.size {
+    invariant @candidates.size == old @candidates.size and identical(@leader(), (old self).leader())
+    invariant every number, rival in @candidates {
+      was = (old self).candidates[number]
+      identical(rival, Candidate { ..was, trail: rival.trail })
+        and rival.trail.is_settled_from(was.trail)
+    }
+
+    @candidates[index].trail.settle(openings)
+  }
 }
 
 // Starts again, sure that the symbol is performed next. Returns the repeat that's taken by jumping
@@ -866,13 +945,17 @@ pub fn Search.place(edit self, symbol: Size, times: Times) -> Repeat? {
     @may_repeat(repeat, times)
       and (old self).may_land_in(repeat, symbol)
       and @unheard_passages.has(repeat)
+      and @origin.position == @origin.finished_to == symbol
   }
 
+  claim if (old self).is_placed_at(symbol) { result is none }
   claim if result is none { @origin == old @origin }
   claim every passage in old @unheard_passages { @unheard_passages.has(passage) }
 
+  // Placing it again where it stands isn't a jump.
   var landings = @landings([], times)
-  turn = landings.repeat_at(symbol)
+  is_again = @is_just_placed() and @leader().position == symbol
+  turn = if is_again { none } else { landings.repeat_at(symbol) }
 
   // Nothing has been heard in the time through that begins here.
   if turn is some(repeat) {
@@ -1038,10 +1121,8 @@ spec fn Search.may_repeat(self, repeat: Repeat, times: Times) -> Bool {
   @layout.repeats.has(repeat) and if repeat.count is some(count) { times.of(repeat) < count }
 }
 
-// The symbol is in the first half of a finished passage, or is the first of one that nearly is.
 pub spec fn Search.may_land_in(self, repeat: Repeat, symbol: Int) -> Bool {
-  (repeat.to <= @origin.finished_to and is_in_first_half(repeat, symbol))
-    or (symbol == repeat.from < repeat.to and @origin.is_near_end_of(repeat, @layout.repeats))
+  @origin.may_land_in(repeat, symbol, @layout.repeats)
 }
 
 // Its passages are ones that have been finished or nearly so, or may have been jumped to already.

@@ -1,7 +1,7 @@
 // What a candidate says has happened that matters to the cues. It's held here until the follower is
 // sure of that candidate.
 
-import ./script { Repeat }
+import ./script { Layout, Repeat }
 import ./times { Times, time_once_taken }
 
 pub type Mark =
@@ -35,7 +35,7 @@ type Link {
 pub fn Trail.new() -> Trail { Trail { latest: none } }
 
 pub fn Trail.add(edit self, mark: Mark, is_settled: Bool = false) {
-  claim @all() == (old self).all() + [mark]
+  claim @all() == (old self).all() + [mark] and @turns == old @turns
 
   repeated_to = max(@repeated_to(), if mark is :repeated(repeat) { repeat.to } else { 0 })
   @latest = Frozen.of(Link { mark, earlier: @latest, is_settled, repeated_to })
@@ -47,13 +47,29 @@ pub fn Trail.repeated_to(self) -> Int { @latest?.repeated_to else 0 }
 // Forgets the symbols that were performed since the trail was last settled, apart from those in the
 // parts of the script that are spared. Its repeats stay.
 pub fn Trail.settle(edit self, spared: [Repeat]) {
+  claim @is_settled_from(old self)
+
   var kept = List<Mark>()
   while @latest is some(link) and not link.is_settled {
+    invariant @turns == old @turns
+    invariant turns_in(@all()) + turns_in(kept.reversed()) == turns_in((old self).all())
+    invariant every mark in @all() { (old self).all().has(mark) }
+    invariant every mark in kept { (old self).all().has(mark) }
+
     if link.mark is :repeated(_) or link.mark.is_performance_in(spared) { kept.push(link.mark) }
     @latest = link.earlier
   }
 
-  for mark in reverse kept { @add(mark, is_settled: true) }
+  spec earlier = @all()
+  kept.reverse()
+  for index, mark in kept {
+    invariant @all() == earlier + kept[..index] and @turns == old @turns
+
+    @add(mark, is_settled: true)
+  }
+
+  prove turns_in(@all()) == turns_in((old self).all())
+  proof same_turns_count_alike(@all(), (old self).all())
 }
 
 // Counts a repeat that's being taken. A script without counts has no need of this.
@@ -143,6 +159,22 @@ pub spec fn Trail.keeps_count(self, repeats: [Repeat], times: Times) -> Bool {
   }
 }
 
+// It has no mark that the other hasn't, and has taken just the same repeats.
+pub spec fn Trail.is_settled_from(self, other: Trail) -> Bool {
+  (every mark in @all() { other.all().has(mark) })
+    and (every repeat: Repeat {
+      @all().count(mark => mark == :repeated(repeat))
+        == other.all().count(mark => mark == :repeated(repeat))
+    })
+    and every layout: Layout {
+      every times: Times {
+        if other.keeps_count(layout.repeats, times) { @keeps_count(layout.repeats, times) }
+      }
+    }
+}
+
+spec fn turns_in(marks: [Mark]) -> [Mark] { marks.filter(mark => mark is :repeated(_)) }
+
 // Each repeat among the marks has no count, or is taken before its last time through.
 pub spec fn are_permitted(marks: [Mark], times: Times) -> Bool {
   last = marks.last() else return true
@@ -181,6 +213,43 @@ proof fn only_turns_count(marks: [Mark], passages: [Repeat], times: Times) {
   claim if are_permitted(marks, times) { are_permitted(kept, times) }
 
   if not marks.is_empty() { only_turns_count(marks[..marks.size - 1], passages, times) }
+}
+
+proof fn same_turns_count_alike(marks: [Mark], others: [Mark]) {
+  require turns_in(marks) == turns_in(others)
+
+  claim every repeat: Repeat {
+    marks.count(mark => mark == :repeated(repeat))
+      == others.count(mark => mark == :repeated(repeat))
+  }
+
+  claim every times: Times {
+    are_permitted(marks, times) == are_permitted(others, times) and every passage: Repeat {
+      time_after(marks, passage, times) == time_after(others, passage, times)
+    }
+  }
+
+  symbols_are_no_matter(marks)
+  symbols_are_no_matter(others)
+}
+
+proof fn symbols_are_no_matter(marks: [Mark]) {
+  claim every repeat: Repeat {
+    turns_in(marks).count(mark => mark == :repeated(repeat))
+      == marks.count(mark => mark == :repeated(repeat))
+  }
+
+  claim every times: Times {
+    every passage: Repeat {
+      time_after(turns_in(marks), passage, times) == time_after(marks, passage, times)
+    }
+  }
+
+  claim every times: Times {
+    are_permitted(turns_in(marks), times) == are_permitted(marks, times)
+  }
+
+  if not marks.is_empty() { symbols_are_no_matter(marks[..marks.size - 1]) }
 }
 
 pub spec fn Mark.is_performance_of(self, at: Int) -> Bool {
