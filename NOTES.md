@@ -54,7 +54,8 @@
 - Only a permitted repeat starts a new pass, and only for the cues inside it. A performer who goes
   back anywhere else is followed, but no cue fires for a second time.
 - Once the follower is sure, the observations so far fire no more cues, even the ones that it took
-  for noise. Rule 13 has the exception.
+  for noise. Rule 13 has one exception, and the other is that the last of them may still fire the cue
+  of a symbol that it's more like.
 - A held cue never fires if the performer jumps away before it's clear where they were, unless they
   are found further on in a repeat that was being held. Then its held cues fire late, and the others
   before that place are skipped. That's so even if the follower was never lost on the way. If it was torn

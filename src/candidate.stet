@@ -35,6 +35,9 @@ pub data Candidate {
   // How many observations in a row it has taken for wrong or extra symbols.
   misses: Size = 0,
 
+  // How unlike its last symbol the last observation was. It's a slip if it took that for no symbol.
+  mismatch: Mismatch = costs.slip,
+
   // The position after the last symbol that was heard, which means that the observation was like
   // it.
   heard_to: Size = 0,
@@ -375,6 +378,7 @@ internal fn Candidate.after_move(
     cost: if is_flawless { 0 } else { @cost + move_cost + departure_cost + mismatch },
     is_flawless,
     misses: if is_alike { 0 } else { @misses + 1 },
+    mismatch,
     heard_to: if is_alike { move.symbol + 1 } else { @heard_to },
     unheard_turn: if is_alike {
       none
@@ -414,6 +418,7 @@ pub fn after_jump(
   symbol: Size,
   repeat: Repeat?,
   cost: Size,
+  mismatch: Mismatch,
   layout: Layout,
   times: Times,
   now: Duration,
@@ -429,7 +434,7 @@ pub fn after_jump(
   claim result.is_twin_of(Candidate { position: 0, cost, performed_at: now })
 
   trail = trail_through(earlier, repeat, symbol, layout, times, now)
-  Candidate { position: symbol + 1, cost, heard_to: symbol + 1, performed_at: now, trail }
+  Candidate { position: symbol + 1, cost, mismatch, heard_to: symbol + 1, performed_at: now, trail }
 }
 
 pub fn trail_through(
@@ -472,7 +477,14 @@ internal fn Candidate.after_extra(self) -> Candidate? {
   if not @may_miss() { return none }
 
   cost = @cost + costs.slip + costs.unknown_timing
-  Candidate { ..self, cost, is_flawless: false, misses: @misses + 1, stride: none }
+  Candidate {
+    ..self,
+    cost,
+    is_flawless: false,
+    misses: @misses + 1,
+    mismatch: costs.slip,
+    stride: none,
+  }
 }
 
 // Takes an observation to be the start of an aside, or more of one.

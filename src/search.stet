@@ -577,7 +577,9 @@ fn Search.search_widely<Symbol: Owned>(
 
     mismatch_cost = mismatch(symbols[symbol])
     if not costs.is_alike(mismatch_cost) { continue }
-    pool.offer(@jump_to(symbol, cost + mismatch_cost, edit landings, contenders, times, now))
+    pool.offer(
+      @jump_to(symbol, cost + mismatch_cost, mismatch_cost, edit landings, contenders, times, now)
+    )
 
     stride: Stride? = if symbol > 0 and not @is_just_placed() and @observed_at is some(since) {
       Stride { written: @layout.length_of(symbol - 1), taken: now - since }
@@ -596,6 +598,7 @@ fn Search.jump_to(
   self,
   symbol: Size,
   cost: Size,
+  mismatch: Mismatch,
   edit landings: Landings,
   contenders: [Candidate],
   times: Times,
@@ -629,10 +632,10 @@ fn Search.jump_to(
   }
 
   if held_repeats.trail_to(symbol, contenders) is some(held) {
-    return after_jump(held, symbol, none, cost, @layout, times, now)
+    return after_jump(held, symbol, none, cost, mismatch, @layout, times, now)
   }
 
-  after_jump(Trail(), symbol, landings.repeat_at(symbol), cost, @layout, times, now)
+  after_jump(Trail(), symbol, landings.repeat_at(symbol), cost, mismatch, @layout, times, now)
 }
 
 fn Search.landings(self, restarts: [Restart], times: Times) -> Landings {
@@ -893,7 +896,7 @@ pub fn Search.confirm(edit self, times: Times) -> List<Mark> {
 
 // The observations so far have been taken for the leader's symbols, so a rival that wins later
 // can't fire other cues with them. But those just after a passage may still turn out to be its
-// opening.
+// opening, and the last may be a rival's symbol if it's more like that.
 fn Search.settle_rivals(edit self) {
   claim identical(self, Search { ..old self, candidates: @candidates })
   claim identical(@leader(), (old self).leader())
@@ -926,7 +929,12 @@ fn Search.settle_rivals(edit self) {
         and rival.trail.is_settled_from(was.trail)
     }
 
-    @candidates[index].trail.settle(openings)
+    end = @candidates[index].position
+    if @candidates[index].mismatch < @leader().mismatch {
+      @candidates[index].trail.settle(openings + [Repeat { from: end - 1, to: end }])
+    } else {
+      @candidates[index].trail.settle(openings)
+    }
   }
 }
 

@@ -1,6 +1,6 @@
 // Jumps that could be read as a run of slips, which would fire cues that nobody performed.
 
-import follow { Cue, Follower, Outcome, Repeat, Script }
+import follow { Cue, Follower, Likeness, Outcome, Repeat, Script }
 import random
 import ./as_written { road_map }
 import ./stage { Stage }
@@ -123,4 +123,20 @@ test "from three or more short of its end, going back to before a passage is onl
 test "a retake from near a first ending doesn't leave it early for a repeat around it" {
   repeats = [Repeat { from: 4, to: 14 }, Repeat { from: 6, to: 14, count: 2, first_ending: 10 }]
   check_retake(each(30, 20_000), repeats, each(7..12), each(0..3), each(1..4))
+}
+
+fn by_pitch(written: Int, observed: Int) -> Likeness {
+  if written == observed { 1.0 } else if (written - observed).abs() == 1 { 0.6 } else { 0.0 }
+}
+
+test "a symbol that was only taken for one that it's nearly like still fires its own cue" {
+  script = Script<Int> { symbols: [10, 20, 30, 31, 40, 50, 60], cues: [Cue { at: 3, name: "31" }] }
+  var follower = Follower(script, by_pitch), seen = List<(Int, Outcome)>()
+  for index, symbol in [10, 20, 31, 40, 50, 60] {
+    update = follower.observe(symbol, index * 1s)
+    if symbol == 31 { expect update.state == :following and update.position == 3 }
+    for report in update.reports { seen.push((symbol, report.outcome)) }
+  }
+
+  expect seen == [(50, :due(2s))]
 }
