@@ -54,12 +54,12 @@
 - Only a permitted repeat starts a new pass, and only for the cues inside it. A performer who goes
   back anywhere else is followed, but no cue fires for a second time.
 - Once the follower is sure, the observations so far fire no more cues, even the ones that it took
-  for noise. Rule 13 has one exception, and the other is that the last of them may still fire the cue
-  of a symbol that it's more like.
+  for noise. Rule 13 has one exception, and the other is that the last of them may still fire the
+  cue of a symbol that it's more like.
 - A held cue never fires if the performer jumps away before it's clear where they were, unless they
   are found further on in a repeat that was being held. Then its held cues fire late, and the others
-  before that place are skipped. That's so even if the follower was never lost on the way. If it was torn
-  between several places in the passage, the nearest before that place counts.
+  before that place are skipped. That's so even if the follower was never lost on the way. If it was
+  torn between several places in the passage, the nearest before that place counts.
 - A passage is only finished while the place that jumps are measured from is at or past its end, or
   just before a first ending that's to be left out and runs to that end. So a performer who is found
   in its second half, and then jumps on back to its first, starts no pass.
