@@ -855,6 +855,7 @@ pub fn Search.confirm(edit self, times: Times) -> List<Mark> {
 
   claim if (old self).keeps_count(times) { @keeps_count(times) and are_permitted(result, times) }
 
+  claim if @has_tie() { (old self).has_tie() }
   claim @unheard_passages == old @unheard_passages
   claim @confirmed == @leader().position and @observed_at == old @observed_at
   claim @origin == old @origin
@@ -900,6 +901,7 @@ pub fn Search.confirm(edit self, times: Times) -> List<Mark> {
 fn Search.settle_rivals(edit self) {
   claim identical(self, Search { ..old self, candidates: @candidates })
   claim identical(@leader(), (old self).leader())
+  claim if @has_tie() { (old self).has_tie() }
   claim every position: Int {
     if (old self).is_certain_at(position) { @is_certain_at(position) }
   }
@@ -929,12 +931,9 @@ fn Search.settle_rivals(edit self) {
         and rival.trail.is_settled_from(was.trail)
     }
 
-    end = @candidates[index].position
-    if @candidates[index].mismatch < @leader().mismatch {
-      @candidates[index].trail.settle(openings + [Repeat { from: end - 1, to: end }])
-    } else {
-      @candidates[index].trail.settle(openings)
-    }
+    is_more_alike = @candidates[index].mismatch < @leader().mismatch
+    spared: Int? = if is_more_alike { @candidates[index].position - 1 } else { none }
+    @candidates[index].trail.settle(openings, spared)
   }
 }
 

@@ -44,9 +44,9 @@ pub fn Trail.add(edit self, mark: Mark, is_settled: Bool = false) {
 // The furthest end of a repeat that it has taken, or 0 if there's none.
 pub fn Trail.repeated_to(self) -> Int { @latest?.repeated_to else 0 }
 
-// Forgets the symbols that were performed since the trail was last settled, apart from those in the
-// parts of the script that are spared. Its repeats stay.
-pub fn Trail.settle(edit self, spared: [Repeat]) {
+// Forgets the symbols that were performed since the trail was last settled, apart from any in these
+// parts of the script or at the symbol that's spared. Its repeats stay.
+pub fn Trail.settle(edit self, parts: [Repeat], spared: Int?) {
   claim @is_settled_from(old self)
 
   var kept = List<Mark>()
@@ -56,7 +56,10 @@ pub fn Trail.settle(edit self, spared: [Repeat]) {
     invariant every mark in @all() { (old self).all().has(mark) }
     invariant every mark in kept { (old self).all().has(mark) }
 
-    if link.mark is :repeated(_) or link.mark.is_performance_in(spared) { kept.push(link.mark) }
+    is_forgotten = link.mark is :performed(symbol, _)
+      and spared != symbol
+      and not link.mark.is_performance_in(parts)
+    if not is_forgotten { kept.push(link.mark) }
     @latest = link.earlier
   }
 
