@@ -11,7 +11,7 @@ import ./trail { Trail }
 // taken. They're in the script's order, and the likelier comes last at one position.
 //
 // A run of misses is part of the aside or the jump, so only candidates from before it count.
-pub fn contenders(candidates: [Candidate], confidence_needed: F64) -> List<Candidate> {
+internal fn contenders(candidates: [Candidate], confidence_needed: F64) -> List<Candidate> {
   proved require every candidate in candidates { candidate.cost <= costs.widest_beam }
 
   claim every contender in result {

@@ -133,7 +133,7 @@ pub fn without_symbols_in(take marks: List<Mark>, passages: [Repeat]) -> List<Ma
   claim every times: Times {
     if are_permitted(old marks, times) { are_permitted(result, times) }
   } by {
-    only_turns_count(old marks, passages, times)
+    same_turns_count_alike(old marks, result)
   }
 
   if passages.is_empty() { return marks }
@@ -204,18 +204,6 @@ pub proof fn passes_are_times(marks: [Mark], only: Repeat, at: Int, times: Times
     time_after(marks, only, times)
       == times.of(only) + marks.count(mark => mark.is_repeat_around(at))
   }
-}
-
-proof fn only_turns_count(marks: [Mark], passages: [Repeat], times: Times) {
-  spec kept = marks.filter(mark => not mark.is_performance_in(passages))
-
-  claim every passage: Repeat {
-    time_after(kept, passage, times) == time_after(marks, passage, times)
-  }
-
-  claim if are_permitted(marks, times) { are_permitted(kept, times) }
-
-  if not marks.is_empty() { only_turns_count(marks[..marks.size - 1], passages, times) }
 }
 
 proof fn same_turns_count_alike(marks: [Mark], others: [Mark]) {
