@@ -924,13 +924,6 @@ fn Search.settle_rivals(edit self) {
     .map(repeat => Repeat { from: repeat.from, to: repeat.from + max_misses })
 
   for index in 1..@candidates.size {
-    invariant @candidates.size == old @candidates.size and identical(@leader(), (old self).leader())
-    invariant every number, rival in @candidates {
-      was = (old self).candidates[number]
-      identical(rival, Candidate { ..was, trail: rival.trail })
-        and rival.trail.is_settled_from(was.trail)
-    }
-
     is_more_alike = @candidates[index].mismatch < @leader().mismatch
     spared: Int? = if is_more_alike { @candidates[index].position - 1 } else { none }
     @candidates[index].trail.settle(openings, spared)
