@@ -1,15 +1,5 @@
 # Notes
 
-## Open questions about the spec
-- **Is a slip just after a placing measured from the placing?** Here it is, and only jumps and
-  placings are measured from where the performer was last heard. So a performer who is placed at a
-  passage's last symbol, and is next heard at its first, takes the repeat. And one who has finished
-  it, is placed just before it and is next heard at its first symbol, takes none.
-- **Is a performer just before a first ending near the end of a repeat around it?** Here that's only
-  if the ending is to be left out. Otherwise going straight back to the outer repeat's start takes
-  it, as leaving the inner passage early, but going there after an aside or by a placing doesn't.
-  An ending that's to be left out doesn't count in "more than half of the passage" either.
-
 ## Rules that must always hold
 1. No cue fires twice in one pass.
 2. A cue that the performer jumped over is reported as skipped. It doesn't fire, and it's never
@@ -63,6 +53,10 @@
 - A passage is only finished while the place that jumps are measured from is at or past its end, or
   just before a first ending that's to be left out and runs to that end. So a performer who is found
   in its second half, and then jumps on back to its first, starts no pass.
+- A performer just before a first ending is only near the end of a repeat around it if that ending
+  is to be left out. Otherwise going straight back to the outer repeat's start takes it, as leaving
+  the inner passage early, but going there after an aside or by a placing doesn't. An ending that's
+  to be left out doesn't count in "more than half of the passage" either.
 - If several passages start at the symbol that's gone back to, the one whose end the performer is
   at or least short of is repeated, ahead of any that ended earlier.
 - A jump back to a passage that was all wrong, or was jumped over, is a repeat if something after
@@ -109,6 +103,10 @@
   beyond.
 - A placed performer is past any passage's end, and inside any first ending, that's just before the
   symbol. That holds through extra symbols and asides, and to go another way is a slip or a jump.
+- A slip just after a placing is measured from the placing. Only jumps and placings are measured
+  from where the performer was last heard. So a performer who is placed at a passage's last symbol,
+  and is next heard at its first, takes the repeat. And one who has finished it, is placed just
+  before it and is next heard at its first symbol, takes none.
 - The operator's word isn't hearing. A placing that takes no repeat neither finishes a passage nor
   undoes its being finished, and nor do wrong symbols after it.
 - After a placing that takes a repeat, that passage's cues can't fire until some of it has been
