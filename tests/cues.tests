@@ -65,3 +65,19 @@ test "cues may be given in any order, and may share a symbol" {
   expect update.due() == [bell, lamp] and update.skipped() == [fog]
   expect update.reports.map(report => report.number) == [0, 1, 2]
 }
+
+test "a held cue is skipped if the follower is meanwhile sure of another reading" {
+  var stage = Stage("abbcbdefgh", cued: "c")
+  _ = stage.perform("a")
+  _ = stage.perform("b", 2s)
+  expect stage.after("c").state == :torn
+
+  update = stage.after("b")
+  expect update.state == :following and update.position == 3 and update.reports.is_empty()
+  expect stage.transcript("defgh") == "de(c)fgh"
+}
+
+test "the same cue fires late if the timing doesn't favor that other reading" {
+  var stage = Stage("abbcbdefgh", cued: "c")
+  expect stage.timed_transcript("abcbdefgh") == "abcb[c]+1sdefgh"
+}

@@ -140,3 +140,19 @@ test "a symbol that was only taken for one that it's nearly like still fires its
 
   expect seen == [(50, :due(2s))]
 }
+
+test "a retake from just before a passage takes no repeat, though its opening is misheard" {
+  var stage = Stage("abcdefghijklmnopqrst", cued: "ci", repeats: [Repeat { from: 2, to: 9 }])
+  expect stage.timed_transcript("abcdefbxxcdefghijkl") == "abc[c]defbxxcdefghi[i]jkl"
+}
+
+test "all three symbols after a passage may be taken for its opening" {
+  var symbols = "abcdefghijklmnopqrst"
+  for other in 0..500 {
+    symbols.push_char(Char.of(u32(0x100 + other)) else panic("it's a letter"))
+  }
+
+  var stage = Stage(symbols, cued: "cde", repeats: [Repeat { from: 2, to: 10 }])
+  expect stage.timed_transcript("abcdefghijklmfghijklm")
+    == "abc[c]d[d]e[e]fghijklmfghi[c2]+6s[d2]+5s[e2]+4sjklm"
+}

@@ -95,3 +95,20 @@ test "a repeat isn't borne out by going on from a twin in its second half" {
   _ = stage.perform(letters)
   expect stage.reports("CHORUSLINE??????pqrstuvw") == ""
 }
+
+test "a turn from one symbol short counts if the performer is lost and then found further on" {
+  var stage = Stage("abcdefghijklmnopqrst", cued: "ci", repeats: [Repeat { from: 2, to: 9 }])
+  expect stage.timed_transcript("abcdefghcxxxxghijklm")
+    == "abc[c]defghcxxxxghij(i)[c2]+8s[i2]+1sklm"
+}
+
+test "a held repeat doesn't count if the performer is found on the first symbol after its passage" {
+  script = Script<Char> {
+    symbols: "abcdefdeghijklmnopqrst".char_list(),
+    cues: [Cue { at: 3, name: "d" }, Cue { at: 5, name: "f" }],
+    repeats: [Repeat { from: 3, to: 6 }],
+  }
+
+  var stage = Stage { follower: Follower(script, follow.exact) }
+  expect stage.reports("abcdefdexxxxdeghijk") == "[d][f]"
+}

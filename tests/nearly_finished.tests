@@ -110,3 +110,13 @@ test "a jump that lands before a first ending that's left out isn't one to the p
   _ = stage.perform("abcdefgcdehij" + each("", "k") + "xyxyxyxy")
   expect stage.reports("ehijklmn") == ""
 }
+
+test "from before a first ending that's to come, only going straight back takes a repeat around it" {
+  var stage = Stage(letters, cued: "a", repeats: [Repeat { from: 0, to: 10 }, verse])
+  expect stage.reports("abcdefg") == "[a]"
+
+  manner = each(Manner.all)
+  if manner is :after_aside { expect stage.reports("xyxyxy") == "" }
+  if manner is :by_placing { expect stage.place(0) == "" }
+  expect stage.reports("abcd") == if manner is :straight { "[a2]" } else { "" }
+}

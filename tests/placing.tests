@@ -117,3 +117,21 @@ test "README.md's minuet is followed from its fifth bar" {
   expect stage.follower.place(4).skipped().map(cue => cue.at) == [1]
   expect stage.perform("ABEF").map(update => update.due().map(cue => cue.at)) == [[], [5], [], []]
 }
+
+test "a placing ends any doubt about the pace" {
+  var in_doubt = Stage(letters), sure = Stage(letters)
+  _ = in_doubt.perform("abcxyxyxy")
+  _ = sure.perform("abc")
+  sure.now = in_doubt.now
+
+  update = off_the_pace_from_d(in_doubt)
+  expect update.state == :torn and update.position == 7
+  expect update == off_the_pace_from_d(sure)
+}
+
+fn off_the_pace_from_d(take ready: Stage) -> Update {
+  var stage = ready
+  _ = stage.place(3)
+  _ = stage.perform("f")
+  stage.after("g", 3s)
+}

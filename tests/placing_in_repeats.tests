@@ -262,3 +262,14 @@ test "a poor likeness after a placing neither finishes a passage nor undoes that
   _ = stage.place(2)
   expect stage.reports("cdef") == expected
 }
+
+test "a slip just after a placing is measured from the placing" {
+  var invented = song("c f2 i k"), lost = song("c f2 i k")
+  _ = invented.perform("abc")
+  _ = invented.place(9)
+  expect invented.reports("def") == "(c2)[f2]"
+
+  _ = lost.perform("abcdefghij")
+  _ = lost.place(1)
+  expect lost.reports("cdefg") == ""
+}

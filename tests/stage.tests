@@ -56,11 +56,21 @@ pub fn Stage.after(edit self, letters: Str, gap: Duration = 1s) -> Update {
 
 // Performs the letters, and writes after each one the cues that it brought: [c] for one that fired,
 // and (c) for one that was skipped. After the first pass, the pass follows the name.
-pub fn Stage.transcript(edit self, letters: Str) -> Text {
+pub fn Stage.transcript(edit self, letters: Str) -> Text { @write_down(letters, describe) }
+
+// Like `transcript`, but a cue that fires late is followed by how late, as in [c]+2s.
+pub fn Stage.timed_transcript(edit self, letters: Str) -> Text {
+  @write_down(letters, report => match report.outcome {
+    :due(delay) if delay > 0s => "{describe(report)}+{delay}"
+    else => describe(report)
+  })
+}
+
+fn Stage.write_down(edit self, letters: Str, text_of: fn(CueReport) -> Text) -> Text {
   var text = ""
   for letter in letters.chars {
     text.push_char(letter)
-    for report in @after("{letter}").reports { text.add(describe(report)) }
+    for report in @after("{letter}").reports { text.add(text_of(report)) }
   }
 
   text
