@@ -8,7 +8,7 @@ import ./script {
   opens_a_repeat,
 }
 import ./times { Times }
-import ./trail { Mark, Trail }
+import ./trail { Trail, marks_of }
 
 // How far one slip reaches.
 pub const max_omitted = 2
@@ -103,7 +103,7 @@ fn moves_from(
   }
 
   claim every move in result { move.is_shorter_than_going_back(position) }
-  claim every move in result { may_take(move.repeat, trail, layout, times) }
+  claim every move in result { trail.may_take(move.repeat, layout, times) }
 
   claim reaches(result, max(position - 3, 0), min(position + 3, layout.size))
 
@@ -177,7 +177,7 @@ fn Leg.moves(self, position: Int, layout: Layout, trail: Trail, times: Times) ->
     move.fits(layout)
       and move.is_within_a_slip(position, layout)
       and move.is_shorter_than_going_back(position)
-      and may_take(move.repeat, trail, layout, times)
+      and trail.may_take(move.repeat, layout, times)
   }
 
   claim reaches(result, @at, min(@reach() + 1, layout.size))
@@ -322,7 +322,7 @@ internal fn Candidate.after_move(
   claim if result is some(moved) { moved.fits(layout, now) and not moved.is_placed }
   claim if result is some(moved)
       and @keeps_count(layout, times)
-      and may_take(move.repeat, @trail, layout, times) {
+      and @trail.may_take(move.repeat, layout, times) {
     moved.keeps_count(layout, times)
   }
 
@@ -369,7 +369,7 @@ internal fn Candidate.after_move(
   }
 
   departure_cost = if move.departs { costs.slip } else { 0 }
-  trail = trail_through(@trail, move.repeat, move.symbol, layout, times, now)
+  trail = @trail.through(move.repeat, move.symbol, layout, times, now)
 
   // A flawless performer may take any time that they like, so timing never argues with them.
   is_flawless = @is_flawless and move.is_as_written() and mismatch == 0
@@ -426,48 +426,15 @@ pub fn after_jump(
   require symbol < layout.size
 
   claim result.trail.all() == earlier.all() + marks_of(repeat, symbol, layout, now)
-  claim if earlier.keeps_count(layout.repeats, times) and may_take(repeat, earlier, layout, times) {
+  claim if earlier.keeps_count(layout.repeats, times) and earlier.may_take(repeat, layout, times) {
     result.keeps_count(layout, times)
   }
 
   claim result.times_around.is_empty()
   claim result.is_twin_of(Candidate { position: 0, cost, performed_at: now })
 
-  trail = trail_through(earlier, repeat, symbol, layout, times, now)
+  trail = earlier.through(repeat, symbol, layout, times, now)
   Candidate { position: symbol + 1, cost, mismatch, heard_to: symbol + 1, performed_at: now, trail }
-}
-
-pub fn trail_through(
-  take trail: Trail,
-  repeat: Repeat?,
-  symbol: Size,
-  layout: Layout,
-  times: Times,
-  now: Duration,
-) -> Trail {
-  claim result.all() == (old trail).all() + marks_of(repeat, symbol, layout, now)
-  claim if (old trail).keeps_count(layout.repeats, times)
-      and may_take(repeat, old trail, layout, times) {
-    result.keeps_count(layout.repeats, times)
-  }
-
-  var longer = trail
-  if repeat is some(taken) { longer = trail_after_turn(longer, taken, layout, times) }
-  if layout.has_cue(symbol) { longer.add(:performed(symbol, now)) }
-  longer
-}
-
-pub fn trail_after_turn(take trail: Trail, repeat: Repeat, layout: Layout, times: Times) -> Trail {
-  claim result.all() == (old trail).all() + [:repeated(repeat)]
-  claim if (old trail).keeps_count(layout.repeats, times)
-      and may_take(repeat, old trail, layout, times) {
-    result.keeps_count(layout.repeats, times)
-  }
-
-  var longer = trail
-  longer.add(:repeated(repeat))
-  if layout.has_counts() { longer.count_turn(repeat, times) }
-  longer
 }
 
 // Takes an observation to be something extra, which isn't in the script.
@@ -593,14 +560,6 @@ pub spec fn Candidate.keeps_count(self, layout: Layout, times: Times) -> Bool {
   @trail.keeps_count(layout.repeats, times)
 }
 
-// There's no repeat, or it's one of the script's and its count isn't used up.
-pub spec fn may_take(repeat: Repeat?, trail: Trail, layout: Layout, times: Times) -> Bool {
-  if repeat is some(taken) {
-    layout.repeats.has(taken)
-      and if taken.count is some(count) { trail.time_through(taken, times) < count }
-  }
-}
-
 // It begins at the position, or at the end of a first ending that a slip from there passes over.
 spec fn Leg.fits(self, position: Int, layout: Layout) -> Bool {
   0 <= position <= @at <= layout.size
@@ -681,11 +640,6 @@ spec fn takes(moves: [Move], repeat: Repeat) -> Bool {
   any move in moves {
     move.symbol == repeat.from and move.is_as_written() and move.repeat == repeat
   }
-}
-
-pub spec fn marks_of(repeat: Repeat?, symbol: Size, layout: Layout, now: Duration) -> [Mark] {
-  turns: [Mark] = if repeat is some(taken) { [:repeated(taken)] } else { [] }
-  if layout.has_cue(symbol) { turns + [:performed(symbol, now)] } else { turns }
 }
 
 // It holds a cue at this symbol, or could get there by taking up to three symbols to be wrong.

@@ -3,10 +3,7 @@
 // This is a beam search. It has no limit on the number of candidates, only on their cost, because
 // dropping one of two that tie would make the other look certain.
 
-import ./candidate {
-  Candidate, after_jump, marks_of, max_misses, max_restated, timing_cost, trail_after_turn,
-  trail_through,
-}
+import ./candidate { Candidate, after_jump, max_misses, max_restated, timing_cost }
 import ./costs { Mismatch, close_margin }
 import ./held_repeats
 import ./landings { Landings, Restart, is_in_first_half }
@@ -17,7 +14,7 @@ import ./pool { Pool }
 import ./route
 import ./script { Layout, Repeat, is_signposted, may_go_on, opens_a_repeat }
 import ./times { Times }
-import ./trail { Mark, Trail, are_permitted }
+import ./trail { Mark, Trail, are_permitted, marks_of }
 
 // The whole script is searched once the best candidate is this close to being off the script.
 const search_margin = 100
@@ -717,11 +714,7 @@ fn Search.open_short_jumps(self, times: Times) -> List<ShortJump> {
     invariant every repeat: Repeat { not landings.is_restarted(repeat) }
 
     if landings.repeat_at(at) is some(repeat) and not @has_landed_before(at, times) {
-      jumps.push(ShortJump {
-        position: at,
-        at,
-        trail: trail_after_turn(Trail(), repeat, @layout, times),
-      })
+      jumps.push(ShortJump { position: at, at, trail: Trail().after_turn(repeat, @layout, times) })
     }
   }
 
@@ -769,7 +762,7 @@ fn Search.short_jumps_after<Symbol: Owned>(
   var jumps = List<ShortJump>()
   for jump in @open_short_jumps(times) {
     if symbols.get(jump.at) is some(written) and costs.is_alike(mismatch(written)) {
-      trail = trail_through(jump.trail, none, jump.at, @layout, times, now)
+      trail = jump.trail.through(none, jump.at, @layout, times, now)
       position = jump.at + 1
       jumps.push(ShortJump {
         position,

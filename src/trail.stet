@@ -34,7 +34,41 @@ type Link {
 
 pub fn Trail.new() -> Trail { Trail { latest: none } }
 
-pub fn Trail.add(edit self, mark: Mark, is_settled: Bool = false) {
+// The trail once the symbol has been performed, which may be by taking a repeat.
+pub fn Trail.through(
+  take self,
+  repeat: Repeat?,
+  symbol: Size,
+  layout: Layout,
+  times: Times,
+  now: Duration,
+) -> Trail {
+  claim result.all() == (old self).all() + marks_of(repeat, symbol, layout, now)
+  claim if (old self).keeps_count(layout.repeats, times)
+      and (old self).may_take(repeat, layout, times) {
+    result.keeps_count(layout.repeats, times)
+  }
+
+  var longer = self
+  if repeat is some(taken) { longer = longer.after_turn(taken, layout, times) }
+  if layout.has_cue(symbol) { longer.add(:performed(symbol, now)) }
+  longer
+}
+
+pub fn Trail.after_turn(take self, repeat: Repeat, layout: Layout, times: Times) -> Trail {
+  claim result.all() == (old self).all() + [:repeated(repeat)]
+  claim if (old self).keeps_count(layout.repeats, times)
+      and (old self).may_take(repeat, layout, times) {
+    result.keeps_count(layout.repeats, times)
+  }
+
+  var longer = self
+  longer.add(:repeated(repeat))
+  if layout.has_counts() { longer.count_turn(repeat, times) }
+  longer
+}
+
+fn Trail.add(edit self, mark: Mark, is_settled: Bool = false) {
   claim @all() == (old self).all() + [mark] and @turns == old @turns
 
   repeated_to = max(@repeated_to(), if mark is :repeated(repeat) { repeat.to } else { 0 })
@@ -76,7 +110,7 @@ pub fn Trail.settle(edit self, parts: [Repeat], spared: Int?) {
 }
 
 // Counts a repeat that's being taken. A script without counts has no need of this.
-pub fn Trail.count_turn(edit self, repeat: Repeat, times: Times) {
+fn Trail.count_turn(edit self, repeat: Repeat, times: Times) {
   claim @all() == (old self).all()
   claim every passage: Repeat {
     @time_through(passage, times)
@@ -159,6 +193,20 @@ pub spec fn Trail.keeps_count(self, repeats: [Repeat], times: Times) -> Bool {
     if passage.count is not none {
       @time_through(passage, times) == time_after(@all(), passage, times)
     }
+  }
+}
+
+// What a step to the symbol adds to a trail.
+pub spec fn marks_of(repeat: Repeat?, symbol: Size, layout: Layout, now: Duration) -> [Mark] {
+  turns: [Mark] = if repeat is some(taken) { [:repeated(taken)] } else { [] }
+  if layout.has_cue(symbol) { turns + [:performed(symbol, now)] } else { turns }
+}
+
+// There's no repeat, or it's one of the script's and its count isn't used up.
+pub spec fn Trail.may_take(self, repeat: Repeat?, layout: Layout, times: Times) -> Bool {
+  if repeat is some(taken) {
+    layout.repeats.has(taken)
+      and if taken.count is some(count) { @time_through(taken, times) < count }
   }
 }
 
