@@ -3,7 +3,8 @@
 // In a long script a jump costs more than several slips, so those would otherwise carry a performer
 // to the passage's end and round its repeat.
 
-import ./candidate { Candidate, max_misses, max_omitted }
+import ./candidate { Candidate, max_misses }
+import ./moves { max_omitted }
 import ./route
 import ./script { Layout, Repeat }
 import ./times { Times }

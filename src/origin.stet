@@ -1,7 +1,7 @@
 // The place that a jump or a placing is measured from, to tell whether it takes a repeat.
 
-import ./candidate { max_omitted }
 import ./landings { is_in_first_half }
+import ./moves { max_omitted }
 import ./route
 import ./script { Layout, Repeat }
 import ./times { Times }

@@ -3,11 +3,12 @@
 // This is a beam search. It has no limit on the number of candidates, only on their cost, because
 // dropping one of two that tie would make the other look certain.
 
-import ./candidate { Candidate, after_jump, max_misses, max_restated, timing_cost }
+import ./candidate { Candidate, after_jump, max_misses, timing_cost }
 import ./costs { Mismatch, close_margin }
 import ./held_repeats
 import ./landings { Landings, Restart, is_in_first_half }
 import ./lead_ins { LeadIns }
+import ./moves { max_restated }
 import ./origin { Origin }
 import ./pace { Pace, Stride }
 import ./pool { Pool }
