@@ -243,9 +243,7 @@ pub fn Candidate.displaces(self, other: Candidate) -> Bool {
   if other.is_better_than(self) { return false }
   if @misses != other.misses { return @misses < other.misses }
   if @performed_at == other.performed_at {
-    if (@is_void, @unheard()) != (other.is_void, other.unheard()) {
-      return (@is_void, @unheard()) < (other.is_void, other.unheard())
-    }
+    if @hearing() != other.hearing() { return @hearing() < other.hearing() }
 
     // The pool keeps flawless candidates for each time through.
     return not @is_flawless and @turns() < other.turns()
@@ -256,11 +254,30 @@ pub fn Candidate.displaces(self, other: Candidate) -> Bool {
   time > other_time
 }
 
-// All that `adds_unheard_time` depends on, counted from its position so that twins agree.
-fn Candidate.unheard(self) -> (Bool, i128, i128, i128) {
+// All that decides whether a candidate is void, or which moves would make it so. Its places are
+// counted from the candidate's position so that twins agree, and the lesser of two is preferred.
+data Hearing {
+  is_void: Bool,
+  has_unheard_turn: Bool,
+  past_last_heard: i128,
+
+  // Where it is in the passage of its unheard turn, if it has one.
+  past_turn_start: i128 = 0,
+  short_of_turn_end: i128 = 0,
+}
+
+Hearing is Ordered
+
+fn Candidate.hearing(self) -> Hearing {
   here = i128(@position)
-  turn = @unheard_turn else return (false, here - @heard_to, 0, 0)
-  (true, here - @heard_to, here - turn.from, turn.to - here)
+  plain = Hearing { is_void: @is_void, has_unheard_turn: false, past_last_heard: here - @heard_to }
+  turn = @unheard_turn else return plain
+  Hearing {
+    ..plain,
+    has_unheard_turn: true,
+    past_turn_start: here - turn.from,
+    short_of_turn_end: turn.to - here,
+  }
 }
 
 fn Candidate.turns(self) -> List<(i128, i128, Int)> { @trail.turns_from(@position) }
@@ -343,7 +360,7 @@ pub spec fn Candidate.is_at_turn(self, repeat: Repeat, layout: Layout) -> Bool {
 // The two are alike in all that their later costs depend on, apart from where they are and their
 // times through.
 pub spec fn Candidate.is_twin_of(self, other: Candidate) -> Bool {
-  @ties_with(other) and @is_void == other.is_void and @unheard() == other.unheard()
+  @ties_with(other) and @hearing() == other.hearing()
 }
 
 spec fn Candidate.ties_with(self, other: Candidate) -> Bool {
