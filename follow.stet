@@ -407,8 +407,7 @@ pub fn Follower.end_performance(edit self) -> List<CueReport> {
   claim @cue_list() == (old self).cue_list()
   claim identical(self, Follower { ..old self, cues: @cues })
 
-  // No time through is still to come for a performer who is beyond the script.
-  @cues.skip_rest(@symbols.size + 1)
+  @cues.skip_rest()
 }
 
 // The cue that will fire next if the performer goes on as written at their present pace, taking

@@ -1,6 +1,7 @@
 // Keeps track of which cues have been reported, so that none fires twice or is passed in silence.
 
 import ./script { Cue, Layout, Repeat, are_counted_around, is_only_repeat_around, is_within_count }
+import ./span { Span }
 import ./times { Times, time_once_taken }
 import ./trail { Mark, are_permitted, passes_are_times, time_after }
 
@@ -60,19 +61,43 @@ fn Entry.may_fire(self) -> Bool { @role is :called_for and @progress is not :fir
 // It has yet to be reported in its pass, and has to be.
 fn Entry.is_owed(self) -> Bool { @role is not :excused and @progress is :waiting }
 
-// Its time is still to come, and a performer in this place hasn't left its passage.
-fn Entry.may_yet_come(self, place: Repeat) -> Bool {
-  @role is :early and @passages.first() is some(passage) and passage.holds(place)
+// Where a performer has got to, which says which cues they can no longer be expected to come to.
+type Whereabouts =
+  | at_position(Int)  // They're between two symbols, or at either end of the script.
+  | on_symbol(Size)
+  | turning(Repeat)  // They're at its end, and on their way back to its start.
+  | gone             // The performance is over.
+
+fn Whereabouts.is_past(self, symbol: Int) -> Bool {
+  match self {
+    :at_position(position) => symbol < position
+    :on_symbol(performed) => symbol < performed
+    :turning(repeat) => symbol < repeat.to
+    :gone => true
+  }
+}
+
+fn Whereabouts.is_in(self, span: Span) -> Bool {
+  match self {
+    :at_position(position) => span.from <= position <= span.to
+    :on_symbol(performed) => span.has(performed)
+    :turning(repeat) => span.from <= repeat.from and repeat.to <= span.to
+    :gone => false
+  }
+}
+
+// Its time is still to come, and the performer hasn't left its passage.
+fn Entry.may_yet_come(self, performer: Whereabouts) -> Bool {
+  @role is :early and @passages.first() is some(passage) and performer.is_in(passage.span())
 }
 
 // An early cue isn't skipped while the performer is in its passage. The cursor goes past it, so
 // that the cues after it aren't looked at again and again, and comes back to `first` if they leave
 // `within`.
-data PutOff { first: Int, within: Repeat }
+data PutOff { first: Int, within: Span }
 
-fn PutOff.with_one(self, number: Int, passage: Repeat) -> PutOff {
-  within = Repeat { from: max(@within.from, passage.from), to: min(@within.to, passage.to) }
-  PutOff { first: min(@first, number), within }
+fn PutOff.with_one(self, number: Int, passage: Span) -> PutOff {
+  PutOff { first: min(@first, number), within: @within.overlap(passage) }
 }
 
 pub type CueSheet {
@@ -96,9 +121,7 @@ pub type CueSheet {
   claim 0 <= @cursor <= @entries.size
   claim if @put_off is some(put_off) { put_off.first >= 0 }
   claim every number, entry in @entries[..@cursor] {
-    if entry.is_owed() {
-      @put_off is some(put_off) and put_off.first <= number and entry.may_yet_come(put_off.within)
-    }
+    if entry.is_owed() { @put_off is some(put_off) and put_off.covers(number, entry) }
   }
 
   claim agrees(@entries, @history)
@@ -221,17 +244,17 @@ pub fn CueSheet.catch_up(
 
     match mark {
       :performed(symbol, time) => {
-        @skip_before(symbol, Repeat { from: symbol, to: symbol + 1 }, edit reports)
+        @skip_passed(:on_symbol(symbol), edit reports)
         @fire_at(symbol, now - time, edit reports)
       }
       :repeated(repeat) => {
-        @skip_before(repeat.to, repeat, edit reports)
+        @skip_passed(:turning(repeat), edit reports)
         @begin_pass(repeat)
       }
     }
   }
 
-  @skip_before(position, Repeat { from: position, to: position }, edit reports)
+  @skip_passed(:at_position(position), edit reports)
   prove every entry in @entries {
     every only in @repeats {
       if are_written and is_only_repeat_around(only, entry.cue.at, @repeats) {
@@ -270,28 +293,27 @@ pub fn CueSheet.place(edit self, symbol: Size, turn: Repeat?) -> List<CueReport>
 
   var reports = List<CueReport>()
   if turn is some(repeat) {
-    @skip_before(repeat.to, repeat, edit reports)
+    @skip_passed(:turning(repeat), edit reports)
     @begin_pass(repeat)
   }
 
-  @skip_before(symbol, Repeat { from: symbol, to: symbol + 1 }, edit reports)
+  @skip_passed(:on_symbol(symbol), edit reports)
   @times.note_placing(symbol)
   reports
 }
 
-// Reports as skipped each cue that's owed a report in its current pass, as if the performer had
-// gone on to this position.
-pub fn CueSheet.skip_rest(edit self, position: Int) -> List<CueReport> {
+// Reports as skipped each cue that's owed a report in its current pass.
+pub fn CueSheet.skip_rest(edit self) -> List<CueReport> {
   claim @history == old @history + result and @cues() == (old self).cues()
-  claim @has_reported_before(position)
-  claim if (old self).has_reported_before(position) { result.is_empty() }
+  claim @has_reported_all()
+  claim if (old self).has_reported_all() { result.is_empty() }
   claim are_skips_in_order(result)
   claim every report in result { report.pass == @pass_of(report.number) }
   claim every number: Int { @pass_of(number) == (old self).pass_of(number) }
   claim @repeats == old @repeats and identical(@times, old @times)
 
   var reports = List<CueReport>()
-  @skip_before(position, Repeat { from: position, to: position }, edit reports)
+  @skip_passed(:gone, edit reports)
   reports
 }
 
@@ -330,44 +352,42 @@ pub fn CueSheet.first_from_time(self, passage: Repeat, time: Int) -> Firing? {
   Firing { cue: @entries[number].cue, times_before: soonest - time }
 }
 
-// `place` is the part of the script that the performer is in, or is repeating.
-fn CueSheet.skip_before(edit self, position: Int, place: Repeat, edit reports: List<CueReport>) {
+// Reports as skipped each cue that the performer has passed, if it's owed a report and its time
+// can't still come.
+fn CueSheet.skip_passed(edit self, performer: Whereabouts, edit reports: List<CueReport>) {
   claim reports.starts_with(old reports) and @history == old @history + reports[old reports.size..]
   claim every number, entry in @entries {
-    if entry.cue.at < position and entry.role is not :excused and not entry.may_yet_come(place) {
+    if performer.is_past(entry.cue.at)
+        and entry.role is not :excused
+        and not entry.may_yet_come(performer) {
       @has_reported(number)
     }
   }
 
   claim every report in reports[old reports.size..] {
     report.outcome is :skipped
-      and report.cue.at < position
+      and performer.is_past(report.cue.at)
       and (old self).entries.get(report.number) is some(entry)
       and entry.cue == report.cue
       and (entry.may_fire() or report.cue.time_through is not none)
   }
 
-  claim if (old self).has_fired_up_to(position) {
-    reports == old reports and @entries == old @entries
-  }
-
   spec is_settled = every entry in old @entries {
-    if entry.cue.at < position and entry.is_owed() { entry.may_yet_come(place) }
+    if performer.is_past(entry.cue.at) and entry.is_owed() { entry.may_yet_come(performer) }
   }
 
   claim if is_settled { reports == old reports and @entries == old @entries }
 
-  if @put_off is some(put_off) and not put_off.within.holds(place) {
+  if @put_off is some(put_off) and not performer.is_in(put_off.within) {
     @cursor = min(@cursor, put_off.first)
     @put_off = none
   }
 
-  while @cursor < @entries.size and @entries[@cursor].cue.at < position {
+  while @cursor < @entries.size and performer.is_past(@entries[@cursor].cue.at) {
     entry = @entries[@cursor]
     if entry.is_owed() {
-      if entry.may_yet_come(place) and entry.passages.first() is some(passage) {
-        @put_off =
-          (@put_off else PutOff { first: @cursor, within: passage }).with_one(@cursor, passage)
+      if entry.may_yet_come(performer) and entry.passages.first()?.span() is some(within) {
+        @put_off = (@put_off else PutOff { first: @cursor, within }).with_one(@cursor, within)
       } else {
         reports.push(@report(@cursor, :skipped))
       }
@@ -571,11 +591,23 @@ pub spec fn are_due_now(reports: [CueReport], cues: [Cue], at: Int) -> Bool {
 pub spec fn CueSheet.has_reported_before(self, position: Int) -> Bool {
   every number, entry in @entries {
     if entry.cue.at < position {
-      @has_reported(number)
-        or entry.role is :excused
-        or entry.may_yet_come(Repeat { from: position, to: position })
+      @has_reported(number) or entry.role is :excused or entry.may_yet_come(:at_position(position))
     }
   }
+}
+
+// Each cue has been reported in its current pass, unless it's excused.
+spec fn CueSheet.has_reported_all(self) -> Bool {
+  every number, entry in @entries { @has_reported(number) or entry.role is :excused }
+}
+
+// The cursor will come back to the entry, which is early, by the time that its passage is left.
+spec fn PutOff.covers(self, number: Int, entry: Entry) -> Bool {
+  @first <= number
+    and entry.role is :early
+    and entry.passages.first() is some(passage)
+    and passage.from <= @within.from
+    and @within.to <= passage.to
 }
 
 // A cue in just one repeat, which has a count, is in the pass that has that time through's number.

@@ -1,5 +1,7 @@
 // What a performer is expected to do, as the package's user writes it down.
 
+import ./span { Span }
+
 pub data Script<Symbol: Owned> {
   symbols: List<Symbol>,
 
@@ -25,6 +27,8 @@ pub data Repeat {
   // The symbols from this one to the passage's end are left out the last time. It needs a count.
   first_ending: Int? = none,
 }
+
+internal fn Repeat.span(self) -> Span { Span { from: @from, to: @to } }
 
 // The other passage is this one, or lies inside it.
 internal fn Repeat.holds(self, other: Repeat) -> Bool { @from <= other.from and other.to <= @to }

@@ -14,6 +14,7 @@ import ./pace { Pace, Stride }
 import ./pool { Pool }
 import ./route
 import ./script { Layout, Repeat, is_signposted, may_go_on, opens_a_repeat }
+import ./span { Span }
 import ./times { Times }
 import ./trail { Mark, Trail, are_permitted, marks_of }
 
@@ -915,7 +916,7 @@ fn Search.settle_rivals(edit self) {
 
   position = @leader().position
   openings = @layout.repeats_ending(position - max_misses, position - 1)
-    .map(repeat => Repeat { from: repeat.from, to: repeat.from + max_misses })
+    .map(repeat => Span { from: repeat.from, to: repeat.from + max_misses })
 
   for index in 1..@candidates.size {
     is_more_alike = @candidates[index].mismatch < @leader().mismatch

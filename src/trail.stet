@@ -2,6 +2,7 @@
 // sure of that candidate.
 
 import ./script { Layout, Repeat }
+import ./span { Span }
 import ./times { Times, time_once_taken }
 
 pub type Mark =
@@ -80,7 +81,7 @@ pub fn Trail.repeated_to(self) -> Int { @latest?.repeated_to else 0 }
 
 // Forgets the symbols that were performed since the trail was last settled, apart from any in these
 // parts of the script or at the symbol that's spared. Its repeats stay.
-pub fn Trail.settle(edit self, parts: [Repeat], spared: Int?) {
+pub fn Trail.settle(edit self, parts: [Span], spared: Int?) {
   claim @is_settled_from(old self)
 
   var kept = List<Mark>()
@@ -92,7 +93,7 @@ pub fn Trail.settle(edit self, parts: [Repeat], spared: Int?) {
 
     is_forgotten = link.mark is :performed(symbol, _)
       and spared != symbol
-      and not link.mark.is_performance_in(parts)
+      and not parts.any(part => part.has(symbol))
     if not is_forgotten { kept.push(link.mark) }
     @latest = link.earlier
   }
@@ -174,7 +175,7 @@ pub fn without_symbols_in(take marks: List<Mark>, passages: [Repeat]) -> List<Ma
   marks.filter(mark => not mark.is_performance_in(passages))
 }
 
-pub fn Mark.is_performance_in(self, passages: [Repeat]) -> Bool {
+fn Mark.is_performance_in(self, passages: [Repeat]) -> Bool {
   self is :performed(symbol, _) and passages.any(passage => passage.from <= symbol < passage.to)
 }
 
