@@ -8,7 +8,6 @@ import ./moves { max_omitted }
 import ./route
 import ./script { Layout, Repeat }
 import ./times { Times }
-import ./trail { Trail }
 
 // The latest observations that were out of place, and like the symbol just before a passage.
 pub type LeadIns {
@@ -47,11 +46,6 @@ pub fn LeadIns.rule_out(
   if age > candidate.misses { return false }
 
   // Its own trail won't do, since a turn starts the counts inside the passage afresh.
-  var furthest = route.symbol_after(candidate.heard_to, layout, Trail(), times)
-  for _ in 0..max_omitted {
-    if furthest >= layout.size { break }
-    furthest = route.symbol_after(furthest + 1, layout, Trail(), times)
-  }
-
-  furthest < turn.to
+  next = route.symbol_after(candidate.heard_to, layout, passage => times.of(passage))
+  route.symbol_beyond(next, max_omitted, layout, passage => times.of(passage)) < turn.to
 }

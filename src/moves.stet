@@ -96,7 +96,8 @@ internal fn moves_from(
     invariant reaches(moves, position - back + 1, min(position + 3, layout.size))
 
     moves.push(Move { symbol: position - back, kind: :restating(back) })
-    symbol = route.symbol_before(position, back, layout, trail, times)
+    symbol =
+      route.symbol_before(position, back, layout, passage => trail.time_through(passage, times))
     if 0 <= symbol < position - back { moves.push(Move { symbol, kind: :restating(back) }) }
   }
 

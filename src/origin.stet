@@ -5,7 +5,6 @@ import ./moves { max_omitted }
 import ./route
 import ./script { Layout, Repeat }
 import ./times { Times }
-import ./trail { Trail }
 
 // It's where the follower last heard the performer for sure, or a placing since then that took a
 // repeat. Any other placing leaves it alone, since that may have been mistyped.
@@ -35,17 +34,16 @@ pub fn Origin.turns(self, layout: Layout, times: Times) -> Map<Int, Repeat> {
       and @may_land_in(repeat, first, layout.repeats)
   }
 
-  var turns = Map<Int, Repeat>(), nearest = @position, furthest = @finished_to
+  var turns = Map<Int, Repeat>(), nearest = @position
   for omitted in 0..max_omitted + 1 {
+    furthest = route.symbol_beyond(@finished_to, omitted, layout, passage => times.of(passage))
     for repeat in reverse layout.repeats_ending(nearest, furthest) {
       // Going back over no more than half of a passage isn't a turn.
       is_turn = omitted < @position - repeat.from and @may_go_back_to(repeat, times)
       if is_turn and not turns.has(repeat.from) { turns[repeat.from] = repeat }
     }
 
-    if furthest >= layout.size { break }
     nearest = furthest + 1
-    furthest = route.symbol_after(nearest, layout, Trail(), times)
   }
 
   turns

@@ -1,19 +1,39 @@
 // The written way over the first endings that are left out on their last time.
+//
+// Each function's `time_through` says which time through a counted passage the performer is in.
 
-import ./script { Layout, has_ending_over }
-import ./times { Times }
-import ./trail { Trail }
+import ./script { Layout, Repeat, has_ending_over }
 
 // The symbol that comes after a position, if no repeat is taken there.
-pub fn symbol_after(position: Size, layout: Layout, trail: Trail, times: Times) -> Size {
+pub fn symbol_after(position: Size, layout: Layout, time_through: fn(Repeat) -> Int) -> Size {
   claim result == position or layout.repeats.any(repeat => repeat.first_ending == position)
 
   var at = position
   while layout.signs_between(at, at).last() is some(sign)
-      and sign.repeat.leaves_out(at, trail.time_through(sign.repeat, times)) {
+      and sign.repeat.leaves_out(at, time_through(sign.repeat)) {
     decreases layout.size - at
 
     at = sign.repeat.to
+  }
+
+  at
+}
+
+// The symbol that's `ahead` after another, or the script's end if there aren't that many.
+pub fn symbol_beyond(
+  symbol: Size,
+  ahead: Size,
+  layout: Layout,
+  time_through: fn(Repeat) -> Int,
+) -> Size {
+  claim result <= symbol + ahead or any repeat in layout.repeats {
+    repeat.first_ending is some(start) and symbol < start <= symbol + ahead
+  }
+
+  var at = symbol
+  for _ in 0..ahead {
+    if at >= layout.size { break }
+    at = symbol_after(at + 1, layout, time_through)
   }
 
   at
@@ -24,8 +44,7 @@ pub fn symbol_before(
   position: Size,
   back: Size,
   layout: Layout,
-  trail: Trail,
-  times: Times,
+  time_through: fn(Repeat) -> Int,
 ) -> Int {
   require back >= 1
 
@@ -39,14 +58,14 @@ pub fn symbol_before(
   for step in 1..back {
     invariant -step <= at <= position - step
 
-    at = position_before(at, layout, trail, times) - 1
+    at = position_before(at, layout, time_through) - 1
   }
 
   at
 }
 
 // Where the performer was, just before they came to the symbol without taking a repeat.
-fn position_before(symbol: Int, layout: Layout, trail: Trail, times: Times) -> Int {
+fn position_before(symbol: Int, layout: Layout, time_through: fn(Repeat) -> Int) -> Int {
   claim result == symbol
     or (0 < result < symbol and has_ending_over(layout.repeats, symbol, symbol))
 
@@ -54,9 +73,8 @@ fn position_before(symbol: Int, layout: Layout, trail: Trail, times: Times) -> I
   loop {
     decreases at
 
-    sign = layout.signs_between(at, at).last_where(sign => {
-      sign.repeat.leaves_out(at - 1, trail.time_through(sign.repeat, times))
-    })
+    sign = layout.signs_between(at, at)
+      .last_where(sign => { sign.repeat.leaves_out(at - 1, time_through(sign.repeat)) })
 
     at = sign?.repeat.first_ending else return at
   }

@@ -726,7 +726,7 @@ fn Search.open_short_jumps(self, times: Times) -> List<ShortJump> {
 fn Search.confirmed_less(self, back: Size, times: Times) -> Int {
   require back >= 1
 
-  route.symbol_before(@confirmed, back, @layout, Trail(), times)
+  route.symbol_before(@confirmed, back, @layout, passage => times.of(passage))
 }
 
 // The leader took the last observation for noise, but it fits the symbol before this one. So a jump
@@ -734,8 +734,7 @@ fn Search.confirmed_less(self, back: Size, times: Times) -> Int {
 fn Search.has_landed_before(self, at: Int, times: Times) -> Bool {
   not @leader().has_just_heard() and @candidates.any(rival => {
     rival.has_just_heard()
-      and (rival.position == at
-        or route.symbol_after(rival.position, @layout, rival.trail, times) == at)
+      and (rival.position == at or rival.trail.symbol_after(rival.position, @layout, times) == at)
   })
 }
 
@@ -766,11 +765,7 @@ fn Search.short_jumps_after<Symbol: Owned>(
     if symbols.get(jump.at) is some(written) and costs.is_alike(mismatch(written)) {
       trail = jump.trail.through(none, jump.at, @layout, times, now)
       position = jump.at + 1
-      jumps.push(ShortJump {
-        position,
-        at: route.symbol_after(position, @layout, trail, times),
-        trail,
-      })
+      jumps.push(ShortJump { position, at: trail.symbol_after(position, @layout, times), trail })
     }
   }
 
@@ -871,7 +866,7 @@ pub fn Search.confirm(edit self, times: Times) -> List<Mark> {
   takes_repeat = marks.any(mark => mark is :repeated(_))
   heard_to = @leader().heard_to
   if takes_repeat or @leader().has_just_heard() or @origin.position == @confirmed {
-    finished_to = route.symbol_after(position, @layout, trail, times)
+    finished_to = trail.symbol_after(position, @layout, times)
     @origin = Origin { position, finished_to, heard_to }
   }
 

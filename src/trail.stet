@@ -1,6 +1,7 @@
 // What a candidate says has happened that matters to the cues. It's held here until the follower is
 // sure of that candidate.
 
+import ./route
 import ./script { Layout, Repeat }
 import ./span { Span }
 import ./times { Times, time_once_taken }
@@ -132,6 +133,11 @@ pub fn Trail.time_through(self, repeat: Repeat, times: Times) -> Int {
   turns = @turns else return times.of(repeat)
   turn = turns.last_where(turn => turn.repeat.holds(repeat)) else return times.of(repeat)
   if turn.repeat == repeat { turn.time } else { 1 }
+}
+
+// The symbol that comes after a position in its times through, if no repeat is taken there.
+pub fn Trail.symbol_after(self, position: Size, layout: Layout, times: Times) -> Size {
+  route.symbol_after(position, layout, passage => @time_through(passage, times))
 }
 
 // All that its times through depend on, counted from a position so that twins agree.
