@@ -5,8 +5,8 @@ pub module
 // A panic would stop a live show.
 //
 // A user's release checks the generic functions again for their symbols. So those mustn't have a
-// guard that needs a claim, and no `pub` function may have a `proved require`. test/as_a_user.sh
-// checks both.
+// guard that needs a claim, and no `pub` function may have a `proved require`. A user is also
+// warned of any loop that needs a claim to show that it ends. test/as_a_user.sh checks all three.
 must not panic
 
 import ./src/costs

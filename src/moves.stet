@@ -83,12 +83,14 @@ internal fn moves_from(
 
   var leg = Leg { at: position, is_placed }, moves = leg.moves(position, layout, trail, times)
   spec first_moves = moves
-  while leg.after_first_ending(layout, trail, times) is some(next) {
-    decreases layout.size - leg.at
+  for sign in layout.signs_between(position, layout.size) {
     invariant leg.fits(position, layout) and moves.starts_with(first_moves)
     invariant if is_placed { leg.is_placed or leg.omitted > 0 }
 
-    leg = next
+    if sign.at > leg.reach() { break }
+    if sign.at < leg.first_fork() or sign.is_end() { continue }
+
+    leg = leg.after_first_ending(sign, layout, trail, times)
     moves.append(leg.moves(position, layout, trail, times))
   }
 
@@ -198,19 +200,17 @@ fn Leg.moves(self, position: Int, layout: Layout, trail: Trail, times: Times) ->
   moves
 }
 
-// The next leg, if a first ending begins within this one's reach.
-fn Leg.after_first_ending(self, layout: Layout, trail: Trail, times: Times) -> Leg? {
-  proved require @at <= layout.size and @written >= 0s
+// The next leg, which passes over the first ending that begins at the sign.
+fn Leg.after_first_ending(self, sign: Sign, layout: Layout, trail: Trail, times: Times) -> Leg {
+  proved require layout.has_sign(sign) and not sign.is_end()
+  proved require @first_fork() <= sign.at <= @reach() and @written >= 0s
 
-  claim if result is some(next) {
-    @at < next.at and layout.has_counts() and every position: Int {
-      if @fits(position, layout) { next.fits(position, layout) }
-    }
+  claim @at < result.at and layout.has_counts() and every position: Int {
+    if @fits(position, layout) { result.fits(position, layout) }
   }
 
-  claim if result is some(next) and (@is_placed or @omitted > 0) { next.omitted > 0 }
+  claim if @is_placed or @omitted > 0 { result.omitted > 0 }
 
-  sign = try layout.signs_between(@first_fork(), @reach()).first_where(sign => not sign.is_end())
   Leg {
     at: sign.repeat.to,
     omitted: @omitted_before(sign.at),

@@ -34,7 +34,7 @@ pub fn Origin.turns(self, layout: Layout, times: Times) -> Map<Int, Repeat> {
       and @may_land_in(repeat, first, layout.repeats)
   }
 
-  var turns = Map<Int, Repeat>(), nearest = @position
+  var turns = Map<Int, Repeat>(), nearest: Int = @position
   for omitted in 0..max_omitted + 1 {
     furthest = route.symbol_beyond(@finished_to, omitted, layout, passage => times.of(passage))
     for repeat in reverse layout.repeats_ending(nearest, furthest) {

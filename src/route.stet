@@ -11,7 +11,7 @@ pub fn symbol_after(position: Size, layout: Layout, time_through: fn(Repeat) -> 
   var at = position
   while layout.signs_between(at, at).last() is some(sign)
       and sign.repeat.leaves_out(at, time_through(sign.repeat)) {
-    decreases layout.size - at
+    decreases Int.max_value() - at
 
     at = sign.repeat.to
   }
@@ -71,11 +71,17 @@ fn position_before(symbol: Int, layout: Layout, time_through: fn(Repeat) -> Int)
 
   var at = symbol
   loop {
-    decreases at
+    decreases at - Int.min_value()
 
-    sign = layout.signs_between(at, at)
-      .last_where(sign => { sign.repeat.leaves_out(at - 1, time_through(sign.repeat)) })
+    // Of the first endings that were left out on the way here, the outermost comes last.
+    var earlier = at
+    for sign in layout.signs_between(at, at) {
+      if sign.repeat.leaves_out(at - 1, time_through(sign.repeat)) {
+        earlier = sign.repeat.last_end()
+      }
+    }
 
-    at = sign?.repeat.first_ending else return at
+    if earlier == at { return at }
+    at = earlier
   }
 }

@@ -85,20 +85,20 @@ pub fn Trail.repeated_to(self) -> Int { @latest?.repeated_to else 0 }
 pub fn Trail.settle(edit self, parts: [Span], spared: Int?) {
   claim @is_settled_from(old self)
 
-  var kept = List<Mark>()
-  while @latest is some(link) and not link.is_settled {
-    invariant @turns == old @turns
-    invariant turns_in(@all()) + turns_in(kept.reversed()) == turns_in((old self).all())
-    invariant every mark in @all() { (old self).all().has(mark) }
+  var kept = List<Mark>(), rest = @latest.take()
+  while rest is some(link) and not link.is_settled {
+    invariant turns_in(marks_up_to(rest)) + turns_in(kept.reversed()) == turns_in((old self).all())
+    invariant every mark in marks_up_to(rest) { (old self).all().has(mark) }
     invariant every mark in kept { (old self).all().has(mark) }
 
     is_forgotten = link.mark is :performed(symbol, _)
       and spared != symbol
       and not parts.any(part => part.has(symbol))
     if not is_forgotten { kept.push(link.mark) }
-    @latest = link.earlier
+    rest = link.earlier
   }
 
+  @latest = rest
   spec earlier = @all()
   kept.reverse()
   for index, mark in kept {

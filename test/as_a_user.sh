@@ -16,6 +16,7 @@ fail() {
 stet new . tool empty > log 2>&1 || fail "couldn't make a project"
 stet add "$package" stage/follow > log 2>&1 || fail "couldn't add the package"
 if grep -q panic log; then fail "the user was warned of panics"; fi
+if grep -q terminate log; then fail "the user was warned of loops that may not end"; fi
 
 rm -f src/*.tests
 cat > src/main.stet <<'END'
