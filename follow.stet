@@ -12,6 +12,7 @@ must not panic
 import ./src/costs
 import ./src/cue_sheet { CueSheet, are_due_now, are_on_time, are_skips_in_order }
 import ./src/lookahead
+import ./src/observation { Matcher, Observation }
 import ./src/pace { Pace }
 import ./src/script as scripts { Layout, is_signposted, is_within_count, may_go_on, opens_a_repeat }
 import ./src/search as searches { Search }
@@ -99,13 +100,12 @@ NoSuchSymbol is Shown {
 }
 
 pub type Follower<Symbol: Owned> {
-  symbols: List<Symbol>,
-  likeness: fn(Symbol, Symbol) -> Likeness,
+  matcher: Matcher<Symbol>,
   confidence_needed: ConfidenceNeeded,
   search: Search,
   pace: Pace,
   cues: CueSheet,
-} where symbols.size == search.layout.size
+} where matcher.symbols.size == search.layout.size
   claim every repeat: Repeat {
     if @search.has_taken(repeat) { @search.layout.repeats.has(repeat) }
   }
@@ -140,8 +140,7 @@ pub fn Follower.new(
   layout = Layout(script)
   cues = CueSheet(script.cues, layout)
   Follower {
-    symbols: take script.symbols,
-    likeness,
+    matcher: Matcher { symbols: take script.symbols, likeness },
     confidence_needed,
     search: Search(layout),
     pace: Pace(),
@@ -247,7 +246,7 @@ pub fn Follower.observe(edit self, symbol: Symbol, time: Duration) -> Update fai
 
   // If it takes repeats, the follower may be torn, but it's never lost or sure of the wrong place.
   claim every from: Int {
-    every at in 0..@symbols.size {
+    every at in 0..@matcher.symbols.size {
       is_faithful = may_go_on(@repeats(), from, at) and @matches(at, symbol)
       if succeeds and (old self).may_be_faithful_at(from) and is_faithful {
         @may_be_faithful_at(at + 1) and result.is_torn_or_at(at + 1)
@@ -270,12 +269,9 @@ pub fn Follower.observe(edit self, symbol: Symbol, time: Duration) -> Update fai
     fail OutOfOrder { time, previous }
   }
 
-  @search.advance(@cues.times, @pace, @confidence_needed, time, @symbols, written => {
-    costs.of_mismatch(@likeness(written, symbol))
-  })
-
-  @search.listen_for_passages(@symbols, written => costs.of_mismatch(@likeness(written, symbol)))
-
+  observation = Observation { matcher: @matcher, symbol, time }
+  @search.advance(@cues.times, @pace, @confidence_needed, observation)
+  @search.listen_for_passages(observation)
   if @search.agreed_stride(@confidence_needed) is some(stride) { @pace.record(stride) }
 
   prove every repeat: Repeat {
@@ -314,7 +310,7 @@ pub fn Follower.observe(edit self, symbol: Symbol, time: Duration) -> Update fai
 // since then that took a repeat. So it may take one too, and that can't be taken back. The cues
 // that it jumps over are skipped, and none fires.
 pub fn Follower.place(edit self, index: Int) -> Update fails NoSuchSymbol {
-  claim succeeds == (0 <= index < @symbols.size)
+  claim succeeds == (0 <= index < @matcher.symbols.size)
   claim if fails { identical(self, old self) }
   claim if succeeds { @history() == (old self).history() + result.reports }
   claim @cue_list() == (old self).cue_list() and @repeats() == (old self).repeats()
@@ -373,7 +369,9 @@ pub fn Follower.place(edit self, index: Int) -> Update fails NoSuchSymbol {
       and every number, _ in @cue_list() { @pass_of(number) == (old self).pass_of(number) }
   }
 
-  if not 0 <= index < @symbols.size { fail NoSuchSymbol { index, symbol_count: @symbols.size } }
+  if not 0 <= index < @matcher.symbols.size {
+    fail NoSuchSymbol { index, symbol_count: @matcher.symbols.size }
+  }
 
   turn = @search.place(index, @cues.times)
   reports = @cues.place(index, turn)
@@ -498,7 +496,7 @@ pub spec fn Update.is_torn_or_at(self, position: Int) -> Bool {
 }
 
 pub spec fn Follower.matches(self, index: Int, symbol: Symbol) -> Bool {
-  0 <= index < @symbols.size and @likeness(@symbols[index], symbol) == 1.0
+  0 <= index < @matcher.symbols.size and @matcher.likeness(@matcher.symbols[index], symbol) == 1.0
 }
 
 pub spec fn Follower.has_repeats(self) -> Bool { not @search.layout.repeats.is_empty() }
@@ -516,12 +514,12 @@ pub spec fn Follower.could_fire(self, at: Int) -> Bool { @search.could_fire(at) 
 
 // The observation is like the symbol at `at`, or one of the three before it.
 pub spec fn Follower.is_heard_near(self, at: Int, symbol: Symbol) -> Bool {
-  any near in 0..@symbols.size { at - 3 <= near <= at and @is_like(near, symbol) }
+  any near in 0..@matcher.symbols.size { at - 3 <= near <= at and @is_like(near, symbol) }
 }
 
 // A likeness of a half is enough, and this leaves room for rounding.
 spec fn Follower.is_like(self, index: Int, symbol: Symbol) -> Bool {
-  0 <= index < @symbols.size and @likeness(@symbols[index], symbol) > 0.499
+  0 <= index < @matcher.symbols.size and @matcher.likeness(@matcher.symbols[index], symbol) > 0.499
 }
 
 // The repeat may have been taken, and its pass will begin if that explanation wins.
@@ -531,7 +529,9 @@ spec fn Follower.holds_repeat(self, repeat: Repeat) -> Bool { @search.has_taken(
 // back takes it, or have done one of those while the follower was unsure.
 spec fn Follower.may_repeat(self, repeat: Repeat, symbol: Symbol) -> Bool {
   @search.is_at_turn(repeat)
-    or (any at in 0..@symbols.size { @search.may_land_in(repeat, at) and @is_like(at, symbol) })
+    or (any at in 0..@matcher.symbols.size {
+      @search.may_land_in(repeat, at) and @is_like(at, symbol)
+    })
     or @holds_repeat(repeat)
 }
 
@@ -544,7 +544,7 @@ spec fn Follower.may_hear_again(self, repeat: Repeat, symbol: Symbol) -> Bool {
 }
 
 spec fn Follower.is_like_any_of(self, repeat: Repeat, symbol: Symbol) -> Bool {
-  any at in 0..@symbols.size { repeat.from <= at < repeat.to and @is_like(at, symbol) }
+  any at in 0..@matcher.symbols.size { repeat.from <= at < repeat.to and @is_like(at, symbol) }
 }
 
 // A placing has taken the repeat, and none of its passage has been heard since.

@@ -21,7 +21,7 @@ test "the pace is in doubt just when the last four observations have left the fo
 
 // Performs runs of the script from anywhere, with noise and placings. Returns the reports.
 fn muddle(edit follower: Follower<Int>, edit rng: Rng) -> List<CueReport> {
-  symbols = copy follower.symbols
+  symbols = copy follower.matcher.symbols
   var reports = List<CueReport>(), at = 0
   for index in 0..rng.below(40) {
     if at == symbols.size or rng.chance(0.15) { at = rng.below(symbols.size) }
@@ -82,8 +82,11 @@ test "placing twice is the same as placing once, and the gap after it makes no d
 fn fired_from(edit follower: Follower<Int>, index: Int, seed: u32) -> List<CueReport> {
   var rng = random.new(seed), reports = follower.place(index).reports, at = index
   for step in 0..20 {
-    if at == follower.symbols.size or rng.chance(0.15) { at = rng.below(follower.symbols.size) }
-    symbol = if rng.chance(0.2) { rng.below(6) } else { follower.symbols[at] }
+    if at == follower.matcher.symbols.size or rng.chance(0.15) {
+      at = rng.below(follower.matcher.symbols.size)
+    }
+
+    symbol = if rng.chance(0.2) { rng.below(6) } else { follower.matcher.symbols[at] }
     reports.extend(follower.observe(symbol, 20s + step * 500ms).reports)
     at += 1
   }

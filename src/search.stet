@@ -9,6 +9,7 @@ import ./held_repeats
 import ./landings { Landings, Restart, is_in_first_half }
 import ./lead_ins { LeadIns }
 import ./moves { max_restated }
+import ./observation { Observation }
 import ./origin { Origin }
 import ./pace { Pace, Stride }
 import ./pool { Pool }
@@ -95,20 +96,20 @@ pub fn Search.time_until(self, written: Duration, pace: Pace, now: Duration) -> 
   wait
 }
 
-// Takes in one observation. `mismatch` gives the cost of taking it for a written symbol, and
-// `times` has the times through after the repeats that have been confirmed.
+// Takes in one observation. `times` has the times through after the repeats that have been
+// confirmed.
 pub fn Search.advance<Symbol: Owned>(
   edit self,
   times: Times,
   pace: Pace,
   confidence_needed: F64,
-  now: Duration,
-  symbols: [Symbol],
-  mismatch: fn(Symbol) -> Mismatch,
+  observation: Observation<Symbol>,
 ) {
-  require symbols.size == @layout.size, @is_before(now)
+  require observation.script_size() == @layout.size, @is_before(observation.time)
 
-  claim identical(@layout, old @layout) and identical(@origin, old @origin) and @observed_at == now
+  claim identical(@layout, old @layout)
+    and identical(@origin, old @origin)
+    and @observed_at == observation.time
   claim @unheard_passages == old @unheard_passages
   claim if @leader().is_flawless { @leader().cost == 0 and not @leader().is_placed }
   claim if (old self).keeps_count(times) { @keeps_count(times) }
@@ -116,13 +117,13 @@ pub fn Search.advance<Symbol: Owned>(
   // A cue comes within reach only through a symbol near it, or a repeat's turn.
   claim every at: Int {
     if @could_fire(at) and not (old self).could_fire(at) {
-      is_heard_near(at, symbols, mismatch) or opens_a_repeat(@layout.repeats, at)
+      observation.is_heard_near(at) or opens_a_repeat(@layout.repeats, at)
     }
   }
 
   claim every repeat: Repeat {
     if @has_heard_again(repeat) and not (old self).has_heard_again(repeat) {
-      is_heard_in(repeat, symbols, mismatch)
+      observation.is_heard_in(repeat)
     }
   }
 
@@ -130,15 +131,15 @@ pub fn Search.advance<Symbol: Owned>(
   claim every repeat: Repeat {
     if @has_taken(repeat) and not (old self).has_taken(repeat) {
       @layout.repeats.has(repeat)
-        and ((old self).is_at_turn(repeat) or @is_jump_back(repeat, symbols, mismatch))
+        and ((old self).is_at_turn(repeat) or @is_jump_back(repeat, observation))
     }
   }
 
   // No close rival is overlooked, whether it's a move from any candidate or a jump to anywhere.
   claim every candidate in old @candidates {
     every move in candidate.moves(@layout, times) {
-      cost = mismatch(symbols[move.symbol])
-      if candidate.after_move(move, cost, @layout, times, pace, now) is some(moved)
+      cost = observation.mismatch(move.symbol)
+      if candidate.after_move(move, cost, @layout, times, pace, observation.time) is some(moved)
           and not moved.is_void
           and not (old @lead_ins).rule_out(candidate, move.repeat, @layout, times) {
         @has_weighed(moved.position, moved.cost)
@@ -148,8 +149,11 @@ pub fn Search.advance<Symbol: Owned>(
 
   claim every candidate in old @candidates {
     every at in 0..@layout.size {
-      if is_heard(at, symbols, mismatch) {
-        @has_weighed(at + 1, jump_cost(candidate.cost_to_leave(), @layout) + mismatch(symbols[at]))
+      if observation.is_heard_at(at) {
+        @has_weighed(
+          at + 1,
+          jump_cost(candidate.cost_to_leave(), @layout) + observation.mismatch(at),
+        )
       }
     }
   }
@@ -157,16 +161,17 @@ pub fn Search.advance<Symbol: Owned>(
   // A faithful performer is never dropped, and leads if they go straight on.
   claim every from: Int {
     every at in 0..@layout.size {
-      is_faithful = may_go_on(@layout.repeats, from, at) and mismatch(symbols[at]) == 0
+      is_faithful = may_go_on(@layout.repeats, from, at) and observation.mismatch(at) == 0
       if (old self).may_be_faithful_at(from) and is_faithful { @may_be_faithful_at(at + 1) }
     }
   }
 
   spec position = (old self).leader().position
-  spec is_next = position < symbols.size
-    and mismatch(symbols[position]) == 0
+  spec is_next = position < observation.script_size()
+    and observation.mismatch(position) == 0
     and ((old self).leader().is_placed or not is_signposted(old @layout.repeats, position))
-  spec marks = (old self).leader().trail.all() + marks_of(none, position, old @layout, now)
+  spec marks =
+    (old self).leader().trail.all() + marks_of(none, position, old @layout, observation.time)
 
   claim if is_next and (old self).is_faithful_at(position) {
     @is_faithful_at(position + 1) and @may_be_faithful_at(position + 1)
@@ -179,23 +184,23 @@ pub fn Search.advance<Symbol: Owned>(
   // Void candidates are kept until the first mistake. They can't lead, but they affect the order of
   // the others, and which are left after it. That keeps the answers for a script without counts as
   // they always were.
-  keeps_void = not @layout.has_counts() and @stays_faithful(symbols, mismatch)
+  keeps_void = not @layout.has_counts() and @stays_faithful(observation)
 
   var pool = Pool(), leaving_cost = @leader().cost_to_leave()
   for index, candidate in @candidates {
-    invariant pool.fits(@layout, now)
+    invariant pool.fits(@layout, observation.time)
     invariant if @keeps_count(times) { pool.keeps_count(@layout, times) }
     invariant every done in @candidates[..index] {
       every at in 0..@layout.size {
-        is_faithful = done.may_go_on(@layout, at) and mismatch(symbols[at]) == 0
+        is_faithful = done.may_go_on(@layout, at) and observation.mismatch(at) == 0
         if done.is_flawless and is_faithful { pool.has_flawless(at + 1) }
       }
     }
 
     invariant every done in @candidates[..index] {
       leaving_cost <= done.cost_to_leave() and every move in done.moves(@layout, times) {
-        cost = mismatch(symbols[move.symbol])
-        if done.after_move(move, cost, @layout, times, pace, now) is some(moved)
+        cost = observation.mismatch(move.symbol)
+        if done.after_move(move, cost, @layout, times, pace, observation.time) is some(moved)
             and not moved.is_void
             and not @lead_ins.rule_out(done, move.repeat, @layout, times) {
           pool.has_within(moved.position, false, moved.cost)
@@ -205,7 +210,7 @@ pub fn Search.advance<Symbol: Owned>(
 
     invariant every at: Int {
       if pool.could_fire(at) and not @could_fire(at) {
-        is_heard_near(at, symbols, mismatch) or opens_a_repeat(@layout.repeats, at)
+        observation.is_heard_near(at) or opens_a_repeat(@layout.repeats, at)
       }
     }
 
@@ -217,7 +222,7 @@ pub fn Search.advance<Symbol: Owned>(
 
     invariant every repeat: Repeat {
       if pool.has_heard_again(repeat) and not @has_heard_again(repeat) {
-        is_heard_in(repeat, symbols, mismatch)
+        observation.is_heard_in(repeat)
       }
     }
 
@@ -231,35 +236,16 @@ pub fn Search.advance<Symbol: Owned>(
         and every other: Int { other == position + 1 or not pool.has_flawless(other) }
     }
 
-    offer_steps(
-      edit pool,
-      candidate,
-      keeps_void,
-      @lead_ins,
-      @layout,
-      times,
-      pace,
-      now,
-      symbols,
-      mismatch,
-    )
+    offer_steps(edit pool, candidate, keeps_void, @lead_ins, @layout, times, pace, observation)
     leaving_cost = min(leaving_cost, candidate.cost_to_leave())
   }
 
   spec after_moves = pool
   var mean_weight = 0.0, led_in_to = List<Repeat>()
   if not pool.has_cheaper_than(leaving_cost - search_margin) {
-    mean_weight = @search_widely(
-      edit pool,
-      leaving_cost,
-      times,
-      pace,
-      confidence_needed,
-      now,
-      symbols,
-      mismatch,
-    )
-    led_in_to = passages_after(@layout, symbols, mismatch)
+    mean_weight =
+      @search_widely(edit pool, leaving_cost, times, pace, confidence_needed, observation)
+    led_in_to = passages_after(@layout, observation)
   }
 
   @offer_asides(edit pool, leaving_cost, costs.of_aside(mean_weight), keeps_void)
@@ -273,21 +259,21 @@ pub fn Search.advance<Symbol: Owned>(
 
   prove every repeat: Repeat {
     if pool.has_heard_again(repeat) and not @has_heard_again(repeat) {
-      is_heard_in(repeat, symbols, mismatch)
+      observation.is_heard_in(repeat)
     }
   }
 
   prove every repeat: Repeat {
-    if @is_jump_back(repeat, symbols, mismatch) { is_heard_in(repeat, symbols, mismatch) }
+    if @is_jump_back(repeat, observation) { observation.is_heard_in(repeat) }
   }
 
   // The beam has room for a jump, and for one slip after it.
   beam = costs.of_landing(@layout.size) + costs.slip
   @lead_ins = @lead_ins.after(led_in_to)
-  @restarts = @restarts_after(times, symbols, mismatch)
-  @short_jumps = @short_jumps_after(times, now, symbols, mismatch)
+  @restarts = @restarts_after(times, observation)
+  @short_jumps = @short_jumps_after(times, observation)
   @candidates = pool.survivors(beam, @leader().position + 1)
-  @observed_at = now
+  @observed_at = observation.time
   @leader_cost = proof_only(pool.cost_of(@leader()))
   prove every at: Int {
     every cost: Int {
@@ -296,24 +282,20 @@ pub fn Search.advance<Symbol: Owned>(
   }
 
   prove every at in 0..@layout.size {
-    if is_heard(at, symbols, mismatch) {
-      @has_weighed(at + 1, jump_cost(leaving_cost, @layout) + mismatch(symbols[at]))
+    if observation.is_heard_at(at) {
+      @has_weighed(at + 1, jump_cost(leaving_cost, @layout) + observation.mismatch(at))
     }
   }
 }
 
 // Whether the performer may still have made no mistake, after this observation.
-fn Search.stays_faithful<Symbol: Owned>(
-  self,
-  symbols: [Symbol],
-  mismatch: fn(Symbol) -> Mismatch,
-) -> Bool {
+fn Search.stays_faithful<Symbol: Owned>(self, observation: Observation<Symbol>) -> Bool {
   for candidate in @candidates {
     if not candidate.is_flawless { continue }
-    if symbols.get(candidate.position) is some(next) and mismatch(next) == 0 { return true }
+    if observation.matches(candidate.position) { return true }
     if candidate.is_placed { continue }
     for repeat in @layout.repeats_ending(candidate.position, candidate.position) {
-      if symbols.get(repeat.from) is some(first) and mismatch(first) == 0 { return true }
+      if observation.matches(repeat.from) { return true }
     }
   }
 
@@ -329,21 +311,19 @@ fn offer_steps<Symbol: Owned>(
   layout: Layout,
   times: Times,
   pace: Pace,
-  now: Duration,
-  symbols: [Symbol],
-  mismatch: fn(Symbol) -> Mismatch,
+  observation: Observation<Symbol>,
 ) {
-  require symbols.size == layout.size
-  proved require candidate.fits(layout, now) and candidate.cost <= costs.widest_beam
+  require observation.script_size() == layout.size
+  proved require candidate.fits(layout, observation.time) and candidate.cost <= costs.widest_beam
 
-  claim if (old pool).fits(layout, now) { pool.fits(layout, now) }
+  claim if (old pool).fits(layout, observation.time) { pool.fits(layout, observation.time) }
   claim if (old pool).keeps_count(layout, times) and candidate.keeps_count(layout, times) {
     pool.keeps_count(layout, times)
   }
 
   claim every at: Int {
     if pool.could_fire(at) and not (old pool).could_fire(at) and not candidate.could_fire(at) {
-      is_heard_near(at, symbols, mismatch) or opens_a_repeat(layout.repeats, at)
+      observation.is_heard_near(at) or opens_a_repeat(layout.repeats, at)
     }
   }
 
@@ -359,14 +339,14 @@ fn offer_steps<Symbol: Owned>(
     if pool.has_heard_again(repeat)
         and not (old pool).has_heard_again(repeat)
         and not candidate.has_heard_again(repeat) {
-      is_heard_in(repeat, symbols, mismatch)
+      observation.is_heard_in(repeat)
     }
   }
 
   claim pool.has_improved_on(old pool)
   claim every move in candidate.moves(layout, times) {
-    cost = mismatch(symbols[move.symbol])
-    if candidate.after_move(move, cost, layout, times, pace, now) is some(moved)
+    cost = observation.mismatch(move.symbol)
+    if candidate.after_move(move, cost, layout, times, pace, observation.time) is some(moved)
         and not moved.is_void
         and not lead_ins.rule_out(candidate, move.repeat, layout, times) {
       pool.has_within(moved.position, false, moved.cost)
@@ -376,7 +356,7 @@ fn offer_steps<Symbol: Owned>(
   spec position = candidate.position
 
   claim every at in 0..layout.size {
-    is_faithful = candidate.may_go_on(layout, at) and mismatch(symbols[at]) == 0
+    is_faithful = candidate.may_go_on(layout, at) and observation.mismatch(at) == 0
     if candidate.is_flawless and is_faithful { pool.has_flawless(at + 1) }
   }
 
@@ -384,7 +364,8 @@ fn offer_steps<Symbol: Owned>(
     if held.is_flawless and layout.repeats.is_empty() {
       identical((old pool).at(held.position, false), held)
         or (candidate.is_flawless
-          and held.trail.all() == candidate.trail.all() + marks_of(none, position, layout, now))
+          and held.trail.all()
+            == candidate.trail.all() + marks_of(none, position, layout, observation.time))
     }
   }
 
@@ -404,13 +385,13 @@ fn offer_steps<Symbol: Owned>(
     // This step only makes the proof quicker.
     invariant every at: Int {
       if pool.could_fire(at) and not (old pool).could_fire(at) and not candidate.could_fire(at) {
-        is_heard_near(at, symbols, mismatch) or opens_a_repeat(layout.repeats, at)
+        observation.is_heard_near(at) or opens_a_repeat(layout.repeats, at)
       }
     }
 
     invariant every done in candidate.moves(layout, times)[..index] {
-      cost = mismatch(symbols[done.symbol])
-      if candidate.after_move(done, cost, layout, times, pace, now) is some(moved)
+      cost = observation.mismatch(done.symbol)
+      if candidate.after_move(done, cost, layout, times, pace, observation.time) is some(moved)
           and not moved.is_void
           and not lead_ins.rule_out(candidate, done.repeat, layout, times) {
         pool.has_within(moved.position, false, moved.cost)
@@ -418,18 +399,19 @@ fn offer_steps<Symbol: Owned>(
     }
 
     invariant every done in candidate.moves(layout, times)[..index] {
-      is_faithful = done.is_as_written() and mismatch(symbols[done.symbol]) == 0
+      is_faithful = done.is_as_written() and observation.mismatch(done.symbol) == 0
       if candidate.is_flawless and is_faithful { pool.has_flawless(done.symbol + 1) }
     }
 
     if lead_ins.rule_out(candidate, move.repeat, layout, times) { continue }
 
-    mismatch_cost = mismatch(symbols[move.index_in(layout)])
-    if candidate.after_move(move, mismatch_cost, layout, times, pace, now) is some(moved) {
+    mismatch_cost = observation.mismatch(move.index_in(layout))
+    if candidate.after_move(move, mismatch_cost, layout, times, pace, observation.time)
+        is some(moved) {
       // This step only makes the proof quicker.
       prove every repeat: Repeat {
         if moved.has_heard_again(repeat) and not candidate.has_heard_again(repeat) {
-          is_heard(move.symbol, symbols, mismatch) and is_heard_in(repeat, symbols, mismatch)
+          observation.is_heard_at(move.symbol) and observation.is_heard_in(repeat)
         }
       }
 
@@ -504,14 +486,13 @@ fn Search.search_widely<Symbol: Owned>(
   times: Times,
   pace: Pace,
   confidence_needed: F64,
-  now: Duration,
-  symbols: [Symbol],
-  mismatch: fn(Symbol) -> Mismatch,
+  observation: Observation<Symbol>,
 ) -> F64 {
-  require symbols.size == @layout.size
-  proved require 0 <= leaving_cost <= costs.widest_beam + costs.leaving and @is_before(now)
+  require observation.script_size() == @layout.size
+  proved require 0 <= leaving_cost <= costs.widest_beam + costs.leaving
+    and @is_before(observation.time)
 
-  claim if (old pool).fits(@layout, now) { pool.fits(@layout, now) }
+  claim if (old pool).fits(@layout, observation.time) { pool.fits(@layout, observation.time) }
   claim if (old pool).keeps_count(@layout, times) and @keeps_count(times) {
     pool.keeps_count(@layout, times)
   }
@@ -520,26 +501,26 @@ fn Search.search_widely<Symbol: Owned>(
 
   claim every at: Int {
     if pool.could_fire(at) {
-      (old pool).could_fire(at) or @could_fire(at) or is_heard_near(at, symbols, mismatch)
+      (old pool).could_fire(at) or @could_fire(at) or observation.is_heard_near(at)
     }
   }
 
   claim every repeat: Repeat {
     if pool.has_taken(repeat) and not (old pool).has_taken(repeat) and not @has_taken(repeat) {
-      @layout.repeats.has(repeat) and @is_jump_back(repeat, symbols, mismatch)
+      @layout.repeats.has(repeat) and @is_jump_back(repeat, observation)
     }
   }
 
   claim every repeat: Repeat {
     if pool.has_heard_again(repeat) and not (old pool).has_heard_again(repeat) {
-      @has_heard_again(repeat) or is_heard_in(repeat, symbols, mismatch)
+      @has_heard_again(repeat) or observation.is_heard_in(repeat)
     }
   }
 
   claim pool.has_improved_on(old pool)
   claim every at in 0..@layout.size {
-    if is_heard(at, symbols, mismatch) {
-      pool.has_within(at + 1, false, jump_cost(leaving_cost, @layout) + mismatch(symbols[at]))
+    if observation.is_heard_at(at) {
+      pool.has_within(at + 1, false, jump_cost(leaving_cost, @layout) + observation.mismatch(at))
     }
   }
 
@@ -552,36 +533,44 @@ fn Search.search_widely<Symbol: Owned>(
     // This step only makes the proof quicker.
     invariant every at: Int {
       if pool.could_fire(at) {
-        (old pool).could_fire(at) or @could_fire(at) or is_heard_near(at, symbols, mismatch)
+        (old pool).could_fire(at) or @could_fire(at) or observation.is_heard_near(at)
       }
     }
 
     invariant every at in 0..symbol {
-      if is_heard(at, symbols, mismatch) {
-        pool.has_within(at + 1, false, cost + mismatch(symbols[at]))
+      if observation.is_heard_at(at) {
+        pool.has_within(at + 1, false, cost + observation.mismatch(at))
       }
     }
 
     invariant every repeat: Repeat {
       if pool.has_taken(repeat) and not (old pool).has_taken(repeat) and not @has_taken(repeat) {
-        @layout.repeats.has(repeat) and @is_jump_back(repeat, symbols, mismatch)
+        @layout.repeats.has(repeat) and @is_jump_back(repeat, observation)
       }
     }
 
     invariant every repeat: Repeat {
       if pool.has_heard_again(repeat) and not (old pool).has_heard_again(repeat) {
-        @has_heard_again(repeat) or is_heard_in(repeat, symbols, mismatch)
+        @has_heard_again(repeat) or observation.is_heard_in(repeat)
       }
     }
 
-    mismatch_cost = mismatch(symbols[symbol])
+    mismatch_cost = observation.mismatch(symbol)
     if not costs.is_alike(mismatch_cost) { continue }
     pool.offer(
-      @jump_to(symbol, cost + mismatch_cost, mismatch_cost, edit landings, contenders, times, now)
+      @jump_to(
+        symbol,
+        cost + mismatch_cost,
+        mismatch_cost,
+        edit landings,
+        contenders,
+        times,
+        observation.time,
+      )
     )
 
     stride: Stride? = if symbol > 0 and not @is_just_placed() and @observed_at is some(since) {
-      Stride { written: @layout.length_of(symbol - 1), taken: now - since }
+      Stride { written: @layout.length_of(symbol - 1), taken: observation.time - since }
     } else {
       none
     }
@@ -645,8 +634,7 @@ fn Search.landings(self, restarts: [Restart], times: Times) -> Landings {
 fn Search.restarts_after<Symbol: Owned>(
   self,
   times: Times,
-  symbols: [Symbol],
-  mismatch: fn(Symbol) -> Mismatch,
+  observation: Observation<Symbol>,
 ) -> List<Restart> {
   claim if @keeps_count(times) {
     every restart in result { @may_repeat(restart.repeat, times) }
@@ -654,12 +642,12 @@ fn Search.restarts_after<Symbol: Owned>(
 
   claim every restart in result {
     @restarts.any(earlier => earlier.repeat == restart.repeat)
-      or (@layout.repeats.has(restart.repeat) and @is_jump_back(restart.repeat, symbols, mismatch))
+      or (@layout.repeats.has(restart.repeat) and @is_jump_back(restart.repeat, observation))
   }
 
   var restarts = List<Restart>()
   for restart in @restarts {
-    if restart.at < restart.repeat.to and fits_at(restart.at, symbols, mismatch) {
+    if restart.at < restart.repeat.to and observation.is_like(restart.at) {
       restarts.push(restart.next(times))
     }
   }
@@ -668,28 +656,20 @@ fn Search.restarts_after<Symbol: Owned>(
     if not @origin.may_go_back_to(repeat, times) { continue }
 
     restart = Restart(repeat, times)
-    if fits_at(restart.at, symbols, mismatch) { restarts.push(restart.next(times)) }
+    if observation.is_like(restart.at) { restarts.push(restart.next(times)) }
   }
 
   restarts
 }
 
 // The passages that start just after a symbol that's like the observation.
-fn passages_after<Symbol: Owned>(
-  layout: Layout,
-  symbols: [Symbol],
-  mismatch: fn(Symbol) -> Mismatch,
-) -> List<Repeat> {
+fn passages_after<Symbol: Owned>(layout: Layout, observation: Observation<Symbol>) -> List<Repeat> {
   var passages = List<Repeat>()
   for repeat in layout.repeats {
-    if repeat.from > 0 and fits_at(repeat.from - 1, symbols, mismatch) { passages.push(repeat) }
+    if repeat.from > 0 and observation.is_like(repeat.from - 1) { passages.push(repeat) }
   }
 
   passages
-}
-
-fn fits_at<Symbol: Owned>(at: Int, symbols: [Symbol], mismatch: fn(Symbol) -> Mismatch) -> Bool {
-  symbols.get(at) is some(written) and costs.is_alike(mismatch(written))
 }
 
 // The short jumps that the next observation could go on with. It could begin one too, if nothing
@@ -741,9 +721,7 @@ fn Search.has_landed_before(self, at: Int, times: Times) -> Bool {
 fn Search.short_jumps_after<Symbol: Owned>(
   self,
   times: Times,
-  now: Duration,
-  symbols: [Symbol],
-  mismatch: fn(Symbol) -> Mismatch,
+  observation: Observation<Symbol>,
 ) -> List<ShortJump> {
   claim result.is_empty() or not @layout.repeats.is_empty()
   claim if @keeps_count(times) {
@@ -753,17 +731,16 @@ fn Search.short_jumps_after<Symbol: Owned>(
   claim every jump in result {
     every mark in jump.trail.all() {
       @holds_in_short_jump(mark) or match mark {
-        :performed(at, _) => is_heard(at, symbols, mismatch)
-        :repeated(repeat) =>
-          @layout.repeats.has(repeat) and @is_jump_back(repeat, symbols, mismatch)
+        :performed(at, _) => observation.is_heard_at(at)
+        :repeated(repeat) => @layout.repeats.has(repeat) and @is_jump_back(repeat, observation)
       }
     }
   }
 
   var jumps = List<ShortJump>()
   for jump in @open_short_jumps(times) {
-    if symbols.get(jump.at) is some(written) and costs.is_alike(mismatch(written)) {
-      trail = jump.trail.through(none, jump.at, @layout, times, now)
+    if observation.is_like(jump.at) {
+      trail = jump.trail.through(none, jump.at, @layout, times, observation.time)
       position = jump.at + 1
       jumps.push(ShortJump { position, at: trail.symbol_after(position, @layout, times), trail })
     }
@@ -780,14 +757,10 @@ fn jump_cost(leaving_cost: Int, layout: Layout) -> u32 {
 }
 
 // A passage is heard once an observation is like a symbol in it that some candidate has come to.
-pub fn Search.listen_for_passages<Symbol: Owned>(
-  edit self,
-  symbols: [Symbol],
-  mismatch: fn(Symbol) -> Mismatch,
-) {
+pub fn Search.listen_for_passages<Symbol: Owned>(edit self, observation: Observation<Symbol>) {
   claim identical(self, Search { ..old self, unheard_passages: @unheard_passages })
   claim every passage in old @unheard_passages {
-    @unheard_passages.has(passage) or is_heard_in(passage, symbols, mismatch)
+    @unheard_passages.has(passage) or observation.is_heard_in(passage)
   }
 
   claim every passage in @unheard_passages { (old @unheard_passages).has(passage) }
@@ -796,7 +769,7 @@ pub fn Search.listen_for_passages<Symbol: Owned>(
 
   for candidate in @candidates {
     at = candidate.position - 1
-    if fits_at(at, symbols, mismatch) {
+    if observation.is_like(at) {
       @unheard_passages.retain(passage => not passage.from <= at < passage.to)
     }
   }
@@ -1149,36 +1122,11 @@ pub spec fn Search.is_at_turn(self, repeat: Repeat) -> Bool {
 spec fn Search.is_jump_back<Symbol: Owned>(
   self,
   repeat: Repeat,
-  symbols: [Symbol],
-  mismatch: fn(Symbol) -> Mismatch,
+  observation: Observation<Symbol>,
 ) -> Bool {
-  any at in 0..symbols.size { @may_land_in(repeat, at) and is_heard(at, symbols, mismatch) }
-}
-
-spec fn is_heard_in<Symbol: Owned>(
-  repeat: Repeat,
-  symbols: [Symbol],
-  mismatch: fn(Symbol) -> Mismatch,
-) -> Bool {
-  any at in 0..symbols.size {
-    repeat.from <= at < repeat.to and is_heard(at, symbols, mismatch)
+  any at in 0..observation.script_size() {
+    @may_land_in(repeat, at) and observation.is_heard_at(at)
   }
-}
-
-spec fn is_heard_near<Symbol: Owned>(
-  at: Int,
-  symbols: [Symbol],
-  mismatch: fn(Symbol) -> Mismatch,
-) -> Bool {
-  any near in 0..symbols.size { at - 3 <= near <= at and is_heard(near, symbols, mismatch) }
-}
-
-spec fn is_heard<Symbol: Owned>(
-  at: Int,
-  symbols: [Symbol],
-  mismatch: fn(Symbol) -> Mismatch,
-) -> Bool {
-  0 <= at < symbols.size and costs.is_alike(mismatch(symbols[at]))
 }
 
 // If a way to the position costs this much, and that's close to the leader, then it or a cheaper
