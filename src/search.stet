@@ -39,10 +39,6 @@ pub type Search {
   // The best comes first. Costs are counted from its cost, so they don't grow over time.
   candidates: List<Candidate>,
   pub readonly observed_at: Duration?,
-
-  // The last position that the follower was sure of or placed at, and the leader's `heard_to` then.
-  confirmed: Size,
-  confirmed_heard_to: Size = 0,
   pub readonly origin: Origin = Origin {},
   restarts: List<Restart> = [],
   short_jumps: List<ShortJump> = [],
@@ -66,12 +62,7 @@ pub fn Search.new(take layout: Layout) -> Search {
   claim result.is_certain_at(0) and result.layout.size == old layout.size
   claim result.is_fresh()
 
-  Search {
-    layout,
-    candidates: [Candidate { position: 0, is_flawless: true }],
-    observed_at: none,
-    confirmed: 0,
-  }
+  Search { layout, candidates: [Candidate { position: 0, is_flawless: true }], observed_at: none }
 }
 
 pub fn Search.leader(self) -> read Candidate { @candidates[0] }
@@ -681,10 +672,15 @@ fn Search.open_short_jumps(self, times: Times) -> List<ShortJump> {
   }
 
   var jumps = copy @short_jumps
-  if @leader().heard_to != @confirmed_heard_to { return jumps }
+  if @leader().heard_to != @origin.last_given().heard_to { return jumps }
 
   // After an aside, there's no such thing as a slip backward.
-  end = if @leader().is_aside { @confirmed } else { @confirmed_less(max_restated, times) }
+  end = if @leader().is_aside {
+    @origin.last_given().position
+  } else {
+    @confirmed_less(max_restated, times)
+  }
+
   first = max(@confirmed_less(max_restated + max_misses, times), 0)
   finished = @origin.finished_from(first, @layout, times)
   turns = @origin.turns(@layout, times)
@@ -706,7 +702,7 @@ fn Search.open_short_jumps(self, times: Times) -> List<ShortJump> {
 fn Search.confirmed_less(self, back: Size, times: Times) -> Int {
   require back >= 1
 
-  route.symbol_before(@confirmed, back, @layout, passage => times.of(passage))
+  route.symbol_before(@origin.last_given().position, back, @layout, passage => times.of(passage))
 }
 
 // The leader took the last observation for noise, but it fits the symbol before this one. So a jump
@@ -820,32 +816,15 @@ pub fn Search.confirm(edit self, times: Times) -> List<Mark> {
 
   claim if @has_tie() { (old self).has_tie() }
   claim @unheard_passages == old @unheard_passages
-  claim @confirmed == @leader().position and @observed_at == old @observed_at
-  claim @origin == old @origin
-    or (@origin.position == @confirmed
-      and (@origin.finished_to == @confirmed
-        or @layout.repeats.any(repeat => repeat.first_ending == @confirmed)))
+  claim @observed_at == old @observed_at
+  claim @origin.is_confirmed_at(@leader().position, old @origin, @layout.repeats)
 
-  position = @leader().position
-  var trail = replace(edit @candidates[0].trail, Trail()), marks = trail.marks()
-  if not @leader().is_flawless
-      and @short_jumps.first_where(jump => jump.position == position) is some(jump)
-      and not marks.any(mark => mark is :repeated(_)) {
-    trail = jump.trail
-    marks = trail.marks()
-  }
-
-  // Wrong symbols after a placing don't bear out the operator's word.
+  own = replace(edit @candidates[0].trail, Trail())
+  trail = @stand_in_for(own) else own
+  marks = trail.marks()
   takes_repeat = marks.any(mark => mark is :repeated(_))
-  heard_to = @leader().heard_to
-  if takes_repeat or @leader().has_just_heard() or @origin.position == @confirmed {
-    finished_to = trail.symbol_after(position, @layout, times)
-    @origin = Origin { position, finished_to, heard_to }
-  }
-
+  @origin.confirm(@candidates[0], trail, takes_repeat, @layout, times)
   @short_jumps.clear()
-  @confirmed = position
-  @confirmed_heard_to = heard_to
 
   // A rival could take the same repeat a little later, and if it won, the cues would fire again.
   if takes_repeat {
@@ -856,6 +835,14 @@ pub fn Search.confirm(edit self, times: Times) -> List<Mark> {
   }
 
   marks
+}
+
+// The trail of a short jump to the leader's position, if its own has a mistake and no repeat.
+fn Search.stand_in_for(self, own: Trail) -> Trail? {
+  if @leader().is_flawless { return none }
+
+  jump = try @short_jumps.first_where(jump => jump.position == @leader().position)
+  if own.has_repeat() { none } else { jump.trail }
 }
 
 // The observations so far have been taken for the leader's symbols, so a rival that wins later
@@ -908,11 +895,11 @@ pub fn Search.place(edit self, symbol: Size, times: Times) -> Repeat? {
     @may_repeat(repeat, times)
       and (old self).may_land_in(repeat, symbol)
       and @unheard_passages.has(repeat)
-      and @origin.position == @origin.finished_to == symbol
+      and @origin.place.position == @origin.finished_to == symbol
   }
 
   claim if (old self).is_placed_at(symbol) { result is none }
-  claim if result is none { @origin == old @origin }
+  claim if result is none { @origin.measures_as(old @origin) }
   claim every passage in old @unheard_passages { @unheard_passages.has(passage) }
 
   // Placing it again where it stands isn't a jump.
@@ -920,16 +907,10 @@ pub fn Search.place(edit self, symbol: Size, times: Times) -> Repeat? {
   is_again = @is_just_placed() and @leader().position == symbol
   turn = if is_again { none } else { landings.repeat_at(symbol) }
 
-  // Nothing has been heard in the time through that begins here.
-  if turn is some(repeat) {
-    @origin = Origin { position: symbol, finished_to: symbol, heard_to: repeat.from }
-    @unheard_passages.push_unique(repeat)
-  }
+  @origin.note_placing(symbol, turn)
+  if turn is some(repeat) { @unheard_passages.push_unique(repeat) }
 
-  // What was heard further on says nothing of the way on from here.
-  heard_to = min(@origin.heard_to, symbol)
-  @confirmed = symbol
-  @confirmed_heard_to = heard_to
+  heard_to = @origin.last_given().heard_to
   @candidates = [Candidate { position: symbol, is_flawless: true, is_placed: true, heard_to }]
   @restarts.clear()
   @short_jumps.clear()

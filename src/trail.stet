@@ -77,6 +77,8 @@ fn Trail.add(edit self, mark: Mark, is_settled: Bool = false) {
   @latest = Frozen.of(Link { mark, earlier: @latest, is_settled, repeated_to })
 }
 
+pub fn Trail.has_repeat(self) -> Bool { @marks().any(mark => mark is :repeated(_)) }
+
 // The furthest end of a repeat that it has taken, or 0 if there's none.
 pub fn Trail.repeated_to(self) -> Int { @latest?.repeated_to else 0 }
 
