@@ -1,34 +1,7 @@
 // Says which passage a jump back to each symbol would be a repeat of.
 
-import ./script { Repeat }
-import ./times { Times }
-
-// The latest observations are like a finished passage's symbols before `at`, from the end of its
-// first half on. They may also have fitted where the performer was, and then a jump back to it is
-// only looked for further in.
-pub data Restart { repeat: Repeat, at: Int }
-
-// A jump to a passage's first half has to pass the end of that half, or come to a first ending
-// that's left out, before it needs a restart. So no other symbol has to be watched.
-pub fn Restart.new(repeat: Repeat, times: Times) -> Restart {
-  claim result.repeat == repeat
-    and if 0 <= repeat.from < repeat.to { is_in_first_half(repeat, result.at) }
-
-  at = end_of_first_half(repeat)
-  if repeat.first_ending is some(start)
-      and repeat.from < start
-      and repeat.leaves_out(at, times.next_of(repeat)) {
-    return Restart { repeat, at: start - 1 }
-  }
-
-  Restart { repeat, at }
-}
-
-// Where it has got to once its symbol has been heard.
-pub fn Restart.next(self, times: Times) -> Restart {
-  is_last = @at >= @repeat.to or @repeat.leaves_out(@at + 1, times.next_of(@repeat))
-  Restart { ..self, at: if is_last { @repeat.to } else { @at + 1 } }
-}
+import ./restarts { Restarts }
+import ./script { Repeat, is_in_first_half }
 
 // The symbols have to be asked about in order, so that a whole search sorts through the passages
 // only once.
@@ -47,7 +20,7 @@ pub type Landings {
 pub fn Landings.new(
   finished: [Repeat],
   take turns: Map<Int, Repeat>,
-  restarts: [Restart],
+  restarts: Restarts,
 ) -> Landings {
   claim identical(result.turns, old turns)
   claim every repeat: Repeat {
@@ -55,12 +28,12 @@ pub fn Landings.new(
   }
 
   claim every repeat: Repeat {
-    if result.is_restarted(repeat) { restarts.any(restart => restart.repeat == repeat) }
+    if result.is_restarted(repeat) { restarts.has(repeat) }
   }
 
   claim every symbol: Int { result.may_be_asked(symbol) }
 
-  in_order = restarts.sorted_by(restart => rank(restart.repeat))
+  in_order = restarts.under_way.sorted_by(restart => rank(restart.repeat))
   Landings {
     ahead: finished.sorted_by(rank).reversed(),
     begun: [],
@@ -95,7 +68,7 @@ internal fn Landings.repeat_at(edit self, symbol: Int) -> Repeat? {
     _ = @ahead.pop()
   }
 
-  while @begun.last() is some(repeat) and end_of_first_half(repeat) < symbol {
+  while @begun.last() is some(repeat) and repeat.end_of_first_half() < symbol {
     decreases @begun.size
 
     _ = @begun.pop()
@@ -108,20 +81,6 @@ internal fn Landings.repeat_at(edit self, symbol: Int) -> Repeat? {
 
 // Of several passages, the one that starts nearest before the landing counts, and then the longest.
 fn rank(repeat: Repeat) -> (Int, Int) { (repeat.from, repeat.to) }
-
-// The last symbol that's in the passage's first half.
-pub fn end_of_first_half(repeat: Repeat) -> Int {
-  claim if 0 <= repeat.from < repeat.to {
-    is_in_first_half(repeat, result) and not is_in_first_half(repeat, result + 1)
-  }
-
-  Int((i128(repeat.from) + repeat.to - 1) / 2)
-}
-
-// The symbol and those after it make up more than half of the passage.
-pub spec fn is_in_first_half(repeat: Repeat, symbol: Int) -> Bool {
-  repeat.from <= symbol and (repeat.to - symbol) * 2 > repeat.to - repeat.from
-}
 
 pub spec fn Landings.may_be_asked(self, symbol: Int) -> Bool {
   every repeat in @begun { repeat.from <= symbol }

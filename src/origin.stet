@@ -2,10 +2,10 @@
 // whether it takes a repeat.
 
 import ./candidate { Candidate }
-import ./landings { is_in_first_half }
 import ./moves { max_omitted }
+import ./observation { Observation }
 import ./route
-import ./script { Layout, Repeat }
+import ./script { Layout, Repeat, is_in_first_half }
 import ./times { Times }
 import ./trail { Trail }
 
@@ -119,6 +119,18 @@ pub spec fn Origin.is_confirmed_at(
     and (@measures_as(earlier)
       or (@place.position == position
         and (@finished_to == position or repeats.any(repeat => repeat.first_ending == position))))
+}
+
+// The repeat is one of the script's, and the observation is like a symbol where a jump takes it.
+pub spec fn Origin.is_jump_back<Symbol: Owned>(
+  self,
+  repeat: Repeat,
+  observation: Observation<Symbol>,
+  layout: Layout,
+) -> Bool {
+  layout.repeats.has(repeat) and any at in 0..observation.script_size() {
+    @may_land_in(repeat, at, layout.repeats) and observation.is_heard_at(at)
+  }
 }
 
 // The symbol is in the first half of a finished passage, or is the first of one that nearly is.

@@ -51,6 +51,15 @@ internal fn Repeat.time_after(self, time: Int) -> Int {
 // Where the last time through ends.
 internal fn Repeat.last_end(self) -> Int { @first_ending else @to }
 
+// The last symbol that's in the passage's first half.
+internal fn Repeat.end_of_first_half(self) -> Int {
+  claim if 0 <= @from < @to {
+    is_in_first_half(self, result) and not is_in_first_half(self, result + 1)
+  }
+
+  Int((i128(@from) + @to - 1) / 2)
+}
+
 // Whether the symbol is in the first ending, and this is the last time through.
 internal fn Repeat.leaves_out(self, symbol: Int, time: Int) -> Bool {
   @first_ending is some(start) and start <= symbol < @to and not @is_due_in(time)
@@ -469,6 +478,11 @@ pub spec fn are_counted_around(passages: [Repeat], at: Int, repeats: [Repeat]) -
     and every repeat in repeats {
       is_innermost(repeat, at, repeats) == (passages.first() == repeat)
     }
+}
+
+// The symbol and those after it make up more than half of the passage.
+pub spec fn is_in_first_half(repeat: Repeat, symbol: Int) -> Bool {
+  repeat.from <= symbol and (repeat.to - symbol) * 2 > repeat.to - repeat.from
 }
 
 // The symbol is one of the first three of a passage that may be repeated, or after a first ending.

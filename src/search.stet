@@ -6,13 +6,14 @@
 import ./candidate { Candidate, after_jump, max_misses, timing_cost }
 import ./costs { Mismatch, close_margin }
 import ./held_repeats
-import ./landings { Landings, Restart, is_in_first_half }
+import ./landings { Landings }
 import ./lead_ins { LeadIns }
 import ./moves { max_restated }
 import ./observation { Observation }
 import ./origin { Origin }
 import ./pace { Pace, Stride }
 import ./pool { Pool }
+import ./restarts { Restarts }
 import ./route
 import ./script { Layout, Repeat, is_signposted, may_go_on, opens_a_repeat }
 import ./span { Span }
@@ -40,7 +41,7 @@ pub type Search {
   candidates: List<Candidate>,
   pub readonly observed_at: Duration?,
   pub readonly origin: Origin = Origin {},
-  restarts: List<Restart> = [],
+  restarts: Restarts = Restarts(),
   short_jumps: List<ShortJump> = [],
   lead_ins: LeadIns = LeadIns(),
 
@@ -261,7 +262,7 @@ pub fn Search.advance<Symbol: Owned>(
   // The beam has room for a jump, and for one slip after it.
   beam = costs.of_landing(@layout.size) + costs.slip
   @lead_ins = @lead_ins.after(led_in_to)
-  @restarts = @restarts_after(times, observation)
+  @restarts = @restarts.after(observation, @origin, @layout, times)
   @short_jumps = @short_jumps_after(times, observation)
   @candidates = pool.survivors(beam, @leader().position + 1)
   @observed_at = observation.time
@@ -498,7 +499,7 @@ fn Search.search_widely<Symbol: Owned>(
 
   claim every repeat: Repeat {
     if pool.has_taken(repeat) and not (old pool).has_taken(repeat) and not @has_taken(repeat) {
-      @layout.repeats.has(repeat) and @is_jump_back(repeat, observation)
+      @is_jump_back(repeat, observation)
     }
   }
 
@@ -536,7 +537,7 @@ fn Search.search_widely<Symbol: Owned>(
 
     invariant every repeat: Repeat {
       if pool.has_taken(repeat) and not (old pool).has_taken(repeat) and not @has_taken(repeat) {
-        @layout.repeats.has(repeat) and @is_jump_back(repeat, observation)
+        @is_jump_back(repeat, observation)
       }
     }
 
@@ -617,40 +618,8 @@ fn Search.jump_to(
   after_jump(Trail(), symbol, landings.repeat_at(symbol), cost, mismatch, @layout, times, now)
 }
 
-fn Search.landings(self, restarts: [Restart], times: Times) -> Landings {
+fn Search.landings(self, restarts: Restarts, times: Times) -> Landings {
   Landings(@origin.finished_from(0, @layout, times), @origin.turns(@layout, times), restarts)
-}
-
-// The restarts that the observation goes on with or begins.
-fn Search.restarts_after<Symbol: Owned>(
-  self,
-  times: Times,
-  observation: Observation<Symbol>,
-) -> List<Restart> {
-  claim if @keeps_count(times) {
-    every restart in result { @may_repeat(restart.repeat, times) }
-  }
-
-  claim every restart in result {
-    @restarts.any(earlier => earlier.repeat == restart.repeat)
-      or (@layout.repeats.has(restart.repeat) and @is_jump_back(restart.repeat, observation))
-  }
-
-  var restarts = List<Restart>()
-  for restart in @restarts {
-    if restart.at < restart.repeat.to and observation.is_like(restart.at) {
-      restarts.push(restart.next(times))
-    }
-  }
-
-  for repeat in @layout.repeats_ending(0, @origin.finished_to) {
-    if not @origin.may_go_back_to(repeat, times) { continue }
-
-    restart = Restart(repeat, times)
-    if observation.is_like(restart.at) { restarts.push(restart.next(times)) }
-  }
-
-  restarts
 }
 
 // The passages that start just after a symbol that's like the observation.
@@ -686,7 +655,7 @@ fn Search.open_short_jumps(self, times: Times) -> List<ShortJump> {
   turns = @origin.turns(@layout, times)
   if finished.is_empty() and turns.is_empty() { return jumps }
 
-  var landings = Landings(finished, turns, [])
+  var landings = Landings(finished, turns, Restarts())
   for at in first..end {
     invariant landings.may_be_asked(at) and @may_use(landings, times)
     invariant every repeat: Repeat { not landings.is_restarted(repeat) }
@@ -728,7 +697,7 @@ fn Search.short_jumps_after<Symbol: Owned>(
     every mark in jump.trail.all() {
       @holds_in_short_jump(mark) or match mark {
         :performed(at, _) => observation.is_heard_at(at)
-        :repeated(repeat) => @layout.repeats.has(repeat) and @is_jump_back(repeat, observation)
+        :repeated(repeat) => @is_jump_back(repeat, observation)
       }
     }
   }
@@ -829,7 +798,7 @@ pub fn Search.confirm(edit self, times: Times) -> List<Mark> {
   // A rival could take the same repeat a little later, and if it won, the cues would fire again.
   if takes_repeat {
     @candidates.truncate(1)
-    @restarts.clear()
+    @restarts = Restarts()
   } else {
     @settle_rivals()
   }
@@ -892,7 +861,7 @@ pub fn Search.place(edit self, symbol: Size, times: Times) -> Repeat? {
   }
 
   claim if result is some(repeat) {
-    @may_repeat(repeat, times)
+    times.has_room_for(repeat, @layout.repeats)
       and (old self).may_land_in(repeat, symbol)
       and @unheard_passages.has(repeat)
       and @origin.place.position == @origin.finished_to == symbol
@@ -903,7 +872,7 @@ pub fn Search.place(edit self, symbol: Size, times: Times) -> Repeat? {
   claim every passage in old @unheard_passages { @unheard_passages.has(passage) }
 
   // Placing it again where it stands isn't a jump.
-  var landings = @landings([], times)
+  var landings = @landings(Restarts(), times)
   is_again = @is_just_placed() and @leader().position == symbol
   turn = if is_again { none } else { landings.repeat_at(symbol) }
 
@@ -912,7 +881,7 @@ pub fn Search.place(edit self, symbol: Size, times: Times) -> Repeat? {
 
   heard_to = @origin.last_given().heard_to
   @candidates = [Candidate { position: symbol, is_flawless: true, is_placed: true, heard_to }]
-  @restarts.clear()
+  @restarts = Restarts()
   @short_jumps.clear()
   turn
 }
@@ -1046,23 +1015,19 @@ pub spec fn Search.has_heard_again(self, repeat: Repeat) -> Bool {
 }
 
 spec fn Search.may_have_jumped_to(self, repeat: Repeat) -> Bool {
-  (any restart in @restarts { restart.repeat == repeat }) or @holds_in_short_jump(:repeated(repeat))
+  @restarts.has(repeat) or @holds_in_short_jump(:repeated(repeat))
 }
 
 // Nothing that it holds would take a repeat whose count is used up.
 pub spec fn Search.keeps_count(self, times: Times) -> Bool {
   (every candidate in @candidates { candidate.keeps_count(@layout, times) })
     and (every jump in @short_jumps { jump.trail.keeps_count(@layout.repeats, times) })
-    and every restart in @restarts { @may_repeat(restart.repeat, times) }
+    and @restarts.keeps_count(@layout, times)
 }
 
 // It holds nothing that depends on the times through.
 pub spec fn Search.is_fresh(self) -> Bool {
   every times: Times { @keeps_count(times) }
-}
-
-spec fn Search.may_repeat(self, repeat: Repeat, times: Times) -> Bool {
-  @layout.repeats.has(repeat) and if repeat.count is some(count) { times.of(repeat) < count }
 }
 
 pub spec fn Search.may_land_in(self, repeat: Repeat, symbol: Int) -> Bool {
@@ -1072,15 +1037,12 @@ pub spec fn Search.may_land_in(self, repeat: Repeat, symbol: Int) -> Bool {
 // Its passages are ones that have been finished or nearly so, or may have been jumped to already.
 spec fn Search.may_use(self, landings: Landings, times: Times) -> Bool {
   (every first, repeat in landings.turns {
-    @may_repeat(repeat, times) and @may_land_in(repeat, first)
+    times.has_room_for(repeat, @layout.repeats) and @may_land_in(repeat, first)
   })
     and every repeat: Repeat {
       (if landings.is_finished(repeat) {
-        @may_repeat(repeat, times) and repeat.to <= @origin.finished_to
-      })
-        and if landings.is_restarted(repeat) {
-          any restart in @restarts { restart.repeat == repeat }
-        }
+        times.has_room_for(repeat, @layout.repeats) and repeat.to <= @origin.finished_to
+      }) and if landings.is_restarted(repeat) { @restarts.has(repeat) }
     }
 }
 
@@ -1099,15 +1061,12 @@ pub spec fn Search.is_at_turn(self, repeat: Repeat) -> Bool {
   any candidate in @candidates { candidate.is_at_turn(repeat, @layout) }
 }
 
-// The observation is like a symbol where a jump would take the repeat.
 spec fn Search.is_jump_back<Symbol: Owned>(
   self,
   repeat: Repeat,
   observation: Observation<Symbol>,
 ) -> Bool {
-  any at in 0..observation.script_size() {
-    @may_land_in(repeat, at) and observation.is_heard_at(at)
-  }
+  @origin.is_jump_back(repeat, observation, @layout)
 }
 
 // If a way to the position costs this much, and that's close to the leader, then it or a cheaper

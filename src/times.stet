@@ -57,6 +57,11 @@ pub spec fn time_once_taken(taken: Repeat, passage: Repeat, time: Int) -> Int {
   }
 }
 
+// The repeat is one of these, and its count isn't used up.
+pub spec fn Times.has_room_for(self, repeat: Repeat, repeats: [Repeat]) -> Bool {
+  repeats.has(repeat) and if repeat.count is some(count) { @of(repeat) < count }
+}
+
 // The cue is for this time through the counted passages around it.
 pub spec fn Times.is_for(self, cue: Cue, repeats: [Repeat]) -> Bool {
   not @is_left_out(cue, repeats) and every passage in repeats {
