@@ -1,7 +1,9 @@
 // Says which passage a jump back to each symbol would be a repeat of.
 
+import ./origin { Origin }
 import ./restarts { Restarts }
-import ./script { Repeat, is_in_first_half }
+import ./script { Layout, Repeat, is_in_first_half }
+import ./times { Times }
 
 // The symbols have to be asked about in order, so that a whole search sorts through the passages
 // only once.
@@ -14,7 +16,7 @@ pub type Landings {
   restarts: Map<Int, Repeat>,
 
   // The passages that needn't be finished if the landing is on their first symbol, by that symbol.
-  pub readonly turns: Map<Int, Repeat>,
+  turns: Map<Int, Repeat>,
 }
 
 pub fn Landings.new(
@@ -84,6 +86,18 @@ fn rank(repeat: Repeat) -> (Int, Int) { (repeat.from, repeat.to) }
 
 pub spec fn Landings.may_be_asked(self, symbol: Int) -> Bool {
   every repeat in @begun { repeat.from <= symbol }
+}
+
+// Apart from restarts, its passages are ones that had been finished at the origin, or nearly so.
+pub spec fn Landings.are_from(self, origin: Origin, layout: Layout, times: Times) -> Bool {
+  (every first, repeat in @turns {
+    times.has_room_for(repeat, layout.repeats) and origin.may_land_in(repeat, first, layout.repeats)
+  })
+    and every repeat: Repeat {
+      if @is_finished(repeat) {
+        times.has_room_for(repeat, layout.repeats) and repeat.to <= origin.finished_to
+      }
+    }
 }
 
 pub spec fn Landings.is_finished(self, repeat: Repeat) -> Bool {

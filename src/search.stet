@@ -8,14 +8,13 @@ import ./costs { Mismatch, close_margin }
 import ./held_repeats
 import ./landings { Landings }
 import ./lead_ins { LeadIns }
-import ./moves { max_restated }
 import ./observation { Observation }
 import ./origin { Origin }
 import ./pace { Pace, Stride }
 import ./pool { Pool }
 import ./restarts { Restarts }
-import ./route
 import ./script { Layout, Repeat, is_signposted, may_go_on, opens_a_repeat }
+import ./short_jumps { ShortJumps }
 import ./span { Span }
 import ./times { Times }
 import ./trail { Mark, Trail, are_permitted, marks_of }
@@ -27,13 +26,6 @@ const search_margin = 100
 // beam. Only the ones that are this close to the best aside are kept.
 const aside_beam = 600
 
-// A short jump back that takes a repeat. In a long script it costs more than extra symbols and a
-// slip to the same place, so it loses as a candidate. It's kept here so that its repeat still
-// counts.
-//
-// The observations have fitted it up to `position`, and `at` is the symbol that comes next.
-data ShortJump { position: Size, at: Size, trail: Trail }
-
 pub type Search {
   pub readonly layout: Layout,
 
@@ -42,7 +34,7 @@ pub type Search {
   pub readonly observed_at: Duration?,
   pub readonly origin: Origin = Origin {},
   restarts: Restarts = Restarts(),
-  short_jumps: List<ShortJump> = [],
+  short_jumps: ShortJumps = ShortJumps(),
   lead_ins: LeadIns = LeadIns(),
 
   // The passages that a placing has repeated, and that nothing has been heard of since. Noise
@@ -263,7 +255,7 @@ pub fn Search.advance<Symbol: Owned>(
   beam = costs.of_landing(@layout.size) + costs.slip
   @lead_ins = @lead_ins.after(led_in_to)
   @restarts = @restarts.after(observation, @origin, @layout, times)
-  @short_jumps = @short_jumps_after(times, observation)
+  @short_jumps = @short_jumps.after(observation, @candidates, @origin, @layout, times)
   @candidates = pool.survivors(beam, @leader().position + 1)
   @observed_at = observation.time
   @leader_cost = proof_only(pool.cost_of(@leader()))
@@ -632,88 +624,6 @@ fn passages_after<Symbol: Owned>(layout: Layout, observation: Observation<Symbol
   passages
 }
 
-// The short jumps that the next observation could go on with. It could begin one too, if nothing
-// has been heard since the follower was sure.
-fn Search.open_short_jumps(self, times: Times) -> List<ShortJump> {
-  claim every jump in result { @may_go_on_with(jump) }
-  claim if @keeps_count(times) {
-    every jump in result { jump.trail.keeps_count(@layout.repeats, times) }
-  }
-
-  var jumps = copy @short_jumps
-  if @leader().heard_to != @origin.last_given().heard_to { return jumps }
-
-  // After an aside, there's no such thing as a slip backward.
-  end = if @leader().is_aside {
-    @origin.last_given().position
-  } else {
-    @confirmed_less(max_restated, times)
-  }
-
-  first = max(@confirmed_less(max_restated + max_misses, times), 0)
-  finished = @origin.finished_from(first, @layout, times)
-  turns = @origin.turns(@layout, times)
-  if finished.is_empty() and turns.is_empty() { return jumps }
-
-  var landings = Landings(finished, turns, Restarts())
-  for at in first..end {
-    invariant landings.may_be_asked(at) and @may_use(landings, times)
-    invariant every repeat: Repeat { not landings.is_restarted(repeat) }
-
-    if landings.repeat_at(at) is some(repeat) and not @has_landed_before(at, times) {
-      jumps.push(ShortJump { position: at, at, trail: Trail().after_turn(repeat, @layout, times) })
-    }
-  }
-
-  jumps
-}
-
-fn Search.confirmed_less(self, back: Size, times: Times) -> Int {
-  require back >= 1
-
-  route.symbol_before(@origin.last_given().position, back, @layout, passage => times.of(passage))
-}
-
-// The leader took the last observation for noise, but it fits the symbol before this one. So a jump
-// there has already landed, perhaps outside the passage.
-fn Search.has_landed_before(self, at: Int, times: Times) -> Bool {
-  not @leader().has_just_heard() and @candidates.any(rival => {
-    rival.has_just_heard()
-      and (rival.position == at or rival.trail.symbol_after(rival.position, @layout, times) == at)
-  })
-}
-
-fn Search.short_jumps_after<Symbol: Owned>(
-  self,
-  times: Times,
-  observation: Observation<Symbol>,
-) -> List<ShortJump> {
-  claim result.is_empty() or not @layout.repeats.is_empty()
-  claim if @keeps_count(times) {
-    every jump in result { jump.trail.keeps_count(@layout.repeats, times) }
-  }
-
-  claim every jump in result {
-    every mark in jump.trail.all() {
-      @holds_in_short_jump(mark) or match mark {
-        :performed(at, _) => observation.is_heard_at(at)
-        :repeated(repeat) => @is_jump_back(repeat, observation)
-      }
-    }
-  }
-
-  var jumps = List<ShortJump>()
-  for jump in @open_short_jumps(times) {
-    if observation.is_like(jump.at) {
-      trail = jump.trail.through(none, jump.at, @layout, times, observation.time)
-      position = jump.at + 1
-      jumps.push(ShortJump { position, at: trail.symbol_after(position, @layout, times), trail })
-    }
-  }
-
-  jumps
-}
-
 // This returns a u32 so that generic code can add to it with no guard.
 fn jump_cost(leaving_cost: Int, layout: Layout) -> u32 {
   proved require 0 <= leaving_cost <= costs.widest_beam + costs.leaving
@@ -753,8 +663,7 @@ pub fn Search.confirm(edit self, times: Times) -> List<Mark> {
   // A short jump only stands in for an account that has a mistake, and no repeat of its own.
   spec held = (old self).leader().trail.all()
   claim result == held
-    or (not held.any(mark => mark is :repeated(_))
-      and any jump in old @short_jumps { result == jump.trail.all() })
+    or (not held.any(mark => mark is :repeated(_)) and (old @short_jumps).has_trail(result))
 
   claim every mark in result {
     match mark {
@@ -788,12 +697,13 @@ pub fn Search.confirm(edit self, times: Times) -> List<Mark> {
   claim @observed_at == old @observed_at
   claim @origin.is_confirmed_at(@leader().position, old @origin, @layout.repeats)
 
+  stand_in = @short_jumps.stand_in_for(@leader())
   own = replace(edit @candidates[0].trail, Trail())
-  trail = @stand_in_for(own) else own
+  trail = stand_in else own
   marks = trail.marks()
   takes_repeat = marks.any(mark => mark is :repeated(_))
   @origin.confirm(@candidates[0], trail, takes_repeat, @layout, times)
-  @short_jumps.clear()
+  @short_jumps = ShortJumps()
 
   // A rival could take the same repeat a little later, and if it won, the cues would fire again.
   if takes_repeat {
@@ -804,14 +714,6 @@ pub fn Search.confirm(edit self, times: Times) -> List<Mark> {
   }
 
   marks
-}
-
-// The trail of a short jump to the leader's position, if its own has a mistake and no repeat.
-fn Search.stand_in_for(self, own: Trail) -> Trail? {
-  if @leader().is_flawless { return none }
-
-  jump = try @short_jumps.first_where(jump => jump.position == @leader().position)
-  if own.has_repeat() { none } else { jump.trail }
 }
 
 // The observations so far have been taken for the leader's symbols, so a rival that wins later
@@ -882,7 +784,7 @@ pub fn Search.place(edit self, symbol: Size, times: Times) -> Repeat? {
   heard_to = @origin.last_given().heard_to
   @candidates = [Candidate { position: symbol, is_flawless: true, is_placed: true, heard_to }]
   @restarts = Restarts()
-  @short_jumps.clear()
+  @short_jumps = ShortJumps()
   turn
 }
 
@@ -1001,8 +903,7 @@ pub spec fn Search.has_tie(self) -> Bool {
 }
 
 pub spec fn Search.could_fire(self, at: Int) -> Bool {
-  (any candidate in @candidates { candidate.could_fire(at) })
-    or any jump in @short_jumps { jump.trail.all().any(mark => mark.is_performance_of(at)) }
+  (any candidate in @candidates { candidate.could_fire(at) }) or @short_jumps.could_fire(at)
 }
 
 pub spec fn Search.has_taken(self, repeat: Repeat) -> Bool {
@@ -1015,13 +916,13 @@ pub spec fn Search.has_heard_again(self, repeat: Repeat) -> Bool {
 }
 
 spec fn Search.may_have_jumped_to(self, repeat: Repeat) -> Bool {
-  @restarts.has(repeat) or @holds_in_short_jump(:repeated(repeat))
+  @restarts.has(repeat) or @short_jumps.holds(:repeated(repeat))
 }
 
 // Nothing that it holds would take a repeat whose count is used up.
 pub spec fn Search.keeps_count(self, times: Times) -> Bool {
   (every candidate in @candidates { candidate.keeps_count(@layout, times) })
-    and (every jump in @short_jumps { jump.trail.keeps_count(@layout.repeats, times) })
+    and @short_jumps.keeps_count(@layout, times)
     and @restarts.keeps_count(@layout, times)
 }
 
@@ -1036,25 +937,9 @@ pub spec fn Search.may_land_in(self, repeat: Repeat, symbol: Int) -> Bool {
 
 // Its passages are ones that have been finished or nearly so, or may have been jumped to already.
 spec fn Search.may_use(self, landings: Landings, times: Times) -> Bool {
-  (every first, repeat in landings.turns {
-    times.has_room_for(repeat, @layout.repeats) and @may_land_in(repeat, first)
-  })
-    and every repeat: Repeat {
-      (if landings.is_finished(repeat) {
-        times.has_room_for(repeat, @layout.repeats) and repeat.to <= @origin.finished_to
-      }) and if landings.is_restarted(repeat) { @restarts.has(repeat) }
-    }
-}
-
-// The jump is under way, or is about to land where it takes a repeat.
-spec fn Search.may_go_on_with(self, jump: ShortJump) -> Bool {
-  @short_jumps.any(earlier => identical(earlier, jump)) or any repeat in @layout.repeats {
-    @may_land_in(repeat, jump.at) and jump.trail.all() == [:repeated(repeat)]
+  landings.are_from(@origin, @layout, times) and every repeat: Repeat {
+    if landings.is_restarted(repeat) { @restarts.has(repeat) }
   }
-}
-
-spec fn Search.holds_in_short_jump(self, mark: Mark) -> Bool {
-  any jump in @short_jumps { jump.trail.all().has(mark) }
 }
 
 pub spec fn Search.is_at_turn(self, repeat: Repeat) -> Bool {
