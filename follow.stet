@@ -271,7 +271,6 @@ pub fn Follower.observe(edit self, symbol: Symbol, time: Duration) -> Update fai
 
   observation = Observation { matcher: @matcher, symbol, time }
   @search.advance(@cues.times, @pace, @confidence_needed, observation)
-  @search.listen_for_passages(observation)
   if @search.agreed_stride(@confidence_needed) is some(stride) { @pace.record(stride) }
 
   prove every repeat: Repeat {
@@ -287,7 +286,7 @@ pub fn Follower.observe(edit self, symbol: Symbol, time: Duration) -> Update fai
 
   reports: List<CueReport> = if state is :following {
     marks = @search.confirm(@cues.times)
-    heard = without_symbols_in(marks, @search.unheard_passages)
+    heard = without_symbols_in(marks, @search.unheard_passages.all)
     prove every mark in heard {
       if mark is :repeated(repeat) {
         @repeats().has(repeat)
@@ -548,4 +547,4 @@ spec fn Follower.is_like_any_of(self, repeat: Repeat, symbol: Symbol) -> Bool {
 }
 
 // A placing has taken the repeat, and none of its passage has been heard since.
-spec fn Follower.awaits(self, repeat: Repeat) -> Bool { @search.unheard_passages.has(repeat) }
+spec fn Follower.awaits(self, repeat: Repeat) -> Bool { @search.unheard_passages.all.has(repeat) }

@@ -5,6 +5,7 @@
 
 import ./candidate { Candidate, max_misses }
 import ./moves { max_omitted }
+import ./observation { Observation }
 import ./route
 import ./script { Layout, Repeat }
 import ./times { Times }
@@ -19,14 +20,25 @@ type Age = Int where 1 <= it <= max_misses
 
 pub fn LeadIns.new() -> LeadIns { LeadIns { ages: Map() } }
 
-// Takes in an observation, which leads in to these passages.
-pub fn LeadIns.after(self, passages: [Repeat]) -> LeadIns {
+// Takes in an observation. One that's out of place leads in to each passage that starts just after
+// a symbol that it's like.
+pub fn LeadIns.after<Symbol: Owned>(
+  self,
+  observation: Observation<Symbol>,
+  is_out_of_place: Bool,
+  layout: Layout,
+) -> LeadIns {
   var ages = Map<Int, Age>()
   for start, age in @ages {
     if age < max_misses { ages[start] = age + 1 }
   }
 
-  for passage in passages { ages[passage.from] = 1 }
+  if is_out_of_place {
+    for repeat in layout.repeats {
+      if repeat.from > 0 and observation.is_like(repeat.from - 1) { ages[repeat.from] = 1 }
+    }
+  }
+
   LeadIns { ages }
 }
 

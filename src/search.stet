@@ -18,6 +18,7 @@ import ./short_jumps { ShortJumps }
 import ./span { Span }
 import ./times { Times }
 import ./trail { Mark, Trail, are_permitted, marks_of }
+import ./unheard_passages { UnheardPassages }
 
 // The whole script is searched once the best candidate is this close to being off the script.
 const search_margin = 100
@@ -36,10 +37,7 @@ pub type Search {
   restarts: Restarts = Restarts(),
   short_jumps: ShortJumps = ShortJumps(),
   lead_ins: LeadIns = LeadIns(),
-
-  // The passages that a placing has repeated, and that nothing has been heard of since. Noise
-  // mustn't fire their cues again.
-  pub readonly unheard_passages: List<Repeat> = [],
+  pub readonly unheard_passages: UnheardPassages = UnheardPassages(),
 
   // What the leader cost after the last observation, before the costs were counted from it.
   leader_cost: ProofOnly<Int> = proof_only(0),
@@ -49,7 +47,7 @@ pub type Search {
   }
 
   claim @short_jumps.is_empty() or not @layout.repeats.is_empty()
-  claim @unheard_passages.is_empty() or not @layout.repeats.is_empty()
+  claim @unheard_passages.all.is_empty() or not @layout.repeats.is_empty()
 
 pub fn Search.new(take layout: Layout) -> Search {
   claim result.is_certain_at(0) and result.layout.size == old layout.size
@@ -94,7 +92,7 @@ pub fn Search.advance<Symbol: Owned>(
   claim identical(@layout, old @layout)
     and identical(@origin, old @origin)
     and @observed_at == observation.time
-  claim @unheard_passages == old @unheard_passages
+  claim @unheard_passages.are_left_of(old @unheard_passages, observation)
   claim if @leader().is_flawless { @leader().cost == 0 and not @leader().is_placed }
   claim if (old self).keeps_count(times) { @keeps_count(times) }
 
@@ -225,11 +223,11 @@ pub fn Search.advance<Symbol: Owned>(
   }
 
   spec after_moves = pool
-  var mean_weight = 0.0, led_in_to = List<Repeat>()
-  if not pool.has_cheaper_than(leaving_cost - search_margin) {
+  is_out_of_place = not pool.has_cheaper_than(leaving_cost - search_margin)
+  var mean_weight = 0.0
+  if is_out_of_place {
     mean_weight =
       @search_widely(edit pool, leaving_cost, times, pace, confidence_needed, observation)
-    led_in_to = passages_after(@layout, observation)
   }
 
   @offer_asides(edit pool, leaving_cost, costs.of_aside(mean_weight), keeps_void)
@@ -253,10 +251,11 @@ pub fn Search.advance<Symbol: Owned>(
 
   // The beam has room for a jump, and for one slip after it.
   beam = costs.of_landing(@layout.size) + costs.slip
-  @lead_ins = @lead_ins.after(led_in_to)
+  @lead_ins = @lead_ins.after(observation, is_out_of_place, @layout)
   @restarts = @restarts.after(observation, @origin, @layout, times)
   @short_jumps = @short_jumps.after(observation, @candidates, @origin, @layout, times)
   @candidates = pool.survivors(beam, @leader().position + 1)
+  @unheard_passages.listen(observation, @candidates)
   @observed_at = observation.time
   @leader_cost = proof_only(pool.cost_of(@leader()))
   prove every at: Int {
@@ -614,40 +613,11 @@ fn Search.landings(self, restarts: Restarts, times: Times) -> Landings {
   Landings(@origin.finished_from(0, @layout, times), @origin.turns(@layout, times), restarts)
 }
 
-// The passages that start just after a symbol that's like the observation.
-fn passages_after<Symbol: Owned>(layout: Layout, observation: Observation<Symbol>) -> List<Repeat> {
-  var passages = List<Repeat>()
-  for repeat in layout.repeats {
-    if repeat.from > 0 and observation.is_like(repeat.from - 1) { passages.push(repeat) }
-  }
-
-  passages
-}
-
 // This returns a u32 so that generic code can add to it with no guard.
 fn jump_cost(leaving_cost: Int, layout: Layout) -> u32 {
   proved require 0 <= leaving_cost <= costs.widest_beam + costs.leaving
 
   u32(leaving_cost + costs.of_landing(layout.size) + costs.unknown_timing)
-}
-
-// A passage is heard once an observation is like a symbol in it that some candidate has come to.
-pub fn Search.listen_for_passages<Symbol: Owned>(edit self, observation: Observation<Symbol>) {
-  claim identical(self, Search { ..old self, unheard_passages: @unheard_passages })
-  claim every passage in old @unheard_passages {
-    @unheard_passages.has(passage) or observation.is_heard_in(passage)
-  }
-
-  claim every passage in @unheard_passages { (old @unheard_passages).has(passage) }
-
-  if @unheard_passages.is_empty() { return }
-
-  for candidate in @candidates {
-    at = candidate.position - 1
-    if observation.is_like(at) {
-      @unheard_passages.retain(passage => not passage.from <= at < passage.to)
-    }
-  }
 }
 
 // Accepts the leader's account, and returns what has happened in it since it was last accepted.
@@ -765,13 +735,13 @@ pub fn Search.place(edit self, symbol: Size, times: Times) -> Repeat? {
   claim if result is some(repeat) {
     times.has_room_for(repeat, @layout.repeats)
       and (old self).may_land_in(repeat, symbol)
-      and @unheard_passages.has(repeat)
+      and @unheard_passages.all.has(repeat)
       and @origin.place.position == @origin.finished_to == symbol
   }
 
   claim if (old self).is_placed_at(symbol) { result is none }
   claim if result is none { @origin.measures_as(old @origin) }
-  claim every passage in old @unheard_passages { @unheard_passages.has(passage) }
+  claim every passage in old @unheard_passages.all { @unheard_passages.all.has(passage) }
 
   // Placing it again where it stands isn't a jump.
   var landings = @landings(Restarts(), times)
@@ -779,7 +749,7 @@ pub fn Search.place(edit self, symbol: Size, times: Times) -> Repeat? {
   turn = if is_again { none } else { landings.repeat_at(symbol) }
 
   @origin.note_placing(symbol, turn)
-  if turn is some(repeat) { @unheard_passages.push_unique(repeat) }
+  if turn is some(repeat) { @unheard_passages.add(repeat) }
 
   heard_to = @origin.last_given().heard_to
   @candidates = [Candidate { position: symbol, is_flawless: true, is_placed: true, heard_to }]
@@ -812,7 +782,7 @@ pub fn Search.state(self, confidence_needed: F64) -> State {
 
   if @leader().is_aside {
     :lost
-  } else if @leader().has_unheard_time() or @is_in_unheard_passage() {
+  } else if @leader().has_unheard_time() or @unheard_passages.surround(@leader()) {
     :torn  // The time through may yet turn out to be noise.
   } else if not @has_close_rival() and @confidence() >= confidence_needed {
     :following
@@ -849,13 +819,6 @@ pub fn Search.agreed_stride(self, confidence_needed: F64) -> Stride? {
   }
 
   if 1.0 / total < confidence_needed { none } else { stride }
-}
-
-// The leader has come into one on wrong symbols.
-fn Search.is_in_unheard_passage(self) -> Bool {
-  position = @leader().position
-  not @leader().is_flawless
-    and @unheard_passages.any(passage => passage.from < position <= passage.to)
 }
 
 fn Search.has_close_rival(self) -> Bool {
