@@ -286,7 +286,7 @@ pub fn Follower.observe(edit self, symbol: Symbol, time: Duration) -> Update fai
 
   reports: List<CueReport> = if state is :following {
     marks = @search.confirm(@cues.times)
-    heard = without_symbols_in(marks, @search.unheard_passages.all)
+    heard = without_symbols_in(marks, @search.jumps.unheard_passages.all)
     prove every mark in heard {
       if mark is :repeated(repeat) {
         @repeats().has(repeat)
@@ -547,4 +547,6 @@ spec fn Follower.is_like_any_of(self, repeat: Repeat, symbol: Symbol) -> Bool {
 }
 
 // A placing has taken the repeat, and none of its passage has been heard since.
-spec fn Follower.awaits(self, repeat: Repeat) -> Bool { @search.unheard_passages.all.has(repeat) }
+spec fn Follower.awaits(self, repeat: Repeat) -> Bool {
+  @search.jumps.unheard_passages.all.has(repeat)
+}

@@ -170,9 +170,8 @@ fn Candidate.adds_unheard_time(self, move: Move, is_alike: Bool) -> Bool {
 // Takes an observation to be a symbol that the performer has jumped to, after the marks in
 // `earlier`.
 pub fn after_jump(
-  earlier: Trail,
+  take earlier: Trail,
   symbol: Size,
-  repeat: Repeat?,
   cost: Size,
   mismatch: Mismatch,
   layout: Layout,
@@ -181,15 +180,12 @@ pub fn after_jump(
 ) -> Candidate {
   require symbol < layout.size
 
-  claim result.trail.all() == earlier.all() + marks_of(repeat, symbol, layout, now)
-  claim if earlier.keeps_count(layout.repeats, times) and earlier.may_take(repeat, layout, times) {
-    result.keeps_count(layout, times)
-  }
-
+  claim result.trail.all() == (old earlier).all() + marks_of(none, symbol, layout, now)
+  claim if (old earlier).keeps_count(layout.repeats, times) { result.keeps_count(layout, times) }
   claim result.times_around.is_empty()
   claim result.is_twin_of(Candidate { position: 0, cost, performed_at: now })
 
-  trail = earlier.through(repeat, symbol, layout, times, now)
+  trail = earlier.through(none, symbol, layout, times, now)
   Candidate { position: symbol + 1, cost, mismatch, heard_to: symbol + 1, performed_at: now, trail }
 }
 

@@ -5,20 +5,15 @@
 
 import ./candidate { Candidate, after_jump, max_misses, timing_cost }
 import ./costs { Mismatch, close_margin }
-import ./held_repeats
-import ./landings { Landings }
+import ./jumps { Arrivals, Jumps }
 import ./lead_ins { LeadIns }
 import ./observation { Observation }
-import ./origin { Origin }
 import ./pace { Pace, Stride }
 import ./pool { Pool }
-import ./restarts { Restarts }
 import ./script { Layout, Repeat, is_signposted, may_go_on, opens_a_repeat }
-import ./short_jumps { ShortJumps }
 import ./span { Span }
 import ./times { Times }
 import ./trail { Mark, Trail, are_permitted, marks_of }
-import ./unheard_passages { UnheardPassages }
 
 // The whole script is searched once the best candidate is this close to being off the script.
 const search_margin = 100
@@ -33,11 +28,7 @@ pub type Search {
   // The best comes first. Costs are counted from its cost, so they don't grow over time.
   candidates: List<Candidate>,
   pub readonly observed_at: Duration?,
-  pub readonly origin: Origin = Origin {},
-  restarts: Restarts = Restarts(),
-  short_jumps: ShortJumps = ShortJumps(),
-  lead_ins: LeadIns = LeadIns(),
-  pub readonly unheard_passages: UnheardPassages = UnheardPassages(),
+  pub readonly jumps: Jumps = Jumps(),
 
   // What the leader cost after the last observation, before the costs were counted from it.
   leader_cost: ProofOnly<Int> = proof_only(0),
@@ -46,8 +37,7 @@ pub type Search {
     candidate.fits(@layout, @observed_at) and candidate.cost <= costs.widest_beam
   }
 
-  claim @short_jumps.is_empty() or not @layout.repeats.is_empty()
-  claim @unheard_passages.all.is_empty() or not @layout.repeats.is_empty()
+  claim @jumps.fits(@layout)
 
 pub fn Search.new(take layout: Layout) -> Search {
   claim result.is_certain_at(0) and result.layout.size == old layout.size
@@ -90,9 +80,9 @@ pub fn Search.advance<Symbol: Owned>(
   require observation.script_size() == @layout.size, @is_before(observation.time)
 
   claim identical(@layout, old @layout)
-    and identical(@origin, old @origin)
+    and identical(@jumps.origin, old @jumps.origin)
     and @observed_at == observation.time
-  claim @unheard_passages.are_left_of(old @unheard_passages, observation)
+  claim @jumps.unheard_passages.are_left_of(old @jumps.unheard_passages, observation)
   claim if @leader().is_flawless { @leader().cost == 0 and not @leader().is_placed }
   claim if (old self).keeps_count(times) { @keeps_count(times) }
 
@@ -123,7 +113,7 @@ pub fn Search.advance<Symbol: Owned>(
       cost = observation.mismatch(move.symbol)
       if candidate.after_move(move, cost, @layout, times, pace, observation.time) is some(moved)
           and not moved.is_void
-          and not (old @lead_ins).rule_out(candidate, move.repeat, @layout, times) {
+          and not (old @jumps.lead_ins).rule_out(candidate, move.repeat, @layout, times) {
         @has_weighed(moved.position, moved.cost)
       }
     }
@@ -184,7 +174,7 @@ pub fn Search.advance<Symbol: Owned>(
         cost = observation.mismatch(move.symbol)
         if done.after_move(move, cost, @layout, times, pace, observation.time) is some(moved)
             and not moved.is_void
-            and not @lead_ins.rule_out(done, move.repeat, @layout, times) {
+            and not @jumps.lead_ins.rule_out(done, move.repeat, @layout, times) {
           pool.has_within(moved.position, false, moved.cost)
         }
       }
@@ -218,7 +208,16 @@ pub fn Search.advance<Symbol: Owned>(
         and every other: Int { other == position + 1 or not pool.has_flawless(other) }
     }
 
-    offer_steps(edit pool, candidate, keeps_void, @lead_ins, @layout, times, pace, observation)
+    offer_steps(
+      edit pool,
+      candidate,
+      keeps_void,
+      @jumps.lead_ins,
+      @layout,
+      times,
+      pace,
+      observation,
+    )
     leaving_cost = min(leaving_cost, candidate.cost_to_leave())
   }
 
@@ -251,11 +250,9 @@ pub fn Search.advance<Symbol: Owned>(
 
   // The beam has room for a jump, and for one slip after it.
   beam = costs.of_landing(@layout.size) + costs.slip
-  @lead_ins = @lead_ins.after(observation, is_out_of_place, @layout)
-  @restarts = @restarts.after(observation, @origin, @layout, times)
-  @short_jumps = @short_jumps.after(observation, @candidates, @origin, @layout, times)
+  @jumps.advance(observation, is_out_of_place, @candidates, @layout, times)
   @candidates = pool.survivors(beam, @leader().position + 1)
-  @unheard_passages.listen(observation, @candidates)
+  @jumps.listen(observation, @candidates)
   @observed_at = observation.time
   @leader_cost = proof_only(pool.cost_of(@leader()))
   prove every at: Int {
@@ -508,10 +505,9 @@ fn Search.search_widely<Symbol: Owned>(
   }
 
   cost = Int(jump_cost(leaving_cost, @layout))
-  var landings = @landings(@restarts, times), mean_weight = 0.0
-  contenders = held_repeats.contenders(@candidates, confidence_needed)
+  var arrivals = @jumps.arrivals(@candidates, confidence_needed, @layout, times), mean_weight = 0.0
   for symbol in 0..@layout.size {
-    invariant landings.may_be_asked(symbol) and @may_use(landings, times)
+    invariant arrivals.may_be_asked(symbol) and @may_use(arrivals, times)
 
     // This step only makes the proof quicker.
     invariant every at: Int {
@@ -541,15 +537,7 @@ fn Search.search_widely<Symbol: Owned>(
     mismatch_cost = observation.mismatch(symbol)
     if not costs.is_alike(mismatch_cost) { continue }
     pool.offer(
-      @jump_to(
-        symbol,
-        cost + mismatch_cost,
-        mismatch_cost,
-        edit landings,
-        contenders,
-        times,
-        observation.time,
-      )
+      @jump_to(symbol, cost + mismatch_cost, mismatch_cost, edit arrivals, times, observation.time)
     )
 
     stride: Stride? = if symbol > 0 and not @is_just_placed() and @observed_at is some(since) {
@@ -564,25 +552,19 @@ fn Search.search_widely<Symbol: Owned>(
   mean_weight
 }
 
-// A jump's trail starts afresh, unless it bears out a repeat that was being held.
 fn Search.jump_to(
   self,
   symbol: Size,
   cost: Size,
   mismatch: Mismatch,
-  edit landings: Landings,
-  contenders: [Candidate],
+  edit arrivals: Arrivals,
   times: Times,
   now: Duration,
 ) -> Candidate {
   require symbol < @layout.size
-  proved require landings.may_be_asked(symbol) and @may_use(landings, times)
-  proved require every contender in contenders {
-    not contender.has_unheard_time()
-      and any candidate in @candidates { identical(candidate, contender) }
-  }
+  proved require arrivals.may_be_asked(symbol) and @may_use(arrivals, times)
 
-  claim landings.may_be_asked(symbol + 1) and @may_use(landings, times)
+  claim arrivals.may_be_asked(symbol + 1) and @may_use(arrivals, times)
   claim result.position == symbol + 1 and result.cost == cost and result.fits(@layout, now)
   claim not result.is_flawless and not result.is_aside
   claim if @keeps_count(times) { result.keeps_count(@layout, times) }
@@ -602,15 +584,7 @@ fn Search.jump_to(
     }
   }
 
-  if held_repeats.trail_to(symbol, contenders) is some(held) {
-    return after_jump(held, symbol, none, cost, mismatch, @layout, times, now)
-  }
-
-  after_jump(Trail(), symbol, landings.repeat_at(symbol), cost, mismatch, @layout, times, now)
-}
-
-fn Search.landings(self, restarts: Restarts, times: Times) -> Landings {
-  Landings(@origin.finished_from(0, @layout, times), @origin.turns(@layout, times), restarts)
+  after_jump(arrivals.trail_to(symbol, @layout, times), symbol, cost, mismatch, @layout, times, now)
 }
 
 // This returns a u32 so that generic code can add to it with no guard.
@@ -633,7 +607,7 @@ pub fn Search.confirm(edit self, times: Times) -> List<Mark> {
   // A short jump only stands in for an account that has a mistake, and no repeat of its own.
   spec held = (old self).leader().trail.all()
   claim result == held
-    or (not held.any(mark => mark is :repeated(_)) and (old @short_jumps).has_trail(result))
+    or (not held.any(mark => mark is :repeated(_)) and (old @jumps.short_jumps).has_trail(result))
 
   claim every mark in result {
     match mark {
@@ -663,26 +637,15 @@ pub fn Search.confirm(edit self, times: Times) -> List<Mark> {
   claim if (old self).keeps_count(times) { @keeps_count(times) and are_permitted(result, times) }
 
   claim if @has_tie() { (old self).has_tie() }
-  claim @unheard_passages == old @unheard_passages
+  claim @jumps.unheard_passages == old @jumps.unheard_passages
   claim @observed_at == old @observed_at
-  claim @origin.is_confirmed_at(@leader().position, old @origin, @layout.repeats)
+  claim @jumps.origin.is_confirmed_at(@leader().position, old @jumps.origin, @layout.repeats)
 
-  stand_in = @short_jumps.stand_in_for(@leader())
-  own = replace(edit @candidates[0].trail, Trail())
-  trail = stand_in else own
-  marks = trail.marks()
-  takes_repeat = marks.any(mark => mark is :repeated(_))
-  @origin.confirm(@candidates[0], trail, takes_repeat, @layout, times)
-  @short_jumps = ShortJumps()
+  marks = @jumps.confirm(@candidates[0], @layout, times)
+  @candidates[0].trail = Trail()
 
   // A rival could take the same repeat a little later, and if it won, the cues would fire again.
-  if takes_repeat {
-    @candidates.truncate(1)
-    @restarts = Restarts()
-  } else {
-    @settle_rivals()
-  }
-
+  if marks.any(mark => mark is :repeated(_)) { @candidates.truncate(1) } else { @settle_rivals() }
   marks
 }
 
@@ -735,26 +698,23 @@ pub fn Search.place(edit self, symbol: Size, times: Times) -> Repeat? {
   claim if result is some(repeat) {
     times.has_room_for(repeat, @layout.repeats)
       and (old self).may_land_in(repeat, symbol)
-      and @unheard_passages.all.has(repeat)
-      and @origin.place.position == @origin.finished_to == symbol
+      and @jumps.unheard_passages.all.has(repeat)
+      and @jumps.origin.place.position == @jumps.origin.finished_to == symbol
   }
 
   claim if (old self).is_placed_at(symbol) { result is none }
-  claim if result is none { @origin.measures_as(old @origin) }
-  claim every passage in old @unheard_passages.all { @unheard_passages.all.has(passage) }
+  claim if result is none { @jumps.origin.measures_as(old @jumps.origin) }
+  claim every passage in old @jumps.unheard_passages.all {
+    @jumps.unheard_passages.all.has(passage)
+  }
 
   // Placing it again where it stands isn't a jump.
-  var landings = @landings(Restarts(), times)
   is_again = @is_just_placed() and @leader().position == symbol
-  turn = if is_again { none } else { landings.repeat_at(symbol) }
+  turn = if is_again { none } else { @jumps.repeat_for_placing(symbol, @layout, times) }
+  @jumps.place(symbol, turn)
 
-  @origin.note_placing(symbol, turn)
-  if turn is some(repeat) { @unheard_passages.add(repeat) }
-
-  heard_to = @origin.last_given().heard_to
+  heard_to = @jumps.origin.last_given().heard_to
   @candidates = [Candidate { position: symbol, is_flawless: true, is_placed: true, heard_to }]
-  @restarts = Restarts()
-  @short_jumps = ShortJumps()
   turn
 }
 
@@ -782,7 +742,7 @@ pub fn Search.state(self, confidence_needed: F64) -> State {
 
   if @leader().is_aside {
     :lost
-  } else if @leader().has_unheard_time() or @unheard_passages.surround(@leader()) {
+  } else if @leader().has_unheard_time() or @jumps.unheard_passages.surround(@leader()) {
     :torn  // The time through may yet turn out to be noise.
   } else if not @has_close_rival() and @confidence() >= confidence_needed {
     :following
@@ -866,27 +826,22 @@ pub spec fn Search.has_tie(self) -> Bool {
 }
 
 pub spec fn Search.could_fire(self, at: Int) -> Bool {
-  (any candidate in @candidates { candidate.could_fire(at) }) or @short_jumps.could_fire(at)
+  (any candidate in @candidates { candidate.could_fire(at) }) or @jumps.could_fire(at)
 }
 
 pub spec fn Search.has_taken(self, repeat: Repeat) -> Bool {
-  (any candidate in @candidates { candidate.has_taken(repeat) }) or @may_have_jumped_to(repeat)
+  (any candidate in @candidates { candidate.has_taken(repeat) }) or @jumps.may_have_taken(repeat)
 }
 
 pub spec fn Search.has_heard_again(self, repeat: Repeat) -> Bool {
   (any candidate in @candidates { candidate.has_heard_again(repeat) })
-    or @may_have_jumped_to(repeat)
-}
-
-spec fn Search.may_have_jumped_to(self, repeat: Repeat) -> Bool {
-  @restarts.has(repeat) or @short_jumps.holds(:repeated(repeat))
+    or @jumps.may_have_taken(repeat)
 }
 
 // Nothing that it holds would take a repeat whose count is used up.
 pub spec fn Search.keeps_count(self, times: Times) -> Bool {
   (every candidate in @candidates { candidate.keeps_count(@layout, times) })
-    and @short_jumps.keeps_count(@layout, times)
-    and @restarts.keeps_count(@layout, times)
+    and @jumps.keeps_count(@layout, times)
 }
 
 // It holds nothing that depends on the times through.
@@ -895,14 +850,11 @@ pub spec fn Search.is_fresh(self) -> Bool {
 }
 
 pub spec fn Search.may_land_in(self, repeat: Repeat, symbol: Int) -> Bool {
-  @origin.may_land_in(repeat, symbol, @layout.repeats)
+  @jumps.origin.may_land_in(repeat, symbol, @layout.repeats)
 }
 
-// Its passages are ones that have been finished or nearly so, or may have been jumped to already.
-spec fn Search.may_use(self, landings: Landings, times: Times) -> Bool {
-  landings.are_from(@origin, @layout, times) and every repeat: Repeat {
-    if landings.is_restarted(repeat) { @restarts.has(repeat) }
-  }
+spec fn Search.may_use(self, arrivals: Arrivals, times: Times) -> Bool {
+  arrivals.are_from(@jumps, @candidates, @layout, times)
 }
 
 pub spec fn Search.is_at_turn(self, repeat: Repeat) -> Bool {
@@ -914,7 +866,7 @@ spec fn Search.is_jump_back<Symbol: Owned>(
   repeat: Repeat,
   observation: Observation<Symbol>,
 ) -> Bool {
-  @origin.is_jump_back(repeat, observation, @layout)
+  @jumps.origin.is_jump_back(repeat, observation, @layout)
 }
 
 // If a way to the position costs this much, and that's close to the leader, then it or a cheaper
