@@ -2,11 +2,15 @@
 //
 // This is a beam search. It has no limit on the number of candidates, only on their cost, because
 // dropping one of two that tie would make the other look certain.
+//
+// This file takes in observations and placings. offers.stet finds the ways to explain each
+// observation, and jumps.stet decides whether a jump takes a repeat.
+
+part offers
 
 import ./candidate { Candidate, after_jump, max_misses, timing_cost }
 import ./costs { Mismatch, close_margin }
 import ./jumps { Arrivals, Jumps }
-import ./lead_ins { LeadIns }
 import ./observation { Observation }
 import ./pace { Pace, Stride }
 import ./pool { Pool }
@@ -17,10 +21,6 @@ import ./trail { Mark, Trail, are_permitted, marks_of }
 
 // The whole script is searched once the best candidate is this close to being off the script.
 const search_margin = 100
-
-// An aside costs the same for every candidate, so those that trail would never be dropped by the
-// beam. Only the ones that are this close to the best aside are kept.
-const aside_beam = 600
 
 pub type Search {
   pub readonly layout: Layout,
@@ -153,10 +153,8 @@ pub fn Search.advance<Symbol: Owned>(
     @is_certain_at(position + 1) and @leader().trail.all() == marks
   }
 
-  // Void candidates are kept until the first mistake. They can't lead, but they affect the order of
-  // the others, and which are left after it. That keeps the answers for a script without counts as
-  // they always were.
-  keeps_void = not @layout.has_counts() and @stays_faithful(observation)
+  keeps_void = not @layout.has_counts() and @may_stay_faithful(observation)
+  terms = Terms { times, pace, confidence_needed, keeps_void }
 
   var pool = Pool(), leaving_cost = @leader().cost_to_leave()
   for index, candidate in @candidates {
@@ -208,28 +206,19 @@ pub fn Search.advance<Symbol: Owned>(
         and every other: Int { other == position + 1 or not pool.has_flawless(other) }
     }
 
-    offer_steps(
-      edit pool,
-      candidate,
-      keeps_void,
-      @jumps.lead_ins,
-      @layout,
-      times,
-      pace,
-      observation,
-    )
+    @offer_steps(edit pool, candidate, observation, terms)
     leaving_cost = min(leaving_cost, candidate.cost_to_leave())
   }
 
   spec after_moves = pool
   is_out_of_place = not pool.has_cheaper_than(leaving_cost - search_margin)
-  var mean_weight = 0.0
-  if is_out_of_place {
-    mean_weight =
-      @search_widely(edit pool, leaving_cost, times, pace, confidence_needed, observation)
+  mean_weight = if is_out_of_place {
+    @search_widely(edit pool, leaving_cost, observation, terms)
+  } else {
+    0.0
   }
 
-  @offer_asides(edit pool, leaving_cost, costs.of_aside(mean_weight), keeps_void)
+  @offer_asides(edit pool, leaving_cost, costs.of_aside(mean_weight), terms)
 
   // This step only makes the proof quicker.
   prove every at: Int {
@@ -266,332 +255,6 @@ pub fn Search.advance<Symbol: Owned>(
       @has_weighed(at + 1, jump_cost(leaving_cost, @layout) + observation.mismatch(at))
     }
   }
-}
-
-// Whether the performer may still have made no mistake, after this observation.
-fn Search.stays_faithful<Symbol: Owned>(self, observation: Observation<Symbol>) -> Bool {
-  for candidate in @candidates {
-    if not candidate.is_flawless { continue }
-    if observation.matches(candidate.position) { return true }
-    if candidate.is_placed { continue }
-    for repeat in @layout.repeats_ending(candidate.position, candidate.position) {
-      if observation.matches(repeat.from) { return true }
-    }
-  }
-
-  false
-}
-
-// Offers each way that a candidate can go on without leaving the script.
-fn offer_steps<Symbol: Owned>(
-  edit pool: Pool,
-  candidate: Candidate,
-  keeps_void: Bool,
-  lead_ins: LeadIns,
-  layout: Layout,
-  times: Times,
-  pace: Pace,
-  observation: Observation<Symbol>,
-) {
-  require observation.script_size() == layout.size
-  proved require candidate.fits(layout, observation.time) and candidate.cost <= costs.widest_beam
-
-  claim if (old pool).fits(layout, observation.time) { pool.fits(layout, observation.time) }
-  claim if (old pool).keeps_count(layout, times) and candidate.keeps_count(layout, times) {
-    pool.keeps_count(layout, times)
-  }
-
-  claim every at: Int {
-    if pool.could_fire(at) and not (old pool).could_fire(at) and not candidate.could_fire(at) {
-      observation.is_heard_near(at) or opens_a_repeat(layout.repeats, at)
-    }
-  }
-
-  claim every repeat: Repeat {
-    if pool.has_taken(repeat)
-        and not (old pool).has_taken(repeat)
-        and not candidate.has_taken(repeat) {
-      layout.repeats.has(repeat) and candidate.is_at_turn(repeat, layout)
-    }
-  }
-
-  claim every repeat: Repeat {
-    if pool.has_heard_again(repeat)
-        and not (old pool).has_heard_again(repeat)
-        and not candidate.has_heard_again(repeat) {
-      observation.is_heard_in(repeat)
-    }
-  }
-
-  claim pool.has_improved_on(old pool)
-  claim every move in candidate.moves(layout, times) {
-    cost = observation.mismatch(move.symbol)
-    if candidate.after_move(move, cost, layout, times, pace, observation.time) is some(moved)
-        and not moved.is_void
-        and not lead_ins.rule_out(candidate, move.repeat, layout, times) {
-      pool.has_within(moved.position, false, moved.cost)
-    }
-  }
-
-  spec position = candidate.position
-
-  claim every at in 0..layout.size {
-    is_faithful = candidate.may_go_on(layout, at) and observation.mismatch(at) == 0
-    if candidate.is_flawless and is_faithful { pool.has_flawless(at + 1) }
-  }
-
-  claim every held in pool.candidates() {
-    if held.is_flawless and layout.repeats.is_empty() {
-      identical((old pool).at(held.position, false), held)
-        or (candidate.is_flawless
-          and held.trail.all()
-            == candidate.trail.all() + marks_of(none, position, layout, observation.time))
-    }
-  }
-
-  claim every other: Int {
-    if (old pool).has_flawless(other) { pool.has_flawless(other) }
-  }
-
-  claim every other: Int {
-    if pool.has_flawless(other) and not (old pool).has_flawless(other) {
-      candidate.is_flawless and (other == position + 1 or not layout.repeats.is_empty())
-    }
-  }
-
-  for index, move in candidate.moves(layout, times) {
-    invariant pool.has_improved_on(old pool)
-
-    // This step only makes the proof quicker.
-    invariant every at: Int {
-      if pool.could_fire(at) and not (old pool).could_fire(at) and not candidate.could_fire(at) {
-        observation.is_heard_near(at) or opens_a_repeat(layout.repeats, at)
-      }
-    }
-
-    invariant every done in candidate.moves(layout, times)[..index] {
-      cost = observation.mismatch(done.symbol)
-      if candidate.after_move(done, cost, layout, times, pace, observation.time) is some(moved)
-          and not moved.is_void
-          and not lead_ins.rule_out(candidate, done.repeat, layout, times) {
-        pool.has_within(moved.position, false, moved.cost)
-      }
-    }
-
-    invariant every done in candidate.moves(layout, times)[..index] {
-      is_faithful = done.is_as_written() and observation.mismatch(done.symbol) == 0
-      if candidate.is_flawless and is_faithful { pool.has_flawless(done.symbol + 1) }
-    }
-
-    if lead_ins.rule_out(candidate, move.repeat, layout, times) { continue }
-
-    mismatch_cost = observation.mismatch(move.index_in(layout))
-    if candidate.after_move(move, mismatch_cost, layout, times, pace, observation.time)
-        is some(moved) {
-      // This step only makes the proof quicker.
-      prove every repeat: Repeat {
-        if moved.has_heard_again(repeat) and not candidate.has_heard_again(repeat) {
-          observation.is_heard_at(move.symbol) and observation.is_heard_in(repeat)
-        }
-      }
-
-      if keeps_void or not moved.is_void { pool.offer(moved) }
-    }
-  }
-
-  if lead_ins.rule_out(candidate, none, layout, times) { return }
-  if candidate.after_extra() is some(stayed) and (keeps_void or not stayed.is_void) {
-    pool.offer(stayed)
-  }
-}
-
-fn Search.offer_asides(
-  self,
-  edit pool: Pool,
-  leaving_cost: Int,
-  aside_cost: Int,
-  keeps_void: Bool,
-) {
-  proved require 0 <= leaving_cost <= costs.widest_beam + costs.leaving
-  proved require 0 <= aside_cost <= costs.worst_aside
-
-  claim not pool.is_empty() and pool.has_improved_on(old pool)
-  claim every at: Int {
-    if pool.could_fire(at) { (old pool).could_fire(at) or @could_fire(at) }
-  }
-
-  claim every repeat: Repeat {
-    if pool.has_taken(repeat) { (old pool).has_taken(repeat) or @has_taken(repeat) }
-  }
-
-  claim every repeat: Repeat {
-    if pool.has_heard_again(repeat) {
-      (old pool).has_heard_again(repeat) or @has_heard_again(repeat)
-    }
-  }
-
-  claim every now: Duration {
-    if (old pool).fits(@layout, now) { pool.fits(@layout, now) }
-  }
-
-  claim every times: Times {
-    if (old pool).keeps_count(@layout, times) and @keeps_count(times) {
-      pool.keeps_count(@layout, times)
-    }
-  }
-
-  claim pool.has_flawless_ones_of(old pool)
-
-  // An aside starts with the first of a run of misses. If it could start partway, its symbols would
-  // move the performer on, and fire the cues that they passed.
-  var has_offered = false
-  for candidate in @candidates {
-    if candidate.is_void and not keeps_void { continue }
-    if candidate.misses == 0 and candidate.cost_to_leave() <= leaving_cost + aside_beam {
-      pool.offer(candidate.after_aside(aside_cost))
-      has_offered = true
-    }
-  }
-
-  // Accepting a repeat drops every rival, so a leader that has just missed may be all that's left.
-  if not has_offered { pool.offer(@leader().after_aside(aside_cost)) }
-}
-
-// Offers a jump to each symbol that's like the observation. They all cost the same to reach, so
-// that identical passages tie. Returns how well the observation fits the script on average.
-fn Search.search_widely<Symbol: Owned>(
-  self,
-  edit pool: Pool,
-  leaving_cost: Int,
-  times: Times,
-  pace: Pace,
-  confidence_needed: F64,
-  observation: Observation<Symbol>,
-) -> F64 {
-  require observation.script_size() == @layout.size
-  proved require 0 <= leaving_cost <= costs.widest_beam + costs.leaving
-    and @is_before(observation.time)
-
-  claim if (old pool).fits(@layout, observation.time) { pool.fits(@layout, observation.time) }
-  claim if (old pool).keeps_count(@layout, times) and @keeps_count(times) {
-    pool.keeps_count(@layout, times)
-  }
-
-  claim pool.has_flawless_ones_of(old pool)
-
-  claim every at: Int {
-    if pool.could_fire(at) {
-      (old pool).could_fire(at) or @could_fire(at) or observation.is_heard_near(at)
-    }
-  }
-
-  claim every repeat: Repeat {
-    if pool.has_taken(repeat) and not (old pool).has_taken(repeat) and not @has_taken(repeat) {
-      @is_jump_back(repeat, observation)
-    }
-  }
-
-  claim every repeat: Repeat {
-    if pool.has_heard_again(repeat) and not (old pool).has_heard_again(repeat) {
-      @has_heard_again(repeat) or observation.is_heard_in(repeat)
-    }
-  }
-
-  claim pool.has_improved_on(old pool)
-  claim every at in 0..@layout.size {
-    if observation.is_heard_at(at) {
-      pool.has_within(at + 1, false, jump_cost(leaving_cost, @layout) + observation.mismatch(at))
-    }
-  }
-
-  cost = Int(jump_cost(leaving_cost, @layout))
-  var arrivals = @jumps.arrivals(@candidates, confidence_needed, @layout, times), mean_weight = 0.0
-  for symbol in 0..@layout.size {
-    invariant arrivals.may_be_asked(symbol) and @may_use(arrivals, times)
-
-    // This step only makes the proof quicker.
-    invariant every at: Int {
-      if pool.could_fire(at) {
-        (old pool).could_fire(at) or @could_fire(at) or observation.is_heard_near(at)
-      }
-    }
-
-    invariant every at in 0..symbol {
-      if observation.is_heard_at(at) {
-        pool.has_within(at + 1, false, cost + observation.mismatch(at))
-      }
-    }
-
-    invariant every repeat: Repeat {
-      if pool.has_taken(repeat) and not (old pool).has_taken(repeat) and not @has_taken(repeat) {
-        @is_jump_back(repeat, observation)
-      }
-    }
-
-    invariant every repeat: Repeat {
-      if pool.has_heard_again(repeat) and not (old pool).has_heard_again(repeat) {
-        @has_heard_again(repeat) or observation.is_heard_in(repeat)
-      }
-    }
-
-    mismatch_cost = observation.mismatch(symbol)
-    if not costs.is_alike(mismatch_cost) { continue }
-    pool.offer(
-      @jump_to(symbol, cost + mismatch_cost, mismatch_cost, edit arrivals, times, observation.time)
-    )
-
-    stride: Stride? = if symbol > 0 and not @is_just_placed() and @observed_at is some(since) {
-      Stride { written: @layout.length_of(symbol - 1), taken: observation.time - since }
-    } else {
-      none
-    }
-
-    mean_weight += costs.weight(mismatch_cost + timing_cost(stride, 0s, pace)) / F64(@layout.size)
-  }
-
-  mean_weight
-}
-
-fn Search.jump_to(
-  self,
-  symbol: Size,
-  cost: Size,
-  mismatch: Mismatch,
-  edit arrivals: Arrivals,
-  times: Times,
-  now: Duration,
-) -> Candidate {
-  require symbol < @layout.size
-  proved require arrivals.may_be_asked(symbol) and @may_use(arrivals, times)
-
-  claim arrivals.may_be_asked(symbol + 1) and @may_use(arrivals, times)
-  claim result.position == symbol + 1 and result.cost == cost and result.fits(@layout, now)
-  claim not result.is_flawless and not result.is_aside
-  claim if @keeps_count(times) { result.keeps_count(@layout, times) }
-  claim every at: Int {
-    if result.could_fire(at) { @could_fire(at) or at - 3 <= symbol <= at }
-  }
-
-  claim every repeat: Repeat {
-    if result.has_taken(repeat) and not @has_taken(repeat) {
-      @layout.repeats.has(repeat) and @may_land_in(repeat, symbol)
-    }
-  }
-
-  claim every repeat: Repeat {
-    if result.has_heard_again(repeat) {
-      @has_heard_again(repeat) or repeat.from <= symbol < repeat.to
-    }
-  }
-
-  after_jump(arrivals.trail_to(symbol, @layout, times), symbol, cost, mismatch, @layout, times, now)
-}
-
-// This returns a u32 so that generic code can add to it with no guard.
-fn jump_cost(leaving_cost: Int, layout: Layout) -> u32 {
-  proved require 0 <= leaving_cost <= costs.widest_beam + costs.leaving
-
-  u32(leaving_cost + costs.of_landing(layout.size) + costs.unknown_timing)
 }
 
 // Accepts the leader's account, and returns what has happened in it since it was last accepted.
@@ -851,10 +514,6 @@ pub spec fn Search.is_fresh(self) -> Bool {
 
 pub spec fn Search.may_land_in(self, repeat: Repeat, symbol: Int) -> Bool {
   @jumps.origin.may_land_in(repeat, symbol, @layout.repeats)
-}
-
-spec fn Search.may_use(self, arrivals: Arrivals, times: Times) -> Bool {
-  arrivals.are_from(@jumps, @candidates, @layout, times)
 }
 
 pub spec fn Search.is_at_turn(self, repeat: Repeat) -> Bool {

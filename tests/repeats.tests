@@ -156,8 +156,9 @@ test "a turn may leave out less than half of a short passage" {
   expect stage.transcript(letters).contains("[e2]")
 }
 
-// Only the order of the candidates decides this, so it's easily changed by accident.
-test "of two faithful ways to the same place, the one that's chosen is the one that always was" {
+// Only the order of the candidates decides this. If the void ones were dropped, a way that repeats
+// the whole of `baba` once more would be chosen instead.
+test "the rule against unheard times through doesn't choose between two faithful ways to one place" {
   repeats = [(4, 5), (1, 2), (0, 4), (1, 3)].map(((from, to)) => Repeat { from, to })
   var stage = Stage("bababa", cued: "ab", repeats: repeats)
   reports = stage.after("baaababababaa").reports
