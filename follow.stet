@@ -14,7 +14,9 @@ import ./src/cue_sheet { CueSheet, are_due_now, are_on_time, are_skips_in_order 
 import ./src/lookahead
 import ./src/observation { Matcher, Observation }
 import ./src/pace { Pace }
-import ./src/script as scripts { Layout, is_signposted, is_within_count, may_go_on, opens_a_repeat }
+import ./src/script as scripts {
+  Layout, is_signposted, is_within_count, may_go_on, is_just_after_a_fork,
+}
 import ./src/search as searches { Search }
 import ./src/trail { are_permitted, without_symbols_in }
 
@@ -168,11 +170,11 @@ pub fn Follower.observe(edit self, symbol: Symbol, time: Duration) -> Update fai
   claim if succeeds and @search.has_tie() { result.state is not :following }
 
   // A cue can only come to fire if the observation is like its symbol or one of the three before.
-  // The symbols that open a repeat are let off, since the turn may be made on wrong ones.
+  // The symbols just after a fork are let off, since it may be taken on wrong ones.
   claim every at: Int {
     fires = succeeds and result.reports.any(report => report.is_due_at(at))
     if (fires or @could_fire(at)) and not (old self).could_fire(at) {
-      @is_heard_near(at, symbol) or opens_a_repeat(@repeats(), at)
+      @is_heard_near(at, symbol) or is_just_after_a_fork(@repeats(), at)
     }
   }
 
@@ -182,14 +184,14 @@ pub fn Follower.observe(edit self, symbol: Symbol, time: Duration) -> Update fai
     if @pass_of(number) != (old self).pass_of(number) {
       (any repeat in @repeats() {
         repeat.from <= cue.at < repeat.to
-          and (old self).may_repeat(repeat, symbol)
+          and (old self).may_be_taking(repeat, symbol)
           and (old self).may_hear_again(repeat, symbol)
       }) and every repeat: Repeat { not @holds_repeat(repeat) }
     }
   }
 
   claim every repeat: Repeat {
-    if @holds_repeat(repeat) { (old self).may_repeat(repeat, symbol) }
+    if @holds_repeat(repeat) { (old self).may_be_taking(repeat, symbol) }
   }
 
   claim every repeat: Repeat {
@@ -275,7 +277,7 @@ pub fn Follower.observe(edit self, symbol: Symbol, time: Duration) -> Update fai
 
   prove every repeat: Repeat {
     (if @holds_repeat(repeat) {
-      @repeats().has(repeat) and (old self).may_repeat(repeat, symbol)
+      @repeats().has(repeat) and (old self).may_be_taking(repeat, symbol)
     }) and if @has_heard_again(repeat) { (old self).may_hear_again(repeat, symbol) }
   }
 
@@ -290,7 +292,7 @@ pub fn Follower.observe(edit self, symbol: Symbol, time: Duration) -> Update fai
     prove every mark in heard {
       if mark is :repeated(repeat) {
         @repeats().has(repeat)
-          and (old self).may_repeat(repeat, symbol)
+          and (old self).may_be_taking(repeat, symbol)
           and (old self).may_hear_again(repeat, symbol)
           and every other: Repeat { not @holds_repeat(other) }
       }
@@ -526,7 +528,7 @@ spec fn Follower.holds_repeat(self, repeat: Repeat) -> Bool { @search.has_taken(
 
 // The performer may be within a slip of the repeat's end, or be performing a symbol where a jump
 // back takes it, or have done one of those while the follower was unsure.
-spec fn Follower.may_repeat(self, repeat: Repeat, symbol: Symbol) -> Bool {
+spec fn Follower.may_be_taking(self, repeat: Repeat, symbol: Symbol) -> Bool {
   @search.is_at_turn(repeat)
     or (any at in 0..@matcher.symbols.size {
       @search.may_land_in(repeat, at) and @is_like(at, symbol)

@@ -2,7 +2,7 @@
 
 import ./follow { CueReport, Follower, Likeness, Script, Update }
 import ./src/cue_sheet { are_due_now, are_on_time, has_no_doubles }
-import ./src/script as scripts { is_signposted, is_within_count, may_go_on, opens_a_repeat }
+import ./src/script as scripts { is_signposted, is_within_count, may_go_on, is_just_after_a_fork }
 
 pub type Event = observation(Int, Duration) | placing(Int)
 
@@ -77,7 +77,7 @@ pub fn fires_at(
   performance: [Event],
 ) -> Bool {
   spec is_far_from_a_start = at >= 3
-    and not opens_a_repeat(script.repeats, at)
+    and not is_just_after_a_fork(script.repeats, at)
     and every event in performance {
       if event is :placing(index) { not index <= at < index + 3 }
     }
@@ -96,7 +96,7 @@ pub fn fires_at(
   for event in performance {
     invariant if is_far_from_a_start and is_jumped_over {
       not follower.could_fire(at)
-        and not opens_a_repeat(follower.repeats(), at)
+        and not is_just_after_a_fork(follower.repeats(), at)
         and every other in performance {
           if other is :observation(symbol, _) { not follower.is_heard_near(at, symbol) }
         }

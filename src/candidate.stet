@@ -3,7 +3,7 @@
 import ./costs { Mismatch }
 import ./moves { Move, moves_from }
 import ./pace { Pace, Stride }
-import ./script { Layout, Repeat, is_near_an_ending, may_go_on, opens_a_repeat }
+import ./script { Layout, Repeat, is_near_an_ending, may_go_on, is_just_after_a_fork }
 import ./times { Times }
 import ./trail { Trail, marks_of }
 
@@ -102,7 +102,7 @@ internal fn Candidate.after_move(
   claim every at: Int {
     if result is some(moved) and moved.could_fire(at) and not @could_fire(at) {
       (costs.is_alike(mismatch) and at - 3 <= move.symbol <= at)
-        or opens_a_repeat(layout.repeats, at)
+        or is_just_after_a_fork(layout.repeats, at)
     }
   }
 
@@ -242,7 +242,7 @@ pub fn Candidate.displaces(self, other: Candidate) -> Bool {
     if @hearing() != other.hearing() { return @hearing() < other.hearing() }
 
     // The pool keeps flawless candidates for each time through.
-    return not @is_flawless and @turns() < other.turns()
+    return not @is_flawless and @relative_counts() < other.relative_counts()
   }
 
   time = @performed_at else return false
@@ -276,7 +276,7 @@ fn Candidate.hearing(self) -> Hearing {
   }
 }
 
-fn Candidate.turns(self) -> List<(i128, i128, Int)> { @trail.turns_from(@position) }
+fn Candidate.relative_counts(self) -> List<(i128, i128, Int)> { @trail.counted_from(@position) }
 
 // It counts a time through a passage in which nothing has been heard, so its cues mustn't fire.
 pub fn Candidate.has_unheard_time(self) -> Bool { @is_void or @unheard_turn is not none }
@@ -402,7 +402,7 @@ pub proof fn twins_move_alike(
 pub proof fn order_is_no_matter(one: Candidate, other: Candidate) {
   require one.is_aside == other.is_aside, not one.is_flawless, not other.is_flawless
 
-  claim if one.is_twin_of(other) and one.turns() == other.turns() {
+  claim if one.is_twin_of(other) and one.relative_counts() == other.relative_counts() {
     not one.displaces(other)
   } else {
     one.displaces(other) != other.displaces(one)

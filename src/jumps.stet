@@ -120,7 +120,11 @@ internal fn Jumps.place(edit self, symbol: Size, turn: Repeat?) {
 }
 
 fn Jumps.landings(self, restarts: Restarts, layout: Layout, times: Times) -> Landings {
-  Landings(@origin.finished_from(0, layout, times), @origin.turns(layout, times), restarts)
+  Landings(
+    @origin.finished_from(0, layout, times),
+    @origin.nearly_finished(layout, times),
+    restarts,
+  )
 }
 
 // What a jump to each symbol would have taken. The symbols have to be asked about in order.

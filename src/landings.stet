@@ -16,15 +16,15 @@ pub type Landings {
   restarts: Map<Int, Repeat>,
 
   // The passages that needn't be finished if the landing is on their first symbol, by that symbol.
-  turns: Map<Int, Repeat>,
+  nearly_finished: Map<Int, Repeat>,
 }
 
 pub fn Landings.new(
   finished: [Repeat],
-  take turns: Map<Int, Repeat>,
+  take nearly_finished: Map<Int, Repeat>,
   restarts: Restarts,
 ) -> Landings {
-  claim identical(result.turns, old turns)
+  claim identical(result.nearly_finished, old nearly_finished)
   claim every repeat: Repeat {
     if result.is_finished(repeat) { finished.has(repeat) }
   }
@@ -40,7 +40,7 @@ pub fn Landings.new(
     ahead: finished.sorted_by(rank).reversed(),
     begun: [],
     restarts: Map.of(in_order, restart => (restart.at, restart.repeat)),
-    turns,
+    nearly_finished,
   }
 }
 
@@ -51,13 +51,13 @@ internal fn Landings.repeat_at(edit self, symbol: Int) -> Repeat? {
     if later >= symbol { @may_be_asked(later) }
   }
 
-  claim identical(@turns, old @turns)
+  claim identical(@nearly_finished, old @nearly_finished)
   claim @restarts == old @restarts and every repeat: Repeat {
     if @is_finished(repeat) { (old self).is_finished(repeat) }
   }
 
   claim if result is some(repeat) {
-    @turns.get(symbol) == repeat
+    @nearly_finished.get(symbol) == repeat
       or @is_restarted(repeat)
       or (@is_finished(repeat)
         and if 0 <= repeat.from < repeat.to { is_in_first_half(repeat, symbol) })
@@ -76,7 +76,7 @@ internal fn Landings.repeat_at(edit self, symbol: Int) -> Repeat? {
     _ = @begun.pop()
   }
 
-  if @turns.get(symbol) is some(repeat) { return repeat }
+  if @nearly_finished.get(symbol) is some(repeat) { return repeat }
   restarted = @restarts.get(symbol) else return @begun.last()
   if @begun.last() is some(repeat) and rank(repeat) > rank(restarted) { repeat } else { restarted }
 }
@@ -90,7 +90,7 @@ pub spec fn Landings.may_be_asked(self, symbol: Int) -> Bool {
 
 // Apart from restarts, its passages are ones that had been finished at the origin, or nearly so.
 pub spec fn Landings.are_from(self, origin: Origin, layout: Layout, times: Times) -> Bool {
-  (every first, repeat in @turns {
+  (every first, repeat in @nearly_finished {
     times.has_room_for(repeat, layout.repeats) and origin.may_land_in(repeat, first, layout.repeats)
   })
     and every repeat: Repeat {

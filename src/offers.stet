@@ -56,7 +56,7 @@ fn Search.offer_steps<Symbol: Owned>(
 
   claim every at: Int {
     if pool.could_fire(at) and not (old pool).could_fire(at) and not candidate.could_fire(at) {
-      observation.is_heard_near(at) or opens_a_repeat(@layout.repeats, at)
+      observation.is_heard_near(at) or is_just_after_a_fork(@layout.repeats, at)
     }
   }
 
@@ -119,7 +119,7 @@ fn Search.offer_steps<Symbol: Owned>(
     // This step only makes the proof quicker.
     invariant every at: Int {
       if pool.could_fire(at) and not (old pool).could_fire(at) and not candidate.could_fire(at) {
-        observation.is_heard_near(at) or opens_a_repeat(@layout.repeats, at)
+        observation.is_heard_near(at) or is_just_after_a_fork(@layout.repeats, at)
       }
     }
 

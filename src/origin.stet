@@ -75,26 +75,26 @@ pub fn Origin.finished_from(self, first: Int, layout: Layout, times: Times) -> L
 
 // The repeats that going straight back from here would take, by their first symbols. Of several
 // that start together, it's the one that leaves out the fewest symbols, and then the longest.
-pub fn Origin.turns(self, layout: Layout, times: Times) -> Map<Int, Repeat> {
+pub fn Origin.nearly_finished(self, layout: Layout, times: Times) -> Map<Int, Repeat> {
   claim every first, repeat in result {
     layout.repeats.has(repeat)
       and @may_go_back_to(repeat, times)
       and @may_land_in(repeat, first, layout.repeats)
   }
 
-  var turns = Map<Int, Repeat>(), nearest: Int = @place.position
+  var by_start = Map<Int, Repeat>(), nearest: Int = @place.position
   for omitted in 0..max_omitted + 1 {
     furthest = route.symbol_beyond(@finished_to, omitted, layout, passage => times.of(passage))
     for repeat in reverse layout.repeats_ending(nearest, furthest) {
       // Going back over no more than half of a passage isn't a turn.
       is_turn = omitted < @place.position - repeat.from and @may_go_back_to(repeat, times)
-      if is_turn and not turns.has(repeat.from) { turns[repeat.from] = repeat }
+      if is_turn and not by_start.has(repeat.from) { by_start[repeat.from] = repeat }
     }
 
     nearest = furthest + 1
   }
 
-  turns
+  by_start
 }
 
 // Wrong symbols alone don't put the performer in a passage, since they may have been noise before

@@ -485,8 +485,9 @@ pub spec fn is_in_first_half(repeat: Repeat, symbol: Int) -> Bool {
   repeat.from <= symbol and (repeat.to - symbol) * 2 > repeat.to - repeat.from
 }
 
-// The symbol is one of the first three of a passage that may be repeated, or after a first ending.
-pub spec fn opens_a_repeat(repeats: [Repeat], at: Int) -> Bool {
+// The symbol is one of the first three where a fork may lead, out of the script's order. That's the
+// start of a passage that may be repeated, or what comes after a first ending.
+pub spec fn is_just_after_a_fork(repeats: [Repeat], at: Int) -> Bool {
   any repeat in repeats {
     repeat.from <= at < repeat.from + 3
       or (repeat.first_ending is not none and repeat.to <= at < repeat.to + 3)

@@ -15,7 +15,7 @@ import ./jumps { Arrivals, Jumps }
 import ./observation { Observation }
 import ./pace { Pace, Stride }
 import ./pool { Pool }
-import ./script { Layout, Repeat, is_signposted, may_go_on, opens_a_repeat }
+import ./script { Layout, Repeat, is_signposted, may_go_on, is_just_after_a_fork }
 import ./span { Span }
 import ./times { Times }
 import ./trail { Mark, Trail, are_permitted, marks_of }
@@ -90,7 +90,7 @@ pub fn Search.advance<Symbol: Owned>(
   // A cue comes within reach only through a symbol near it, or a repeat's turn.
   claim every at: Int {
     if @could_fire(at) and not (old self).could_fire(at) {
-      observation.is_heard_near(at) or opens_a_repeat(@layout.repeats, at)
+      observation.is_heard_near(at) or is_just_after_a_fork(@layout.repeats, at)
     }
   }
 
@@ -181,7 +181,7 @@ pub fn Search.advance<Symbol: Owned>(
 
     invariant every at: Int {
       if pool.could_fire(at) and not @could_fire(at) {
-        observation.is_heard_near(at) or opens_a_repeat(@layout.repeats, at)
+        observation.is_heard_near(at) or is_just_after_a_fork(@layout.repeats, at)
       }
     }
 

@@ -97,10 +97,10 @@ fn about_to_land(
   end = if leader.is_aside { given.position } else { back_by(max_restated, given, layout, times) }
   first = max(back_by(max_restated + max_misses, given, layout, times), 0)
   finished = origin.finished_from(first, layout, times)
-  turns = origin.turns(layout, times)
-  if finished.is_empty() and turns.is_empty() { return [] }
+  nearly_finished = origin.nearly_finished(layout, times)
+  if finished.is_empty() and nearly_finished.is_empty() { return [] }
 
-  var landings = Landings(finished, turns, Restarts()), jumps = List<ShortJump>()
+  var landings = Landings(finished, nearly_finished, Restarts()), jumps = List<ShortJump>()
   for at in first..end {
     invariant landings.may_be_asked(at) and landings.are_from(origin, layout, times)
     invariant every repeat: Repeat { not landings.is_restarted(repeat) }

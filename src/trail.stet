@@ -17,7 +17,7 @@ pub type Trail {
 
   // The repeats among the marks, in order, without those that a later one holds. A time through is
   // found from these, since the marks grow for as long as the follower is unsure.
-  turns: Frozen<List<Turn>>? = none,
+  counted: Frozen<List<Turn>>? = none,
 }
 
 // A repeat that was taken, and the time through that it led to.
@@ -71,7 +71,7 @@ pub fn Trail.after_turn(take self, repeat: Repeat, layout: Layout, times: Times)
 }
 
 fn Trail.add(edit self, mark: Mark, is_settled: Bool = false) {
-  claim @all() == (old self).all() + [mark] and @turns == old @turns
+  claim @all() == (old self).all() + [mark] and @counted == old @counted
 
   repeated_to = max(@repeated_to(), if mark is :repeated(repeat) { repeat.to } else { 0 })
   @latest = Frozen.of(Link { mark, earlier: @latest, is_settled, repeated_to })
@@ -89,7 +89,8 @@ pub fn Trail.settle(edit self, parts: [Span], spared: Int?) {
 
   var kept = List<Mark>(), rest = @latest.take()
   while rest is some(link) and not link.is_settled {
-    invariant turns_in(marks_up_to(rest)) + turns_in(kept.reversed()) == turns_in((old self).all())
+    invariant repeats_in(marks_up_to(rest)) + repeats_in(kept.reversed())
+      == repeats_in((old self).all())
     invariant every mark in marks_up_to(rest) { (old self).all().has(mark) }
     invariant every mark in kept { (old self).all().has(mark) }
 
@@ -104,13 +105,13 @@ pub fn Trail.settle(edit self, parts: [Span], spared: Int?) {
   spec earlier = @all()
   kept.reverse()
   for index, mark in kept {
-    invariant @all() == earlier + kept[..index] and @turns == old @turns
+    invariant @all() == earlier + kept[..index] and @counted == old @counted
 
     @add(mark, is_settled: true)
   }
 
-  prove turns_in(@all()) == turns_in((old self).all())
-  proof same_turns_count_alike(@all(), (old self).all())
+  prove repeats_in(@all()) == repeats_in((old self).all())
+  proof same_repeats_count_alike(@all(), (old self).all())
 }
 
 // Counts a repeat that's being taken. A script without counts has no need of this.
@@ -121,19 +122,19 @@ fn Trail.count_turn(edit self, repeat: Repeat, times: Times) {
       == time_once_taken(repeat, passage, (old self).time_through(passage, times))
   }
 
-  var turns = List<Turn>()
-  if @turns is some(earlier) {
-    turns = earlier.filter(turn => not repeat.holds(turn.repeat))
+  var counted = List<Turn>()
+  if @counted is some(earlier) {
+    counted = earlier.filter(turn => not repeat.holds(turn.repeat))
   }
 
-  turns.push(Turn { repeat, time: repeat.time_after(@time_through(repeat, times)) })
-  @turns = Frozen.of(turns)
+  counted.push(Turn { repeat, time: repeat.time_after(@time_through(repeat, times)) })
+  @counted = Frozen.of(counted)
 }
 
 // Which time through a counted passage is in, given the times when the trail began.
 pub fn Trail.time_through(self, repeat: Repeat, times: Times) -> Int {
-  turns = @turns else return times.of(repeat)
-  turn = turns.last_where(turn => turn.repeat.holds(repeat)) else return times.of(repeat)
+  counted = @counted else return times.of(repeat)
+  turn = counted.last_where(turn => turn.repeat.holds(repeat)) else return times.of(repeat)
   if turn.repeat == repeat { turn.time } else { 1 }
 }
 
@@ -143,10 +144,10 @@ pub fn Trail.symbol_after(self, position: Size, layout: Layout, times: Times) ->
 }
 
 // All that its times through depend on, counted from a position so that twins agree.
-pub fn Trail.turns_from(self, position: Int) -> List<(i128, i128, Int)> {
-  turns = @turns else return []
+pub fn Trail.counted_from(self, position: Int) -> List<(i128, i128, Int)> {
+  counted = @counted else return []
   here = i128(position)
-  turns.map(turn => (turn.repeat.from - here, turn.repeat.to - here, turn.time))
+  counted.map(turn => (turn.repeat.from - here, turn.repeat.to - here, turn.time))
 }
 
 // The oldest comes first.
@@ -176,7 +177,7 @@ pub fn without_symbols_in(take marks: List<Mark>, passages: [Repeat]) -> List<Ma
   claim every times: Times {
     if are_permitted(old marks, times) { are_permitted(result, times) }
   } by {
-    same_turns_count_alike(old marks, result)
+    same_repeats_count_alike(old marks, result)
   }
 
   if passages.is_empty() { return marks }
@@ -207,8 +208,8 @@ pub spec fn Trail.keeps_count(self, repeats: [Repeat], times: Times) -> Bool {
 
 // What a step to the symbol adds to a trail.
 pub spec fn marks_of(repeat: Repeat?, symbol: Size, layout: Layout, now: Duration) -> [Mark] {
-  turns: [Mark] = if repeat is some(taken) { [:repeated(taken)] } else { [] }
-  if layout.has_cue(symbol) { turns + [:performed(symbol, now)] } else { turns }
+  turn: [Mark] = if repeat is some(taken) { [:repeated(taken)] } else { [] }
+  if layout.has_cue(symbol) { turn + [:performed(symbol, now)] } else { turn }
 }
 
 // There's no repeat, or it's one of the script's and its count isn't used up.
@@ -233,7 +234,7 @@ pub spec fn Trail.is_settled_from(self, other: Trail) -> Bool {
     }
 }
 
-spec fn turns_in(marks: [Mark]) -> [Mark] { marks.filter(mark => mark is :repeated(_)) }
+spec fn repeats_in(marks: [Mark]) -> [Mark] { marks.filter(mark => mark is :repeated(_)) }
 
 // Each repeat among the marks has no count, or is taken before its last time through.
 pub spec fn are_permitted(marks: [Mark], times: Times) -> Bool {
@@ -263,8 +264,8 @@ pub proof fn passes_are_times(marks: [Mark], only: Repeat, at: Int, times: Times
   }
 }
 
-proof fn same_turns_count_alike(marks: [Mark], others: [Mark]) {
-  require turns_in(marks) == turns_in(others)
+proof fn same_repeats_count_alike(marks: [Mark], others: [Mark]) {
+  require repeats_in(marks) == repeats_in(others)
 
   claim every repeat: Repeat {
     marks.count(mark => mark == :repeated(repeat))
@@ -283,18 +284,18 @@ proof fn same_turns_count_alike(marks: [Mark], others: [Mark]) {
 
 proof fn symbols_are_no_matter(marks: [Mark]) {
   claim every repeat: Repeat {
-    turns_in(marks).count(mark => mark == :repeated(repeat))
+    repeats_in(marks).count(mark => mark == :repeated(repeat))
       == marks.count(mark => mark == :repeated(repeat))
   }
 
   claim every times: Times {
     every passage: Repeat {
-      time_after(turns_in(marks), passage, times) == time_after(marks, passage, times)
+      time_after(repeats_in(marks), passage, times) == time_after(marks, passage, times)
     }
   }
 
   claim every times: Times {
-    are_permitted(turns_in(marks), times) == are_permitted(marks, times)
+    are_permitted(repeats_in(marks), times) == are_permitted(marks, times)
   }
 
   if not marks.is_empty() { symbols_are_no_matter(marks[..marks.size - 1]) }
