@@ -81,6 +81,10 @@ pub fn Jumps.listen<Symbol: Owned>(
   observation: Observation<Symbol>,
   candidates: [Candidate],
 ) {
+  claim identical(self, Jumps { ..old self, unheard_passages: @unheard_passages })
+  claim @unheard_passages.are_left_of(old @unheard_passages, observation)
+  claim if (old @unheard_passages).all.is_empty() { @unheard_passages.all.is_empty() }
+
   @unheard_passages.listen(observation, candidates)
 }
 
@@ -111,7 +115,7 @@ pub fn Jumps.repeat_for_placing(self, symbol: Size, layout: Layout, times: Times
 
 // Takes in a placing and the repeat that it takes, and forgets the jumps that were under way.
 internal fn Jumps.place(edit self, symbol: Size, turn: Repeat?) {
-  proved require if turn is some(repeat) { repeat.from >= 0 }
+  proved require if turn is some(repeat) { 0 <= repeat.from <= symbol }
 
   @origin.note_placing(symbol, turn)
   @restarts = Restarts()

@@ -57,7 +57,7 @@ pub fn Origin.confirm(
 
 // Takes in a placing at the symbol, which may have taken a repeat.
 internal fn Origin.note_placing(edit self, symbol: Size, turn: Repeat?) {
-  proved require if turn is some(repeat) { repeat.from >= 0 }
+  proved require if turn is some(repeat) { 0 <= repeat.from <= symbol }
 
   if turn is some(repeat) {
     // Nothing has been heard in the time through that begins here.
