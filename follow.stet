@@ -10,7 +10,7 @@ pub module
 must not panic
 
 import ./src/costs
-import ./src/cue_sheet { CueSheet, are_due_now, are_on_time, are_skips_in_order }
+import ./src/cue_sheet { CueSheet, are_on_time, are_skips_in_order }
 import ./src/lookahead
 import ./src/observation { Matcher, Observation }
 import ./src/pace { Pace }
@@ -215,27 +215,13 @@ pub fn Follower.observe(edit self, symbol: Symbol, time: Duration) -> Update fai
   // No repeat is counted more often than written.
   claim before CueSheet.catch_up(sheet, marks, _, _) { are_permitted(marks, sheet.times) }
 
-  // A faithful performance is followed exactly.
+  // A faithful performance is followed exactly. One from a placing begins with that very symbol.
   spec before = (old self).search.leader().position
   claim if succeeds
       and (old self).is_faithful_at(before)
       and (old self).matches(before, symbol)
-      and not is_signposted(@repeats(), before) {
-    @is_faithful_at(before + 1)
-      and result.position == before + 1
-      and if not @has_repeats() {
-        result.state is :following
-          and result.confidence == 1.0
-          and are_due_now(result.reports, @cue_list(), before)
-      }
-  }
-
-  // So is one from a placing, which begins with that very symbol.
-  claim if succeeds
-      and (old self).is_on_course_at(before)
-      and (old self).matches(before, symbol)
       and ((old self).is_placed_at(before) or not is_signposted(@repeats(), before)) {
-    @is_on_course_at(before + 1)
+    @is_faithful_at(before + 1)
       and result.position == before + 1
       and result.state is not :lost
       and if not @has_repeats() {
@@ -249,15 +235,10 @@ pub fn Follower.observe(edit self, symbol: Symbol, time: Duration) -> Update fai
   // If it takes repeats, the follower may be torn, but it's never lost or sure of the wrong place.
   claim every from: Int {
     every at in 0..@matcher.symbols.size {
-      is_faithful = may_go_on(@repeats(), from, at) and @matches(at, symbol)
-      if succeeds and (old self).may_be_faithful_at(from) and is_faithful {
+      if succeeds and (old self).may_faithfully_go(from, at) and @matches(at, symbol) {
         @may_be_faithful_at(at + 1) and result.is_torn_or_at(at + 1)
       }
     }
-  }
-
-  claim if succeeds and (old self).is_placed_at(before) and (old self).matches(before, symbol) {
-    @may_be_faithful_at(before + 1) and result.is_torn_or_at(before + 1)
   }
 
   claim if succeeds {
@@ -326,7 +307,7 @@ pub fn Follower.place(edit self, index: Int) -> Update fails NoSuchSymbol {
 
   claim if succeeds {
     @is_placed_at(index)
-      and @is_on_course_at(index)
+      and @is_faithful_at(index)
       and result.position == index
       and result.state is :following
       and result.confidence == 1.0
@@ -459,23 +440,14 @@ pub spec fn Follower.has_reported_every_cue(self) -> Bool {
   }
 }
 
-// Whether the follower has seen the script's first symbols, and nothing else, and knows it.
-pub spec fn Follower.is_faithful_at(self, position: Int) -> Bool {
-  @search.is_faithful_at(position)
-    and if not @has_repeats() {
-      @search.is_certain_at(position)
-        and @search.leader().trail.all().is_empty()
-        and @cues.has_fired_up_to(position)
-    }
-}
-
 // Nothing has been observed since it was placed at this symbol.
 pub spec fn Follower.is_placed_at(self, index: Int) -> Bool {
   @search.is_placed_at(index) and @cues.owes_nothing_before(index)
 }
 
-// Whether the follower has seen no mistake between a placing and this position, and knows it.
-pub spec fn Follower.is_on_course_at(self, position: Int) -> Bool {
+// Whether the follower has seen no mistake between the start or a placing and this position, and
+// knows it.
+pub spec fn Follower.is_faithful_at(self, position: Int) -> Bool {
   @search.is_faithful_at(position)
     and if not @has_repeats() {
       @search.is_certain_at(position)
@@ -490,6 +462,13 @@ pub spec fn Follower.has_fired_at(self, at: Int) -> Bool { @cues.has_fired_at(at
 // Whether the follower knows that a performer who has made no mistake could be at this position.
 pub spec fn Follower.may_be_faithful_at(self, position: Int) -> Bool {
   @search.may_be_faithful_at(position)
+}
+
+// Such a performer may go on from the position with the symbol at `at`, or has just been placed
+// there.
+spec fn Follower.may_faithfully_go(self, from: Int, at: Int) -> Bool {
+  (@may_be_faithful_at(from) and may_go_on(@repeats(), from, at))
+    or (@is_placed_at(from) and at == from)
 }
 
 pub spec fn Update.is_torn_or_at(self, position: Int) -> Bool {

@@ -1,7 +1,7 @@
 // Rules about whole performances. This file is only here for its proofs, and users can't import it.
 
-import ./follow { CueReport, Follower, Likeness, Script, Update }
-import ./src/cue_sheet { are_due_now, are_on_time, has_no_doubles }
+import ./follow { Cue, CueReport, Follower, Likeness, Script, Update }
+import ./src/cue_sheet { are_on_time, has_no_doubles }
 import ./src/script as scripts { is_signposted, is_within_count, may_go_on, is_just_after_a_fork }
 
 pub type Event = observation(Int, Duration) | placing(Int)
@@ -131,6 +131,7 @@ pub fn follow_faithfully(script: Script<Int>, times: [Duration]) -> List<Update>
     invariant follower.has_repeats() == not script.repeats.is_empty()
     invariant every at, symbol in script.symbols { follower.matches(at, symbol) }
     invariant follower.observed_at() == times[..index].last()
+    invariant follower.has_repeats() or every report in follower.history() { report.cue.at < index }
 
     // This is the claim, for the updates so far.
     invariant every earlier, done in updates { is_exact(done, earlier + 1, script) }
@@ -147,11 +148,29 @@ pub fn follow_faithfully(script: Script<Int>, times: [Duration]) -> List<Update>
 }
 
 spec fn is_exact(update: Update, position: Int, script: Script<Int>) -> Bool {
+  is_on_course(update, position, not script.repeats.is_empty())
+    and if script.repeats.is_empty() { are_due_now(update.reports, script.cues, position - 1) }
+}
+
+spec fn is_on_course(update: Update, position: Int, has_repeats: Bool) -> Bool {
   update.position == position
-    and if script.repeats.is_empty() {
+    and update.state is not :lost
+    and if not has_repeats {
       update.state is :following
         and update.confidence == 1.0
-        and are_due_now(update.reports, script.cues, position - 1)
+        and are_on_time(update.reports, position - 1)
+    }
+}
+
+// They fire the cues at this symbol on time, and say nothing else.
+spec fn are_due_now(reports: [CueReport], cues: [Cue], at: Int) -> Bool {
+  (every report in reports {
+    report.outcome == :due(0s) and report.cue.at == at and cues.has(report.cue)
+  })
+    and every cue in cues {
+      if cue.at == at {
+        any report in reports { report.cue == cue }
+      }
     }
 }
 
@@ -214,7 +233,7 @@ pub fn follow_from(
   _ = follower.place(first)
   var updates = List<Update>()
   for index, symbol in symbols {
-    invariant follower.is_on_course_at(first + index) and updates.size == index
+    invariant follower.is_faithful_at(first + index) and updates.size == index
     invariant if index == 0 { follower.is_placed_at(first) }
     invariant follower.has_repeats()
       or every at in first..first + index { follower.has_fired_at(at) }
@@ -232,16 +251,6 @@ pub fn follow_from(
   }
 
   updates
-}
-
-spec fn is_on_course(update: Update, position: Int, has_repeats: Bool) -> Bool {
-  update.position == position
-    and update.state is not :lost
-    and if not has_repeats {
-      update.state is :following
-        and update.confidence == 1.0
-        and are_on_time(update.reports, position - 1)
-    }
 }
 
 // And one that takes repeats is followed as `follow_repeats` says. Its first symbol may be

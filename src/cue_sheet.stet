@@ -131,7 +131,7 @@ pub fn CueSheet.new(cues: [Cue], layout: Layout) -> CueSheet {
   claim result.history.size == 0 and is_permutation(result.cues(), cues)
   claim every number in 0..cues.size { result.pass_of(number) == 1 }
   claim result.repeats == layout.repeats and result.has_a_pass_for_each_time()
-  claim if cues.all(cue => cue.at >= 0) and layout.repeats.is_empty() { result.has_fired_up_to(0) }
+  claim if cues.all(cue => cue.at >= 0) { result.owes_nothing_before(0) }
 
   entries = cues.sorted_by(cue => cue.at).map(cue => Entry(cue, layout))
   CueSheet {
@@ -184,7 +184,8 @@ pub fn CueSheet.catch_up(
 
   claim if are_written and (old self).has_a_pass_for_each_time() { @has_a_pass_for_each_time() }
 
-  // If the performer has just gone on by one symbol, its cues fire and none is skipped.
+  // If the performer has just gone on by one symbol, none is skipped, and its cues fire unless they
+  // already have.
   spec is_next = position > 0
     and if marks.is_empty() {
       every cue in (old self).cues() { cue.at != position - 1 }
@@ -195,13 +196,6 @@ pub fn CueSheet.catch_up(
         and time == now
     }
 
-  spec is_one_step = is_next and (old self).has_fired_up_to(position - 1)
-
-  claim if is_one_step {
-    @has_fired_up_to(position) and are_due_now(result, @cues(), position - 1)
-  }
-
-  // After a placing, some cues have been skipped, and some ahead may have fired already.
   claim if is_next and (old @repeats).is_empty() and (old self).owes_nothing_before(position - 1) {
     @owes_nothing_before(position)
       and are_on_time(result, position - 1)
@@ -216,14 +210,6 @@ pub fn CueSheet.catch_up(
     invariant every number, entry in @entries {
       entry.passages == (old self).entries[number].passages
         and if (old self).stays_called_for(number, marks) { entry.role is :called_for }
-    }
-
-    invariant if is_one_step {
-      if index == 0 {
-        @has_fired_up_to(position - 1) and reports.is_empty()
-      } else {
-        @has_fired_up_to(position) and are_due_now(reports, @cues(), position - 1)
-      }
     }
 
     invariant if is_next and @repeats.is_empty() and (old self).owes_nothing_before(position - 1) {
@@ -408,10 +394,6 @@ fn CueSheet.fire_at(edit self, symbol: Size, delay: Duration, edit reports: List
     if entry.cue.at == symbol and entry.role is :called_for { entry.progress is :fired }
   }
 
-  claim if (old self).has_fired_up_to(symbol) and (old reports).is_empty() and delay == 0s {
-    @has_fired_up_to(symbol + 1) and are_due_now(reports, @cues(), symbol)
-  }
-
   for number in @first_from(symbol)..@first_from(symbol + 1) {
     if @entries[number].may_fire() { reports.push(@report(number, :due(delay))) }
   }
@@ -541,14 +523,6 @@ spec fn pass_after(pass: Int, marks: [Mark], at: Int) -> Int {
   min(pass + marks.count(mark => mark.is_repeat_around(at)), Int.max_value())
 }
 
-// Each cue before the position has fired in its current pass, and the rest are waiting.
-pub spec fn CueSheet.has_fired_up_to(self, position: Int) -> Bool {
-  every entry in @entries {
-    entry.role is :called_for
-      and entry.progress == if entry.cue.at < position { :fired } else { :waiting }
-  }
-}
-
 // A performer who comes to this symbol has no cue before it to skip.
 pub spec fn CueSheet.owes_nothing_before(self, symbol: Int) -> Bool {
   every entry in @entries {
@@ -572,18 +546,6 @@ pub spec fn are_skips_in_order(reports: [CueReport]) -> Bool {
       earlier.number < report.number and earlier.cue.at <= report.cue.at
     }
   }
-}
-
-// They fire the cues at this symbol on time, and say nothing else.
-pub spec fn are_due_now(reports: [CueReport], cues: [Cue], at: Int) -> Bool {
-  (every report in reports {
-    report.outcome == :due(0s) and report.cue.at == at and cues.has(report.cue)
-  })
-    and every cue in cues {
-      if cue.at == at {
-        any report in reports { report.cue == cue }
-      }
-    }
 }
 
 // Each cue before the position has been reported in its current pass, unless it's excused, or its
