@@ -13,8 +13,8 @@ inline fn take_in(edit follower: Follower<Int>, event: Event) -> Update {
   }
 }
 
-// Whatever is performed, and wherever the follower is placed, no cue fires twice in a pass, and
-// only a cue in a repeat has a second pass.
+// Whatever is performed, and wherever the follower is placed, no cue fires twice in a pass. Only a
+// cue in a repeat has a second pass, and one in just one repeat has no more than its count.
 pub fn all_reports(
   script: Script<Int>,
   take likeness: fn(Int, Int) -> Likeness,
@@ -25,26 +25,6 @@ pub fn all_reports(
     every report in result { report.pass == 1 or is_in_a_repeat(report.cue.at, script) }
   }
 
-  var follower = Follower(script, likeness), reports = List<CueReport>()
-  for event in performance {
-    invariant follower.history() == reports
-    invariant every number, cue in follower.cue_list() {
-      follower.pass_of(number) == 1 or is_in_a_repeat(cue.at, script)
-    }
-
-    update = take_in(edit follower, event) catch _ { continue }
-    reports.extend(update.reports)
-  }
-
-  reports
-}
-
-// Whatever is performed, a cue in just one repeat has no more passes than that repeat's count.
-pub fn counted_reports(
-  script: Script<Int>,
-  take likeness: fn(Int, Int) -> Likeness,
-  performance: [Event],
-) -> List<CueReport> {
   claim if succeeds {
     every report in result { is_within_count(report.pass, report.cue.at, script.repeats) }
   }
@@ -52,6 +32,9 @@ pub fn counted_reports(
   var follower = Follower(script, likeness), reports = List<CueReport>()
   for event in performance {
     invariant follower.history() == reports and is_permutation(follower.repeats(), script.repeats)
+    invariant every number, cue in follower.cue_list() {
+      follower.pass_of(number) == 1 or is_in_a_repeat(cue.at, script)
+    }
 
     update = take_in(edit follower, event) catch _ { continue }
     reports.extend(update.reports)
