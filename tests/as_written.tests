@@ -2,7 +2,7 @@
 
 import follow { Cue, Follower, Repeat, Script, Update }
 import random { Rng }
-import ./reader { Call, Reader, call_of, with_those_that_fit }
+import ./reader { Reader, call_of, with_those_that_fit }
 
 // Its repeats often share a start or an end, and each has a count with this chance.
 pub fn road_map(edit rng: Rng, chance_of_count: F64) -> Script<Int> {

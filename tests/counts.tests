@@ -1,6 +1,6 @@
 // Repeats that say how many times their passage is performed.
 
-import follow { Cue, Follower, Repeat, Script }
+import follow { Repeat }
 import ./stage { Stage }
 
 const letters = "abcdefghijklmnopqrst"

@@ -1,4 +1,4 @@
-import follow { Cue, CueReport, Follower, Script }
+import follow { Cue, Script }
 import ./stage { Stage, alphabet, song }
 
 fn in_alphabet(cued: Str, performance: Str) -> Text {
@@ -60,7 +60,7 @@ test "cues may be given in any order, and may share a symbol" {
   fog = Cue { at: 1, name: "fog" }
   lamp = Cue { at: 2, name: "lamp" }
   script = Script<Char> { symbols: alphabet.char_list(), cues: [bell, fog, lamp] }
-  var stage = Stage { follower: Follower(script, follow.exact) }
+  var stage = Stage.of(script)
   update = stage.after("acd")
   expect update.due() == [bell, lamp] and update.skipped() == [fog]
   expect update.reports.map(report => report.number) == [0, 1, 2]

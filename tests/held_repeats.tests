@@ -16,7 +16,7 @@ fn after_chorus(performance: Str) -> Text {
     repeats: [Repeat { from: 0, to: 16 }],
   }
 
-  var stage = Stage { follower: Follower(script, follow.exact) }
+  var stage = Stage.of(script)
   expect stage.reports(chorus) == "[b][o]"
   stage.reports(performance) + stage.end()
 }
@@ -84,7 +84,7 @@ test "a repeat around the place where the performer is found counts, with those 
     repeats: [Repeat { from: 0, to: 16 }, Repeat { from: 1, to: 3 }],
   }
 
-  var stage = Stage { follower: Follower(script, follow.exact) }
+  var stage = Stage.of(script)
   _ = stage.perform(passage)
   expect stage.reports("abcbcdexxxxxklmnop") == "[b2][b3][o2]"
 }
@@ -109,6 +109,6 @@ test "a held repeat doesn't count if the performer is found on the first symbol 
     repeats: [Repeat { from: 3, to: 6 }],
   }
 
-  var stage = Stage { follower: Follower(script, follow.exact) }
+  var stage = Stage.of(script)
   expect stage.reports("abcdefdexxxxdeghijk") == "[d][f]"
 }

@@ -1,4 +1,4 @@
-import follow { ConfidenceNeeded, Cue, Follower, Likeness, Outcome, Script }
+import follow { ConfidenceNeeded, Likeness }
 import ./stage { Stage, alphabet, song }
 
 test "a jump to anywhere is found within four symbols" {
@@ -103,16 +103,14 @@ fn half_alike_in_another_case(written: Char, observed: Char) -> Likeness {
 }
 
 test "a jump goes to the passage whose first symbol is more like the observation" {
-  script = Script<Char> { symbols: "abcdefghijXyz123klmnopqxyz123rstu".char_list() }
-  var stage = Stage { follower: Follower(script, half_alike_in_another_case) }
+  var stage = Stage("abcdefghijXyz123klmnopqxyz123rstu", likeness: half_alike_in_another_case)
   (letters, position) = each(("abXyz123", 16), ("abxyz123", 29))
   update = stage.after(letters)
   expect update.position == position and update.state == :following
 }
 
 test "a caller may ask for more confidence" {
-  script = Script<Char> { symbols: alphabet.char_list() }
-  var stage = Stage { follower: Follower(script, follow.exact, confidence_needed: 0.99) }
+  var stage = Stage(alphabet, confidence_needed: 0.99)
   expect stage.after("abc").state == :following
 
   // The e is off the beat.
@@ -122,8 +120,7 @@ test "a caller may ask for more confidence" {
 }
 
 test "a near tie leaves the follower torn, however little confidence is asked for" {
-  script = Script<Char> { symbols: alphabet.char_list() }
-  var stage = Stage { follower: Follower(script, follow.exact, confidence_needed: 0.51) }
+  var stage = Stage(alphabet, confidence_needed: 0.51)
   update = stage.after("abc?")
   expect update.confidence > 0.51 and update.state == :torn
 }
@@ -145,20 +142,15 @@ test "a reprise at another tempo isn't ruled out by a pace that was measured fro
 test "the most confidence that can be asked for doesn't stop the cues after a mistake" {
   expect ConfidenceNeeded.of(each(0.991, 0.999, 1.0)) is none
 
-  cues = [1, 5, 10, 19].map(at => Cue { at, name: "cue" })
-  script = Script<Char> { symbols: alphabet[..20].char_list(), cues }
-  var stage = Stage { follower: Follower(script, follow.exact, confidence_needed: 0.99) }
-  reports = stage.perform("abxdefghijklmnopqrst").flat_map(update => update.reports)
-  expect reports.map(report => (report.cue, report.outcome))
-    == cues.map(cue => (cue, Outcome.due(0s)))
+  var stage = Stage(alphabet[..20], cued: "bfkt", confidence_needed: 0.99)
+  expect stage.timed_transcript("abxdefghijklmnopqrst") == "ab[b]xdef[f]ghijk[k]lmnopqrst[t]"
 }
 
 test "whatever confidence is accepted, the follower is sure again after a mistake" (
   confidence_needed: ConfidenceNeeded,
 ) {
-  script = Script<Char> { symbols: alphabet.char_list() }
   for opening in ["ab?defg", "ab?cdefg", "abdefg", "abcbcdefg", "abg", "abc??????defg"] {
-    var stage = Stage { follower: Follower(script, follow.exact, confidence_needed) }
+    var stage = Stage(alphabet, confidence_needed: confidence_needed)
     _ = stage.perform(opening + "hijk")
     expect stage.perform(alphabet[11..]).all(update => update.state == :following)
   }

@@ -9,7 +9,7 @@ const letters = "abcdefghijklmnopqrst"
 // The letters from c to j are performed twice, without `hij` the second time.
 const verse = Repeat { from: 2, to: 10, count: 2, first_ending: 7 }
 
-fn song() -> Stage { Stage.with_times(letters, "c f2 i k", [verse]) }
+fn song() -> Stage { Stage(letters, cued: "cf2ik", repeats: [verse]) }
 
 // Places the follower after the performance, and goes on from there for the last time.
 fn placed_after(performance: Str, index: Int) -> Text {

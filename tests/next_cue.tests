@@ -39,7 +39,7 @@ test "a cue that was skipped is next again if the performer goes back" {
 const verse = Repeat { from: 2, to: 10, count: 2, first_ending: 7 }
 
 fn next_after(cued: Str, repeats: [Repeat], performance: Str) -> Text {
-  var stage = Stage.with_times(alphabet[..20], cued, repeats)
+  var stage = Stage(alphabet[..20], cued: cued, repeats: repeats)
   next = stage.after(performance).next_cue else return "none"
   "{next.cue.name} in {next.wait}"
 }
@@ -47,15 +47,15 @@ fn next_after(cued: Str, repeats: [Repeat], performance: Str) -> Text {
 fn next_in_song(cued: Str, performance: Str) -> Text { next_after(cued, [verse], performance) }
 
 test next_in_song {
-  "c f2 i k", "abc"            => "i in 6s"
-  "c f2 i k", "abcdefghi"      => "c in 2s"
-  "c f2 i k", "abcdefghijcdef" => "k in 2s"
-  "f2", "a"                    => "f in 13s"
-  "i k", "abcdefghi"           => "k in 7s"
+  "cf2ik", "abc"            => "i in 6s"
+  "cf2ik", "abcdefghi"      => "c in 2s"
+  "cf2ik", "abcdefghijcdef" => "k in 2s"
+  "f2", "a"                 => "f in 13s"
+  "ik", "abcdefghi"         => "k in 7s"
 
   // After leaving early, and after going into the first ending on the last time.
-  "f2 p", "abcdefghijkl"       => "p in 4s"
-  "j k", "abcdefghijcdefghi"   => "k in 2s"
+  "f2p", "abcdefghijkl"     => "p in 4s"
+  "jk", "abcdefghijcdefghi" => "k in 2s"
 }
 
 test "the wait runs through an outer repeat and then an inner one" {
@@ -63,12 +63,12 @@ test "the wait runs through an outer repeat and then an inner one" {
     Repeat { from: 0, to: 10, count: 2, first_ending: 6 },
     Repeat { from: 2, to: 6, count: 2 },
   ]
-  expect next_after("d2 h k", repeats, "abcdefcdefgh") == "d in 10s"
+  expect next_after("d2hk", repeats, "abcdefcdefgh") == "d in 10s"
 }
 
 test "a repeat in a first ending on the last time takes its time, and has no next cue" {
   repeats = [verse, Repeat { from: 8, to: 10, count: 2 }]
-  expect next_after("j k", repeats, "abcdefghijijcdefghi") == "k in 4s"
+  expect next_after("jk", repeats, "abcdefghijijcdefghi") == "k in 4s"
 }
 
 test "there's no next cue after the first ending of a D.C. al Fine" {

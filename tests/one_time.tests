@@ -1,6 +1,6 @@
 // Cues that are for one time through a counted passage.
 
-import follow { Cue, Follower, Repeat, Script }
+import follow { Repeat }
 import ./stage { Stage }
 
 const letters = "abcdefghijklmnopqrst"
@@ -8,7 +8,7 @@ const letters = "abcdefghijklmnopqrst"
 // The letters from c to j are performed twice, without `hij` the second time.
 const verse = Repeat { from: 2, to: 10, count: 2, first_ending: 7 }
 
-fn song() -> Stage { Stage.with_times(letters, "c f2 i k", [verse]) }
+fn song() -> Stage { Stage(letters, cued: "cf2ik", repeats: [verse]) }
 
 test "a faithful performance of the song is followed surely, and its cues are on time" {
   var stage = song()
@@ -47,12 +47,12 @@ test reports_in_song {
 }
 
 test "a cue that was skipped before its time doesn't fire if the performer goes back for it" {
-  var stage = Stage.with_times(letters, "h2 i", [Repeat { from: 2, to: 10, count: 2 }])
+  var stage = Stage(letters, cued: "h2i", repeats: [Repeat { from: 2, to: 10, count: 2 }])
   expect stage.reports("abcdefghijklmnopghijklm") == "[i](h)"
 }
 
 test "a cue isn't reported once its time is past" {
-  var stage = Stage.with_times(letters, "d1 e2", [Repeat { from: 2, to: 6, count: 3 }])
+  var stage = Stage(letters, cued: "d1e2", repeats: [Repeat { from: 2, to: 6, count: 3 }])
   expect stage.reports(each("abcdefcdefcdefghi", "abcdefcdefcfghi")) == "[d][e2]"
   expect stage.end() == ""
 }
@@ -62,7 +62,7 @@ test "a cue's time is through its innermost counted passage, and its passes coun
     Repeat { from: 0, to: 10, count: 2, first_ending: 6 },
     Repeat { from: 2, to: 6, count: 2 },
   ]
-  var stage = Stage.with_times(letters, "d2 h k", repeats)
+  var stage = Stage(letters, cued: "d2hk", repeats: repeats)
   expect stage.transcript("abcdefcdefghijabcdefcdefk") == "abcdefcd[d2]efgh[h]ijabcdefcd[d4]efk[k]"
 }
 
@@ -72,19 +72,19 @@ test "a repeat inside a cue's passage doesn't change the time, and one around it
     Repeat { from: 4, to: 10, count: 2 },
     Repeat { from: 6, to: 8 },
   ]
-  var stage = Stage.with_times(letters, "g2", repeats)
+  var stage = Stage(letters, cued: "g2", repeats: repeats)
   (performance, expected) = each(("abcdefghghijefghghijk", "[g3][g4]"), ("abcdefghijabcd", "(g)"))
   expect stage.reports(performance) == expected
 }
 
 test "leaving an inner passage skips its early cue, and not the outer one's" {
   repeats = [Repeat { from: 0, to: 12, count: 2 }, Repeat { from: 2, to: 6, count: 2 }]
-  var stage = Stage.with_times(letters, "b2 d2", repeats)
+  var stage = Stage(letters, cued: "b2d2", repeats: repeats)
   expect stage.transcript("abcdefghijklmn") == "abcdefgh(d)ijklmn(b)"
 }
 
 test "a cue in a first ending on the last time isn't skipped, though its own time is to come" {
-  var stage = Stage.with_times(letters, "i2", [verse, Repeat { from: 7, to: 10, count: 2 }])
+  var stage = Stage(letters, cued: "i2", repeats: [verse, Repeat { from: 7, to: 10, count: 2 }])
   expect stage.reports("abcdefghijhijcdefghijklm") == "[i2]"
   expect stage.end() == ""
 }
@@ -101,14 +101,14 @@ test song_ended_after {
 }
 
 test "ending the performance skips a cue whose time is to come in a passage that ends the script" {
-  var stage = Stage.with_times(letters, "c2", [Repeat { from: 0, to: 20, count: 2 }])
+  var stage = Stage(letters, cued: "c2", repeats: [Repeat { from: 0, to: 20, count: 2 }])
   expect stage.reports(letters) == ""
   expect stage.end() == "(c)"
 }
 
 test "a D.C. al Fine ends where its first ending begins" {
   var stage =
-    Stage.with_times(letters, "t", [Repeat { from: 0, to: 20, count: 2, first_ending: 10 }])
+    Stage(letters, cued: "t", repeats: [Repeat { from: 0, to: 20, count: 2, first_ending: 10 }])
   expect stage.reports(letters) == "[t]"
   for update in stage.perform(letters[..10]) {
     expect update.reports.is_empty() and update.state == :following
@@ -118,14 +118,8 @@ test "a D.C. al Fine ends where its first ending begins" {
 }
 
 test "README.md's page turner counts down through the repeat, and turns the second time" {
-  score = Script<Char> {
-    symbols: "ABCDEFGH".char_list(),
-    lengths: List.filled(8, 2s),
-    repeats: [Repeat { from: 1, to: 6, count: 2, first_ending: 4 }],
-    cues: [Cue { at: 3, name: "turn the page", time_through: 2 }],
-  }
-
-  var stage = Stage { follower: Follower(score, follow.exact) }
+  repeat = Repeat { from: 1, to: 6, count: 2, first_ending: 4 }
+  var stage = Stage("ABCDEFGH", List.filled(8, 2s), cued: "D2", repeats: [repeat])
   updates = stage.perform("ABCDEFBCDGH", 2s)
   expect updates.filter_map(update => update.next_cue?.wait)
     == List.filled_by(8, bar => (8 - bar) * 2s)

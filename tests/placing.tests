@@ -1,6 +1,6 @@
 // An operator says where the performer is.
 
-import follow { Cue, Follower, NoSuchSymbol, OutOfOrder, Script, Upcoming, Update }
+import follow { Cue, NoSuchSymbol, OutOfOrder, Script, Upcoming, Update }
 import ./stage { Stage }
 
 const letters = "abcdefghijklmnopqrst"
@@ -25,7 +25,7 @@ test "a new follower that's placed is sure at once, and fires its cues on time" 
 test "placing settles which of two identical passages is being performed" {
   cue = Cue { at: 19, name: "f" }
   script = Script<Char> { symbols: "klmnopabcdefqrabcdefst".char_list(), cues: [cue] }
-  var stage = Stage { follower: Follower(script, follow.exact) }
+  var stage = Stage.of(script)
   expect stage.after("abcde").state == :torn
   expect stage.place(19) == ""
 

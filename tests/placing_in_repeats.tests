@@ -1,6 +1,6 @@
 // An operator places the follower in a script that has repeats.
 
-import follow { Cue, Follower, Likeness, Repeat, Script, Update }
+import follow { Likeness, Repeat, Update }
 import ./stage { Stage }
 
 const letters = "abcdefghijklmnopqrst"
@@ -8,7 +8,7 @@ const letters = "abcdefghijklmnopqrst"
 // The letters from c to j are performed twice, without `hij` the second time.
 const verse = Repeat { from: 2, to: 10, count: 2, first_ending: 7 }
 
-fn song(cued: Str) -> Stage { Stage.with_times(letters, cued, [verse]) }
+fn song(cued: Str) -> Stage { Stage(letters, cued: cued, repeats: [verse]) }
 
 fn is_exact(update: Update) -> Bool {
   update.state == :following
@@ -26,7 +26,7 @@ test "the placed symbol is next, though the road map would take a repeat" {
 }
 
 test "the placed symbol is next, though the road map would leave out a first ending" {
-  var stage = song("i k")
+  var stage = song("ik")
   expect stage.reports("abcdefghijcd") == "[i]"
   expect stage.follower.place(7).next_cue?.wait == 3s
 
@@ -42,7 +42,7 @@ test "a repeat that sounds like the placed symbol doesn't leave the follower tor
 }
 
 test "a slip or an aside just after a placing is followed as at the start" {
-  var placed = song("k l m n")
+  var placed = song("klmn")
   var from_start = Stage(letters[10..] + letters[..10], cued: "klmn")
   _ = placed.place(10)
 
@@ -66,7 +66,7 @@ test "a performer who is placed in a first ending on the last time isn't taken t
 }
 
 test "placing at the start of a finished passage repeats it, once" {
-  var stage = song("c f2 i k")
+  var stage = song("cf2ik")
   _ = stage.perform("abcdefghijxyxyxy")
   for _ in 0..each(1, 2) {
     placed = stage.follower.place(2)
@@ -177,13 +177,9 @@ fn by_case(written: Char, observed: Char) -> Likeness {
 }
 
 test "after a placing has taken a repeat, a cue on a poor likeness is held until more is heard" {
-  script = Script<Char> {
-    symbols: letters.char_list(),
-    cues: [Cue { at: 2, name: "c" }],
-    repeats: [Repeat { from: 2, to: 6 }],
-  }
-
-  var stage = Stage { follower: Follower(script, by_case, 0.6) }
+  repeat = Repeat { from: 2, to: 6 }
+  var stage =
+    Stage(letters, cued: "c", repeats: [repeat], likeness: by_case, confidence_needed: 0.6)
   expect stage.transcript("abCdef") == "abC[c]def"
   expect stage.place(2) == ""
   expect stage.transcript("Cdef") == "Cd[c2]ef"
@@ -206,7 +202,7 @@ test "two ways to one place that disagree about a count ahead are both followed"
 }
 
 test "a mistyped placing beyond a passage can be taken back" {
-  var stage = song("c f2 i k")
+  var stage = song("cf2ik")
   expect stage.reports("abcd") == "[c]"
   expect stage.place(12) == "(f)(i)(k)"
   expect stage.place(4) == ""
@@ -217,14 +213,14 @@ test "a mistyped placing beyond a passage can be taken back" {
 }
 
 test "a mistyped placing beyond a passage adds no repeat if it's left uncorrected" {
-  var stage = song("c f2 i k")
+  var stage = song("cf2ik")
   _ = stage.perform("abcd")
   _ = stage.place(12)
   expect stage.reports("efghijcdefgklm") == "[i][c2][f2][k]"
 }
 
 test "a mistyped placing inside a finished passage doesn't lose its repeat" {
-  var stage = song("c f2 i k")
+  var stage = song("cf2ik")
   _ = stage.perform("abcdefghij")
   expect stage.place(7) == ""
   if each(true, false) { expect stage.place(2) == "" }
@@ -232,7 +228,7 @@ test "a mistyped placing inside a finished passage doesn't lose its repeat" {
 }
 
 test "a passage is finished once the performer is heard beyond it, after a placing" {
-  var stage = song("c f2 i k")
+  var stage = song("cf2ik")
   _ = stage.perform("abcd")
   _ = stage.place(12)
   _ = stage.perform("mnop")
@@ -241,21 +237,17 @@ test "a passage is finished once the performer is heard beyond it, after a placi
 }
 
 test "a new follower that's placed at a passage's end and then its start is in its first time" {
-  var stage = song("c f2 i k")
+  var stage = song("cf2ik")
   _ = stage.place(9)
   _ = stage.place(2)
   expect stage.reports("cdefghijcdefgk") == "[c][i][c2][f2][k]"
 }
 
 test "a poor likeness after a placing neither finishes a passage nor undoes that" {
-  script = Script<Char> {
-    symbols: letters.char_list(),
-    cues: [Cue { at: 2, name: "c" }],
-    repeats: [Repeat { from: 2, to: 10 }],
-  }
-
+  repeat = Repeat { from: 2, to: 10 }
   (performed, index, poor, expected) = each(("abcd", 12, "M", ""), ("abcdefghij", 6, "G", "[c2]"))
-  var stage = Stage { follower: Follower(script, by_case, 0.6) }
+  var stage =
+    Stage(letters, cued: "c", repeats: [repeat], likeness: by_case, confidence_needed: 0.6)
   _ = stage.perform(performed)
   _ = stage.place(index)
   expect stage.after(poor).state == :following
@@ -264,7 +256,7 @@ test "a poor likeness after a placing neither finishes a passage nor undoes that
 }
 
 test "a slip just after a placing is measured from the placing" {
-  var invented = song("c f2 i k"), lost = song("c f2 i k")
+  var invented = song("cf2ik"), lost = song("cf2ik")
   _ = invented.perform("abc")
   _ = invented.place(9)
   expect invented.reports("def") == "(c2)[f2]"

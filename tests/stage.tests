@@ -1,6 +1,6 @@
 // Helpers for performing scripts in which each letter is a symbol.
 
-import follow { Cue, CueReport, Follower, Repeat, Script, Update }
+import follow { ConfidenceNeeded, Cue, CueReport, Follower, Likeness, Repeat, Script, Update }
 
 pub const alphabet = "abcdefghijklmnopqrstuvwxyz"
 
@@ -9,33 +9,47 @@ pub const song = "abcdefgCHORUSLINEhijklmnCHORUSLINEopqrstu"
 
 pub type Stage { pub follower: Follower<Char>, pub now: Duration = 0s }
 
-// Each of the letters in `cued` has a cue wherever it occurs, which is named after it.
+// Each of the letters in `cued` has a cue wherever it occurs, which is named after it. A number
+// after the letter is the one time through that it's for, as in "cf2i".
 pub fn Stage.new(
-  letters: Str,
+  written: Str,
   lengths: [Duration] = [],
   cued: Str = "",
   repeats: [Repeat] = [],
+  take likeness: fn(Char, Char) -> Likeness = follow.exact,
+  confidence_needed: ConfidenceNeeded = 0.9,
 ) -> Stage {
-  symbols = letters.char_list()
+  symbols = written.char_list()
+  times = times_of(cued)
   var cues = List<Cue>()
   for at, letter in symbols {
-    if cued.char_list().has(letter) { cues.push(Cue { at, name: "{letter}" }) }
+    if times.get(letter) is some(time) {
+      cues.push(Cue { at, name: "{letter}", time_through: time.to_int() })
+    }
   }
 
-  Stage { follower: Follower(Script<Char> { symbols, lengths, cues, repeats }, follow.exact) }
+  script = Script<Char> { symbols, lengths, cues, repeats }
+  Stage { follower: Follower(script, likeness, confidence_needed) }
 }
 
-// Each word of `cued` is a cue's letter, and then perhaps the one time through that it's for.
-pub fn Stage.with_times(letters: Str, cued: Str, repeats: [Repeat]) -> Stage {
-  cues = cued.words().map(word => Cue {
-    at: letters.find_bytes(word[..1]) else panic("the script has no such letter"),
-    name: word[..1],
-    time_through: word[1..].to_int(),
-  })
-
-  Stage {
-    follower: Follower(Script<Char> { symbols: letters.char_list(), cues, repeats }, follow.exact),
+// The digits that come after each letter.
+fn times_of(cued: Str) -> Map<Char, Text> {
+  var times = Map<Char, Text>(), letter: Char = ' '
+  for next in cued.chars {
+    if next.is_digit() {
+      times.get_or_insert(letter, "").push_char(next)
+    } else {
+      letter = next
+      times[letter] = ""
+    }
   }
+
+  times
+}
+
+// This is for a script whose cues don't go by its letters.
+pub fn Stage.of(take script: Script<Char>) -> Stage {
+  Stage { follower: Follower(script, follow.exact) }
 }
 
 // Performs each letter a gap after the one before it.

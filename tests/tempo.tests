@@ -75,8 +75,7 @@ test "timing counts in full again once the performer has been found" {
 test "the pace is measured between twins only if they're written at the same tempo" {
   (length, confidence_needed, pace) = each((1s, 0.9, 1.25), (1.1s, 0.51, 1.0), (1.3s, 0.99, 1.0))
   lengths = List.filled_by(song.size, at => if at >= 24 { length } else { 1s })
-  script = Script<Char> { symbols: song.char_list(), lengths }
-  var stage = Stage { follower: Follower(script, follow.exact, confidence_needed) }
+  var stage = Stage(song, lengths, confidence_needed: confidence_needed)
   update = stage.after("CHORU", 800ms)
   expect update.state == :torn and update.pace == pace
 }
