@@ -1,18 +1,18 @@
 // Rules about the follower that its users can't see directly.
 
 import random { Rng }
-import ./tests/as_written { check_faithful, road_map }
+import ./tests/as_written { check_faithful, small_road_map }
+import ./tests/fixtures { noise, numbered }
 import ./tests/reader { Reader, Way, call_of }
 
 // True is the next symbol, and false is noise.
 test "the pace is in doubt just when the last four observations have left the follower unsure" (
   performance: List<Bool>,
 ) {
-  var follower =
-    Follower(Script<Int> { symbols: List.filled_by(performance.size, at => at) }, exact)
+  var follower = Follower(Script<Int> { symbols: numbered(performance.size) }, exact)
   var position = 0, states = List<State>()
   for index, is_right in performance {
-    states.push(follower.observe(if is_right { position } else { -1 }, index * 1s).state)
+    states.push(follower.observe(if is_right { position } else { noise }, index * 1s).state)
     position += Int(is_right)
     unsure = states.last_items(4).count(state => state != :following)
     expect follower.pace.is_in_doubt() == (unsure == 4)
@@ -42,7 +42,7 @@ test "after a placing, a faithful performance is followed exactly, whatever came
   seed: u32,
 ) {
   var rng = random.new(seed)
-  script = road_map(edit rng, F64(rng.below(3)) / 2.0)
+  script = small_road_map(edit rng, F64(rng.below(3)) / 2.0)
   var follower = Follower(script, exact), reports = muddle(edit follower, edit rng)
   index = rng.below(script.symbols.size)
   placed = follower.place(index)
@@ -63,7 +63,7 @@ test "placing twice is the same as placing once, and the gap after it makes no d
   seed: u32,
 ) {
   var rng = random.new(seed)
-  script = road_map(edit rng, 0.5)
+  script = small_road_map(edit rng, 0.5)
   var once = Follower(script, exact)
   _ = muddle(edit once, edit rng)
   index = rng.below(script.symbols.size)
@@ -97,7 +97,7 @@ fn fired_from(edit follower: Follower<Int>, index: Int, seed: u32) -> List<CueRe
 test "a placing that takes no repeat, and is corrected at once, doesn't change which cues fire" (
   seed: u32,
 ) {
-  var rng = random.new(seed), script = road_map(edit rng, 0.5)
+  var rng = random.new(seed), script = small_road_map(edit rng, 0.5)
   size = script.symbols.size
 
   // With a cue on every symbol, any repeat that's taken starts a pass.

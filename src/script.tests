@@ -1,3 +1,5 @@
+import ../tests/fixtures { verse }
+
 test "written lengths add up" {
   layout = Layout(Script<Int> { symbols: [60, 62, 64], lengths: [500ms, 0s, 2s] })
   expect layout.length_of(2) == 2s
@@ -40,8 +42,6 @@ test "a count is at least two" {
   repeat = Repeat { from: 2, to: 10, count: each(1, 0, Int.min_value()) }
   expect Layout(with_repeats([Repeat { from: 12, to: 14 }, repeat])) fails :count_below_two(1)
 }
-
-const verse = Repeat { from: 2, to: 10, count: 2, first_ending: 7 }
 
 test "a first ending needs a count, and begins partway through its passage" {
   (count, first_ending) = each((some(2), 2), (some(2), 10), (some(2), -1), (none, 7))

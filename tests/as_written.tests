@@ -5,7 +5,7 @@ import random { Rng }
 import ./reader { Reader, call_of, with_those_that_fit }
 
 // Its repeats often share a start or an end, and each has a count with this chance.
-pub fn road_map(edit rng: Rng, chance_of_count: F64) -> Script<Int> {
+pub fn small_road_map(edit rng: Rng, chance_of_count: F64) -> Script<Int> {
   size = rng.between(2, 10)
   alphabet = rng.between(1, 5)
   var script = Script<Int> { symbols: [] }, repeats = List<Repeat>(), cues = List<Cue>()
@@ -61,7 +61,7 @@ test "if every repeat has a count, the cues and waits are those of the script wr
   seed: u32,
 ) {
   var rng = random.new(seed)
-  script = road_map(edit rng, 1.0)
+  script = small_road_map(edit rng, 1.0)
   full = written_out(script)
   var follower = Follower(script, follow.exact), plain = Follower(full, follow.exact), now = 0s
   for symbol in full.symbols {
@@ -86,7 +86,7 @@ test "a faithful performance of a road map is followed exactly, unless a repeat 
   seed: u32,
 ) {
   var rng = random.new(seed)
-  script = road_map(edit rng, 0.6)
+  script = small_road_map(edit rng, 0.6)
   check_faithful(Follower(script, follow.exact), Reader(script), 0s, edit rng)
 }
 

@@ -1,9 +1,8 @@
 // Repeats that say how many times their passage is performed.
 
 import follow { Repeat }
+import ./fixtures { letters }
 import ./stage { Stage }
-
-const letters = "abcdefghijklmnopqrst"
 
 // The letters from c to j are performed twice.
 fn with_verse_twice(performance: Str) -> Text {

@@ -1,5 +1,6 @@
 import follow { Cue, Script }
-import ./stage { Stage, alphabet, song }
+import ./fixtures { alphabet, two_choruses }
+import ./stage { Stage }
 
 fn in_alphabet(cued: Str, performance: Str) -> Text {
   var stage = Stage(alphabet, cued: cued)
@@ -36,7 +37,7 @@ test in_alphabet {
 }
 
 test "cues in identical passages wait until it's clear which one was performed" {
-  var stage = Stage(song, cued: "R")
+  var stage = Stage(two_choruses, cued: "R")
   expect stage.transcript("abCHORUSLINE") == "abCHORUSLINE"
   (letter, expected) = each(
     ("h", [(10, follow.Outcome.due(7s))].list()),
@@ -46,12 +47,12 @@ test "cues in identical passages wait until it's clear which one was performed" 
 }
 
 test "cues in identical passages never fire if the performer leaves before it's clear" {
-  var stage = Stage(song, cued: "R")
+  var stage = Stage(two_choruses, cued: "R")
   expect stage.transcript("abCHORUSLqrstu") == "abCHORUSLqrst(R)(R)u"
 }
 
 test "a cue that's being held outlasts an aside" {
-  var stage = Stage(song, cued: "R")
+  var stage = Stage(two_choruses, cued: "R")
   expect stage.transcript("abCHORUS??????LINEhi") == "abCHORUS??????LINEh[R]i"
 }
 

@@ -1,7 +1,6 @@
-import follow { Cue, CueReport, Follower, Repeat, Script, Update }
-import ./stage { Stage, song }
-
-const letters = "abcdefghijklmnopqrst"
+import follow { CueReport, Follower, Repeat, Script, Update }
+import ./fixtures { cues_at, letters, noise, two_choruses }
+import ./stage { Stage }
 
 fn ended_after(performance: Str) -> Text {
   var stage = Stage(letters, cued: "cpt")
@@ -27,7 +26,7 @@ test "each cue is skipped in its own pass, and may still fire in it" {
 }
 
 test "a held cue is skipped, and still fires if it becomes clear" {
-  var stage = Stage(song, cued: "R")
+  var stage = Stage(two_choruses, cued: "R")
   expect stage.after("abCHORUSLINE").state == :torn
   expect stage.end() == "(R)(R)"
   expect stage.transcript("h") == "h[R]"
@@ -55,7 +54,7 @@ test "ending a performance reports what's left, and makes no other difference" (
 ) {
   script = Script<Int> {
     symbols: List.filled_by(12, at => at % 8),
-    cues: cued.map(at => Cue { at, name: "cue" }),
+    cues: cues_at(cued),
     repeats: passages.map(((a, b)) => Repeat { from: min(a, b), to: max(a, b) + 1 }),
   }
 
@@ -69,7 +68,7 @@ test "ending a performance reports what's left, and makes no other difference" (
         position += heard.size
       }
       :jump(to) => position = to
-      :stray => heard.push(-1)
+      :stray => heard.push(noise)
       :end => {
         ended = follower.end_performance()
         expect ended.all(report => report.outcome is :skipped)

@@ -2,13 +2,14 @@
 
 import follow { Cue, Follower, Likeness, Outcome, Repeat, Script }
 import random
-import ./as_written { road_map }
+import ./as_written { small_road_map }
+import ./fixtures { alphabet, cues_at, letters, noise, numbered }
 import ./stage { Stage }
 
 // The script is a to t and then others, all different. Each letter that's performed is its index.
 fn outcomes(others: Size, repeat: Repeat, cued: Str, performance: Str) -> List<(Text, Outcome)> {
   cues = cued.char_list().map(letter => Cue { at: Int(letter) - Int('a'), name: "{letter}" })
-  script = Script<Int> { symbols: List.filled_by(20 + others, at => at), cues, repeats: [repeat] }
+  script = Script<Int> { symbols: numbered(20 + others), cues, repeats: [repeat] }
   var follower = Follower(script, follow.exact), seen = List<(Text, Outcome)>()
   for index, letter in performance.char_list() {
     update = follower.observe(Int(letter) - Int('a'), index * 1s)
@@ -26,20 +27,19 @@ test "a jump ahead out of a first ending skips the cues between, however long th
 }
 
 test "after any jump ahead out of a first ending, the cues that were jumped over are skipped" {
-  letters = "abcdefghijklmnopqrstuvwxyz"
   repeat = Repeat { from: 2, to: 12, count: 2, first_ending: 6 }
   left_at = each(7..=12)
   landing = each(left_at + 1..19)
-  jumped_over = letters[left_at..landing]
+  jumped_over = alphabet[left_at..landing]
   seen =
-    outcomes(each(6, 480, 20_000), repeat, jumped_over, letters[..left_at] + letters[landing..])
+    outcomes(each(6, 480, 20_000), repeat, jumped_over, alphabet[..left_at] + alphabet[landing..])
   expect seen == jumped_over.char_list().map(letter => ("{letter}", Outcome.skipped))
 }
 
 test "a symbol that was heard as written, and followed for sure, fires no other symbol's cue" (
   seed: u32,
 ) {
-  var rng = random.new(seed), script = road_map(edit rng, 0.5)
+  var rng = random.new(seed), script = small_road_map(edit rng, 0.5)
   size = script.symbols.size
   script.cues = List.filled_by(size + 6, at => Cue { at, name: "cue" })
   script.symbols.append(List.filled_by(6 + rng.below(2) * 2000, at => 10 + at))
@@ -78,7 +78,7 @@ test "a passage's last symbol isn't taken for a short jump back that it sounds l
 // The letters from c to i may be repeated.
 fn with_retake(performance: Str) -> Text {
   repeat = Repeat { from: 2, to: 9, count: each(none, 2) }
-  var stage = Stage("abcdefghijklmnopqrst", cued: "cgi", repeats: [repeat])
+  var stage = Stage(letters, cued: "cgi", repeats: [repeat])
   stage.reports(performance.replace(" ", ""))
 }
 
@@ -95,13 +95,13 @@ test "the symbol before a passage is a slip at its turn, or amid a performance t
 // The performer gets to `left_at`, makes some noises, and goes back to before the passages, which
 // start at 4 or later. Each cue has to fire just once, when its symbol is first performed.
 fn check_retake(size: Size, take repeats: List<Repeat>, left_at: Int, noises: Size, landing: Int) {
-  symbols = List.filled_by(size, at => at)
+  symbols = numbered(size)
 
   // The noises may be taken for the symbols that came next, so those have no cues.
   cued = symbols[..left_at] + symbols[left_at + noises..20]
-  cues = cued.map(at => Cue { at, name: "cue" })
+  cues = cues_at(cued)
   var follower = Follower(Script<Int> { symbols, cues, repeats }, follow.exact)
-  heard = symbols[..left_at] + List.filled(noises, -1) + symbols[landing..30]
+  heard = symbols[..left_at] + List.filled(noises, noise) + symbols[landing..30]
 
   var fired = List<(Int, Int?)>()
   for index, symbol in heard {
@@ -142,12 +142,12 @@ test "a symbol that was only taken for one that it's nearly like still fires its
 }
 
 test "a retake from just before a passage takes no repeat, though its opening is misheard" {
-  var stage = Stage("abcdefghijklmnopqrst", cued: "ci", repeats: [Repeat { from: 2, to: 9 }])
+  var stage = Stage(letters, cued: "ci", repeats: [Repeat { from: 2, to: 9 }])
   expect stage.timed_transcript("abcdefbxxcdefghijkl") == "abc[c]defbxxcdefghi[i]jkl"
 }
 
 test "all three symbols after a passage may be taken for its opening" {
-  var symbols = "abcdefghijklmnopqrst"
+  var symbols: Text = letters
   for other in 0..500 {
     symbols.push_char(Char.of(u32(0x100 + other)) else panic("it's a letter"))
   }

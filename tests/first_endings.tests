@@ -1,15 +1,11 @@
 // Counted passages whose last symbols are left out the last time.
 
 import follow { Repeat }
-import ./stage { Stage }
-
-const letters = "abcdefghijklmnopqrst"
-
-// The letters from c to j are performed twice, without `hij` the second time.
-const verse = Repeat { from: 2, to: 10, count: 2, first_ending: 7 }
+import ./fixtures { letters, verse }
+import ./stage { Stage, song }
 
 fn with_two_endings(performance: Str) -> Text {
-  var stage = Stage(letters, cued: "gik", repeats: [verse])
+  var stage = song("gik")
   stage.transcript(performance)
 }
 
@@ -31,12 +27,12 @@ test with_two_endings {
 }
 
 test "a cue whose symbol came out wrong fires, though the passage before it was left early" {
-  var stage = Stage(letters, cued: "k", repeats: [verse])
+  var stage = song("k")
   expect stage.reports(each("abcdefghij", "abcdefg") + "xlmn") == "[k]"
 }
 
 test "going into a first ending on the last time is one slip" {
-  var stage = Stage(letters, repeats: [verse])
+  var stage = song("")
   expect stage.after("abcdefghijcdefgh").state == :torn
   update = stage.after("i")
   expect update.state == :following and update.position == 9
@@ -78,7 +74,7 @@ test "a jump back for the last time still counts if it sounds like going on up t
 }
 
 test "ending the performance on the last time doesn't report a first ending's cues" {
-  var stage = Stage(letters, cued: "gik", repeats: [verse])
+  var stage = song("gik")
   _ = stage.perform("abcdefghijcd")
   expect stage.end() == "(g2)(k)"
 }

@@ -1,6 +1,7 @@
 // Losing the performer while a repeat sounds the same as going on.
 
 import follow { Cue, Follower, Repeat, Script }
+import ./fixtures { cues_at, letters, noise, numbered }
 import ./reader { Call, call_of }
 import ./stage { Stage }
 
@@ -26,20 +27,14 @@ test after_chorus {
   "abcdefxxxxklmUVWYZ"         => ""
 }
 
-const noise = -1
-
 // The passage is 4..24, and a copy of its first 14 symbols comes next. The performer has been
 // through it once, and goes through `again` more times and then on. In the last of those, or in the
 // copy, they miss the symbols from `lost_at` to `found_at`, and make some noises there.
 fn check_held(others: Size, again: Size, lost_at: Int, noises: Size, found_at: Int) {
   passage = List.filled_by(20, offset => 4 + offset)
   rest = passage[..14] + List.filled_by(12 + others, offset => 100 + offset)
-  cues = passage.map(at => Cue { at, name: "cue" })
-  script = Script<Int> {
-    symbols: List.filled_by(24, at => at) + rest,
-    cues,
-    repeats: [Repeat { from: 4, to: 24 }],
-  }
+  cues = cues_at(passage)
+  script = Script<Int> { symbols: numbered(24) + rest, cues, repeats: [Repeat { from: 4, to: 24 }] }
 
   var heard = copy script.symbols[..24]
   for _ in 1..again { heard.extend(passage) }
@@ -90,14 +85,14 @@ test "a repeat around the place where the performer is found counts, with those 
 }
 
 test "a repeat isn't borne out by going on from a twin in its second half" {
-  letters = "abCHORUSLINEcdefghijklmnCHORUSLINEopqrstuvw0123456789"
-  var stage = Stage(letters, cued: "R", repeats: [Repeat { from: 0, to: 43 }])
-  _ = stage.perform(letters)
+  written = "abCHORUSLINEcdefghijklmnCHORUSLINEopqrstuvw0123456789"
+  var stage = Stage(written, cued: "R", repeats: [Repeat { from: 0, to: 43 }])
+  _ = stage.perform(written)
   expect stage.reports("CHORUSLINE??????pqrstuvw") == ""
 }
 
 test "a turn from one symbol short counts if the performer is lost and then found further on" {
-  var stage = Stage("abcdefghijklmnopqrst", cued: "ci", repeats: [Repeat { from: 2, to: 9 }])
+  var stage = Stage(letters, cued: "ci", repeats: [Repeat { from: 2, to: 9 }])
   expect stage.timed_transcript("abcdefghcxxxxghijklm")
     == "abc[c]defghcxxxxghij(i)[c2]+8s[i2]+1sklm"
 }

@@ -1,9 +1,8 @@
 // Jumps back into a passage that has been finished, and may be repeated.
 
 import follow { Cue, CueReport, Follower, Repeat, Script }
+import ./fixtures { letters, noise, numbered }
 import ./stage { Stage }
-
-const letters = "abcdefghijklmnopqrst"
 
 // The letters from c to j may be repeated.
 fn with_verse(performance: Str) -> Text {
@@ -47,11 +46,11 @@ test "a jump back by four is a repeat in a long script, where a stray symbol and
 // back into it, missing its first few. Checks the reports of every later pass.
 fn check_going_back(size: Size, length: Int, further: Int, aside: Size, missed: Int) {
   repeat = Repeat { from: 4, to: 4 + length }
-  symbols = List.filled_by(size, at => at)
+  symbols = numbered(size)
   cues = List.filled_by(length, offset => Cue { at: repeat.from + offset, name: "cue" })
   var follower = Follower(Script<Int> { symbols, cues, repeats: [repeat] }, follow.exact)
   heard =
-    symbols[..repeat.to + further] + List.filled(aside, -1) + symbols[repeat.from + missed..30]
+    symbols[..repeat.to + further] + List.filled(aside, noise) + symbols[repeat.from + missed..30]
   var reports = List<CueReport>()
   for index, symbol in heard { reports.extend(follower.observe(symbol, index * 1s).reports) }
 

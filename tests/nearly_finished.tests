@@ -1,15 +1,9 @@
 // Going back to a passage's first symbol from just short of its end.
 
-import follow { Cue, CueReport, Follower, Repeat, Script }
+import follow { CueReport, Follower, Repeat, Script }
+import ./fixtures { cues_at, letters, noise, numbered, verse }
 import ./reader { Call, call_of }
-import ./stage { Stage }
-
-const letters = "abcdefghijklmnopqrst"
-
-// The letters from c to j are performed twice, without `hij` the second time.
-const verse = Repeat { from: 2, to: 10, count: 2, first_ending: 7 }
-
-fn song() -> Stage { Stage(letters, cued: "cf2ik", repeats: [verse]) }
+import ./stage { Stage, song }
 
 // Places the follower after the performance, and goes on from there for the last time.
 fn placed_after(performance: Str, index: Int) -> Text {
@@ -28,12 +22,12 @@ test placed_after {
   "abcdefghi", 3  => "defgk"
 }
 
-fn in_song(performance: Str) -> Text {
+fn after_an_aside(performance: Str) -> Text {
   var stage = song()
   stage.reports(performance.replace(" ", ""))
 }
 
-test in_song {
+test after_an_aside {
   "abcdefghi xyxyxy cdefgklmn"     => "[c][i][c2][f2][k]"
   "abcdefgh xyxyxy cdefgklmn"      => "[c](i)[c2][f2][k]"
   "abcdefg xyxyxy cdefghij"        => "[c][i]"
@@ -53,11 +47,11 @@ fn calls_on_going_back(
   manner: Manner,
   end: Int,
 ) -> List<Call> {
-  symbols = List.filled_by(size, at => at)
-  cues = symbols[4..end].map(at => Cue { at, name: "cue" })
+  symbols = numbered(size)
+  cues = cues_at(symbols[4..end])
   var follower = Follower(Script<Int> { symbols, cues, repeats }, follow.exact)
   var reports = List<CueReport>()
-  heard = route + List.filled(if manner is :after_aside { 8 } else { 0 }, -1) + symbols[4..30]
+  heard = route + List.filled(if manner is :after_aside { 8 } else { 0 }, noise) + symbols[4..30]
   for index, symbol in heard {
     if manner is :by_placing and index == route.size { reports.extend(follower.place(4).reports) }
     reports.extend(follower.observe(symbol, index * 1s).reports)
@@ -70,7 +64,7 @@ test "going back to the first symbol is a repeat from up to two short, over more
   (size, length) = (each(30, 20_000), each(1..10))
   performed = length - each(0..min(length, 4))
   repeat = Repeat { from: 4, to: 4 + length, count: each(none, 2) }
-  route = List.filled_by(4 + performed, at => at)
+  route = numbered(4 + performed)
 
   is_repeat = length - performed <= 2 and performed * 2 > length
   var expected = List.filled_by(length, number => Call {
@@ -99,7 +93,7 @@ test "a first ending that's left out doesn't count toward how far short the perf
   after = each(0..3)
   outer = Repeat { from: 4, to: 16 + after }
   short = each(0..4)
-  whole = List.filled_by(16, at => at) + [6, 7, 8, 9, 10] + List.filled_by(after, at => 16 + at)
+  whole = numbered(16) + [6, 7, 8, 9, 10] + List.filled_by(after, at => 16 + at)
   calls = calls_on_going_back(30, [inner, outer], whole[..whole.size - short], each(Manner.all), 5)
   expect calls.size == if short <= 2 { 2 } else { 1 }
 }

@@ -1,5 +1,6 @@
 import follow { Cue, Repeat, Upcoming }
-import ./stage { Stage, alphabet }
+import ./fixtures { alphabet, letters, verse }
+import ./stage { Stage }
 
 test "the wait for the next cue goes by the written lengths and the pace" {
   var stage = Stage("abcdef", [1s, 1s, 4s, 2s, 1s, 1s], cued: "bf")
@@ -36,10 +37,8 @@ test "a cue that was skipped is next again if the performer goes back" {
   expect stage.after("defg").next_cue == Upcoming { cue: Cue { at: 10, name: "k" }, wait: 4s }
 }
 
-const verse = Repeat { from: 2, to: 10, count: 2, first_ending: 7 }
-
 fn next_after(cued: Str, repeats: [Repeat], performance: Str) -> Text {
-  var stage = Stage(alphabet[..20], cued: cued, repeats: repeats)
+  var stage = Stage(letters, cued: cued, repeats: repeats)
   next = stage.after(performance).next_cue else return "none"
   "{next.cue.name} in {next.wait}"
 }
@@ -73,7 +72,7 @@ test "a repeat in a first ending on the last time takes its time, and has no nex
 
 test "there's no next cue after the first ending of a D.C. al Fine" {
   repeat = Repeat { from: 0, to: 20, count: 2, first_ending: 10 }
-  expect next_after("t", [repeat], alphabet[..20] + alphabet[..each(0..=10)]) == "none"
+  expect next_after("t", [repeat], letters + letters[..each(0..=10)]) == "none"
 }
 
 test "a passage that's performed a million times is timed without going through them" {

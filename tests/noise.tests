@@ -1,9 +1,8 @@
 // Wrong symbols beside a repeat, which could pass for another time through it.
 
-import follow { ConfidenceNeeded, Cue, CueReport, Follower, Likeness, Repeat, Script }
+import follow { ConfidenceNeeded, CueReport, Follower, Likeness, Repeat, Script }
+import ./fixtures { cues_at, letters, noise, numbered }
 import ./stage { Stage }
-
-const letters = "abcdefghijklmnopqrst"
 
 // The reports for a performance, without the letters that brought them.
 fn reports_with(repeat: Repeat, cued: Str, performance: Str) -> Text {
@@ -52,7 +51,6 @@ test "noise at an inner repeat doesn't lose the pass of an outer one, or add to 
 }
 
 const size = 30
-const noise = -1
 
 // Noise may be a near miss, but it's never like a symbol.
 type NearMiss = Int where 0 <= it <= 49
@@ -64,8 +62,8 @@ fn likeness(written: Int, observed: Int, near_miss: NearMiss) -> Likeness {
 
 // The symbols are all different, and each has a cue.
 fn script_with(take repeats: List<Repeat>) -> Script<Int> {
-  symbols = List.filled_by(size, at => at)
-  Script<Int> { symbols, cues: symbols.map(at => Cue { at, name: "cue" }), repeats }
+  symbols = numbered(size)
+  Script<Int> { symbols, cues: cues_at(symbols), repeats }
 }
 
 fn reports_for(take follower: Follower<Int>, heard: [Int], gaps: [u16]) -> List<CueReport> {

@@ -1,14 +1,8 @@
 // Cues that are for one time through a counted passage.
 
 import follow { Repeat }
-import ./stage { Stage }
-
-const letters = "abcdefghijklmnopqrst"
-
-// The letters from c to j are performed twice, without `hij` the second time.
-const verse = Repeat { from: 2, to: 10, count: 2, first_ending: 7 }
-
-fn song() -> Stage { Stage(letters, cued: "cf2ik", repeats: [verse]) }
+import ./fixtures { letters, verse }
+import ./stage { Stage, song }
 
 test "a faithful performance of the song is followed surely, and its cues are on time" {
   var stage = song()

@@ -1,9 +1,8 @@
 // An operator says where the performer is.
 
 import follow { Cue, NoSuchSymbol, OutOfOrder, Script, Upcoming, Update }
+import ./fixtures { letters }
 import ./stage { Stage }
-
-const letters = "abcdefghijklmnopqrst"
 
 test "a new follower that's placed is sure at once, and fires its cues on time" {
   var stage = Stage(letters, cued: "mp")

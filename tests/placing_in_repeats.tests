@@ -1,14 +1,8 @@
 // An operator places the follower in a script that has repeats.
 
 import follow { Likeness, Repeat, Update }
-import ./stage { Stage }
-
-const letters = "abcdefghijklmnopqrst"
-
-// The letters from c to j are performed twice, without `hij` the second time.
-const verse = Repeat { from: 2, to: 10, count: 2, first_ending: 7 }
-
-fn song(cued: Str) -> Stage { Stage(letters, cued: cued, repeats: [verse]) }
+import ./fixtures { letters }
+import ./stage { Stage, song }
 
 fn is_exact(update: Update) -> Bool {
   update.state == :following
@@ -66,7 +60,7 @@ test "a performer who is placed in a first ending on the last time isn't taken t
 }
 
 test "placing at the start of a finished passage repeats it, once" {
-  var stage = song("cf2ik")
+  var stage = song()
   _ = stage.perform("abcdefghijxyxyxy")
   for _ in 0..each(1, 2) {
     placed = stage.follower.place(2)
@@ -202,7 +196,7 @@ test "two ways to one place that disagree about a count ahead are both followed"
 }
 
 test "a mistyped placing beyond a passage can be taken back" {
-  var stage = song("cf2ik")
+  var stage = song()
   expect stage.reports("abcd") == "[c]"
   expect stage.place(12) == "(f)(i)(k)"
   expect stage.place(4) == ""
@@ -213,14 +207,14 @@ test "a mistyped placing beyond a passage can be taken back" {
 }
 
 test "a mistyped placing beyond a passage adds no repeat if it's left uncorrected" {
-  var stage = song("cf2ik")
+  var stage = song()
   _ = stage.perform("abcd")
   _ = stage.place(12)
   expect stage.reports("efghijcdefgklm") == "[i][c2][f2][k]"
 }
 
 test "a mistyped placing inside a finished passage doesn't lose its repeat" {
-  var stage = song("cf2ik")
+  var stage = song()
   _ = stage.perform("abcdefghij")
   expect stage.place(7) == ""
   if each(true, false) { expect stage.place(2) == "" }
@@ -228,7 +222,7 @@ test "a mistyped placing inside a finished passage doesn't lose its repeat" {
 }
 
 test "a passage is finished once the performer is heard beyond it, after a placing" {
-  var stage = song("cf2ik")
+  var stage = song()
   _ = stage.perform("abcd")
   _ = stage.place(12)
   _ = stage.perform("mnop")
@@ -237,7 +231,7 @@ test "a passage is finished once the performer is heard beyond it, after a placi
 }
 
 test "a new follower that's placed at a passage's end and then its start is in its first time" {
-  var stage = song("cf2ik")
+  var stage = song()
   _ = stage.place(9)
   _ = stage.place(2)
   expect stage.reports("cdefghijcdefgk") == "[c][i][c2][f2][k]"
@@ -256,7 +250,7 @@ test "a poor likeness after a placing neither finishes a passage nor undoes that
 }
 
 test "a slip just after a placing is measured from the placing" {
-  var invented = song("cf2ik"), lost = song("cf2ik")
+  var invented = song(), lost = song()
   _ = invented.perform("abc")
   _ = invented.place(9)
   expect invented.reports("def") == "(c2)[f2]"

@@ -3,11 +3,11 @@
 // Every symbol is different, and each mistake is followed by a clean run, so the follower has the
 // evidence to agree exactly. Timing is generated, and may mislead.
 
-import follow { Cue, Follower, Repeat, Script }
+import follow { Follower, Repeat, Script }
+import ./fixtures { cues_at, noise, numbered }
 
 const size = 120
 const clean_run = 10
-const noise = -1
 
 type Place = Int where 0 <= it < size - clean_run
 type Count = Int where 1 <= it <= 3
@@ -25,7 +25,7 @@ type Action =
   | aside(u8)  // Comes back at the same place, or up to three symbols further on.
 
 // `performed_at` is none for a cue that's skipped.
-data Call { at: Int, pass: Int, performed_at: Duration? }
+data Prompt { at: Int, pass: Int, performed_at: Duration? }
 
 type Prompter {
   script: Script<Int>,
@@ -33,7 +33,7 @@ type Prompter {
   position: Int = 0,
   now: Duration = 0s,
   heard: List<(Int, Duration)> = [],
-  calls: List<Call> = [],
+  prompts: List<Prompt> = [],
 
   // For each symbol, how many repeats have been taken around it.
   repeats_taken: List<Int> = List.filled(size, 0),
@@ -50,11 +50,11 @@ fn Prompter.perform(edit self, symbol: Int) {
   for at in 0..=@position {
     if not @script.cues.any(cue => cue.at == at) { continue }
     pass = 1 + @repeats_taken[at]
-    earlier = @calls.filter(call => call.at == at and call.pass == pass)
+    earlier = @prompts.filter(prompt => prompt.at == at and prompt.pass == pass)
     if at < @position and earlier.is_empty() {
-      @calls.push(Call { at, pass, performed_at: none })
-    } else if at == @position and earlier.all(call => call.performed_at is none) {
-      @calls.push(Call { at, pass, performed_at: @now })
+      @prompts.push(Prompt { at, pass, performed_at: none })
+    } else if at == @position and earlier.all(prompt => prompt.performed_at is none) {
+      @prompts.push(Prompt { at, pass, performed_at: @now })
     }
   }
 
@@ -129,17 +129,17 @@ test "the cues that fire, those that are skipped and their passes are the prompt
   gaps: List<u16>,
   actions: Actions,
 ) {
-  symbols = List.filled_by(size, at => at)
+  symbols = numbered(size)
   script = Script<Int> {
     symbols,
-    cues: symbols.filter(at => at % cue_spacing == 0).map(at => Cue { at, name: "cue" }),
+    cues: cues_at(symbols.filter(at => at % cue_spacing == 0)),
     repeats: passages.map(((a, b)) => Repeat { from: min(a, b), to: max(a, b) + 1 }),
   }
 
   var prompter = Prompter { script, gaps }
   for action in actions { prompter.act(action) }
 
-  var follower = Follower(script, follow.exact), calls = List<Call>(), position = 0
+  var follower = Follower(script, follow.exact), prompts = List<Prompt>(), position = 0
   var due = List<Int>(), skipped = List<Int>()
   for (symbol, now) in prompter.heard {
     update = follower.observe(symbol, now)
@@ -148,12 +148,14 @@ test "the cues that fire, those that are skipped and their passes are the prompt
     skipped.append(update.skipped().map(cue => cue.at))
     for report in update.reports {
       performed_at: Duration? = if report.outcome is :due(delay) { now - delay } else { none }
-      calls.push(Call { at: report.cue.at, pass: report.pass, performed_at })
+      prompts.push(Prompt { at: report.cue.at, pass: report.pass, performed_at })
     }
   }
 
   expect position == prompter.position
-  expect calls == prompter.calls
-  expect due == prompter.calls.filter(call => call.performed_at is not none).map(call => call.at)
-  expect skipped == prompter.calls.filter(call => call.performed_at is none).map(call => call.at)
+  expect prompts == prompter.prompts
+  expect due
+    == prompter.prompts.filter(prompt => prompt.performed_at is not none).map(prompt => prompt.at)
+  expect skipped
+    == prompter.prompts.filter(prompt => prompt.performed_at is none).map(prompt => prompt.at)
 }

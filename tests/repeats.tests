@@ -1,6 +1,7 @@
 import follow { Cue, CueReport, Follower, Repeat, Script }
 import random
-import ./stage { Stage, alphabet }
+import ./fixtures { alphabet, numbered }
+import ./stage { Stage }
 
 // The capitals may be repeated.
 fn with_refrain(cued: Str, performance: Str) -> Text {
@@ -63,12 +64,12 @@ test "a jump back to where two repeats start takes the longest that has been fin
 
 test "a stutter in a short passage isn't a repeat of it" {
   var stage = Stage("abCDEfghijklmnopqrstuvwxyz", cued: "CE", repeats: [Repeat { from: 2, to: 5 }])
-  (letters, expected) = each(
+  (performed, expected) = each(
     ("abCCDEfg", "abC[C]CDE[E]fg"),
     ("abCDDEfg", "abC[C]DDE[E]fg"),
     ("abCDEEfg", "abC[C]DE[E]Efg"),
   )
-  expect stage.transcript(letters) == expected
+  expect stage.transcript(performed) == expected
 }
 
 type Length = Int where 2 <= it <= 10
@@ -83,8 +84,8 @@ test "going back over no more than half of a passage fires each cue once, whatev
 ) {
   var stage = Stage(alphabet, cued: alphabet, repeats: [Repeat { from: 6, to: 6 + length }])
   var fired = ""
-  letters = alphabet[..position] + alphabet[position - min(back, length / 2)..]
-  for index, letter in letters.char_list() {
+  performed = alphabet[..position] + alphabet[position - min(back, length / 2)..]
+  for index, letter in performed.char_list() {
     update = stage.after("{letter}", Int(gaps.get(index) else 1000) * 1ms)
     expect update.skipped().is_empty()
     for cue in update.due() { fired.add(cue.name) }
@@ -112,7 +113,7 @@ test "a jump back to a finished passage begins one pass, however much of it soun
   repeat = Repeat { from: 10, to: 30 }
   left_at = repeat.to + further
   landing = repeat.from + missed
-  var symbols = List.filled_by(80, at => at)
+  var symbols = numbered(80)
   for offset in 0..opening { symbols[left_at + offset] = landing + offset }
 
   cues = List.filled_by(20, offset => Cue { at: repeat.from + offset, name: "cue" })
@@ -151,9 +152,9 @@ test "a jump back to a finished passage begins a pass, in any tune" {
 }
 
 test "a turn may leave out less than half of a short passage" {
-  (to, letters) = each((5, "abcdedefgh"), (7, "abcdefgefghij"))
+  (to, performed) = each((5, "abcdedefgh"), (7, "abcdefgefghij"))
   var stage = Stage(alphabet, cued: "e", repeats: [Repeat { from: 2, to }])
-  expect stage.transcript(letters).contains("[e2]")
+  expect stage.transcript(performed).contains("[e2]")
 }
 
 // Only the order of the candidates decides this. If the void ones were dropped, a way that repeats

@@ -5,17 +5,17 @@
 
 import follow { Cue, Follower, Repeat, Script }
 import random { Rng }
+import ./fixtures { noise, numbered }
 import ./reader { Call, Reader, Way, call_of, with_those_that_fit }
 
 const bar = 8
 const bars = 8
 const clean_run = 10
-const noise = -1
 
 // The script goes on after its last bar, so that there's always room for a clean run.
 const size = bar * bars + 2 * clean_run
 
-fn road_map(edit rng: Rng) -> Script<Int> {
+fn road_map_in_bars(edit rng: Rng) -> Script<Int> {
   var repeats = List<Repeat>(), cues = List<Cue>()
   for _ in 0..rng.between(1, 8) {
     first = rng.below(bars)
@@ -34,7 +34,7 @@ fn road_map(edit rng: Rng) -> Script<Int> {
     cues.push(Cue { at: rng.below(size), name: "cue", time_through })
   }
 
-  with_those_that_fit(Script<Int> { symbols: List.filled_by(size, at => at) }, repeats, cues)
+  with_those_that_fit(Script<Int> { symbols: numbered(size) }, repeats, cues)
 }
 
 type Rehearsal {
@@ -173,7 +173,7 @@ test "the reports, the next cue and what's left at the end are those of a reader
   actions: Actions,
 ) {
   var rng = random.new(seed)
-  script = road_map(edit rng)
+  script = road_map_in_bars(edit rng)
   var rehearsal = Rehearsal { reader: Reader(script), follower: Follower(script, follow.exact) }
   for action in actions {
     rehearsal.act(action, edit rng)

@@ -1,5 +1,6 @@
 import follow { Follower, Likeness, OutOfOrder, Repeat, Script }
-import ./stage { Stage, alphabet }
+import ./fixtures { alphabet }
+import ./stage { Stage }
 
 fn position_after(performance: Str) -> Int {
   var stage = Stage(alphabet)
@@ -37,8 +38,8 @@ test is_taken_for_a_slip {
 test "going back by three is a slip, and going back by four is a jump" {
   var stage = Stage(alphabet)
   _ = stage.perform("abcdef")
-  (letters, position) = each(("de", 5), ("cd", 8))
-  expect stage.after(letters).position == position
+  (performed, position) = each(("de", 5), ("cd", 8))
+  expect stage.after(performed).position == position
 }
 
 test "a wrong symbol lowers the confidence until the next one explains it" {

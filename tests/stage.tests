@@ -1,11 +1,7 @@
 // Helpers for performing scripts in which each letter is a symbol.
 
 import follow { ConfidenceNeeded, Cue, CueReport, Follower, Likeness, Repeat, Script, Update }
-
-pub const alphabet = "abcdefghijklmnopqrstuvwxyz"
-
-// The capitals are a chorus, which comes twice.
-pub const song = "abcdefgCHORUSLINEhijklmnCHORUSLINEopqrstu"
+import ./fixtures { letters, verse }
 
 pub type Stage { pub follower: Follower<Char>, pub now: Duration = 0s }
 
@@ -52,10 +48,13 @@ pub fn Stage.of(take script: Script<Char>) -> Stage {
   Stage { follower: Follower(script, follow.exact) }
 }
 
+// The script that most cases of counts and placing use.
+pub fn song(cued: Str = "cf2ik") -> Stage { Stage(letters, cued: cued, repeats: [verse]) }
+
 // Performs each letter a gap after the one before it.
-pub fn Stage.perform(edit self, letters: Str, gap: Duration = 1s) -> List<Update> {
+pub fn Stage.perform(edit self, performed: Str, gap: Duration = 1s) -> List<Update> {
   var updates = List<Update>()
-  for letter in letters.chars {
+  for letter in performed.chars {
     @now += gap
     updates.push(@follower.observe(letter, @now))
   }
@@ -64,25 +63,25 @@ pub fn Stage.perform(edit self, letters: Str, gap: Duration = 1s) -> List<Update
 }
 
 // Performs the letters, and returns the update for the last one.
-pub fn Stage.after(edit self, letters: Str, gap: Duration = 1s) -> Update {
-  @perform(letters, gap).last() else panic("there are no letters to perform")
+pub fn Stage.after(edit self, performed: Str, gap: Duration = 1s) -> Update {
+  @perform(performed, gap).last() else panic("there are no letters to perform")
 }
 
 // Performs the letters, and writes after each one the cues that it brought: [c] for one that fired,
 // and (c) for one that was skipped. After the first pass, the pass follows the name.
-pub fn Stage.transcript(edit self, letters: Str) -> Text { @write_down(letters, describe) }
+pub fn Stage.transcript(edit self, performed: Str) -> Text { @write_down(performed, describe) }
 
 // Like `transcript`, but a cue that fires late is followed by how late, as in [c]+2s.
-pub fn Stage.timed_transcript(edit self, letters: Str) -> Text {
-  @write_down(letters, report => match report.outcome {
+pub fn Stage.timed_transcript(edit self, performed: Str) -> Text {
+  @write_down(performed, report => match report.outcome {
     :due(delay) if delay > 0s => "{describe(report)}+{delay}"
     else => describe(report)
   })
 }
 
-fn Stage.write_down(edit self, letters: Str, text_of: fn(CueReport) -> Text) -> Text {
+fn Stage.write_down(edit self, performed: Str, text_of: fn(CueReport) -> Text) -> Text {
   var text = ""
-  for letter in letters.chars {
+  for letter in performed.chars {
     text.push_char(letter)
     for report in @after("{letter}").reports { text.add(text_of(report)) }
   }
@@ -91,8 +90,8 @@ fn Stage.write_down(edit self, letters: Str, text_of: fn(CueReport) -> Text) -> 
 }
 
 // Like `transcript`, but without the letters.
-pub fn Stage.reports(edit self, letters: Str) -> Text {
-  @perform(letters).flat_map(update => update.reports.map(describe)).join("")
+pub fn Stage.reports(edit self, performed: Str) -> Text {
+  @perform(performed).flat_map(update => update.reports.map(describe)).join("")
 }
 
 // Places the follower, and describes the reports in the same way.

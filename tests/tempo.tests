@@ -2,7 +2,8 @@
 
 import follow { Follower, Likeness, Script }
 import random
-import ./stage { Stage, alphabet, song }
+import ./fixtures { alphabet, noise, numbered, two_choruses }
+import ./stage { Stage }
 
 // For a recognizer that's never more than this sure of a symbol.
 fn at_best(written: Int, observed: Int, best: Likeness) -> Likeness {
@@ -10,7 +11,7 @@ fn at_best(written: Int, observed: Int, best: Likeness) -> Likeness {
 }
 
 test "a performer who starts in the middle at twice the speed is found, on likely matches alone" {
-  script = Script<Int> { symbols: List.filled_by(1000, at => at) }
+  script = Script<Int> { symbols: numbered(1000) }
   var follower = Follower(script, at_best(_, _, 0.6))
   for at in 500..530 { _ = follower.observe(at, at * 500ms) }
   update = follower.observe(530, 530 * 500ms)
@@ -33,14 +34,14 @@ test "after an aside or a jump, a steady performer is found again at any tempo" 
   after: Slowness,
 ) {
   lengths = List.filled_by(200, at => (1 + Int(rhythm[at % rhythm.size])) * 100ms)
-  script = Script<Int> { symbols: List.filled_by(200, at => at), lengths }
+  script = Script<Int> { symbols: numbered(200), lengths }
   var follower = Follower(script, at_best(_, _, F64(likeness) / 100.0)), now = 0s
   for at in 0..left_at {
     _ = follower.observe(at, now)
     now += lengths[at] * before / 100
   }
 
-  for _ in 0..aside { _ = follower.observe(-1, now) }
+  for _ in 0..aside { _ = follower.observe(noise, now) }
   for at in came_in_at..came_in_at + 100 {
     update = follower.observe(at, now)
     now += lengths[at] * after / 100
@@ -74,8 +75,8 @@ test "timing counts in full again once the performer has been found" {
 
 test "the pace is measured between twins only if they're written at the same tempo" {
   (length, confidence_needed, pace) = each((1s, 0.9, 1.25), (1.1s, 0.51, 1.0), (1.3s, 0.99, 1.0))
-  lengths = List.filled_by(song.size, at => if at >= 24 { length } else { 1s })
-  var stage = Stage(song, lengths, confidence_needed: confidence_needed)
+  lengths = List.filled_by(two_choruses.size, at => if at >= 24 { length } else { 1s })
+  var stage = Stage(two_choruses, lengths, confidence_needed: confidence_needed)
   update = stage.after("CHORU", 800ms)
   expect update.state == :torn and update.pace == pace
 }

@@ -1,6 +1,7 @@
 // The pace and the wait, on generated timings.
 
 import follow { Cue, Follower, Script }
+import ./fixtures { numbered }
 
 // Times are in tenths of a second. With so few, steps are often exactly three times apart.
 type Tenths = Int where 0 <= it <= 30
@@ -77,7 +78,7 @@ test "at a steady tempo, each cue fires just when it was expected to" (
 
 test "what came before a passage doesn't change the wait in it" (earlier: List<Duration>) {
   lengths = earlier.map(length => length.abs()) + [2s, 3s, 1s].list()
-  symbols = List.filled_by(lengths.size, at => at)
+  symbols = numbered(lengths.size)
   cues: List<Cue> = [Cue { at: earlier.size + 2, name: "cue" }]
   var follower = Follower(Script<Int> { symbols, lengths, cues }, follow.exact)
 

@@ -2,14 +2,13 @@
 
 import follow { ConfidenceNeeded, Cue, Follower, Likeness, Repeat, Script, State }
 import random
+import ./fixtures { noise }
 import ./reader { with_those_that_fit }
 
 // The passage is made of these, and every other symbol in the script is different.
 type Pitch = Int where 0 <= it <= 3
 type Note { pitch: Pitch, millis: u16 }
 type Passage = List<Note> where 1 <= it.size <= 16
-
-const noise = -1
 
 // This many symbols come before, between and after the twins. It's more than slips can cross.
 const gap = 16
