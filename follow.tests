@@ -3,6 +3,7 @@
 import random { Rng }
 import ./tests/as_written { check_faithful, small_road_map }
 import ./tests/fixtures { noise, numbered }
+import ./tests/performer { Performer }
 import ./tests/reader { Reader, Way, call_of }
 
 // True is the next symbol, and false is noise.
@@ -19,22 +20,24 @@ test "the pace is in doubt just when the last four observations have left the fo
   }
 }
 
-// Performs runs of the script from anywhere, with noise and placings. Returns the reports.
-fn muddle(edit follower: Follower<Int>, edit rng: Rng) -> List<CueReport> {
-  symbols = copy follower.matcher.symbols
-  var reports = List<CueReport>(), at = 0
-  for index in 0..rng.below(40) {
+// Performs runs of the script from anywhere, with some noise, and with this chance of a placing
+// before each symbol.
+fn wander(edit performer: Performer<Int>, first: Int, steps: Int, placings: F64, edit rng: Rng) {
+  symbols = copy performer.follower.matcher.symbols
+  var at = first
+  for _ in 0..steps {
     if at == symbols.size or rng.chance(0.15) { at = rng.below(symbols.size) }
-    if rng.chance(0.1) {
-      reports.extend(follower.place(rng.below(symbols.size)).reports)
-    }
-
-    symbol = if rng.chance(0.2) { rng.below(6) } else { symbols[at] }
-    reports.extend(follower.observe(symbol, index * 500ms).reports)
+    if rng.chance(placings) { _ = performer.place(rng.below(symbols.size)) }
+    _ = performer.play(if rng.chance(0.2) { rng.below(6) } else { symbols[at] }, 500ms)
     at += 1
   }
+}
 
-  reports
+// A performance that has wandered for less than 20s.
+fn muddled(take script: Script<Int>, edit rng: Rng) -> Performer<Int> {
+  var performer = Performer(script)
+  wander(edit performer, 0, rng.below(40), 0.1, edit rng)
+  performer
 }
 
 // The reader starts from the follower's own times through and passes.
@@ -43,12 +46,12 @@ test "after a placing, a faithful performance is followed exactly, whatever came
 ) {
   var rng = random.new(seed)
   script = small_road_map(edit rng, F64(rng.below(3)) / 2.0)
-  var follower = Follower(script, exact), reports = muddle(edit follower, edit rng)
+  var performer = muddled(script, edit rng)
   index = rng.below(script.symbols.size)
-  placed = follower.place(index)
+  placed = performer.place(index)
   expect placed.due().is_empty()
-  reports.extend(placed.reports)
 
+  Performer { follower, reports, .. } = performer
   var reader = Reader(script)
   reader.times = script.repeats.map(repeat => follower.cues.times.of(repeat))
   reader.passes = List.filled_by(script.cues.size, number => follower.cues.pass_of(number))
@@ -64,8 +67,7 @@ test "placing twice is the same as placing once, and the gap after it makes no d
 ) {
   var rng = random.new(seed)
   script = small_road_map(edit rng, 0.5)
-  var once = Follower(script, exact)
-  _ = muddle(edit once, edit rng)
+  var once = muddled(script, edit rng).follower
   index = rng.below(script.symbols.size)
   placed = once.place(index)
 
@@ -78,20 +80,12 @@ test "placing twice is the same as placing once, and the gap after it makes no d
   }
 }
 
-// Performs on from a symbol with some noise, and returns the reports of the cues that fire.
-fn fired_from(edit follower: Follower<Int>, index: Int, seed: u32) -> List<CueReport> {
-  var rng = random.new(seed), reports = follower.place(index).reports, at = index
-  for step in 0..20 {
-    if at == follower.matcher.symbols.size or rng.chance(0.15) {
-      at = rng.below(follower.matcher.symbols.size)
-    }
-
-    symbol = if rng.chance(0.2) { rng.below(6) } else { follower.matcher.symbols[at] }
-    reports.extend(follower.observe(symbol, 20s + step * 500ms).reports)
-    at += 1
-  }
-
-  reports.filter(report => report.outcome is :due(_))
+// Places the follower and performs on from there, and returns the reports of the cues that fire.
+fn fired_from(take follower: Follower<Int>, index: Int, seed: u32) -> List<CueReport> {
+  var rng = random.new(seed), performer = Performer { follower, now: 20s }
+  _ = performer.place(index)
+  wander(edit performer, index, 20, 0.0, edit rng)
+  performer.reports.filter(report => report.outcome is :due(_))
 }
 
 test "a placing that takes no repeat, and is corrected at once, doesn't change which cues fire" (
@@ -103,15 +97,14 @@ test "a placing that takes no repeat, and is corrected at once, doesn't change w
   // With a cue on every symbol, any repeat that's taken starts a pass.
   for at in 0..size { script.cues.push(Cue { at, name: "every" }) }
 
-  var follower = Follower(script, exact)
-  _ = muddle(edit follower, edit rng)
+  follower = muddled(script, edit rng).follower
   index = rng.below(size)
   passes = List.filled_by(script.cues.size, number => follower.cues.pass_of(number))
   for mistyped in 0..size {
-    var corrected = copy follower, plain = copy follower
+    var corrected = copy follower
     _ = corrected.place(mistyped)
     if List.filled_by(passes.size, number => corrected.cues.pass_of(number)) == passes {
-      expect fired_from(edit corrected, index, seed) == fired_from(edit plain, index, seed)
+      expect fired_from(corrected, index, seed) == fired_from(follower, index, seed)
     }
   }
 }

@@ -4,19 +4,15 @@ import follow { Cue, Follower, Likeness, Outcome, Repeat, Script }
 import random
 import ./as_written { small_road_map }
 import ./fixtures { alphabet, cues_at, letters, noise, numbered }
+import ./performer { Performer, reports_for }
 import ./stage { Stage }
 
 // The script is a to t and then others, all different. Each letter that's performed is its index.
 fn outcomes(others: Size, repeat: Repeat, cued: Str, performance: Str) -> List<(Text, Outcome)> {
   cues = cued.char_list().map(letter => Cue { at: Int(letter) - Int('a'), name: "{letter}" })
   script = Script<Int> { symbols: numbered(20 + others), cues, repeats: [repeat] }
-  var follower = Follower(script, follow.exact), seen = List<(Text, Outcome)>()
-  for index, letter in performance.char_list() {
-    update = follower.observe(Int(letter) - Int('a'), index * 1s)
-    for report in update.reports { seen.push((report.cue.name, report.outcome)) }
-  }
-
-  seen
+  heard = performance.char_list().map(letter => Int(letter) - Int('a'))
+  reports_for(script, heard).map(report => (report.cue.name, report.outcome))
 }
 
 test "a jump ahead out of a first ending skips the cues between, however long the script is" {
@@ -100,18 +96,14 @@ fn check_retake(size: Size, take repeats: List<Repeat>, left_at: Int, noises: Si
   // The noises may be taken for the symbols that came next, so those have no cues.
   cued = symbols[..left_at] + symbols[left_at + noises..20]
   cues = cues_at(cued)
-  var follower = Follower(Script<Int> { symbols, cues, repeats }, follow.exact)
   heard = symbols[..left_at] + List.filled(noises, noise) + symbols[landing..30]
 
-  var fired = List<(Int, Int?)>()
-  for index, symbol in heard {
-    for report in follower.observe(symbol, index * 1s).reports {
-      performed: Int? = if report.outcome is :due(delay) { index - delay.seconds() } else { none }
-      fired.push((report.cue.at, performed))
-    }
-  }
+  var performer = Performer(Script<Int> { symbols, cues, repeats })
+  performer.perform(heard)
 
-  expect fired == cues.map(cue => (cue.at, heard.find(cue.at)))
+  // The first symbol is performed at 1s.
+  expect performer.prompts.map(prompt => (prompt.at, prompt.performed_at))
+    == cues.map(cue => (cue.at, heard.find(cue.at).map(index => (index + 1) * 1s)))
 }
 
 test "from three or more short of its end, going back to before a passage is only a retake" {
@@ -131,14 +123,15 @@ fn by_pitch(written: Int, observed: Int) -> Likeness {
 
 test "a symbol that was only taken for one that it's nearly like still fires its own cue" {
   script = Script<Int> { symbols: [10, 20, 30, 31, 40, 50, 60], cues: [Cue { at: 3, name: "31" }] }
-  var follower = Follower(script, by_pitch), seen = List<(Int, Outcome)>()
-  for index, symbol in [10, 20, 31, 40, 50, 60] {
-    update = follower.observe(symbol, index * 1s)
-    if symbol == 31 { expect update.state == :following and update.position == 3 }
-    for report in update.reports { seen.push((symbol, report.outcome)) }
-  }
+  var performer = Performer { follower: Follower(script, by_pitch) }
+  performer.perform([10, 20])
+  update = performer.play(31)
+  expect update.state == :following and update.position == 3
 
-  expect seen == [(50, :due(2s))]
+  performer.perform([40])
+  expect performer.play(50).reports.map(report => report.outcome) == [:due(2s)]
+  performer.perform([60])
+  expect performer.reports.size == 1
 }
 
 test "a retake from just before a passage takes no repeat, though its opening is misheard" {

@@ -1,7 +1,8 @@
 // Losing the performer while a repeat sounds the same as going on.
 
-import follow { Cue, Follower, Repeat, Script }
+import follow { Cue, Repeat, Script }
 import ./fixtures { cues_at, letters, noise, numbered }
+import ./performer { reports_for }
 import ./reader { Call, call_of }
 import ./stage { Stage }
 
@@ -41,11 +42,6 @@ fn check_held(others: Size, again: Size, lost_at: Int, noises: Size, found_at: I
   broken = if again > 0 { passage + rest[..26] } else { copy rest[..26] }
   heard += broken[..lost_at] + List.filled(noises, noise) + broken[found_at..]
 
-  var follower = Follower(script, follow.exact), calls = List<Call>()
-  for index, symbol in heard {
-    calls.append(follower.observe(symbol, index * 1s).reports.map(call_of))
-  }
-
   var expected = List<Call>()
   for pass in 1..=again + 1 {
     for number in 0..20 {
@@ -54,7 +50,7 @@ fn check_held(others: Size, again: Size, lost_at: Int, noises: Size, found_at: I
     }
   }
 
-  expect calls == expected
+  expect reports_for(script, heard).map(call_of) == expected
 }
 
 test "a performer who is lost in a held repeat has taken it just if they're found further on in it" {

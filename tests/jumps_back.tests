@@ -1,7 +1,8 @@
 // Jumps back into a passage that has been finished, and may be repeated.
 
-import follow { Cue, CueReport, Follower, Repeat, Script }
+import follow { Cue, Repeat, Script }
 import ./fixtures { letters, noise, numbered }
+import ./performer { reports_for }
 import ./stage { Stage }
 
 // The letters from c to j may be repeated.
@@ -48,11 +49,9 @@ fn check_going_back(size: Size, length: Int, further: Int, aside: Size, missed: 
   repeat = Repeat { from: 4, to: 4 + length }
   symbols = numbered(size)
   cues = List.filled_by(length, offset => Cue { at: repeat.from + offset, name: "cue" })
-  var follower = Follower(Script<Int> { symbols, cues, repeats: [repeat] }, follow.exact)
   heard =
     symbols[..repeat.to + further] + List.filled(aside, noise) + symbols[repeat.from + missed..30]
-  var reports = List<CueReport>()
-  for index, symbol in heard { reports.extend(follower.observe(symbol, index * 1s).reports) }
+  reports = reports_for(Script<Int> { symbols, cues, repeats: [repeat] }, heard)
 
   var expected = cues.map(cue => (cue, 1, false))
   if missed >= 0 and (length - missed) * 2 > length {

@@ -1,7 +1,8 @@
 // Going back to a passage's first symbol from just short of its end.
 
-import follow { CueReport, Follower, Repeat, Script }
+import follow { Repeat, Script }
 import ./fixtures { cues_at, letters, noise, numbered, verse }
+import ./performer { Performer }
 import ./reader { Call, call_of }
 import ./stage { Stage, song }
 
@@ -49,15 +50,16 @@ fn calls_on_going_back(
 ) -> List<Call> {
   symbols = numbered(size)
   cues = cues_at(symbols[4..end])
-  var follower = Follower(Script<Int> { symbols, cues, repeats }, follow.exact)
-  var reports = List<CueReport>()
-  heard = route + List.filled(if manner is :after_aside { 8 } else { 0 }, noise) + symbols[4..30]
-  for index, symbol in heard {
-    if manner is :by_placing and index == route.size { reports.extend(follower.place(4).reports) }
-    reports.extend(follower.observe(symbol, index * 1s).reports)
+  var performer = Performer(Script<Int> { symbols, cues, repeats })
+  performer.perform(route)
+  match manner {
+    :straight => {}
+    :after_aside => performer.perform(List.filled(8, noise))
+    :by_placing => _ = performer.place(4)
   }
 
-  reports.map(call_of)
+  performer.perform(symbols[4..30])
+  performer.reports.map(call_of)
 }
 
 test "going back to the first symbol is a repeat from up to two short, over more than half" {

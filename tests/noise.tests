@@ -1,7 +1,8 @@
 // Wrong symbols beside a repeat, which could pass for another time through it.
 
-import follow { ConfidenceNeeded, CueReport, Follower, Likeness, Repeat, Script }
+import follow { ConfidenceNeeded, Follower, Likeness, Repeat, Script }
 import ./fixtures { cues_at, letters, noise, numbered }
+import ./performer { Performer, reports_for }
 import ./stage { Stage }
 
 // The reports for a performance, without the letters that brought them.
@@ -66,24 +67,16 @@ fn script_with(take repeats: List<Repeat>) -> Script<Int> {
   Script<Int> { symbols, cues: cues_at(symbols), repeats }
 }
 
-fn reports_for(take follower: Follower<Int>, heard: [Int], gaps: [u16]) -> List<CueReport> {
-  var listener = follower, now = 0s, reports = List<CueReport>()
-  for index, symbol in heard {
-    now += Int(gaps.get(index) else 1000) * 1ms
-    reports.extend(listener.observe(symbol, now).reports)
-  }
-
-  reports
-}
-
 test "near misses that were taken for a passage don't make its first real time a jump back" {
-  var follower = Follower(script_with([Repeat { from: 2, to: 5 }]), likeness(_, _, 49), 0.6)
-  for index, symbol in [0, 1, noise, noise] { _ = follower.observe(symbol, index * 100ms) }
-  update = follower.observe(noise, 400ms)
+  follower = Follower(script_with([Repeat { from: 2, to: 5 }]), likeness(_, _, 49), 0.6)
+  var performer = Performer { follower }
+  performer.perform([0, 1, noise, noise], List.filled(4, u16(100)))
+  update = performer.play(noise, 100ms)
   expect update.state == :following and update.position == 5
 
-  heard = List.filled(6, size) + List.filled_by(10, at => 3 + at)
-  expect reports_for(follower, heard, []).map(report => report.cue.at)
+  earlier = performer.reports.size
+  performer.perform(List.filled(6, size) + List.filled_by(10, at => 3 + at), [600])
+  expect performer.reports[earlier..].map(report => report.cue.at)
     == List.filled_by(8, at => 5 + at)
 }
 
@@ -110,12 +103,12 @@ test "with noise on either side of a passage, its cues fire once for each time t
   heard += List.filled(after, noise) + script.symbols[repeat.to..]
   for at in repeat.to..size { expected.push((at, 1)) }
 
-  reports = reports_for(Follower(script, follow.exact), heard, gaps)
+  reports = reports_for(script, heard, gaps)
   expect reports.map(report => (report.cue.at, report.pass)) == expected
 
   // A lone symbol amid noise may be taken for part of an aside, just as if there were no repeat.
   if length * times == 1 and before > 0 and after > 0 {
-    plain = reports_for(Follower(script_with([]), follow.exact), heard, gaps)
+    plain = reports_for(script_with([]), heard, gaps)
     expect reports.map(report => report.outcome is :skipped)
       == plain.map(report => report.outcome is :skipped)
   } else {
@@ -152,7 +145,9 @@ test "a cue has no more passes than there were right symbols in the passages aro
 
   heard.extend(script.symbols[position..])
   follower = Follower(script, likeness(_, _, near_miss), confidence_needed)
-  for report in reports_for(follower, heard, gaps) {
+  var performer = Performer { follower }
+  performer.perform(heard, gaps)
+  for report in performer.reports {
     around = script.repeats.filter(repeat => repeat.from <= report.cue.at < repeat.to)
     right = heard.count(at => around.any(repeat => repeat.from <= at < repeat.to))
 

@@ -3,8 +3,9 @@
 // Every symbol is different, and each mistake is followed by a clean run, so the follower has the
 // evidence to agree exactly. Timing is generated, and may mislead.
 
-import follow { Follower, Repeat, Script }
+import follow { Repeat, Script }
 import ./fixtures { cues_at, noise, numbered }
+import ./performer { Performer, Prompt }
 
 const size = 120
 const clean_run = 10
@@ -23,9 +24,6 @@ type Action =
   | wrong
   | extra
   | aside(u8)  // Comes back at the same place, or up to three symbols further on.
-
-// `performed_at` is none for a cue that's skipped.
-data Prompt { at: Int, pass: Int, performed_at: Duration? }
 
 type Prompter {
   script: Script<Int>,
@@ -139,21 +137,16 @@ test "the cues that fire, those that are skipped and their passes are the prompt
   var prompter = Prompter { script, gaps }
   for action in actions { prompter.act(action) }
 
-  var follower = Follower(script, follow.exact), prompts = List<Prompt>(), position = 0
-  var due = List<Int>(), skipped = List<Int>()
+  var performer = Performer(script), position = 0, due = List<Int>(), skipped = List<Int>()
   for (symbol, now) in prompter.heard {
-    update = follower.observe(symbol, now)
+    update = performer.play(symbol, now - performer.now)
     position = update.position
     due.append(update.due().map(cue => cue.at))
     skipped.append(update.skipped().map(cue => cue.at))
-    for report in update.reports {
-      performed_at: Duration? = if report.outcome is :due(delay) { now - delay } else { none }
-      prompts.push(Prompt { at: report.cue.at, pass: report.pass, performed_at })
-    }
   }
 
   expect position == prompter.position
-  expect prompts == prompter.prompts
+  expect performer.prompts == prompter.prompts
   expect due
     == prompter.prompts.filter(prompt => prompt.performed_at is not none).map(prompt => prompt.at)
   expect skipped

@@ -1,6 +1,7 @@
-import follow { Cue, CueReport, Follower, Repeat, Script }
+import follow { Cue, Repeat, Script }
 import random
 import ./fixtures { alphabet, numbered }
+import ./performer { reports_for }
 import ./stage { Stage }
 
 // The capitals may be repeated.
@@ -117,13 +118,8 @@ test "a jump back to a finished passage begins one pass, however much of it soun
   for offset in 0..opening { symbols[left_at + offset] = landing + offset }
 
   cues = List.filled_by(20, offset => Cue { at: repeat.from + offset, name: "cue" })
-  var follower = Follower(Script<Int> { symbols, cues, repeats: [repeat] }, follow.exact)
-  var now = 0s, reports = List<CueReport>()
-  for index, symbol in symbols[..left_at] + symbols[landing..] {
-    now += Int(gaps.get(index) else 1000) * 1ms
-    reports.extend(follower.observe(symbol, now).reports)
-  }
-
+  script = Script<Int> { symbols, cues, repeats: [repeat] }
+  reports = reports_for(script, symbols[..left_at] + symbols[landing..], gaps)
   expect reports.map(report => (report.cue, report.pass))
     == cues.map(cue => (cue, 1)) + cues.map(cue => (cue, 2))
 
@@ -143,12 +139,8 @@ test "a jump back to a finished passage begins a pass, in any tune" {
 
   // The first and last symbols of the first half.
   landing = each(40, 59)
-  var follower = Follower(script, follow.exact), fired = 0
-  for index, symbol in symbols[..100] + symbols[landing..] {
-    fired += follower.observe(symbol, index * 1s).due().size
-  }
-
-  expect fired == 2
+  reports = reports_for(script, symbols[..100] + symbols[landing..])
+  expect reports.count(report => report.outcome is :due(_)) == 2
 }
 
 test "a turn may leave out less than half of a short passage" {

@@ -3,9 +3,10 @@
 // Every symbol is different, each passage is made of whole bars, and each mistake is followed by a
 // clean run, so the follower has the evidence to agree exactly.
 
-import follow { Cue, Follower, Repeat, Script }
+import follow { Cue, Repeat, Script }
 import random { Rng }
 import ./fixtures { noise, numbered }
+import ./performer { Performer }
 import ./reader { Call, Reader, Way, call_of, with_those_that_fit }
 
 const bar = 8
@@ -37,17 +38,11 @@ fn road_map_in_bars(edit rng: Rng) -> Script<Int> {
   with_those_that_fit(Script<Int> { symbols: numbered(size) }, repeats, cues)
 }
 
-type Rehearsal {
-  reader: Reader,
-  follower: Follower<Int>,
-  now: Duration = 0s,
-  calls: List<Call> = [],
-}
+type Rehearsal { reader: Reader, performer: Performer<Int> }
 
-fn Rehearsal.hear(edit self, symbol: Int, gap: Duration = 1s) {
-  @now += gap
-  @calls.append(@follower.observe(symbol, @now).reports.map(call_of))
-}
+fn Rehearsal.hear(edit self, symbol: Int, gap: Duration = 1s) { _ = @performer.play(symbol, gap) }
+
+fn Rehearsal.calls(self) -> List<Call> { @performer.reports.map(call_of) }
 
 fn Rehearsal.go(edit self, way: Way) {
   @reader.go(way)
@@ -90,9 +85,8 @@ fn Rehearsal.place(edit self, to: Int, noises: Int) {
   for _ in 0..noises { @hear(noise) }
   @reader.place(@reader.jump_to(to))
 
-  update = @follower.place(to)
-  @calls.append(update.reports.map(call_of))
-  expect @calls == @reader.calls
+  update = @performer.place(to)
+  expect @calls() == @reader.calls
   expect update.next_cue.map(upcoming => (upcoming.cue, upcoming.wait)) == @expected_next()
 }
 
@@ -133,7 +127,7 @@ fn Rehearsal.act(edit self, action: Action, edit rng: Rng) {
     }
     :extra => {
       @hear(noise, 400ms)
-      @now -= 400ms  // It comes between two beats, so the pace stays as written.
+      @performer.now -= 400ms  // It comes between two beats, so the pace stays as written.
     }
     :place => {
       // It's often to a bar line, or just behind the performer.
@@ -174,14 +168,14 @@ test "the reports, the next cue and what's left at the end are those of a reader
 ) {
   var rng = random.new(seed)
   script = road_map_in_bars(edit rng)
-  var rehearsal = Rehearsal { reader: Reader(script), follower: Follower(script, follow.exact) }
+  var rehearsal = Rehearsal { reader: Reader(script), performer: Performer(script) }
   for action in actions {
     rehearsal.act(action, edit rng)
-    expect rehearsal.calls == rehearsal.reader.calls
+    expect rehearsal.calls() == rehearsal.reader.calls
 
-    next = rehearsal.follower.next_cue(rehearsal.now + 1s)
+    next = rehearsal.performer.follower.next_cue(rehearsal.performer.now + 1s)
     expect next.map(upcoming => (upcoming.cue, upcoming.wait)) == rehearsal.expected_next()
   }
 
-  expect rehearsal.follower.end_performance().map(call_of) == rehearsal.reader.left_over()
+  expect rehearsal.performer.follower.end_performance().map(call_of) == rehearsal.reader.left_over()
 }
