@@ -203,6 +203,9 @@ fn Search.search_widely<Symbol: Owned>(
     }
   }
 
+  // Its loop goes over the whole script, and has fewer registers to use if it's inlined.
+  hint.no_inline()
+
   cost = Int(jump_cost(leaving_cost, @layout))
   var arrivals = @jumps.arrivals(@candidates, terms.confidence_needed, @layout, terms.times)
   var mean_weight = 0.0

@@ -9,6 +9,7 @@
 
 part certainty, offers
 
+import hint
 import ./candidate { Candidate, after_jump, max_misses, timing_cost }
 import ./costs { Mismatch, close_margin }
 import ./jumps { Arrivals, Jumps }

@@ -17,6 +17,15 @@ import ./trail { Mark, Trail }
 // The observations have fitted it up to `position`, and `at` is the symbol that comes next.
 data ShortJump { position: Size, at: Size, trail: Trail }
 
+// Where it has got to once its symbol has been heard.
+fn ShortJump.next(self, layout: Layout, times: Times, now: Duration) -> ShortJump {
+  require @at < layout.size
+
+  trail = @trail.through(none, @at, layout, times, now)
+  position = @at + 1
+  ShortJump { position, at: trail.symbol_after(position, layout, times), trail }
+}
+
 pub type ShortJumps { under_way: List<ShortJump> = [] }
 
 pub fn ShortJumps.new() -> ShortJumps { ShortJumps {} }
@@ -31,7 +40,7 @@ pub fn ShortJumps.after<Symbol: Owned>(
   layout: Layout,
   times: Times,
 ) -> ShortJumps {
-  require not candidates.is_empty()
+  require observation.script_size() == layout.size, not candidates.is_empty()
 
   claim if @is_empty() and layout.repeats.is_empty() { result.is_empty() }
   claim if @keeps_count(layout, times) { result.keeps_count(layout, times) }
@@ -44,14 +53,13 @@ pub fn ShortJumps.after<Symbol: Owned>(
     }
   }
 
-  var open = copy @under_way, under_way = List<ShortJump>()
-  open.append(about_to_land(candidates, origin, layout, times))
-  for jump in open {
-    if observation.is_like(jump.at) {
-      trail = jump.trail.through(none, jump.at, layout, times, observation.time)
-      position = jump.at + 1
-      under_way.push(ShortJump { position, at: trail.symbol_after(position, layout, times), trail })
-    }
+  var under_way = List<ShortJump>()
+  for jump in @under_way {
+    if observation.is_like(jump.at) { under_way.push(jump.next(layout, times, observation.time)) }
+  }
+
+  for jump in about_to_land(candidates, origin, layout, times) {
+    if observation.is_like(jump.at) { under_way.push(jump.next(layout, times, observation.time)) }
   }
 
   ShortJumps { under_way }
