@@ -36,9 +36,9 @@ README.md has the ones that a user needs first.
   distance. A first ending that's to be left out doesn't count toward those distances.
 - Leaving two passages early at one place is one slip. After leaving early, or going into a first
   ending on the last time, the next symbol may be wrong as well.
-- After an aside, only the very place where the script was left is favored, and not even leaving a
-  passage early from there. Anywhere else that occurs twice leaves the follower torn, and the nearer
-  is given as its best guess.
+- After an aside, only the very place where the script was left is favored, and neither of those
+  slips is. Anywhere else that occurs twice leaves the follower torn, and the nearer is given as its
+  best guess.
 - A performer who may have made no mistake at all is taken to have made none, whatever their timing.
 
 ### Which cues fire
@@ -61,7 +61,8 @@ README.md has the ones that a user needs first.
   never a turn with symbols left out.
 - A turn needs a right symbol in the time through before it, and one in the time after, even if the
   repeat is counted. So with `cd` repeatable, `cxyd` is two times through. The follower is torn
-  while its best guess has had only wrong symbols since a turn, or since a placing that took one.
+  while its best guess has had only wrong symbols since a turn, or has come on wrong symbols
+  into a passage that a placing repeated and that hasn't been heard since.
 - A retake from just before a passage takes no repeat even with noise on either side of that symbol.
   It may still be a wrong symbol if the performer goes on where they were, or be a slip at the turn
   of a shorter passage that starts at the same place.

@@ -15,7 +15,7 @@ import ./src/lookahead
 import ./src/observation { Matcher, Observation }
 import ./src/pace { Pace }
 import ./src/script as scripts {
-  Layout, is_signposted, is_within_count, may_go_on, is_just_after_a_fork,
+  Layout, is_just_after_a_fork, is_signposted, is_within_count, may_go_on,
 }
 import ./src/search as searches { Search }
 import ./src/trail { are_permitted, without_symbols_in }

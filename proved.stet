@@ -2,7 +2,7 @@
 
 import ./follow { Cue, CueReport, Follower, Likeness, Script, Update }
 import ./src/cue_sheet { are_on_time, has_no_doubles }
-import ./src/script as scripts { is_signposted, is_within_count, may_go_on, is_just_after_a_fork }
+import ./src/script as scripts { is_just_after_a_fork, is_signposted, is_within_count, may_go_on }
 
 pub type Event = observation(Int, Duration) | placing(Int)
 

@@ -3,7 +3,7 @@
 import ./costs { Mismatch }
 import ./moves { Move, moves_from }
 import ./pace { Pace, Stride }
-import ./script { Layout, Repeat, is_near_an_ending, may_go_on, is_just_after_a_fork }
+import ./script { Layout, Repeat, is_just_after_a_fork, is_near_an_ending, may_go_on }
 import ./times { Times }
 import ./trail { Trail, marks_of }
 

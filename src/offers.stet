@@ -263,6 +263,7 @@ fn Search.search_widely<Symbol: Owned>(
   mean_weight
 }
 
+// The candidate that has jumped to the symbol, with any repeat that the jump takes.
 fn Search.jump_to(
   self,
   symbol: Size,

@@ -16,7 +16,7 @@ import ./jumps { Arrivals, Jumps }
 import ./observation { Observation }
 import ./pace { Pace, Stride }
 import ./pool { Pool }
-import ./script { Layout, Repeat, is_signposted, may_go_on, is_just_after_a_fork }
+import ./script { Layout, Repeat, is_just_after_a_fork, is_signposted, may_go_on }
 import ./span { Span }
 import ./times { Times }
 import ./trail { Mark, Trail, are_permitted, marks_of }
