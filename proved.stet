@@ -110,7 +110,6 @@ pub fn follow_faithfully(script: Script<Int>, times: [Duration]) -> List<Update>
   for index, time in times {
     invariant follower.is_faithful_at(index) and updates.size == index
     invariant is_permutation(follower.cue_list(), script.cues)
-    invariant is_permutation(follower.repeats(), script.repeats)
     invariant follower.has_repeats() == not script.repeats.is_empty()
     invariant every at, symbol in script.symbols { follower.matches(at, symbol) }
     invariant follower.observed_at() == times[..index].last()

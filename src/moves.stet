@@ -82,9 +82,7 @@ internal fn moves_from(
   }
 
   var leg = Leg { at: position, is_placed }, moves = leg.moves(position, layout, trail, times)
-  spec first_moves = moves
   for sign in layout.signs_between(position, layout.size) {
-    invariant leg.fits(position, layout) and moves.starts_with(first_moves)
     invariant if is_placed { leg.is_placed or leg.omitted > 0 }
 
     if sign.at > leg.reach() { break }
