@@ -55,7 +55,7 @@ pub fn Jumps.advance<Symbol: Owned>(
   layout: Layout,
   times: Times,
 ) {
-  require observation.script_size() == layout.size, not candidates.is_empty()
+  require not candidates.is_empty()
 
   claim identical(@origin, old @origin) and @unheard_passages == old @unheard_passages
   claim if (old self).fits(layout) { @fits(layout) }

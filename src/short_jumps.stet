@@ -40,7 +40,7 @@ pub fn ShortJumps.after<Symbol: Owned>(
   layout: Layout,
   times: Times,
 ) -> ShortJumps {
-  require observation.script_size() == layout.size, not candidates.is_empty()
+  require not candidates.is_empty()
 
   claim if @is_empty() and layout.repeats.is_empty() { result.is_empty() }
   claim if @keeps_count(layout, times) { result.keeps_count(layout, times) }
@@ -53,13 +53,18 @@ pub fn ShortJumps.after<Symbol: Owned>(
     }
   }
 
+  // The size is tested here, since generic code mustn't have a guard that needs a claim.
   var under_way = List<ShortJump>()
   for jump in @under_way {
-    if observation.is_like(jump.at) { under_way.push(jump.next(layout, times, observation.time)) }
+    if jump.at < layout.size and observation.is_like(jump.at) {
+      under_way.push(jump.next(layout, times, observation.time))
+    }
   }
 
   for jump in about_to_land(candidates, origin, layout, times) {
-    if observation.is_like(jump.at) { under_way.push(jump.next(layout, times, observation.time)) }
+    if jump.at < layout.size and observation.is_like(jump.at) {
+      under_way.push(jump.next(layout, times, observation.time))
+    }
   }
 
   ShortJumps { under_way }
