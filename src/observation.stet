@@ -22,6 +22,20 @@ pub fn Observation.mismatch(self, at: Int) -> Mismatch {
   costs.of_mismatch(@matcher.likeness(@matcher.symbols[at], @symbol))
 }
 
+// The same cost, or none if the observation isn't like the symbol. A wide search asks this of every
+// symbol, so those that are plainly unlike it are turned away before a cost is worked out.
+pub fn Observation.mismatch_if_alike(self, at: Int) -> Mismatch? {
+  require 0 <= at < @script_size()
+
+  claim result == if @is_heard_at(at) { some(@mismatch(at)) } else { none }
+
+  likeness = @matcher.likeness(@matcher.symbols[at], @symbol)
+  if likeness <= 0.499 { return none }
+
+  mismatch = costs.of_mismatch(likeness)
+  if costs.is_alike(mismatch) { mismatch } else { none }
+}
+
 // There's a symbol at this index, and the observation is like it.
 pub fn Observation.is_like(self, at: Int) -> Bool {
   0 <= at < @script_size() and costs.is_alike(@mismatch(at))

@@ -203,9 +203,6 @@ fn Search.search_widely<Symbol: Owned>(
     }
   }
 
-  // Its loop goes over the whole script, and has fewer registers to use if it's inlined.
-  hint.no_inline()
-
   cost = Int(jump_cost(leaving_cost, @layout))
   var arrivals = @jumps.arrivals(@candidates, terms.confidence_needed, @layout, terms.times)
   var mean_weight = 0.0
@@ -237,8 +234,7 @@ fn Search.search_widely<Symbol: Owned>(
       }
     }
 
-    mismatch_cost = observation.mismatch(symbol)
-    if not costs.is_alike(mismatch_cost) { continue }
+    mismatch_cost = observation.mismatch_if_alike(symbol) else continue
     pool.offer(
       @jump_to(
         symbol,

@@ -9,7 +9,6 @@
 
 part certainty, offers
 
-import hint
 import ./candidate { Candidate, after_jump, max_misses, timing_cost }
 import ./costs { Mismatch, close_margin }
 import ./jumps { Arrivals, Jumps }
